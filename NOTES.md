@@ -1,0 +1,24 @@
+# Notes
+
+## Open questions about the spec
+- **Is a character edited if it's replaced by the same character?** We say yes: all of an edit's
+  range counts as edited. That can never reuse too much, but a caller who replaces the whole text
+  gets no reuse.
+- **Does a rule that matches no text make a node?** We say no, apart from the root of an empty
+  text. One empty result can be used twice at the same place, and two nodes would then share an id.
+- **What's the tree of a text that doesn't match?** We say that there's none, only a position. The
+  edit still applies, and the remembered results are kept. Error recovery is up to the grammar.
+- **Is left recursion allowed?** We say no, as is usual for grammars of ordered choices.
+
+## Rules that must always hold
+1. After any series of edits, my tree is the one that a fresh parse of my text would give.
+2. A result is never reused if it examined a character that I edited, even by lookahead, in a
+   failed attempt, or by finding the end of the text.
+3. No other result is thrown away, so a rule never runs again on text that I left alone.
+4. A reused node keeps its id and reports its shifted position. No other node ever gets that id.
+5. I'm told of exactly the nodes that left and joined the tree, and nothing is parsed differently
+   outside the changed ranges.
+6. Edits that are refused change nothing.
+7. A grammar that's accepted never hangs or crashes the parser, however long or deep my text is.
+
+## Other rules
