@@ -4,8 +4,17 @@
 pub module
 
 import ./src/grammar
+import ./src/parser
+import ./src/tree
 
 pub type Expr = grammar.Expr
 pub type Rule = grammar.Rule
 pub type Grammar = grammar.Grammar
 pub type GrammarError = grammar.GrammarError
+
+pub type Parser = parser.Parser
+
+pub type Tree = tree.Tree
+pub type Node = tree.Node
+pub type Range = tree.Range
+pub type SyntaxError = tree.SyntaxError

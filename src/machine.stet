@@ -1,0 +1,82 @@
+// Runs a Program on a text. It keeps a stack of its own, so the text can nest to any depth.
+
+import ./forest { Ids }
+import ./outcome { Outcome }
+import ./program { Program }
+import ./terminals
+
+// An operation to try, and where in the text.
+data Goal { op: Size, at: Size }
+
+// A goal that's waiting for the outcome of one of its operands.
+data Frame { goal: Goal, stage: Stage }
+
+type Stage =
+  | first
+  | rest_of_sequence(Outcome)  // Holds the match of the first part.
+  | other_choice(Size)         // Holds how much the failed alternative examined.
+  | next_item(Size, Outcome)   // Holds what's repeated, and the match of the items so far.
+
+type Step = done(Outcome) | call(Frame, Goal)
+
+// Tries the start rule at the start of the text.
+pub fn run(program: Program, text: [u8], edit ids: Ids) -> Outcome {
+  var stack = List<Frame>()
+  var step = begin(program, text, Goal { op: 0, at: 0 })
+  loop {
+    step = match take step {
+      :call(frame, operand) => {
+        stack.push(frame)
+        begin(program, text, operand)
+      }
+      :done(outcome) => {
+        frame = stack.pop() else return outcome
+        resume(program, frame, outcome, edit ids)
+      }
+    }
+  }
+}
+
+fn begin(program: Program, text: [u8], goal: Goal) -> Step {
+  match program.ops[goal.op] {
+    :literal(literal) => :done(terminals.match_literal(literal, text, goal.at))
+    :char_in(ranges) => :done(terminals.match_char(ranges, text, goal.at))
+    :sequence(first, _) | :choice(first, _) | :unless(first) => goal.call(first, 0, :first)
+    :repeat(item) => goal.call(item, 0, :next_item(item, Outcome.matched(0, 0)))
+    :rule(body, _) => goal.call(body, 0, :first)
+  }
+}
+
+// Carries on with a goal, given the outcome that it was waiting for.
+fn resume(program: Program, take frame: Frame, take outcome: Outcome, edit ids: Ids) -> Step {
+  goal = frame.goal
+  match take frame.stage {
+    :first => after_first(program, goal, outcome, edit ids)
+    :rest_of_sequence(first) => :done(first.then(outcome, edit ids))
+    :other_choice(examined) => :done(outcome.also_examining(examined))
+    :next_item(item, items) => {
+      if not outcome.is_match {
+        return :done(items.also_examining(items.size + outcome.examined))
+      }
+
+      longer = items.then(outcome, edit ids)
+      goal.call(item, longer.size, :next_item(item, longer))
+    }
+  }
+}
+
+fn after_first(program: Program, goal: Goal, take first: Outcome, edit ids: Ids) -> Step {
+  match program.ops[goal.op] {
+    :sequence(_, rest) if first.is_match => goal.call(rest, first.size, :rest_of_sequence(first))
+    :choice(_, other) if not first.is_match => goal.call(other, 0, :other_choice(first.examined))
+    :sequence(_, _) | :choice(_, _) => :done(first)
+    :unless(_) => :done(first.negated())
+    :rule(_, makes_node) => :done(if makes_node { first.in_node(goal.op, edit ids) } else { first })
+    :literal(_) | :char_in(_) | :repeat(_) => panic("these never wait for a first operand")
+  }
+}
+
+// Waits at `stage` for an operand, which is tried `offset` bytes after this goal's own start.
+fn Goal.call(self, operand: Size, offset: Size, take stage: Stage) -> Step {
+  :call(Frame { goal: self, stage }, Goal { op: operand, at: @at + offset })
+}

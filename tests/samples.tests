@@ -1,0 +1,29 @@
+// Grammars and helpers that the tests share.
+
+import reparser { Expr, Grammar, Rule, Tree }
+
+// A rule whose name begins with an underscore is hidden.
+pub fn rules_of(bodies: [(Str, Expr)]) -> List<Rule> {
+  bodies.map(((name, body)) => Rule { name, body, is_hidden: name.starts_with("_") })
+}
+
+pub fn grammar_of(bodies: [(Str, Expr)]) -> Grammar { Grammar.new(rules_of(bodies)) }
+
+// Nested lists of words, with comments, as in "(if a (b c)) ; note".
+pub fn list_rules() -> List<Rule> {
+  letter = Expr.range('a', 'z')
+  rest_of_line = Expr.zero_or_more(:sequence([:not_followed_by(:literal("\n")), :any_char]))
+  item = Expr.choice([:rule("list"), :rule("keyword"), :rule("word"), :rule("comment")])
+  rules_of([
+    ("file", :rule("_items")),
+    ("_items", :zero_or_more(:choice([:one_of(" \n"), item]))),
+    ("list", :sequence([:literal("("), :rule("_items"), :literal(")")])),
+    ("keyword", :sequence([:literal("if"), :not_followed_by(letter)])),
+    ("word", :one_or_more(letter)),
+    ("comment", :sequence([:literal(";"), rest_of_line])),
+  ])
+}
+
+pub fn lists() -> Grammar { Grammar.new(list_rules()) }
+
+pub fn shown(tree: Tree) -> Text { "{tree.root() catch error { return "{error}" }}" }
