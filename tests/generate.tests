@@ -1,0 +1,48 @@
+// Random grammars and texts. They use few characters, so that rules often match.
+
+import random { Rng }
+import reparser { Expr, Grammar, Rule }
+import ./samples { rules_of }
+
+const alphabet = "aabbéè".char_list()  // The last two begin with the same byte.
+const names: List<Text> = ["p", "q", "r", "_s"]
+
+pub fn random_text(edit rng: Rng, max_chars: Int) -> Text {
+  Text.from_chars(List.filled_by(rng.below(max_chars + 1), _ => alphabet[rng.below(alphabet.size)]))
+}
+
+// Returns rules that are accepted as a grammar. Most start rules skip what they can't match, since
+// few texts would have a tree otherwise.
+pub fn random_rules(edit rng: Rng) -> List<Rule> {
+  skipping = Expr.zero_or_more(:choice([:rule("p"), :rule("q"), :any_char]))
+  is_strict = rng.below(5) == 0
+  loop {
+    var bodies = names.map(name => (name[..], random_expr(edit rng, 3)))
+    bodies.insert(0, ("top", if is_strict { random_expr(edit rng, 3) } else { skipping }))
+    rules = rules_of(bodies)
+    _ = Grammar.new(rules) catch _ { continue }
+    return rules
+  }
+}
+
+fn random_expr(edit rng: Rng, depth: Int) -> Expr {
+  match rng.below(if depth == 0 { 7 } else { 19 }) {
+    0 => :literal(random_text(edit rng, 2))
+    1 => :one_of(random_text(edit rng, 3))
+    2 => :range('b', 'è')
+    3 => :any_char
+    4..=6 => :rule(names[rng.below(names.size)])
+    7 => :optional(random_expr(edit rng, depth - 1))
+    8 => :zero_or_more(random_expr(edit rng, depth - 1))
+    9 => :one_or_more(random_expr(edit rng, depth - 1))
+    10 => :followed_by(random_expr(edit rng, depth - 1))
+    11 => :not_followed_by(random_expr(edit rng, depth - 1))
+    12..=14 => :choice(random_exprs(edit rng, depth - 1))
+    else => :sequence(random_exprs(edit rng, depth - 1))
+  }
+}
+
+fn random_exprs(edit rng: Rng, depth: Int) -> List<Expr> {
+  count = if rng.below(8) == 0 { rng.below(2) } else { 2 + rng.below(2) }
+  List.filled_by(count, _ => random_expr(edit rng, depth))
+}

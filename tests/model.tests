@@ -1,0 +1,104 @@
+// A slow, plain parser to compare the package with. It recurses over the caller's own expressions,
+// keeps absolute positions, and calls none of the package's code.
+
+import reparser { Expr, Rule }
+
+// One node of a tree, which is a list of these with each parent before its children.
+pub data Row { id: Int, depth: Int, rule: Text, start: Int, end: Int }
+
+// `end` is none for a mismatch. `reach` is the position after the last that was examined.
+data Attempt { end: Int?, reach: Int, rows: List<Row> = [] }
+
+pub type Model {
+  text: Text,
+  results: Map<(Text, Int), Attempt> = Map(),  // By rule and position.
+  pub readonly rules_run: Int = 0,
+}
+
+pub fn Model.new(text: Str) -> Model { Model { text } }
+
+// Returns no rows if the text doesn't match.
+pub fn Model.parse(edit self, rules: [Rule]) -> List<Row> {
+  whole = @attempt(rules, :rule(rules[0].name), 0)
+  if whole.end != @text.size { return [] }
+  if @text.is_empty() {
+    return [Row { id: 0, depth: 0, rule: rules[0].name, start: 0, end: 0 }]
+  }
+
+  whole.rows
+}
+
+fn Model.attempt(edit self, rules: [Rule], expr: Expr, at: Int) -> Attempt {
+  match expr {
+    :literal(text) => {
+      chars = text.char_list().map(char => Expr.range(char, char))
+      @attempt(rules, :sequence(chars), at)
+    }
+    :range(low, high) => @one_char(at, char => low <= char <= high)
+    :one_of(chars) => @one_char(at, char => chars.char_list().has(char))
+    :any_char => @one_char(at, _ => true)
+    :rule(name) => @rule(rules, name, at)
+    :sequence(parts) => {
+      var end = at, reach = at, rows = List<Row>()
+      for part in parts {
+        next = @attempt(rules, part, end)
+        reach = max(reach, next.reach)
+        end = next.end else return Attempt { end: none, reach }
+        rows += next.rows
+      }
+
+      Attempt { end, reach, rows }
+    }
+    :choice(options) => {
+      var reach = at
+      for option in options {
+        next = @attempt(rules, option, at)
+        reach = max(reach, next.reach)
+        if next.end is not none { return Attempt { ..next, reach } }
+      }
+
+      Attempt { end: none, reach }
+    }
+    :optional(inner) => {
+      tried = @attempt(rules, inner, at)
+      Attempt { ..tried, end: tried.end else at }
+    }
+    :zero_or_more(item) | :one_or_more(item) => {
+      var end = at, reach = at, rows = List<Row>()
+      loop {
+        next = @attempt(rules, item, end)
+        reach = max(reach, next.reach)
+        end = next.end else break
+        rows += next.rows
+      }
+
+      Attempt { end: if end == at and expr is :one_or_more(_) { none } else { end }, reach, rows }
+    }
+    :followed_by(inner) | :not_followed_by(inner) => {
+      tried = @attempt(rules, inner, at)
+      passes = (tried.end is not none) == (expr is :followed_by(_))
+      Attempt { end: if passes { at } else { none }, reach: tried.reach }
+    }
+  }
+}
+
+fn Model.one_char(self, at: Int, accepts: fn(Char) -> Bool) -> Attempt {
+  (char, size) = @text.bytes.decode_char(at) else return Attempt { end: none, reach: at + 1 }
+  Attempt { end: if accepts(char) { at + size } else { none }, reach: at + size }
+}
+
+fn Model.rule(edit self, rules: [Rule], name: Str, at: Int) -> Attempt {
+  key: (Text, Int) = (name, at)
+  if @results.get(key) is some(known) { return known }
+
+  rule = rules.first_where(each => each.name == name) else panic("the grammar was accepted")
+  var tried = @attempt(rules, rule.body, at)
+  @rules_run += 1
+  if not rule.is_hidden and tried.end is some(end) and end > at {
+    tried.rows.insert(0, Row { id: @rules_run, depth: 0, rule: name, start: at, end })
+    for edit row in tried.rows[1..] { row.depth += 1 }
+  }
+
+  @results[key] = tried
+  tried
+}
