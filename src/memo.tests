@@ -1,0 +1,52 @@
+// A step's numbers are reduced to fit the text.
+type Step = put(u8, u8) | replace(u8, u8, u8)
+
+fn entry_examining(examined: Size, revision: Size) -> Entry {
+  Entry { outcome: Outcome.mismatched(examined), revision }
+}
+
+test "it behaves like a list with a result for each position" (steps: List<Step>) {
+  var memo = Memo.new(20, each(1, 3, 8, 100))
+  var plain: List<Entry?> = List.filled_by(21, _ => none)
+  for revision, step in steps {
+    match step {
+      :put(place, length) => {
+        at = Int(place) % plain.size
+        entry = entry_examining(1 + Int(length) % (plain.size - at), revision)
+        memo.put(0, at, entry)
+        plain[at] = entry
+      }
+      :replace(place, removed, added) => {
+        start = Int(place) % plain.size
+        end = start + Int(removed) % (plain.size - start)
+        memo.apply(Splice { start, end, new_end: start + added % 20 })
+
+        plain.remove_range(start, end)
+        for _ in 0..added % 20 { plain.insert(start, none) }
+        for at in 0..start {
+          is_reached = plain[at] is some(entry) and at + entry.outcome.examined > start
+          if is_reached and (end > start or added % 20 > 0) { plain[at] = none }
+        }
+      }
+    }
+
+    for at, entry in plain { expect memo.get(0, at)?.revision == entry?.revision }
+    expect memo.result_count() == plain.count(entry => entry is not none)
+  }
+}
+
+test "blocks are split as the text grows, and merged as it shrinks" {
+  var memo = Memo.new(0, 10)
+  for size in 0..1000 {
+    memo.apply(Splice { start: size, end: size, new_end: size + 1 })
+  }
+
+  expect memo.blocks.size == 100
+
+  // This deletes nine bytes in every ten.
+  for kept in 1..=100 {
+    memo.apply(Splice { start: kept, end: kept + 9, new_end: kept })
+  }
+
+  expect memo.text_size == 100 and memo.blocks.size <= 20
+}

@@ -1,0 +1,15 @@
+// Decides which results an edit leaves usable, and where it moves them.
+
+// An edit without its text. The bytes from `start` up to `end` now run up to `new_end`.
+pub data Splice { start: Size, end: Size, new_end: Size } where start <= end and start <= new_end
+
+// How far the text after the edit has moved.
+pub fn Splice.shift(self) -> Int { @new_end - @end }
+
+// Returns where a result now starts, or none if the edit removed a byte that it examined, or put
+// new bytes between two that it examined.
+pub fn Splice.new_position(self, at: Size, examined: Size) -> Size? {
+  if at + examined <= @start or @start == @end == @new_end { return at }
+  if at >= @end { return at + @shift() }
+  none
+}
