@@ -3,9 +3,11 @@
 
 pub module
 
+import ./src/edits
 import ./src/grammar
 import ./src/parser
 import ./src/tree
+import ./src/update
 
 pub type Expr = grammar.Expr
 pub type Rule = grammar.Rule
@@ -13,6 +15,10 @@ pub type Grammar = grammar.Grammar
 pub type GrammarError = grammar.GrammarError
 
 pub type Parser = parser.Parser
+pub type Edit = edits.Edit
+pub type EditError = edits.EditError
+pub type Update = update.Update
+pub type Work = update.Work
 
 pub type Tree = tree.Tree
 pub type Node = tree.Node

@@ -1,9 +1,19 @@
 // Runs a Program on a text. It keeps a stack of its own, so the text can nest to any depth.
 
 import ./forest { Ids }
+import ./memo { Entry, Memo }
 import ./outcome { Outcome }
 import ./program { Program }
 import ./terminals
+
+// What lasts from one parse to the next. The counts are for the latest parse.
+pub data Machine {
+  memo: Memo,
+  ids: Ids = Ids.new(),
+  revision: Size = 0,
+  reused: Size = 0,
+  evaluated: Size = 0,
+}
 
 // An operation to try, and where in the text.
 data Goal { op: Size, at: Size }
@@ -20,60 +30,79 @@ type Stage =
 type Step = done(Outcome) | call(Frame, Goal)
 
 // Tries the start rule at the start of the text.
-pub fn run(program: Program, text: [u8], edit ids: Ids) -> Outcome {
+pub fn Machine.run(edit self, program: Program, text: [u8]) -> Outcome {
+  @revision += 1
+  @reused = 0
+  @evaluated = 0
+
   var stack = List<Frame>()
-  var step = begin(program, text, Goal { op: 0, at: 0 })
+  var step = @begin(program, text, Goal { op: 0, at: 0 })
   loop {
     step = match take step {
       :call(frame, operand) => {
         stack.push(frame)
-        begin(program, text, operand)
+        @begin(program, text, operand)
       }
       :done(outcome) => {
         frame = stack.pop() else return outcome
-        resume(program, frame, outcome, edit ids)
+        @resume(program, frame, outcome)
       }
     }
   }
 }
 
-fn begin(program: Program, text: [u8], goal: Goal) -> Step {
+fn Machine.begin(edit self, program: Program, text: [u8], goal: Goal) -> Step {
   match program.ops[goal.op] {
     :literal(literal) => :done(terminals.match_literal(literal, text, goal.at))
     :char_in(ranges) => :done(terminals.match_char(ranges, text, goal.at))
     :sequence(first, _) | :choice(first, _) | :unless(first) => goal.call(first, 0, :first)
     :repeat(item) => goal.call(item, 0, :next_item(item, Outcome.matched(0, 0)))
-    :rule(body, _) => goal.call(body, 0, :first)
+    :rule(body, _) => :done(@recall(goal) else return goal.call(body, 0, :first))
   }
 }
 
 // Carries on with a goal, given the outcome that it was waiting for.
-fn resume(program: Program, take frame: Frame, take outcome: Outcome, edit ids: Ids) -> Step {
+fn Machine.resume(edit self, program: Program, take frame: Frame, take outcome: Outcome) -> Step {
   goal = frame.goal
   match take frame.stage {
-    :first => after_first(program, goal, outcome, edit ids)
-    :rest_of_sequence(first) => :done(first.then(outcome, edit ids))
+    :first => @after_first(program, goal, outcome)
+    :rest_of_sequence(first) => :done(first.then(outcome, edit @ids))
     :other_choice(examined) => :done(outcome.also_examining(examined))
     :next_item(item, items) => {
       if not outcome.is_match {
         return :done(items.also_examining(items.size + outcome.examined))
       }
 
-      longer = items.then(outcome, edit ids)
+      longer = items.then(outcome, edit @ids)
       goal.call(item, longer.size, :next_item(item, longer))
     }
   }
 }
 
-fn after_first(program: Program, goal: Goal, take first: Outcome, edit ids: Ids) -> Step {
+fn Machine.after_first(edit self, program: Program, goal: Goal, take first: Outcome) -> Step {
   match program.ops[goal.op] {
     :sequence(_, rest) if first.is_match => goal.call(rest, first.size, :rest_of_sequence(first))
     :choice(_, other) if not first.is_match => goal.call(other, 0, :other_choice(first.examined))
     :sequence(_, _) | :choice(_, _) => :done(first)
     :unless(_) => :done(first.negated())
-    :rule(_, makes_node) => :done(if makes_node { first.in_node(goal.op, edit ids) } else { first })
+    :rule(_, makes_node) => {
+      outcome = if makes_node { first.in_node(goal.op, edit @ids) } else { first }
+      @evaluated += 1
+      @remember(goal, outcome)
+      :done(outcome)
+    }
     :literal(_) | :char_in(_) | :repeat(_) => panic("these never wait for a first operand")
   }
+}
+
+fn Machine.recall(edit self, goal: Goal) -> Outcome? {
+  entry = try @memo.get(goal.op, goal.at)
+  if entry.revision < @revision { @reused += 1 }
+  entry.outcome
+}
+
+fn Machine.remember(edit self, goal: Goal, outcome: Outcome) {
+  @memo.put(goal.op, goal.at, Entry { outcome, revision: @revision })
 }
 
 // Waits at `stage` for an operand, which is tried `offset` bytes after this goal's own start.

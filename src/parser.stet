@@ -1,18 +1,49 @@
-// Keeps a text and its tree.
+// Keeps a text, its tree and the remembered results in step.
 
-import ./forest { Ids }
+import ./edits as text_edits { Edit, EditError }
+import ./forest
 import ./grammar { Grammar }
-import ./machine
+import ./machine { Machine }
+import ./memo { BlockSize, Memo }
 import ./outcome { Outcome }
 import ./tree { SyntaxError, Top, Tree }
+import ./update { Update, Work }
 
-pub type Parser { grammar: Grammar, pub readonly text: Text, outcome: Outcome }
+// An edit rebuilds one block and steps over the others, and this balances those two costs.
+const usual_block_size = 2048
+
+pub type Parser { grammar: Grammar, pub readonly text: Text, machine: Machine, outcome: Outcome }
 
 // Parses a text from scratch. If it doesn't match the grammar, the tree says where.
 pub fn Parser.new(grammar: Grammar, take text: Text) -> Parser {
-  var ids = Ids.new()
-  outcome = machine.run(grammar.program.value, text, edit ids)
-  Parser { grammar, text, outcome }
+  parse_in_blocks(grammar, text, usual_block_size)
+}
+
+// Tests pass a small block size, so that a short text has many blocks.
+pub fn parse_in_blocks(grammar: Grammar, take text: Text, block_size: BlockSize) -> Parser {
+  var machine = Machine { memo: Memo.new(text.size, block_size) }
+  outcome = machine.run(grammar.program.value, text)
+  Parser { grammar, text, machine, outcome }
+}
+
+// Makes the edits in order, and then reparses once. Each edit's range refers to the text that the
+// ones before it leave. If one doesn't fit, none is made.
+pub fn Parser.apply(edit self, edits: [Edit]) -> Update fails EditError {
+  text_edits.check_all(@text, edits)
+
+  remembered = @machine.memo.result_count()
+  for change in edits { @machine.memo.apply(text_edits.apply(edit @text, change)) }
+  kept = @machine.memo.result_count()
+
+  @outcome = @machine.run(@grammar.program.value, @text)
+  work = Work {
+    kept,
+    discarded: remembered - kept,
+    reused: @machine.reused,
+    evaluated: @machine.evaluated,
+  }
+
+  Update.new(@tree(), work)
 }
 
 // Returns the tree of the current text, in constant time.

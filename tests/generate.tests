@@ -1,7 +1,7 @@
-// Random grammars and texts. They use few characters, so that rules often match.
+// Random grammars, texts and edits. They use few characters, so that rules often match.
 
 import random { Rng }
-import reparser { Expr, Grammar, Rule }
+import reparser { Edit, Expr, Grammar, Rule }
 import ./samples { rules_of }
 
 const alphabet = "aabbéè".char_list()  // The last two begin with the same byte.
@@ -9,6 +9,14 @@ const names: List<Text> = ["p", "q", "r", "_s"]
 
 pub fn random_text(edit rng: Rng, max_chars: Int) -> Text {
   Text.from_chars(List.filled_by(rng.below(max_chars + 1), _ => alphabet[rng.below(alphabet.size)]))
+}
+
+pub fn random_edit(edit rng: Rng, text: Str) -> Edit {
+  boundaries = List.filled_by(text.size + 1, at => at).filter(at => text.is_boundary(at))
+  first = rng.below(boundaries.size)
+  max_chars = if rng.below(6) == 0 { 9 } else { 1 }
+  last = min(first + rng.below(max_chars + 1), boundaries.size - 1)
+  Edit { start: boundaries[first], end: boundaries[last], text: random_text(edit rng, max_chars) }
 }
 
 // Returns rules that are accepted as a grammar. Most start rules skip what they can't match, since

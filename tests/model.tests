@@ -1,7 +1,7 @@
 // A slow, plain parser to compare the package with. It recurses over the caller's own expressions,
 // keeps absolute positions, and calls none of the package's code.
 
-import reparser { Expr, Rule }
+import reparser { Edit, Expr, Rule }
 
 // One node of a tree, which is a list of these with each parent before its children.
 pub data Row { id: Int, depth: Int, rule: Text, start: Int, end: Int }
@@ -10,7 +10,7 @@ pub data Row { id: Int, depth: Int, rule: Text, start: Int, end: Int }
 data Attempt { end: Int?, reach: Int, rows: List<Row> = [] }
 
 pub type Model {
-  text: Text,
+  pub readonly text: Text,
   results: Map<(Text, Int), Attempt> = Map(),  // By rule and position.
   pub readonly rules_run: Int = 0,
 }
@@ -26,6 +26,31 @@ pub fn Model.parse(edit self, rules: [Rule]) -> List<Row> {
   }
 
   whole.rows
+}
+
+pub fn Model.result_count(self) -> Int { @results.size }
+
+// Keeps a result if all the bytes that it examined are still there, and still side by side.
+pub fn Model.apply(edit self, change: Edit) {
+  // For each position in the new text, where it came from. The end of the text is a position too.
+  var origins: List<Int?> = List.filled_by(@text.size + 1, at => at)
+  origins.remove_range(change.start, change.end)
+  for _ in change.text.bytes { origins.insert(change.start, none) }
+  @text = @text[..change.start] + change.text + @text[change.end..]
+
+  for (name, at), known in replace(edit @results, Map()) {
+    // A result that examined nothing has no byte to follow, and stays put at an edit's start.
+    new_at = if known.reach == at == change.start { at } else { origins.find(at) else continue }
+    examined: List<Int?> = List.filled_by(known.reach - at, offset => at + offset)
+    if origins[new_at..].first_items(examined.size) != examined { continue }
+
+    shift = new_at - at
+    @results[(name, new_at)] = Attempt {
+      end: known.end.map(end => end + shift),
+      reach: known.reach + shift,
+      rows: known.rows.map(row => Row { ..row, start: row.start + shift, end: row.end + shift }),
+    }
+  }
 }
 
 fn Model.attempt(edit self, rules: [Rule], expr: Expr, at: Int) -> Attempt {

@@ -1,0 +1,47 @@
+// Edits as callers write them, and the check that they fit the text.
+
+import ./splice { Splice }
+
+// Replaces the bytes from `start` up to but not including `end` with `text`.
+pub data Edit { start: Int, end: Int, text: Text }
+
+pub fn Edit.insert(at: Int, take text: Text) -> Edit { Edit { start: at, end: at, text } }
+
+pub fn Edit.delete(start: Int, end: Int) -> Edit { Edit { start, end, text: "" } }
+
+// Why a list of edits was refused. Each case holds the index of the first edit that didn't fit.
+pub type EditError = out_of_range(Size) | splits_character(Size)
+
+EditError is Shown {
+  fn text(self) -> Text {
+    match self {
+      :out_of_range(index) => "the range of edit {index} is backward or outside the text"
+      :splits_character(index) => "edit {index} starts or ends inside a character"
+    }
+  }
+}
+
+// Fails unless each edit fits the text that the ones before it would leave.
+pub fn check_all(text: Str, edits: [Edit]) fails EditError {
+  // A single keystroke isn't worth a copy of the text.
+  if edits is [only] { return check(text, only, 0) }
+
+  var draft = copy text
+  for index, change in edits {
+    check(draft, change, index)
+    _ = apply(edit draft, change)
+  }
+}
+
+fn check(text: Str, change: Edit, index: Size) fails EditError {
+  if not 0 <= change.start <= change.end <= text.size { fail :out_of_range(index) }
+  if not text.is_boundary(change.start) or not text.is_boundary(change.end) {
+    fail :splits_character(index)
+  }
+}
+
+// Makes an edit that has been checked.
+pub fn apply(edit text: Text, change: Edit) -> Splice {
+  text.replace_range(change.start, change.end, change.text)
+  Splice { start: change.start, end: change.end, new_end: change.start + change.text.size }
+}

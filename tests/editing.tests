@@ -1,0 +1,58 @@
+// Edits whose effects were worked out by hand.
+
+import reparser { Edit, Expr, Parser, Work }
+import ./samples { grammar_of, lists, shown }
+
+test "a match isn't reused if its lookahead saw the edited character" {
+  var parser = Parser.new(lists(), "if x")
+  expect shown(parser.apply([Edit.delete(2, 3)]).tree) == "(file 0..3 (word 0..3))"
+}
+
+test "a match isn't reused if an alternative that failed saw the edited character" {
+  grammar = grammar_of([
+    ("top", :sequence([:rule("head"), :zero_or_more(:any_char)])),
+    ("head", :choice([:rule("long"), :literal("a")])),
+    ("long", :literal("abcde!")),
+  ])
+
+  var parser = Parser.new(grammar, "abcde?")
+  expect shown(parser.tree()) == "(top 0..6 (head 0..1))"
+  expect shown(parser.apply([Edit.insert(5, "!")]).tree) == "(top 0..7 (head 0..6 (long 0..6)))"
+}
+
+test "a match that saw the end of the text isn't reused after an append" {
+  var parser = Parser.new(lists(), "")
+  expect shown(parser.apply([Edit.insert(0, "if")]).tree) == "(file 0..2 (keyword 0..2))"
+  expect shown(parser.apply([Edit.insert(2, "s")]).tree) == "(file 0..3 (word 0..3))"
+}
+
+test "the counts say what was kept, discarded, reused and evaluated" {
+  line = Expr.sequence([:one_or_more(:range('a', 'z')), :literal("\n")])
+  grammar = grammar_of([("top", :zero_or_more(:rule("line"))), ("line", line)])
+
+  // The five results are the top, three lines, and the line that isn't there at the end.
+  var parser = Parser.new(grammar, "a\nb\nc\n")
+  expect parser.apply([Edit.insert(3, "x")]).work
+    == Work { kept: 3, discarded: 2, reused: 3, evaluated: 2 }
+  expect parser.apply([]).work == Work { kept: 5, reused: 1 }
+  expect parser.apply([Edit.insert(3, "")]).work == Work { kept: 5, reused: 1 }
+}
+
+test "each edit's range refers to the text that the earlier ones leave" {
+  var parser = Parser.new(lists(), "a")
+  _ = parser.apply([Edit.insert(0, "(b "), Edit.insert(4, ")")])
+  expect parser.text == "(b a)"
+}
+
+test "edits that are refused change nothing" {
+  var parser = Parser.new(lists(), "a ;é")
+  outside =
+    each(Edit.delete(-1, 0), Edit.delete(2, 1), Edit.insert(6, ""), Edit.delete(0, Int.max_value()))
+  expect parser.apply([outside]) fails :out_of_range(0)
+  expect parser.apply([Edit.delete(0, 1), outside]) fails :out_of_range(1)
+  expect parser.apply([Edit.delete(4, 5)]) fails :splits_character(0)
+  expect parser.apply([Edit.insert(0, "é"), Edit.delete(0, 1)]) fails :splits_character(1)
+
+  expect parser.text == "a ;é"
+  expect parser.apply([]).work.evaluated == 0
+}
