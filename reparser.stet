@@ -3,6 +3,7 @@
 
 pub module
 
+import ./src/difference
 import ./src/edits
 import ./src/grammar
 import ./src/parser
@@ -19,6 +20,7 @@ pub type Edit = edits.Edit
 pub type EditError = edits.EditError
 pub type Update = update.Update
 pub type Work = update.Work
+pub type Replaced = difference.Replaced
 
 pub type Tree = tree.Tree
 pub type Node = tree.Node

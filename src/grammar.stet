@@ -91,7 +91,7 @@ fn Builder.add_expr(edit self, expr: Expr) -> Size fails GrammarError {
     :rule(name) => return @rule_ops.get(name) else fail :unknown_rule(name)
     :sequence([]) => :literal("")
     :sequence(parts) => return @add_chain(parts, (first, rest) => :sequence(first, rest))
-    :choice([]) => :unless(@add(:literal("")))
+    :choice([]) => :char_in([])
     :choice(options) => return @add_chain(options, (first, rest) => :choice(first, rest))
     :optional(inner) => :choice(@add_expr(inner), @add(:literal("")))
     :zero_or_more(inner) => :repeat(@add_expr(inner))

@@ -25,7 +25,13 @@ type Stage =
   | first
   | rest_of_sequence(Outcome)  // Holds the match of the first part.
   | other_choice(Size)         // Holds how much the failed alternative examined.
-  | next_item(Size, Outcome)   // Holds what's repeated, and the match of the items so far.
+  | next_item(Repetition)
+
+// A repetition is remembered in stretches, each of which ends with the first item that runs past
+// the end of a memo block. So a reparse takes one step for each unchanged block of a long list, and
+// not one for each item. Blocks move with the text, so new stretches soon line up with the old
+// ones.
+data Repetition { item: Size, earlier: Outcome, stretch: Outcome, block_end: Size }
 
 type Step = done(Outcome) | call(Frame, Goal)
 
@@ -56,7 +62,7 @@ fn Machine.begin(edit self, program: Program, text: [u8], goal: Goal) -> Step {
     :literal(literal) => :done(terminals.match_literal(literal, text, goal.at))
     :char_in(ranges) => :done(terminals.match_char(ranges, text, goal.at))
     :sequence(first, _) | :choice(first, _) | :unless(first) => goal.call(first, 0, :first)
-    :repeat(item) => goal.call(item, 0, :next_item(item, Outcome.matched(0, 0)))
+    :repeat(item) => @begin_stretch(goal, item, Outcome.matched(0, 0))
     :rule(body, _) => :done(@recall(goal) else return goal.call(body, 0, :first))
   }
 }
@@ -68,14 +74,7 @@ fn Machine.resume(edit self, program: Program, take frame: Frame, take outcome: 
     :first => @after_first(program, goal, outcome)
     :rest_of_sequence(first) => :done(first.then(outcome, edit @ids))
     :other_choice(examined) => :done(outcome.also_examining(examined))
-    :next_item(item, items) => {
-      if not outcome.is_match {
-        return :done(items.also_examining(items.size + outcome.examined))
-      }
-
-      longer = items.then(outcome, edit @ids)
-      goal.call(item, longer.size, :next_item(item, longer))
-    }
+    :next_item(repetition) => @after_item(goal, repetition, outcome)
   }
 }
 
@@ -87,12 +86,49 @@ fn Machine.after_first(edit self, program: Program, goal: Goal, take first: Outc
     :unless(_) => :done(first.negated())
     :rule(_, makes_node) => {
       outcome = if makes_node { first.in_node(goal.op, edit @ids) } else { first }
-      @evaluated += 1
-      @remember(goal, outcome)
+
+      // A result that examined nothing has no text to move with, and is the same everywhere.
+      if outcome.examined > 0 {
+        @evaluated += 1
+        @remember(goal, outcome)
+      }
+
       :done(outcome)
     }
     :literal(_) | :char_in(_) | :repeat(_) => panic("these never wait for a first operand")
   }
+}
+
+// Skips the remembered stretches that follow `earlier`, and then tries another item.
+fn Machine.begin_stretch(edit self, goal: Goal, item: Size, take earlier: Outcome) -> Step {
+  while @recall(goal.moved(earlier.size)) is some(stretch) {
+    earlier = earlier.then(stretch, edit @ids)
+  }
+
+  block_end = @memo.block_end(goal.at + earlier.size)
+  goal.call_item(Repetition { item, earlier, stretch: Outcome.matched(0, 0), block_end })
+}
+
+fn Machine.after_item(
+  edit self,
+  goal: Goal,
+  take repetition: Repetition,
+  take outcome: Outcome,
+) -> Step {
+  Repetition { item, earlier, stretch, block_end } = take repetition
+  if not outcome.is_match {
+    examined = stretch.size + outcome.examined
+    return :done(earlier.then(stretch.also_examining(examined), edit @ids))
+  }
+
+  longer = stretch.then(outcome, edit @ids)
+  if goal.at + earlier.size + longer.size <= block_end {
+    return goal.call_item(Repetition { item, earlier, stretch: longer, block_end })
+  }
+
+  @remember(goal.moved(earlier.size), longer)
+  so_far = earlier.then(longer, edit @ids)
+  @begin_stretch(goal, item, so_far)
 }
 
 fn Machine.recall(edit self, goal: Goal) -> Outcome? {
@@ -109,3 +145,11 @@ fn Machine.remember(edit self, goal: Goal, outcome: Outcome) {
 fn Goal.call(self, operand: Size, offset: Size, take stage: Stage) -> Step {
   :call(Frame { goal: self, stage }, Goal { op: operand, at: @at + offset })
 }
+
+fn Goal.call_item(self, take repetition: Repetition) -> Step {
+  item = repetition.item
+  offset = repetition.earlier.size + repetition.stretch.size
+  @call(item, offset, :next_item(repetition))
+}
+
+fn Goal.moved(self, offset: Size) -> Goal { Goal { op: @op, at: @at + offset } }

@@ -45,6 +45,10 @@ pub fn Memo.put(edit self, op: Size, at: Size, take entry: Entry) {
   block.entries.put(Slot { op, offset }, entry)
 }
 
+pub fn Memo.block_end(self, at: Size) -> Size {
+  @blocks.get(@block_index(at) + 1)?.start else @text_size
+}
+
 fn Memo.block_index(self, at: Size) -> Size {
   @blocks.partition_point(block => block.start <= at) - 1
 }

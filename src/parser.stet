@@ -31,6 +31,7 @@ pub fn parse_in_blocks(grammar: Grammar, take text: Text, block_size: BlockSize)
 pub fn Parser.apply(edit self, edits: [Edit]) -> Update fails EditError {
   text_edits.check_all(@text, edits)
 
+  previous = @tree()
   remembered = @machine.memo.result_count()
   for change in edits { @machine.memo.apply(text_edits.apply(edit @text, change)) }
   kept = @machine.memo.result_count()
@@ -43,7 +44,7 @@ pub fn Parser.apply(edit self, edits: [Edit]) -> Update fails EditError {
     evaluated: @machine.evaluated,
   }
 
-  Update.new(@tree(), work)
+  Update.new(previous, @tree(), work)
 }
 
 // Returns the tree of the current text, in constant time.

@@ -13,6 +13,7 @@ pub fn match_literal(literal: [u8], text: [u8], at: Size) -> Outcome {
 }
 
 pub fn match_char(ranges: [CharRange], text: [u8], at: Size) -> Outcome {
+  if ranges.is_empty() { return Outcome.mismatched(0) }
   (char, size) = text.decode_char(at) else return Outcome.mismatched(1)
   if ranges.any(range => range.low <= char <= range.high) {
     Outcome.matched(size, size)

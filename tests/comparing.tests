@@ -7,6 +7,8 @@ import ./generate { random_edit, random_rules, random_text }
 import ./model { Model, Row }
 import ./samples { shown }
 
+const one_block = 1000  // No text here is this long.
+
 fn rows_of(tree: Tree) -> List<Row> {
   var rows = List<Row>()
   add_rows(tree.root() catch _ { return [] }, 0, edit rows)
@@ -14,12 +16,36 @@ fn rows_of(tree: Tree) -> List<Row> {
 }
 
 fn add_rows(node: Node, depth: Int, edit rows: List<Row>) {
-  range = node.range()
-  rows.push(Row { id: node.id(), depth, rule: node.rule(), start: range.start, end: range.end })
+  rows.push(row_of(node, depth))
   for child in node.children() { add_rows(child, depth + 1, edit rows) }
 }
 
+fn row_of(node: Node, depth: Int) -> Row {
+  Row { id: node.id(), depth, rule: node.rule(), start: node.range().start, end: node.range().end }
+}
+
+// Whether `nodes` are just the rows whose ids `others` doesn't have.
+fn are_only_in(nodes: [Node], rows: [Row], others: [Row]) -> Bool {
+  only = rows.filter(row => not others.any(other => other.id == row.id))
+  nodes.map(node => row_of(node, 0)) == only.map(row => Row { ..row, depth: 0 })
+}
+
 fn without_ids(rows: [Row]) -> List<Row> { rows.map(row => Row { ..row, id: 0 }) }
+
+// The package and the model number their nodes differently, but have to agree on which are the
+// same.
+type IdPairs { by_ours: Map<Int, Int> = Map(), by_models: Map<Int, Int> = Map() }
+
+// Returns whether each id on one side has only ever been paired with one id on the other.
+fn IdPairs.add(edit self, ours: [Row], models: [Row]) -> Bool {
+  for index, row in ours {
+    model_id = models[index].id
+    if @by_ours.get_or_insert(row.id, model_id) != model_id { return false }
+    if @by_models.get_or_insert(model_id, row.id) != row.id { return false }
+  }
+
+  Set.of(ours.map(row => row.id)).size == ours.size
+}
 
 test "a fresh parse gives the model's tree" (seed: u64) {
   var rng = random.new(seed)
@@ -37,10 +63,13 @@ test "a series of edits has the same effects as in the model" (seed: u64) {
   rules = random_rules(edit rng)
   grammar = Grammar.new(rules)
   var model = Model.new(random_text(edit rng, 24))
-  var parser = parse_in_blocks(grammar, model.text, each(1, 4, 1000))
-  _ = model.parse(rules)
+  block_size = each(1, 4, one_block)
+  var parser = parse_in_blocks(grammar, model.text, block_size)
+  var id_pairs = IdPairs {}
+  expect id_pairs.add(rows_of(parser.tree()), model.parse(rules))
 
   for _ in 0..12 {
+    before = rows_of(parser.tree())
     earlier = copy model
     var edits = List<Edit>()
     for _ in 0..(if rng.below(2) == 0 { 1 } else { rng.below(5) }) {
@@ -50,15 +79,24 @@ test "a series of edits has the same effects as in the model" (seed: u64) {
     }
 
     kept = model.result_count()
-    _ = model.parse(rules)
     update = parser.apply(edits)
+    after = rows_of(update.tree)
     expect parser.text == model.text
 
     var fresh = Model.new(model.text)
-    expect without_ids(rows_of(update.tree)) == without_ids(fresh.parse(rules))
+    expect without_ids(after) == without_ids(fresh.parse(rules))
     expect shown(update.tree) == shown(Parser.new(grammar, model.text).tree())
 
-    expect update.work.evaluated == model.rules_run - earlier.rules_run
-    expect update.work.kept == kept and update.work.discarded == earlier.result_count() - kept
+    expect id_pairs.add(after, model.parse(rules))
+    expect are_only_in(update.replaced().removed, before, after)
+    expect are_only_in(update.replaced().added, after, before)
+
+    work = update.work
+    expect work.evaluated == model.rules_run - earlier.rules_run
+
+    // With several blocks, the package also keeps stretches of items, which the model doesn't have.
+    discarded = earlier.result_count() - kept
+    expect work.kept >= kept and work.discarded >= discarded
+    if block_size == one_block { expect work.kept == kept and work.discarded == discarded }
   }
 }

@@ -1,6 +1,7 @@
 // Edits whose effects were worked out by hand.
 
 import reparser { Edit, Expr, Parser, Work }
+import ../src/parser { parse_in_blocks }
 import ./samples { grammar_of, lists, shown }
 
 test "a match isn't reused if its lookahead saw the edited character" {
@@ -55,4 +56,32 @@ test "edits that are refused change nothing" {
 
   expect parser.text == "a ;é"
   expect parser.apply([]).work.evaluated == 0
+}
+
+test "an edit in a long list doesn't visit every item" {
+  var parser = Parser.new(lists(), "(a b)\n".repeat(20_000))
+  for at in [1, 60_002, 119_997] {
+    work = parser.apply([Edit.insert(at, "x")]).work
+    expect work.evaluated < 10 and work.reused < 1_000
+  }
+
+  expect shown(parser.tree()) == shown(Parser.new(lists(), parser.text).tree())
+}
+
+test "a list that's typed an item at a time is as cheap to edit as one that's loaded" {
+  var parser = parse_in_blocks(lists(), "", 64)
+  is_typed_backward = each(false, true)
+  for _ in 0..1000 {
+    _ = parser.apply([Edit.insert(if is_typed_backward { 0 } else { parser.text.size }, "(a)")])
+  }
+
+  expect parser.apply([Edit.insert(1501, "x")]).work.reused < 150
+}
+
+test "a rule that examines no text is neither remembered nor counted" {
+  item = Expr.choice([:rule("never"), :any_char])
+  grammar = grammar_of([("top", :zero_or_more(item)), ("never", :choice([]))])
+  var parser = parse_in_blocks(grammar, "aaaa", each(1, 100))
+  update = parser.apply([Edit.insert(0, "bb")])
+  expect shown(update.tree) == "(top 0..6)" and update.work.evaluated == 1
 }

@@ -39,8 +39,7 @@ pub fn Model.apply(edit self, change: Edit) {
   @text = @text[..change.start] + change.text + @text[change.end..]
 
   for (name, at), known in replace(edit @results, Map()) {
-    // A result that examined nothing has no byte to follow, and stays put at an edit's start.
-    new_at = if known.reach == at == change.start { at } else { origins.find(at) else continue }
+    new_at = origins.find(at) else continue
     examined: List<Int?> = List.filled_by(known.reach - at, offset => at + offset)
     if origins[new_at..].first_items(examined.size) != examined { continue }
 
@@ -55,12 +54,9 @@ pub fn Model.apply(edit self, change: Edit) {
 
 fn Model.attempt(edit self, rules: [Rule], expr: Expr, at: Int) -> Attempt {
   match expr {
-    :literal(text) => {
-      chars = text.char_list().map(char => Expr.range(char, char))
-      @attempt(rules, :sequence(chars), at)
-    }
+    :literal(text) => @attempt(rules, :sequence(single_chars(text)), at)
     :range(low, high) => @one_char(at, char => low <= char <= high)
-    :one_of(chars) => @one_char(at, char => chars.char_list().has(char))
+    :one_of(chars) => @attempt(rules, :choice(single_chars(chars)), at)
     :any_char => @one_char(at, _ => true)
     :rule(name) => @rule(rules, name, at)
     :sequence(parts) => {
@@ -107,6 +103,8 @@ fn Model.attempt(edit self, rules: [Rule], expr: Expr, at: Int) -> Attempt {
   }
 }
 
+fn single_chars(text: Str) -> List<Expr> { text.char_list().map(char => Expr.range(char, char)) }
+
 fn Model.one_char(self, at: Int, accepts: fn(Char) -> Bool) -> Attempt {
   (char, size) = @text.bytes.decode_char(at) else return Attempt { end: none, reach: at + 1 }
   Attempt { end: if accepts(char) { at + size } else { none }, reach: at + size }
@@ -118,6 +116,8 @@ fn Model.rule(edit self, rules: [Rule], name: Str, at: Int) -> Attempt {
 
   rule = rules.first_where(each => each.name == name) else panic("the grammar was accepted")
   var tried = @attempt(rules, rule.body, at)
+  if tried.reach == at { return tried }  // It has no text to be kept with.
+
   @rules_run += 1
   if not rule.is_hidden and tried.end is some(end) and end > at {
     tried.rows.insert(0, Row { id: @rules_run, depth: 0, rule: name, start: at, end })
