@@ -7,6 +7,7 @@ import ./machine { Machine }
 import ./memo { BlockSize, Memo }
 import ./outcome { Outcome }
 import ./tree { SyntaxError, Top, Tree }
+import ./unedited { Unedited }
 import ./update { Update, Work }
 
 // An edit rebuilds one block and steps over the others, and this balances those two costs.
@@ -33,9 +34,14 @@ pub fn Parser.apply(edit self, edits: [Edit]) -> Update fails EditError {
 
   previous = @tree()
   remembered = @machine.memo.result_count()
-  for change in edits { @machine.memo.apply(text_edits.apply(edit @text, change)) }
-  kept = @machine.memo.result_count()
+  var unedited = Unedited.new(@text.size)
+  for change in edits {
+    splice = text_edits.apply(edit @text, change)
+    @machine.memo.apply(splice)
+    unedited.apply(splice)
+  }
 
+  kept = @machine.memo.result_count()
   @outcome = @machine.run(@grammar.program.value, @text)
   work = Work {
     kept,
@@ -44,7 +50,7 @@ pub fn Parser.apply(edit self, edits: [Edit]) -> Update fails EditError {
     evaluated: @machine.evaluated,
   }
 
-  Update.new(previous, @tree(), work)
+  Update.new(previous, @tree(), unedited, work)
 }
 
 // Returns the tree of the current text, in constant time.

@@ -1,7 +1,9 @@
 // What a caller is told after a reparse.
 
+import ./changes
 import ./difference { Replaced }
-import ./tree { Tree }
+import ./tree { Range, Tree }
+import ./unedited { Unedited }
 
 // Counts of results. A result is one rule's match or mismatch at one place. A repetition has
 // results too, each for a stretch of its items, and those count in all but `evaluated`.
@@ -12,10 +14,34 @@ pub data Work {
   evaluated: Size = 0,  // Results that had to be worked out.
 }
 
-pub type Update { pub readonly tree: Tree, pub readonly work: Work, previous: Tree }
+pub type Update {
+  pub readonly tree: Tree,
+  // The parts of the new text that were edited or are now parsed differently. They're in order, and
+  // don't touch. One is empty if text was only deleted there.
+  pub readonly changed_ranges: List<Range>,
+  // How many of the tree's nodes were in the previous tree too.
+  pub readonly reused_nodes: Size,
+  pub readonly work: Work,
+  previous: Tree,
+}
 
-internal fn Update.new(take previous: Tree, take tree: Tree, work: Work) -> Update {
-  Update { tree, work, previous }
+internal fn Update.new(
+  take previous: Tree,
+  take tree: Tree,
+  unedited: Unedited,
+  work: Work,
+) -> Update {
+  (changed_ranges, reused_nodes): (List<Range>, Size) = match (previous.top, tree.top) {
+    (:root(_), :root(root)) => {
+      replaced = difference.between(previous, tree)
+      (changes.changed_ranges(replaced, unedited), root.piece.node_count - replaced.added.size)
+    }
+    (:error(_), :error(_)) => (unedited.gaps(), 0)
+    (:root(_), :error(_)) | (:error(_), :root(_)) =>
+      ([Range { start: 0, end: unedited.text_size }], 0)
+  }
+
+  Update { tree, changed_ranges, reused_nodes, work, previous }
 }
 
 // Lists the nodes that left and joined the tree. Every other node has kept its id. This is only

@@ -1,10 +1,10 @@
 // Compares the package with the model, on random grammars, texts and edits.
 
 import random
-import reparser { Edit, Grammar, Node, Parser, Tree }
+import reparser { Grammar, Node, Parser, Tree }
 import ../src/parser { parse_in_blocks }
-import ./generate { random_edit, random_rules, random_text }
-import ./model { Model, Row }
+import ./generate { random_edits, random_rules, random_text }
+import ./model { Model, Origins, Row }
 import ./samples { shown }
 
 const one_block = 1000  // No text here is this long.
@@ -71,13 +71,8 @@ test "a series of edits has the same effects as in the model" (seed: u64) {
   for _ in 0..12 {
     before = rows_of(parser.tree())
     earlier = copy model
-    var edits = List<Edit>()
-    for _ in 0..(if rng.below(2) == 0 { 1 } else { rng.below(5) }) {
-      change = random_edit(edit rng, model.text)
-      model.apply(change)
-      edits.push(change)
-    }
-
+    edits = random_edits(edit rng, model.text)
+    for change in edits { model.apply(change) }
     kept = model.result_count()
     update = parser.apply(edits)
     after = rows_of(update.tree)
@@ -90,6 +85,7 @@ test "a series of edits has the same effects as in the model" (seed: u64) {
     expect id_pairs.add(after, model.parse(rules))
     expect are_only_in(update.replaced().removed, before, after)
     expect are_only_in(update.replaced().added, after, before)
+    expect update.reused_nodes == after.count(row => before.any(other => other.id == row.id))
 
     work = update.work
     expect work.evaluated == model.rules_run - earlier.rules_run
@@ -98,5 +94,36 @@ test "a series of edits has the same effects as in the model" (seed: u64) {
     discarded = earlier.result_count() - kept
     expect work.kept >= kept and work.discarded >= discarded
     if block_size == one_block { expect work.kept == kept and work.discarded == discarded }
+  }
+}
+
+test "the changed ranges are the model's, and leave nothing stale on an editor's screen" (
+  seed: u64,
+) {
+  var rng = random.new(seed)
+  var parser = parse_in_blocks(Grammar.new(random_rules(edit rng)), random_text(edit rng, 24), 4)
+  for _ in 0..12 {
+    before = rows_of(parser.tree())
+    edits = random_edits(edit rng, parser.text)
+    var origins = Origins.new(parser.text)
+    for change in edits { origins.apply(change) }
+
+    ranges = parser.apply(edits).changed_ranges
+    after = rows_of(parser.tree())
+    for at, is_changed in origins.changed_bytes(before, after) {
+      is_reported = ranges.any(range => range.start <= at < range.end)
+      expect is_reported == is_changed
+      expect is_reported or origins.looks_the_same(at, before, after)
+    }
+
+    for at in 0..=parser.text.size {
+      if origins.is_seam(at) { expect ranges.any(range => range.start <= at <= range.end) }
+    }
+
+    for index, range in ranges {
+      expect 0 <= range.start <= range.end <= parser.text.size
+      expect range.start < range.end or origins.is_seam(range.start)
+      expect index == 0 or ranges[index - 1].end < range.start
+    }
   }
 }

@@ -11,7 +11,17 @@ pub fn random_text(edit rng: Rng, max_chars: Int) -> Text {
   Text.from_chars(List.filled_by(rng.below(max_chars + 1), _ => alphabet[rng.below(alphabet.size)]))
 }
 
-pub fn random_edit(edit rng: Rng, text: Str) -> Edit {
+// Returns edits for one reparse, each of which fits the text that those before it leave.
+pub fn random_edits(edit rng: Rng, take text: Text) -> List<Edit> {
+  count = if rng.below(2) == 0 { 1 } else { rng.below(5) }
+  List.filled_by(count, _ => {
+    change = random_edit(edit rng, text)
+    text.replace_range(change.start, change.end, change.text)
+    change
+  })
+}
+
+fn random_edit(edit rng: Rng, text: Str) -> Edit {
   boundaries = List.filled_by(text.size + 1, at => at).filter(at => text.is_boundary(at))
   first = rng.below(boundaries.size)
   max_chars = if rng.below(6) == 0 { 9 } else { 1 }

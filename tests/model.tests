@@ -32,16 +32,14 @@ pub fn Model.result_count(self) -> Int { @results.size }
 
 // Keeps a result if all the bytes that it examined are still there, and still side by side.
 pub fn Model.apply(edit self, change: Edit) {
-  // For each position in the new text, where it came from. The end of the text is a position too.
-  var origins: List<Int?> = List.filled_by(@text.size + 1, at => at)
-  origins.remove_range(change.start, change.end)
-  for _ in change.text.bytes { origins.insert(change.start, none) }
+  var origins = Origins.new(@text)
+  origins.apply(change)
   @text = @text[..change.start] + change.text + @text[change.end..]
 
   for (name, at), known in replace(edit @results, Map()) {
-    new_at = origins.find(at) else continue
+    new_at = origins.positions.find(at) else continue
     examined: List<Int?> = List.filled_by(known.reach - at, offset => at + offset)
-    if origins[new_at..].first_items(examined.size) != examined { continue }
+    if origins.positions[new_at..].first_items(examined.size) != examined { continue }
 
     shift = new_at - at
     @results[(name, new_at)] = Attempt {
@@ -127,3 +125,52 @@ fn Model.rule(edit self, rules: [Rule], name: Str, at: Int) -> Attempt {
   @results[key] = tried
   tried
 }
+
+// For each position in an edited text, where it came from. The end of the text is a position too.
+pub type Origins { positions: List<Int?> }
+
+pub fn Origins.new(text: Str) -> Origins {
+  Origins { positions: List.filled_by(text.size + 1, at => at) }
+}
+
+pub fn Origins.apply(edit self, change: Edit) {
+  @positions.remove_range(change.start, change.end)
+  for _ in change.text.bytes { @positions.insert(change.start, none) }
+}
+
+// Returns whether each byte of the new text is changed, as README.md defines that.
+pub fn Origins.changed_bytes(self, before: [Row], after: [Row]) -> List<Bool> {
+  all = List.filled_by(@positions.size - 1, at => at)
+  unedited = all.filter(at => @positions[at] is not none)
+  var old_rules = Map<List<Int>, List<Text>>(), new_rules = Map<List<Int>, List<Text>>()
+  for row in before {
+    bytes = all.filter(at => @positions[at] is some(origin) and row.covers(origin))
+    old_rules.get_or_insert(bytes, []).push(row.rule)
+  }
+
+  for row in after {
+    new_rules.get_or_insert(unedited.filter(at => row.covers(at)), []).push(row.rule)
+  }
+
+  differing = (old_rules.keys() + new_rules.keys()).filter(
+    bytes => old_rules.get(bytes) != new_rules.get(bytes)
+  )
+  all.map(at => @positions[at] is none or differing.any(bytes => bytes.has(at)))
+}
+
+// Whether a byte of the new text is an old one, with the same rules around it as it had.
+pub fn Origins.looks_the_same(self, at: Int, before: [Row], after: [Row]) -> Bool {
+  @positions[at] is some(origin) and rules_around(before, origin) == rules_around(after, at)
+}
+
+// Whether the bytes on either side of a position weren't neighbors before.
+pub fn Origins.is_seam(self, at: Int) -> Bool {
+  left = if at == 0 { -1 } else { @positions[at - 1] else return true }
+  @positions[at] != left + 1
+}
+
+fn rules_around(rows: [Row], at: Int) -> List<Text> {
+  rows.filter(row => row.covers(at)).map(row => row.rule)
+}
+
+fn Row.covers(self, at: Int) -> Bool { @start <= at < @end }

@@ -48,3 +48,27 @@ test "an edit at the bottom of a very deep tree replaces each list around it" {
   replaced = parser.apply([Edit.insert(depth, "a")]).replaced()
   expect replaced.removed.size == depth + 1 and replaced.added.size == depth + 2
 }
+
+fn changed_texts(text: Str, edits: [Edit]) -> List<Text> {
+  var parser = Parser.new(lists(), text)
+  update = parser.apply(edits)
+  update.changed_ranges.map(range => copy parser.text[range.start..range.end])
+}
+
+test "an edit that keeps the structure changes only its own text" {
+  expect changed_texts("(ab) (cd)", [Edit.insert(2, "x"), Edit.insert(10, " y")]) == ["x", " y"]
+  expect changed_texts("(abc)", [Edit.delete(2, 3)]) == [""]
+  expect changed_texts("(abc)", [Edit.insert(2, "x"), Edit.delete(2, 3)]) == []
+}
+
+test "text that's parsed differently is changed too" {
+  expect changed_texts("a (b) c\nd", [Edit.insert(2, ";")]) == [";(b) c"]
+  expect changed_texts("(a if b)", [Edit.insert(5, "s")]) == ["ifs"]
+  expect changed_texts("(a b c d)", [Edit.delete(4, 5)]) == ["bc"]
+}
+
+test "the whole text changes when a syntax error comes or goes, but not while it stays" {
+  expect changed_texts("a b", [Edit.insert(2, "(")]) == ["a (b"]
+  expect changed_texts("a (b", [Edit.insert(4, "c")]) == ["c"]
+  expect changed_texts("a (b", [Edit.insert(4, ")")]) == ["a (b)"]
+}
