@@ -1,6 +1,8 @@
 // A grammar in the form that the parser runs: a flat list of small operations, which refer to each
 // other by position.
 
+part proofs/program
+
 pub data CharRange { low: Char, high: Char }
 
 pub type Op =
@@ -21,30 +23,68 @@ pub type Endless = left_recursion(Size) | empty_repeat(Size)
 
 // The first operations are the grammar's rules, in order, and a parse starts with the first.
 pub type Program { pub readonly ops: List<Op>, pub readonly progress: List<Progress> }
+  claim all_advance(@ops, @progress)
 
 pub fn Program.new(take ops: List<Op>) -> Program fails Endless {
   progress = rank_ops(ops)
   Program { ops, progress }
 }
 
+pub spec fn all_advance(ops: [Op], progress: [Progress]) -> Bool {
+  progress.size == ops.size
+    and every index in 0..ops.size { advances(ops[index], progress[index], progress) }
+}
+
+// Whether an operation's rank is above that of all that it may call at its own start, it only
+// repeats what can't be empty, and it doesn't wrongly deny that it can be empty itself.
+pub spec fn advances(op: Op, own: Progress, progress: [Progress]) -> Bool {
+  match op {
+    :literal(text) => own.can_be_empty or text.size > 0
+    :char_in(_) => true
+    :sequence(first, second) => {
+      is_below(first, own, progress)
+        and if progress[first].can_be_empty { can_defer_to(second, own, progress) }
+    }
+    :choice(first, second) =>
+      can_defer_to(first, own, progress) and can_defer_to(second, own, progress)
+    :repeat(item) =>
+      own.can_be_empty and is_below(item, own, progress) and not progress[item].can_be_empty
+    :unless(inner) => own.can_be_empty and is_below(inner, own, progress)
+    :rule(body, _) => can_defer_to(body, own, progress)
+  }
+}
+
+spec fn is_below(callee: Size, own: Progress, progress: [Progress]) -> Bool {
+  callee < progress.size and progress[callee].rank < own.rank
+}
+
+spec fn can_defer_to(callee: Size, own: Progress, progress: [Progress]) -> Bool {
+  is_below(callee, own, progress) and (own.can_be_empty or not progress[callee].can_be_empty)
+}
+
 // Ranks the operations in the order that a depth-first search finishes them.
 fn rank_ops(ops: [Op]) -> List<Progress> fails Endless {
+  claim if succeeds { all_advance(ops, result) }
+
   var found: List<Progress?> = List.filled_by(ops.size, _ => none)
-  var is_entered = List.filled(ops.size, false), path = List<Size>(), rank: Size = 0
-  for root in 0..ops.size {
-    if found[root] is none { path.push(root) }
-    while path.last() is some(op) {
-      is_entered[op] = true
-      match emptiness(ops[op], found) {
-        :known(can_be_empty) => {
-          found[op] = Progress { rank, can_be_empty }
-          rank += 1
-          _ = path.pop()
-        }
-        :depends_on(callee) => {
-          if is_entered[callee] { fail :left_recursion(callee) }
-          path.push(callee)
-        }
+  var pending = List.filled_by(ops.size, index => Size(ops.size - 1 - index))
+  var is_entered = List.filled(ops.size, false), rank: Size = 0
+  while pending.pop() is some(op) {
+    invariant found.size == ops.size
+    invariant every index in 0..ops.size {
+      if found[index] is some(own) { own.rank < rank and is_settled(ops[index], own, found) }
+    }
+
+    if found[op] is not none { continue }
+    is_entered[op] = true
+    match emptiness(ops[op], found) {
+      :known(can_be_empty) => {
+        found[op] = Progress { rank, can_be_empty }
+        rank += 1
+      }
+      :depends_on(callee) => {
+        if is_entered[callee] { fail :left_recursion(callee) }
+        pending.extend([op, callee])
       }
     }
   }
@@ -54,6 +94,7 @@ fn rank_ops(ops: [Op]) -> List<Progress> fails Endless {
     if op is :repeat(item) and progress[item].can_be_empty { fail :empty_repeat(index) }
   }
 
+  prove every index in 0..ops.size { found[index] == progress[index] }
   progress
 }
 
