@@ -1,0 +1,102 @@
+part of meaning
+
+// Whether two texts have the same `count` bytes, where the end of a text is unlike any byte.
+pub spec fn agree(text: [u8], at: Int, other: [u8], other_at: Int, count: Int) -> Bool {
+  0 <= at <= text.size
+    and 0 <= other_at <= other.size
+    and every index in at..at + count { text.get(index) == other.get(index - at + other_at) }
+}
+
+// A result depends on nothing but the bytes that it says it examined.
+pub proof fn meaning_is_local(
+  program: Program,
+  op: Int,
+  text: [u8],
+  at: Int,
+  other: [u8],
+  other_at: Int,
+) {
+  require agree(text, at, other, other_at, meaning(program, op, text, at).examined)
+  decreases (max(0, text.size - at), program.progress.get(op)?.rank else 0)
+  claim meaning(program, op, other, other_at) == meaning(program, op, text, at)
+
+  if not 0 <= op < program.ops.size { return }
+  match program.ops[op] {
+    :literal(literal) => literal_is_local(literal.bytes, text, at, other, other_at, 0)
+    :char_in(ranges) => char_is_local(ranges, text, at, other, other_at)
+    :sequence(first, second) => {
+      meaning_is_local(program, first, text, at, other, other_at)
+      head = meaning(program, first, text, at)
+      if head.is_match {
+        meaning_is_local(program, second, text, at + head.size, other, other_at + head.size)
+      }
+    }
+    :choice(first, second) => {
+      meaning_is_local(program, first, text, at, other, other_at)
+      if not meaning(program, first, text, at).is_match {
+        meaning_is_local(program, second, text, at, other, other_at)
+      }
+    }
+    :repeat(item) => {
+      meaning_is_local(program, item, text, at, other, other_at)
+      head = meaning(program, item, text, at)
+      if head.is_match {
+        meaning_is_local(program, op, text, at + head.size, other, other_at + head.size)
+      }
+    }
+    :unless(inner) | :rule(inner, _) => meaning_is_local(program, inner, text, at, other, other_at)
+  }
+}
+
+pub proof fn stretch_is_local(
+  program: Program,
+  item: Int,
+  text: [u8],
+  at: Int,
+  other: [u8],
+  other_at: Int,
+  size: Int,
+) {
+  require agree(text, at, other, other_at, stretch(program, item, text, at, size).examined)
+  decreases max(0, size)
+  claim stretch(program, item, other, other_at, size) == stretch(program, item, text, at, size)
+
+  if size <= 0 { return }
+  meaning_is_local(program, item, text, at, other, other_at)
+  step = meaning(program, item, text, at).size
+  if step > 0 {
+    stretch_is_local(program, item, text, at + step, other, other_at + step, size - step)
+  }
+}
+
+proof fn literal_is_local(
+  literal: [u8],
+  text: [u8],
+  at: Int,
+  other: [u8],
+  other_at: Int,
+  done: Int,
+) {
+  require agree(text, at, other, other_at, literal_meaning(literal, text, at, done).examined)
+  decreases max(0, literal.size - done)
+  claim literal_meaning(literal, other, other_at, done) == literal_meaning(literal, text, at, done)
+
+  if 0 <= done < literal.size and text.get(at + done) == literal[done] {
+    literal_is_local(literal, text, at, other, other_at, done + 1)
+  }
+}
+
+proof fn char_is_local(ranges: [CharRange], text: [u8], at: Int, other: [u8], other_at: Int) {
+  require agree(text, at, other, other_at, char_meaning(ranges, text, at).examined)
+  claim char_meaning(ranges, other, other_at) == char_meaning(ranges, text, at)
+
+  if ranges.size == 0 { return }
+  prove text.get(at) == other.get(other_at)
+  lead = text.get(at) else return
+  size = utf8_width(lead)
+  prove text.get(at + size - 1) == other.get(other_at + size - 1)
+  if at + size <= text.size {
+    prove every index in 0..size { text.get(at + index) == other.get(other_at + index) }
+    prove text[at..at + size] == other[other_at..other_at + size]
+  }
+}
