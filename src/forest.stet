@@ -1,6 +1,10 @@
 // How nodes are stored. Nothing here ever changes or holds a position in the text, so a remembered
 // result and any number of trees can share a node, each at its own position.
 
+part proofs/forest
+
+import ./meaning { Span, moved, moved_join }
+
 // One node, or several side by side. It runs from the first one's start to the last one's end.
 pub data Piece { id: Size, size: Size, node_count: Size, shape: Shape }
 
@@ -22,6 +26,10 @@ fn Ids.next(edit self) -> Size {
 }
 
 pub fn node(rule: Size, size: Size, take children: Forest?, edit ids: Ids) -> Forest {
+  claim spans(result)
+    == [Span { rule, start: 0, end: size, descendants: spans(old children).size }]
+      + spans(old children)
+
   node_count = 1 + (children?.piece.node_count else 0)
   piece = Piece { id: ids.next(), size, node_count, shape: :node(rule, children) }
   Forest { start: 0, piece: Frozen.of(piece) }
@@ -35,7 +43,10 @@ pub fn empty_root() -> Forest {
 
 // Puts two forests side by side in constant time, after moving the second along by `distance`.
 pub fn join(take first: Forest?, take second: Forest?, distance: Size, edit ids: Ids) -> Forest? {
+  claim spans(result) == spans(old first) + moved(spans(old second), distance)
+
   var right = second else return first
+  proof spans_move_with_piece(right.piece.value, right.start, distance)
   right.start += distance
   var left = first else return right
 
@@ -64,4 +75,20 @@ pub fn Forest.each_part(self, visit: fn(take Forest)) {
 
 fn Forest.moved(self, distance: Size) -> Forest {
   Forest { start: @start + distance, piece: @piece }
+}
+
+// The nodes that a forest stands for.
+pub spec fn spans(nodes: Forest?) -> [Span] {
+  if nodes is some(place) { place.piece.spans_at(place.start) } else { [] }
+}
+
+spec fn Piece.spans_at(self, start: Int) -> [Span] {
+  match @shape {
+    :node(rule, children) => {
+      inside = if children is some(child) { child.piece.spans_at(start + child.start) } else { [] }
+      [Span { rule, start, end: start + @size, descendants: inside.size }] + inside
+    }
+    :pair(left, right) =>
+      left.piece.spans_at(start + left.start) + right.piece.spans_at(start + right.start)
+  }
 }

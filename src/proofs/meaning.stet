@@ -100,3 +100,7 @@ proof fn char_is_local(ranges: [CharRange], text: [u8], at: Int, other: [u8], ot
     prove text[at..at + size] == other[other_at..other_at + size]
   }
 }
+
+pub proof fn moved_join(first: [Span], second: [Span], distance: Int) {
+  claim moved(first + second, distance) == moved(first, distance) + moved(second, distance)
+}
