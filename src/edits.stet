@@ -42,6 +42,8 @@ fn check(text: Str, change: Edit, index: Size) fails EditError {
 
 // Makes an edit that has been checked.
 pub fn apply(edit text: Text, change: Edit) -> Splice {
+  claim result.turns((old text).bytes, text.bytes)
+
   text.replace_range(change.start, change.end, change.text)
   Splice { start: change.start, end: change.end, new_end: change.start + change.text.size }
 }

@@ -1,9 +1,13 @@
 // Runs a Program on a text. It keeps a stack of its own, so the text can nest to any depth.
 
+part proofs/machine
+
 import ./forest { Ids }
+import ./meaning as definition { is_result, is_stretch, meaning }
 import ./memo { Entry, Memo }
 import ./outcome { Outcome }
-import ./program { Program }
+import ./program { Op, Program }
+import ./splice { Splice }
 import ./terminals
 
 // What lasts from one parse to the next. The counts are for the latest parse.
@@ -35,50 +39,89 @@ data Repetition { item: Size, earlier: Outcome, stretch: Outcome, block_end: Siz
 
 type Step = done(Outcome) | call(Frame, Goal)
 
+// Whether every remembered result is what a fresh attempt on this text would give.
+pub spec fn is_true_of(memo: Memo, program: Program, text: [u8]) -> Bool {
+  every op: Int, at: Int, entry: Entry {
+    if memo.has(op, at, entry) { is_result(program, op, text, at, entry.outcome.meaning()) }
+  }
+}
+
 // Tries the start rule at the start of the text.
 pub fn Machine.run(edit self, program: Program, text: [u8]) -> Outcome {
+  proved require is_true_of(@memo, program, text)
+  claim is_true_of(@memo, program, text) and result.meaning() == meaning(program, 0, text, 0)
+
   @revision += 1
   @reused = 0
   @evaluated = 0
 
   var stack = List<Frame>()
   var step = @begin(program, text, Goal { op: 0, at: 0 })
+  spec var goal = Goal { op: 0, at: 0 }
   loop {
+    invariant is_true_of(@memo, program, text)
+    invariant leads_to(stack, goal, program, text) and step.serves(goal, program, text)
+
     step = match take step {
       :call(frame, operand) => {
         stack.push(frame)
+        spec goal = operand
         @begin(program, text, operand)
       }
       :done(outcome) => {
         frame = stack.pop() else return outcome
-        @resume(program, frame, outcome)
+        spec goal = frame.goal
+        @resume(program, text, frame, outcome)
       }
     }
   }
 }
 
 fn Machine.begin(edit self, program: Program, text: [u8], goal: Goal) -> Step {
+  proved require is_true_of(@memo, program, text) and goal.at <= text.size
+  claim is_true_of(@memo, program, text) and result.serves(goal, program, text)
+
   match program.ops[goal.op] {
     :literal(literal) => :done(terminals.match_literal(literal, text, goal.at))
     :char_in(ranges) => :done(terminals.match_char(ranges, text, goal.at))
     :sequence(first, _) | :choice(first, _) | :unless(first) => goal.call(first, 0, :first)
-    :repeat(item) => @begin_stretch(goal, item, Outcome.matched(0, 0))
+    :repeat(item) => @begin_stretch(program, text, goal, item, Outcome.matched(0, 0))
     :rule(body, _) => :done(@recall(goal) else return goal.call(body, 0, :first))
   }
 }
 
 // Carries on with a goal, given the outcome that it was waiting for.
-fn Machine.resume(edit self, program: Program, take frame: Frame, take outcome: Outcome) -> Step {
+fn Machine.resume(
+  edit self,
+  program: Program,
+  text: [u8],
+  take frame: Frame,
+  take outcome: Outcome,
+) -> Step {
+  proved require is_true_of(@memo, program, text)
+  proved require frame.is_answered_by(outcome, program, text)
+  claim is_true_of(@memo, program, text) and result.serves(old frame.goal, program, text)
+
   goal = frame.goal
   match take frame.stage {
-    :first => @after_first(program, goal, outcome)
+    :first => @after_first(program, text, goal, outcome)
     :rest_of_sequence(first) => :done(first.then(outcome, edit @ids))
     :other_choice(examined) => :done(outcome.also_examining(examined))
-    :next_item(repetition) => @after_item(goal, repetition, outcome)
+    :next_item(repetition) => @after_item(program, text, goal, repetition, outcome)
   }
 }
 
-fn Machine.after_first(edit self, program: Program, goal: Goal, take first: Outcome) -> Step {
+fn Machine.after_first(
+  edit self,
+  program: Program,
+  text: [u8],
+  goal: Goal,
+  take first: Outcome,
+) -> Step {
+  proved require is_true_of(@memo, program, text)
+  proved require Frame { goal, stage: :first }.is_answered_by(first, program, text)
+  claim is_true_of(@memo, program, text) and result.serves(goal, program, text)
+
   match program.ops[goal.op] {
     :sequence(_, rest) if first.is_match => goal.call(rest, first.size, :rest_of_sequence(first))
     :choice(_, other) if not first.is_match => goal.call(other, 0, :other_choice(first.examined))
@@ -100,8 +143,31 @@ fn Machine.after_first(edit self, program: Program, goal: Goal, take first: Outc
 }
 
 // Skips the remembered stretches that follow `earlier`, and then tries another item.
-fn Machine.begin_stretch(edit self, goal: Goal, item: Size, take earlier: Outcome) -> Step {
+fn Machine.begin_stretch(
+  edit self,
+  program: Program,
+  text: [u8],
+  goal: Goal,
+  item: Size,
+  take earlier: Outcome,
+) -> Step {
+  proved require is_true_of(@memo, program, text)
+  proved require program.ops.get(goal.op) == :repeat(item)
+  proved require is_result(program, goal.op, text, goal.at, earlier.meaning())
+  claim is_true_of(@memo, program, text) and result.serves(goal, program, text)
+
   while @recall(goal.moved(earlier.size)) is some(stretch) {
+    invariant is_true_of(@memo, program, text)
+    invariant is_stretch(program, item, text, goal.at, earlier.meaning())
+
+    proof definition.stretches_join(
+      program,
+      item,
+      text,
+      goal.at,
+      earlier.meaning(),
+      stretch.meaning(),
+    )
     earlier = earlier.then(stretch, edit @ids)
   }
 
@@ -111,24 +177,37 @@ fn Machine.begin_stretch(edit self, goal: Goal, item: Size, take earlier: Outcom
 
 fn Machine.after_item(
   edit self,
+  program: Program,
+  text: [u8],
   goal: Goal,
   take repetition: Repetition,
   take outcome: Outcome,
 ) -> Step {
+  proved require is_true_of(@memo, program, text)
+  proved require Frame { goal, stage: :next_item(repetition) }.is_answered_by(
+    outcome, program, text,
+  )
+  claim is_true_of(@memo, program, text) and result.serves(goal, program, text)
+
   Repetition { item, earlier, stretch, block_end } = take repetition
+  start = goal.moved(earlier.size)
   if not outcome.is_match {
+    proof definition.repeat_splits(program, goal.op, item, text, goal.at, earlier.meaning())
+    proof definition.repeat_splits(program, goal.op, item, text, start.at, stretch.meaning())
     examined = stretch.size + outcome.examined
     return :done(earlier.then(stretch.also_examining(examined), edit @ids))
   }
 
+  proof definition.stretch_grows(program, item, text, start.at, stretch.meaning())
   longer = stretch.then(outcome, edit @ids)
-  if goal.at + earlier.size + longer.size <= block_end {
+  if start.at + longer.size <= block_end {
     return goal.call_item(Repetition { item, earlier, stretch: longer, block_end })
   }
 
-  @remember(goal.moved(earlier.size), longer)
+  @remember(start, longer)
+  proof definition.stretches_join(program, item, text, goal.at, earlier.meaning(), longer.meaning())
   so_far = earlier.then(longer, edit @ids)
-  @begin_stretch(goal, item, so_far)
+  @begin_stretch(program, text, goal, item, so_far)
 }
 
 fn Machine.recall(edit self, goal: Goal) -> Outcome? {

@@ -57,6 +57,13 @@ pub spec fn is_stretch(program: Program, item: Int, text: [u8], at: Int, items: 
   items.is_match and items == stretch(program, item, text, at, items.size)
 }
 
+// Whether `found` may be remembered for an operation. For a repetition, any stretch may be.
+pub spec fn is_result(program: Program, op: Int, text: [u8], at: Int, found: Meaning) -> Bool {
+  if not (0 <= op < program.ops.size and 0 <= at <= text.size) { return false }
+  if program.ops[op] is :repeat(item) { return is_stretch(program, item, text, at, found) }
+  found == meaning(program, op, text, at)
+}
+
 spec fn is_sane(found: Meaning, text: [u8], at: Int) -> Bool {
   0 <= found.size <= found.examined
     and (found.size == 0 or found.is_match and at + found.size <= text.size)

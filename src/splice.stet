@@ -13,3 +13,11 @@ pub fn Splice.new_position(self, at: Size, examined: Size) -> Size? {
   if at >= @end { return at + @shift() }
   none
 }
+
+// Whether the texts are the same outside the edit.
+pub spec fn Splice.turns(self, text: [u8], new_text: [u8]) -> Bool {
+  @end <= text.size
+    and @new_end <= new_text.size
+    and text[..@start] == new_text[..@start]
+    and text[@end..] == new_text[@new_end..]
+}

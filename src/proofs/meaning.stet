@@ -8,7 +8,26 @@ pub spec fn agree(text: [u8], at: Int, other: [u8], other_at: Int, count: Int) -
 }
 
 // A result depends on nothing but the bytes that it says it examined.
-pub proof fn meaning_is_local(
+pub proof fn result_is_local(
+  program: Program,
+  op: Int,
+  text: [u8],
+  at: Int,
+  other: [u8],
+  other_at: Int,
+  found: Meaning,
+) {
+  require is_result(program, op, text, at, found), agree(text, at, other, other_at, found.examined)
+  claim is_result(program, op, other, other_at, found)
+
+  if program.ops[op] is :repeat(item) {
+    stretch_is_local(program, item, text, at, other, other_at, found.size)
+  } else {
+    meaning_is_local(program, op, text, at, other, other_at)
+  }
+}
+
+proof fn meaning_is_local(
   program: Program,
   op: Int,
   text: [u8],
@@ -48,7 +67,7 @@ pub proof fn meaning_is_local(
   }
 }
 
-pub proof fn stretch_is_local(
+proof fn stretch_is_local(
   program: Program,
   item: Int,
   text: [u8],
@@ -99,6 +118,82 @@ proof fn char_is_local(ranges: [CharRange], text: [u8], at: Int, other: [u8], ot
     prove every index in 0..size { text.get(at + index) == other.get(other_at + index) }
     prove text[at..at + size] == other[other_at..other_at + size]
   }
+}
+
+// A repetition is any stretch of it, followed by the same repetition from there.
+pub proof fn repeat_splits(
+  program: Program,
+  op: Int,
+  item: Int,
+  text: [u8],
+  at: Int,
+  items: Meaning,
+) {
+  require 0 <= op < program.ops.size, program.ops[op] is :repeat(repeated) and repeated == item
+  require 0 <= at <= text.size, is_stretch(program, item, text, at, items)
+  decreases max(0, items.size)
+  claim meaning(program, op, text, at) == items.then(meaning(program, op, text, at + items.size))
+
+  rest = meaning(program, op, text, at + items.size)
+  if items.size == 0 {
+    moved_by_nothing(rest.spans)
+  } else {
+    head = meaning(program, item, text, at)
+    tail = stretch(program, item, text, at + head.size, items.size - head.size)
+    repeat_splits(program, op, item, text, at + head.size, tail)
+    then_regroups(head, tail, rest)
+  }
+}
+
+pub proof fn stretches_join(
+  program: Program,
+  item: Int,
+  text: [u8],
+  at: Int,
+  first: Meaning,
+  second: Meaning,
+) {
+  require is_stretch(program, item, text, at, first)
+  require is_stretch(program, item, text, at + first.size, second)
+  decreases max(0, first.size)
+  claim is_stretch(program, item, text, at, first.then(second))
+
+  if first.size == 0 {
+    moved_by_nothing(second.spans)
+  } else {
+    head = meaning(program, item, text, at)
+    tail = stretch(program, item, text, at + head.size, first.size - head.size)
+    stretches_join(program, item, text, at + head.size, tail, second)
+    then_regroups(head, tail, second)
+  }
+}
+
+pub proof fn stretch_grows(program: Program, item: Int, text: [u8], at: Int, items: Meaning) {
+  require is_stretch(program, item, text, at, items)
+  require meaning(program, item, text, at + items.size).size > 0
+  claim is_stretch(
+    program,
+    item,
+    text,
+    at,
+    items.then(meaning(program, item, text, at + items.size)),
+  )
+
+  stretches_join(program, item, text, at, items, meaning(program, item, text, at + items.size))
+}
+
+proof fn then_regroups(first: Meaning, second: Meaning, third: Meaning) {
+  require second.is_match
+  claim first.then(second).then(third) == first.then(second.then(third))
+
+  moved_join(second.spans, moved(third.spans, second.size), first.size)
+  moved_twice(third.spans, second.size, first.size)
+}
+
+proof fn moved_by_nothing(spans: [Span]) { claim moved(spans, 0) == spans }
+
+proof fn moved_twice(spans: [Span], first: Int, second: Int) {
+  claim moved(moved(spans, first), second) == moved(spans, first + second)
 }
 
 pub proof fn moved_join(first: [Span], second: [Span], distance: Int) {
