@@ -42,6 +42,9 @@ fn check(text: Str, change: Edit, index: Size) fails EditError {
 
 // Makes an edit that has been checked.
 pub fn apply(edit text: Text, change: Edit) -> Splice {
+  claim text.bytes
+    == (old text).bytes[..change.start] + change.text.bytes + (old text).bytes[change.end..]
+  claim result.start == change.start and result.end == change.end
   claim result.turns((old text).bytes, text.bytes)
 
   text.replace_range(change.start, change.end, change.text)

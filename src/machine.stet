@@ -3,7 +3,7 @@
 part proofs/machine
 
 import ./forest { Ids }
-import ./meaning as definition { is_result, is_stretch, meaning }
+import ./meaning as definition { Meaning, is_result, is_stretch, meaning }
 import ./memo { Entry, Memo }
 import ./outcome { Outcome }
 import ./program { Op, Program }
@@ -18,6 +18,8 @@ pub data Machine {
   reused: Size = 0,
   evaluated: Size = 0,
 }
+
+data Input { program: read Program, text: [u8] }
 
 // An operation to try, and where in the text.
 data Goal { op: Size, at: Size }
@@ -55,74 +57,63 @@ pub fn Machine.run(edit self, program: Program, text: [u8]) -> Outcome {
   @reused = 0
   @evaluated = 0
 
+  input = Input { program, text }
   var stack = List<Frame>()
-  var step = @begin(program, text, Goal { op: 0, at: 0 })
+  var step = @begin(input, Goal { op: 0, at: 0 })
   spec var goal = Goal { op: 0, at: 0 }
   loop {
-    invariant is_true_of(@memo, program, text)
-    invariant leads_to(stack, goal, program, text) and step.serves(goal, program, text)
+    invariant @is_sound(input)
+    invariant leads_to(stack, goal, input) and step.serves(goal, input)
 
     step = match take step {
       :call(frame, operand) => {
         stack.push(frame)
         spec goal = operand
-        @begin(program, text, operand)
+        @begin(input, operand)
       }
       :done(outcome) => {
         frame = stack.pop() else return outcome
         spec goal = frame.goal
-        @resume(program, text, frame, outcome)
+        @resume(input, frame, outcome)
       }
     }
   }
 }
 
-fn Machine.begin(edit self, program: Program, text: [u8], goal: Goal) -> Step {
-  proved require is_true_of(@memo, program, text) and goal.at <= text.size
-  claim is_true_of(@memo, program, text) and result.serves(goal, program, text)
+fn Machine.begin(edit self, input: Input, goal: Goal) -> Step {
+  proved require @is_sound(input) and goal.at <= input.text.size
+  claim @is_sound(input) and result.serves(goal, input)
 
-  match program.ops[goal.op] {
-    :literal(literal) => :done(terminals.match_literal(literal, text, goal.at))
-    :char_in(ranges) => :done(terminals.match_char(ranges, text, goal.at))
+  match input.program.ops[goal.op] {
+    :literal(literal) => :done(terminals.match_literal(literal, input.text, goal.at))
+    :char_in(ranges) => :done(terminals.match_char(ranges, input.text, goal.at))
     :sequence(first, _) | :choice(first, _) | :unless(first) => goal.call(first, 0, :first)
-    :repeat(item) => @begin_stretch(program, text, goal, item, Outcome.matched(0, 0))
+    :repeat(item) => @begin_stretch(input, goal, item, Outcome.matched(0, 0))
     :rule(body, _) => :done(@recall(goal) else return goal.call(body, 0, :first))
   }
 }
 
 // Carries on with a goal, given the outcome that it was waiting for.
-fn Machine.resume(
-  edit self,
-  program: Program,
-  text: [u8],
-  take frame: Frame,
-  take outcome: Outcome,
-) -> Step {
-  proved require is_true_of(@memo, program, text)
-  proved require frame.is_answered_by(outcome, program, text)
-  claim is_true_of(@memo, program, text) and result.serves(old frame.goal, program, text)
+fn Machine.resume(edit self, input: Input, take frame: Frame, take outcome: Outcome) -> Step {
+  proved require @is_sound(input)
+  proved require frame.is_answered_by(outcome, input)
+  claim @is_sound(input) and result.serves(old frame.goal, input)
 
   goal = frame.goal
   match take frame.stage {
-    :first => @after_first(program, text, goal, outcome)
+    :first => @after_first(input, goal, outcome)
     :rest_of_sequence(first) => :done(first.then(outcome, edit @ids))
     :other_choice(examined) => :done(outcome.also_examining(examined))
-    :next_item(repetition) => @after_item(program, text, goal, repetition, outcome)
+    :next_item(repetition) => @after_item(input, goal, repetition, outcome)
   }
 }
 
-fn Machine.after_first(
-  edit self,
-  program: Program,
-  text: [u8],
-  goal: Goal,
-  take first: Outcome,
-) -> Step {
-  proved require is_true_of(@memo, program, text)
-  proved require Frame { goal, stage: :first }.is_answered_by(first, program, text)
-  claim is_true_of(@memo, program, text) and result.serves(goal, program, text)
+fn Machine.after_first(edit self, input: Input, goal: Goal, take first: Outcome) -> Step {
+  proved require @is_sound(input)
+  proved require Frame { goal, stage: :first }.is_answered_by(first, input)
+  claim @is_sound(input) and result.serves(goal, input)
 
-  match program.ops[goal.op] {
+  match input.program.ops[goal.op] {
     :sequence(_, rest) if first.is_match => goal.call(rest, first.size, :rest_of_sequence(first))
     :choice(_, other) if not first.is_match => goal.call(other, 0, :other_choice(first.examined))
     :sequence(_, _) | :choice(_, _) => :done(first)
@@ -145,29 +136,21 @@ fn Machine.after_first(
 // Skips the remembered stretches that follow `earlier`, and then tries another item.
 fn Machine.begin_stretch(
   edit self,
-  program: Program,
-  text: [u8],
+  input: Input,
   goal: Goal,
   item: Size,
   take earlier: Outcome,
 ) -> Step {
-  proved require is_true_of(@memo, program, text)
-  proved require program.ops.get(goal.op) == :repeat(item)
-  proved require is_result(program, goal.op, text, goal.at, earlier.meaning())
-  claim is_true_of(@memo, program, text) and result.serves(goal, program, text)
+  proved require @is_sound(input)
+  proved require input.program.ops.get(goal.op) == :repeat(item)
+  proved require goal.starts_with(earlier, input)
+  claim @is_sound(input) and result.serves(goal, input)
 
   while @recall(goal.moved(earlier.size)) is some(stretch) {
-    invariant is_true_of(@memo, program, text)
-    invariant is_stretch(program, item, text, goal.at, earlier.meaning())
+    invariant @is_sound(input)
+    invariant goal.starts_with(earlier, input)
 
-    proof definition.stretches_join(
-      program,
-      item,
-      text,
-      goal.at,
-      earlier.meaning(),
-      stretch.meaning(),
-    )
+    proof stretches_join(input, goal, earlier, stretch)
     earlier = earlier.then(stretch, edit @ids)
   }
 
@@ -177,37 +160,34 @@ fn Machine.begin_stretch(
 
 fn Machine.after_item(
   edit self,
-  program: Program,
-  text: [u8],
+  input: Input,
   goal: Goal,
   take repetition: Repetition,
   take outcome: Outcome,
 ) -> Step {
-  proved require is_true_of(@memo, program, text)
-  proved require Frame { goal, stage: :next_item(repetition) }.is_answered_by(
-    outcome, program, text,
-  )
-  claim is_true_of(@memo, program, text) and result.serves(goal, program, text)
+  proved require @is_sound(input)
+  proved require Frame { goal, stage: :next_item(repetition) }.is_answered_by(outcome, input)
+  claim @is_sound(input) and result.serves(goal, input)
 
   Repetition { item, earlier, stretch, block_end } = take repetition
   start = goal.moved(earlier.size)
   if not outcome.is_match {
-    proof definition.repeat_splits(program, goal.op, item, text, goal.at, earlier.meaning())
-    proof definition.repeat_splits(program, goal.op, item, text, start.at, stretch.meaning())
+    proof repeat_splits(input, goal, earlier)
+    proof repeat_splits(input, start, stretch)
     examined = stretch.size + outcome.examined
     return :done(earlier.then(stretch.also_examining(examined), edit @ids))
   }
 
-  proof definition.stretch_grows(program, item, text, start.at, stretch.meaning())
+  proof definition.stretch_grows(input.program, item, input.text, start.at, stretch.meaning())
   longer = stretch.then(outcome, edit @ids)
   if start.at + longer.size <= block_end {
     return goal.call_item(Repetition { item, earlier, stretch: longer, block_end })
   }
 
   @remember(start, longer)
-  proof definition.stretches_join(program, item, text, goal.at, earlier.meaning(), longer.meaning())
+  proof stretches_join(input, goal, earlier, longer)
   so_far = earlier.then(longer, edit @ids)
-  @begin_stretch(program, text, goal, item, so_far)
+  @begin_stretch(input, goal, item, so_far)
 }
 
 fn Machine.recall(edit self, goal: Goal) -> Outcome? {
