@@ -22,4 +22,4 @@
 7. A grammar that's accepted never hangs or crashes the parser, however long or deep my text is.
 
 ## Other rules
-- A rule that examines no text at all, such as an empty literal, is neither remembered nor counted.
+- A rule that examines no text at all, such as an empty literal, isn't in any count of work.

@@ -13,6 +13,8 @@ import ./terminals
 // What lasts from one parse to the next. The counts are for the latest parse.
 pub data Machine {
   memo: Memo,
+  // Results that examined nothing have no text to move with, so they only last for one parse.
+  textless: Map<Goal, Outcome> = Map(),
   ids: Ids = Ids.new(),
   revision: Size = 0,
   reused: Size = 0,
@@ -56,6 +58,7 @@ pub fn Machine.run(edit self, program: Program, text: [u8]) -> Outcome {
   @revision += 1
   @reused = 0
   @evaluated = 0
+  @textless.clear()
 
   input = Input { program, text }
   var stack = List<Frame>()
@@ -120,9 +123,9 @@ fn Machine.after_first(edit self, input: Input, goal: Goal, take first: Outcome)
     :unless(_) => :done(first.negated())
     :rule(_, makes_node) => {
       outcome = if makes_node { first.in_node(goal.op, edit @ids) } else { first }
-
-      // A result that examined nothing has no text to move with, and is the same everywhere.
-      if outcome.examined > 0 {
+      if outcome.examined == 0 {
+        @textless[goal] = outcome
+      } else {
         @evaluated += 1
         @remember(goal, outcome)
       }
@@ -191,7 +194,7 @@ fn Machine.after_item(
 }
 
 fn Machine.recall(edit self, goal: Goal) -> Outcome? {
-  entry = try @memo.get(goal.op, goal.at)
+  entry = @memo.get(goal.op, goal.at) else return @textless.get(goal)
   if entry.revision < @revision { @reused += 1 }
   entry.outcome
 }

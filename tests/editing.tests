@@ -1,6 +1,6 @@
 // Edits whose effects were worked out by hand.
 
-import reparser { Edit, Expr, Parser, Work }
+import reparser { Edit, Expr, Grammar, Parser, Rule, Work }
 import ../src/parser { parse_in_blocks }
 import ./samples { grammar_of, lists, shown }
 
@@ -78,10 +78,20 @@ test "a list that's typed an item at a time is as cheap to edit as one that's lo
   expect parser.apply([Edit.insert(1501, "x")]).work.reused < 150
 }
 
-test "a rule that examines no text is neither remembered nor counted" {
+test "a rule that examines no text isn't counted" {
   item = Expr.choice([:rule("never"), :any_char])
   grammar = grammar_of([("top", :zero_or_more(item)), ("never", :choice([]))])
   var parser = parse_in_blocks(grammar, "aaaa", each(1, 100))
   update = parser.apply([Edit.insert(0, "bb")])
   expect shown(update.tree) == "(top 0..6)" and update.work.evaluated == 1
+}
+
+test "rules that examine no text don't take exponential time" {
+  rules = List.filled_by(100, level => {
+    next = if level < 99 { Expr.rule("r{level + 1}") } else { Expr.literal("") }
+    Rule { name: "r{level}", body: :sequence([next, next]) }
+  })
+
+  var parser = Parser.new(Grammar.new(rules), "a")
+  expect shown(parser.apply([Edit.delete(0, 1)]).tree) == "(r0 0..0)"
 }

@@ -3,7 +3,9 @@ part of machine
 spec fn Input.meaning(self, op: Int, at: Int) -> Meaning { meaning(@program, op, @text, at) }
 
 spec fn Machine.is_sound(self, input: Input) -> Bool {
-  is_true_of(@memo, input.program, input.text)
+  is_true_of(@memo, input.program, input.text) and every goal, outcome in @textless {
+    is_result(input.program, goal.op, input.text, goal.at, outcome.meaning())
+  }
 }
 
 // Whether the step gives the goal's true outcome, or is on the way to it.
