@@ -3,7 +3,7 @@
 
 part proofs/forest
 
-import ./meaning { Span, moved, moved_join }
+import ./meaning { Span, moved }
 
 // One node, or several side by side. It runs from the first one's start to the last one's end.
 pub data Piece { id: Size, size: Size, node_count: Size, shape: Shape }

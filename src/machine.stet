@@ -65,6 +65,7 @@ pub fn Machine.run(edit self, program: Program, text: [u8]) -> Outcome {
   var step = @begin(input, Goal { op: 0, at: 0 })
   spec var goal = Goal { op: 0, at: 0 }
   loop {
+    // What's remembered stays true, and the step is working on the goal that the stack awaits.
     invariant @is_sound(input)
     invariant leads_to(stack, goal, input) and step.serves(goal, input)
 
@@ -150,7 +151,6 @@ fn Machine.begin_stretch(
   claim @is_sound(input) and result.serves(goal, input)
 
   while @recall(goal.moved(earlier.size)) is some(stretch) {
-    invariant @is_sound(input)
     invariant goal.starts_with(earlier, input)
 
     proof stretches_join(input, goal, earlier, stretch)

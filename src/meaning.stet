@@ -11,6 +11,7 @@ pub spec data Span { rule: Int, start: Int, end: Int, descendants: Int }
 // Like an Outcome, but its nodes are spelled out, and have no ids.
 pub spec data Meaning { is_match: Bool, size: Int, examined: Int, spans: List<Span> }
 
+// The result of trying an operation at a position. The program's ranks are why this always ends.
 pub spec fn meaning(program: Program, op: Int, text: [u8], at: Int) -> Meaning {
   decreases (max(0, text.size - at), program.progress.get(op)?.rank else 0)
   claim is_sane(result, text, at)

@@ -85,7 +85,6 @@ pub fn Memo.apply(edit self, splice: Splice) {
   for edit block in later { block.move(splice) }
   prove every block in @blocks { block.has_only_survivors(old self, splice) }
   prove every block in later { block.has_only_survivors(old self, splice) }
-  prove every block in edited { block.is_part_of(old self) }
 
   @text_size += splice.shift()
   @blocks.append(empty_blocks(start, later.first()?.start else @text_size, @block_size))
@@ -94,8 +93,6 @@ pub fn Memo.apply(edit self, splice: Splice) {
     invariant @has_only_survivors(old self, splice)
 
     for slot, entry in block.entries {
-      invariant @has_only_survivors(old self, splice)
-
       at = splice.new_position(block.start + slot.offset, entry.outcome.examined) else continue
       @put(slot.op, at, entry)
     }

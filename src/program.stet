@@ -70,7 +70,6 @@ fn rank_ops(ops: [Op]) -> List<Progress> fails Endless {
   var pending = List.filled_by(ops.size, index => Size(ops.size - 1 - index))
   var is_entered = List.filled(ops.size, false), rank: Size = 0
   while pending.pop() is some(op) {
-    invariant found.size == ops.size
     invariant every index in 0..ops.size {
       if found[index] is some(own) { own.rank < rank and is_settled(ops[index], own, found) }
     }
@@ -94,7 +93,6 @@ fn rank_ops(ops: [Op]) -> List<Progress> fails Endless {
     if op is :repeat(item) and progress[item].can_be_empty { fail :empty_repeat(index) }
   }
 
-  prove every index in 0..ops.size { found[index] == progress[index] }
   progress
 }
 

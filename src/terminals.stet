@@ -9,8 +9,6 @@ pub fn match_literal(literal: [u8], text: [u8], at: Size) -> Outcome {
   claim result.meaning() == literal_meaning(literal, text, at, 0)
 
   for index, byte in literal {
-    invariant literal_meaning(literal, text, at, index) == literal_meaning(literal, text, at, 0)
-
     if text.get(at + index) != byte { return Outcome.mismatched(index + 1) }
   }
 
@@ -24,7 +22,6 @@ pub fn match_char(ranges: [CharRange], text: [u8], at: Size) -> Outcome {
   if at >= text.size { return Outcome.mismatched(1) }
 
   (char, size) = text.decode_char(at) else panic("matches only consume whole characters")
-  prove text[at..at + size].decode_char(0) == (char, size)
   if ranges.any(range => range.low <= char <= range.high) {
     Outcome.matched(size, size)
   } else {

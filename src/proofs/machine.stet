@@ -151,6 +151,5 @@ proof fn survivor_stays_true(
 
   earlier_at = at - splice.new_end + splice.end
   old_at = if at >= splice.new_end and memo.has(op, earlier_at, entry) { earlier_at } else { at }
-  prove is_result(program, op, text, old_at, entry.outcome.meaning())
   definition.result_is_local(program, op, text, old_at, new_text, at, entry.outcome.meaning())
 }

@@ -108,16 +108,6 @@ proof fn literal_is_local(
 proof fn char_is_local(ranges: [CharRange], text: [u8], at: Int, other: [u8], other_at: Int) {
   require agree(text, at, other, other_at, char_meaning(ranges, text, at).examined)
   claim char_meaning(ranges, other, other_at) == char_meaning(ranges, text, at)
-
-  if ranges.size == 0 { return }
-  prove text.get(at) == other.get(other_at)
-  lead = text.get(at) else return
-  size = utf8_width(lead)
-  prove text.get(at + size - 1) == other.get(other_at + size - 1)
-  if at + size <= text.size {
-    prove every index in 0..size { text.get(at + index) == other.get(other_at + index) }
-    prove text[at..at + size] == other[other_at..other_at + size]
-  }
 }
 
 // A repetition is any stretch of it, followed by the same repetition from there.
@@ -135,9 +125,7 @@ pub proof fn repeat_splits(
   claim meaning(program, op, text, at) == items.then(meaning(program, op, text, at + items.size))
 
   rest = meaning(program, op, text, at + items.size)
-  if items.size == 0 {
-    moved_by_nothing(rest.spans)
-  } else {
+  if items.size > 0 {
     head = meaning(program, item, text, at)
     tail = stretch(program, item, text, at + head.size, items.size - head.size)
     repeat_splits(program, op, item, text, at + head.size, tail)
@@ -158,9 +146,7 @@ pub proof fn stretches_join(
   decreases max(0, first.size)
   claim is_stretch(program, item, text, at, first.then(second))
 
-  if first.size == 0 {
-    moved_by_nothing(second.spans)
-  } else {
+  if first.size > 0 {
     head = meaning(program, item, text, at)
     tail = stretch(program, item, text, at + head.size, first.size - head.size)
     stretches_join(program, item, text, at + head.size, tail, second)
@@ -185,17 +171,4 @@ pub proof fn stretch_grows(program: Program, item: Int, text: [u8], at: Int, ite
 proof fn then_regroups(first: Meaning, second: Meaning, third: Meaning) {
   require second.is_match
   claim first.then(second).then(third) == first.then(second.then(third))
-
-  moved_join(second.spans, moved(third.spans, second.size), first.size)
-  moved_twice(third.spans, second.size, first.size)
-}
-
-proof fn moved_by_nothing(spans: [Span]) { claim moved(spans, 0) == spans }
-
-proof fn moved_twice(spans: [Span], first: Int, second: Int) {
-  claim moved(moved(spans, first), second) == moved(spans, first + second)
-}
-
-pub proof fn moved_join(first: [Span], second: [Span], distance: Int) {
-  claim moved(first + second, distance) == moved(first, distance) + moved(second, distance)
 }

@@ -5,7 +5,3 @@ spec fn Block.has_only_survivors(self, earlier: Memo, splice: Splice) -> Bool {
     earlier.has_survivor(splice, slot.op, @start + slot.offset, entry)
   }
 }
-
-spec fn Block.is_part_of(self, memo: Memo) -> Bool {
-  every slot, entry in @entries { memo.has(slot.op, @start + slot.offset, entry) }
-}
