@@ -23,3 +23,11 @@
 
 ## Other rules
 - A rule that examines no text at all, such as an empty literal, isn't in any count of work.
+- Text that's inserted just before or just after what a result examined doesn't discard it.
+- A node that left the tree comes back with its old id if its result was kept. It's listed as added.
+- A copy of a parser carries on numbering by itself, so ids from two copies can't be compared.
+- A syntax error is at the furthest character examined, or the first that the start rule left over.
+- When a syntax error comes or goes, the whole text is changed. While one stays, only the edits are.
+- Any lookahead is taken to be able to match when a grammar is checked, even one that never can.
+- A repetition is also remembered in stretches of about 2 KB, and each counts as one result that's
+  kept, discarded or reused.
