@@ -76,6 +76,10 @@ pub fn Grammar.new(rules: [Rule]) -> Grammar fails GrammarError {
   Grammar { names: Frozen.of(rules.map(rule => rule.name)), program: Frozen.of(program) }
 }
 
+// These two are for the plain parser in tests/plain, and callers can't reach them.
+pub fn program_of(grammar: Grammar) -> read Program { grammar.program.value }
+pub fn names_of(grammar: Grammar) -> Frozen<List<Text>> { grammar.names }
+
 type Builder { ops: List<Op>, rule_ops: Map<Text, Size> }
 
 // Adds the operations for an expression, and returns the one that stands for all of it.

@@ -64,3 +64,15 @@ fn random_exprs(edit rng: Rng, depth: Int) -> List<Expr> {
   count = if rng.below(8) == 0 { rng.below(2) } else { 2 + rng.below(2) }
   List.filled_by(count, _ => random_expr(edit rng, depth))
 }
+
+// Repeats each of a few short texts, so that one result can cover hundreds of bytes.
+pub fn random_long_text(edit rng: Rng) -> Text {
+  List.filled_by(1 + rng.below(4), _ => random_text(edit rng, 3).repeat(rng.below(90))).join("")
+}
+
+// Adds rules that the start rule tries once and that never match, so the others get high numbers.
+pub fn with_spare_rules(rules: [Rule], count: Size) -> List<Rule> {
+  spares = List.filled_by(count, index => Rule { name: "spare{index}", body: :literal("z") })
+  body = Expr.choice(spares.map(spare => Expr.rule(spare.name)) + [rules[0].body])
+  [Rule { name: rules[0].name, body }] + spares + rules[1..]
+}

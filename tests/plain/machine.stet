@@ -1,0 +1,217 @@
+// Runs a Program on a text. It keeps a stack of its own, so the text can nest to any depth.
+
+part proofs/machine
+
+import ./forest { Ids }
+import /src/meaning as definition { Meaning, is_result, is_stretch, meaning }
+import ./memo { Entry, Memo }
+import ./outcome { Outcome }
+import /src/program { Op, Program }
+import /src/splice { Splice }
+import ./terminals
+
+// What lasts from one parse to the next. The counts are for the latest parse.
+pub data Machine {
+  memo: Memo,
+  // Results that examined nothing have no text to move with, so they only last for one parse.
+  textless: Map<Goal, Outcome> = Map(),
+  ids: Ids = Ids.new(),
+  revision: Size = 0,
+  reused: Size = 0,
+  evaluated: Size = 0,
+}
+
+data Input { program: read Program, text: [u8] }
+
+// An operation to try, and where in the text.
+data Goal { op: Size, at: Size }
+
+// A goal that's waiting for the outcome of one of its operands.
+data Frame { goal: Goal, stage: Stage }
+
+type Stage =
+  | first
+  | rest_of_sequence(Outcome)  // Holds the match of the first part.
+  | other_choice(Size)         // Holds how much the failed alternative examined.
+  | next_item(Repetition)
+
+// A repetition is remembered in stretches, each of which ends with the first item that runs past
+// the end of a memo block. So a reparse takes one step for each unchanged block of a long list, and
+// not one for each item. Blocks move with the text, so new stretches soon line up with the old
+// ones.
+data Repetition { item: Size, earlier: Outcome, stretch: Outcome, block_end: Size }
+
+type Step = done(Outcome) | call(Frame, Goal)
+
+// Whether every remembered result is what a fresh attempt on this text would give.
+pub spec fn is_true_of(memo: Memo, program: Program, text: [u8]) -> Bool {
+  every op: Int, at: Int, entry: Entry {
+    if memo.has(op, at, entry) { is_result(program, op, text, at, entry.outcome.meaning()) }
+  }
+}
+
+// Tries the start rule at the start of the text.
+pub fn Machine.run(edit self, program: Program, text: [u8]) -> Outcome {
+  proved require is_true_of(@memo, program, text)
+  claim is_true_of(@memo, program, text) and result.meaning() == meaning(program, 0, text, 0)
+
+  @revision += 1
+  @reused = 0
+  @evaluated = 0
+  @textless.clear()
+
+  input = Input { program, text }
+  var stack = List<Frame>()
+  var step = @begin(input, Goal { op: 0, at: 0 })
+  spec var goal = Goal { op: 0, at: 0 }
+  loop {
+    // What's remembered stays true, and the step is working on the goal that the stack awaits.
+    invariant @is_sound(input)
+    invariant leads_to(stack, goal, input) and step.serves(goal, input)
+
+    step = match take step {
+      :call(frame, operand) => {
+        stack.push(frame)
+        spec goal = operand
+        @begin(input, operand)
+      }
+      :done(outcome) => {
+        frame = stack.pop() else return outcome
+        spec goal = frame.goal
+        @resume(input, frame, outcome)
+      }
+    }
+  }
+}
+
+fn Machine.begin(edit self, input: Input, goal: Goal) -> Step {
+  proved require @is_sound(input) and goal.at <= input.text.size
+  claim @is_sound(input) and result.serves(goal, input)
+
+  match input.program.ops[goal.op] {
+    :literal(literal) => :done(terminals.match_literal(literal, input.text, goal.at))
+    :char_in(ranges) => :done(terminals.match_char(ranges, input.text, goal.at))
+    :sequence(first, _) | :choice(first, _) | :unless(first) => goal.call(first, 0, :first)
+    :repeat(item) => @begin_stretch(input, goal, item, Outcome.matched(0, 0))
+    :rule(body, _) => :done(@recall(goal) else return goal.call(body, 0, :first))
+  }
+}
+
+// Carries on with a goal, given the outcome that it was waiting for.
+fn Machine.resume(edit self, input: Input, take frame: Frame, take outcome: Outcome) -> Step {
+  proved require @is_sound(input)
+  proved require frame.is_answered_by(outcome, input)
+  claim @is_sound(input) and result.serves(old frame.goal, input)
+
+  goal = frame.goal
+  match take frame.stage {
+    :first => @after_first(input, goal, outcome)
+    :rest_of_sequence(first) => :done(first.then(outcome, edit @ids))
+    :other_choice(examined) => :done(outcome.also_examining(examined))
+    :next_item(repetition) => @after_item(input, goal, repetition, outcome)
+  }
+}
+
+fn Machine.after_first(edit self, input: Input, goal: Goal, take first: Outcome) -> Step {
+  proved require @is_sound(input)
+  proved require Frame { goal, stage: :first }.is_answered_by(first, input)
+  claim @is_sound(input) and result.serves(goal, input)
+
+  match input.program.ops[goal.op] {
+    :sequence(_, rest) if first.is_match => goal.call(rest, first.size, :rest_of_sequence(first))
+    :choice(_, other) if not first.is_match => goal.call(other, 0, :other_choice(first.examined))
+    :sequence(_, _) | :choice(_, _) => :done(first)
+    :unless(_) => :done(first.negated())
+    :rule(_, makes_node) => {
+      outcome = if makes_node { first.in_node(goal.op, edit @ids) } else { first }
+      if outcome.examined == 0 {
+        @textless[goal] = outcome
+      } else {
+        @evaluated += 1
+        @remember(goal, outcome)
+      }
+
+      :done(outcome)
+    }
+    :literal(_) | :char_in(_) | :repeat(_) => panic("these never wait for a first operand")
+  }
+}
+
+// Skips the remembered stretches that follow `earlier`, and then tries another item.
+fn Machine.begin_stretch(
+  edit self,
+  input: Input,
+  goal: Goal,
+  item: Size,
+  take earlier: Outcome,
+) -> Step {
+  proved require @is_sound(input)
+  proved require input.program.ops.get(goal.op) == :repeat(item)
+  proved require goal.starts_with(earlier, input)
+  claim @is_sound(input) and result.serves(goal, input)
+
+  while @recall(goal.moved(earlier.size)) is some(stretch) {
+    invariant goal.starts_with(earlier, input)
+
+    proof stretches_join(input, goal, earlier, stretch)
+    earlier = earlier.then(stretch, edit @ids)
+  }
+
+  block_end = @memo.block_end(goal.at + earlier.size)
+  goal.call_item(Repetition { item, earlier, stretch: Outcome.matched(0, 0), block_end })
+}
+
+fn Machine.after_item(
+  edit self,
+  input: Input,
+  goal: Goal,
+  take repetition: Repetition,
+  take outcome: Outcome,
+) -> Step {
+  proved require @is_sound(input)
+  proved require Frame { goal, stage: :next_item(repetition) }.is_answered_by(outcome, input)
+  claim @is_sound(input) and result.serves(goal, input)
+
+  Repetition { item, earlier, stretch, block_end } = take repetition
+  start = goal.moved(earlier.size)
+  if not outcome.is_match {
+    proof repeat_splits(input, goal, earlier)
+    proof repeat_splits(input, start, stretch)
+    examined = stretch.size + outcome.examined
+    return :done(earlier.then(stretch.also_examining(examined), edit @ids))
+  }
+
+  proof definition.stretch_grows(input.program, item, input.text, start.at, stretch.meaning())
+  longer = stretch.then(outcome, edit @ids)
+  if start.at + longer.size <= block_end {
+    return goal.call_item(Repetition { item, earlier, stretch: longer, block_end })
+  }
+
+  @remember(start, longer)
+  proof stretches_join(input, goal, earlier, longer)
+  so_far = earlier.then(longer, edit @ids)
+  @begin_stretch(input, goal, item, so_far)
+}
+
+fn Machine.recall(edit self, goal: Goal) -> Outcome? {
+  entry = @memo.get(goal.op, goal.at) else return @textless.get(goal)
+  if entry.revision < @revision { @reused += 1 }
+  entry.outcome
+}
+
+fn Machine.remember(edit self, goal: Goal, outcome: Outcome) {
+  @memo.put(goal.op, goal.at, Entry { outcome, revision: @revision })
+}
+
+// Waits at `stage` for an operand, which is tried `offset` bytes after this goal's own start.
+fn Goal.call(self, operand: Size, offset: Size, take stage: Stage) -> Step {
+  :call(Frame { goal: self, stage }, Goal { op: operand, at: @at + offset })
+}
+
+fn Goal.call_item(self, take repetition: Repetition) -> Step {
+  item = repetition.item
+  offset = repetition.earlier.size + repetition.stretch.size
+  @call(item, offset, :next_item(repetition))
+}
+
+fn Goal.moved(self, offset: Size) -> Goal { Goal { op: @op, at: @at + offset } }
