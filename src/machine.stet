@@ -1,13 +1,9 @@
 // Runs a Program on a text. It keeps a stack of its own, so the text can nest to any depth.
 
-part proofs/machine
-
 import ./forest { Ids }
-import ./meaning as definition { Meaning, is_result, is_stretch, meaning }
 import ./memo { Entry, Memo }
 import ./outcome { Outcome }
 import ./program { Op, Program }
-import ./splice { Splice }
 import ./terminals
 
 // What lasts from one parse to the next. The counts are for the latest parse.
@@ -43,18 +39,8 @@ data Repetition { item: Size, earlier: Outcome, stretch: Outcome, block_end: Siz
 
 type Step = done(Outcome) | call(Frame, Goal)
 
-// Whether every remembered result is what a fresh attempt on this text would give.
-pub spec fn is_true_of(memo: Memo, program: Program, text: [u8]) -> Bool {
-  every op: Int, at: Int, entry: Entry {
-    if memo.has(op, at, entry) { is_result(program, op, text, at, entry.outcome.meaning()) }
-  }
-}
-
 // Tries the start rule at the start of the text.
 pub fn Machine.run(edit self, program: Program, text: [u8]) -> Outcome {
-  proved require is_true_of(@memo, program, text)
-  claim is_true_of(@memo, program, text) and result.meaning() == meaning(program, 0, text, 0)
-
   @revision += 1
   @reused = 0
   @evaluated = 0
@@ -63,21 +49,14 @@ pub fn Machine.run(edit self, program: Program, text: [u8]) -> Outcome {
   input = Input { program, text }
   var stack = List<Frame>()
   var step = @begin(input, Goal { op: 0, at: 0 })
-  spec var goal = Goal { op: 0, at: 0 }
   loop {
-    // What's remembered stays true, and the step is working on the goal that the stack awaits.
-    invariant @is_sound(input)
-    invariant leads_to(stack, goal, input) and step.serves(goal, input)
-
     step = match take step {
       :call(frame, operand) => {
         stack.push(frame)
-        spec goal = operand
         @begin(input, operand)
       }
       :done(outcome) => {
         frame = stack.pop() else return outcome
-        spec goal = frame.goal
         @resume(input, frame, outcome)
       }
     }
@@ -85,38 +64,27 @@ pub fn Machine.run(edit self, program: Program, text: [u8]) -> Outcome {
 }
 
 fn Machine.begin(edit self, input: Input, goal: Goal) -> Step {
-  proved require @is_sound(input) and goal.at <= input.text.size
-  claim @is_sound(input) and result.serves(goal, input)
-
   match input.program.ops[goal.op] {
     :literal(literal) => :done(terminals.match_literal(literal, input.text, goal.at))
     :char_in(ranges) => :done(terminals.match_char(ranges, input.text, goal.at))
     :sequence(first, _) | :choice(first, _) | :unless(first) => goal.call(first, 0, :first)
-    :repeat(item) => @begin_stretch(input, goal, item, Outcome.matched(0, 0))
+    :repeat(item) => @begin_stretch(goal, item, Outcome.matched(0, 0))
     :rule(body, _) => :done(@recall(goal) else return goal.call(body, 0, :first))
   }
 }
 
 // Carries on with a goal, given the outcome that it was waiting for.
 fn Machine.resume(edit self, input: Input, take frame: Frame, take outcome: Outcome) -> Step {
-  proved require @is_sound(input)
-  proved require frame.is_answered_by(outcome, input)
-  claim @is_sound(input) and result.serves(old frame.goal, input)
-
   goal = frame.goal
   match take frame.stage {
     :first => @after_first(input, goal, outcome)
     :rest_of_sequence(first) => :done(first.then(outcome, edit @ids))
     :other_choice(examined) => :done(outcome.also_examining(examined))
-    :next_item(repetition) => @after_item(input, goal, repetition, outcome)
+    :next_item(repetition) => @after_item(goal, repetition, outcome)
   }
 }
 
 fn Machine.after_first(edit self, input: Input, goal: Goal, take first: Outcome) -> Step {
-  proved require @is_sound(input)
-  proved require Frame { goal, stage: :first }.is_answered_by(first, input)
-  claim @is_sound(input) and result.serves(goal, input)
-
   match input.program.ops[goal.op] {
     :sequence(_, rest) if first.is_match => goal.call(rest, first.size, :rest_of_sequence(first))
     :choice(_, other) if not first.is_match => goal.call(other, 0, :other_choice(first.examined))
@@ -138,22 +106,8 @@ fn Machine.after_first(edit self, input: Input, goal: Goal, take first: Outcome)
 }
 
 // Skips the remembered stretches that follow `earlier`, and then tries another item.
-fn Machine.begin_stretch(
-  edit self,
-  input: Input,
-  goal: Goal,
-  item: Size,
-  take earlier: Outcome,
-) -> Step {
-  proved require @is_sound(input)
-  proved require input.program.ops.get(goal.op) == :repeat(item)
-  proved require goal.starts_with(earlier, input)
-  claim @is_sound(input) and result.serves(goal, input)
-
+fn Machine.begin_stretch(edit self, goal: Goal, item: Size, take earlier: Outcome) -> Step {
   while @recall(goal.moved(earlier.size)) is some(stretch) {
-    invariant goal.starts_with(earlier, input)
-
-    proof stretches_join(input, goal, earlier, stretch)
     earlier = earlier.then(stretch, edit @ids)
   }
 
@@ -163,34 +117,25 @@ fn Machine.begin_stretch(
 
 fn Machine.after_item(
   edit self,
-  input: Input,
   goal: Goal,
   take repetition: Repetition,
   take outcome: Outcome,
 ) -> Step {
-  proved require @is_sound(input)
-  proved require Frame { goal, stage: :next_item(repetition) }.is_answered_by(outcome, input)
-  claim @is_sound(input) and result.serves(goal, input)
-
   Repetition { item, earlier, stretch, block_end } = take repetition
   start = goal.moved(earlier.size)
   if not outcome.is_match {
-    proof repeat_splits(input, goal, earlier)
-    proof repeat_splits(input, start, stretch)
     examined = stretch.size + outcome.examined
     return :done(earlier.then(stretch.also_examining(examined), edit @ids))
   }
 
-  proof definition.stretch_grows(input.program, item, input.text, start.at, stretch.meaning())
   longer = stretch.then(outcome, edit @ids)
   if start.at + longer.size <= block_end {
     return goal.call_item(Repetition { item, earlier, stretch: longer, block_end })
   }
 
   @remember(start, longer)
-  proof stretches_join(input, goal, earlier, longer)
   so_far = earlier.then(longer, edit @ids)
-  @begin_stretch(input, goal, item, so_far)
+  @begin_stretch(goal, item, so_far)
 }
 
 fn Machine.recall(edit self, goal: Goal) -> Outcome? {

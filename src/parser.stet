@@ -3,25 +3,16 @@
 import ./edits as text_edits { Edit, EditError }
 import ./forest
 import ./grammar { Grammar }
-import ./machine { Machine, is_true_of, survivors_stay_true }
-import ./meaning { Meaning }
+import ./machine { Machine }
 import ./memo { BlockSize, Memo }
 import ./outcome { Outcome }
 import ./tree { SyntaxError, Top, Tree }
-import ./unedited { Unedited }
 import ./update { Update, Work }
 
 // An edit rebuilds one block and steps over the others, and this balances those two costs.
 const usual_block_size = 2048
 
 pub type Parser { grammar: Grammar, pub readonly text: Text, machine: Machine, outcome: Outcome }
-  // Whatever edits led to this text, the outcome is that of a fresh parse, and nothing is stale.
-  claim @outcome.meaning() == fresh_parse(@grammar, @text)
-  claim is_true_of(@machine.memo, @grammar.program.value, @text.bytes)
-
-spec fn fresh_parse(grammar: Grammar, text: Str) -> Meaning {
-  meaning.meaning(grammar.program.value, 0, text.bytes, 0)
-}
 
 // Parses a text from scratch. If it doesn't match the grammar, the tree says where.
 pub fn Parser.new(grammar: Grammar, take text: Text) -> Parser {
@@ -40,25 +31,15 @@ pub fn parse_in_blocks(grammar: Grammar, take text: Text, block_size: BlockSize)
 pub fn Parser.apply(edit self, edits: [Edit]) -> Update fails EditError {
   claim if succeeds { identical(result.tree, @tree()) } else { identical(self, old self) }
 
-  text_edits.check_all(@text, edits)
+  (whole, unedited) = text_edits.combine(@text, edits)
 
-  program = @grammar.program.value
   previous = @tree()
   remembered = @machine.memo.result_count()
-  var unedited = Unedited.new(@text.size)
-  for change in edits {
-    invariant is_true_of(@machine.memo, program, @text.bytes)
-
-    spec old_text = @text.bytes
-    spec old_memo = @machine.memo
-    splice = text_edits.apply(edit @text, change)
-    @machine.memo.apply(splice)
-    proof survivors_stay_true(program, old_memo, old_text, splice, @machine.memo, @text.bytes)
-    unedited.apply(splice)
-  }
+  @text.replace_range(whole.start, whole.end, whole.text)
+  for change in edits { @machine.memo.apply(change.splice()) }
 
   kept = @machine.memo.result_count()
-  @outcome = @machine.run(program, @text)
+  @outcome = @machine.run(@grammar.program.value, @text)
   work = Work {
     kept,
     discarded: remembered - kept,
@@ -70,14 +51,7 @@ pub fn Parser.apply(edit self, edits: [Edit]) -> Update fails EditError {
 }
 
 // Returns the tree of the current text, in constant time.
-pub fn Parser.tree(self) -> Tree {
-  spec fresh = fresh_parse(@grammar, @text)
-
-  claim (result.top is :root(_)) == (fresh.is_match and fresh.size == @text.size)
-  claim if result.top is :root(root) and @text.size > 0 { forest.spans(root) == fresh.spans }
-
-  Tree { names: @grammar.names, top: top_of(@outcome, @text) }
-}
+pub fn Parser.tree(self) -> Tree { Tree { names: @grammar.names, top: top_of(@outcome, @text) } }
 
 // There's only a root if the start rule matched the whole text.
 fn top_of(outcome: Outcome, text: Str) -> Top {

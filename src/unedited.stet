@@ -1,33 +1,15 @@
-// Follows which bytes of a text survive a series of edits, and where they end up.
+// Says which bytes of a text survive a series of edits, and where they end up.
 
-import ./splice { Splice }
 import ./tree { Range }
 
 // One or more bytes that are side by side in both the old text and the new one.
-data Run { old_start: Size, start: Size, size: Size }
+pub data Run { old_start: Size, start: Size, size: Size }
 
 // The runs are in the text's order.
 pub type Unedited { runs: List<Run>, old_text_size: Size, pub readonly text_size: Size }
 
-pub fn Unedited.new(text_size: Size) -> Unedited {
-  var runs = List<Run>()
-  if text_size > 0 { runs.push(Run { old_start: 0, start: 0, size: text_size }) }
-  Unedited { runs, old_text_size: text_size, text_size }
-}
-
-pub fn Unedited.apply(edit self, splice: Splice) {
-  for run in replace(edit @runs, []) {
-    head_size = min(run.size, splice.start - run.start)
-    if head_size > 0 { @runs.push(Run { ..run, size: head_size }) }
-
-    skipped = max(0, splice.end - run.start)
-    if skipped < run.size {
-      start = run.start + skipped + splice.shift()
-      @runs.push(Run { old_start: run.old_start + skipped, start, size: run.size - skipped })
-    }
-  }
-
-  @text_size += splice.shift()
+pub fn Unedited.new(take runs: List<Run>, old_text_size: Size, text_size: Size) -> Unedited {
+  Unedited { runs, old_text_size, text_size }
 }
 
 // The parts of the new text that were edited. One is empty if text was only deleted there.
