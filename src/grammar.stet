@@ -1,5 +1,6 @@
 // Grammars as callers write them, and their translation into a Program.
 
+import ./automaton { Automaton }
 import ./program { CharRange, Op, Program }
 
 // A parsing expression.
@@ -45,7 +46,11 @@ GrammarError is Shown {
 }
 
 // A grammar that has been checked. Its copies share their memory.
-pub type Grammar { internal names: Frozen<List<Text>>, internal program: Frozen<Program> }
+pub type Grammar {
+  internal names: Frozen<List<Text>>,
+  internal program: Frozen<Program>,
+  internal automaton: Frozen<Automaton>,
+}
 
 // Checks a list of rules. The first is the start rule, which has to match the whole of a text.
 pub fn Grammar.new(rules: [Rule]) -> Grammar fails GrammarError {
@@ -73,7 +78,8 @@ pub fn Grammar.new(rules: [Rule]) -> Grammar fails GrammarError {
     }
   }
 
-  Grammar { names: Frozen.of(rules.map(rule => rule.name)), program: Frozen.of(program) }
+  automaton = Frozen.of(Automaton.new(program))
+  Grammar { names: Frozen.of(rules.map(rule => rule.name)), program: Frozen.of(program), automaton }
 }
 
 // These two are for the plain parser in tests/plain, and callers can't reach them.

@@ -1,162 +1,174 @@
-// Runs a Program on a text. It keeps a stack of its own, so the text can nest to any depth.
+// Runs an Automaton on a text. It keeps stacks of its own, so the text can nest to any depth.
 
-import ./forest { Ids }
+import ./automaton { Automaton }
+import ./builder { Builder, Mark }
 import ./memo { Entry, Memo }
 import ./outcome { Outcome }
-import ./program { Op, Program }
+import ./program { Program }
 import ./terminals
 
 // What lasts from one parse to the next. The counts are for the latest parse.
 pub data Machine {
   memo: Memo,
-  // Results that examined nothing have no text to move with, so they only last for one parse.
-  textless: Map<Goal, Outcome> = Map(),
-  ids: Ids = Ids.new(),
+  builder: Builder = Builder.new(),
   revision: Size = 0,
   reused: Size = 0,
   evaluated: Size = 0,
 }
 
-data Input { program: read Program, text: [u8] }
+// A position, and how far the innermost rule or stretch has examined.
+data Cursor { at: Size, reach: Size }
 
-// An operation to try, and where in the text.
-data Goal { op: Size, at: Size }
-
-// A goal that's waiting for the outcome of one of its operands.
-data Frame { goal: Goal, stage: Stage }
-
-type Stage =
-  | first
-  | rest_of_sequence(Outcome)  // Holds the match of the first part.
-  | other_choice(Size)         // Holds how much the failed alternative examined.
-  | next_item(Repetition)
+// How things stood when a state began its body.
+data Frame { state: Size, cursor: Cursor, mark: Mark }
 
 // A repetition is remembered in stretches, each of which ends with the first item that runs past
-// the end of a memo block. So a reparse takes one step for each unchanged block of a long list, and
-// not one for each item. Blocks move with the text, so new stretches soon line up with the old
-// ones.
-data Repetition { item: Size, earlier: Outcome, stretch: Outcome, block_end: Size }
-
-type Step = done(Outcome) | call(Frame, Goal)
+// the end of a memo block. So a reparse doesn't take a step for each item of a long list. Blocks
+// move with the text, so new stretches soon line up with the old ones.
+data Repetition { stretch: Frame, block_end: Size, mark: Mark }
 
 // Tries the start rule at the start of the text.
-pub fn Machine.run(edit self, program: Program, text: [u8]) -> Outcome {
+pub fn Machine.run(edit self, program: Program, automaton: Automaton, text: [u8]) -> Outcome {
   @revision += 1
   @reused = 0
   @evaluated = 0
-  @textless.clear()
 
-  input = Input { program, text }
-  var stack = List<Frame>()
-  var step = @begin(input, Goal { op: 0, at: 0 })
+  states = automaton.states[..]
+  empty = @builder.mark()
+  var frames = List<Frame>(), repetitions = List<Repetition>()
+  var current: Size = automaton.start, cursor = Cursor { at: 0, reach: 0 }
   loop {
-    step = match take step {
-      :call(frame, operand) => {
-        stack.push(frame)
-        @begin(input, operand)
+    cursor.reach = max(cursor.reach, cursor.at)
+    state = states[current]
+    current = match state.action {
+      :literal | :char_in => {
+        reading = match program.ops[state.op] {
+          :literal(literal) => terminals.match_literal(literal, text, cursor.at)
+          :char_in(ranges) => terminals.match_char(ranges, text, cursor.at)
+          else => panic("the state is for a terminal")
+        }
+
+        cursor.reach = max(cursor.reach, cursor.at + reading.examined)
+        if reading.is_match { cursor.at += reading.examined }
+        state.next(reading.is_match)
       }
-      :done(outcome) => {
-        frame = stack.pop() else return outcome
-        @resume(input, frame, outcome)
+      :call => {
+        if @recall(state.op, edit cursor) is some(is_match) {
+          state.next(is_match)
+        } else {
+          frames.push(Frame { state: current, cursor, mark: @builder.mark() })
+          cursor.reach = cursor.at
+          state.body
+        }
       }
-    }
-  }
-}
+      :accept | :reject => {
+        frame = last_of(edit frames)
+        caller = states[frame.state]
+        if state.action is :accept {
+          @builder.join(frame.mark)
+          @remember_match(caller.op, program.ops[caller.op] is :rule(_, true), frame, cursor)
+        } else {
+          @remember(caller.op, frame.cursor.at, Outcome.mismatched(cursor.reach - frame.cursor.at))
+          @builder.rewind(frame.mark)
+          cursor.at = frame.cursor.at
+        }
 
-fn Machine.begin(edit self, input: Input, goal: Goal) -> Step {
-  match input.program.ops[goal.op] {
-    :literal(literal) => :done(terminals.match_literal(literal, input.text, goal.at))
-    :char_in(ranges) => :done(terminals.match_char(ranges, input.text, goal.at))
-    :sequence(first, _) | :choice(first, _) | :unless(first) => goal.call(first, 0, :first)
-    :repeat(item) => @begin_stretch(goal, item, Outcome.matched(0, 0))
-    :rule(body, _) => :done(@recall(goal) else return goal.call(body, 0, :first))
-  }
-}
-
-// Carries on with a goal, given the outcome that it was waiting for.
-fn Machine.resume(edit self, input: Input, take frame: Frame, take outcome: Outcome) -> Step {
-  goal = frame.goal
-  match take frame.stage {
-    :first => @after_first(input, goal, outcome)
-    :rest_of_sequence(first) => :done(first.then(outcome, edit @ids))
-    :other_choice(examined) => :done(outcome.also_examining(examined))
-    :next_item(repetition) => @after_item(goal, repetition, outcome)
-  }
-}
-
-fn Machine.after_first(edit self, input: Input, goal: Goal, take first: Outcome) -> Step {
-  match input.program.ops[goal.op] {
-    :sequence(_, rest) if first.is_match => goal.call(rest, first.size, :rest_of_sequence(first))
-    :choice(_, other) if not first.is_match => goal.call(other, 0, :other_choice(first.examined))
-    :sequence(_, _) | :choice(_, _) => :done(first)
-    :unless(_) => :done(first.negated())
-    :rule(_, makes_node) => {
-      outcome = if makes_node { first.in_node(goal.op, edit @ids) } else { first }
-      if outcome.examined == 0 {
-        @textless[goal] = outcome
-      } else {
         @evaluated += 1
-        @remember(goal, outcome)
+        cursor.reach = max(cursor.reach, frame.cursor.reach)
+        caller.next(state.action is :accept)
       }
+      :attempt => {
+        frames.push(Frame { state: current, cursor, mark: @builder.mark() })
+        state.body
+      }
+      :commit => {
+        frame = last_of(edit frames)
+        @builder.join(frame.mark)
+        states[frame.state].on_match
+      }
+      :backtrack | :forbid | :allow => {
+        frame = last_of(edit frames)
+        if state.action is :forbid { @builder.join(frame.mark) }
+        @builder.rewind(frame.mark)
+        cursor.at = frame.cursor.at
+        states[frame.state].next(state.action is :allow)
+      }
+      :repeat => {
+        repetitions.push(@begin_stretch(current, state.op, @builder.mark(), edit cursor))
+        state.body
+      }
+      :next_item => {
+        edit repetition = repetitions[repetitions.size - 1]
+        stretch = repetition.stretch
+        repeat = states[stretch.state]
+        @builder.join(stretch.mark)
+        if cursor.at > repetition.block_end {
+          @remember_match(repeat.op, false, stretch, cursor)
+          cursor.reach = max(cursor.reach, stretch.cursor.reach)
+          repetition = @begin_stretch(stretch.state, repeat.op, repetition.mark, edit cursor)
+        }
 
-      :done(outcome)
+        repeat.body
+      }
+      :end_repeat => {
+        repetition = last_of(edit repetitions)
+        @builder.join(repetition.mark)
+        cursor.reach = max(cursor.reach, repetition.stretch.cursor.reach)
+        states[repetition.stretch.state].on_match
+      }
+      :succeed | :give_up => {
+        nodes = @builder.close(empty, none, 0, cursor.at)
+        @builder.rewind(empty)
+        return Outcome {
+          is_match: state.action is :succeed,
+          size: cursor.at,
+          examined: cursor.reach,
+          nodes,
+        }
+      }
     }
-    :literal(_) | :char_in(_) | :repeat(_) => panic("these never wait for a first operand")
   }
 }
 
-// Skips the remembered stretches that follow `earlier`, and then tries another item.
-fn Machine.begin_stretch(edit self, goal: Goal, item: Size, take earlier: Outcome) -> Step {
-  while @recall(goal.moved(earlier.size)) is some(stretch) {
-    earlier = earlier.then(stretch, edit @ids)
-  }
-
-  block_end = @memo.block_end(goal.at + earlier.size)
-  goal.call_item(Repetition { item, earlier, stretch: Outcome.matched(0, 0), block_end })
+fn last_of<T>(edit stack: List<T>) -> T {
+  stack.pop() else panic("a body only ends after it begins")
 }
 
-fn Machine.after_item(
+// Skips the remembered stretches at the cursor, and begins a new one after them.
+fn Machine.begin_stretch(
   edit self,
-  goal: Goal,
-  take repetition: Repetition,
-  take outcome: Outcome,
-) -> Step {
-  Repetition { item, earlier, stretch, block_end } = take repetition
-  start = goal.moved(earlier.size)
-  if not outcome.is_match {
-    examined = stretch.size + outcome.examined
-    return :done(earlier.then(stretch.also_examining(examined), edit @ids))
-  }
+  state: Size,
+  op: Size,
+  mark: Mark,
+  edit cursor: Cursor,
+) -> Repetition {
+  while @recall(op, edit cursor) is not none {}
+  @builder.join(mark)
 
-  longer = stretch.then(outcome, edit @ids)
-  if start.at + longer.size <= block_end {
-    return goal.call_item(Repetition { item, earlier, stretch: longer, block_end })
-  }
-
-  @remember(start, longer)
-  so_far = earlier.then(longer, edit @ids)
-  @begin_stretch(goal, item, so_far)
+  stretch = Frame { state, cursor, mark: @builder.mark() }
+  cursor.reach = cursor.at
+  Repetition { stretch, block_end: @memo.block_end(cursor.at), mark }
 }
 
-fn Machine.recall(edit self, goal: Goal) -> Outcome? {
-  entry = @memo.get(goal.op, goal.at) else return @textless.get(goal)
+// If there's a result at the cursor, moves past it and returns whether it's a match.
+fn Machine.recall(edit self, op: Size, edit cursor: Cursor) -> Bool? {
+  entry = try @memo.get(op, cursor.at)
   if entry.revision < @revision { @reused += 1 }
-  entry.outcome
+  @builder.add(entry.outcome.nodes, cursor.at)
+  cursor.reach = max(cursor.reach, cursor.at + entry.outcome.examined)
+  cursor.at += entry.outcome.size
+  entry.outcome.is_match
 }
 
-fn Machine.remember(edit self, goal: Goal, outcome: Outcome) {
-  @memo.put(goal.op, goal.at, Entry { outcome, revision: @revision })
+// An empty match makes no node, since it could be used twice at the same place, and two nodes of
+// one tree would then have the same id.
+fn Machine.remember_match(edit self, op: Size, makes_node: Bool, frame: Frame, end: Cursor) {
+  start = frame.cursor.at
+  size = end.at - start
+  nodes = @builder.close(frame.mark, if makes_node and size > 0 { op } else { none }, start, size)
+  @remember(op, start, Outcome { is_match: true, size, examined: end.reach - start, nodes })
 }
 
-// Waits at `stage` for an operand, which is tried `offset` bytes after this goal's own start.
-fn Goal.call(self, operand: Size, offset: Size, take stage: Stage) -> Step {
-  :call(Frame { goal: self, stage }, Goal { op: operand, at: @at + offset })
+fn Machine.remember(edit self, op: Size, at: Size, take outcome: Outcome) {
+  @memo.put(op, at, Entry { outcome, revision: @revision })
 }
-
-fn Goal.call_item(self, take repetition: Repetition) -> Step {
-  item = repetition.item
-  offset = repetition.earlier.size + repetition.stretch.size
-  @call(item, offset, :next_item(repetition))
-}
-
-fn Goal.moved(self, offset: Size) -> Goal { Goal { op: @op, at: @at + offset } }

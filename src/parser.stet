@@ -22,7 +22,7 @@ pub fn Parser.new(grammar: Grammar, take text: Text) -> Parser {
 // Tests pass a small block size, so that a short text has many blocks.
 pub fn parse_in_blocks(grammar: Grammar, take text: Text, block_size: BlockSize) -> Parser {
   var machine = Machine { memo: Memo.new(text.size, block_size) }
-  outcome = machine.run(grammar.program.value, text)
+  outcome = machine.run(grammar.program.value, grammar.automaton.value, text)
   Parser { grammar, text, machine, outcome }
 }
 
@@ -39,7 +39,7 @@ pub fn Parser.apply(edit self, edits: [Edit]) -> Update fails EditError {
   for change in edits { @machine.memo.apply(change.splice()) }
 
   kept = @machine.memo.result_count()
-  @outcome = @machine.run(@grammar.program.value, @text)
+  @outcome = @machine.run(@grammar.program.value, @grammar.automaton.value, @text)
   work = Work {
     kept,
     discarded: remembered - kept,

@@ -1,30 +1,32 @@
-// The only operations that read the text. Each says exactly how much of it was examined.
+// The operations that read the text. Each says exactly how much of it was examined.
 
-import ./meaning { char_meaning, literal_meaning }
-import ./outcome { Outcome }
+import ./meaning { Meaning, char_meaning, literal_meaning, matched, mismatched }
 import ./program { CharRange }
 
+// A match consumes all that it examined.
+pub data Reading { is_match: Bool, examined: Size }
+
+pub spec fn Reading.meaning(self) -> Meaning {
+  if @is_match { matched(@examined, @examined) } else { mismatched(@examined) }
+}
+
 // Examines up to and including the first byte that differs.
-pub fn match_literal(literal: [u8], text: [u8], at: Size) -> Outcome {
+pub fn match_literal(literal: [u8], text: [u8], at: Size) -> Reading {
   claim result.meaning() == literal_meaning(literal, text, at, 0)
 
   for index, byte in literal {
-    if text.get(at + index) != byte { return Outcome.mismatched(index + 1) }
+    if text.get(at + index) != byte { return Reading { is_match: false, examined: index + 1 } }
   }
 
-  Outcome.matched(literal.size, literal.size)
+  Reading { is_match: true, examined: literal.size }
 }
 
-pub fn match_char(ranges: [CharRange], text: [u8], at: Size) -> Outcome {
+pub fn match_char(ranges: [CharRange], text: [u8], at: Size) -> Reading {
   claim result.meaning() == char_meaning(ranges, text, at)
 
-  if ranges.is_empty() { return Outcome.mismatched(0) }
-  if at >= text.size { return Outcome.mismatched(1) }
+  if ranges.is_empty() { return Reading { is_match: false, examined: 0 } }
+  if at >= text.size { return Reading { is_match: false, examined: 1 } }
 
   (char, size) = text.decode_char(at) else panic("matches only consume whole characters")
-  if ranges.any(range => range.low <= char <= range.high) {
-    Outcome.matched(size, size)
-  } else {
-    Outcome.mismatched(size)
-  }
+  Reading { is_match: ranges.any(range => range.low <= char <= range.high), examined: size }
 }

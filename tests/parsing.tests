@@ -46,3 +46,9 @@ test "a text can nest more deeply than the native stack" {
   expect root.nodes_in(root.range()).size == depth + 1
   expect "{root}".count("(list") == depth
 }
+
+test "nested repetitions don't make a grammar grow exponentially" {
+  var body = Expr.rule("x")
+  for _ in 0..60 { body = :one_or_more(:sequence([:literal("("), body])) }
+  expect parsed(body, "(".repeat(60) + "x(x") == "(top 0..63 (x 60..61) (x 62..63))"
+}
