@@ -1,39 +1,72 @@
 // Holds the nodes that a parse has made, until the rules around them finish.
 
-import ./forest { Forest, Ids }
+import ./forest { Forest, Kind, Names, Piece }
 
 // A state of the builder, which it can go back to.
-pub data Mark { forest_count: Size }
+pub data Mark { forest_count: Size = 0, node_count: Size = 0 }
 
-// Each operation that has matched leaves at most one forest, at its position in the text.
-pub type Builder { forests: List<Forest>, ids: Ids }
-
-pub fn Builder.new() -> Builder { Builder { forests: [], ids: Ids.new() } }
-
-pub fn Builder.mark(self) -> Mark { Mark { forest_count: @forests.size } }
-
-pub fn Builder.rewind(edit self, mark: Mark) { @forests.truncate(mark.forest_count) }
-
-// Makes one forest of all that have been left since the mark.
-pub fn Builder.join(edit self, mark: Mark) {
-  while @forests.size > mark.forest_count + 1 {
-    second = @forests.pop()
-    @add(forest.join(@forests.pop(), second, 0, edit @ids), 0)
-  }
+pub type Builder {
+  names: Names,
+  pub readonly mark: Mark = Mark {},
+  parts: List<Forest> = [],  // These are at their positions in the text.
+  last_id: Size = 0,
+  last_group_id: Size = 0,
 }
 
-// Adds the nodes of a result that starts at `start`.
-pub fn Builder.add(edit self, take nodes: Forest?, start: Size) {
-  var placed = nodes else return
-  placed.start += start
-  @forests.push(placed)
+pub fn Builder.new(take names: Names) -> Builder { Builder { names } }
+
+pub fn Builder.rewind(edit self, mark: Mark) {
+  @parts.truncate(@first_part_since(mark))
+  @mark = mark
+}
+
+// Counts the forests since the mark as one. The plain parser takes an id for each pair that it
+// joins, and this passes over as many, so that the two give each node the same id.
+pub fn Builder.join(edit self, mark: Mark) {
+  joins = max(0, @mark.forest_count - mark.forest_count - 1)
+  @last_id += joins
+  @mark.forest_count -= joins
+}
+
+pub fn Builder.add(edit self, take nodes: Forest) {
+  @mark.forest_count += 1
+  @mark.node_count += nodes.node_count()
+  @parts.push(nodes)
 }
 
 // Returns the nodes since the mark, which have been joined, inside a node if there's a rule.
-pub fn Builder.close(edit self, mark: Mark, rule: Size?, start: Size, size: Size) -> Forest? {
-  var nodes: Forest? = if @forests.size > mark.forest_count { @forests.pop() } else { none }
-  if edit nodes is some(inside) { inside.start -= start }
-  if rule is some(name) { nodes = forest.node(name, size, nodes, edit @ids) }
-  @add(nodes, start)
+pub fn Builder.close(edit self, mark: Mark, rule: u32?, start: Size, size: Size) -> Forest? {
+  if rule is none and @mark.node_count == mark.node_count { return none }
+
+  var parts = @parts.split_off(@first_part_since(mark))
+  for edit part in parts { part.start -= start }
+  nodes = if rule is some(number) { @node(number, parts, size) } else { @group(parts, size) }
+
+  @mark = mark
+  @add(nodes.moved(start))
   nodes
+}
+
+fn Builder.node(edit self, rule: u32, take parts: List<Forest>, size: Size) -> Forest {
+  @last_id += 1
+  node_count = 1 + parts.sum(part => part.node_count())
+  Forest.of(Piece { names: @names, kind: :node, rule, id: @last_id, size, node_count, parts })
+}
+
+fn Builder.group(edit self, take parts: List<Forest>, size: Size) -> Forest {
+  if parts is [only] { return only }
+
+  @last_group_id += 1
+  node_count = parts.sum(part => part.node_count())
+  Forest.of(Piece { names: @names, kind: :group, id: @last_group_id, size, node_count, parts })
+}
+
+fn Builder.first_part_since(self, mark: Mark) -> Size {
+  var first = @parts.size, node_count = @mark.node_count
+  while node_count > mark.node_count {
+    first -= 1
+    node_count -= @parts[first].node_count()
+  }
+
+  first
 }

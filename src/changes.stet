@@ -2,30 +2,49 @@
 
 import ./difference { Replaced }
 import ./tree { Node, Range }
-import ./unedited { Unedited }
+import ./unedited { Finder, Unedited }
 
 // Every node around an edit is replaced, up to the root, so being replaced can't be what makes a
 // range changed. Instead, this compares the rules that cover each range of unedited text.
 pub fn changed_ranges(replaced: Replaced, unedited: Unedited) -> List<Range> {
-  before = rules_by_range(replaced.removed, range => unedited.within_old(range))
-  after = rules_by_range(replaced.added, range => unedited.within_new(range))
+  var before = Covers { nodes: replaced.removed, runs: unedited.by_old_position() }
+  var after = Covers { nodes: replaced.added, runs: unedited.by_new_position() }
+  var ranges = unedited.gaps(), next_old = before.next()
+  while after.next() is some(new_cover) {
+    while next_old is some(old_cover) and is_before(old_cover.range, new_cover.range) {
+      ranges.push(old_cover.range)
+      next_old = before.next()
+    }
 
-  var ranges = unedited.gaps()
-  for range in before.keys() + after.keys() {
-    if before.get(range) != after.get(range) { ranges.push(range) }
+    if next_old != new_cover { ranges.push(new_cover.range) }
+    if next_old?.range == new_cover.range { next_old = before.next() }
+  }
+
+  while next_old is some(old_cover) {
+    ranges.push(old_cover.range)
+    next_old = before.next()
   }
 
   merged(ranges)
 }
 
-// Each list has the outermost node's rule first.
-fn rules_by_range(nodes: [Node], trim: fn(Range) -> Range?) -> Map<Range, List<Text>> {
-  var rules = Map<Range, List<Text>>()
-  for node in nodes {
-    if trim(node.range()) is some(range) { rules.get_or_insert(range, []).push(node.rule()) }
+// A node's rule, and the unedited text that it covers.
+data Cover { rule: Size, range: Range }
+
+// These come in the order of `is_before`, and the outermost is first among those with one range.
+type Covers { nodes: [Node], runs: Finder }
+
+fn Covers.next(edit self) -> Cover? {
+  while @nodes.first() is some(node) {
+    @nodes = @nodes[1..]
+    if @runs.trim(node.range()) is some(range) { return Cover { rule: node.rule_number(), range } }
   }
 
-  rules
+  none
+}
+
+fn is_before(a: Range, b: Range) -> Bool {
+  a.start < b.start or a.start == b.start and a.end > b.end
 }
 
 // Sorts ranges, and joins those that overlap or touch.

@@ -1,7 +1,9 @@
 // Finds the nodes that are in only one of two trees, without looking inside those that they share.
 
 import ./forest { Forest }
-import ./tree { Node, Tree }
+import ./tree { Node }
+import ./unedited { Unedited }
+import ./walk { Head, Walk }
 
 // Each list is in the text's order, with each parent before its children.
 pub data Replaced {
@@ -9,47 +11,36 @@ pub data Replaced {
   added: List<Node>,    // The nodes that joined it, at their new positions.
 }
 
-// Both trees have to come from one parser. A piece's id is higher than that of anything inside it,
-// so if the highest id that's pending is on just one side, the other tree doesn't have it at all.
-pub fn between(before: Tree, after: Tree) -> Replaced {
-  var left = Walk.new(before), right = Walk.new(after)
-  while left.next_id() != finished or right.next_id() != finished {
-    if left.next_id() > right.next_id() {
-      left.open_next()
-    } else if right.next_id() > left.next_id() {
-      right.open_next()
+// Both trees have to come from one parser. A node that they share covers the same unedited text in
+// both, so two walks that keep in step reach it together.
+pub fn between(before: Forest, after: Forest, unedited: Unedited) -> Replaced {
+  var replaced = Replaced { removed: [], added: [] }, runs = unedited.by_old_position()
+  var old_walk = Walk { pending: [before] }, new_walk = Walk { pending: [after] }
+  while old_walk.head() is some(old_head) and new_walk.head() is some(new_head) {
+    if old_head.id == new_head.id and old_head.is_node == new_head.is_node {
+      old_walk.skip()
+      new_walk.skip()
+    } else if runs.new_position(old_head.start) is some(start)
+        and is_before(new_head, Head { ..old_head, start }) {
+      list_and_enter(edit new_walk, new_head, edit replaced.added)
     } else {
-      left.pending.pop(is_newer)
-      right.pending.pop(is_newer)
+      list_and_enter(edit old_walk, old_head, edit replaced.removed)
     }
   }
 
-  Replaced { removed: left.nodes(before), added: right.nodes(after) }
+  while old_walk.head() is some(head) { list_and_enter(edit old_walk, head, edit replaced.removed) }
+  while new_walk.head() is some(head) { list_and_enter(edit new_walk, head, edit replaced.added) }
+  replaced
 }
 
-const finished = -1  // This is below every id.
-
-// Visits a tree's pieces from the highest id down.
-type Walk { pending: Heap<Forest> = Heap(), opened_nodes: List<Forest> = [] }
-
-fn is_newer(a: Forest, b: Forest) -> Bool { a.piece.id > b.piece.id }
-
-fn Walk.new(tree: Tree) -> Walk {
-  var walk = Walk {}
-  if tree.top is :root(root) { walk.pending.push(root, is_newer) }
-  walk
+// Of two heads that start together, the one that might hold the other comes first.
+fn is_before(a: Head, b: Head) -> Bool {
+  if a.start != b.start { return a.start < b.start }
+  if a.node_count != b.node_count { return a.node_count > b.node_count }
+  b.is_node
 }
 
-fn Walk.next_id(self) -> Int { @pending.peek()?.piece.id else finished }
-
-fn Walk.open_next(edit self) {
-  place = @pending.pop(is_newer) else panic("a walk that's finished never has the higher id")
-  place.each_part(part => @pending.push(part, is_newer))
-  if place.piece.shape is :node(_, _) { @opened_nodes.push(place) }
-}
-
-// Parents are opened before their children, and the sort is stable.
-fn Walk.nodes(take self, tree: Tree) -> List<Node> {
-  @opened_nodes.sort_by_int(place => place.start)
-  @opened_nodes.map(place => Node { names: tree.names, place })
+fn list_and_enter(edit walk: Walk, head: Head, edit nodes: List<Node>) {
+  if head.is_node { nodes.push(walk.node()) }
+  walk.enter()
 }

@@ -10,7 +10,7 @@ import ./terminals
 // What lasts from one parse to the next. The counts are for the latest parse.
 pub data Machine {
   memo: Memo,
-  builder: Builder = Builder.new(),
+  builder: Builder,
   revision: Size = 0,
   reused: Size = 0,
   evaluated: Size = 0,
@@ -34,7 +34,7 @@ pub fn Machine.run(edit self, program: Program, automaton: Automaton, text: [u8]
   @evaluated = 0
 
   states = automaton.states[..]
-  empty = @builder.mark()
+  empty = @builder.mark
   var frames = List<Frame>(), repetitions = List<Repetition>()
   var current: Size = automaton.start, cursor = Cursor { at: 0, reach: 0 }
   loop {
@@ -56,7 +56,7 @@ pub fn Machine.run(edit self, program: Program, automaton: Automaton, text: [u8]
         if @recall(state.op, edit cursor) is some(is_match) {
           state.next(is_match)
         } else {
-          frames.push(Frame { state: current, cursor, mark: @builder.mark() })
+          frames.push(Frame { state: current, cursor, mark: @builder.mark })
           cursor.reach = cursor.at
           state.body
         }
@@ -78,7 +78,7 @@ pub fn Machine.run(edit self, program: Program, automaton: Automaton, text: [u8]
         caller.next(state.action is :accept)
       }
       :attempt => {
-        frames.push(Frame { state: current, cursor, mark: @builder.mark() })
+        frames.push(Frame { state: current, cursor, mark: @builder.mark })
         state.body
       }
       :commit => {
@@ -94,7 +94,7 @@ pub fn Machine.run(edit self, program: Program, automaton: Automaton, text: [u8]
         states[frame.state].next(state.action is :allow)
       }
       :repeat => {
-        repetitions.push(@begin_stretch(current, state.op, @builder.mark(), edit cursor))
+        repetitions.push(@begin_stretch(current, state.op, @builder.mark, edit cursor))
         state.body
       }
       :next_item => {
@@ -145,7 +145,7 @@ fn Machine.begin_stretch(
   while @recall(op, edit cursor) is not none {}
   @builder.join(mark)
 
-  stretch = Frame { state, cursor, mark: @builder.mark() }
+  stretch = Frame { state, cursor, mark: @builder.mark }
   cursor.reach = cursor.at
   Repetition { stretch, block_end: @memo.block_end(cursor.at), mark }
 }
@@ -154,7 +154,7 @@ fn Machine.begin_stretch(
 fn Machine.recall(edit self, op: Size, edit cursor: Cursor) -> Bool? {
   entry = try @memo.get(op, cursor.at)
   if entry.revision < @revision { @reused += 1 }
-  @builder.add(entry.outcome.nodes, cursor.at)
+  if entry.outcome.nodes is some(nodes) { @builder.add(nodes.moved(cursor.at)) }
   cursor.reach = max(cursor.reach, cursor.at + entry.outcome.examined)
   cursor.at += entry.outcome.size
   entry.outcome.is_match
@@ -162,7 +162,7 @@ fn Machine.recall(edit self, op: Size, edit cursor: Cursor) -> Bool? {
 
 // An empty match makes no node, since it could be used twice at the same place, and two nodes of
 // one tree would then have the same id.
-fn Machine.remember_match(edit self, op: Size, makes_node: Bool, frame: Frame, end: Cursor) {
+fn Machine.remember_match(edit self, op: u32, makes_node: Bool, frame: Frame, end: Cursor) {
   start = frame.cursor.at
   size = end.at - start
   nodes = @builder.close(frame.mark, if makes_node and size > 0 { op } else { none }, start, size)

@@ -1,7 +1,8 @@
 // Keeps a text, its tree and the remembered results in step.
 
+import ./builder { Builder }
 import ./edits as text_edits { Edit, EditError }
-import ./forest
+import ./forest { Names }
 import ./grammar { Grammar }
 import ./machine { Machine }
 import ./memo { BlockSize, Memo }
@@ -21,7 +22,11 @@ pub fn Parser.new(grammar: Grammar, take text: Text) -> Parser {
 
 // Tests pass a small block size, so that a short text has many blocks.
 pub fn parse_in_blocks(grammar: Grammar, take text: Text, block_size: BlockSize) -> Parser {
-  var machine = Machine { memo: Memo.new(text.size, block_size) }
+  var machine = Machine {
+    memo: Memo.new(text.size, block_size),
+    builder: Builder.new(grammar.names),
+  }
+
   outcome = machine.run(grammar.program.value, grammar.automaton.value, text)
   Parser { grammar, text, machine, outcome }
 }
@@ -51,12 +56,12 @@ pub fn Parser.apply(edit self, edits: [Edit]) -> Update fails EditError {
 }
 
 // Returns the tree of the current text, in constant time.
-pub fn Parser.tree(self) -> Tree { Tree { names: @grammar.names, top: top_of(@outcome, @text) } }
+pub fn Parser.tree(self) -> Tree { Tree { top: top_of(@outcome, @text, @grammar.names) } }
 
 // There's only a root if the start rule matched the whole text.
-fn top_of(outcome: Outcome, text: Str) -> Top {
+fn top_of(outcome: Outcome, text: Str, names: Names) -> Top {
   if outcome.is_match and outcome.size == text.size {
-    if text.is_empty() { return :root(forest.empty_root()) }
+    if text.is_empty() { return :root(forest.empty_root(names)) }
     return :root(outcome.nodes else panic("the start rule isn't hidden"))
   }
 

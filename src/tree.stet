@@ -1,6 +1,7 @@
 // Trees and nodes as callers see them, with rule names and positions in the text.
 
 import ./forest { Forest }
+import ./walk { Walk }
 
 // The bytes from `start` up to but not including `end`.
 pub data Range { start: Int, end: Int }
@@ -16,40 +17,49 @@ SyntaxError is Shown {
 pub type Top = root(Forest) | error(SyntaxError)
 
 // The parse of one version of a text. It's cheap to copy, and later edits don't change it.
-pub type Tree { internal names: Frozen<List<Text>>, internal top: Top }
+pub type Tree { internal top: Top }
 
 // Returns the start rule's node, which covers the whole text.
 pub fn Tree.root(self) -> Node fails SyntaxError {
   match @top {
-    :root(place) => Node { names: @names, place }
+    :root(place) => Node.at(place)
     :error(error) => fail error
   }
 }
 
+internal fn Tree.all_nodes(self) -> List<Node> {
+  root = @root() catch _ { return [] }
+  if root.node_count() == 1 { [root] } else { root.nodes_in(root.range()) }
+}
+
 // A match of one rule, at its position in one tree. It's cheap to copy.
-pub type Node { internal names: Frozen<List<Text>>, internal place: Forest }
+pub type Node { place: Forest }
+
+internal fn Node.at(place: Forest) -> Node { Node { place } }
 
 // A node keeps its id for as long as it's reused, and its parser never gives that id to another.
 pub fn Node.id(self) -> Size { @place.piece.id }
 
-pub fn Node.rule(self) -> Str {
-  :node(rule, _) = @place.piece.shape else panic("a Node is never made from a pair")
-  @names.value[rule]
-}
+pub fn Node.rule(self) -> Str { @place.piece.names.value[@rule_number()] }
 
-pub fn Node.range(self) -> Range { Range { start: @place.start, end: @place.end() } }
+internal fn Node.rule_number(self) -> Size { @place.piece.rule }
+
+pub fn Node.range(self) -> Range {
+  Range { start: @place.start, end: @place.start + @place.piece.size }
+}
 
 // Counts this node and all the nodes inside it, in constant time.
 pub fn Node.node_count(self) -> Size { @place.piece.node_count }
 
 pub fn Node.children(self) -> List<Node> {
-  var children = List<Node>(), pending = List<Forest>()
-  @place.each_part(part => pending.push(part))
-  while pending.pop() is some(place) {
-    if place.piece.shape is :node(_, _) {
-      children.push(Node { names: @names, place })
+  var children = List<Node>(), walk = Walk { pending: [@place] }
+  walk.enter()
+  while walk.head() is some(head) {
+    if head.is_node {
+      children.push(walk.node())
+      walk.skip()
     } else {
-      place.each_part(part => pending.push(part))
+      walk.enter()
     }
   }
 
@@ -61,9 +71,10 @@ pub fn Node.children(self) -> List<Node> {
 pub fn Node.nodes_in(self, range: Range) -> List<Node> {
   var nodes = List<Node>(), pending: List<Forest> = [@place]
   while pending.pop() is some(place) {
-    if max(place.start, range.start) >= min(place.end(), range.end) { continue }
-    place.each_part(part => pending.push(part))
-    if place.piece.shape is :node(_, _) { nodes.push(Node { names: @names, place }) }
+    end = place.start + place.piece.size
+    if max(place.start, range.start) >= min(end, range.end) { continue }
+    if place.piece.kind is :node { nodes.push(Node.at(place)) }
+    for part in reverse place.piece.parts { pending.push(part.moved(place.start)) }
   }
 
   nodes

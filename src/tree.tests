@@ -1,34 +1,31 @@
-import ./forest { Ids }
+import ./edits { Edit }
+import ./grammar { Expr, Grammar, Rule }
+import ./parser { Parser }
 
-fn view(place: Forest) -> Node { Node { names: Frozen.of(["list", "word"]), place } }
-
-// The nodes of "(ab (c) de)".
-fn sample(edit ids: Ids) -> Forest {
-  inner = forest.join(none, forest.node(1, 1, none, edit ids), 1, edit ids)
-  var items = forest.join(none, forest.node(1, 2, none, edit ids), 1, edit ids)
-  items = forest.join(items, forest.node(0, 3, inner, edit ids), 4, edit ids)
-  items = forest.join(items, forest.node(1, 2, none, edit ids), 8, edit ids)
-  forest.node(0, 11, items, edit ids)
+fn sample() -> Parser {
+  items = Expr.zero_or_more(:choice([:literal(" "), :rule("word"), :rule("list")]))
+  list = Rule { name: "list", body: :sequence([:literal("("), items, :literal(")")]) }
+  word = Rule { name: "word", body: :one_or_more(:range('a', 'z')) }
+  Parser.new(Grammar.new([list, word]), "(ab (c) de)")
 }
 
 test "a node's children come in order, with their positions in the text" {
-  var ids = Ids.new()
-  root = view(sample(edit ids))
+  root = sample().tree().root()
   expect "{root}" == "(list 0..11 (word 1..3) (list 4..7 (word 5..6)) (word 8..10))"
   expect root.node_count() == 5
 }
 
 test "a node that's shared has the same ids at another position" {
-  var ids = Ids.new()
-  here = view(sample(edit ids))
-  there = view(Forest { start: 20, piece: here.place.piece })
+  var parser = sample()
+  here = parser.tree().root()
+  update = parser.apply([Edit.insert(11, ")"), Edit.insert(0, "(".pad_end(20))])
+  there = update.tree.root().children()[0]
   expect "{there}" == "(list 20..31 (word 21..23) (list 24..27 (word 25..26)) (word 28..30))"
   expect there.children().map(node => node.id()) == here.children().map(node => node.id())
 }
 
 fn starts_in(start: Int, end: Int) -> List<Int> {
-  var ids = Ids.new()
-  view(sample(edit ids)).nodes_in(Range { start, end }).map(node => node.range().start)
+  sample().tree().root().nodes_in(Range { start, end }).map(node => node.range().start)
 }
 
 test "nodes_in finds the nodes that have a byte in the range" {

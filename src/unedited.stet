@@ -27,20 +27,39 @@ pub fn Unedited.gaps(self) -> List<Range> {
   gaps
 }
 
-// Both of these return the part of the new text that runs from a range's first unedited byte to its
-// last, or none if it has no such bytes.
-pub fn Unedited.within_old(self, range: Range) -> Range? { @within(range, run => run.old_start) }
-pub fn Unedited.within_new(self, range: Range) -> Range? { @within(range, run => run.start) }
+pub fn Unedited.by_old_position(self) -> Finder { Finder { runs: @runs, is_for_old_text: true } }
+pub fn Unedited.by_new_position(self) -> Finder { Finder { runs: @runs, is_for_old_text: false } }
 
-fn Unedited.within(self, range: Range, start_of: fn(Run) -> Size) -> Range? {
-  first_index = @runs.partition_point(run => start_of(run) + run.size <= range.start)
-  last_index = @runs.partition_point(run => start_of(run) < range.end) - 1
-  if first_index > last_index { return none }
+// Looks up places in one of the two texts. Each has to start no earlier than the one before it.
+pub type Finder { runs: [Run], is_for_old_text: Bool }
 
-  first = @runs[first_index]
-  last = @runs[last_index]
+// Returns where a byte is in the new text, or none if it was edited.
+pub fn Finder.new_position(edit self, at: Size) -> Size? {
+  run = try @first_run_from(at)
+  if at >= @start_of(run) { run.start + at - @start_of(run) } else { none }
+}
+
+// Returns the part of the new text that runs from a range's first unedited byte to its last, or
+// none if it has no such bytes.
+pub fn Finder.trim(edit self, range: Range) -> Range? {
+  first = try @first_run_from(range.start)
+  if @start_of(first) >= range.end { return none }
+
+  // Most ranges are short, so this looks nearby first.
+  var bound = 1
+  while bound < @runs.size and @start_of(@runs[bound]) < range.end { bound *= 2 }
+  last = @runs[@runs.first_items(bound).partition_point(run => @start_of(run) < range.end) - 1]
   Range {
-    start: first.start + max(0, range.start - start_of(first)),
-    end: last.start + min(last.size, range.end - start_of(last)),
+    start: first.start + max(0, range.start - @start_of(first)),
+    end: last.start + min(last.size, range.end - @start_of(last)),
   }
+}
+
+fn Finder.first_run_from(edit self, at: Int) -> Run? {
+  while @runs.first() is some(run) and @start_of(run) + run.size <= at { @runs = @runs[1..] }
+  @runs.first()
+}
+
+fn Finder.start_of(self, run: Run) -> Size {
+  if @is_for_old_text { run.old_start } else { run.start }
 }

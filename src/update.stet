@@ -22,8 +22,11 @@ pub type Update {
   // How many of the tree's nodes were in the previous tree too.
   pub readonly reused_nodes: Size,
   pub readonly work: Work,
-  previous: Tree,
+  replacement: Replacement,
 }
+
+// When a syntax error comes or goes, a whole tree is replaced, and it's only listed on request.
+type Replacement = listed(Frozen<Replaced>) | all_of(Tree)
 
 internal fn Update.new(
   take previous: Tree,
@@ -31,19 +34,32 @@ internal fn Update.new(
   unedited: Unedited,
   work: Work,
 ) -> Update {
-  (changed_ranges, reused_nodes): (List<Range>, Size) = match (previous.top, tree.top) {
-    (:root(_), :root(root)) => {
-      replaced = difference.between(previous, tree)
-      (changes.changed_ranges(replaced, unedited), root.piece.node_count - replaced.added.size)
+  if previous.top is :root(before) and tree.top is :root(after) {
+    replaced = difference.between(before, after, unedited)
+    changed_ranges = changes.changed_ranges(replaced, unedited)
+    reused_nodes = after.node_count() - replaced.added.size
+    return Update {
+      tree,
+      changed_ranges,
+      reused_nodes,
+      work,
+      replacement: :listed(Frozen.of(replaced)),
     }
-    (:error(_), :error(_)) => (unedited.gaps(), 0)
-    (:root(_), :error(_)) | (:error(_), :root(_)) =>
-      ([Range { start: 0, end: unedited.text_size }], 0)
   }
 
-  Update { tree, changed_ranges, reused_nodes, work, previous }
+  changed_ranges: List<Range> = if previous.top is :error(_) and tree.top is :error(_) {
+    unedited.gaps()
+  } else {
+    [Range { start: 0, end: unedited.text_size }]
+  }
+
+  Update { tree, changed_ranges, reused_nodes: 0, work, replacement: :all_of(previous) }
 }
 
-// Lists the nodes that left and joined the tree. Every other node has kept its id. This is only
-// worked out on request, since it's the whole tree when a syntax error comes or goes.
-pub fn Update.replaced(self) -> Replaced { difference.between(@previous, @tree) }
+// Lists the nodes that left and joined the tree. Every other node has kept its id.
+pub fn Update.replaced(self) -> Replaced {
+  match @replacement {
+    :listed(replaced) => replaced.value
+    :all_of(previous) => Replaced { removed: previous.all_nodes(), added: @tree.all_nodes() }
+  }
+}
