@@ -28,8 +28,8 @@ pub fn Builder.join(edit self, mark: Mark) {
   @mark.forest_count -= joins
 }
 
-pub fn Builder.add(edit self, take nodes: Forest) {
-  @mark.forest_count += 1
+pub fn Builder.add(edit self, take nodes: Forest, forest_count: Size = 1) {
+  @mark.forest_count += forest_count
   @mark.node_count += nodes.node_count()
   @parts.push(nodes)
 }
@@ -53,7 +53,7 @@ fn Builder.node(edit self, rule: u32, take parts: List<Forest>, size: Size) -> F
   Forest.of(Piece { names: @names, kind: :node, rule, id: @last_id, size, node_count, parts })
 }
 
-fn Builder.group(edit self, take parts: List<Forest>, size: Size) -> Forest {
+pub fn Builder.group(edit self, take parts: List<Forest>, size: Size) -> Forest {
   if parts is [only] { return only }
 
   @last_group_id += 1

@@ -2,9 +2,11 @@
 
 import ./automaton { Automaton }
 import ./builder { Builder, Mark }
-import ./memo { Entry, Memo }
+import ./entries { Entry }
+import ./memo { Memo }
 import ./outcome { Outcome }
 import ./program { Program }
+import ./stretches
 import ./terminals
 
 // What lasts from one parse to the next. The counts are for the latest parse.
@@ -138,11 +140,14 @@ fn last_of<T>(edit stack: List<T>) -> T {
 fn Machine.begin_stretch(
   edit self,
   state: Size,
-  op: Size,
+  op: u32,
   mark: Mark,
   edit cursor: Cursor,
 ) -> Repetition {
-  while @recall(op, edit cursor) is not none {}
+  if stretches.recall(op, cursor.at, @revision, edit @memo, edit @builder) is some(entry) {
+    @reuse(entry, edit cursor)
+  }
+
   @builder.join(mark)
 
   stretch = Frame { state, cursor, mark: @builder.mark }
@@ -151,13 +156,18 @@ fn Machine.begin_stretch(
 }
 
 // If there's a result at the cursor, moves past it and returns whether it's a match.
-fn Machine.recall(edit self, op: Size, edit cursor: Cursor) -> Bool? {
+fn Machine.recall(edit self, op: u32, edit cursor: Cursor) -> Bool? {
   entry = try @memo.get(op, cursor.at)
-  if entry.revision < @revision { @reused += 1 }
-  if entry.outcome.nodes is some(nodes) { @builder.add(nodes.moved(cursor.at)) }
+  @reuse(entry, edit cursor)
+  entry.outcome.is_match
+}
+
+fn Machine.reuse(edit self, entry: Entry, edit cursor: Cursor) {
+  tally = entry.tally(@revision)
+  @reused += tally.kept
+  if entry.outcome.nodes is some(nodes) { @builder.add(nodes.moved(cursor.at), tally.forests) }
   cursor.reach = max(cursor.reach, cursor.at + entry.outcome.examined)
   cursor.at += entry.outcome.size
-  entry.outcome.is_match
 }
 
 // An empty match makes no node, since it could be used twice at the same place, and two nodes of
@@ -169,6 +179,6 @@ fn Machine.remember_match(edit self, op: u32, makes_node: Bool, frame: Frame, en
   @remember(op, start, Outcome { is_match: true, size, examined: end.reach - start, nodes })
 }
 
-fn Machine.remember(edit self, op: Size, at: Size, take outcome: Outcome) {
-  @memo.put(op, at, Entry { outcome, revision: @revision })
+fn Machine.remember(edit self, op: u32, at: Size, take outcome: Outcome) {
+  @memo.put(at, Entry { key: op, outcome, revision: @revision })
 }

@@ -1,155 +1,110 @@
-// The remembered results, by operation and position.
+// The remembered results, by key and position.
 //
 // The text is divided into blocks, and each result is kept in the block where it starts, by its
-// offset there. So an edit only rebuilds the blocks that it falls in. A later block just moves, and
-// an earlier one is only searched if something in it examined that far.
+// offset there. So an edit only changes the blocks that it falls in, and any earlier one in which
+// something examined that far. The end of the text is one more position in the last block.
 
-part proofs/memo
-
-import ./outcome { Outcome }
+import ./entries { Entries, Entry }
+import ./extents { Extent, Extents, Location }
 import ./splice { Splice }
 
 pub type BlockSize = Size where it >= 1
 
-// `revision` says which parse worked the outcome out.
-pub data Entry { outcome: Outcome, revision: Size }
-
-data Slot { op: Size, offset: Size }
-
-// `reach` is how far past the block's start its results have examined.
-type Block { start: Size, reach: Size = 0, entries: Map<Slot, Entry> = Map() }
-  claim every slot, entry in @entries { slot.offset + entry.outcome.examined <= @reach }
-
-// The blocks are in order, and the first starts at 0.
-pub type Memo { blocks: List<Block>, block_size: BlockSize, text_size: Size }
+pub type Memo {
+  blocks: List<Entries>,
+  extents: Extents,
+  block_size: BlockSize,
+  text_size: Size,
+  pub readonly result_count: Size = 0,
+}
 
 pub fn Memo.new(text_size: Size, block_size: BlockSize) -> Memo {
-  claim every op: Int, at: Int, entry: Entry { not result.has(op, at, entry) }
-
-  Memo { blocks: empty_blocks(0, text_size, block_size), block_size, text_size }
+  extents = divide(text_size, true, block_size)
+  Memo {
+    blocks: extents.map(_ => Entries.new()),
+    extents: Extents.new(extents),
+    block_size,
+    text_size,
+  }
 }
 
 // Makes at least one block. The last takes any remainder, so that none is needlessly small.
-fn empty_blocks(start: Size, end: Size, block_size: BlockSize) -> List<Block> {
-  claim every block in result { block.entries.size == 0 }
-
-  count = max(1, (end - start) / block_size)
-  List.filled_by(count, index => Block { start: start + index * block_size })
+fn divide(byte_count: Size, ends_text: Bool, block_size: BlockSize) -> List<Extent> {
+  var extents = List.filled(max(0, byte_count / block_size - 1), Extent { size: block_size })
+  extents.push(Extent { size: byte_count - extents.size * block_size + Int(ends_text) })
+  extents
 }
 
-pub fn Memo.result_count(self) -> Size { @blocks.sum(block => block.entries.size) }
-
-pub fn Memo.get(self, op: Size, at: Size) -> read Entry? {
-  claim if result is some(entry) { @has(op, at, entry) }
-
-  block = @blocks[@block_index(at)]
-  block.entries.get(Slot { op, offset: at - block.start })
+pub fn Memo.get(edit self, key: u32, at: Size) -> Entry? {
+  Location { index, start } = @extents.block_at(at)
+  @blocks[index].prepare_to_get()
+  @blocks[index].get(key, at - start)
 }
 
-pub fn Memo.put(edit self, op: Size, at: Size, take entry: Entry) {
-  claim every other_op: Int, other_at: Int, other: Entry {
-    if @has(other_op, other_at, other) {
-      (old self).has(other_op, other_at, other)
-        or other_op == op and other_at == at and identical(other, old entry)
-    }
-  }
+pub fn Memo.put(edit self, at: Size, take entry: Entry) {
+  if entry.joined is none { @result_count += 1 }
+  @store(at, entry)
+}
 
-  index = @block_index(at)
-  edit block = @blocks[index]
-  offset: Size = at - block.start
-  block.reach = max(block.reach, offset + entry.outcome.examined)
-  block.entries.put(Slot { op, offset }, entry)
+fn Memo.store(edit self, at: Size, take entry: Entry) {
+  Location { index, start } = @extents.block_at(at)
+  entry.offset = at - start
+  extent = @extents.blocks()[index]
+  reach = entry.offset + entry.outcome.examined
+  if reach > extent.reach { @extents.set(index, Extent { ..extent, reach }) }
+  @blocks[index].add(entry)
 }
 
 pub fn Memo.block_end(self, at: Size) -> Size {
-  @blocks.get(@block_index(at) + 1)?.start else @text_size
-}
-
-fn Memo.block_index(self, at: Size) -> Size {
-  @blocks.partition_point(block => block.start <= at) - 1
+  Location { index, start } = @extents.block_at(at)
+  min(start + @extents.blocks()[index].size, @text_size)
 }
 
 // Discards the results that an edit could affect, and moves those that come after it.
 pub fn Memo.apply(edit self, splice: Splice) {
-  claim @has_only_survivors(old self, splice)
+  var first = @extents.first_reaching(splice.start)
+  while first.start + @extents.blocks()[first.index].size <= splice.start and not splice.is_idle() {
+    @edit_block(first.index, splice.seen_from(first.start), 0)
+    first = @extents.first_reaching(splice.start)
+  }
 
-  first = @block_index(splice.start)
-  start = @blocks[first].start
+  // If the edited blocks will be very small, the next one is merged with them.
+  first = @extents.block_at(splice.start)
+  enough = first.start + @block_size / 2 - splice.shift()
+  last = @extents.block_at(max(splice.end, min(enough, @text_size)))
+  end = last.start + @extents.blocks()[last.index].size + splice.shift()
 
-  // If the edited blocks have become very small, the next one is rebuilt along with them.
-  last = @block_index(max(splice.end, start + @block_size / 2 - splice.shift()))
-  var later = @blocks.split_off(last + 1)
-  edited = @blocks.split_off(first)
-
-  for edit block in @blocks { block.discard_affected(splice) }
-  for edit block in later { block.move(splice) }
-  prove every block in @blocks { block.has_only_survivors(old self, splice) }
-  prove every block in later { block.has_only_survivors(old self, splice) }
+  // The first block gets the inserted text, and each loses what's deleted from it.
+  var rest = splice.seen_from(first.start)
+  for index in first.index..=last.index {
+    own = Splice { ..rest, end: min(rest.end, @extents.blocks()[index].size) }
+    @edit_block(index, own, own.shift())
+    rest = Splice { start: 0, end: rest.end - own.end, new_end: 0 }
+  }
 
   @text_size += splice.shift()
-  @blocks.append(empty_blocks(start, later.first()?.start else @text_size, @block_size))
-  @blocks.append(later)
-  for block in edited {
-    invariant @has_only_survivors(old self, splice)
-
-    for slot, entry in block.entries {
-      at = splice.new_position(block.start + slot.offset, entry.outcome.examined) else continue
-      @put(slot.op, at, entry)
-    }
+  byte_count = min(end, @text_size) - first.start
+  if first.index < last.index or byte_count >= 2 * @block_size {
+    @redivide(first, last.index + 1, divide(byte_count, end > @text_size, @block_size))
   }
 }
 
-// For a block that comes before the edit, whose results don't move.
-fn Block.discard_affected(edit self, splice: Splice) {
-  claim @start == old @start
-  claim every slot, entry in @entries {
-    at = @start + slot.offset
-    (old self).has(slot.op, at, entry)
-      and (at + entry.outcome.examined <= splice.start
-        or splice.end == splice.new_end and (at >= splice.end or splice.start == splice.end))
+fn Memo.edit_block(edit self, index: Size, splice: Splice, growth: Int) {
+  edit block = @blocks[index]
+  @result_count -= block.apply(splice)
+  @extents.set(index, Extent { size: @extents.blocks()[index].size + growth, reach: block.reach() })
+}
+
+// Moves the results of the blocks from `first` up to `end_index` into new ones.
+fn Memo.redivide(edit self, first: Location, end_index: Size, new_extents: [Extent]) {
+  old_extents = copy @extents.blocks()
+  old_blocks = copy @blocks[first.index..end_index]
+  @extents = Extents.new(old_extents[..first.index] + new_extents + old_extents[end_index..])
+  @blocks.replace_range(first.index, end_index, new_extents.map(_ => Entries.new()))
+
+  var start = first.start
+  for position, block in old_blocks {
+    for entry in block.all { @store(start + entry.offset, entry) }
+    start += old_extents[first.index + position].size
   }
-
-  start = @start
-  if start + @reach <= splice.start { return }
-
-  @entries.retain((slot, entry) => {
-    at = start + slot.offset
-    splice.new_position(at, entry.outcome.examined) == at
-  })
-
-  var reach: Size = 0
-  for slot, entry in @entries { reach = max(reach, slot.offset + entry.outcome.examined) }
-  @reach = reach
-}
-
-// For a block that comes after the edit.
-fn Block.move(edit self, splice: Splice) {
-  require @start >= splice.end
-
-  @start += splice.shift()
-}
-
-pub spec fn Memo.has(self, op: Int, at: Int, entry: Entry) -> Bool {
-  any block in @blocks { block.has(op, at, entry) }
-}
-
-spec fn Block.has(self, op: Int, at: Int, entry: Entry) -> Bool {
-  any slot, stored in @entries {
-    slot.op == op and @start + slot.offset == at and identical(stored, entry)
-  }
-}
-
-// Whether each result is one that `earlier` had, and that examined nothing which the edit touched.
-pub spec fn Memo.has_only_survivors(self, earlier: Memo, splice: Splice) -> Bool {
-  every op: Int, at: Int, entry: Entry {
-    if @has(op, at, entry) { earlier.has_survivor(splice, op, at, entry) }
-  }
-}
-
-// `at` is the result's position after the edit.
-pub spec fn Memo.has_survivor(self, splice: Splice, op: Int, at: Int, entry: Entry) -> Bool {
-  is_before = at + entry.outcome.examined <= splice.start
-  is_idle = splice.start == splice.end == splice.new_end
-  (is_before or is_idle) and @has(op, at, entry)
-    or at >= splice.new_end and @has(op, at - splice.new_end + splice.end, entry)
 }

@@ -1,8 +1,10 @@
+import ./outcome { Outcome }
+
 // A step's numbers are reduced to fit the text.
 type Step = put(u8, u8) | replace(u8, u8, u8)
 
 fn entry_examining(examined: Size, revision: Size) -> Entry {
-  Entry { outcome: Outcome.mismatched(examined), revision }
+  Entry { key: 0, outcome: Outcome.mismatched(examined), revision }
 }
 
 test "it behaves like a list with a result for each position" (steps: List<Step>) {
@@ -12,8 +14,9 @@ test "it behaves like a list with a result for each position" (steps: List<Step>
     match step {
       :put(place, length) => {
         at = Int(place) % plain.size
+        if plain[at] is not none { continue }  // A parse only works out what it can't recall.
         entry = entry_examining(1 + Int(length) % (plain.size - at), revision)
-        memo.put(0, at, entry)
+        memo.put(at, entry)
         plain[at] = entry
       }
       :replace(place, removed, added) => {
@@ -31,7 +34,7 @@ test "it behaves like a list with a result for each position" (steps: List<Step>
     }
 
     for at, entry in plain { expect memo.get(0, at)?.revision == entry?.revision }
-    expect memo.result_count() == plain.count(entry => entry is not none)
+    expect memo.result_count == plain.count(entry => entry is not none)
   }
 }
 

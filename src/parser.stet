@@ -39,11 +39,11 @@ pub fn Parser.apply(edit self, edits: [Edit]) -> Update fails EditError {
   (whole, unedited) = text_edits.combine(@text, edits)
 
   previous = @tree()
-  remembered = @machine.memo.result_count()
+  remembered = @machine.memo.result_count
   @text.replace_range(whole.start, whole.end, whole.text)
   for change in edits { @machine.memo.apply(change.splice()) }
 
-  kept = @machine.memo.result_count()
+  kept = @machine.memo.result_count
   @outcome = @machine.run(@grammar.program.value, @grammar.automaton.value, @text)
   work = Work {
     kept,

@@ -6,10 +6,17 @@ pub data Splice { start: Size, end: Size, new_end: Size } where start <= end and
 // How far the text after the edit has moved.
 pub fn Splice.shift(self) -> Int { @new_end - @end }
 
+pub fn Splice.is_idle(self) -> Bool { @start == @end == @new_end }
+
+// The same edit, in positions that count from `origin`.
+pub fn Splice.seen_from(self, origin: Size) -> Splice {
+  Splice { start: @start - origin, end: @end - origin, new_end: @new_end - origin }
+}
+
 // Returns where a result now starts, or none if the edit removed a byte that it examined, or put
 // new bytes between two that it examined.
 pub fn Splice.new_position(self, at: Size, examined: Size) -> Size? {
-  if at + examined <= @start or @start == @end == @new_end { return at }
+  if at + examined <= @start or @is_idle() { return at }
   if at >= @end { return at + @shift() }
   none
 }
