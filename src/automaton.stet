@@ -1,8 +1,10 @@
 // A Program as states that name their successors. Most sequences and choices become plain jumps, so
 // the machine only needs its stack for rules, repetitions and places that it may go back to.
 
+import ./forest { Names }
 import ./program { Program }
-import ./traits { Traits, traits_of }
+import ./shorts { key_count }
+import ./traits { Traits, ranked_ops, traits_of }
 
 pub type Action =
   | literal
@@ -25,6 +27,7 @@ pub type Action =
 pub data State {
   action: Action,
   op: u32 = 0,
+  key: u32 = 0,  // What the results of a rule or a repetition are remembered by.
   body: u32 = 0,
   on_match: u32 = 0,
   on_mismatch: u32 = 0,
@@ -34,11 +37,20 @@ pub fn State.next(self, is_match: Bool) -> u32 {
   if is_match { @on_match } else { @on_mismatch }
 }
 
-pub data Automaton { states: List<State>, start: u32 }
+// The names are by key.
+pub data Automaton { states: List<State>, start: u32, names: Names }
 
-pub fn Automaton.new(program: Program) -> Automaton {
+pub fn Automaton.new(program: Program, names: [Text]) -> Automaton {
+  // Low keys are cheaper to remember, so they go to the rules that others begin with. A
+  // repetition's is too high for a short result, since its stretches are only looked for among the
+  // long ones.
+  ranked_rules = ranked_ops(program).filter(op => op < names.size)
+  var keys = List.filled_by(program.ops.size, op => u32(key_count + op))
+  for key, op in ranked_rules { keys[op] = u32(key) }
+
   var compiler = Compiler {
     program,
+    keys,
     traits: traits_of(program),
     states: Action.all.map(action => State { action }),
     bodies: List.filled_by(program.ops.size, _ => none),
@@ -54,7 +66,11 @@ pub fn Automaton.new(program: Program) -> Automaton {
     next += 1
   }
 
-  Automaton { states: take compiler.states, start }
+  Automaton {
+    states: take compiler.states,
+    start,
+    names: Frozen.of(ranked_rules.map(op => names[op])),
+  }
 }
 
 // Where to go after an operation. `joins` says that the first of them joins the operation's nodes.
@@ -67,6 +83,7 @@ fn ending(on_match: Action, on_mismatch: Action) -> Exits {
 
 type Compiler {
   program: read Program,
+  keys: List<u32>,
   traits: List<Traits>,
   states: List<State>,
   bodies: List<u32?>,  // By operation.
@@ -148,6 +165,7 @@ fn Compiler.add(edit self, action: Action, op: Size, exits: Exits) -> u32 {
   @states.push(State {
     action,
     op: u32(op),
+    key: @keys[op],
     on_match: exits.on_match,
     on_mismatch: exits.on_mismatch,
   })

@@ -28,6 +28,8 @@ pub type Entries { pub readonly all: List<Entry> = [], index: Map<(u32, Size), S
 
 pub fn Entries.new() -> Entries { Entries {} }
 
+pub fn Entries.trim(edit self) { @all.shrink_to_fit() }
+
 // If there are several, this is the latest, which is a shortcut over the others.
 pub fn Entries.get(self, key: u32, offset: Size) -> read Entry? {
   if @index.size > 0 { return @all[try @index.get((key, offset))] }
@@ -45,23 +47,22 @@ pub fn Entries.prepare_to_get(edit self) {
   for position, entry in @all { @index[(entry.key, entry.offset)] = position }
 }
 
-// The splice counts from the block's start. Returns how many results it discarded.
-pub fn Entries.apply(edit self, splice: Splice) -> Size {
-  var kept: Size = 0, discarded: Size = 0
+// The splice counts from the block's start.
+pub fn Entries.apply(edit self, splice: Splice, on_discard: fn(Entry)) {
+  var kept: Size = 0
   for position in 0..@all.size {
     edit entry = @all[position]
     if splice.new_position(entry.offset, entry.outcome.examined) is some(offset) {
       entry.offset = offset
       if kept < position { @all.swap(kept, position) }
       kept += 1
-    } else if entry.joined is none {
-      discarded += 1
+    } else {
+      on_discard(entry)
     }
   }
 
   @all.truncate(kept)
   if @index.size > 0 { @index = Map() }
-  discarded
 }
 
 // How far past the block's start these have examined.

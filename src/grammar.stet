@@ -78,8 +78,9 @@ pub fn Grammar.new(rules: [Rule]) -> Grammar fails GrammarError {
     }
   }
 
-  automaton = Frozen.of(Automaton.new(program))
-  Grammar { names: Frozen.of(rules.map(rule => rule.name)), program: Frozen.of(program), automaton }
+  names = rules.map(rule => rule.name)
+  automaton = Frozen.of(Automaton.new(program, names))
+  Grammar { names: Frozen.of(names), program: Frozen.of(program), automaton }
 }
 
 // These two are for the plain parser in tests/plain, and callers can't reach them.

@@ -3,20 +3,16 @@
 import ./automaton { Automaton }
 import ./builder { Builder, Mark }
 import ./entries { Entry }
+import ./marks { mark_of }
 import ./memo { Memo }
 import ./outcome { Outcome }
 import ./program { Program }
+import ./shorts { Short, key_count, max_examined, mismatch }
 import ./stretches
 import ./terminals
 
 // What lasts from one parse to the next. The counts are for the latest parse.
-pub data Machine {
-  memo: Memo,
-  builder: Builder,
-  revision: Size = 0,
-  reused: Size = 0,
-  evaluated: Size = 0,
-}
+pub data Machine { memo: Memo, builder: Builder, reused: Size = 0, evaluated: Size = 0 }
 
 // A position, and how far the innermost rule or stretch has examined.
 data Cursor { at: Size, reach: Size }
@@ -31,7 +27,6 @@ data Repetition { stretch: Frame, block_end: Size, mark: Mark }
 
 // Tries the start rule at the start of the text.
 pub fn Machine.run(edit self, program: Program, automaton: Automaton, text: [u8]) -> Outcome {
-  @revision += 1
   @reused = 0
   @evaluated = 0
 
@@ -55,7 +50,7 @@ pub fn Machine.run(edit self, program: Program, automaton: Automaton, text: [u8]
         state.next(reading.is_match)
       }
       :call => {
-        if @recall(state.op, edit cursor) is some(is_match) {
+        if @recall(state.key, edit cursor) is some(is_match) {
           state.next(is_match)
         } else {
           frames.push(Frame { state: current, cursor, mark: @builder.mark })
@@ -68,9 +63,9 @@ pub fn Machine.run(edit self, program: Program, automaton: Automaton, text: [u8]
         caller = states[frame.state]
         if state.action is :accept {
           @builder.join(frame.mark)
-          @remember_match(caller.op, program.ops[caller.op] is :rule(_, true), frame, cursor)
+          @remember_match(caller.key, program.ops[caller.op] is :rule(_, true), frame, cursor)
         } else {
-          @remember(caller.op, frame.cursor.at, Outcome.mismatched(cursor.reach - frame.cursor.at))
+          @remember(caller.key, frame.cursor.at, Outcome.mismatched(cursor.reach - frame.cursor.at))
           @builder.rewind(frame.mark)
           cursor.at = frame.cursor.at
         }
@@ -96,7 +91,7 @@ pub fn Machine.run(edit self, program: Program, automaton: Automaton, text: [u8]
         states[frame.state].next(state.action is :allow)
       }
       :repeat => {
-        repetitions.push(@begin_stretch(current, state.op, @builder.mark, edit cursor))
+        repetitions.push(@begin_stretch(current, state.key, @builder.mark, edit cursor))
         state.body
       }
       :next_item => {
@@ -105,9 +100,9 @@ pub fn Machine.run(edit self, program: Program, automaton: Automaton, text: [u8]
         repeat = states[stretch.state]
         @builder.join(stretch.mark)
         if cursor.at > repetition.block_end {
-          @remember_match(repeat.op, false, stretch, cursor)
+          @remember_match(repeat.key, false, stretch, cursor)
           cursor.reach = max(cursor.reach, stretch.cursor.reach)
-          repetition = @begin_stretch(stretch.state, repeat.op, repetition.mark, edit cursor)
+          repetition = @begin_stretch(stretch.state, repeat.key, repetition.mark, edit cursor)
         }
 
         repeat.body
@@ -140,11 +135,11 @@ fn last_of<T>(edit stack: List<T>) -> T {
 fn Machine.begin_stretch(
   edit self,
   state: Size,
-  op: u32,
+  key: u32,
   mark: Mark,
   edit cursor: Cursor,
 ) -> Repetition {
-  if stretches.recall(op, cursor.at, @revision, edit @memo, edit @builder) is some(entry) {
+  if stretches.recall(key, cursor.at, @memo.revision, edit @memo, edit @builder) is some(entry) {
     @reuse(entry, edit cursor)
   }
 
@@ -156,14 +151,25 @@ fn Machine.begin_stretch(
 }
 
 // If there's a result at the cursor, moves past it and returns whether it's a match.
-fn Machine.recall(edit self, op: u32, edit cursor: Cursor) -> Bool? {
-  entry = try @memo.get(op, cursor.at)
+fn Machine.recall(edit self, key: u32, edit cursor: Cursor) -> Bool? {
+  offset = @memo.seek(cursor.at)
+  block = @memo.block()
+  if block.marks[offset] & mark_of(key) == 0 { return none }
+  if block.shorts.find(key, offset) is some(slot) {
+    short = block.shorts.slots[slot]
+    @reused += Int(block.is_kept(slot))
+    cursor.reach = max(cursor.reach, cursor.at + short.examined)
+    if short.size != mismatch { cursor.at += short.size }
+    return short.size != mismatch
+  }
+
+  entry = try @memo.get(key, cursor.at)
   @reuse(entry, edit cursor)
   entry.outcome.is_match
 }
 
 fn Machine.reuse(edit self, entry: Entry, edit cursor: Cursor) {
-  tally = entry.tally(@revision)
+  tally = entry.tally(@memo.revision)
   @reused += tally.kept
   if entry.outcome.nodes is some(nodes) { @builder.add(nodes.moved(cursor.at), tally.forests) }
   cursor.reach = max(cursor.reach, cursor.at + entry.outcome.examined)
@@ -172,13 +178,26 @@ fn Machine.reuse(edit self, entry: Entry, edit cursor: Cursor) {
 
 // An empty match makes no node, since it could be used twice at the same place, and two nodes of
 // one tree would then have the same id.
-fn Machine.remember_match(edit self, op: u32, makes_node: Bool, frame: Frame, end: Cursor) {
+fn Machine.remember_match(edit self, key: u32, makes_node: Bool, frame: Frame, end: Cursor) {
   start = frame.cursor.at
   size = end.at - start
-  nodes = @builder.close(frame.mark, if makes_node and size > 0 { op } else { none }, start, size)
-  @remember(op, start, Outcome { is_match: true, size, examined: end.reach - start, nodes })
+  nodes = @builder.close(frame.mark, if makes_node and size > 0 { key } else { none }, start, size)
+  @remember(key, start, Outcome { is_match: true, size, examined: end.reach - start, nodes })
 }
 
-fn Machine.remember(edit self, op: u32, at: Size, take outcome: Outcome) {
-  @memo.put(at, Entry { key: op, outcome, revision: @revision })
+fn Machine.remember(edit self, key: u32, at: Size, take outcome: Outcome) {
+  offset = @memo.seek(at)
+  if outcome.nodes is none
+      and outcome.examined <= max_examined
+      and key < key_count
+      and @memo.block().shorts.has_room() {
+    size = if outcome.is_match { outcome.size } else { mismatch }
+    return @memo.put_short(offset, Short {
+      key: u8(key),
+      size: u8(size),
+      examined: u8(outcome.examined),
+    })
+  }
+
+  @memo.put(at, Entry { key, outcome, revision: @memo.revision })
 }

@@ -4,24 +4,30 @@
 // offset there. So an edit only changes the blocks that it falls in, and any earlier one in which
 // something examined that far. The end of the text is one more position in the last block.
 
-import ./entries { Entries, Entry }
+import hint
+import ./block { Block }
+import ./entries { Entry }
 import ./extents { Extent, Extents, Location }
+import ./outcome { Outcome }
+import ./shorts { Short, max_examined, mismatch }
 import ./splice { Splice }
 
 pub type BlockSize = Size where it >= 1
 
 pub type Memo {
-  blocks: List<Entries>,
+  blocks: List<Block>,
   extents: Extents,
   block_size: BlockSize,
   text_size: Size,
   pub readonly result_count: Size = 0,
+  pub readonly revision: Size = 0,  // This is 0 for the first parse, and rises between parses.
+  current: Location = Location { index: 0, start: 0 },
 }
 
 pub fn Memo.new(text_size: Size, block_size: BlockSize) -> Memo {
   extents = divide(text_size, true, block_size)
   Memo {
-    blocks: extents.map(_ => Entries.new()),
+    blocks: extents.map(_ => Block.new()),
     extents: Extents.new(extents),
     block_size,
     text_size,
@@ -35,53 +41,97 @@ fn divide(byte_count: Size, ends_text: Bool, block_size: BlockSize) -> List<Exte
   extents
 }
 
+// From now on, all the results so far count as kept from an earlier parse.
+pub fn Memo.begin_revision(edit self) {
+  @revision += 1
+  @enter(@current)
+}
+
+// Goes to the block that a position is in, and returns its offset there.
+pub inline fn Memo.seek(edit self, at: Size) -> Size {
+  if not 0 <= at - @current.start < @block().marks.size { @enter_block_at(at) }
+  at - @current.start
+}
+
+// The block that `seek` went to.
+pub fn Memo.block(self) -> read Block { @blocks[@current.index] }
+
+fn Memo.enter_block_at(edit self, at: Size) {
+  hint.no_inline()
+  @enter(@extents.block_at(at))
+}
+
+fn Memo.enter(edit self, location: Location) {
+  index = location.index
+  size = @size_of(index)
+
+  // The first parse fills the blocks in order, so it can judge by the last and trim the one before.
+  var expected_count = size
+  if @revision == 0 and index >= 2 and @blocks[index].marks.is_empty() {
+    expected_count = @blocks[index - 1].shorts.slots.size * 3 / 2
+    @blocks[index - 2].trim()
+  }
+
+  @blocks[index].enter(@revision, size, expected_count)
+  @current = location
+}
+
+fn Memo.size_of(self, index: Size) -> Size { @extents.blocks()[index].size }
+
+pub inline fn Memo.marks_at(edit self, at: Size) -> u32 {
+  offset = @seek(at)
+  @block().marks[offset]
+}
+
+pub inline fn Memo.block_end(edit self, at: Size) -> Size {
+  _ = @seek(at)
+  min(@current.start + @block().marks.size, @text_size)
+}
+
+// This doesn't look among the short results.
 pub fn Memo.get(edit self, key: u32, at: Size) -> Entry? {
-  Location { index, start } = @extents.block_at(at)
-  @blocks[index].prepare_to_get()
-  @blocks[index].get(key, at - start)
+  offset = @seek(at)
+  @blocks[@current.index].entry(key, offset)
 }
 
 pub fn Memo.put(edit self, at: Size, take entry: Entry) {
   if entry.joined is none { @result_count += 1 }
-  @store(at, entry)
-}
 
-fn Memo.store(edit self, at: Size, take entry: Entry) {
-  Location { index, start } = @extents.block_at(at)
-  entry.offset = at - start
-  extent = @extents.blocks()[index]
+  entry.offset = @seek(at)
+  extent = @extents.blocks()[@current.index]
   reach = entry.offset + entry.outcome.examined
-  if reach > extent.reach { @extents.set(index, Extent { ..extent, reach }) }
-  @blocks[index].add(entry)
+  if reach > extent.reach { @extents.set(@current.index, Extent { ..extent, reach }) }
+  @blocks[@current.index].add_entry(entry)
 }
 
-pub fn Memo.block_end(self, at: Size) -> Size {
-  Location { index, start } = @extents.block_at(at)
-  min(start + @extents.blocks()[index].size, @text_size)
+// The offset is from `seek`, and the block has to have room.
+pub inline fn Memo.put_short(edit self, offset: Size, short: Short) {
+  @result_count += 1
+  @blocks[@current.index].add_short(offset, short)
 }
 
 // Discards the results that an edit could affect, and moves those that come after it.
 pub fn Memo.apply(edit self, splice: Splice) {
-  var first = @extents.first_reaching(splice.start)
-  while first.start + @extents.blocks()[first.index].size <= splice.start and not splice.is_idle() {
-    @edit_block(first.index, splice.seen_from(first.start), 0)
-    first = @extents.first_reaching(splice.start)
-  }
+  first = @extents.block_at(splice.start)
+  if not splice.is_idle() { @discard_reaching(splice, first) }
 
   // If the edited blocks will be very small, the next one is merged with them.
-  first = @extents.block_at(splice.start)
   enough = first.start + @block_size / 2 - splice.shift()
   last = @extents.block_at(max(splice.end, min(enough, @text_size)))
-  end = last.start + @extents.blocks()[last.index].size + splice.shift()
+  end = last.start + @size_of(last.index) + splice.shift()
 
   // The first block gets the inserted text, and each loses what's deleted from it.
   var rest = splice.seen_from(first.start)
   for index in first.index..=last.index {
-    own = Splice { ..rest, end: min(rest.end, @extents.blocks()[index].size) }
-    @edit_block(index, own, own.shift())
+    size = @size_of(index)
+    own = Splice { ..rest, end: min(rest.end, size) }
+    @blocks[index].enter(@revision, size, 0)
+    @result_count -= @blocks[index].edit_offsets(own)
+    @measure(index)
     rest = Splice { start: 0, end: rest.end - own.end, new_end: 0 }
   }
 
+  @current = first
   @text_size += splice.shift()
   byte_count = min(end, @text_size) - first.start
   if first.index < last.index or byte_count >= 2 * @block_size {
@@ -89,22 +139,64 @@ pub fn Memo.apply(edit self, splice: Splice) {
   }
 }
 
-fn Memo.edit_block(edit self, index: Size, splice: Splice, growth: Int) {
-  edit block = @blocks[index]
-  @result_count -= block.apply(splice)
-  @extents.set(index, Extent { size: @extents.blocks()[index].size + growth, reach: block.reach() })
+// Discards what starts before the edit and examined it, apart from the long results in its block.
+fn Memo.discard_reaching(edit self, splice: Splice, edited: Location) {
+  loop {
+    Location { index, start } = @extents.first_reaching(splice.start)
+    if index == edited.index { break }
+    @result_count -= @blocks[index].edit_entries(splice.seen_from(start))
+    @measure(index)
+  }
+
+  var end = edited.start + @size_of(edited.index)
+  for index in reverse 0..=edited.index {
+    if end + max_examined <= splice.start { break }
+    end -= @size_of(index)
+    @result_count -= @blocks[index].discard_shorts_reaching(splice.start - end)
+  }
+}
+
+fn Memo.measure(edit self, index: Size) {
+  block = @blocks[index]
+  @extents.set(index, Extent { size: block.marks.size, reach: block.entries.reach() })
 }
 
 // Moves the results of the blocks from `first` up to `end_index` into new ones.
 fn Memo.redivide(edit self, first: Location, end_index: Size, new_extents: [Extent]) {
-  old_extents = copy @extents.blocks()
-  old_blocks = copy @blocks[first.index..end_index]
-  @extents = Extents.new(old_extents[..first.index] + new_extents + old_extents[end_index..])
-  @blocks.replace_range(first.index, end_index, new_extents.map(_ => Entries.new()))
+  all = @extents.blocks()
+  @extents = Extents.new(all[..first.index] + new_extents + all[end_index..])
 
+  old_blocks = List.filled_by(
+    end_index - first.index,
+    index => replace(edit @blocks[first.index + index], Block.new()),
+  )
+  @blocks.replace_range(first.index, end_index, new_extents.map(_ => Block.new()))
+
+  result_count = @result_count
   var start = first.start
-  for position, block in old_blocks {
-    for entry in block.all { @store(start + entry.offset, entry) }
-    start += old_extents[first.index + position].size
+  for block in old_blocks {
+    for offset in 0..block.marks.size {
+      block.shorts.each_at(offset, short => @put_moved(start + offset, short))
+    }
+
+    for entry in block.entries.all { @put(start + entry.offset, entry) }
+    start += block.marks.size
   }
+
+  @result_count = result_count
+}
+
+fn Memo.put_moved(edit self, at: Size, short: Short) {
+  offset = @seek(at)
+  if @block().shorts.has_room() { return @put_short(offset, short) }
+
+  is_match = short.size != mismatch
+  outcome = Outcome {
+    is_match,
+    size: if is_match { short.size } else { 0 },
+    examined: short.examined,
+    nodes: none,
+  }
+
+  @put(at, Entry { key: short.key, outcome, revision: @revision })
 }

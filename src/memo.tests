@@ -1,10 +1,17 @@
 import ./outcome { Outcome }
 
 // A step's numbers are reduced to fit the text.
-type Step = put(u8, u8) | replace(u8, u8, u8)
+type Step = put(u8, u8, Bool) | replace(u8, u8, u8)
 
 fn entry_examining(examined: Size, revision: Size) -> Entry {
   Entry { key: 0, outcome: Outcome.mismatched(examined), revision }
+}
+
+// Tells results apart, by a long one's revision or a short one's size.
+fn Memo.label_at(edit self, at: Size) -> Int? {
+  offset = @seek(at)
+  if @block().shorts.find(0, offset) is some(slot) { return @block().shorts.slots[slot].size }
+  @get(0, at).map(entry => entry.revision % 256)
 }
 
 test "it behaves like a list with a result for each position" (steps: List<Step>) {
@@ -12,11 +19,21 @@ test "it behaves like a list with a result for each position" (steps: List<Step>
   var plain: List<Entry?> = List.filled_by(21, _ => none)
   for revision, step in steps {
     match step {
-      :put(place, length) => {
+      :put(place, length, is_short) => {
         at = Int(place) % plain.size
         if plain[at] is not none { continue }  // A parse only works out what it can't recall.
         entry = entry_examining(1 + Int(length) % (plain.size - at), revision)
-        memo.put(at, entry)
+        if is_short and entry.outcome.examined <= max_examined {
+          offset = memo.seek(at)
+          memo.put_short(offset, Short {
+            key: 0,
+            size: u8(revision % 256),
+            examined: u8(entry.outcome.examined),
+          })
+        } else {
+          memo.put(at, entry)
+        }
+
         plain[at] = entry
       }
       :replace(place, removed, added) => {
@@ -33,7 +50,10 @@ test "it behaves like a list with a result for each position" (steps: List<Step>
       }
     }
 
-    for at, entry in plain { expect memo.get(0, at)?.revision == entry?.revision }
+    for at, entry in plain {
+      expect memo.label_at(at) == entry.map(each => each.revision % 256)
+    }
+
     expect memo.result_count == plain.count(entry => entry is not none)
   }
 }

@@ -24,7 +24,7 @@ pub fn Parser.new(grammar: Grammar, take text: Text) -> Parser {
 pub fn parse_in_blocks(grammar: Grammar, take text: Text, block_size: BlockSize) -> Parser {
   var machine = Machine {
     memo: Memo.new(text.size, block_size),
-    builder: Builder.new(grammar.names),
+    builder: Builder.new(grammar.automaton.names),
   }
 
   outcome = machine.run(grammar.program.value, grammar.automaton.value, text)
@@ -44,6 +44,7 @@ pub fn Parser.apply(edit self, edits: [Edit]) -> Update fails EditError {
   for change in edits { @machine.memo.apply(change.splice()) }
 
   kept = @machine.memo.result_count
+  @machine.memo.begin_revision()
   @outcome = @machine.run(@grammar.program.value, @grammar.automaton.value, @text)
   work = Work {
     kept,

@@ -13,6 +13,15 @@ pub fn Splice.seen_from(self, origin: Size) -> Splice {
   Splice { start: @start - origin, end: @end - origin, new_end: @new_end - origin }
 }
 
+// Edits a list that has an item for each position, and gives the new ones `blank`.
+pub fn Splice.apply_to<T: Plain>(self, edit items: List<T>, blank: T) {
+  later_count = items.size - @end
+  items.grow_to(@new_end + later_count, blank)
+  items.copy_items(@end, @new_end, later_count)
+  items.truncate(@new_end + later_count)
+  items[@start..@new_end].fill(blank)
+}
+
 // Returns where a result now starts, or none if the edit removed a byte that it examined, or put
 // new bytes between two that it examined.
 pub fn Splice.new_position(self, at: Size, examined: Size) -> Size? {

@@ -1,0 +1,85 @@
+// All the results that start in one block of the text.
+
+import bitset { BitSet }
+import ./entries { Entries, Entry }
+import ./marks { mark_of, shared_mark }
+import ./shorts { Short, Shorts }
+import ./splice { Splice }
+
+pub type Block {
+  pub readonly marks: List<u32> = [],  // By offset.
+  pub readonly shorts: Shorts = Shorts.empty(),
+  pub readonly entries: Entries = Entries.new(),
+  revision: Size = 0,                // The latest parse to come here.
+  new_slots: BitSet = BitSet.new(),  // The short results that it added, unless it was the first.
+}
+
+// A block takes little memory until it's entered.
+pub fn Block.new() -> Block { Block {} }
+
+pub fn Block.enter(edit self, revision: Size, size: Size, expected_count: Size) {
+  if @marks.size < size {
+    @marks = List.filled(size, 0)
+    @shorts = Shorts.new(size, expected_count)
+  }
+
+  if replace(edit @revision, revision) != revision { @new_slots.clear() }
+}
+
+pub fn Block.trim(edit self) {
+  @shorts.trim()
+  @entries.trim()
+}
+
+// Whether an earlier parse worked out the short result in this slot.
+pub fn Block.is_kept(self, slot: u16) -> Bool { @revision > 0 and not @new_slots.has(slot) }
+
+pub inline fn Block.add_short(edit self, offset: Size, short: Short) {
+  @marks[offset] |= mark_of(short.key)
+  if @revision == 0 { _ = @shorts.add(offset, short) } else { @add_new_short(offset, short) }
+}
+
+fn Block.add_new_short(edit self, offset: Size, short: Short) {
+  @shorts.grow_a_little()
+  _ = @new_slots.add(@shorts.add(offset, short))
+}
+
+pub fn Block.entry(edit self, key: u32, offset: Size) -> Entry? {
+  if @marks[offset] & shared_mark == 0 { return none }
+  @entries.prepare_to_get()
+  @entries.get(key, offset)
+}
+
+pub fn Block.add_entry(edit self, take entry: Entry) {
+  @marks[entry.offset] |= mark_of(entry.key) | shared_mark
+  @entries.add(entry)
+}
+
+// The next three return how many results they discarded. Positions count from the block's start.
+pub fn Block.discard_shorts_reaching(edit self, at: Size) -> Size {
+  var count: Size = 0
+  @shorts.discard_reaching(at, (offset, short) => {
+    marks.remove(edit @marks[offset], short.key)
+    count += 1
+  })
+
+  count
+}
+
+pub fn Block.edit_entries(edit self, splice: Splice) -> Size {
+  var count: Size = 0
+  @entries.apply(splice, entry => {
+    marks.remove(edit @marks[entry.offset], entry.key)
+    if entry.joined is none { count += 1 }
+  })
+
+  count
+}
+
+// For an edit to the block's own text.
+pub fn Block.edit_offsets(edit self, splice: Splice) -> Size {
+  var count = @edit_entries(splice)
+  @shorts.apply(splice, (_, _) => { count += 1 })
+  splice.apply_to(edit @marks, 0)
+  count
+}

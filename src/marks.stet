@@ -1,0 +1,11 @@
+// Each position in the text has a set of marks, which tells a parse at once that a rule has no
+// result there. The first few keys have a mark each, which is set just while there's a result.
+
+pub const own_mark_count = 31
+
+// This is set by the other keys and by any long result, and stays until its position is deleted.
+pub const shared_mark: u32 = 1 << own_mark_count
+
+pub fn mark_of(key: u32) -> u32 { 1 << min(key, own_mark_count) }
+
+pub fn remove(edit marks: u32, key: u32) { marks &= ~mark_of(key) | shared_mark }
