@@ -2,13 +2,17 @@
 
 import bitset { BitSet }
 import ./entries { Entries, Entry }
+import ./forest { Forest }
 import ./marks { mark_of, shared_mark }
-import ./shorts { Short, Shorts }
+import ./outcome { Outcome }
+import ./pages { Pages, no_page }
+import ./shorts { Short, Shorts, mismatch }
 import ./splice { Splice }
 
 pub type Block {
   pub readonly marks: List<u32> = [],  // By offset.
   pub readonly shorts: Shorts = Shorts.empty(),
+  pub pages: Pages = Pages.new(),
   pub readonly entries: Entries = Entries.new(),
   revision: Size = 0,                // The latest parse to come here.
   new_slots: BitSet = BitSet.new(),  // The short results that it added, unless it was the first.
@@ -36,12 +40,22 @@ pub fn Block.is_kept(self, slot: u16) -> Bool { @revision > 0 and not @new_slots
 
 pub inline fn Block.add_short(edit self, offset: Size, short: Short) {
   @marks[offset] |= mark_of(short.key)
+  @pages.add_user(short.page)
   if @revision == 0 { _ = @shorts.add(offset, short) } else { @add_new_short(offset, short) }
 }
 
 fn Block.add_new_short(edit self, offset: Size, short: Short) {
   @shorts.grow_a_little()
   _ = @new_slots.add(@shorts.add(offset, short))
+}
+
+// Spells out a short result, whose page has been sealed.
+pub fn Block.outcome_of(self, short: Short) -> Outcome {
+  if short.size == mismatch { return Outcome.mismatched(short.examined) }
+
+  page = if short.page == no_page { none } else { @pages.get(short.page) }
+  nodes = page.map(sealed => Forest.at_cell(sealed, short.cell, 0))
+  Outcome { is_match: true, size: short.size, examined: short.examined, nodes }
 }
 
 pub fn Block.entry(edit self, key: u32, offset: Size) -> Entry? {
@@ -60,6 +74,7 @@ pub fn Block.discard_shorts_reaching(edit self, at: Size) -> Size {
   var count: Size = 0
   @shorts.discard_reaching(at, (offset, short) => {
     marks.remove(edit @marks[offset], short.key)
+    @pages.remove_user(short.page)
     count += 1
   })
 
@@ -79,7 +94,11 @@ pub fn Block.edit_entries(edit self, splice: Splice) -> Size {
 // For an edit to the block's own text.
 pub fn Block.edit_offsets(edit self, splice: Splice) -> Size {
   var count = @edit_entries(splice)
-  @shorts.apply(splice, (_, _) => { count += 1 })
+  @shorts.apply(splice, (_, short) => {
+    @pages.remove_user(short.page)
+    count += 1
+  })
+
   splice.apply_to(edit @marks, 0)
   count
 }

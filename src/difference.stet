@@ -15,11 +15,11 @@ pub data Replaced {
 // both, so two walks that keep in step reach it together.
 pub fn between(before: Forest, after: Forest, unedited: Unedited) -> Replaced {
   var replaced = Replaced { removed: [], added: [] }, runs = unedited.by_old_position()
-  var old_walk = Walk { pending: [before] }, new_walk = Walk { pending: [after] }
+  var old_walk = Walk.new(before), new_walk = Walk.new(after)
   while old_walk.head() is some(old_head) and new_walk.head() is some(new_head) {
     if old_head.id == new_head.id and old_head.is_node == new_head.is_node {
-      old_walk.skip()
-      new_walk.skip()
+      old_walk.skip(old_head)
+      new_walk.skip(new_head)
     } else if runs.new_position(old_head.start) is some(start)
         and is_before(new_head, Head { ..old_head, start }) {
       list_and_enter(edit new_walk, new_head, edit replaced.added)

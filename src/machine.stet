@@ -1,11 +1,15 @@
 // Runs an Automaton on a text. It keeps stacks of its own, so the text can nest to any depth.
 
+import hint
 import ./automaton { Automaton }
 import ./builder { Builder, Mark }
+import ./draft { can_link_to }
 import ./entries { Entry }
+import ./forest { Forest }
 import ./marks { mark_of }
 import ./memo { Memo }
 import ./outcome { Outcome }
+import ./pages { no_page }
 import ./program { Program }
 import ./shorts { Short, key_count, max_examined, mismatch }
 import ./stretches
@@ -58,21 +62,19 @@ pub fn Machine.run(edit self, program: Program, automaton: Automaton, text: [u8]
           state.body
         }
       }
-      :accept | :reject => {
+      :accept => {
         frame = last_of(edit frames)
         caller = states[frame.state]
-        if state.action is :accept {
-          @builder.join(frame.mark)
-          @remember_match(caller.key, program.ops[caller.op] is :rule(_, true), frame, cursor)
-        } else {
-          @remember(caller.key, frame.cursor.at, Outcome.mismatched(cursor.reach - frame.cursor.at))
-          @builder.rewind(frame.mark)
-          cursor.at = frame.cursor.at
-        }
-
-        @evaluated += 1
+        @accept(caller.key, caller.makes_node, frame, cursor)
         cursor.reach = max(cursor.reach, frame.cursor.reach)
-        caller.next(state.action is :accept)
+        caller.on_match
+      }
+      :reject => {
+        frame = last_of(edit frames)
+        caller = states[frame.state]
+        @reject(caller.key, frame, cursor.reach)
+        cursor = Cursor { at: frame.cursor.at, reach: max(cursor.reach, frame.cursor.reach) }
+        caller.on_mismatch
       }
       :attempt => {
         frames.push(Frame { state: current, cursor, mark: @builder.mark })
@@ -100,7 +102,7 @@ pub fn Machine.run(edit self, program: Program, automaton: Automaton, text: [u8]
         repeat = states[stretch.state]
         @builder.join(stretch.mark)
         if cursor.at > repetition.block_end {
-          @remember_match(repeat.key, false, stretch, cursor)
+          @remember_long(repeat.key, false, stretch, cursor)
           cursor.reach = max(cursor.reach, stretch.cursor.reach)
           repetition = @begin_stretch(stretch.state, repeat.key, repetition.mark, edit cursor)
         }
@@ -114,7 +116,8 @@ pub fn Machine.run(edit self, program: Program, automaton: Automaton, text: [u8]
         states[repetition.stretch.state].on_match
       }
       :succeed | :give_up => {
-        nodes = @builder.close(empty, none, 0, cursor.at)
+        nodes = @close(empty, none, 0, cursor.at)
+        @seal()
         @builder.rewind(empty)
         return Outcome {
           is_match: state.action is :succeed,
@@ -151,13 +154,14 @@ fn Machine.begin_stretch(
 }
 
 // If there's a result at the cursor, moves past it and returns whether it's a match.
-fn Machine.recall(edit self, key: u32, edit cursor: Cursor) -> Bool? {
+inline fn Machine.recall(edit self, key: u32, edit cursor: Cursor) -> Bool? {
   offset = @memo.seek(cursor.at)
   block = @memo.block()
   if block.marks[offset] & mark_of(key) == 0 { return none }
   if block.shorts.find(key, offset) is some(slot) {
     short = block.shorts.slots[slot]
     @reused += Int(block.is_kept(slot))
+    if short.page != no_page { @reuse_packed(short, cursor.at) }
     cursor.reach = max(cursor.reach, cursor.at + short.examined)
     if short.size != mismatch { cursor.at += short.size }
     return short.size != mismatch
@@ -168,36 +172,100 @@ fn Machine.recall(edit self, key: u32, edit cursor: Cursor) -> Bool? {
   entry.outcome.is_match
 }
 
-fn Machine.reuse(edit self, entry: Entry, edit cursor: Cursor) {
+fn Machine.reuse_packed(edit self, short: Short, start: Size) {
+  if @builder.is_draft_full() { @seal() }
+
+  page = @memo.block().pages.get(short.page) else return @builder.add_again(short.cell, start)
+  nodes = Forest.at_cell(page, short.cell, start)
+  if can_link_to(nodes) { @builder.add_link(nodes) } else { @add_part(nodes, 1) }
+}
+
+inline fn Machine.reuse(edit self, entry: Entry, edit cursor: Cursor) {
   tally = entry.tally(@memo.revision)
   @reused += tally.kept
-  if entry.outcome.nodes is some(nodes) { @builder.add(nodes.moved(cursor.at), tally.forests) }
+  if entry.outcome.nodes is some(nodes) { @add_part(nodes.moved(cursor.at), tally.forests) }
   cursor.reach = max(cursor.reach, cursor.at + entry.outcome.examined)
   cursor.at += entry.outcome.size
 }
 
 // An empty match makes no node, since it could be used twice at the same place, and two nodes of
 // one tree would then have the same id.
-fn Machine.remember_match(edit self, key: u32, makes_node: Bool, frame: Frame, end: Cursor) {
+inline fn Machine.accept(edit self, key: u32, is_visible: Bool, frame: Frame, end: Cursor) {
+  @evaluated += 1
+  @builder.join(frame.mark)
+  makes_node = is_visible and end.at > frame.cursor.at
+  if not @remember_short(key, makes_node, frame, end) {
+    @remember_long(key, makes_node, frame, end)
+  }
+}
+
+inline fn Machine.reject(edit self, key: u32, frame: Frame, reach: Size) {
+  @evaluated += 1
+  @builder.rewind(frame.mark)
+  examined = reach - frame.cursor.at
+  offset = @memo.seek(frame.cursor.at)
+  if @is_short(key, examined) {
+    @memo.put_short(offset, Short { key: u8(key), size: mismatch, examined: u8(examined) })
+  } else {
+    @remember(key, frame.cursor.at, Outcome.mismatched(examined))
+  }
+}
+
+// Whether a result can be a short one, in the block that the memo is at.
+inline fn Machine.is_short(self, key: u32, examined: Size) -> Bool {
+  examined <= max_examined and key < key_count and @memo.block().shorts.has_room()
+}
+
+// Returns false, and does nothing, if the match can't be a short result.
+inline fn Machine.remember_short(
+  edit self,
+  key: u32,
+  makes_node: Bool,
+  frame: Frame,
+  end: Cursor,
+) -> Bool {
+  start = frame.cursor.at
+  offset = @memo.seek(start)
+  if not @is_short(key, end.reach - start) { return false }
+
+  var short = Short { key: u8(key), size: u8(end.at - start), examined: u8(end.reach - start) }
+  if makes_node or @builder.has_nodes_since(frame.mark) {
+    if not @builder.can_pack(frame.mark) { return false }
+    short.page = @memo.draft_number() else return false
+    short.cell = if makes_node {
+      @builder.pack_node(frame.mark, short.key, start, short.size)
+    } else {
+      @builder.pack_group(frame.mark, start)
+    }
+  }
+
+  @memo.put_short(offset, short)
+  true
+}
+
+fn Machine.remember_long(edit self, key: u32, makes_node: Bool, frame: Frame, end: Cursor) {
+  hint.no_inline()
   start = frame.cursor.at
   size = end.at - start
-  nodes = @builder.close(frame.mark, if makes_node and size > 0 { key } else { none }, start, size)
+  nodes = @close(frame.mark, if makes_node { key } else { none }, start, size)
   @remember(key, start, Outcome { is_match: true, size, examined: end.reach - start, nodes })
 }
 
 fn Machine.remember(edit self, key: u32, at: Size, take outcome: Outcome) {
-  offset = @memo.seek(at)
-  if outcome.nodes is none
-      and outcome.examined <= max_examined
-      and key < key_count
-      and @memo.block().shorts.has_room() {
-    size = if outcome.is_match { outcome.size } else { mismatch }
-    return @memo.put_short(offset, Short {
-      key: u8(key),
-      size: u8(size),
-      examined: u8(outcome.examined),
-    })
-  }
-
   @memo.put(at, Entry { key, outcome, revision: @memo.revision })
+}
+
+fn Machine.close(edit self, mark: Mark, rule: u32?, start: Size, size: Size) -> Forest? {
+  if rule is none and not @builder.has_nodes_since(mark) { return none }
+  @seal()
+  @builder.close(mark, rule, start, size)
+}
+
+fn Machine.add_part(edit self, take nodes: Forest, forest_count: Size) {
+  @seal()
+  @builder.add_part(nodes, forest_count)
+}
+
+fn Machine.seal(edit self) {
+  if @builder.seal() is some(page) { @memo.seal_draft(page) }
 }

@@ -8,8 +8,9 @@ import hint
 import ./block { Block }
 import ./entries { Entry }
 import ./extents { Extent, Extents, Location }
-import ./outcome { Outcome }
-import ./shorts { Short, max_examined, mismatch }
+import ./forest { Piece }
+import ./pages { no_page }
+import ./shorts { Short, max_examined }
 import ./splice { Splice }
 
 pub type BlockSize = Size where it >= 1
@@ -22,6 +23,7 @@ pub type Memo {
   pub readonly result_count: Size = 0,
   pub readonly revision: Size = 0,  // This is 0 for the first parse, and rises between parses.
   current: Location = Location { index: 0, start: 0 },
+  draft_users: List<Size> = [],  // The blocks with results whose nodes are in the builder's draft.
 }
 
 pub fn Memo.new(text_size: Size, block_size: BlockSize) -> Memo {
@@ -110,6 +112,23 @@ pub inline fn Memo.put_short(edit self, offset: Size, short: Short) {
   @blocks[@current.index].add_short(offset, short)
 }
 
+// Returns what the current block calls the builder's draft, or none if it has too many pages.
+pub inline fn Memo.draft_number(edit self) -> u8? {
+  number = @block().pages.draft_number
+  if number != no_page { number } else { @number_draft() }
+}
+
+fn Memo.number_draft(edit self) -> u8? {
+  hint.no_inline()
+  number = try @blocks[@current.index].pages.number_draft()
+  @draft_users.push(@current.index)
+  number
+}
+
+pub fn Memo.seal_draft(edit self, page: Frozen<Piece>) {
+  while @draft_users.pop() is some(index) { @blocks[index].pages.seal_draft(page) }
+}
+
 // Discards the results that an edit could affect, and moves those that come after it.
 pub fn Memo.apply(edit self, splice: Splice) {
   first = @extents.block_at(splice.start)
@@ -176,7 +195,7 @@ fn Memo.redivide(edit self, first: Location, end_index: Size, new_extents: [Exte
   var start = first.start
   for block in old_blocks {
     for offset in 0..block.marks.size {
-      block.shorts.each_at(offset, short => @put_moved(start + offset, short))
+      block.shorts.each_at(offset, short => @put_moved(start + offset, short, block))
     }
 
     for entry in block.entries.all { @put(start + entry.offset, entry) }
@@ -186,17 +205,17 @@ fn Memo.redivide(edit self, first: Location, end_index: Size, new_extents: [Exte
   @result_count = result_count
 }
 
-fn Memo.put_moved(edit self, at: Size, short: Short) {
+// A short result becomes a long one if its new block has no room for it.
+fn Memo.put_moved(edit self, at: Size, short: Short, old_block: Block) {
   offset = @seek(at)
-  if @block().shorts.has_room() { return @put_short(offset, short) }
+  if @block().shorts.has_room() {
+    if short.page == no_page { return @put_short(offset, short) }
 
-  is_match = short.size != mismatch
-  outcome = Outcome {
-    is_match,
-    size: if is_match { short.size } else { 0 },
-    examined: short.examined,
-    nodes: none,
+    page = old_block.pages.get(short.page) else panic("a parse seals its last draft")
+    if @blocks[@current.index].pages.number(page) is some(number) {
+      return @put_short(offset, Short { ..short, page: number })
+    }
   }
 
-  @put(at, Entry { key: short.key, outcome, revision: @revision })
+  @put(at, Entry { key: short.key, outcome: old_block.outcome_of(short), revision: @revision })
 }

@@ -1,14 +1,16 @@
 // The short results that start in one block of the text. Nearly all results are short, and each of
 // these takes 8 bytes.
 
+import ./pages { no_page }
 import ./splice { Splice }
 
 pub const max_examined = 254
 pub const mismatch = 255  // This stands in for a size.
 pub const key_count = 256
 
-// The results at one offset are in a chain, and those that examined the most come first.
-pub data Short { key: u8, size: u8, examined: u8, next: u16 = 0 }
+// A result's nodes are at a cell of a page. The results at one offset are in a chain, and those
+// that examined the most come first.
+pub data Short { key: u8, size: u8, examined: u8, page: u8 = no_page, cell: u16 = 0, next: u16 = 0 }
 
 // Every chain ends at this, in slot 0.
 const chain_end = Short { key: 0, size: mismatch, examined: 0 }

@@ -1,6 +1,6 @@
 // Trees and nodes as callers see them, with rule names and positions in the text.
 
-import ./forest { Forest }
+import ./forest { Cell, Forest, Piece }
 import ./walk { Walk }
 
 // The bytes from `start` up to but not including `end`.
@@ -33,31 +33,60 @@ internal fn Tree.all_nodes(self) -> List<Node> {
 }
 
 // A match of one rule, at its position in one tree. It's cheap to copy.
-pub type Node { place: Forest }
+pub type Node {
+  piece: Frozen<Piece>,
+  start: Size,
+  // Reading a node takes no branch, since these are 0 outside a page and are added to the piece's.
+  cell: u16 = 0,
+  cell_id: u16 = 0,
+  cell_rule: u8 = 0,
+  cell_size: u8 = 0,
+  cell_node_count: u8 = 0,
+}
 
-internal fn Node.at(place: Forest) -> Node { Node { place } }
+// Returns a forest's first node. The forest can't begin with a group or a link.
+internal fn Node.at(place: Forest) -> Node {
+  if place.packed_count == 0 { return Node { piece: place.piece, start: place.start } }
+  Node.in_page(place.piece, place.cell, place.piece.cells[place.cell], place.start)
+}
+
+inline fn Node.in_page(page: Frozen<Piece>, index: u16, cell: Cell, start: Size) -> Node {
+  Node {
+    piece: page,
+    start,
+    cell: index,
+    cell_id: cell.id,
+    cell_rule: cell.rule,
+    cell_size: cell.size,
+    cell_node_count: cell.node_count,
+  }
+}
+
+fn Node.place(self) -> Forest {
+  Forest { piece: @piece, start: @start, cell: @cell, packed_count: @cell_node_count }
+}
 
 // A node keeps its id for as long as it's reused, and its parser never gives that id to another.
-pub fn Node.id(self) -> Size { @place.piece.id }
+pub fn Node.id(self) -> Size { @piece.id + @cell_id }
 
-pub fn Node.rule(self) -> Str { @place.piece.names.value[@rule_number()] }
+pub fn Node.rule(self) -> Str { @piece.names.value[@rule_number()] }
 
-internal fn Node.rule_number(self) -> Size { @place.piece.rule }
+internal fn Node.rule_number(self) -> Size { Int(@piece.rule) + @cell_rule }
 
 pub fn Node.range(self) -> Range {
-  Range { start: @place.start, end: @place.start + @place.piece.size }
+  Range { start: @start, end: @start + @piece.size + @cell_size }
 }
 
 // Counts this node and all the nodes inside it, in constant time.
-pub fn Node.node_count(self) -> Size { @place.piece.node_count }
+pub fn Node.node_count(self) -> Size { @piece.node_count + @cell_node_count }
 
 pub fn Node.children(self) -> List<Node> {
-  var children = List<Node>(), walk = Walk { pending: [@place] }
+  var children = List<Node>(), walk = Walk.new(@place())
   walk.enter()
   while walk.head() is some(head) {
     if head.is_node {
       children.push(walk.node())
-      walk.skip()
+      walk.skip(head)
     } else {
       walk.enter()
     }
@@ -69,15 +98,57 @@ pub fn Node.children(self) -> List<Node> {
 // Returns the nodes from this one down that have a byte in `range`. They come in the text's order,
 // with each parent before its children.
 pub fn Node.nodes_in(self, range: Range) -> List<Node> {
-  var nodes = List<Node>(), pending: List<Forest> = [@place]
+  var nodes = List<Node>()
+  own = @range()
+  wanted = Range { start: max(own.start, range.start), end: min(own.end, range.end) }
+  if wanted.start >= wanted.end { return nodes }
+
+  // There's usually room for all, if the nodes are spread evenly.
+  share = @node_count() / ((own.end - own.start) / (wanted.end - wanted.start))
+  nodes.reserve_exact(min(share + share / 2, @node_count()))
+
+  var pending: List<Forest> = [@place()]
   while pending.pop() is some(place) {
-    end = place.start + place.piece.size
-    if max(place.start, range.start) >= min(end, range.end) { continue }
+    if place.packed_count > 0 {
+      add_packed(place, wanted, edit nodes)
+      continue
+    }
+
+    if place.start + place.piece.size <= wanted.start { continue }
     if place.piece.kind is :node { nodes.push(Node.at(place)) }
-    for part in reverse place.piece.parts { pending.push(part.moved(place.start)) }
+
+    parts = place.piece.parts[..]
+    end = parts.partition_point(part => place.start + part.start < wanted.end)
+    for part in reverse parts[..end] {
+      pending.push(part.moved(place.start))
+      if place.start + part.start <= wanted.start { break }
+    }
   }
 
   nodes
+}
+
+fn add_packed(place: Forest, wanted: Range, edit nodes: List<Node>) {
+  page = place.piece
+  cells = page.cells[..]
+  var index: Int = place.cell, start = place.start, left: Int = place.packed_count
+  while left > 0 and start < wanted.end {
+    cell = cells[index]
+    if cell.is_link {
+      // allow(may-not-terminate): each link has fewer nodes than the one around it, or starts later
+      add_packed(Forest.at_cell(page, u16(index), start), wanted, edit nodes)
+      left -= cell.node_count
+    } else {
+      if start + cell.size > wanted.start {
+        nodes.push(Node.in_page(page, u16(index), cell, start))
+      }
+
+      left -= 1
+    }
+
+    index += cell.step
+    start += cell.advance
+  }
 }
 
 // Writes a node and all that's inside it without their ids, as in "(sum 0..3 (term 0..1))".

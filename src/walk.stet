@@ -3,23 +3,59 @@
 import ./forest { Forest }
 import ./tree { Node }
 
-// The node or group that a walk has reached.
+// The node or group that a walk has reached. A group's id is its serial number.
 pub data Head { start: Size, is_node: Bool, id: Size, node_count: Size }
 
-// What's left to visit is in reverse, at its positions in the text.
-pub data Walk { pending: List<Forest> }
+// What's left to visit is in reverse, at its positions in the text. The next is never a link.
+pub type Walk { pending: List<Forest> }
 
-// The other methods all act on what this last returned.
-pub fn Walk.head(self) -> Head? {
-  Forest { piece, start } = try @pending.last()
-  Head { start, is_node: piece.kind is :node, id: piece.id, node_count: piece.node_count }
+pub fn Walk.new(take node: Forest) -> Walk { Walk { pending: [node] } }
+
+pub inline fn Walk.head(self) -> Head? {
+  Forest { piece, start, cell: index, .. } = try @pending.last()
+  match piece.kind {
+    :node => Head { start, is_node: true, id: piece.id, node_count: piece.node_count }
+    :group => Head { start, is_node: false, id: piece.serial, node_count: piece.node_count }
+    :page => {
+      cell = piece.cells[index]
+      Head { start, is_node: true, id: piece.id + cell.id, node_count: cell.node_count }
+    }
+  }
 }
 
 pub fn Walk.node(self) -> Node { Node.at(@pending[@pending.size - 1]) }
 
-pub fn Walk.skip(edit self) { @pending.pop() }
+// Moves past the head, and all that's inside it.
+pub fn Walk.skip(edit self, head: Head) {
+  edit place = @pending[@pending.size - 1]
+  later_count = place.packed_count - head.node_count
+  if later_count > 0 {
+    while place.packed_count > later_count { place.drop_first_cell() }
+  } else {
+    @pending.pop()
+  }
 
+  @follow_links()
+}
+
+// Moves to what's inside the head.
 pub fn Walk.enter(edit self) {
-  place = @pending.pop() else panic("the walk has a head")
-  for part in reverse place.piece.parts { @pending.push(part.moved(place.start)) }
+  edit place = @pending[@pending.size - 1]
+  if place.packed_count > 1 {
+    place.drop_first_cell()
+  } else if @pending.pop() is some(outer) and outer.piece.kind is not :page {
+    for part in reverse outer.piece.parts { @pending.push(part.moved(outer.start)) }
+  }
+
+  @follow_links()
+}
+
+fn Walk.follow_links(edit self) {
+  while edit @pending.last() is some(place)
+      and place.packed_count > 0
+      and place.piece.cells[place.cell].is_link {
+    linked = Forest.at_cell(place.piece, place.cell, place.start)
+    place.drop_first_cell()
+    if place.packed_count == 0 { place = linked } else { @pending.push(linked) }
+  }
 }

@@ -1,7 +1,7 @@
 // Compares the package with the plain parser. Every answer has to be the same, even ids and counts.
 
 import random { Rng }
-import reparser { Edit, Grammar, Node, Parser, Range, Tree }
+import reparser { Edit, Expr, Grammar, Node, Parser, Range, Rule, Tree }
 import ../bench/editor/typist { Language }
 import ../src/parser { parse_in_blocks }
 import ./generate { random_edits, random_long_text, random_rules, random_text, with_spare_rules }
@@ -83,7 +83,7 @@ fn Pair.apply(edit self, edits: [Edit]) {
 
 test "they agree on random grammars, texts and edits" (seed: u64) {
   var rng = random.new(seed)
-  spares = [0, 0, 0, 28, 40][rng.below(5)]
+  spares = [0, 0, 0, 28, 40, 254][rng.below(6)]
   grammar = Grammar.new(with_spare_rules(random_rules(edit rng), spares))
   text = if rng.below(2) == 0 { random_text(edit rng, 24) } else { random_long_text(edit rng) }
   var pair = Pair.new(grammar, text, [1, 4, 30, 2048][rng.below(4)])
@@ -117,5 +117,64 @@ test "they agree on an editor's work" {
     pair.apply([typist.cut_or_paste(language, edit rng, pair.fast.text)])
     if round == 3 { pair.apply(typist.replace_all(pair.fast.text)) }
     pair.expect_same_trees()
+  }
+}
+
+// The rest go past what fits in a short result or a page, where the general forms take over.
+
+// Any number of characters. Each is tried against `miss_count` rules, and then makes `depth` nodes.
+fn crowded(miss_count: Size, depth: Size) -> Grammar {
+  misses = List.filled_by(miss_count, index => Rule { name: "miss{index}", body: :literal("a!") })
+  levels = List.filled_by(depth, level => {
+    Rule {
+      name: "level{level}",
+      body: if level == 0 { :any_char } else { :rule("level{level - 1}") },
+    }
+  })
+
+  item = Expr.choice((misses + levels.last_items(1)).map(rule => Expr.rule(rule.name)))
+  Grammar.new([Rule { name: "top", body: :zero_or_more(item) }] + misses + levels)
+}
+
+test "they agree when a block has too many results, or a page too many cells" {
+  set_time_limit(120s)
+
+  var pair = Pair.new(each(crowded(30, 1), crowded(40, 6)), "a".repeat(4100), 2048)
+  pair.apply([Edit.delete(2040, 2050)])  // This merges the two blocks.
+  pair.apply([Edit.insert(3000, "a")])
+  pair.apply([Edit.insert(10, "a".repeat(10))])  // This splits them again.
+  pair.expect_same_trees()
+}
+
+test "they agree when each word is in a page of its own" {
+  set_time_limit(120s)
+
+  var pair = Pair.new(lists(), "", 600)
+  for _ in 0..620 { pair.apply([Edit.insert(pair.fast.text.size, "a ")]) }
+  pair.apply([Edit.delete(560, 620)])
+  pair.expect_same_trees()
+}
+
+test "they agree when each page links to the one before it" {
+  var pair = Pair.new(lists(), "(((a) (b)) c)", 2048)
+  for turn in 0..40 {
+    start = if turn % 2 == 0 { 3 } else { 7 }
+    pair.apply([Edit { start, end: start + 1, text: "x" }])
+  }
+}
+
+test "they agree when the ids in one page would be far apart" {
+  set_time_limit(120s)
+
+  var pair = Pair.new(crowded(0, 1), "a".repeat(132_001), 1)
+  pair.apply([Edit.insert(132_001, "bc")])
+  pair.apply([Edit { start: 132_002, end: 132_003, text: "d" }])
+}
+
+test "they agree on results that are only just short, or only just long" {
+  size = each(250..258)
+  var pair = Pair.new(lists(), "({"a".repeat(size)}) b", each(100, 2048))
+  for at in reverse size - 1..size + 4 {
+    pair.apply([Edit.insert(at, " "), Edit.delete(at, at + 1)])
   }
 }
