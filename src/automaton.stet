@@ -2,11 +2,14 @@
 // the machine only needs its stack for rules, repetitions and places that it may go back to.
 
 import ./forest { Names }
+import ./glance { Glances }
+import ./marks { mark_of }
 import ./program { Program }
 import ./shorts { key_count }
 import ./traits { Traits, ranked_ops, traits_of }
 
 pub type Action =
+  | advance  // Consumes a byte that a glance has matched.
   | literal
   | char_in
   | call  // Runs a rule, which ends with `accept` or `reject`.
@@ -39,20 +42,21 @@ pub fn State.next(self, is_match: Bool) -> u32 {
 }
 
 // The names are by key.
-pub data Automaton { states: List<State>, start: u32, names: Names }
+pub data Automaton { states: List<State>, start: u32, names: Names, glances: Glances }
 
 pub fn Automaton.new(program: Program, names: [Text]) -> Automaton {
   // Low keys are cheaper to remember, so they go to the rules that others begin with. A
   // repetition's is too high for a short result, since its stretches are only looked for among the
   // long ones.
-  ranked_rules = ranked_ops(program).filter(op => op < names.size)
+  ranked = ranked_ops(program)
+  ranked_rules = ranked.filter(op => op < names.size)
   var keys = List.filled_by(program.ops.size, op => u32(key_count + op))
   for key, op in ranked_rules { keys[op] = u32(key) }
 
   var compiler = Compiler {
     program,
     keys,
-    traits: traits_of(program),
+    traits: traits_of(program, ranked),
     states: Action.all.map(action => State { action }),
     bodies: List.filled_by(program.ops.size, _ => none),
   }
@@ -67,7 +71,15 @@ pub fn Automaton.new(program: Program, names: [Text]) -> Automaton {
     next += 1
   }
 
+  // A rule that examines nothing isn't remembered.
+  own_marks = List.filled_by(keys.size, op => if compiler.traits[op].fixed_result is none {
+    mark_of(keys[op])
+  } else {
+    0
+  })
+
   Automaton {
+    glances: Glances.new(program, ranked, own_marks, compiler.states),
     states: take compiler.states,
     start,
     names: Frozen.of(ranked_rules.map(op => names[op])),

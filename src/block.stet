@@ -14,8 +14,11 @@ pub type Block {
   pub readonly shorts: Shorts = Shorts.empty(),
   pub pages: Pages = Pages.new(),
   pub readonly entries: Entries = Entries.new(),
-  revision: Size = 0,                // The latest parse to come here.
-  new_slots: BitSet = BitSet.new(),  // The short results that it added, unless it was the first.
+  // The latest parse to come here. Unless that was the first, the sets have the short results that
+  // it added, and the offsets at which it added every result.
+  revision: Size = 0,
+  new_slots: BitSet = BitSet.new(),
+  new_offsets: BitSet = BitSet.new(),
 }
 
 // A block takes little memory until it's entered.
@@ -27,7 +30,10 @@ pub fn Block.enter(edit self, revision: Size, size: Size, expected_count: Size) 
     @shorts = Shorts.new(size, expected_count)
   }
 
-  if replace(edit @revision, revision) != revision { @new_slots.clear() }
+  if replace(edit @revision, revision) != revision {
+    @new_slots.clear()
+    @new_offsets.clear()
+  }
 }
 
 pub fn Block.trim(edit self) {
@@ -38,15 +44,32 @@ pub fn Block.trim(edit self) {
 // Whether an earlier parse worked out the short result in this slot.
 pub fn Block.is_kept(self, slot: u16) -> Bool { @revision > 0 and not @new_slots.has(slot) }
 
+pub fn Block.is_all_new(self, offset: Size) -> Bool { @revision == 0 or @new_offsets.has(offset) }
+
+// Adds results that are only marks, and returns how many weren't there. Returns none, and adds
+// nothing, if they couldn't then be told from those of an earlier parse.
+pub inline fn Block.add_marks(edit self, offset: Size, more: u32, count: u8) -> Size? {
+  known = @marks[offset]
+  if @revision > 0 {
+    if known == 0 { @new_offsets.add(offset) } else if not @new_offsets.has(offset) { return none }
+  }
+
+  @marks[offset] = known | more
+  if known & more == 0 { count } else { marks.result_count(more & ~known) }
+}
+
+pub fn Block.set_marks(edit self, offset: Size, all: u32) { @marks[offset] = all }
+
 pub inline fn Block.add_short(edit self, offset: Size, short: Short) {
+  if @revision == 0 { _ = @shorts.add(offset, short) } else { @add_new_short(offset, short) }
   @marks[offset] |= mark_of(short.key)
   @pages.add_user(short.page)
-  if @revision == 0 { _ = @shorts.add(offset, short) } else { @add_new_short(offset, short) }
 }
 
 fn Block.add_new_short(edit self, offset: Size, short: Short) {
+  if @marks[offset] == 0 { @new_offsets.add(offset) }
   @shorts.grow_a_little()
-  _ = @new_slots.add(@shorts.add(offset, short))
+  @new_slots.add(@shorts.add(offset, short))
 }
 
 // Spells out a short result, whose page has been sealed.
@@ -94,11 +117,13 @@ pub fn Block.edit_entries(edit self, splice: Splice) -> Size {
 // For an edit to the block's own text.
 pub fn Block.edit_offsets(edit self, splice: Splice) -> Size {
   var count = @edit_entries(splice)
-  @shorts.apply(splice, (_, short) => {
+  @shorts.apply(splice, (offset, short) => {
+    marks.remove(edit @marks[offset], short.key)
     @pages.remove_user(short.page)
     count += 1
   })
 
+  count += @marks[splice.start..splice.end].sum(marks.result_count)
   splice.apply_to(edit @marks, 0)
   count
 }

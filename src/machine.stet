@@ -6,7 +6,8 @@ import ./builder { Builder, Mark }
 import ./draft { can_link_to }
 import ./entries { Entry }
 import ./forest { Forest }
-import ./marks { mark_of }
+import ./glance as glancing { Move, Verdict }
+import ./marks { mark_of, shared_mark }
 import ./memo { Memo }
 import ./outcome { Outcome }
 import ./pages { no_page }
@@ -16,7 +17,7 @@ import ./stretches
 import ./terminals
 
 // What lasts from one parse to the next. The counts are for the latest parse.
-pub data Machine { memo: Memo, builder: Builder, reused: Size = 0, evaluated: Size = 0 }
+pub data Machine { memo: Memo, builder: Builder, reused: Size = 0, new_stretches: Size = 0 }
 
 // A position, and how far the innermost rule or stretch has examined.
 data Cursor { at: Size, reach: Size }
@@ -32,16 +33,28 @@ data Repetition { stretch: Frame, block_end: Size, mark: Mark }
 // Tries the start rule at the start of the text.
 pub fn Machine.run(edit self, program: Program, automaton: Automaton, text: [u8]) -> Outcome {
   @reused = 0
-  @evaluated = 0
+  @new_stretches = 0
 
   states = automaton.states[..]
+  glances = automaton.glances
   empty = @builder.mark
   var frames = List<Frame>(), repetitions = List<Repetition>()
   var current: Size = automaton.start, cursor = Cursor { at: 0, reach: 0 }
   loop {
-    cursor.reach = max(cursor.reach, cursor.at)
+    class = glances.class_at(text, cursor.at)
+    var move = glances.moves[class * states.size + current]
+    if move.marks != 0 and not @memo.put_marks(cursor.at, move.marks, move.mark_count) {
+      move = Move { action: states[current].action, state: u32(current) }
+    }
+
+    cursor.reach = max(cursor.reach, cursor.at + move.examined)
+    current = move.state
     state = states[current]
-    current = match state.action {
+    current = match move.action {
+      :advance => {
+        cursor.at += 1
+        move.state
+      }
       :literal | :char_in => {
         reading = match program.ops[state.op] {
           :literal(literal) => terminals.match_literal(literal, text, cursor.at)
@@ -54,7 +67,8 @@ pub fn Machine.run(edit self, program: Program, automaton: Automaton, text: [u8]
         state.next(reading.is_match)
       }
       :call => {
-        if @recall(state.key, edit cursor) is some(is_match) {
+        if @recall(state.key, () => glances.verdicts_of(state.op)[class], edit cursor)
+            is some(is_match) {
           state.next(is_match)
         } else {
           frames.push(Frame { state: current, cursor, mark: @builder.mark })
@@ -93,8 +107,22 @@ pub fn Machine.run(edit self, program: Program, automaton: Automaton, text: [u8]
         states[frame.state].next(state.action is :allow)
       }
       :repeat => {
-        repetitions.push(@begin_stretch(current, state.key, @builder.mark, edit cursor))
-        state.body
+        mark = @builder.mark
+        if @memo.marks_at(cursor.at) & shared_mark != 0 {
+          cursor = @skip_stretches(state.key, mark, cursor)
+        }
+
+        start = cursor
+        block_end = @memo.block_end(cursor.at)
+        if glances.skip_items(state.op, text, edit cursor.at, block_end) {
+          cursor.reach = max(cursor.reach, cursor.at + 1)
+          state.on_match
+        } else {
+          stretch = Frame { state: current, cursor: start, mark: @builder.mark }
+          repetitions.push(Repetition { stretch, block_end, mark })
+          cursor.reach = cursor.at
+          state.body
+        }
       }
       :next_item => {
         edit repetition = repetitions[repetitions.size - 1]
@@ -102,11 +130,16 @@ pub fn Machine.run(edit self, program: Program, automaton: Automaton, text: [u8]
         repeat = states[stretch.state]
         @builder.join(stretch.mark)
         if cursor.at > repetition.block_end {
+          @new_stretches += 1
           @remember_long(repeat.key, false, stretch, cursor)
           cursor.reach = max(cursor.reach, stretch.cursor.reach)
-          repetition = @begin_stretch(stretch.state, repeat.key, repetition.mark, edit cursor)
+          cursor = @skip_stretches(repeat.key, repetition.mark, cursor)
+          repetition.stretch = Frame { state: stretch.state, cursor, mark: @builder.mark }
+          repetition.block_end = @memo.block_end(cursor.at)
+          cursor.reach = cursor.at
         }
 
+        _ = glances.skip_items(repeat.op, text, edit cursor.at, repetition.block_end)
         repeat.body
       }
       :end_repeat => {
@@ -134,27 +167,24 @@ fn last_of<T>(edit stack: List<T>) -> T {
   stack.pop() else panic("a body only ends after it begins")
 }
 
-// Skips the remembered stretches at the cursor, and begins a new one after them.
-fn Machine.begin_stretch(
-  edit self,
-  state: Size,
-  key: u32,
-  mark: Mark,
-  edit cursor: Cursor,
-) -> Repetition {
+// Returns the cursor after the remembered stretches that follow it.
+fn Machine.skip_stretches(edit self, key: u32, mark: Mark, take cursor: Cursor) -> Cursor {
+  hint.no_inline()
   if stretches.recall(key, cursor.at, @memo.revision, edit @memo, edit @builder) is some(entry) {
     @reuse(entry, edit cursor)
   }
 
   @builder.join(mark)
-
-  stretch = Frame { state, cursor, mark: @builder.mark }
-  cursor.reach = cursor.at
-  Repetition { stretch, block_end: @memo.block_end(cursor.at), mark }
+  cursor
 }
 
 // If there's a result at the cursor, moves past it and returns whether it's a match.
-inline fn Machine.recall(edit self, key: u32, edit cursor: Cursor) -> Bool? {
+inline fn Machine.recall(
+  edit self,
+  key: u32,
+  glance: fn() -> Verdict,
+  edit cursor: Cursor,
+) -> Bool? {
   offset = @memo.seek(cursor.at)
   block = @memo.block()
   if block.marks[offset] & mark_of(key) == 0 { return none }
@@ -167,9 +197,18 @@ inline fn Machine.recall(edit self, key: u32, edit cursor: Cursor) -> Bool? {
     return short.size != mismatch
   }
 
-  entry = try @memo.get(key, cursor.at)
-  @reuse(entry, edit cursor)
-  entry.outcome.is_match
+  if block.marks[offset] & shared_mark != 0 and @memo.get(key, cursor.at) is some(entry) {
+    @reuse(entry, edit cursor)
+    return entry.outcome.is_match
+  }
+
+  if mark_of(key) == shared_mark { return none }
+
+  verdict = glance()
+  @reused += Int(not @memo.block().is_all_new(offset))
+  cursor.reach = max(cursor.reach, cursor.at + 1)
+  cursor.at += Int(verdict is :one_byte)
+  verdict is not :mismatch
 }
 
 fn Machine.reuse_packed(edit self, short: Short, start: Size) {
@@ -191,7 +230,6 @@ inline fn Machine.reuse(edit self, entry: Entry, edit cursor: Cursor) {
 // An empty match makes no node, since it could be used twice at the same place, and two nodes of
 // one tree would then have the same id.
 inline fn Machine.accept(edit self, key: u32, is_visible: Bool, frame: Frame, end: Cursor) {
-  @evaluated += 1
   @builder.join(frame.mark)
   makes_node = is_visible and end.at > frame.cursor.at
   if not @remember_short(key, makes_node, frame, end) {
@@ -200,7 +238,6 @@ inline fn Machine.accept(edit self, key: u32, is_visible: Bool, frame: Frame, en
 }
 
 inline fn Machine.reject(edit self, key: u32, frame: Frame, reach: Size) {
-  @evaluated += 1
   @builder.rewind(frame.mark)
   examined = reach - frame.cursor.at
   offset = @memo.seek(frame.cursor.at)

@@ -1,5 +1,6 @@
 // Each position in the text has a set of marks, which tells a parse at once that a rule has no
-// result there. The first few keys have a mark each, which is set just while there's a result.
+// result there. The first few keys have a mark each, which is set just while there's a result. If
+// the byte there settles that result, its mark is all that's kept of it.
 
 pub const own_mark_count = 31
 
@@ -9,3 +10,5 @@ pub const shared_mark: u32 = 1 << own_mark_count
 pub fn mark_of(key: u32) -> u32 { 1 << min(key, own_mark_count) }
 
 pub fn remove(edit marks: u32, key: u32) { marks &= ~mark_of(key) | shared_mark }
+
+pub fn result_count(marks: u32) -> Size { (marks & ~shared_mark).count_ones() }

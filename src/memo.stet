@@ -112,6 +112,13 @@ pub inline fn Memo.put_short(edit self, offset: Size, short: Short) {
   @blocks[@current.index].add_short(offset, short)
 }
 
+// Returns false, and adds nothing, if these results have to be worked out one at a time.
+pub inline fn Memo.put_marks(edit self, at: Size, marks: u32, count: u8) -> Bool {
+  offset = @seek(at)
+  @result_count += @blocks[@current.index].add_marks(offset, marks, count) else return false
+  true
+}
+
 // Returns what the current block calls the builder's draft, or none if it has too many pages.
 pub inline fn Memo.draft_number(edit self) -> u8? {
   number = @block().pages.draft_number
@@ -195,6 +202,9 @@ fn Memo.redivide(edit self, first: Location, end_index: Size, new_extents: [Exte
   var start = first.start
   for block in old_blocks {
     for offset in 0..block.marks.size {
+      if block.marks[offset] == 0 { continue }
+      new_offset = @seek(start + offset)
+      @blocks[@current.index].set_marks(new_offset, block.marks[offset])
       block.shorts.each_at(offset, short => @put_moved(start + offset, short, block))
     }
 

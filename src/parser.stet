@@ -50,7 +50,7 @@ pub fn Parser.apply(edit self, edits: [Edit]) -> Update fails EditError {
     kept,
     discarded: remembered - kept,
     reused: @machine.reused,
-    evaluated: @machine.evaluated,
+    evaluated: @machine.memo.result_count - kept - @machine.new_stretches,
   }
 
   Update.new(previous, @tree(), unedited, work)

@@ -24,9 +24,9 @@ pub fn ranked_ops(program: Program) -> List<Size> {
   ops
 }
 
-pub fn traits_of(program: Program) -> List<Traits> {
+pub fn traits_of(program: Program, ranked: [Size]) -> List<Traits> {
   var fixed: List<Bool?> = List.filled_by(program.ops.size, _ => none)
-  for op in ranked_ops(program) { fixed[op] = fixed_result(program.ops[op], fixed) }
+  for op in ranked { fixed[op] = fixed_result(program.ops[op], fixed) }
 
   // The rules come first, and any other operation comes after its operands.
   var all = List<Traits>()
