@@ -31,6 +31,7 @@ pub data State {
   action: Action,
   op: u32 = 0,
   key: u32 = 0,  // What the results of a rule or a repetition are remembered by.
+  mark: u32 = 0,
   makes_node: Bool = false,
   body: u32 = 0,
   on_match: u32 = 0,
@@ -179,6 +180,7 @@ fn Compiler.add(edit self, action: Action, op: Size, exits: Exits) -> u32 {
     action,
     op: u32(op),
     key: @keys[op],
+    mark: mark_of(@keys[op]),
     makes_node: @program.ops[op] is :rule(_, true),
     on_match: exits.on_match,
     on_mismatch: exits.on_mismatch,

@@ -16,15 +16,16 @@ pub type Block {
   pub readonly entries: Entries = Entries.new(),
   // The latest parse to come here. Unless that was the first, the sets have the short results that
   // it added, and the offsets at which it added every result.
-  revision: Size = 0,
+  revision: Int = 0,
   new_slots: BitSet = BitSet.new(),
   new_offsets: BitSet = BitSet.new(),
+  new_end: Int = 0,  // It has added nothing from this offset on.
 }
 
 // A block takes little memory until it's entered.
 pub fn Block.new() -> Block { Block {} }
 
-pub fn Block.enter(edit self, revision: Size, size: Size, expected_count: Size) {
+pub fn Block.enter(edit self, revision: Int, size: Int, expected_count: Int) {
   if @marks.size < size {
     @marks = List.filled(size, 0)
     @shorts = Shorts.new(size, expected_count)
@@ -33,6 +34,7 @@ pub fn Block.enter(edit self, revision: Size, size: Size, expected_count: Size) 
   if replace(edit @revision, revision) != revision {
     @new_slots.clear()
     @new_offsets.clear()
+    @new_end = 0
   }
 }
 
@@ -44,30 +46,41 @@ pub fn Block.trim(edit self) {
 // Whether an earlier parse worked out the short result in this slot.
 pub fn Block.is_kept(self, slot: u16) -> Bool { @revision > 0 and not @new_slots.has(slot) }
 
-pub fn Block.is_all_new(self, offset: Size) -> Bool { @revision == 0 or @new_offsets.has(offset) }
+pub fn Block.is_all_new(self, offset: Int) -> Bool { @revision == 0 or @new_offsets.has(offset) }
+
+// Whether an earlier parse worked out all of these. It may say no when it isn't sure.
+pub inline fn Block.has_kept_all(self, offset: Int, wanted: u32) -> Bool {
+  @revision > 0 and offset >= @new_end and @marks[offset] & wanted == wanted
+}
+
+inline fn Block.note_new(edit self, offset: Int) {
+  if @revision > 0 and @marks[offset] == 0 { @new_offsets.add(offset) }
+  @new_end = max(@new_end, offset + 1)
+}
 
 // Adds results that are only marks, and returns how many weren't there. Returns none, and adds
 // nothing, if they couldn't then be told from those of an earlier parse.
-pub inline fn Block.add_marks(edit self, offset: Size, more: u32, count: u8) -> Size? {
+pub inline fn Block.add_marks(edit self, offset: Int, more: u32) -> Int? {
   known = @marks[offset]
   if @revision > 0 {
-    if known == 0 { @new_offsets.add(offset) } else if not @new_offsets.has(offset) { return none }
+    if known != 0 and not @new_offsets.has(offset) { return none }
+    @note_new(offset)
   }
 
   @marks[offset] = known | more
-  if known & more == 0 { count } else { marks.result_count(more & ~known) }
+  marks.result_count(more & ~known)
 }
 
-pub fn Block.set_marks(edit self, offset: Size, all: u32) { @marks[offset] = all }
+pub fn Block.set_marks(edit self, offset: Int, all: u32) { @marks[offset] = all }
 
-pub inline fn Block.add_short(edit self, offset: Size, short: Short) {
+pub inline fn Block.add_short(edit self, offset: Int, short: Short) {
   if @revision == 0 { _ = @shorts.add(offset, short) } else { @add_new_short(offset, short) }
   @marks[offset] |= mark_of(short.key)
   @pages.add_user(short.page)
 }
 
-fn Block.add_new_short(edit self, offset: Size, short: Short) {
-  if @marks[offset] == 0 { @new_offsets.add(offset) }
+fn Block.add_new_short(edit self, offset: Int, short: Short) {
+  @note_new(offset)
   @shorts.grow_a_little()
   @new_slots.add(@shorts.add(offset, short))
 }
@@ -81,20 +94,21 @@ pub fn Block.outcome_of(self, short: Short) -> Outcome {
   Outcome { is_match: true, size: short.size, examined: short.examined, nodes }
 }
 
-pub fn Block.entry(edit self, key: u32, offset: Size) -> Entry? {
+pub fn Block.entry(edit self, key: u32, offset: Int) -> Entry? {
   if @marks[offset] & shared_mark == 0 { return none }
   @entries.prepare_to_get()
   @entries.get(key, offset)
 }
 
 pub fn Block.add_entry(edit self, take entry: Entry) {
+  @note_new(entry.offset)
   @marks[entry.offset] |= mark_of(entry.key) | shared_mark
   @entries.add(entry)
 }
 
 // The next three return how many results they discarded. Positions count from the block's start.
-pub fn Block.discard_shorts_reaching(edit self, at: Size) -> Size {
-  var count: Size = 0
+pub fn Block.discard_shorts_reaching(edit self, at: Int) -> Int {
+  var count = 0
   @shorts.discard_reaching(at, (offset, short) => {
     marks.remove(edit @marks[offset], short.key)
     @pages.remove_user(short.page)
@@ -104,8 +118,8 @@ pub fn Block.discard_shorts_reaching(edit self, at: Size) -> Size {
   count
 }
 
-pub fn Block.edit_entries(edit self, splice: Splice) -> Size {
-  var count: Size = 0
+pub fn Block.edit_entries(edit self, splice: Splice) -> Int {
+  var count = 0
   @entries.apply(splice, entry => {
     marks.remove(edit @marks[entry.offset], entry.key)
     if entry.joined is none { count += 1 }
@@ -115,7 +129,7 @@ pub fn Block.edit_entries(edit self, splice: Splice) -> Size {
 }
 
 // For an edit to the block's own text.
-pub fn Block.edit_offsets(edit self, splice: Splice) -> Size {
+pub fn Block.edit_offsets(edit self, splice: Splice) -> Int {
   var count = @edit_entries(splice)
   @shorts.apply(splice, (offset, short) => {
     marks.remove(edit @marks[offset], short.key)

@@ -6,17 +6,17 @@ import ./forest { Cell, Forest, Names, Piece }
 
 // A state of the builder, which it can go back to. Each operation that has matched leaves at most
 // one forest. `tail` is where the draft's thread ends.
-pub data Mark { forest_count: Size = 0, node_count: Size = 0, tail: u16 = 0 }
+pub data Mark { forest_count: Int = 0, node_count: Int = 0, tail: u16 = 0 }
 
 pub type Builder {
   names: Names,
   pub readonly mark: Mark = Mark {},
   parts: List<Forest> = [],  // These are at their positions in the text.
-  sealed_count: Size = 0,    // The nodes in `parts`.
+  sealed_count: Int = 0,     // The nodes in `parts`.
   draft: Draft = Draft.new(),
-  last_id: Size = 0,
-  draft_id: Size = 0,  // What the draft's ids count from.
-  last_serial: Size = 0,
+  last_id: Int = 0,
+  draft_id: Int = 0,  // What the draft's ids count from.
+  last_serial: Int = 0,
 }
 
 pub fn Builder.new(take names: Names) -> Builder { Builder { names } }
@@ -49,7 +49,7 @@ pub inline fn Builder.can_pack(self, mark: Mark) -> Bool {
 }
 
 // Puts a node around those since the mark, and returns its cell.
-pub inline fn Builder.pack_node(edit self, mark: Mark, rule: u8, start: Size, size: u8) -> u16 {
+pub inline fn Builder.pack_node(edit self, mark: Mark, rule: u8, start: Int, size: u8) -> u16 {
   @last_id += 1
   @mark.node_count += 1
   @mark.forest_count = mark.forest_count + 1
@@ -59,14 +59,14 @@ pub inline fn Builder.pack_node(edit self, mark: Mark, rule: u8, start: Size, si
 }
 
 // Returns a cell for the nodes since the mark.
-pub inline fn Builder.pack_group(edit self, mark: Mark, start: Size) -> u16 {
+pub inline fn Builder.pack_group(edit self, mark: Mark, start: Int) -> u16 {
   @draft.add_group(u8(@mark.node_count - mark.node_count), start, @tail_at(mark))
 }
 
 pub fn Builder.is_draft_full(self) -> Bool { @draft.is_full() }
 
 // The next three add a remembered result's nodes. This is for a cell of the draft.
-pub fn Builder.add_again(edit self, cell: u16, start: Size) {
+pub fn Builder.add_again(edit self, cell: u16, start: Int) {
   @add_cell(@draft.repeat_of(cell), start)
 }
 
@@ -74,7 +74,7 @@ pub fn Builder.add_again(edit self, cell: u16, start: Size) {
 pub fn Builder.add_link(edit self, nodes: Forest) { @add_cell(@draft.link_to(nodes), nodes.start) }
 
 // This is for any nodes.
-pub fn Builder.add_part(edit self, take nodes: Forest, forest_count: Size = 1) {
+pub fn Builder.add_part(edit self, take nodes: Forest, forest_count: Int = 1) {
   require @is_sealed()
 
   @sealed_count += nodes.node_count()
@@ -82,7 +82,7 @@ pub fn Builder.add_part(edit self, take nodes: Forest, forest_count: Size = 1) {
   @parts.push(nodes)
 }
 
-fn Builder.add_cell(edit self, cell: Cell, start: Size) {
+fn Builder.add_cell(edit self, cell: Cell, start: Int) {
   @mark.forest_count += 1
   @mark.node_count += cell.node_count
   @draft.append(cell, start, edit @mark.tail)
@@ -116,7 +116,7 @@ pub fn Builder.seal(edit self) -> Frozen<Piece>? {
 }
 
 // Returns the nodes since the mark, which have been joined, inside a node if there's a rule.
-pub fn Builder.close(edit self, mark: Mark, rule: u32?, start: Size, size: Size) -> Forest {
+pub fn Builder.close(edit self, mark: Mark, rule: u32?, start: Int, size: Int) -> Forest {
   require @is_sealed()
 
   var parts = @parts_since(mark)
@@ -128,7 +128,7 @@ pub fn Builder.close(edit self, mark: Mark, rule: u32?, start: Size, size: Size)
   nodes
 }
 
-fn Builder.node(edit self, rule: u32, take parts: List<Forest>, size: Size) -> Forest {
+fn Builder.node(edit self, rule: u32, take parts: List<Forest>, size: Int) -> Forest {
   @last_id += 1
   node_count = 1 + parts.sum(part => part.node_count())
   Forest.of(Piece {
@@ -143,14 +143,14 @@ fn Builder.node(edit self, rule: u32, take parts: List<Forest>, size: Size) -> F
   })
 }
 
-pub fn Builder.group(edit self, take parts: List<Forest>, size: Size) -> Forest {
+pub fn Builder.group(edit self, take parts: List<Forest>, size: Int) -> Forest {
   if parts is [only] { return only }
 
   node_count = parts.sum(part => part.node_count())
   Forest.of(Piece { serial: @next_serial(), names: @names, kind: :group, size, node_count, parts })
 }
 
-fn Builder.next_serial(edit self) -> Size {
+fn Builder.next_serial(edit self) -> Int {
   @last_serial += 1
   @last_serial
 }

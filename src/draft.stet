@@ -13,7 +13,7 @@ const max_link_depth = 8
 const max_cells = 8192
 
 // A cell, its position in the text, the one after it, and the last of those inside it.
-data Slot { cell: Cell, start: Size = 0, next: u16 = 0, last: u16 = 0 }
+data Slot { cell: Cell, start: Int = 0, next: u16 = 0, last: u16 = 0 }
 
 // The thread begins at slot 0, which holds no node.
 const origin = Slot { cell: Cell { id: 0, node_count: 0 } }
@@ -41,7 +41,7 @@ pub fn can_link_to(nodes: Forest) -> Bool { nodes.piece.link_depth < max_link_de
 pub inline fn Draft.add_node(
   edit self,
   cell: Cell,
-  start: Size,
+  start: Int,
   before: u16,
   edit tail: u16,
 ) -> u16 {
@@ -53,7 +53,7 @@ pub inline fn Draft.add_node(
 }
 
 // Returns a slot that stands for the `node_count` nodes after `before`, as seen from `start`.
-pub inline fn Draft.add_group(edit self, node_count: u8, start: Size, before: u16) -> u16 {
+pub inline fn Draft.add_group(edit self, node_count: u8, start: Int, before: u16) -> u16 {
   first = @slots[before].next
   if @slots[first].cell.node_count == node_count and @slots[first].start == start { return first }
 
@@ -81,14 +81,14 @@ pub fn Draft.link_to(edit self, nodes: Forest) -> Cell {
   Cell { id: nodes.cell, rule: u8(source + 1), node_count: nodes.packed_count, is_link: true }
 }
 
-pub fn Draft.append(edit self, cell: Cell, start: Size, edit tail: u16) {
+pub fn Draft.append(edit self, cell: Cell, start: Int, edit tail: u16) {
   before = tail
   _ = @add_node(cell, start, before, edit tail)
 }
 
 // Visits the slot and the start of each outermost cell, among the thread's first `node_count`
 // nodes.
-pub fn Draft.each_outermost(self, node_count: Size, visit: fn(u16, Size)) {
+pub fn Draft.each_outermost(self, node_count: Int, visit: fn(u16, Int)) {
   var slot = @slots[0].next, left = node_count
   while left > 0 {
     visit(slot, @slots[slot].start)

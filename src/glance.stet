@@ -8,30 +8,33 @@ import ./program { Op, Program }
 // How an operation ends, if it examines at most one character and makes no node.
 pub type Verdict = unknown | mismatch | empty | one_byte
 
-data Glance { verdict: Verdict = :unknown, marks: u32 = 0 }
+// `marks` has every rule that it runs, and `uses` counts its own calls of them.
+data Glance { verdict: Verdict = :unknown, marks: u32 = 0, uses: Size = 0 }
 
 // What to do instead of a state's own action. An `advance` has the state that comes after it.
-pub data Move { action: Action, examined: u8 = 0, mark_count: u8 = 0, marks: u32 = 0, state: u32 }
+pub data Move { action: Action, examined: u8 = 0, uses: u16 = 0, marks: u32 = 0, state: u32 }
 
 // Bytes are in one class if no terminal tells them apart, and the end of the text is in the last.
 // `moves` is by class and then state, and `verdicts` is by operation and then class. A repetition
 // has its item's verdicts, where no rule is involved.
 pub data Glances {
   classes: [u8; 256],
-  class_count: Size,
+  class_count: u16,
   moves: List<Move>,
   verdicts: List<Verdict>,
 }
 
-pub inline fn Glances.class_at(self, text: [u8], at: Size) -> Size {
+pub inline fn Glances.class_at(self, text: [u8], at: Int) -> u16 {
   if text.get(at) is some(byte) { @classes[byte] } else { @class_count - 1 }
 }
 
-pub inline fn Glances.verdicts_of(self, op: u32) -> [Verdict] { @verdicts[op * @class_count..] }
+pub inline fn Glances.verdicts_of(self, op: u32) -> [Verdict] {
+  @verdicts[Int(op) * @class_count..]
+}
 
 // Passes over a repetition's items of one byte, up to `end`. Returns whether that's all of its
 // items.
-pub inline fn Glances.skip_items(self, repeat: u32, text: [u8], edit at: Size, end: Size) -> Bool {
+pub inline fn Glances.skip_items(self, repeat: u32, text: [u8], edit at: Int, end: Int) -> Bool {
   verdicts = @verdicts_of(repeat)
   part = text[..end]
   while part.get(at) is some(byte) {
@@ -66,7 +69,7 @@ pub fn Glances.new(program: Program, ranked: [Size], marks: [u32], states: [Stat
     add_moves(states, glances, edit moves)
   }
 
-  Glances { classes, class_count: samples.size, moves, verdicts }
+  Glances { classes, class_count: u16(samples.size), moves, verdicts }
 }
 
 // Returns the lowest byte of each class, and then none for the end of the text.
@@ -114,14 +117,16 @@ fn glance(op: Op, own_mark: u32, byte: u8?, earlier: [Glance]) -> Glance {
     }
     :unless(inner) => Glance { ..earlier[inner], verdict: negated(earlier[inner].verdict) }
     :rule(body, is_visible) => {
-      Glance { verdict, marks } = earlier[body]
+      Glance { verdict, marks, .. } = earlier[body]
       if own_mark == shared_mark or is_visible and verdict is :one_byte { return Glance {} }
-      Glance { verdict, marks: marks | own_mark }
+      Glance { verdict, marks: marks | own_mark, uses: Int(own_mark != 0) }
     }
   }
 }
 
-fn Glance.then(self, next: Glance) -> Glance { Glance { ..next, marks: @marks | next.marks } }
+fn Glance.then(self, next: Glance) -> Glance {
+  Glance { ..next, marks: @marks | next.marks, uses: @uses + next.uses }
+}
 
 table negated(verdict: Verdict) -> Verdict {
   :unknown            => :unknown
@@ -145,19 +150,16 @@ fn terminal_verdict(op: Op, next: u8?) -> Verdict {
 fn add_moves(states: [State], glances: [Glance], edit moves: List<Move>) {
   first = moves.size
   for index, state in states {
-    Glance { verdict, marks } = if index < Action.all.size { Glance {} } else { glances[state.op] }
-    var move = match verdict {
-      :unknown => Move { action: state.action, state: u32(index) }
-      :one_byte => Move { action: :advance, state: state.on_match }
-      :empty | :mismatch => moves[first + state.next(verdict is :empty)]
-    }
-
-    if verdict is not :unknown {
-      move.examined = 1
-      move.marks |= marks
-      move.mark_count = u8(move.marks.count_ones())
-    }
-
-    moves.push(move)
+    own = Move { action: state.action, state: u32(index) }
+    seen = if index < Action.all.size { Glance {} } else { glances[state.op] }
+    moves.push(match seen.verdict {
+      :unknown => own
+      :one_byte => seen.before(Move { action: :advance, state: state.on_match }) else own
+      :empty | :mismatch => seen.before(moves[first + state.next(seen.verdict is :empty)]) else own
+    })
   }
+}
+
+fn Glance.before(self, next: Move) -> Move? {
+  Move { ..next, examined: 1, uses: try u16.of(@uses + next.uses), marks: @marks | next.marks }
 }

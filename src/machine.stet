@@ -1,13 +1,13 @@
 // Runs an Automaton on a text. It keeps stacks of its own, so the text can nest to any depth.
 
 import hint
-import ./automaton { Automaton }
+import ./automaton { Automaton, State }
 import ./builder { Builder, Mark }
 import ./draft { can_link_to }
 import ./entries { Entry }
 import ./forest { Forest }
 import ./glance as glancing { Move, Verdict }
-import ./marks { mark_of, shared_mark }
+import ./marks { shared_mark }
 import ./memo { Memo }
 import ./outcome { Outcome }
 import ./pages { no_page }
@@ -17,18 +17,18 @@ import ./stretches
 import ./terminals
 
 // What lasts from one parse to the next. The counts are for the latest parse.
-pub data Machine { memo: Memo, builder: Builder, reused: Size = 0, new_stretches: Size = 0 }
+pub data Machine { memo: Memo, builder: Builder, reused: Int = 0, new_stretches: Int = 0 }
 
 // A position, and how far the innermost rule or stretch has examined.
-data Cursor { at: Size, reach: Size }
+data Cursor { at: Int, reach: Int }
 
 // How things stood when a state began its body.
-data Frame { state: Size, cursor: Cursor, mark: Mark }
+data Frame { state: u32, cursor: Cursor, mark: Mark }
 
 // A repetition is remembered in stretches, each of which ends with the first item that runs past
 // the end of a memo block. So a reparse doesn't take a step for each item of a long list. Blocks
 // move with the text, so new stretches soon line up with the old ones.
-data Repetition { stretch: Frame, block_end: Size, mark: Mark }
+data Repetition { stretch: Frame, block_end: Int, mark: Mark }
 
 // Tries the start rule at the start of the text.
 pub fn Machine.run(edit self, program: Program, automaton: Automaton, text: [u8]) -> Outcome {
@@ -37,14 +37,16 @@ pub fn Machine.run(edit self, program: Program, automaton: Automaton, text: [u8]
 
   states = automaton.states[..]
   glances = automaton.glances
+  moves = glances.moves[..]
+  state_count = u32(states.size)
   empty = @builder.mark
   var frames = List<Frame>(), repetitions = List<Repetition>()
-  var current: Size = automaton.start, cursor = Cursor { at: 0, reach: 0 }
+  var current = automaton.start, cursor = Cursor { at: 0, reach: 0 }
   loop {
     class = glances.class_at(text, cursor.at)
-    var move = glances.moves[class * states.size + current]
-    if move.marks != 0 and not @memo.put_marks(cursor.at, move.marks, move.mark_count) {
-      move = Move { action: states[current].action, state: u32(current) }
+    var move = moves[Int(class) * state_count + current]
+    if move.marks != 0 and not @memo.put_marks(cursor.at, move.marks, move.uses, edit @reused) {
+      move = Move { action: states[current].action, state: current }
     }
 
     cursor.reach = max(cursor.reach, cursor.at + move.examined)
@@ -67,7 +69,7 @@ pub fn Machine.run(edit self, program: Program, automaton: Automaton, text: [u8]
         state.next(reading.is_match)
       }
       :call => {
-        if @recall(state.key, () => glances.verdicts_of(state.op)[class], edit cursor)
+        if @recall(state, () => glances.verdicts_of(state.op)[class], edit cursor)
             is some(is_match) {
           state.next(is_match)
         } else {
@@ -181,14 +183,14 @@ fn Machine.skip_stretches(edit self, key: u32, mark: Mark, take cursor: Cursor) 
 // If there's a result at the cursor, moves past it and returns whether it's a match.
 inline fn Machine.recall(
   edit self,
-  key: u32,
+  state: State,
   glance: fn() -> Verdict,
   edit cursor: Cursor,
 ) -> Bool? {
   offset = @memo.seek(cursor.at)
-  block = @memo.block()
-  if block.marks[offset] & mark_of(key) == 0 { return none }
-  if block.shorts.find(key, offset) is some(slot) {
+  block = @memo.block
+  if block.marks[offset] & state.mark == 0 { return none }
+  if block.shorts.find(state.key, offset) is some(slot) {
     short = block.shorts.slots[slot]
     @reused += Int(block.is_kept(slot))
     if short.page != no_page { @reuse_packed(short, cursor.at) }
@@ -197,24 +199,24 @@ inline fn Machine.recall(
     return short.size != mismatch
   }
 
-  if block.marks[offset] & shared_mark != 0 and @memo.get(key, cursor.at) is some(entry) {
+  if block.marks[offset] & shared_mark != 0 and @memo.get(state.key, cursor.at) is some(entry) {
     @reuse(entry, edit cursor)
     return entry.outcome.is_match
   }
 
-  if mark_of(key) == shared_mark { return none }
+  if state.mark == shared_mark { return none }
 
   verdict = glance()
-  @reused += Int(not @memo.block().is_all_new(offset))
+  @reused += Int(not @memo.block.is_all_new(offset))
   cursor.reach = max(cursor.reach, cursor.at + 1)
   cursor.at += Int(verdict is :one_byte)
   verdict is not :mismatch
 }
 
-fn Machine.reuse_packed(edit self, short: Short, start: Size) {
+fn Machine.reuse_packed(edit self, short: Short, start: Int) {
   if @builder.is_draft_full() { @seal() }
 
-  page = @memo.block().pages.get(short.page) else return @builder.add_again(short.cell, start)
+  page = @memo.block.pages.get(short.page) else return @builder.add_again(short.cell, start)
   nodes = Forest.at_cell(page, short.cell, start)
   if can_link_to(nodes) { @builder.add_link(nodes) } else { @add_part(nodes, 1) }
 }
@@ -237,7 +239,7 @@ inline fn Machine.accept(edit self, key: u32, is_visible: Bool, frame: Frame, en
   }
 }
 
-inline fn Machine.reject(edit self, key: u32, frame: Frame, reach: Size) {
+inline fn Machine.reject(edit self, key: u32, frame: Frame, reach: Int) {
   @builder.rewind(frame.mark)
   examined = reach - frame.cursor.at
   offset = @memo.seek(frame.cursor.at)
@@ -249,8 +251,8 @@ inline fn Machine.reject(edit self, key: u32, frame: Frame, reach: Size) {
 }
 
 // Whether a result can be a short one, in the block that the memo is at.
-inline fn Machine.is_short(self, key: u32, examined: Size) -> Bool {
-  examined <= max_examined and key < key_count and @memo.block().shorts.has_room()
+inline fn Machine.is_short(self, key: u32, examined: Int) -> Bool {
+  examined <= max_examined and key < key_count and @memo.block.shorts.has_room()
 }
 
 // Returns false, and does nothing, if the match can't be a short result.
@@ -288,17 +290,17 @@ fn Machine.remember_long(edit self, key: u32, makes_node: Bool, frame: Frame, en
   @remember(key, start, Outcome { is_match: true, size, examined: end.reach - start, nodes })
 }
 
-fn Machine.remember(edit self, key: u32, at: Size, take outcome: Outcome) {
+fn Machine.remember(edit self, key: u32, at: Int, take outcome: Outcome) {
   @memo.put(at, Entry { key, outcome, revision: @memo.revision })
 }
 
-fn Machine.close(edit self, mark: Mark, rule: u32?, start: Size, size: Size) -> Forest? {
+fn Machine.close(edit self, mark: Mark, rule: u32?, start: Int, size: Int) -> Forest? {
   if rule is none and not @builder.has_nodes_since(mark) { return none }
   @seal()
   @builder.close(mark, rule, start, size)
 }
 
-fn Machine.add_part(edit self, take nodes: Forest, forest_count: Size) {
+fn Machine.add_part(edit self, take nodes: Forest, forest_count: Int) {
   @seal()
   @builder.add_part(nodes, forest_count)
 }

@@ -10,7 +10,7 @@ fn entry_examining(examined: Size, revision: Size) -> Entry {
 // Tells results apart, by a long one's revision or a short one's size.
 fn Memo.label_at(edit self, at: Size) -> Int? {
   offset = @seek(at)
-  if @block().shorts.find(0, offset) is some(slot) { return @block().shorts.slots[slot].size }
+  if @block.shorts.find(0, offset) is some(slot) { return @block.shorts.slots[slot].size }
   @get(0, at).map(entry => entry.revision % 256)
 }
 

@@ -6,7 +6,7 @@ import ./forest { Piece }
 pub const no_page = 0
 
 // A page that has users is only missing while it's still a draft.
-data Use { page: Frozen<Piece>? = none, user_count: Size = 0 }
+data Use { page: Frozen<Piece>? = none, user_count: Int = 0 }
 
 pub type Pages { uses: List<Use> = [], pub readonly draft_number: u8 = no_page }
 

@@ -23,7 +23,7 @@ pub type Shorts {
 
 pub fn Shorts.empty() -> Shorts { Shorts {} }
 
-pub fn Shorts.new(size: Size, expected_count: Size) -> Shorts {
+pub fn Shorts.new(size: Int, expected_count: Int) -> Shorts {
   var shorts = Shorts { heads: List.filled(size, 0) }
   shorts.slots.reserve_exact(1 + expected_count)
   shorts.slots.push(chain_end)
@@ -33,7 +33,7 @@ pub fn Shorts.new(size: Size, expected_count: Size) -> Shorts {
 pub fn Shorts.trim(edit self) { @slots.shrink_to_fit() }
 
 // Returns the result's slot.
-pub fn Shorts.find(self, key: u32, offset: Size) -> u16? {
+pub fn Shorts.find(self, key: u32, offset: Int) -> u16? {
   var slot = @heads[offset]
   while slot != 0 {
     if @slots[slot].key == key { return slot }
@@ -43,7 +43,7 @@ pub fn Shorts.find(self, key: u32, offset: Size) -> u16? {
   none
 }
 
-pub fn Shorts.each_at(self, offset: Size, visit: fn(Short)) {
+pub fn Shorts.each_at(self, offset: Int, visit: fn(Short)) {
   var slot = @heads[offset]
   while slot != 0 {
     visit(@slots[slot])
@@ -54,7 +54,7 @@ pub fn Shorts.each_at(self, offset: Size, visit: fn(Short)) {
 pub fn Shorts.has_room(self) -> Bool { @slots.size <= u16.max_value() or @first_free != 0 }
 
 // Returns the result's slot.
-pub inline fn Shorts.add(edit self, offset: Size, short: Short) -> u16 {
+pub inline fn Shorts.add(edit self, offset: Int, short: Short) -> u16 {
   var previous: u16 = 0, next = @heads[offset]
   while @slots[next].examined > short.examined {
     previous = next
@@ -87,7 +87,7 @@ pub fn Shorts.grow_a_little(edit self) {
 }
 
 // Discards the results that start before `at` and examined it. It may be past the block's end.
-pub fn Shorts.discard_reaching(edit self, at: Size, on_discard: fn(Size, Short)) {
+pub fn Shorts.discard_reaching(edit self, at: Int, on_discard: fn(Int, Short)) {
   for offset in max(0, at - max_examined + 1)..min(at, @heads.size) {
     while offset + @slots[@heads[offset]].examined > at {
       on_discard(offset, @remove_first(offset))
@@ -96,7 +96,7 @@ pub fn Shorts.discard_reaching(edit self, at: Size, on_discard: fn(Size, Short))
 }
 
 // Discards the results that start in the edited text, and moves those after it.
-pub fn Shorts.apply(edit self, splice: Splice, on_discard: fn(Size, Short)) {
+pub fn Shorts.apply(edit self, splice: Splice, on_discard: fn(Int, Short)) {
   for offset in splice.start..splice.end {
     while @heads[offset] != 0 { on_discard(offset, @remove_first(offset)) }
   }
@@ -104,7 +104,7 @@ pub fn Shorts.apply(edit self, splice: Splice, on_discard: fn(Size, Short)) {
   splice.apply_to(edit @heads, 0)
 }
 
-fn Shorts.remove_first(edit self, offset: Size) -> Short {
+fn Shorts.remove_first(edit self, offset: Int) -> Short {
   slot = @heads[offset]
   short = @slots[slot]
   @heads[offset] = short.next
