@@ -3,6 +3,7 @@
 import bitset { BitSet }
 import ./entries { Entries, Entry }
 import ./forest { Forest }
+import ./growth
 import ./marks { mark_of, shared_mark }
 import ./outcome { Outcome }
 import ./pages { Pages, no_page }
@@ -27,7 +28,7 @@ pub fn Block.new() -> Block { Block {} }
 
 pub fn Block.enter(edit self, revision: Int, size: Int, expected_count: Int) {
   if @marks.size < size {
-    @marks = List.filled(size, 0)
+    @marks = growth.filled(size, 0)
     @shorts = Shorts.new(size, expected_count)
   }
 
@@ -81,7 +82,7 @@ pub inline fn Block.add_short(edit self, offset: Int, short: Short) {
 
 fn Block.add_new_short(edit self, offset: Int, short: Short) {
   @note_new(offset)
-  @shorts.grow_a_little()
+  @shorts.make_room()
   @new_slots.add(@shorts.add(offset, short))
 }
 
@@ -107,9 +108,9 @@ pub fn Block.add_entry(edit self, take entry: Entry) {
 }
 
 // The next three return how many results they discarded. Positions count from the block's start.
-pub fn Block.discard_shorts_reaching(edit self, at: Int) -> Int {
+pub fn Block.discard_shorts_reaching(edit self, earliest: Int, at: Int) -> Int {
   var count = 0
-  @shorts.discard_reaching(at, (offset, short) => {
+  @shorts.discard_reaching(earliest, at, (offset, short) => {
     marks.remove(edit @marks[offset], short.key)
     @pages.remove_user(short.page)
     count += 1

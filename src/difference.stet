@@ -15,7 +15,7 @@ pub data Replaced {
 // both, so two walks that keep in step reach it together.
 pub fn between(before: Forest, after: Forest, unedited: Unedited) -> Replaced {
   var replaced = Replaced { removed: [], added: [] }, runs = unedited.by_old_position()
-  var old_walk = Walk.new(before), new_walk = Walk.new(after)
+  var old_walk = Walk.new(before.place(0)), new_walk = Walk.new(after.place(0))
   while old_walk.head() is some(old_head) and new_walk.head() is some(new_head) {
     if old_head.id == new_head.id and old_head.is_node == new_head.is_node {
       old_walk.skip(old_head)

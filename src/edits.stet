@@ -27,9 +27,17 @@ internal fn Edit.splice(self) -> Splice {
   Splice { start: @start, end: @end, new_end: @start + @text.size }
 }
 
+// Makes all of the edits, or none unless each fits the text that the ones before it would leave.
+pub fn apply(edit text: Text, edits: [Edit]) -> Unedited fails EditError {
+  claim if fails { identical(text, old text) }
+
+  (whole, unedited) = combine(text, edits)
+  text.replace_range(whole.start, whole.end, whole.text)
+  unedited
+}
+
 // Returns one edit with the same effect as all of these, so that the text only has to move once.
-// Fails unless each fits the text that the ones before it would leave.
-pub fn combine(text: Str, edits: [Edit]) -> (Edit, Unedited) fails EditError {
+fn combine(text: Str, edits: [Edit]) -> (Edit, Unedited) fails EditError {
   var draft = Draft { before: [], after: [Segment { text, old_start: 0 }], size: text.size }
   for index, change in edits {
     if not 0 <= change.start <= change.end <= draft.size { fail :out_of_range(index) }

@@ -1,10 +1,11 @@
 // The results of any length that start in one block of the text.
 
+import ./growth
 import ./outcome { Outcome }
 import ./splice { Splice }
 
 // Up to this many entries are quicker to search than to index.
-const max_unindexed = 32
+const max_unindexed = 96
 
 // How many results an entry stands for, how many of those an earlier parse had worked out, and how
 // many have nodes.
@@ -38,6 +39,7 @@ pub fn Entries.get(self, key: u32, offset: Size) -> read Entry? {
 
 pub fn Entries.add(edit self, take entry: Entry) {
   if @index.size > 0 { @index[(entry.key, entry.offset)] = @all.size }
+  if entry.revision > 0 { growth.make_room(edit @all, 1) }
   @all.push(entry)
 }
 

@@ -40,26 +40,51 @@ pub data Forest { piece: Frozen<Piece>, start: Size = 0, cell: u16 = 0, packed_c
 
 pub fn Forest.of(take piece: Piece) -> Forest { Forest { piece: Frozen.of(piece) } }
 
-// Returns the node at a cell with all that's inside it, or what a link there stands for.
-pub fn Forest.at_cell(page: Frozen<Piece>, index: u16, start: Size) -> Forest {
-  cell = page.cells[index]
-  if not cell.is_link {
-    return Forest { piece: page, start, cell: index, packed_count: cell.node_count }
+pub fn Forest.at_cell(page: Frozen<Piece>, index: u16, start: Int) -> Forest {
+  place = Place.at_cell(page, index, start)
+  Forest {
+    piece: place.piece,
+    start: place.start,
+    cell: u16(place.cell),
+    packed_count: u8(place.packed_count),
   }
-
-  piece = if cell.rule == 0 { page } else { page.parts[cell.rule - 1].piece }
-  Forest { piece, start: start + cell.size, cell: cell.id, packed_count: cell.node_count }
 }
 
 pub fn Forest.node_count(self) -> Size { @piece.node_count + @packed_count }
 
 pub fn Forest.moved(self, distance: Size) -> Forest { Forest { ..self, start: @start + distance } }
 
-// For a forest in a page. A node's children stay in the forest, and a link's nodes all leave it.
-pub fn Forest.drop_first_cell(edit self) {
+// A borrowed Forest. Reading a tree through these doesn't touch the pieces that it passes over.
+pub data Place { piece: read Frozen<Piece>, start: Int, cell: Int, packed_count: Int }
+
+// `origin` is where whatever holds the forest starts.
+pub inline fn Forest.place(self, origin: Int) -> Place {
+  Place { piece: @piece, start: origin + @start, cell: @cell, packed_count: @packed_count }
+}
+
+// Returns the node at a cell with all that's inside it, or what a link there stands for.
+pub inline fn Place.at_cell(page: Frozen<Piece>, index: Int, start: Int) -> Place {
+  cell = page.cells[index]
+  if not cell.is_link {
+    return Place { piece: page, start, cell: index, packed_count: cell.node_count }
+  }
+
+  var linked = Place {
+    piece: page,
+    start: start + cell.size,
+    cell: cell.id,
+    packed_count: cell.node_count,
+  }
+
+  if cell.rule > 0 { linked.piece = page.parts[cell.rule - 1].piece }
+  linked
+}
+
+// For a place in a page. A node's children stay in it, and a link's nodes all leave it.
+pub inline fn Place.drop_first_cell(edit self) {
   cell = @piece.cells[@cell]
   @packed_count -= if cell.is_link { cell.node_count } else { 1 }
-  @cell = u16(Int(@cell) + cell.step)
+  @cell += cell.step
   @start += cell.advance
 }
 

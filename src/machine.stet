@@ -16,6 +16,8 @@ import ./shorts { Short, key_count, max_examined, mismatch }
 import ./stretches
 import ./terminals
 
+const usual_depth = 32
+
 // What lasts from one parse to the next. The counts are for the latest parse.
 pub data Machine { memo: Memo, builder: Builder, reused: Int = 0, new_stretches: Int = 0 }
 
@@ -41,6 +43,9 @@ pub fn Machine.run(edit self, program: Program, automaton: Automaton, text: [u8]
   state_count = u32(states.size)
   empty = @builder.mark
   var frames = List<Frame>(), repetitions = List<Repetition>()
+  frames.reserve(usual_depth)
+  repetitions.reserve(usual_depth / 2)
+
   var current = automaton.start, cursor = Cursor { at: 0, reach: 0 }
   loop {
     class = glances.class_at(text, cursor.at)

@@ -87,6 +87,11 @@ fn Memo.enter(edit self, location: Location) {
   @current = location
 }
 
+fn Memo.locate(edit self, at: Int) -> Location {
+  _ = @seek(at)
+  @current
+}
+
 fn Memo.size_of(self, index: Int) -> Int { @extents.blocks()[index].size }
 
 pub inline fn Memo.marks_at(edit self, at: Int) -> u32 {
@@ -152,13 +157,22 @@ pub fn Memo.seal_draft(edit self, page: Frozen<Piece>) {
 }
 
 // Discards the results that an edit could affect, and moves those that come after it.
-pub fn Memo.apply(edit self, splice: Splice) {
-  first = @extents.block_at(splice.start)
-  if not splice.is_idle() { @discard_reaching(splice, first) }
+pub fn Memo.apply_all(edit self, splices: [Splice]) {
+  var barrier = 0
+  for splice in splices {
+    @apply(splice, barrier)
+    if not splice.is_idle() { barrier = splice.start }
+  }
+}
+
+// No result may have examined both sides of `barrier`, so the search can stop there.
+fn Memo.apply(edit self, splice: Splice, barrier: Int = 0) {
+  first = @locate(splice.start)
+  if not splice.is_idle() { @discard_reaching(splice, first, barrier) }
 
   // If the edited blocks will be very small, the next one is merged with them.
   enough = first.start + @block_size / 2 - splice.shift()
-  last = @extents.block_at(max(splice.end, min(enough, @text_size)))
+  last = @locate(max(splice.end, min(enough, @text_size)))
   end = last.start + @size_of(last.index) + splice.shift()
 
   // The first block gets the inserted text, and each loses what's deleted from it.
@@ -181,7 +195,7 @@ pub fn Memo.apply(edit self, splice: Splice) {
 }
 
 // Discards what starts before the edit and examined it, apart from the long results in its block.
-fn Memo.discard_reaching(edit self, splice: Splice, edited: Location) {
+fn Memo.discard_reaching(edit self, splice: Splice, edited: Location, barrier: Int) {
   loop {
     Location { index, start } = @extents.first_reaching(splice.start)
     if index == edited.index { break }
@@ -189,11 +203,12 @@ fn Memo.discard_reaching(edit self, splice: Splice, edited: Location) {
     @measure(index)
   }
 
+  earliest = max(splice.start - max_examined + 1, if barrier <= splice.start { barrier } else { 0 })
   var end = edited.start + @size_of(edited.index)
   for index in reverse 0..=edited.index {
-    if end + max_examined <= splice.start { break }
+    if end <= earliest { break }
     end -= @size_of(index)
-    @result_count -= @nth(index).discard_shorts_reaching(splice.start - end)
+    @result_count -= @nth(index).discard_shorts_reaching(earliest - end, splice.start - end)
   }
 }
 

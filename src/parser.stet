@@ -36,12 +36,11 @@ pub fn parse_in_blocks(grammar: Grammar, take text: Text, block_size: BlockSize)
 pub fn Parser.apply(edit self, edits: [Edit]) -> Update fails EditError {
   claim if succeeds { identical(result.tree, @tree()) } else { identical(self, old self) }
 
-  (whole, unedited) = text_edits.combine(@text, edits)
-
   previous = @tree()
+  unedited = text_edits.apply(edit @text, edits)
+
   remembered = @machine.memo.result_count
-  @text.replace_range(whole.start, whole.end, whole.text)
-  for change in edits { @machine.memo.apply(change.splice()) }
+  @machine.memo.apply_all(edits.map(change => change.splice()))
 
   kept = @machine.memo.result_count
   @machine.memo.begin_revision()

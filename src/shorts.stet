@@ -1,6 +1,7 @@
 // The short results that start in one block of the text. Nearly all results are short, and each of
 // these takes 8 bytes.
 
+import ./growth
 import ./pages { no_page }
 import ./splice { Splice }
 
@@ -24,7 +25,7 @@ pub type Shorts {
 pub fn Shorts.empty() -> Shorts { Shorts {} }
 
 pub fn Shorts.new(size: Int, expected_count: Int) -> Shorts {
-  var shorts = Shorts { heads: List.filled(size, 0) }
+  var shorts = Shorts { heads: growth.filled(size, 0) }
   shorts.slots.reserve_exact(1 + expected_count)
   shorts.slots.push(chain_end)
   shorts
@@ -34,6 +35,8 @@ pub fn Shorts.trim(edit self) { @slots.shrink_to_fit() }
 
 // Returns the result's slot.
 pub fn Shorts.find(self, key: u32, offset: Int) -> u16? {
+  if key >= key_count { return none }
+
   var slot = @heads[offset]
   while slot != 0 {
     if @slots[slot].key == key { return slot }
@@ -74,21 +77,14 @@ pub inline fn Shorts.add(edit self, offset: Int, short: Short) -> u16 {
   slot
 }
 
-// Leaves a free slot. A push would double the list's memory for the sake of a few more results.
-pub fn Shorts.grow_a_little(edit self) {
-  if @first_free != 0 { return }
-
-  more = min(16 + @slots.size / 16, u16.max_value() - @slots.size + 1)
-  @slots.reserve_exact(more)
-  for _ in 0..more {
-    @slots.push(Short { ..chain_end, next: @first_free })
-    @first_free = u16(@slots.size - 1)
-  }
+pub fn Shorts.make_room(edit self) {
+  if @first_free == 0 { growth.make_room(edit @slots, 1) }
 }
 
-// Discards the results that start before `at` and examined it. It may be past the block's end.
-pub fn Shorts.discard_reaching(edit self, at: Int, on_discard: fn(Int, Short)) {
-  for offset in max(0, at - max_examined + 1)..min(at, @heads.size) {
+// Discards the results from `earliest` on that start before `at` and examined it. Both of those may
+// be outside the block.
+pub fn Shorts.discard_reaching(edit self, earliest: Int, at: Int, on_discard: fn(Int, Short)) {
+  for offset in max(0, earliest)..min(at, @heads.size) {
     while offset + @slots[@heads[offset]].examined > at {
       on_discard(offset, @remove_first(offset))
     }

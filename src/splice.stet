@@ -1,5 +1,7 @@
 // Decides which results an edit leaves usable, and where it moves them.
 
+import ./growth
+
 // An edit without its text. The bytes from `start` up to `end` now run up to `new_end`.
 pub data Splice { start: Size, end: Size, new_end: Size } where start <= end and start <= new_end
 
@@ -16,6 +18,7 @@ pub fn Splice.seen_from(self, origin: Size) -> Splice {
 // Edits a list that has an item for each position, and gives the new ones `blank`.
 pub fn Splice.apply_to<T: Plain>(self, edit items: List<T>, blank: T) {
   later_count = items.size - @end
+  if @shift() > 0 { growth.make_room(edit items, @shift()) }
   items.grow_to(@new_end + later_count, blank)
   items.copy_items(@end, @new_end, later_count)
   items.truncate(@new_end + later_count)

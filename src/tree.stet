@@ -1,6 +1,6 @@
 // Trees and nodes as callers see them, with rule names and positions in the text.
 
-import ./forest { Cell, Forest, Piece }
+import ./forest { Cell, Forest, Piece, Place }
 import ./walk { Walk }
 
 // The bytes from `start` up to but not including `end`.
@@ -22,7 +22,7 @@ pub type Tree { internal top: Top }
 // Returns the start rule's node, which covers the whole text.
 pub fn Tree.root(self) -> Node fails SyntaxError {
   match @top {
-    :root(place) => Node.at(place)
+    :root(root) => Node.at(root.place(0))
     :error(error) => fail error
   }
 }
@@ -35,7 +35,7 @@ internal fn Tree.all_nodes(self) -> List<Node> {
 // A match of one rule, at its position in one tree. It's cheap to copy.
 pub type Node {
   piece: Frozen<Piece>,
-  start: Size,
+  start: Int,
   // Reading a node takes no branch, since these are 0 outside a page and are added to the piece's.
   cell: u16 = 0,
   cell_id: u16 = 0,
@@ -45,16 +45,16 @@ pub type Node {
 }
 
 // Returns a forest's first node. The forest can't begin with a group or a link.
-internal fn Node.at(place: Forest) -> Node {
+internal inline fn Node.at(place: Place) -> Node {
   if place.packed_count == 0 { return Node { piece: place.piece, start: place.start } }
   Node.in_page(place.piece, place.cell, place.piece.cells[place.cell], place.start)
 }
 
-inline fn Node.in_page(page: Frozen<Piece>, index: u16, cell: Cell, start: Size) -> Node {
+inline fn Node.in_page(page: Frozen<Piece>, index: Int, cell: Cell, start: Int) -> Node {
   Node {
     piece: page,
     start,
-    cell: index,
+    cell: u16(index),
     cell_id: cell.id,
     cell_rule: cell.rule,
     cell_size: cell.size,
@@ -62,8 +62,8 @@ inline fn Node.in_page(page: Frozen<Piece>, index: u16, cell: Cell, start: Size)
   }
 }
 
-fn Node.place(self) -> Forest {
-  Forest { piece: @piece, start: @start, cell: @cell, packed_count: @cell_node_count }
+fn Node.place(self) -> Place {
+  Place { piece: @piece, start: @start, cell: @cell, packed_count: @cell_node_count }
 }
 
 // A node keeps its id for as long as it's reused, and its parser never gives that id to another.
@@ -107,7 +107,7 @@ pub fn Node.nodes_in(self, range: Range) -> List<Node> {
   share = @node_count() / ((own.end - own.start) / (wanted.end - wanted.start))
   nodes.reserve_exact(min(share + share / 2, @node_count()))
 
-  var pending: List<Forest> = [@place()]
+  var pending: List<Place> = [@place()]
   while pending.pop() is some(place) {
     if place.packed_count > 0 {
       add_packed(place, wanted, edit nodes)
@@ -120,7 +120,7 @@ pub fn Node.nodes_in(self, range: Range) -> List<Node> {
     parts = place.piece.parts[..]
     end = parts.partition_point(part => place.start + part.start < wanted.end)
     for part in reverse parts[..end] {
-      pending.push(part.moved(place.start))
+      pending.push(part.place(place.start))
       if place.start + part.start <= wanted.start { break }
     }
   }
@@ -128,20 +128,18 @@ pub fn Node.nodes_in(self, range: Range) -> List<Node> {
   nodes
 }
 
-fn add_packed(place: Forest, wanted: Range, edit nodes: List<Node>) {
+fn add_packed(place: Place, wanted: Range, edit nodes: List<Node>) {
   page = place.piece
   cells = page.cells[..]
-  var index: Int = place.cell, start = place.start, left: Int = place.packed_count
+  var index = place.cell, start = place.start, left = place.packed_count
   while left > 0 and start < wanted.end {
     cell = cells[index]
     if cell.is_link {
       // allow(may-not-terminate): each link has fewer nodes than the one around it, or starts later
-      add_packed(Forest.at_cell(page, u16(index), start), wanted, edit nodes)
+      add_packed(Place.at_cell(page, index, start), wanted, edit nodes)
       left -= cell.node_count
     } else {
-      if start + cell.size > wanted.start {
-        nodes.push(Node.in_page(page, u16(index), cell, start))
-      }
+      if start + cell.size > wanted.start { nodes.push(Node.in_page(page, index, cell, start)) }
 
       left -= 1
     }
