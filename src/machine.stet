@@ -1,6 +1,5 @@
 // Runs an Automaton on a text. It keeps stacks of its own, so the text can nest to any depth.
 
-import hint
 import ./automaton { Automaton, State }
 import ./builder { Builder, Mark }
 import ./draft { can_link_to }
@@ -176,7 +175,6 @@ fn last_of<T>(edit stack: List<T>) -> T {
 
 // Returns the cursor after the remembered stretches that follow it.
 fn Machine.skip_stretches(edit self, key: u32, mark: Mark, take cursor: Cursor) -> Cursor {
-  hint.no_inline()
   if stretches.recall(key, cursor.at, @memo.revision, edit @memo, edit @builder) is some(entry) {
     @reuse(entry, edit cursor)
   }
@@ -288,7 +286,6 @@ inline fn Machine.remember_short(
 }
 
 fn Machine.remember_long(edit self, key: u32, makes_node: Bool, frame: Frame, end: Cursor) {
-  hint.no_inline()
   start = frame.cursor.at
   size = end.at - start
   nodes = @close(frame.mark, if makes_node { key } else { none }, start, size)

@@ -4,7 +4,6 @@
 // offset there. So an edit only changes the blocks that it falls in, and any earlier one in which
 // something examined that far. The end of the text is one more position in the last block.
 
-import hint
 import ./block { Block }
 import ./entries { Entry }
 import ./extents { Extent, Extents, Location }
@@ -62,7 +61,6 @@ fn Memo.nth(self, index: Int) -> edit Block {
 }
 
 fn Memo.enter_block_at(edit self, at: Int) -> Int {
-  hint.no_inline()
   @enter(@extents.block_at(at))
   at - @current.start
 }
@@ -146,7 +144,6 @@ pub inline fn Memo.draft_number(edit self) -> u8? {
 }
 
 fn Memo.number_draft(edit self) -> u8? {
-  hint.no_inline()
   number = try @block.pages.number_draft()
   @draft_users.push(@current.index)
   number
