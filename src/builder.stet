@@ -44,6 +44,7 @@ pub fn Builder.has_nodes_since(self, mark: Mark) -> Bool { @mark.node_count > ma
 // Whether a short result that began at the mark can be packed into the draft.
 pub inline fn Builder.can_pack(self, mark: Mark) -> Bool {
   mark.node_count >= @sealed_count
+    and @mark.node_count - mark.node_count < u8.max_value()
     and @draft.can_cover(@tail_at(mark))
     and @last_id - @draft_id < u16.max_value()
 }

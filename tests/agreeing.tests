@@ -7,7 +7,7 @@ import ../src/parser { parse_in_blocks }
 import ./generate { random_edits, random_long_text, random_rules, random_text, with_spare_rules }
 import ./plain/parser as plain_parser
 import ./plain/tree as plain_tree
-import ./samples { lists }
+import ./samples { grammar_of, lists }
 
 data Facts { id: Int, rule: Str, start: Int, end: Int, node_count: Int }
 
@@ -81,7 +81,7 @@ fn Pair.apply(edit self, edits: [Edit]) {
   expect_same_part(fast.tree, plain.tree, at - 10, at + 20)
 }
 
-test "they agree on random grammars, texts and edits" (seed: u64) {
+fn compare_random_case(seed: u64) {
   var rng = random.new(seed)
   spares = [0, 0, 0, 28, 40, 254][rng.below(6)]
   grammar = Grammar.new(with_spare_rules(random_rules(edit rng), spares))
@@ -89,6 +89,12 @@ test "they agree on random grammars, texts and edits" (seed: u64) {
   var pair = Pair.new(grammar, text, [1, 4, 30, 2048][rng.below(4)])
   for _ in 0..15 { pair.apply(random_edits(edit rng, pair.fast.text)) }
   pair.expect_same_trees()
+}
+
+test "they agree on random grammars, texts and edits" (seed: u64) { compare_random_case(seed) }
+
+test "they agree on a random case where a short node once overflowed its count" {
+  compare_random_case(8_589_934_846)
 }
 
 test "they agree on many edits at once, some of which are refused" (seed: u64) {
@@ -177,4 +183,35 @@ test "they agree on results that are only just short, or only just long" {
   for at in reverse size - 1..size + 4 {
     pair.apply([Edit.insert(at, " "), Edit.delete(at, at + 1)])
   }
+}
+
+test "they agree when a short result reuses hundreds of nodes" {
+  var pair = Pair.new(crowded(0, 5), "a".repeat(48), 2048)
+  for _ in 0..6 { pair.apply([Edit.insert(0, "a")]) }
+}
+
+test "they agree when a page fills up with nodes that are used again" {
+  retries = List.filled(6, Expr.sequence([:rule("a"), :literal("!")]))
+  top = Expr.zero_or_more(:choice(retries + [Expr.rule("a")]))
+  var pair = Pair.new(grammar_of([("top", top), ("a", :any_char)]), "a".repeat(3000), 2048)
+  pair.apply([Edit.insert(1500, "!")])
+  pair.expect_same_trees()
+}
+
+test "they agree when a page would link to hundreds of others" {
+  // Each lookahead makes a long node, which ends a page.
+  apart = Expr.zero_or_more(:sequence([:rule("a"), :followed_by(:rule("rest"))]))
+  top = Expr.choice([:sequence([:literal("!"), apart]), :zero_or_more(:rule("a"))])
+  grammar = grammar_of([("top", top), ("a", :any_char), ("rest", :zero_or_more(:any_char))])
+  var pair = Pair.new(grammar, "!" + "a".repeat(700), 2048)
+  pair.apply([Edit.delete(0, 1)])
+  pair.expect_same_trees()
+}
+
+test "they agree when one byte settles more calls than a move can count" {
+  set_time_limit(120s)
+
+  top = Expr.choice(List.filled(66_000, Expr.rule("a")) + [Expr.zero_or_more(:any_char)])
+  var pair = Pair.new(grammar_of([("top", top), ("a", :literal("a"))]), "b", 2048)
+  pair.apply([Edit.insert(1, "c")])
 }
