@@ -70,31 +70,50 @@ character outside them is inside the same rules as before. `replaced()` can list
 that examined an edited character gets a new id, even if it's parsed the same way again.
 
 ## Costs
-These were measured by bench/main.stet, with the demo's grammar. It takes about 80 bytes of memory
-for each byte of text. There's no limit on a text's size or depth.
+bench/editor does an editor's work on generated files, in JSON and in a language of 25 rules. Each
+time is for JSON and then for that language. An edit's time includes reading the changed ranges, the
+replaced nodes and the nodes in the 4 KB around it.
 
-| Text | A fresh parse | One keystroke |
-|-|-|-|
-| 100 KB | 9 ms | 0.1 ms |
-| 1 MB | 100 ms | 0.3 ms |
-| 10 MB | 1.5 s | 3 to 6 ms |
+| Text | A fresh parse | One keystroke | A call that replaces a word every 150 bytes |
+|-|-|-|-|
+| 100 KB | 3 and 4 ms | 0.012 and 0.014 ms | 3 and 2 ms |
+| 1 MB | 16 and 34 ms | 0.02 and 0.025 ms | 21 and 35 ms |
+| 5 MB | 80 and 165 ms | 0.09 ms | 110 and 210 ms |
+
+In a large text, most of a keystroke goes to moving the bytes after it, since `parser.text` is one
+string. A call moves them once however many edits it has, and is quickest if they go forward or
+backward through the text.
+
+That language takes about 20 bytes of memory for each byte of text, and 30 while the word is
+replaced. There's no limit on a text's size or depth, or on a grammar's size. Up to 31 rules get the
+quickest treatment, and any beyond 256 cost several times as much time and memory. `Grammar.new`
+takes about 0.1 ms for 25 rules, so make a grammar once and share it. bench/unusual.stet times some
+odd cases, and bench/main.stet the demo's grammar.
 
 ## What's proved, and what's tested
-`Grammar.new` translates your rules into simpler operations. These are proved for any operations that
-it accepts, any text and any series of edits, in calls that return:
-- **The stored tree is the one that a fresh parse of the current text gives,** with the same rules,
-  positions and nesting. There's a syntax error exactly when that parse doesn't match the whole text.
-  A fresh parse is the plain recursive definition in src/meaning.stet, which remembers nothing.
-- **No result outlives an edit to what it examined,** and a result depends on nothing else.
+`Grammar.new` translates your rules into simpler operations. These are proved of the parser that you
+call, for calls that return:
 - **Edits that are refused change nothing.**
-- **A grammar always consumes some text before it recurses or repeats.**
+- **A grammar's operations always consume some text before they recurse or repeat.** Compiling them
+  into the tables that the parser runs is only tested.
 
-These are only tested, against a plain model on random grammars, texts and edits:
-- That `apply` makes each of your edits, in order.
+**That your tree is the one that a fresh parse gives is only tested.** It's proved of a slower, plain
+parser in tests/plain, for any accepted operations, text and series of edits, in calls that return:
+- Its stored tree has the same rules, positions and nesting as a fresh parse of the current text, and
+  there's a syntax error exactly when that parse doesn't match the whole text. A fresh parse is the
+  recursive definition in src/meaning.stet, which remembers nothing.
+- None of its results outlives an edit to what it examined, and a result depends on nothing else.
+
+Tests check that the two parsers give the same trees, ids, errors, changed ranges, replaced nodes and
+counts. They use random grammars and edits, an editor's work, and cases that overflow the compact
+forms in which results and nodes are stored.
+
+These are also tested against an independent model, on random grammars, texts and edits:
+- That `apply` makes each of your edits, in order, and that the tree is that of a fresh parse.
 - The translation of your rules, reading a tree through its nodes, and the root of an empty text.
-- That no other result is discarded, that reused nodes keep their ids, and that no id is given twice.
+- That just the affected results are discarded, that reused nodes keep their ids, and that no id is
+  given twice.
 - The replaced nodes, the changed ranges, and the counts apart from `work.reused`.
 
-Examples alone test which grammars and edits are refused, the positions of syntax errors,
-`work.reused` and `nodes_in`. That a parse ends without a panic is only tested too, to a depth of
-100,000. Indexes and sums that the compiler couldn't prove safe are checked at run time.
+Examples alone test which grammars are refused. That a parse ends without a panic is only tested too,
+to a depth of 100,000. Indexes and sums that the compiler couldn't prove safe are checked at run time.

@@ -73,10 +73,8 @@ pub fn Automaton.new(program: Program, names: [Text]) -> Automaton {
   }
 
   // A rule that examines nothing isn't remembered.
-  own_marks = List.filled_by(keys.size, op => if compiler.traits[op].fixed_result is none {
-    mark_of(keys[op])
-  } else {
-    0
+  own_marks = List.filled_by(keys.size, op => {
+    if compiler.traits[op].fixed_result is none { mark_of(keys[op]) } else { 0 }
   })
 
   Automaton {

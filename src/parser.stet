@@ -10,7 +10,7 @@ import ./outcome { Outcome }
 import ./tree { SyntaxError, Top, Tree }
 import ./update { Update, Work }
 
-// An edit rebuilds one block and steps over the others, and this balances those two costs.
+// This is also how long a stretch is, so changing it would change the counts of work.
 const usual_block_size = 2048
 
 pub type Parser { grammar: Grammar, pub readonly text: Text, machine: Machine, outcome: Outcome }
