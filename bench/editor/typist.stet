@@ -36,6 +36,8 @@ fn Language.line(self, edit rng: Rng) -> Text {
 
 // Returns about 30 keystrokes at one place, which leave a text that matches again.
 pub fn burst(language: Language, edit rng: Rng, text: Str) -> List<Edit> {
+  require text.contains(language.line_end), text.contains(language.word_lead)
+
   var keys = List<Edit>()
   if rng.below(2) == 0 {
     at = somewhere_after(language.line_end, edit rng, text)
@@ -67,6 +69,8 @@ fn type_in(text: Str, start: Int, edit rng: Rng, edit keys: List<Edit>) {
 
 // Cuts a few KB of whole items, or pastes a copy of them somewhere else.
 pub fn cut_or_paste(language: Language, edit rng: Rng, text: Str) -> Edit {
+  require text.contains(language.item_lead)
+
   lead = language.item_lead
   start = somewhere_after(lead, edit rng, text) - lead.size
   least = min(start + 1000 + rng.below(3000), text.size)
@@ -77,6 +81,8 @@ pub fn cut_or_paste(language: Language, edit rng: Rng, text: Str) -> Edit {
 
 // Opens a string or a comment, and then undoes that.
 pub fn open_and_undo(language: Language, edit rng: Rng, text: Str) -> List<Edit> {
+  require text.contains(language.line_end)
+
   at = somewhere_after(language.line_end, edit rng, text)
   opener = if rng.below(2) == 0 { "\"" } else { language.opener }
   [Edit.insert(at, opener), Edit.delete(at, at + opener.size)]
@@ -94,6 +100,8 @@ pub fn replace_all(text: Str) -> List<Edit> {
 }
 
 fn somewhere_after(lead: Str, edit rng: Rng, text: Str) -> Int {
+  require text.contains(lead)
+
   loop {
     start = rng.below(text.size)
     if text.bytes[start..].find_bytes(lead) is some(offset) { return start + offset + lead.size }
