@@ -1,13 +1,11 @@
 // Compares the package with the model, on random grammars, texts and edits.
 
 import random
-import reparser { Grammar, Node, Parser, Tree }
+import reparser { Edit, Grammar, Node, Parser, Range, Rule, Tree, Update, Work }
 import ../src/parser { parse_in_blocks }
-import ./generate { random_edits, random_rules, random_text }
+import ./generate { random_edits, random_long_text, random_rules, random_text, with_spare_rules }
 import ./model { Model, Origins, Row }
 import ./samples { shown }
-
-const one_block = 1000  // No text here is this long.
 
 fn rows_of(tree: Tree) -> List<Row> {
   var rows = List<Row>()
@@ -16,8 +14,10 @@ fn rows_of(tree: Tree) -> List<Row> {
 }
 
 fn add_rows(node: Node, depth: Int, edit rows: List<Row>) {
+  first = rows.size
   rows.push(row_of(node, depth))
   for child in node.children() { add_rows(child, depth + 1, edit rows) }
+  expect node.node_count() == rows.size - first
 }
 
 fn row_of(node: Node, depth: Int) -> Row {
@@ -26,7 +26,8 @@ fn row_of(node: Node, depth: Int) -> Row {
 
 // Whether `nodes` are just the rows whose ids `others` doesn't have.
 fn are_only_in(nodes: [Node], rows: [Row], others: [Row]) -> Bool {
-  only = rows.filter(row => not others.any(other => other.id == row.id))
+  other_ids = Set.of(others.map(other => other.id))
+  only = rows.filter(row => not other_ids.has(row.id))
   nodes.map(node => row_of(node, 0)) == only.map(row => Row { ..row, depth: 0 })
 }
 
@@ -58,42 +59,112 @@ test "a fresh parse gives the model's tree" (seed: u64) {
   }
 }
 
+// A parser that's compared with the model after each call.
+pub type Watched {
+  pub readonly parser: Parser,
+  rules: List<Rule>,
+  model: Model,
+  id_pairs: IdPairs = IdPairs {},
+  rows: List<Row> = [],
+}
+
+pub fn Watched.new(rules: [Rule], text: Str, block_size: Int) -> Watched {
+  parser = parse_in_blocks(Grammar.new(rules), text, block_size)
+  var watched = Watched { parser, rules, model: Model.new(text, block_size) }
+  watched.expect_the_models_tree()
+  watched
+}
+
+fn Watched.expect_the_models_tree(edit self) {
+  @rows = rows_of(@parser.tree())
+  expected = @model.parse(@rules)
+  expect without_ids(@rows) == without_ids(expected)
+  expect @id_pairs.add(@rows, expected)
+  if @model.error_at is some(at) { expect @parser.tree().root() fails error and error.at == at }
+}
+
+pub fn Watched.apply(edit self, edits: [Edit]) -> Update {
+  update = @parser.apply(edits)
+
+  before = copy @rows
+  (remembered, rules_run, reuse_count) =
+    (@model.result_count(), @model.rules_run, @model.reuse_count)
+  for change in edits { @model.apply(change) }
+  kept = @model.result_count()
+  expect @parser.text == @model.text
+  @expect_the_models_tree()
+
+  replaced = update.replaced()
+  expect rows_of(update.tree) == @rows
+  expect are_only_in(replaced.removed, before, @rows)
+  expect are_only_in(replaced.added, @rows, before)
+  expect update.reused_nodes == before.size - replaced.removed.size
+  expect update.work == Work {
+    kept,
+    discarded: remembered - kept,
+    reused: @model.reuse_count - reuse_count,
+    evaluated: @model.rules_run - rules_run,
+  }
+
+  update
+}
+
+fn Watched.expect_a_fresh_tree(self) {
+  var fresh = Model.new(@model.text)
+  expect without_ids(@rows) == without_ids(fresh.parse(@rules))
+  expect shown(@parser.tree()) == shown(Parser.new(Grammar.new(@rules), @model.text).tree())
+}
+
 test "a series of edits has the same effects as in the model" (seed: u64) {
   var rng = random.new(seed)
-  rules = random_rules(edit rng)
-  grammar = Grammar.new(rules)
-  var model = Model.new(random_text(edit rng, 24))
-  block_size = each(1, 4, one_block)
-  var parser = parse_in_blocks(grammar, model.text, block_size)
-  var id_pairs = IdPairs {}
-  expect id_pairs.add(rows_of(parser.tree()), model.parse(rules))
-
+  var watched = Watched.new(random_rules(edit rng), random_text(edit rng, 24), each(1, 4, 1000))
   for _ in 0..12 {
-    before = rows_of(parser.tree())
-    earlier = copy model
-    edits = random_edits(edit rng, model.text)
-    for change in edits { model.apply(change) }
-    kept = model.result_count()
-    update = parser.apply(edits)
-    after = rows_of(update.tree)
-    expect parser.text == model.text
+    _ = watched.apply(random_edits(edit rng, watched.parser.text))
+    watched.expect_a_fresh_tree()
+  }
+}
 
-    var fresh = Model.new(model.text)
-    expect without_ids(after) == without_ids(fresh.parse(rules))
-    expect shown(update.tree) == shown(Parser.new(grammar, model.text).tree())
+// Has texts that are too long for short results, and rules that are too many for marks or for
+// short results' keys.
+fn large_case(edit rng: random.Rng) -> Watched {
+  rules = with_spare_rules(random_rules(edit rng), [0, 0, 28, 40, 254][rng.below(5)])
+  Watched.new(rules, random_long_text(edit rng), [1, 4, 30, 300, 2048][rng.below(5)])
+}
 
-    expect id_pairs.add(after, model.parse(rules))
-    expect are_only_in(update.replaced().removed, before, after)
-    expect are_only_in(update.replaced().added, after, before)
-    expect update.reused_nodes == after.count(row => before.any(other => other.id == row.id))
+test "so it has with long texts and hundreds of rules" (seed: u64) {
+  set_time_limit(120s)
 
-    work = update.work
-    expect work.evaluated == model.rules_run - earlier.rules_run
+  var rng = random.new(seed)
+  var watched = large_case(edit rng)
+  for _ in 0..6 {
+    _ = watched.apply(random_edits(edit rng, watched.parser.text))
+  }
 
-    // With several blocks, the package also keeps stretches of items, which the model doesn't have.
-    discarded = earlier.result_count() - kept
-    expect work.kept >= kept and work.discarded >= discarded
-    if block_size == one_block { expect work.kept == kept and work.discarded == discarded }
+  watched.expect_a_fresh_tree()
+}
+
+test "nodes_in finds just the nodes that have a byte in the range, from any node" (seed: u64) {
+  set_time_limit(120s)
+
+  var rng = random.new(seed)
+  var watched = large_case(edit rng)
+  for _ in 0..3 {
+    var node = watched.apply(random_edits(edit rng, watched.parser.text)).tree.root() catch _ {
+      continue
+    }
+
+    loop {
+      var rows = List<Row>()
+      add_rows(node, 0, edit rows)
+      for _ in 0..8 {
+        start = node.range().start - 2 + rng.below(node.range().end - node.range().start + 4)
+        end = start - 1 + rng.below([4, 40, 900][rng.below(3)])
+        wanted = rows.filter(row => max(row.start, start) < min(row.end, end))
+        expect are_only_in(node.nodes_in(Range { start, end }), wanted, [])
+      }
+
+      node = rng.choice(node.children()) else break
+    }
   }
 }
 

@@ -7,20 +7,42 @@ import reparser { Edit, Expr, Rule }
 pub data Row { id: Int, depth: Int, rule: Text, start: Int, end: Int }
 
 // `end` is none for a mismatch. `reach` is the position after the last that was examined.
-data Attempt { end: Int?, reach: Int, rows: List<Row> = [] }
+data Attempt { end: Int?, reach: Int, rows: List<Row> = [], is_kept: Bool = false }
+
+// Stands for one expression in the rules. Two could share a number, but only by a rare accident.
+data Path { number: u64 }
+
+fn Path.part(self, index: Int) -> Path {
+  Path { number: ((@number ^ (@number >> 29)) +% u64(index + 1)) *% 0x9e37_79b9_7f4a_7c15 }
+}
+
+// What a result is for: a rule, or a stretch of a repetition's items.
+type Subject = rule(Text) | stretch(Path)
 
 pub type Model {
   pub readonly text: Text,
-  results: Map<(Text, Int), Attempt> = Map(),  // By rule and position.
+  blocks: Blocks,
+  results: Map<(Subject, Int), Attempt> = Map(),  // By position too.
   pub readonly rules_run: Int = 0,
+  pub readonly reuse_count: Int = 0,
+  pub readonly error_at: Int? = none,  // This is for the latest parse.
 }
 
-pub fn Model.new(text: Str) -> Model { Model { text } }
+pub fn Model.new(text: Str, block_size: Int = 2048) -> Model {
+  Model { text, blocks: Blocks { size: block_size, starts: starts_in(0, text.size, block_size) } }
+}
 
 // Returns no rows if the text doesn't match.
 pub fn Model.parse(edit self, rules: [Rule]) -> List<Row> {
-  whole = @attempt(rules, :rule(rules[0].name), 0)
-  if whole.end != @text.size { return [] }
+  for _, edit known in @results { known.is_kept = true }
+  whole = @rule(rules, rules[0].name, 0)
+  if whole.end != @text.size {
+    furthest = max(whole.end else 0, whole.reach - 1)
+    @error_at = List.filled_by(furthest + 1, at => at).last_where(at => @text.is_boundary(at))
+    return []
+  }
+
+  @error_at = none
   if @text.is_empty() {
     return [Row { id: 0, depth: 0, rule: rules[0].name, start: 0, end: 0 }]
   }
@@ -34,15 +56,19 @@ pub fn Model.result_count(self) -> Int { @results.size }
 pub fn Model.apply(edit self, change: Edit) {
   var origins = Origins.new(@text)
   origins.apply(change)
+  var destinations: List<Int?> = List.filled_by(@text.size + 1, _ => none)
+  for at, origin in origins.positions {
+    if origin is some(old_at) { destinations[old_at] = at }
+  }
+
   @text = @text[..change.start] + change.text + @text[change.end..]
+  @blocks.apply(change, @text.size)
 
-  for (name, at), known in replace(edit @results, Map()) {
-    new_at = origins.positions.find(at) else continue
-    examined: List<Int?> = List.filled_by(known.reach - at, offset => at + offset)
-    if origins.positions[new_at..].first_items(examined.size) != examined { continue }
+  for (subject, at), known in replace(edit @results, Map()) {
+    shift = (destinations[at] else continue) - at
+    if any byte in at..known.reach { destinations[byte] != byte + shift } { continue }
 
-    shift = new_at - at
-    @results[(name, new_at)] = Attempt {
+    @results[(subject, at + shift)] = Attempt {
       end: known.end.map(end => end + shift),
       reach: known.reach + shift,
       rows: known.rows.map(row => Row { ..row, start: row.start + shift, end: row.end + shift }),
@@ -50,28 +76,46 @@ pub fn Model.apply(edit self, change: Edit) {
   }
 }
 
-fn Model.attempt(edit self, rules: [Rule], expr: Expr, at: Int) -> Attempt {
+// Where the text is divided, which only decides where stretches end.
+data Blocks { size: Int, starts: List<Int> }
+
+fn starts_in(start: Int, end: Int, size: Int) -> List<Int> {
+  List.filled_by(max(1, (end - start) / size), index => start + index * size)
+}
+
+// Divides the edited blocks again, with as many more as it takes to have half a block's text.
+fn Blocks.apply(edit self, change: Edit, text_size: Int) {
+  shift = change.text.size - (change.end - change.start)
+  start = @starts.last_where(at => at <= change.start) else panic("the first block is at 0")
+  later = @starts.filter(at => at > change.end and at + shift > start + @size / 2)
+  moved = later.map(at => at + shift)
+  edited = starts_in(start, moved.first() else text_size, @size)
+  @starts = @starts.filter(at => at < start) + edited + moved
+}
+
+fn Model.block_end(self, at: Int) -> Int {
+  @blocks.starts.get(@blocks.starts.partition_point(start => start <= at)) else @text.size
+}
+
+fn Model.attempt(edit self, rules: [Rule], expr: Expr, path: Path, at: Int) -> Attempt {
   match expr {
-    :literal(text) => @attempt(rules, :sequence(single_chars(text)), at)
+    :literal(text) => @attempt(rules, :sequence(single_chars(text)), path, at)
     :range(low, high) => @one_char(at, char => low <= char <= high)
-    :one_of(chars) => @attempt(rules, :choice(single_chars(chars)), at)
+    :one_of(chars) => @attempt(rules, :choice(single_chars(chars)), path, at)
     :any_char => @one_char(at, _ => true)
     :rule(name) => @rule(rules, name, at)
     :sequence(parts) => {
-      var end = at, reach = at, rows = List<Row>()
-      for part in parts {
-        next = @attempt(rules, part, end)
-        reach = max(reach, next.reach)
-        end = next.end else return Attempt { end: none, reach }
-        rows += next.rows
+      var all = nothing_at(at)
+      for index, part in parts {
+        all.add(@attempt(rules, part, path.part(index), all.end else break))
       }
 
-      Attempt { end, reach, rows }
+      all
     }
     :choice(options) => {
       var reach = at
-      for option in options {
-        next = @attempt(rules, option, at)
+      for index, option in options {
+        next = @attempt(rules, option, path.part(index), at)
         reach = max(reach, next.reach)
         if next.end is not none { return Attempt { ..next, reach } }
       }
@@ -79,26 +123,61 @@ fn Model.attempt(edit self, rules: [Rule], expr: Expr, at: Int) -> Attempt {
       Attempt { end: none, reach }
     }
     :optional(inner) => {
-      tried = @attempt(rules, inner, at)
+      tried = @attempt(rules, inner, path.part(0), at)
       Attempt { ..tried, end: tried.end else at }
     }
-    :zero_or_more(item) | :one_or_more(item) => {
-      var end = at, reach = at, rows = List<Row>()
-      loop {
-        next = @attempt(rules, item, end)
-        reach = max(reach, next.reach)
-        end = next.end else break
-        rows += next.rows
-      }
-
-      Attempt { end: if end == at and expr is :one_or_more(_) { none } else { end }, reach, rows }
+    :zero_or_more(item) => @repeat(rules, item, path, at)
+    :one_or_more(item) => {
+      var all = @attempt(rules, item, path.part(0), at)
+      if all.end is some(end) { all.add(@repeat(rules, item, path, end)) }
+      all
     }
     :followed_by(inner) | :not_followed_by(inner) => {
-      tried = @attempt(rules, inner, at)
+      tried = @attempt(rules, inner, path.part(0), at)
       passes = (tried.end is not none) == (expr is :followed_by(_))
       Attempt { end: if passes { at } else { none }, reach: tried.reach }
     }
   }
+}
+
+fn nothing_at(at: Int) -> Attempt { Attempt { end: at, reach: at } }
+
+fn Attempt.add(edit self, next: Attempt) {
+  (@end, @reach) = (next.end, max(@reach, next.reach))
+  if next.end is none { @rows.clear() } else { @rows += next.rows }
+}
+
+// Remembers each stretch of items that ends by running past the end of the block where it began.
+fn Model.repeat(edit self, rules: [Rule], item: Expr, path: Path, at: Int) -> Attempt {
+  var all = nothing_at(at)
+  while all.end is some(start) {
+    if @recall(:stretch(path), start) is some(known) {
+      all.add(known)
+      continue
+    }
+
+    var stretch = nothing_at(start)
+    while stretch.end is some(end) and end <= @block_end(start) {
+      next = @attempt(rules, item, path.part(0), end)
+      if next.end is none {
+        all.add(Attempt { ..stretch, reach: max(stretch.reach, next.reach) })
+        return all
+      }
+
+      stretch.add(next)
+    }
+
+    @results[(:stretch(path), start)] = stretch
+    all.add(stretch)
+  }
+
+  panic("a stretch always matches")
+}
+
+fn Model.recall(edit self, subject: Subject, at: Int) -> Attempt? {
+  known = try @results.get((subject, at))
+  @reuse_count += Int(known.is_kept)
+  Attempt { ..known, is_kept: false }
 }
 
 fn single_chars(text: Str) -> List<Expr> { text.char_list().map(char => Expr.range(char, char)) }
@@ -109,11 +188,11 @@ fn Model.one_char(self, at: Int, accepts: fn(Char) -> Bool) -> Attempt {
 }
 
 fn Model.rule(edit self, rules: [Rule], name: Str, at: Int) -> Attempt {
-  key: (Text, Int) = (name, at)
-  if @results.get(key) is some(known) { return known }
+  if @recall(:rule(name), at) is some(known) { return known }
 
-  rule = rules.first_where(each => each.name == name) else panic("the grammar was accepted")
-  var tried = @attempt(rules, rule.body, at)
+  index = rules.find_where(each => each.name == name) else panic("the grammar was accepted")
+  rule = rules[index]
+  var tried = @attempt(rules, rule.body, Path { number: 0 }.part(index), at)
   if tried.reach == at { return tried }  // It has no text to be kept with.
 
   @rules_run += 1
@@ -122,7 +201,7 @@ fn Model.rule(edit self, rules: [Rule], name: Str, at: Int) -> Attempt {
     for edit row in tried.rows[1..] { row.depth += 1 }
   }
 
-  @results[key] = tried
+  @results[(:rule(name), at)] = tried
   tried
 }
 
