@@ -1,13 +1,14 @@
 // Compares the package with the plain parser. Every answer has to be the same, even ids and counts.
+// The two share some code, so each case is compared with the model too.
 
 import random { Rng }
-import reparser { Edit, Expr, Grammar, Node, Parser, Range, Rule, Tree }
+import reparser { Edit, Expr, Grammar, Node, Range, Rule, Tree }
 import ../bench/editor/typist { Language }
-import ../src/parser { parse_in_blocks }
+import ./comparing { Watched }
 import ./generate { random_edits, random_long_text, random_rules, random_text, with_spare_rules }
 import ./plain/parser as plain_parser
 import ./plain/tree as plain_tree
-import ./samples { grammar_of, lists }
+import ./samples { list_rules, rules_of }
 
 data Facts { id: Int, rule: Str, start: Int, end: Int, node_count: Int }
 
@@ -44,12 +45,12 @@ fn expect_same_part(tree: Tree, plain: plain_tree.Tree, start: Int, end: Int) {
   }
 }
 
-type Pair { fast: Parser, plain: plain_parser.Parser }
+type Pair { fast: Watched, plain: plain_parser.Parser }
 
-fn Pair.new(grammar: Grammar, text: Str, block_size: Int) -> Pair {
+fn Pair.new(rules: [Rule], text: Str, block_size: Int) -> Pair {
   pair = Pair {
-    fast: parse_in_blocks(grammar, text, block_size),
-    plain: plain_parser.parse_in_blocks(grammar, text, block_size),
+    fast: Watched.new(rules, text, block_size),
+    plain: plain_parser.parse_in_blocks(Grammar.new(rules), text, block_size),
   }
 
   pair.expect_same_trees()
@@ -57,18 +58,18 @@ fn Pair.new(grammar: Grammar, text: Str, block_size: Int) -> Pair {
 }
 
 fn Pair.expect_same_trees(self) {
-  expect_same_part(@fast.tree(), @plain.tree(), 0, @fast.text.size)
+  expect_same_part(@fast.parser.tree(), @plain.tree(), 0, @fast.parser.text.size)
 }
 
 fn Pair.apply(edit self, edits: [Edit]) {
   plain = @plain.apply(edits) catch refusal {
     expect @fast.apply(edits) fails error and error == refusal
-    expect @fast.text == @plain.text
+    expect @fast.parser.text == @plain.text
     return
   }
 
   fast = @fast.apply(edits)
-  expect @fast.text == @plain.text
+  expect @fast.parser.text == @plain.text
   expect "{fast.work}" == "{plain.work}"
   expect "{fast.changed_ranges}" == "{plain.changed_ranges}"
   expect fast.reused_nodes == plain.reused_nodes
@@ -84,10 +85,10 @@ fn Pair.apply(edit self, edits: [Edit]) {
 fn compare_random_case(seed: u64) {
   var rng = random.new(seed)
   spares = [0, 0, 0, 28, 40, 254][rng.below(6)]
-  grammar = Grammar.new(with_spare_rules(random_rules(edit rng), spares))
+  rules = with_spare_rules(random_rules(edit rng), spares)
   text = if rng.below(2) == 0 { random_text(edit rng, 24) } else { random_long_text(edit rng) }
-  var pair = Pair.new(grammar, text, [1, 4, 30, 2048][rng.below(4)])
-  for _ in 0..15 { pair.apply(random_edits(edit rng, pair.fast.text)) }
+  var pair = Pair.new(rules, text, [1, 4, 30, 2048][rng.below(4)])
+  for _ in 0..15 { pair.apply(random_edits(edit rng, pair.fast.parser.text)) }
   pair.expect_same_trees()
 }
 
@@ -99,10 +100,10 @@ test "they agree on a random case where a short node once overflowed its count" 
 
 test "they agree on many edits at once, some of which are refused" (seed: u64) {
   var rng = random.new(seed)
-  var pair = Pair.new(lists(), "(if a (b c)) ;é\n".repeat(4), 8)
+  var pair = Pair.new(list_rules(), "(if a (b c)) ;é\n".repeat(4), 8)
   for _ in 0..10 {
     edits = List.filled_by(rng.below(12), _ => {
-      start = rng.below(pair.fast.text.size + 2)
+      start = rng.below(pair.fast.parser.text.size + 2)
       text = ["", "", "x", " if ", "(a)", ";é\n"][rng.below(6)]
       Edit { start, end: start + [0, 0, 1, 2, 7][rng.below(5)], text }
     })
@@ -116,12 +117,12 @@ test "they agree on an editor's work" {
 
   language = each(Language.all)
   var rng = random.new(1)
-  var pair = Pair.new(Grammar.new(language.rules()), language.file(edit rng, 9000), each(200, 2048))
+  var pair = Pair.new(language.rules(), language.file(edit rng, 9000), each(200, 2048))
   for round in 0..6 {
-    for key in typist.burst(language, edit rng, pair.fast.text) { pair.apply([key]) }
-    for key in typist.open_and_undo(language, edit rng, pair.fast.text) { pair.apply([key]) }
-    pair.apply([typist.cut_or_paste(language, edit rng, pair.fast.text)])
-    if round == 3 { pair.apply(typist.replace_all(pair.fast.text)) }
+    for key in typist.burst(language, edit rng, pair.fast.parser.text) { pair.apply([key]) }
+    for key in typist.open_and_undo(language, edit rng, pair.fast.parser.text) { pair.apply([key]) }
+    pair.apply([typist.cut_or_paste(language, edit rng, pair.fast.parser.text)])
+    if round == 3 { pair.apply(typist.replace_all(pair.fast.parser.text)) }
     pair.expect_same_trees()
   }
 }
@@ -129,7 +130,7 @@ test "they agree on an editor's work" {
 // The rest go past what fits in a short result or a page, where the general forms take over.
 
 // Any number of characters. Each is tried against `miss_count` rules, and then makes `depth` nodes.
-fn crowded(miss_count: Size, depth: Size) -> Grammar {
+fn crowded(miss_count: Size, depth: Size) -> List<Rule> {
   misses = List.filled_by(miss_count, index => Rule { name: "miss{index}", body: :literal("a!") })
   levels = List.filled_by(depth, level => {
     Rule {
@@ -139,7 +140,7 @@ fn crowded(miss_count: Size, depth: Size) -> Grammar {
   })
 
   item = Expr.choice((misses + levels.last_items(1)).map(rule => Expr.rule(rule.name)))
-  Grammar.new([Rule { name: "top", body: :zero_or_more(item) }] + misses + levels)
+  [Rule { name: "top", body: :zero_or_more(item) }] + misses + levels
 }
 
 test "they agree when a block has too many results, or a page too many cells" {
@@ -155,14 +156,14 @@ test "they agree when a block has too many results, or a page too many cells" {
 test "they agree when each word is in a page of its own" {
   set_time_limit(120s)
 
-  var pair = Pair.new(lists(), "", 600)
-  for _ in 0..620 { pair.apply([Edit.insert(pair.fast.text.size, "a ")]) }
+  var pair = Pair.new(list_rules(), "", 600)
+  for _ in 0..620 { pair.apply([Edit.insert(pair.fast.parser.text.size, "a ")]) }
   pair.apply([Edit.delete(560, 620)])
   pair.expect_same_trees()
 }
 
 test "they agree when each page links to the one before it" {
-  var pair = Pair.new(lists(), "(((a) (b)) c)", 2048)
+  var pair = Pair.new(list_rules(), "(((a) (b)) c)", 2048)
   for turn in 0..40 {
     start = if turn % 2 == 0 { 3 } else { 7 }
     pair.apply([Edit { start, end: start + 1, text: "x" }])
@@ -179,7 +180,7 @@ test "they agree when the ids in one page would be far apart" {
 
 test "they agree on results that are only just short, or only just long" {
   size = each(250..258)
-  var pair = Pair.new(lists(), "({"a".repeat(size)}) b", each(100, 2048))
+  var pair = Pair.new(list_rules(), "({"a".repeat(size)}) b", each(100, 2048))
   for at in reverse size - 1..size + 4 {
     pair.apply([Edit.insert(at, " "), Edit.delete(at, at + 1)])
   }
@@ -193,7 +194,7 @@ test "they agree when a short result reuses hundreds of nodes" {
 test "they agree when a page fills up with nodes that are used again" {
   retries = List.filled(6, Expr.sequence([:rule("a"), :literal("!")]))
   top = Expr.zero_or_more(:choice(retries + [Expr.rule("a")]))
-  var pair = Pair.new(grammar_of([("top", top), ("a", :any_char)]), "a".repeat(3000), 2048)
+  var pair = Pair.new(rules_of([("top", top), ("a", :any_char)]), "a".repeat(3000), 2048)
   pair.apply([Edit.insert(1500, "!")])
   pair.expect_same_trees()
 }
@@ -202,8 +203,8 @@ test "they agree when a page would link to hundreds of others" {
   // Each lookahead makes a long node, which ends a page.
   apart = Expr.zero_or_more(:sequence([:rule("a"), :followed_by(:rule("rest"))]))
   top = Expr.choice([:sequence([:literal("!"), apart]), :zero_or_more(:rule("a"))])
-  grammar = grammar_of([("top", top), ("a", :any_char), ("rest", :zero_or_more(:any_char))])
-  var pair = Pair.new(grammar, "!" + "a".repeat(700), 2048)
+  rules = rules_of([("top", top), ("a", :any_char), ("rest", :zero_or_more(:any_char))])
+  var pair = Pair.new(rules, "!" + "a".repeat(700), 2048)
   pair.apply([Edit.delete(0, 1)])
   pair.expect_same_trees()
 }
@@ -212,6 +213,6 @@ test "they agree when one byte settles more calls than a move can count" {
   set_time_limit(120s)
 
   top = Expr.choice(List.filled(66_000, Expr.rule("a")) + [Expr.zero_or_more(:any_char)])
-  var pair = Pair.new(grammar_of([("top", top), ("a", :literal("a"))]), "b", 2048)
+  var pair = Pair.new(rules_of([("top", top), ("a", :literal("a"))]), "b", 2048)
   pair.apply([Edit.insert(1, "c")])
 }
