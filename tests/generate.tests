@@ -32,15 +32,19 @@ fn random_edit(edit rng: Rng, text: Str) -> Edit {
 // Returns rules that are accepted as a grammar. Most start rules skip what they can't match, since
 // few texts would have a tree otherwise.
 pub fn random_rules(edit rng: Rng) -> List<Rule> {
-  skipping = Expr.zero_or_more(:choice([:rule("p"), :rule("q"), :any_char]))
   is_strict = rng.below(5) == 0
   loop {
-    var bodies = names.map(name => (name[..], random_expr(edit rng, 3)))
-    bodies.insert(0, ("top", if is_strict { random_expr(edit rng, 3) } else { skipping }))
-    rules = rules_of(bodies)
+    rules = unchecked_rules(edit rng, is_strict)
     _ = Grammar.new(rules) catch _ { continue }
     return rules
   }
+}
+
+pub fn unchecked_rules(edit rng: Rng, is_strict: Bool = true) -> List<Rule> {
+  skipping = Expr.zero_or_more(:choice([:rule("p"), :rule("q"), :any_char]))
+  var bodies = names.map(name => (name[..], random_expr(edit rng, 3)))
+  bodies.insert(0, ("top", if is_strict { random_expr(edit rng, 3) } else { skipping }))
+  rules_of(bodies)
 }
 
 fn random_expr(edit rng: Rng, depth: Int) -> Expr {

@@ -1,0 +1,108 @@
+// Compares the grammars that are refused with the faults that README.md lists, which this finds
+// from the rules as they're written.
+
+import random
+import reparser { Expr, Grammar, GrammarError, Parser, Rule }
+import ./generate { random_text, unchecked_rules }
+
+fn parts_of(expr: Expr) -> List<Expr> {
+  match expr {
+    :literal(_) | :range(_, _) | :one_of(_) | :any_char | :rule(_) => []
+    :sequence(parts) | :choice(parts) => parts
+    :optional(inner) | :zero_or_more(inner) | :one_or_more(inner) => [inner]
+    :followed_by(inner) | :not_followed_by(inner) => [inner]
+  }
+}
+
+fn all_within(expr: Expr) -> List<Expr> { [expr] + parts_of(expr).flat_map(all_within) }
+
+fn can_be_empty(expr: Expr, empty_rules: [Text]) -> Bool {
+  match expr {
+    :literal(text) => text.is_empty()
+    :range(_, _) | :one_of(_) | :any_char => false
+    :rule(name) => empty_rules.has(name)
+    :sequence(parts) => parts.all(part => can_be_empty(part, empty_rules))
+    :choice(options) => options.any(option => can_be_empty(option, empty_rules))
+    :one_or_more(item) => can_be_empty(item, empty_rules)
+    :optional(_) | :zero_or_more(_) | :followed_by(_) | :not_followed_by(_) => true
+  }
+}
+
+// The rules that an expression may call before it has consumed any text.
+fn first_calls(expr: Expr, empty_rules: [Text]) -> List<Text> {
+  if expr is :rule(name) { return [name] }
+
+  var names = List<Text>()
+  for part in parts_of(expr) {
+    names += first_calls(part, empty_rules)
+    if expr is :sequence(_) and not can_be_empty(part, empty_rules) { break }
+  }
+
+  names
+}
+
+fn faults_of(rules: [Rule]) -> List<GrammarError> {
+  start = rules.first() else return [:no_rules]
+  var faults = List<GrammarError>(), empty_rules = List<Text>()
+  if start.is_hidden { faults.push(:hidden_start(start.name)) }
+  for _ in rules {
+    empty_rules = rules.filter(rule => can_be_empty(rule.body, empty_rules)).map(rule => rule.name)
+  }
+
+  for rule in rules {
+    if rules.count(other => other.name == rule.name) > 1 { faults.push(:duplicate_rule(rule.name)) }
+
+    var reached = first_calls(rule.body, empty_rules)
+    for _ in rules {
+      callees = rules.filter(other => reached.has(other.name))
+      reached += callees.flat_map(callee => first_calls(callee.body, empty_rules))
+    }
+
+    if reached.has(rule.name) { faults.push(:left_recursion(rule.name)) }
+
+    for expr in all_within(rule.body) {
+      match expr {
+        :rule(name) if not rules.any(other => other.name == name) =>
+          faults.push(:unknown_rule(name))
+        :range(low, high) if low > high => faults.push(:backward_range(low, high))
+        :zero_or_more(item) | :one_or_more(item) if can_be_empty(item, empty_rules) =>
+          faults.push(:empty_repetition(rule.name))
+        else => {}
+      }
+    }
+  }
+
+  faults
+}
+
+fn expect_a_fair_verdict(rules: [Rule], text: Str) {
+  faults = faults_of(rules)
+  grammar = Grammar.new(rules) catch error {
+    expect faults.has(error)
+    return
+  }
+
+  expect faults == []
+  expect Parser.new(grammar, text).text == text  // It neither hangs nor panics.
+}
+
+test "a grammar is refused just if it has a fault, and the error names one" (seed: u64) {
+  var rng = random.new(seed)
+  for _ in 0..30 {
+    var rules = unchecked_rules(edit rng)
+    index = rng.below(rules.size)
+    match rng.below(12) {
+      0 => rules.truncate(index)
+      1 => rules[index].is_hidden = true
+      2 => rules[index].name = "q"
+      3 => rules[index].body = :choice([rules[index].body, :range('b', Char(u8('a' + index)))])
+      else => {}
+    }
+
+    expect_a_fair_verdict(rules, random_text(edit rng, 8))
+  }
+}
+
+test "so it is for rules of any shape" (rules: List<Rule>, text: Text) {
+  expect_a_fair_verdict(rules, text)
+}
