@@ -1,5 +1,7 @@
 // Edits as callers write them, and how they're checked and made.
 
+part proofs/edits
+
 import ./splice { Splice }
 import ./unedited { Run, Unedited }
 
@@ -27,9 +29,28 @@ internal fn Edit.splice(self) -> Splice {
   Splice { start: @start, end: @end, new_end: @start + @text.size }
 }
 
+// What it means to make edits one at a time.
+pub spec fn edited(text: [u8], edits: [Edit]) -> [u8] fails EditError {
+  change = edits.last() else return text
+  index = edits.size - 1
+  before = edited(text, edits[..index])
+  if not 0 <= change.start <= change.end <= before.size { fail :out_of_range(index) }
+  if is_inside_char(before, change.start) or is_inside_char(before, change.end) {
+    fail :splits_character(index)
+  }
+
+  before[..change.start] + change.text.bytes + before[change.end..]
+}
+
+spec fn is_inside_char(text: [u8], at: Int) -> Bool {
+  0 <= at < text.size and 128 <= text[at] < 192
+}
+
 // Makes all of the edits, or none unless each fits the text that the ones before it would leave.
 pub fn apply(edit text: Text, edits: [Edit]) -> Unedited fails EditError {
   claim if fails { identical(text, old text) }
+  claim if succeeds { edited((old text).bytes, edits) == text.bytes }
+  claim if fails error { edited((old text).bytes, edits) fails error }
 
   (whole, unedited) = combine(text, edits)
   text.replace_range(whole.start, whole.end, whole.text)
@@ -38,15 +59,23 @@ pub fn apply(edit text: Text, edits: [Edit]) -> Unedited fails EditError {
 
 // Returns one edit with the same effect as all of these, so that the text only has to move once.
 fn combine(text: Str, edits: [Edit]) -> (Edit, Unedited) fails EditError {
+  claim if succeeds { result.0.turns(text.bytes, edited(text.bytes, edits)) }
+  claim if fails error { edited(text.bytes, edits) fails error }
+
   var draft = Draft { before: [], after: [Segment { text, old_start: 0 }], size: text.size }
   for index, change in edits {
+    invariant draft.is_made_from(text.bytes)
+    invariant edited(text.bytes, edits[..index]) == draft.bytes()
+
+    prove edits[..index + 1][..index] == edits[..index]
+    proof refusal_stays(text.bytes, edits, index + 1)
     if not 0 <= change.start <= change.end <= draft.size { fail :out_of_range(index) }
     if not draft.replace(change.start, change.end, change.text) { fail :splits_character(index) }
   }
 
   size = draft.size
   segments = draft.into_segments()
-  (covering_edit(segments, text.size), Unedited.new(runs_of(segments), text.size, size))
+  (covering_edit(segments, text), Unedited.new(runs_of(segments), text.size, size))
 }
 
 // Some of the old text, or some that an edit inserted.
@@ -55,9 +84,19 @@ data Segment { text: Str, old_start: Size? }
 // An edited text, with a cursor between its segments. Those after the cursor are in reverse, so
 // an edit is cheap if it's next to the one before it.
 type Draft { before: List<Segment>, after: List<Segment>, cursor: Size = 0, size: Size }
+  claim @cursor == joined(@before).size and @size == @cursor + joined_backward(@after).size
 
 // Returns false if either end is inside a character.
 fn Draft.replace(edit self, start: Size, end: Size, take text: Str) -> Bool {
+  spec before = (old self).bytes()
+
+  proved require start <= end <= @size
+  claim result == not (is_inside_char(before, start) or is_inside_char(before, end))
+  claim if result { @bytes() == before[..start] + text.bytes + before[end..] }
+  claim every original: List<u8> {
+    if result and (old self).is_made_from(original) { @is_made_from(original) }
+  }
+
   if not @move_to(start) { return false }
   kept = @before.size
   if not @move_to(end) { return false }
@@ -71,17 +110,42 @@ fn Draft.replace(edit self, start: Size, end: Size, take text: Str) -> Bool {
 
 // Returns false if the position is inside a character.
 fn Draft.move_to(edit self, at: Size) -> Bool {
+  spec before = (old self).bytes()
+
+  proved require at <= @size
+  claim result == not is_inside_char(before, at)
+  claim if result { @cursor == at and @bytes() == before }
+  claim if at >= old @cursor { (old @before).is_prefix_of(@before) }
+  claim every original: List<u8> {
+    if (old self).is_made_from(original) { @is_made_from(original) }
+  }
+
   while @cursor > at {
+    invariant @cursor == joined(@before).size and @size == before.size and @bytes() == before
+    invariant every original: List<u8> {
+      if (old self).is_made_from(original) { @is_made_from(original) }
+    }
+
+    invariant if at >= old @cursor { @before == old @before }
+
     segment = @before.pop() else panic("the cursor is after some text")
     @cursor -= segment.text.size
     @after.push(segment)
   }
 
   while @cursor < at {
-    Segment { text, old_start } = @after.pop() else panic("the position is in the text")
+    invariant @cursor == joined(@before).size and @size == before.size and @bytes() == before
+    invariant every original: List<u8> {
+      if (old self).is_made_from(original) { @is_made_from(original) }
+    }
+
+    invariant @cursor <= at and if at >= old @cursor { (old @before).is_prefix_of(@before) }
+
+    Segment { text, old_start } = @after.last() else panic("the position is in the text")
     size = min(at - @cursor, text.size)
     if not text.is_boundary(size) { return false }
 
+    _ = @after.pop()
     @cursor += size
     @before.push(Segment { text: text[..size], old_start })
     if size < text.size {
@@ -93,25 +157,45 @@ fn Draft.move_to(edit self, at: Size) -> Bool {
 }
 
 fn Draft.into_segments(take self) -> List<Segment> {
+  claim joined(result) == (old self).bytes()
+  claim every original: List<u8> {
+    if (old self).is_made_from(original) { are_from(result, original) }
+  }
+
   while @after.pop() is some(segment) { @before.push(segment) }
   take @before
 }
 
 // Returns an edit of all that's between the untouched start and end of the old text.
-fn covering_edit(segments: [Segment], old_size: Size) -> Edit {
+fn covering_edit(segments: [Segment], old_text: Str) -> Edit {
+  proved require are_from(segments, old_text.bytes)
+  claim result.turns(old_text.bytes, joined(segments))
+
+  old_size = old_text.size
   var change = Edit { start: 0, end: old_size, text: "" }, middle = segments
   if middle.first() is some(first) and first.old_start == 0 {
     change.start = first.text.size
     middle = middle[1..]
   }
 
+  spec head = old_text.bytes[..change.start]
+  spec rest = middle
+  prove joined(segments) == head + joined(rest)
   if middle.last() is some(last) and last.old_start == old_size - last.text.size {
     change.end -= last.text.size
     middle = middle[..middle.size - 1]
   }
 
+  spec tail = old_text.bytes[change.end..]
+  prove joined(rest) == joined(middle) + tail
   change.text.reserve(middle.sum(segment => segment.text.size))
-  for segment in middle { change.text.add(segment.text) }
+  for done, segment in middle {
+    invariant change.start == head.size and change.end == old_size - tail.size
+    invariant change.text.bytes == joined(middle[..done])
+
+    change.text.add(segment.text)
+  }
+
   change
 }
 

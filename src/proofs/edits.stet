@@ -1,0 +1,43 @@
+part of edits
+
+spec fn Edit.turns(self, text: [u8], new_text: [u8]) -> Bool {
+  0 <= @start <= text.size
+    and 0 <= @end <= text.size
+    and new_text == text[..@start] + @text.bytes + text[@end..]
+}
+
+spec fn joined(segments: [Segment]) -> [u8] { segments.flat_map(segment => segment.text.bytes) }
+
+spec fn joined_backward(segments: [Segment]) -> [u8] {
+  claim result.size == 0 or not is_inside_char(result, 0)
+
+  last = segments.last() else return []
+  last.text.bytes + joined_backward(segments[..segments.size - 1])
+}
+
+spec fn Draft.bytes(self) -> [u8] { joined(@before) + joined_backward(@after) }
+
+// Whether each segment that says where it was in the old text is right about that.
+spec fn are_from(segments: [Segment], original: [u8]) -> Bool {
+  every segment in segments {
+    if segment.old_start is some(start) {
+      start + segment.text.size <= original.size
+        and segment.text.bytes == original[start..start + segment.text.size]
+    }
+  }
+}
+
+spec fn Draft.is_made_from(self, original: [u8]) -> Bool {
+  are_from(@before, original) and are_from(@after, original)
+}
+
+pub proof fn refusal_stays(text: [u8], edits: [Edit], count: Int) {
+  require 0 <= count <= edits.size
+  decreases edits.size - count
+  claim if edited(text, edits[..count]) fails error { edited(text, edits) fails error }
+
+  if count < edits.size {
+    prove edits[..count + 1][..count] == edits[..count]
+    refusal_stays(text, edits, count + 1)
+  }
+}
