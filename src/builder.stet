@@ -1,39 +1,135 @@
 // Holds the nodes that a parse has made, until the rules around them finish. The latest are packed
 // into a draft of a page. Sealing that turns them into parts, of which a long node can be made.
 
-import ./draft { Draft }
-import ./forest { Cell, Forest, Names, Piece }
+import ./draft { Draft, Trail, trail_splits }
+import ./forest { Cell, Forest, Names, Piece, in_node, nodes_of }
+import ./sheet { Sheet }
+import ./stored { Stored, shift_splits, shifted }
 
 // A state of the builder, which it can go back to. Each operation that has matched leaves at most
 // one forest. `tail` is where the draft's thread ends.
-pub data Mark { forest_count: Int = 0, node_count: Int = 0, tail: u16 = 0 }
+pub data Mark {
+  forest_count: Int = 0,
+  node_count: Int = 0,
+  tail: u16 = 0,
+  held: ProofOnly<Held> = proof_only(Held { nodes: [], trail: Trail.empty() }),
+}
+
+// The nodes that the builder held at one time. The last of them were on the draft's thread.
+pub spec data Held { nodes: List<Stored>, trail: Trail }
+
+pub spec fn Mark.nodes(self) -> [Stored] { @held.nodes }
+
+spec fn Mark.sealed_count(self) -> Int { @node_count - @held.trail.nodes().size }
+
+// Whether the builder can go back to this from `later`.
+pub spec fn Mark.leads_to(self, later: Mark) -> Bool {
+  opaque
+
+  claim if result {
+    @node_count == @nodes().size and @nodes().is_prefix_of(later.nodes())
+  }
+
+  @node_count == @nodes().size
+    and @nodes().is_prefix_of(later.nodes())
+    and @tail == @held.trail.tail()
+    and @sealed_count() <= later.sealed_count()
+    and if @node_count > later.sealed_count() {
+      @sealed_count() == later.sealed_count() and @held.trail.leads_to(later.held.trail)
+    }
+}
+
+pub proof fn marks_chain(first: Mark, second: Mark, third: Mark) {
+  require first.leads_to(second), second.leads_to(third)
+  claim first.leads_to(third)
+}
 
 pub type Builder {
-  names: Names,
+  pub readonly names: Names,
   pub readonly mark: Mark = Mark {},
   parts: List<Forest> = [],  // These are at their positions in the text.
   sealed_count: Int = 0,     // The nodes in `parts`.
-  draft: Draft = Draft.new(),
-  last_id: Int = 0,
+  pub readonly draft: Draft,
+  pub readonly last_id: Int = 0,
   draft_id: Int = 0,  // What the draft's ids count from.
-  last_serial: Int = 0,
+  group_count: Int = 0,
+  page_count: Int = 0,
+  pub readonly pages: ProofOnly<List<Sheet>> = proof_only([]),  // All that it has sealed.
+}
+  claim @mark.held.trail == @draft.trail and @mark.tail == @draft.trail.tail()
+  claim @mark.nodes() == nodes_of(@parts) + @draft.trail.nodes()
+  claim @mark.node_count == @mark.nodes().size and @sealed_count == nodes_of(@parts).size
+  claim @draft.sheet.names == @names.value and @draft.sheet.first_id == @draft_id
+  claim @page_count == @pages.size and @draft.links_within(@pages)
+  claim every pub method { identical(@names, old @names) and @last_id >= old @last_id }
+
+pub spec fn Builder.nodes(self) -> [Stored] { @mark.nodes() }
+
+pub spec fn Builder.nodes_since(self, mark: Mark) -> [Stored] {
+  @nodes()[min(mark.nodes().size, @nodes().size)..]
 }
 
-pub fn Builder.new(take names: Names) -> Builder { Builder { names } }
+// Whether all the cells and pages that `earlier` had are still there, with no more sealed.
+pub spec fn Builder.has_cells_of(self, earlier: Builder) -> Bool {
+  @pages == earlier.pages and earlier.draft.sheet.contents.is_prefix_of(@draft.sheet.contents)
+}
+
+// Whether it has the nodes that it had at the mark, followed by `more`.
+pub spec fn Builder.extends(self, mark: Mark, more: [Stored]) -> Bool {
+  mark.leads_to(@mark) and @nodes() == mark.nodes() + more
+}
+
+pub proof fn mark_is_current(builder: Builder) { claim builder.mark.leads_to(builder.mark) }
+
+pub fn Builder.new(take names: Names) -> Builder {
+  claim identical(result.names, names) and result.nodes() == [] and result.last_id == 0
+  claim result.pages == [] and result.draft.sheet.contents == [[]]
+
+  Builder { draft: Draft.new(proof_only(names.value)), names }
+}
 
 pub inline fn Builder.rewind(edit self, mark: Mark) {
-  if mark.node_count < @sealed_count { _ = @parts_since(mark) }
-  @mark = Mark { ..mark, tail: @tail_at(mark) }
+  proved require mark.leads_to(@mark)
+  claim @extends(mark, []) and @has_cells_of(old self) and @draft.sheet == old @draft.sheet
+
+  spec trail = @trail_at(mark)
+  tail = @tail_at(mark)
+  @draft.go_back(proof_only(trail))
+  if mark.node_count < @sealed_count {
+    _ = parts_after(edit @parts, @sealed_count, mark.node_count)
+    @sealed_count = mark.node_count
+  }
+
+  @mark = Mark { ..mark, tail, held: proof_only(Held { nodes: mark.nodes(), trail }) }
 }
 
 // A mark's own tail may be in a draft that has since been sealed.
 fn Builder.tail_at(self, mark: Mark) -> u16 {
+  claim if mark.leads_to(@mark) { result == @trail_at(mark).tail() }
+
   if mark.node_count > @sealed_count { mark.tail } else { 0 }
+}
+
+spec fn Builder.trail_at(self, mark: Mark) -> Trail {
+  claim if mark.leads_to(@mark) { result.leads_to(@draft.trail) }
+  claim if mark.leads_to(@mark) and mark.node_count >= @sealed_count {
+    mark.nodes() == nodes_of(@parts) + result.nodes()
+      and @nodes_since(mark) == @draft.trail.nodes_since(result)
+  }
+
+  proof if mark.leads_to(@mark) and mark.node_count > @sealed_count {
+    trail_splits(mark.held.trail, @draft.trail)
+    prove mark.nodes() == @nodes()[..mark.node_count]
+  }
+
+  if mark.node_count > @sealed_count { mark.held.trail } else { Trail.empty() }
 }
 
 // Counts the forests since the mark as one. The plain parser takes an id for each pair that it
 // joins, and this passes over as many, so that the two give each node the same id.
 pub inline fn Builder.join(edit self, mark: Mark) {
+  claim @extends(old @mark, []) and @has_cells_of(old self)
+
   joins = max(0, @mark.forest_count - mark.forest_count - 1)
   @last_id += joins
   @mark.forest_count -= joins
@@ -43,126 +139,231 @@ pub fn Builder.has_nodes_since(self, mark: Mark) -> Bool { @mark.node_count > ma
 
 // Whether a short result that began at the mark can be packed into the draft.
 pub inline fn Builder.can_pack(self, mark: Mark) -> Bool {
+  claim if result { @is_drafting_since(mark) }
+
   mark.node_count >= @sealed_count
     and @mark.node_count - mark.node_count < u8.max_value()
     and @draft.can_cover(@tail_at(mark))
     and @last_id - @draft_id < u16.max_value()
 }
 
+pub spec fn Builder.is_drafting_since(self, mark: Mark) -> Bool { mark.node_count >= @sealed_count }
+
 // Puts a node around those since the mark, and returns its cell.
 pub inline fn Builder.pack_node(edit self, mark: Mark, rule: u8, start: Int, size: u8) -> u16 {
+  spec inside = (old self).nodes_since(mark)
+
+  proved require mark.leads_to(@mark) and @is_drafting_since(mark)
+  claim @last_id == old @last_id + 1 and @has_cells_of(old self)
+  claim @extends(mark, [@newest(rule, start, size, inside)] + inside)
+  claim @draft.sheet.has_contents(result, start, [@newest(rule, start, size, inside)] + inside)
+
+  spec earlier = @trail_at(mark)
+  before = @tail_at(mark)
+
   @last_id += 1
   @mark.node_count += 1
   @mark.forest_count = mark.forest_count + 1
   node_count = u8(@mark.node_count - mark.node_count)
   cell = Cell { id: u16(@last_id - @draft_id), rule, size, node_count }
-  @draft.add_node(cell, start, @tail_at(mark), edit @mark.tail)
+  spec own = [@draft.sheet.node(cell, start)]
+  slot = @draft.add_node(cell, start, before, edit @mark.tail, proof_only(earlier), proof_only(own))
+  @mark.held = proof_only(Held { nodes: mark.nodes() + own + inside, trail: @draft.trail })
+  slot
+}
+
+// The node with the latest id.
+pub spec fn Builder.newest(self, rule: Int, start: Int, size: Int, inside: [Stored]) -> Stored {
+  Stored {
+    id: @last_id,
+    rule: @names.value.get(rule),
+    start,
+    end: start + size,
+    descendants: inside.size,
+  }
 }
 
 // Returns a cell for the nodes since the mark.
 pub inline fn Builder.pack_group(edit self, mark: Mark, start: Int) -> u16 {
-  @draft.add_group(u8(@mark.node_count - mark.node_count), start, @tail_at(mark))
+  spec inside = (old self).nodes_since(mark)
+
+  proved require mark.leads_to(@mark) and @is_drafting_since(mark) and inside.size > 0
+  claim @extends(mark, inside) and @has_cells_of(old self)
+  claim @draft.sheet.has_contents(result, start, inside)
+
+  node_count = u8(@mark.node_count - mark.node_count)
+  slot = @draft.add_group(node_count, start, @tail_at(mark), proof_only(@trail_at(mark)))
+  @mark.held = proof_only(Held { ..@mark.held, trail: @draft.trail })
+  slot
 }
 
 pub fn Builder.is_draft_full(self) -> Bool { @draft.is_full() }
 
 // The next three add a remembered result's nodes. This is for a cell of the draft.
 pub fn Builder.add_again(edit self, cell: u16, start: Int) {
-  @add_cell(@draft.repeat_of(cell), start)
+  proved require 0 < cell < @draft.sheet.contents.size
+  claim @extends(old @mark, shifted(old @draft.sheet.contents[cell], start))
+    and @has_cells_of(old self)
+
+  @add_cell(@draft.repeat_of(cell), start, proof_only(shifted(@draft.sheet.contents[cell], start)))
 }
 
 // This is for nodes in a page that may be linked to.
-pub fn Builder.add_link(edit self, nodes: Forest) { @add_cell(@draft.link_to(nodes), nodes.start) }
+pub fn Builder.add_link(edit self, nodes: Forest) {
+  proved require nodes.piece.is_among(@pages) and nodes.packed_count > 0
+  claim @extends(old @mark, nodes.nodes()) and @has_cells_of(old self)
+
+  link = @draft.link_to(nodes, @pages)
+  @add_cell(link, nodes.start, proof_only(nodes.nodes()))
+}
 
 // This is for any nodes.
 pub fn Builder.add_part(edit self, take nodes: Forest, forest_count: Int = 1) {
   require @is_sealed()
+  claim @extends(old @mark, nodes.nodes()) and @has_cells_of(old self) and @last_id == old @last_id
 
   @sealed_count += nodes.node_count()
-  @mark = Mark { forest_count: @mark.forest_count + forest_count, node_count: @sealed_count }
+  @mark = Mark {
+    forest_count: @mark.forest_count + forest_count,
+    node_count: @sealed_count,
+    held: proof_only(Held { ..@mark.held, nodes: @mark.nodes() + nodes.nodes() }),
+  }
+
   @parts.push(nodes)
 }
 
-fn Builder.add_cell(edit self, cell: Cell, start: Int) {
+fn Builder.add_cell(edit self, cell: Cell, start: Int, own: ProofOnly<List<Stored>>) {
+  proved require @draft.sheet.reads(cell, start, own) and cell.node_count == own.size > 0
+  claim @extends(old @mark, own) and @has_cells_of(old self)
+
   @mark.forest_count += 1
   @mark.node_count += cell.node_count
-  @draft.append(cell, start, edit @mark.tail)
+  @draft.append(cell, start, edit @mark.tail, own)
+  @mark.held = proof_only(Held { nodes: @mark.nodes() + own, trail: @draft.trail })
 }
 
 pub fn Builder.is_sealed(self) -> Bool { @draft.is_empty() }
 
 // Returns the page that the draft has become, unless it was empty.
 pub fn Builder.seal(edit self) -> Frozen<Piece>? {
-  id = replace(edit @draft_id, @last_id)
-  if @is_sealed() { return none }
+  claim @extends(old @mark, []) and @draft.sheet.contents == [[]] and @last_id == old @last_id
+  claim if result is some(page) {
+    page.sheet == old @draft.sheet
+      and @pages == old @pages + [page.sheet]
+      and page.is_among_with_sources(@pages)
+  } else {
+    @pages == old @pages and old @draft.sheet.contents.size == 1
+  }
 
-  page = Frozen.of(Piece {
-    serial: @next_serial(),
-    names: @names,
-    kind: :page,
-    id,
-    parts: @draft.sources,
-    cells: @draft.cells(),
-    link_depth: @draft.link_depth,
-  })
+  page: Frozen<Piece>? = if @is_sealed() {
+    none
+  } else {
+    Frozen.of(
+      Piece.page(
+        @names,
+        @page_count,
+        @draft_id,
+        @draft.cells(),
+        @draft.sources,
+        @draft.link_depth,
+        @draft.sheet,
+      )
+    )
+  }
 
-  @draft.each_outermost(@mark.node_count - @sealed_count, (cell, start) => {
-    @parts.push(Forest.at_cell(page, cell, start))
-  })
+  if page is some(sealed) {
+    @draft.add_outermost(sealed, @mark.node_count - @sealed_count, edit @parts)
+    @page_count += 1
+    @pages = proof_only(@pages + [sealed.sheet])
+  }
 
-  @draft.clear()
+  @draft.clear(proof_only(@last_id))
+  @draft_id = @last_id
   @sealed_count = @mark.node_count
   @mark.tail = 0
+  @mark.held = proof_only(Held { ..@mark.held, trail: Trail.empty() })
   page
 }
 
 // Returns the nodes since the mark, which have been joined, inside a node if there's a rule.
 pub fn Builder.close(edit self, mark: Mark, rule: u32?, start: Int, size: Int) -> Forest {
+  spec inside = (old self).nodes_since(mark)
+
   require @is_sealed()
+  proved require mark.leads_to(@mark)
+  claim @extends(mark, shifted(result.nodes(), start)) and @has_cells_of(old self)
+  claim if rule is some(number) {
+    @last_id == old @last_id + 1
+      and shifted(result.nodes(), start) == [@newest(number, start, size, inside)] + inside
+  } else {
+    shifted(result.nodes(), start) == inside
+  }
 
-  var parts = @parts_since(mark)
-  for edit part in parts { part.start -= start }
+  claim if rule is not none { result.piece.kind is :node }
+
+  var parts = parts_after(edit @parts, @sealed_count, mark.node_count)
+  @sealed_count = mark.node_count
+  @draft.go_back(proof_only(Trail.empty()))
+  @mark = Mark {
+    ..mark,
+    tail: 0,
+    held: proof_only(Held { nodes: mark.nodes(), trail: Trail.empty() }),
+  }
+
+  spec emptied = @mark
+
+  move_all(edit parts, -start)
   nodes = if rule is some(number) { @node(number, parts, size) } else { @group(parts, size) }
-
-  @mark = mark
   @add_part(nodes.moved(start))
+  proof marks_chain(mark, emptied, @mark)
   nodes
 }
 
 fn Builder.node(edit self, rule: u32, take parts: List<Forest>, size: Int) -> Forest {
+  claim identical(self, Builder { ..old self, last_id: old @last_id + 1 })
+  claim result.piece.kind is :node
+  claim result.nodes() == in_node(@last_id, @names.value.get(rule), size, nodes_of(parts))
+
   @last_id += 1
-  node_count = 1 + parts.sum(part => part.node_count())
-  Forest.of(Piece {
-    serial: @next_serial(),
-    names: @names,
-    kind: :node,
-    id: @last_id,
-    rule,
-    size,
-    node_count,
-    parts,
-  })
+  Forest.of(Frozen.of(Piece.node(@names, @last_id, rule, size, parts)))
 }
 
 pub fn Builder.group(edit self, take parts: List<Forest>, size: Int) -> Forest {
+  claim identical(self, Builder { ..old self, group_count: @group_count })
+  claim result.nodes() == nodes_of(parts)
+
   if parts is [only] { return only }
 
-  node_count = parts.sum(part => part.node_count())
-  Forest.of(Piece { serial: @next_serial(), names: @names, kind: :group, size, node_count, parts })
+  @group_count += 1
+  Forest.of(Frozen.of(Piece.group(@names, @group_count, size, parts)))
 }
 
-fn Builder.next_serial(edit self) -> Int {
-  @last_serial += 1
-  @last_serial
+fn move_all(edit parts: List<Forest>, distance: Int) {
+  claim nodes_of(parts) == shifted(nodes_of(old parts), distance)
+
+  for index in 0..parts.size {
+    invariant parts.size == (old parts).size and identical(parts[index..], (old parts)[index..])
+    invariant nodes_of(parts[..index]) == shifted(nodes_of((old parts)[..index]), distance)
+
+    proof shift_splits(nodes_of((old parts)[..index]), parts[index].nodes(), distance)
+    parts[index].start += distance
+  }
 }
 
-// Removes them too.
-fn Builder.parts_since(edit self, mark: Mark) -> List<Forest> {
-  var first = @parts.size
-  while @sealed_count > mark.node_count {
+// Removes and returns the parts that come after the first `kept_count` nodes.
+fn parts_after(edit parts: List<Forest>, node_count: Int, kept_count: Int) -> List<Forest> {
+  proved require node_count == nodes_of(parts).size
+  claim nodes_of(parts) + nodes_of(result) == nodes_of(old parts)
+    and nodes_of(parts).size == kept_count
+
+  var first = parts.size, left = node_count
+  while left > kept_count {
+    invariant 0 <= first <= parts.size and left == nodes_of(parts[..first]).size
+
     first -= 1
-    @sealed_count -= @parts[first].node_count()
+    left -= parts[first].node_count()
   }
 
-  @parts.split_off(first)
+  if left != kept_count { panic("a mark is never inside a part") }
+  parts.split_off(first)
 }

@@ -1,7 +1,13 @@
 // The page that a parse is filling. Its cells are never removed or moved, since remembered results
 // refer to them. Going back only shortens the thread that runs through them.
 
-import ./forest { Cell, Forest }
+part proofs/draft
+
+import ./forest { Cell, Forest, Piece, are_sources_of, is_page_of, nodes_of }
+import ./sheet as sheets {
+  Sheet, Step, Thread, cell_is_right, follow, sheet_stays_right, thread_stays, threads_join,
+}
+import ./stored { Stored, shifted }
 
 // A forest is only packed if it lies within this many cells, so that its steps fit their field.
 const max_span = 127
@@ -22,11 +28,46 @@ pub type Draft {
   slots: List<Slot> = [origin],
   pub readonly sources: List<Forest> = [],
   pub readonly link_depth: u8 = 0,
+  pub readonly sheet: ProofOnly<Sheet>,
+  pub readonly trail: ProofOnly<Trail> = proof_only(Trail.empty()),
+}
+  claim @sheet.is_right() and are_sources_of(@sheet, @sources)
+  claim are_steps(@slots, @sheet.steps) and has_trail(@slots, @sheet.steps, @trail)
+
+// An outermost cell on the thread, the last cell inside it, and their nodes.
+pub spec data Top { slot: Int, last: Int, nodes: List<Stored> }
+
+// The thread as it was at one time. `open` has the slots on it that it can be cut back to.
+pub spec data Trail { tops: List<Top>, open: List<Int> }
+
+pub spec fn Trail.empty() -> Trail { Trail { tops: [], open: [0] } }
+
+pub spec fn Trail.tail(self) -> Int { @tops.last()?.last else 0 }
+
+pub spec fn Trail.nodes(self) -> [Stored] { nodes_of_tops(@tops) }
+
+pub spec fn Trail.leads_to(self, later: Trail) -> Bool {
+  @open.last() == @tail() and @tops.is_prefix_of(later.tops) and @open.is_prefix_of(later.open)
 }
 
-pub fn Draft.new() -> Draft { Draft {} }
+pub spec fn Trail.nodes_since(self, earlier: Trail) -> [Stored] {
+  @nodes()[min(earlier.nodes().size, @nodes().size)..]
+}
 
-pub fn Draft.is_empty(self) -> Bool { @slots.size == 1 }
+pub fn Draft.new(names: ProofOnly<List<Text>>) -> Draft {
+  claim result.sheet == Sheet.empty(names, 0)
+    and result.trail == Trail.empty()
+    and result.sources.size == 0
+
+  Draft { sheet: proof_only(Sheet.empty(names, 0)) }
+}
+
+pub fn Draft.is_empty(self) -> Bool {
+  claim result == (@sheet.contents.size == 1)
+  claim if result { @trail.tops.size == 0 }
+
+  @slots.size == 1
+}
 
 pub fn Draft.is_full(self) -> Bool { @slots.size >= max_cells or @sources.size >= u8.max_value() }
 
@@ -37,6 +78,14 @@ pub fn Draft.can_cover(self, before: u16) -> Bool {
 
 pub fn can_link_to(nodes: Forest) -> Bool { nodes.piece.link_depth < max_link_depth }
 
+// This does nothing as it runs, since the thread's end is kept in the builder's mark.
+pub inline fn Draft.go_back(edit self, earlier: ProofOnly<Trail>) {
+  proved require earlier.leads_to(@trail)
+  claim @trail == earlier and @sheet == old @sheet and identical(@sources, old @sources)
+
+  @trail = earlier
+}
+
 // Puts a node around the thread from after `before` to `tail`, and returns its slot.
 pub inline fn Draft.add_node(
   edit self,
@@ -44,74 +93,178 @@ pub inline fn Draft.add_node(
   start: Int,
   before: u16,
   edit tail: u16,
+  earlier: ProofOnly<Trail>,
+  own: ProofOnly<List<Stored>>,
 ) -> u16 {
+  spec nodes = own + (old @trail).nodes_since(earlier)
+
+  proved require earlier.leads_to(@trail) and before == earlier.tail() and tail == @trail.tail()
+  proved require @sheet.reads(cell, start, own) and own.size > 0 and cell.node_count == nodes.size
+  claim earlier.leads_to(@trail)
+    and tail == @trail.tail()
+    and @trail.nodes() == earlier.nodes() + nodes
+  claim @has_grown_from(old self) and @sheet.has_contents(result, start, nodes)
+
+  @settle(earlier)
+  spec settled = self
+  proof if cell.is_link and cell.rule == 0 {
+    thread_stays(old @sheet.steps, @sheet.steps, cell.id, cell.node_count)
+  }
+
   slot = u16(@slots.size)
   if tail == before { tail = slot }
   next = replace(edit @slots[before].next, slot)
   @slots.push(Slot { cell, start, next, last: tail })
+
+  spec step = Step { cell, start, own, next: if tail == slot { 0 } else { next } }
+  @sheet = proof_only(@sheet.with_cell(step, nodes))
+  @trail = proof_only(
+    Trail { tops: earlier.tops + [Top { slot, last: tail, nodes }], open: earlier.open + [tail] }
+  )
+
+  proof {
+    if tail != slot {
+      thread_stays(settled.sheet.steps, @sheet.steps, next, nodes.size - own.size)
+    }
+
+    prove follow(@sheet.steps, slot, nodes.size) == Thread { nodes, last: tail }
+    new_cell_is_right(settled.sheet, step, nodes)
+    trail_stays(settled.slots, settled.sheet.steps, settled.trail, earlier, @slots, @sheet.steps)
+  }
+
   slot
 }
 
 // Returns a slot that stands for the `node_count` nodes after `before`, as seen from `start`.
-pub inline fn Draft.add_group(edit self, node_count: u8, start: Int, before: u16) -> u16 {
+pub inline fn Draft.add_group(
+  edit self,
+  node_count: u8,
+  start: Int,
+  before: u16,
+  earlier: ProofOnly<Trail>,
+) -> u16 {
+  spec nodes = (old @trail).nodes_since(earlier)
+
+  proved require earlier.leads_to(@trail)
+    and before == earlier.tail()
+    and node_count == nodes.size > 0
+  claim earlier.leads_to(@trail) and @trail.tops == old @trail.tops
+  claim @has_grown_from(old self) and @sheet.has_contents(result, start, nodes)
+
+  @settle(earlier)
+  spec settled = self
   first = @slots[before].next
+  proof cell_is_right(@sheet, first)
   if @slots[first].cell.node_count == node_count and @slots[first].start == start { return first }
 
   cell = Cell { id: first, size: u8(@slots[first].start - start), node_count, is_link: true }
-  @slots.push(Slot { cell })
+  @slots.push(Slot { cell, start })
+
+  spec step = Step { cell, start, own: nodes, next: 0 }
+  @sheet = proof_only(@sheet.with_cell(step, nodes))
+  proof new_cell_is_right(settled.sheet, step, nodes)
+  proof trail_stays(settled.slots, settled.sheet.steps, @trail, @trail, @slots, @sheet.steps)
   u16(@slots.size - 1)
 }
 
 // Returns a cell for what's at a slot. That can't just be threaded again, as it's in other results.
 pub fn Draft.repeat_of(self, slot: u16) -> Cell {
+  proved require 0 < slot < @sheet.contents.size
+  claim result.node_count == @sheet.contents[slot].size > 0
+  claim every start: Int {
+    @sheet.reads(result, start, shifted(@sheet.contents[slot], start))
+  }
+
+  proof cell_is_right(@sheet, slot)
+
   cell = @slots[slot].cell
   if cell.is_link or cell.node_count == 1 { return cell }
   Cell { id: slot, node_count: cell.node_count, is_link: true }
 }
 
 // Returns a cell for some nodes in another page.
-pub fn Draft.link_to(edit self, nodes: Forest) -> Cell {
+pub fn Draft.link_to(edit self, nodes: Forest, pages: ProofOnly<List<Sheet>>) -> Cell {
+  proved require @links_within(pages) and nodes.piece.is_among(pages) and nodes.packed_count > 0
+  claim @links_within(pages) and @trail == old @trail and (old @sheet).grows_into(@sheet)
+  claim result.node_count == nodes.nodes().size > 0
+    and @sheet.reads(result, nodes.start, nodes.nodes())
+
   page = nodes.piece
   source = @sources.find_last_where(each => each.piece.serial == page.serial) else @sources.size
   if source == @sources.size {
-    @sources.push(Forest { piece: page })
+    @sources.push(Forest.of(page))
+    @sheet = proof_only(Sheet { ..@sheet, sources: @sheet.sources + [page.sheet.steps] })
+    proof sheet_stays_right(old @sheet, @sheet)
     @link_depth = max(@link_depth, page.link_depth + 1)
   }
 
   Cell { id: nodes.cell, rule: u8(source + 1), node_count: nodes.packed_count, is_link: true }
 }
 
-pub fn Draft.append(edit self, cell: Cell, start: Int, edit tail: u16) {
+pub fn Draft.append(
+  edit self,
+  cell: Cell,
+  start: Int,
+  edit tail: u16,
+  own: ProofOnly<List<Stored>>,
+) {
+  proved require tail == @trail.tail()
+    and @sheet.reads(cell, start, own)
+    and cell.node_count == own.size > 0
+  claim (old @trail).leads_to(@trail)
+    and tail == @trail.tail()
+    and @trail.nodes() == (old @trail).nodes() + own
+  claim @has_grown_from(old self)
+
   before = tail
-  _ = @add_node(cell, start, before, edit tail)
+  _ = @add_node(cell, start, before, edit tail, proof_only(@trail), own)
 }
 
-// Visits the slot and the start of each outermost cell, among the thread's first `node_count`
-// nodes.
-pub fn Draft.each_outermost(self, node_count: Int, visit: fn(u16, Int)) {
+// Adds a forest for each outermost cell, once the draft has become `page`.
+pub fn Draft.add_outermost(self, page: Frozen<Piece>, node_count: Int, edit parts: List<Forest>) {
+  proved require page.kind is :page and page.sheet == @sheet and node_count == @trail.nodes().size
+  claim nodes_of(parts) == nodes_of(old parts) + @trail.nodes()
+
   var slot = @slots[0].next, left = node_count
+  spec var done = 0
   while left > 0 {
-    visit(slot, @slots[slot].start)
+    invariant 0 <= done <= @trail.tops.size and left == nodes_of_tops(@trail.tops[done..]).size
+    invariant if done < @trail.tops.size { slot == @trail.tops[done].slot }
+    invariant nodes_of(parts) + nodes_of_tops(@trail.tops[done..])
+      == nodes_of(old parts) + @trail.nodes()
+
+    proof cell_is_right(@sheet, slot)
+    prove @trail.tops[done..] == [@trail.tops[done]] + @trail.tops[done + 1..]
+    parts.push(Forest.at_cell(page, slot, @slots[slot].start))
     left -= @slots[slot].cell.node_count
     slot = @slots[@slots[slot].last].next
+    spec done += 1
   }
 }
 
 // A step that doesn't fit is from the last cell of a forest, so it's never followed.
 pub fn Draft.cells(self) -> List<Cell> {
+  claim is_page_of(@sheet, result, @sources)
+
   List.filled_by(@slots.size, index => {
     Slot { cell, start, next, .. } = @slots[index]
-    Cell {
-      ..cell,
-      step: i8.of(next - index) else 0,
-      advance: u8.of(@slots[next].start - start) else 0,
+    if i8.of(next - index) is some(step) and u8.of(@slots[next].start - start) is some(advance) {
+      Cell { ..cell, step, advance }
+    } else {
+      Cell { ..cell, step: 0 }
     }
   })
 }
 
-pub fn Draft.clear(edit self) {
+pub fn Draft.clear(edit self, first_id: ProofOnly<Int>) {
+  claim @sheet == Sheet.empty(old @sheet.names, first_id)
+    and @trail == Trail.empty()
+    and @sources.size == 0
+
   @slots.truncate(1)
   @slots[0] = origin
   @sources.clear()
   @link_depth = 0
+  @sheet = proof_only(Sheet.empty(@sheet.names, first_id))
+  @trail = proof_only(Trail.empty())
 }

@@ -3,23 +3,112 @@
 //
 // A long node is a piece of its own. Short ones, which are nearly all, are cells in a shared page.
 
+import ./sheet { Sheet, cell_is_right, follow }
+import ./stored { Stored, shift_splits, shifted }
+
 pub type Names = Frozen<List<Text>>
 
 // A group is several nodes side by side.
 pub type Kind = node | group | page
 
 // A page's `id` is what its cells' ids count from, and its `parts` are the pages that they link to.
-pub data Piece {
+pub type Piece {
+  pub readonly names: Names,
+  pub readonly kind: Kind,
+  pub readonly serial: Size = 0,  // No other page, or group, from the same parser has this number.
+  pub readonly id: Size = 0,
+  pub readonly rule: u32 = 0,
+  pub readonly size: Size = 0,
+  pub readonly node_count: Size = 0,
+  pub readonly parts: List<Forest> = [],
+  pub readonly cells: List<Cell> = [],
+  pub readonly link_depth: u8 = 0,  // The longest chain of pages that this one keeps alive.
+  pub readonly nodes: ProofOnly<List<Stored>> = proof_only([]),
+  pub readonly sheet: ProofOnly<Sheet> = proof_only(Sheet.empty([], 0)),
+}
+  claim @node_count == @nodes.size
+  claim if @kind is :group { @nodes == nodes_of(@parts) }
+  claim if @kind is :node {
+    @nodes == in_node(@id, @names.value.get(@rule), @size, nodes_of(@parts))
+  }
+  claim if @kind is :page {
+    @rule == 0
+      and @size == 0
+      and @node_count == 0
+      and @sheet.names == @names.value
+      and @sheet.first_id == @id
+      and is_page_of(@sheet, @cells, @parts)
+  }
+
+pub spec fn in_node(id: Int, rule: Text?, size: Int, inside: [Stored]) -> [Stored] {
+  [Stored { id, rule, start: 0, end: size, descendants: inside.size }] + inside
+}
+
+pub spec fn is_page_of(sheet: Sheet, cells: [Cell], sources: [Forest]) -> Bool {
+  sheet.is_right()
+    and cells.size == sheet.steps.size
+    and (every index in 0..cells.size { cells[index].is_step(sheet, index) })
+    and are_sources_of(sheet, sources)
+}
+
+pub spec fn are_sources_of(sheet: Sheet, sources: [Forest]) -> Bool {
+  sources.size == sheet.sources.size and every index in 0..sources.size {
+    sources[index].piece.kind is :page and sources[index].piece.sheet.steps == sheet.sources[index]
+  }
+}
+
+pub fn Piece.node(
   names: Names,
-  kind: Kind,
-  serial: Size,  // No other piece from the same parser has this number.
-  id: Size = 0,
-  rule: u32 = 0,
-  size: Size = 0,
-  node_count: Size = 0,
-  parts: List<Forest> = [],
-  cells: List<Cell> = [],
-  link_depth: u8 = 0,  // The longest chain of pages that this one keeps alive.
+  id: Size,
+  rule: u32,
+  size: Size,
+  take parts: List<Forest>,
+) -> Piece {
+  claim result.kind is :node
+  claim result.nodes == in_node(id, names.value.get(rule), size, nodes_of(parts))
+
+  node_count = 1 + count_nodes(parts)
+  nodes: ProofOnly<List<Stored>> =
+    proof_only(in_node(id, names.value.get(rule), size, nodes_of(parts)))
+  Piece { names, kind: :node, id, rule, size, node_count, parts, nodes }
+}
+
+pub fn Piece.group(names: Names, serial: Size, size: Size, take parts: List<Forest>) -> Piece {
+  claim result.kind is :group and result.nodes == nodes_of(parts)
+
+  node_count = count_nodes(parts)
+  nodes: ProofOnly<List<Stored>> = proof_only(nodes_of(parts))
+  Piece { names, kind: :group, serial, size, node_count, parts, nodes }
+}
+
+pub fn Piece.page(
+  names: Names,
+  serial: Size,
+  id: Size,
+  take cells: List<Cell>,
+  take sources: List<Forest>,
+  link_depth: u8,
+  sheet: ProofOnly<Sheet>,
+) -> Piece {
+  proved require is_page_of(sheet, cells, sources)
+  proved require sheet.names == names.value and sheet.first_id == id
+  claim result.kind is :page and result.serial == serial and result.sheet == sheet
+  claim identical(result.parts, sources)
+
+  Piece { names, kind: :page, serial, id, parts: sources, cells, link_depth, sheet }
+}
+
+fn count_nodes(parts: [Forest]) -> Size {
+  claim result == nodes_of(parts).size
+
+  var count: Size = 0
+  for done, part in parts {
+    invariant count == nodes_of(parts[..done]).size
+
+    count += part.node_count()
+  }
+
+  count
 }
 
 // A node, or a link that stands for `node_count` nodes in other cells. A forest's cells are
@@ -30,17 +119,79 @@ pub data Cell {
   size: u8 = 0,  // In a link, how much later in the text that cell starts.
   node_count: u8,
   is_link: Bool = false,
-  step: i8 = 0,     // How far it is to the next cell, in the page.
+  step: i8 = 0,     // How far it is to the next cell, in the page. It's 0 if that's too far to say.
   advance: u8 = 0,  // How much later in the text that cell starts.
+}
+
+pub spec fn Cell.is_step(self, sheet: Sheet, index: Int) -> Bool {
+  step = sheet.steps.get(index) else return false
+  self == Cell { ..step.cell, step: @step, advance: @advance }
+    and if step.next != 0 and @step != 0 {
+      index + @step == step.next
+        and sheet.steps.get(step.next) is some(next)
+        and next.start == step.start + @advance
+    }
 }
 
 // Some nodes and where they start, counted from the start of whatever holds them. In a page,
 // they're the first `packed_count` on the thread from `cell`.
-pub data Forest { piece: Frozen<Piece>, start: Size = 0, cell: u16 = 0, packed_count: u8 = 0 }
+pub type Forest {
+  pub readonly piece: Frozen<Piece>,
+  pub start: Size = 0,
+  pub readonly cell: u16 = 0,
+  pub readonly packed_count: u8 = 0,
+}
+  claim is_in_piece(@piece.value, @cell, @packed_count)
 
-pub fn Forest.of(take piece: Piece) -> Forest { Forest { piece: Frozen.of(piece) } }
+pub spec fn is_in_piece(piece: Piece, cell: Int, packed_count: Int) -> Bool {
+  packed_count == 0
+    or piece.kind is :page and follow(piece.sheet.steps, cell, packed_count).last > 0
+}
+
+// The nodes at some place in a piece.
+pub spec fn nodes_at(piece: Piece, cell: Int, packed_count: Int, start: Int) -> [Stored] {
+  claim if is_in_piece(piece, cell, packed_count) { result.size == piece.nodes.size + packed_count }
+
+  if packed_count == 0 { return shifted(piece.nodes, start) }
+  first = piece.sheet.steps.get(cell) else return []
+  shifted(follow(piece.sheet.steps, cell, packed_count).nodes, start - first.start)
+}
+
+pub spec fn Forest.nodes(self) -> [Stored] { nodes_at(@piece.value, @cell, @packed_count, @start) }
+
+pub spec fn nodes_of(parts: [Forest]) -> [Stored] { parts.flat_map(part => part.nodes()) }
+
+pub spec fn nodes_in(forest: Forest?) -> [Stored] {
+  if forest is some(nodes) { nodes.nodes() } else { [] }
+}
+
+pub spec fn Piece.has_cell(self, index: Int) -> Bool {
+  @kind is :page and 0 < index < @sheet.contents.size
+}
+
+// Whether a page is the one that was sealed under its serial number.
+pub spec fn Piece.is_among(self, sheets: [Sheet]) -> Bool {
+  @kind is :page and sheets.get(@serial) == @sheet
+}
+
+pub spec fn Piece.is_among_with_sources(self, sheets: [Sheet]) -> Bool {
+  @is_among(sheets) and every source in @parts { source.piece.is_among(sheets) }
+}
+
+// Stands for all of a node or a group, or for none of a page.
+pub fn Forest.of(take piece: Frozen<Piece>) -> Forest {
+  claim identical(result.piece, piece) and result.nodes() == piece.nodes
+
+  Forest { piece }
+}
 
 pub fn Forest.at_cell(page: Frozen<Piece>, index: u16, start: Int) -> Forest {
+  proved require page.has_cell(index)
+  claim result.nodes() == shifted(page.sheet.contents[index], start)
+  claim result.piece.kind is :page and result.packed_count > 0
+  claim identical(result.piece, page)
+    or any source in page.parts { identical(source.piece, result.piece) }
+
   place = Place.at_cell(page, index, start)
   Forest {
     piece: place.piece,
@@ -50,20 +201,43 @@ pub fn Forest.at_cell(page: Frozen<Piece>, index: u16, start: Int) -> Forest {
   }
 }
 
-pub fn Forest.node_count(self) -> Size { @piece.node_count + @packed_count }
+pub fn Forest.node_count(self) -> Size {
+  claim result == @nodes().size
 
-pub fn Forest.moved(self, distance: Size) -> Forest { Forest { ..self, start: @start + distance } }
+  @piece.node_count + @packed_count
+}
+
+pub fn Forest.moved(self, distance: Int) -> Forest {
+  claim result.nodes() == shifted(@nodes(), distance)
+
+  Forest { ..self, start: @start + distance }
+}
 
 // A borrowed Forest. Reading a tree through these doesn't touch the pieces that it passes over.
 pub data Place { piece: read Frozen<Piece>, start: Int, cell: Int, packed_count: Int }
 
+pub spec fn Place.is_valid(self) -> Bool { is_in_piece(@piece.value, @cell, @packed_count) }
+
+pub spec fn Place.nodes(self) -> [Stored] { nodes_at(@piece.value, @cell, @packed_count, @start) }
+
 // `origin` is where whatever holds the forest starts.
 pub inline fn Forest.place(self, origin: Int) -> Place {
+  claim result.is_valid() and result.nodes() == shifted(@nodes(), origin)
+
   Place { piece: @piece, start: origin + @start, cell: @cell, packed_count: @packed_count }
 }
 
 // Returns the node at a cell with all that's inside it, or what a link there stands for.
 pub inline fn Place.at_cell(page: Frozen<Piece>, index: Int, start: Int) -> Place {
+  claim if page.has_cell(index) {
+    result.is_valid()
+      and result.packed_count > 0
+      and result.nodes() == shifted(page.sheet.contents[index], start)
+      and (identical(result.piece, page)
+        or any source in page.parts { identical(source.piece, result.piece) })
+  }
+
+  proof if page.has_cell(index) { cell_is_right(page.sheet, index) }
   cell = page.cells[index]
   if not cell.is_link {
     return Place { piece: page, start, cell: index, packed_count: cell.node_count }
@@ -90,5 +264,7 @@ pub inline fn Place.drop_first_cell(edit self) {
 
 // The root of an empty text, which is the only node that has no size.
 pub fn empty_root(names: Names) -> Forest {
-  Forest.of(Piece { names, kind: :node, serial: 0, node_count: 1 })
+  claim result.piece.kind is :node and result.nodes() == in_node(0, names.value.get(0), 0, [])
+
+  Forest.of(Frozen.of(Piece.node(names, 0, 0, 0, [])))
 }

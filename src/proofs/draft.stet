@@ -1,0 +1,178 @@
+part of draft
+
+spec fn nodes_of_tops(tops: [Top]) -> [Stored] { tops.flat_map(top => top.nodes) }
+
+pub proof fn trail_splits(earlier: Trail, trail: Trail) {
+  require earlier.leads_to(trail)
+  claim trail.nodes() == earlier.nodes() + trail.nodes_since(earlier)
+
+  prove trail.tops == earlier.tops + trail.tops[earlier.tops.size..]
+}
+
+pub spec fn Draft.links_within(self, pages: [Sheet]) -> Bool {
+  every source in @sources { source.piece.is_among(pages) }
+}
+
+pub spec fn Draft.has_grown_from(self, earlier: Draft) -> Bool {
+  identical(@sources, earlier.sources) and earlier.sheet.grows_into(@sheet)
+}
+
+spec fn are_steps(slots: [Slot], steps: [Step]) -> Bool {
+  slots.size == steps.size and every index in 0..slots.size {
+    steps[index].cell == slots[index].cell
+      and steps[index].start == slots[index].start
+      and (steps[index].next == 0 or steps[index].next == slots[index].next)
+  }
+}
+
+spec fn has_top(slots: [Slot], steps: [Step], top: Top, before: Int) -> Bool {
+  0 <= before < top.last < slots.size
+    and 0 < top.slot < slots.size
+    and slots[before].next == top.slot
+    and slots[top.slot].last == top.last
+    and slots[top.slot].cell.node_count == top.nodes.size
+    and follow(steps, top.slot, top.nodes.size) == Thread { nodes: top.nodes, last: top.last }
+}
+
+spec fn has_trail(slots: [Slot], steps: [Step], trail: Trail) -> Bool {
+  tops = trail.tops
+  trail.open.first() == 0
+    and trail.open.last() == trail.tail()
+    and (every slot in trail.open { 0 <= slot < steps.size and steps[slot].next == 0 })
+    and (every j in 0..trail.open.size {
+      every i in 0..j { trail.open[i] < trail.open[j] }
+    })
+    and (every j in 0..tops.size {
+      every i in 0..j { tops[i].last < tops[j].last }
+    })
+    and every j in 0..tops.size {
+      has_top(slots, steps, tops[j], if j == 0 { 0 } else { tops[j - 1].last })
+    }
+}
+
+// A trail is still there if only the slot at its end leads somewhere new.
+proof fn trail_stays(
+  slots: [Slot],
+  steps: [Step],
+  trail: Trail,
+  earlier: Trail,
+  new_slots: [Slot],
+  new_steps: [Step],
+) {
+  require has_trail(slots, steps, trail),
+    earlier.leads_to(trail),
+    sheets.grows_into(steps, new_steps)
+  require slots.size <= new_slots.size
+  require every index in 0..slots.size {
+    new_slots[index].cell == slots[index].cell
+      and new_slots[index].last == slots[index].last
+      and (index == earlier.tail() or new_slots[index].next == slots[index].next)
+  }
+
+  require every slot in earlier.open { new_steps[slot].next == 0 }
+  claim has_trail(new_slots, new_steps, earlier)
+
+  prove every top in earlier.tops {
+    follow(new_steps, top.slot, top.nodes.size) == follow(steps, top.slot, top.nodes.size)
+  } by {
+    thread_stays(steps, new_steps, top.slot, top.nodes.size)
+  }
+}
+
+// Notes that the thread since `earlier` is in a result now, so it can't be cut any more.
+inline fn Draft.settle(edit self, earlier: ProofOnly<Trail>) {
+  spec nodes = (old @trail).nodes_since(earlier)
+
+  proved require earlier.leads_to(@trail)
+  claim @slots == old @slots and @has_grown_from(old self) and @sheet.sources == old @sheet.sources
+  claim @trail.tops == old @trail.tops and earlier.leads_to(@trail)
+  claim 0 <= earlier.tail() <= @trail.tail() < @slots.size
+    and (nodes.size == 0) == (earlier.tail() == @trail.tail())
+  claim if nodes.size > 0 {
+    follow(@sheet.steps, @slots[earlier.tail()].next, nodes.size)
+      == Thread { nodes, last: @trail.tail() }
+  }
+
+  spec trail = @trail
+  spec steps = settled_steps(@slots, @sheet.steps, earlier.tail(), trail.tail())
+  spec open = if earlier.tail() == trail.tail() {
+    earlier.open
+  } else {
+    earlier.open + [trail.tail()]
+  }
+
+  proof {
+    prove sheets.grows_into(@sheet.steps, steps)
+    sheet_stays_right(@sheet, Sheet { ..@sheet, steps })
+    prove every top in trail.tops {
+      follow(steps, top.slot, top.nodes.size) == follow(@sheet.steps, top.slot, top.nodes.size)
+    } by {
+      thread_stays(@sheet.steps, steps, top.slot, top.nodes.size)
+    }
+
+    prove has_trail(@slots, steps, Trail { ..trail, open })
+    prove trail.tops == earlier.tops + trail.tops[earlier.tops.size..]
+    prove nodes == nodes_of_tops(trail.tops[earlier.tops.size..])
+    if earlier.tops.size < trail.tops.size {
+      tops_join(@slots, steps, Trail { ..trail, open }, earlier.tops.size)
+    }
+  }
+
+  @sheet = proof_only(Sheet { ..@sheet, steps })
+  @trail = proof_only(Trail { ..trail, open })
+}
+
+spec fn settled_steps(slots: [Slot], steps: [Step], before: Int, tail: Int) -> [Step] {
+  range_list(0, steps.size).map(index => {
+    if before < index < min(tail, slots.size) {
+      Step { ..steps[index], next: slots[index].next }
+    } else {
+      steps[index]
+    }
+  })
+}
+
+proof fn tops_join(slots: [Slot], steps: [Step], trail: Trail, first: Int) {
+  spec nodes = nodes_of_tops(trail.tops[first..])
+
+  require has_trail(slots, steps, trail), 0 <= first < trail.tops.size, slots.size == steps.size
+  require every index in trail.tops[first].last..trail.tail() {
+    steps[index].next == slots[index].next
+  }
+
+  decreases trail.tops.size - first
+
+  claim follow(steps, trail.tops[first].slot, nodes.size) == Thread { nodes, last: trail.tail() }
+
+  top = trail.tops[first]
+  prove trail.tops[first..] == [top] + trail.tops[first + 1..]
+  if first + 1 < trail.tops.size {
+    tops_join(slots, steps, trail, first + 1)
+    threads_join(
+      steps,
+      top.slot,
+      top.nodes.size,
+      trail.tops[first + 1].slot,
+      nodes_of_tops(trail.tops[first + 1..]).size,
+    )
+  }
+}
+
+proof fn new_cell_is_right(sheet: Sheet, step: Step, nodes: [Stored]) {
+  spec later = sheet.with_cell(step, nodes)
+  spec thread = follow(later.steps, sheet.steps.size, nodes.size)
+
+  require sheet.is_right(),
+    sheet.reads(step.cell, step.start, step.own),
+    step.cell.node_count == nodes.size
+  require thread.last > 0 and thread.nodes == nodes
+
+  claim later.is_right()
+
+  cell = step.cell
+  if cell.is_link and cell.rule == 0 {
+    thread_stays(sheet.steps, later.steps, cell.id, cell.node_count)
+  }
+
+  sheet_stays_right(sheet, later)
+}
