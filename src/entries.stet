@@ -1,6 +1,8 @@
 // The results of any length that start in one block of the text.
 
 import ./growth
+import ./ledger { Fact }
+import ./marks
 import ./outcome { Outcome }
 import ./splice { Splice }
 
@@ -19,6 +21,8 @@ pub data Entry {
   joined: Frozen<Tally>? = none,  // It's only a shortcut over these stretches of a repetition.
 }
 
+pub spec fn Entry.fact(self, at: Int) -> Fact { @outcome.fact(@key, at) }
+
 pub fn Entry.tally(self, revision: Size) -> Tally {
   own = @joined?.value else Tally { results: 1, kept: 0, forests: Int(@outcome.nodes is not none) }
   if @revision < revision { Tally { ..own, kept: own.results } } else { own }
@@ -26,18 +30,35 @@ pub fn Entry.tally(self, revision: Size) -> Tally {
 
 // `index` has the last position of each key and offset, unless it's empty.
 pub type Entries { pub readonly all: List<Entry> = [], index: Map<(u32, Size), Size> = Map() }
+  claim every place, position in @index {
+    position < @all.size and @all[position].key == place.0 and @all[position].offset == place.1
+  }
 
-pub fn Entries.new() -> Entries { Entries {} }
+pub fn Entries.new() -> Entries {
+  claim result.all.size == 0
 
-pub fn Entries.trim(edit self) { @all.shrink_to_fit() }
+  Entries {}
+}
+
+pub fn Entries.trim(edit self) {
+  claim identical(@all, old @all)
+
+  @all.shrink_to_fit()
+}
 
 // If there are several, this is the latest, which is a shortcut over the others.
 pub fn Entries.get(self, key: u32, offset: Size) -> read Entry? {
+  claim if result is some(entry) {
+    entry.key == key and entry.offset == offset and any kept in @all { identical(kept, entry) }
+  }
+
   if @index.size > 0 { return @all[try @index.get((key, offset))] }
   @all.last_where(entry => entry.offset == offset and entry.key == key)
 }
 
 pub fn Entries.add(edit self, take entry: Entry) {
+  claim identical(@all, old @all + [entry])
+
   if @index.size > 0 { @index[(entry.key, entry.offset)] = @all.size }
   if entry.revision > 0 { growth.make_room(edit @all, 1) }
   @all.push(entry)
@@ -45,30 +66,55 @@ pub fn Entries.add(edit self, take entry: Entry) {
 
 // Makes `get` quick, until the next edit.
 pub fn Entries.prepare_to_get(edit self) {
+  claim identical(@all, old @all)
+
   if @all.size <= max_unindexed or @index.size > 0 { return }
   for position, entry in @all { @index[(entry.key, entry.offset)] = position }
 }
 
-// The splice counts from the block's start.
-pub fn Entries.apply(edit self, splice: Splice, on_discard: fn(Entry)) {
-  var kept: Size = 0
+// Returns how many results it discarded, and clears their marks. The splice counts from the block's
+// start.
+pub fn Entries.apply(edit self, splice: Splice, edit all_marks: [u32]) -> Int {
+  claim every entry in @all {
+    any earlier in old @all { earlier.becomes(entry, splice) }
+  }
+
+  if @index.size > 0 { @index = Map() }
+
+  var kept: Size = 0, discarded = 0
   for position in 0..@all.size {
+    invariant kept <= position and @all.size == old @all.size and @index.size == 0
+    invariant every later in position..@all.size { identical(@all[later], (old @all)[later]) }
+    invariant every done in 0..kept {
+      any earlier in old @all { earlier.becomes(@all[done], splice) }
+    }
+
     edit entry = @all[position]
     if splice.new_position(entry.offset, entry.outcome.examined) is some(offset) {
       entry.offset = offset
+      prove (old @all)[position].becomes(@all[position], splice)
       if kept < position { @all.swap(kept, position) }
       kept += 1
     } else {
-      on_discard(entry)
+      marks.remove(edit all_marks[entry.offset], entry.key)
+      if entry.joined is none { discarded += 1 }
     }
   }
 
   @all.truncate(kept)
-  if @index.size > 0 { @index = Map() }
+  discarded
+}
+
+// Whether this survives the edit, and is `later` afterward.
+pub spec fn Entry.becomes(self, later: Entry, splice: Splice) -> Bool {
+  fact = @fact(@offset)
+  fact.survives(splice) and later.fact(later.offset) == fact.after(splice)
 }
 
 // How far past the block's start these have examined.
 pub fn Entries.reach(self) -> Size {
+  claim every entry in @all { entry.offset + entry.outcome.examined <= result }
+
   var reach: Size = 0
   for entry in @all { reach = max(reach, entry.offset + entry.outcome.examined) }
   reach

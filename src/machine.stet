@@ -247,7 +247,11 @@ inline fn Machine.reject(edit self, key: u32, frame: Frame, reach: Int) {
   examined = reach - frame.cursor.at
   offset = @memo.seek(frame.cursor.at)
   if @is_short(key, examined) {
-    @memo.put_short(offset, Short { key: u8(key), size: mismatch, examined: u8(examined) })
+    @memo.put_short(
+      offset,
+      Short { key: u8(key), size: mismatch, examined: u8(examined) },
+      proof_only(@builder.draft.sheet.contents),
+    )
   } else {
     @remember(key, frame.cursor.at, Outcome.mismatched(examined))
   }
@@ -281,7 +285,7 @@ inline fn Machine.remember_short(
     }
   }
 
-  @memo.put_short(offset, short)
+  @memo.put_short(offset, short, proof_only(@builder.draft.sheet.contents))
   true
 }
 

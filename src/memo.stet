@@ -4,13 +4,23 @@
 // offset there. So an edit only changes the blocks that it falls in, and any earlier one in which
 // something examined that far. The end of the text is one more position in the last block.
 
-import ./block { Block }
+part proofs/memo
+
+import ./block {
+  Block, block_stays_in, early_shorts_end, entries_are_in, is_part_of, short_is_in, start_after,
+  untouched_block_is_in,
+}
 import ./entries { Entry }
-import ./extents { Extent, Extents, Location }
+import ./extents {
+  Extent, Extents, Location, next_start, start_of, starts_after_division, starts_after_set,
+  starts_rise,
+}
 import ./forest { Piece }
+import ./ledger { Fact, Ledger, Scope, edit_is_a_barrier }
 import ./pages { no_page }
 import ./shorts { Short, max_examined }
 import ./splice { Splice }
+import ./stored { Stored }
 
 pub type BlockSize = Size where it >= 1
 
@@ -20,15 +30,36 @@ pub type Memo {
   blocks: List<Block>,
   extents: Extents,
   block_size: BlockSize,
-  text_size: Int,
+  pub readonly text_size: Int,
   pub readonly result_count: Int = 0,
   pub readonly revision: Int = 0,  // This is 0 for the first parse, and rises between parses.
   current: Location = Location { index: 0, start: 0 },
   draft_users: List<Int> = [],  // The blocks with results whose nodes are in the builder's draft.
+  pub readonly ledger: ProofOnly<Ledger> = proof_only(Ledger { facts: [], pages: [], draft: [] }),
+}
+  claim @current.index < @blocks.size == @extents.count
+
+// Whether every result that it has is in its ledger, at the right position. So none has outlived an
+// edit to what it examined.
+pub spec fn Memo.is_sound(self) -> Bool {
+  opaque
+
+  claim if result { @block.is_in(@scope()) }
+
+  @has_sound_blocks() and @current.start == @start_at(@current.index)
 }
 
+// For the block that `seek` went to.
+pub spec fn Memo.scope(self) -> Scope { Scope { ledger: @ledger, start: @current.start } }
+
+// Whether it's sound, and has only changed in ways that its ledger doesn't show.
+pub spec fn Memo.is_like(self, earlier: Memo) -> Bool { @is_sound() and @ledger == earlier.ledger }
+
 pub fn Memo.new(text_size: Int, block_size: BlockSize) -> Memo {
+  claim result.is_sound() and result.ledger == Ledger { facts: [], pages: [], draft: [] }
+
   extents = divide(text_size, true, block_size)
+  prove start_of(extents, extents.size) == text_size + 1
   Memo {
     blocks: extents.map(_ => Block.new()),
     extents: Extents.new(extents),
@@ -39,6 +70,8 @@ pub fn Memo.new(text_size: Int, block_size: BlockSize) -> Memo {
 
 // Makes at least one block. The last takes any remainder, so that none is needlessly small.
 fn divide(byte_count: Int, ends_text: Bool, block_size: BlockSize) -> List<Extent> {
+  claim result.size > 0 and result.sum(block => block.size) == byte_count + Int(ends_text)
+
   var extents = List.filled(max(0, byte_count / block_size - 1), Extent { size: block_size })
   extents.push(Extent { size: byte_count - extents.size * block_size + Int(ends_text) })
   extents
@@ -46,12 +79,21 @@ fn divide(byte_count: Int, ends_text: Bool, block_size: BlockSize) -> List<Exten
 
 // From now on, all the results so far count as kept from an earlier parse.
 pub fn Memo.begin_revision(edit self) {
+  proved require @is_sound()
+  claim @is_like(old self)
+
   @revision += 1
   @enter(@current)
 }
 
 // Goes to the block that a position is in, and returns its offset there.
 pub inline fn Memo.seek(edit self, at: Int) -> Int {
+  proved require @is_sound()
+  claim @is_like(old self)
+  claim result == at - @scope().start and @text_size == old @text_size and @has_drafts_of(old self)
+  claim if at <= @text_size { 0 <= result < @size_at(@current.index) }
+  claim identical(@extents, old @extents)
+
   offset = at - @current.start
   if 0 <= offset < @block.marks.size { offset } else { @enter_block_at(at) }
 }
@@ -61,11 +103,22 @@ fn Memo.nth(self, index: Int) -> edit Block {
 }
 
 fn Memo.enter_block_at(edit self, at: Int) -> Int {
+  proved require @is_sound()
+  claim @is_like(old self)
+  claim result == at - @scope().start and @text_size == old @text_size and @has_drafts_of(old self)
+  claim if at <= @text_size { 0 <= result < @size_at(@current.index) }
+  claim identical(@extents, old @extents)
+
   @enter(@extents.block_at(at))
   at - @current.start
 }
 
 fn Memo.enter(edit self, location: Location) {
+  proved require @has_sound_blocks()
+  proved require if location.index < @blocks.size { location.start == @start_at(location.index) }
+  claim @is_like(old self) and @current == location and @has_drafts_of(old self)
+  claim @text_size == old @text_size and identical(@extents, old @extents)
+
   index = location.index
   size = @size_of(index)
 
@@ -83,9 +136,18 @@ fn Memo.enter(edit self, location: Location) {
 
   @block.enter(@revision, size, expected_count)
   @current = location
+  prove every other in 0..@blocks.size { @is_sound_at(other) } by {
+    block_is_sound(old self, other)
+  }
 }
 
 fn Memo.locate(edit self, at: Int) -> Location {
+  proved require @is_sound()
+  claim @is_like(old self)
+  claim result == @current and result.start == @start_at(result.index) and @has_drafts_of(old self)
+  claim if at <= @text_size { result.start <= at < result.start + @size_at(result.index) }
+  claim @text_size == old @text_size and identical(@extents, old @extents)
+
   _ = @seek(at)
   @current
 }
@@ -93,45 +155,106 @@ fn Memo.locate(edit self, at: Int) -> Location {
 fn Memo.size_of(self, index: Int) -> Int { @extents.blocks()[index].size }
 
 pub inline fn Memo.marks_at(edit self, at: Int) -> u32 {
+  proved require @is_sound()
+  claim @is_like(old self)
+
   offset = @seek(at)
   @block.marks[offset]
 }
 
 pub inline fn Memo.block_end(edit self, at: Int) -> Int {
+  proved require @is_sound()
+  claim @is_like(old self)
+
   _ = @seek(at)
   min(@current.start + @block.marks.size, @text_size)
 }
 
 // This doesn't look among the short results.
 pub fn Memo.get(edit self, key: u32, at: Int) -> Entry? {
+  proved require @is_sound()
+  claim @is_like(old self)
+  claim if result is some(entry) { entry.key == key and @ledger.has(entry.fact(at)) }
+
   offset = @seek(at)
   @block.entry(key, offset)
 }
 
 pub fn Memo.put(edit self, at: Int, take entry: Entry) {
-  if entry.joined is none { @result_count += 1 }
+  proved require @is_sound() and entry.outcome.examined > 0
+  claim @is_sound() and @ledger == (old @ledger).with_fact(entry.fact(at))
 
-  entry.offset = @seek(at)
-  extent = @extents.blocks()[@current.index]
-  reach = entry.offset + entry.outcome.examined
-  if reach > extent.reach { @extents.set(@current.index, Extent { ..extent, reach }) }
-  @block.add_entry(entry)
+  if entry.joined is none { @result_count += 1 }
+  @record(proof_only(@ledger.with_fact(entry.fact(at))))
+  @store(at, entry)
 }
 
-// The offset is from `seek`, and the block has to have room.
-pub inline fn Memo.put_short(edit self, offset: Int, short: Short) {
+fn Memo.store(edit self, at: Int, take entry: Entry) {
+  proved require @is_sound() and entry.outcome.examined > 0 and @ledger.has(entry.fact(at))
+  claim @is_like(old self) and @text_size == old @text_size and @has_drafts_of(old self)
+
+  entry.offset = @seek(at)
+  spec before = self
+  extent = @extents.blocks()[@current.index]
+  reach = entry.offset + entry.outcome.examined
+  if reach > extent.reach {
+    longer = Extent { ..extent, reach }
+    proof starts_after_set(@extents.blocks(), @current.index, longer)
+    @extents.set(@current.index, longer)
+  }
+
+  @block.add_entry(entry, proof_only(before.scope()))
+  proof one_block_changes(before, self, @current.index)
+}
+
+// The offset is from `seek`, and the block has to have room. The result's nodes, if it has any, are
+// in the draft.
+pub inline fn Memo.put_short(
+  edit self,
+  offset: Int,
+  short: Short,
+  draft: ProofOnly<List<List<Stored>>>,
+) {
+  spec ledger = Ledger {
+    ..(old @ledger).with_fact(short.fact((old self).scope().start + offset)),
+    draft,
+  }
+
+  proved require @is_sound()
+    and 0 < short.examined <= max_examined
+    and @ledger.draft.is_prefix_of(draft)
+  proved require if short.page == no_page {
+    short.nodes.size == 0
+  } else {
+    short.page == @block.pages.draft_number
+      and short.cell > 0
+      and draft.get(short.cell) == short.nodes
+  }
+
+  claim @is_sound() and @ledger == ledger
+
   @result_count += 1
-  @block.add_short(offset, short)
+  @record(proof_only(ledger))
+  spec before = self
+  prove ledger.has(short.fact(@current.start + offset))
+  @block.add_short(offset, short, proof_only(@scope()))
+  proof one_block_changes(before, self, @current.index)
 }
 
 // Adds results that are only marks, or else counts `uses` of them as reused. Returns false, and
 // does nothing, if they have to be worked out one at a time.
 pub inline fn Memo.put_marks(edit self, at: Int, marks: u32, uses: u16, edit reused: Int) -> Bool {
+  proved require @is_sound()
+  claim @is_like(old self)
+
   offset = @seek(at)
+  spec before = self
   if @block.has_kept_all(offset, marks) {
     reused += uses
   } else {
-    @result_count += @block.add_marks(offset, marks) else return false
+    added = @block.add_marks(offset, marks)
+    proof one_block_changes(before, self, @current.index)
+    @result_count += added else return false
   }
 
   true
@@ -139,120 +262,365 @@ pub inline fn Memo.put_marks(edit self, at: Int, marks: u32, uses: u16, edit reu
 
 // Returns what the current block calls the builder's draft, or none if it has too many pages.
 pub inline fn Memo.draft_number(edit self) -> u8? {
+  proved require @is_sound()
+  claim @is_like(old self) and @scope() == (old self).scope()
+  claim if result is some(number) { number == @block.pages.draft_number and number != no_page }
+
   number = @block.pages.draft_number
   if number != no_page { number } else { @number_draft() }
 }
 
 fn Memo.number_draft(edit self) -> u8? {
-  number = try @block.pages.number_draft()
-  @draft_users.push(@current.index)
+  proved require @block.pages.draft_number == no_page
+  proved require @is_sound()
+  claim @is_like(old self) and @scope() == (old self).scope()
+  claim if result is some(number) { number == @block.pages.draft_number and number != no_page }
+
+  number = @block.number_draft()
+  if number is not none { @draft_users.push(@current.index) }
+  proof one_block_changes(old self, self, @current.index)
   number
 }
 
 pub fn Memo.seal_draft(edit self, page: Frozen<Piece>) {
-  while @draft_users.pop() is some(index) { @nth(index).pages.seal_draft(page) }
+  spec pages = old @ledger.pages + [page.sheet]
+
+  proved require @is_sound()
+    and page.is_among_with_sources(pages)
+    and @ledger.draft.is_prefix_of(page.sheet.contents)
+  claim @is_sound() and @ledger == Ledger { ..old @ledger, pages, draft: [] }
+
+  @record(proof_only(Ledger { ..@ledger, pages }))
+  while @draft_users.last() is some(index) {
+    invariant @is_sound() and @ledger == Ledger { ..old @ledger, pages }
+
+    spec before = self
+    scope: ProofOnly<Scope> = proof_only(@scope_at(index))
+    proof if 0 <= index < @blocks.size { block_is_sound(self, index) }
+    @nth(index).seal_draft(page, scope)
+    _ = @draft_users.pop()
+    proof one_block_changes(before, self, index)
+  }
+
+  @record(proof_only(Ledger { ..@ledger, draft: [] }))
 }
 
 // Discards the results that an edit could affect, and moves those that come after it.
 pub fn Memo.apply_all(edit self, splices: [Splice]) {
-  var barrier = 0
-  for splice in splices {
+  proved require @is_sound()
+  claim @is_sound() and @ledger == (old @ledger).after_all(splices)
+
+  var barrier: Size = 0
+  for done, splice in splices {
+    invariant @is_sound() and @ledger == (old @ledger).after_all(splices[..done])
+    invariant barrier == 0 or not @ledger.crosses(barrier)
+
+    prove splices[..done + 1][..done] == splices[..done]
+    proof edit_is_a_barrier(@ledger, splice, barrier)
     @apply(splice, barrier)
     if not splice.is_idle() { barrier = splice.start }
   }
 }
 
-// No result may have examined both sides of `barrier`, so the search can stop there.
-fn Memo.apply(edit self, splice: Splice, barrier: Int = 0) {
+// No result has examined both sides of `barrier`, so the search can stop there.
+fn Memo.apply(edit self, splice: Splice, barrier: Size = 0) {
+  require splice.end <= @text_size and @draft_users.is_empty()
+  proved require @is_sound() and (barrier == 0 or not @ledger.crosses(barrier))
+  claim @is_sound() and @ledger == (old @ledger).after(splice)
+
   first = @locate(splice.start)
-  if not splice.is_idle() { @discard_reaching(splice, first, barrier) }
 
   // If the edited blocks will be very small, the next one is merged with them.
   enough = first.start + @block_size / 2 - splice.shift()
   last = @locate(max(splice.end, min(enough, @text_size)))
   end = last.start + @size_of(last.index) + splice.shift()
-
-  // The first block gets the inserted text, and each loses what's deleted from it.
-  var rest = splice.seen_from(first.start)
-  for index in first.index..=last.index {
-    size = @size_of(index)
-    own = Splice { ..rest, end: min(rest.end, size) }
-    @nth(index).enter(@revision, size, 0)
-    @result_count -= @nth(index).edit_offsets(own)
-    @measure(index)
-    rest = Splice { start: 0, end: rest.end - own.end, new_end: 0 }
+  proof {
+    next_start(@extents.blocks(), last.index)
+    starts_rise(@extents.blocks(), last.index + 1, @blocks.size)
+    if last.index < first.index { starts_rise(@extents.blocks(), last.index + 1, first.index) }
   }
 
+  if not splice.is_idle() {
+    @discard_entries_reaching(splice, first)
+    @discard_shorts_reaching(splice.start, first, barrier)
+  }
+
+  @edit_blocks(splice, first, last.index)
   @enter(first)
-  @text_size += splice.shift()
   byte_count = min(end, @text_size) - first.start
   if first.index < last.index or byte_count >= 2 * @block_size {
     @redivide(first, last.index + 1, divide(byte_count, end > @text_size, @block_size))
   }
 }
 
-// Discards what starts before the edit and examined it, apart from the long results in its block.
-fn Memo.discard_reaching(edit self, splice: Splice, edited: Location, barrier: Int) {
+// Discards the long results that start in a block before the edit's, and examined the edit.
+fn Memo.discard_entries_reaching(edit self, splice: Splice, edited: Location) {
+  proved require @is_sound() and @is_located(splice.start, edited)
+  claim @is_like(old self)
+    and @has_layout_of(old self)
+    and @entries_end_by(splice.start, edited.index)
+
   loop {
+    invariant @is_like(old self) and @has_layout_of(old self)
+
     Location { index, start } = @extents.first_reaching(splice.start)
     if index == edited.index { break }
-    @result_count -= @nth(index).edit_entries(splice.seen_from(start))
-    @measure(index)
+
+    spec before = self
+    proof {
+      block_is_sound(self, index)
+      next_start(@extents.blocks(), index)
+      starts_rise(@extents.blocks(), index + 1, edited.index)
+    }
+
+    scope: ProofOnly<Scope> = proof_only(@scope_at(index))
+    @result_count -= @nth(index).discard_entries_reaching(splice.seen_from(start), scope)
+    @measure(index, @size_of(index))
+    proof one_block_changes(before, self, index)
   }
 
-  earliest = max(splice.start - max_examined + 1, if barrier <= splice.start { barrier } else { 0 })
-  var end = edited.start + @size_of(edited.index)
-  for index in reverse 0..=edited.index {
-    if end <= earliest { break }
-    end -= @size_of(index)
-    @result_count -= @nth(index).discard_shorts_reaching(earliest - end, splice.start - end)
+  prove every index in 0..edited.index {
+    @block_at(index).entries_end_by(splice.start - @start_at(index))
+  } by {
+    block_is_sound(self, index)
   }
 }
 
-fn Memo.measure(edit self, index: Int) {
-  block = @nth(index)
-  @extents.set(index, Extent { size: block.marks.size, reach: block.entries.reach() })
+// Discards the short results that start before a byte, and examined it.
+fn Memo.discard_shorts_reaching(edit self, at: Size, edited: Location, barrier: Size) {
+  proved require @is_sound()
+    and @is_located(at, edited)
+    and (barrier == 0 or not @ledger.crosses(barrier))
+  proved require @entries_end_by(at, edited.index)
+  claim @is_like(old self) and @has_layout_of(old self) and @entries_end_by(at, edited.index)
+  claim @shorts_end_by(at, 0, edited.index)
+
+  earliest = max(at - max_examined + 1, if barrier <= at { barrier } else { 0 })
+  var index = edited.index + 1, end = edited.start + @size_of(edited.index)
+  proof next_start(@extents.blocks(), edited.index)
+  while end > earliest {
+    invariant @is_like(old self) and @has_layout_of(old self) and @entries_end_by(at, edited.index)
+    invariant 0 <= index <= edited.index + 1
+      and end == @start_at(index)
+      and @shorts_end_by(at, index, edited.index)
+
+    index -= 1
+    end -= @size_of(index)
+    spec before = self
+    proof block_is_sound(self, index)
+    proof next_start(@extents.blocks(), index)
+    scope: ProofOnly<Scope> = proof_only(@scope_at(index))
+    @result_count -= @nth(index).discard_shorts_reaching(earliest - end, at - end, scope)
+    proof early_shorts_end(@block_at(index), scope, barrier, earliest - end, at - end)
+    proof one_block_changes(before, self, index)
+  }
+
+  prove every earlier in 0..index {
+    @block_at(earlier).shorts_end_by(0, at - @start_at(earlier))
+  } by {
+    block_is_sound(self, earlier)
+    next_start(@extents.blocks(), earlier)
+    starts_rise(@extents.blocks(), earlier + 1, index)
+    early_shorts_end(
+      @block_at(earlier),
+      @scope_at(earlier),
+      barrier,
+      earliest - @start_at(earlier),
+      at - @start_at(earlier),
+    )
+  }
+}
+
+// The first block gets the inserted text, and each loses what's deleted from it.
+fn Memo.edit_blocks(edit self, splice: Splice, first: Location, last_index: Size) {
+  proved require @is_sound()
+    and @is_located(splice.start, first)
+    and first.index <= last_index < @blocks.size
+  proved require splice.end <= @start_at(last_index + 1)
+  proved require splice.is_idle()
+    or @entries_end_by(splice.start, first.index) and @shorts_end_by(splice.start, 0, first.index)
+  claim @has_sound_blocks() and @ledger == (old @ledger).after(splice) and @has_drafts_of(old self)
+  claim @text_size == old @text_size + splice.shift() and @blocks.size == old @blocks.size
+  claim @start_at(first.index) == first.start
+  claim @start_at(last_index + 1) == (old self).start_at(last_index + 1) + splice.shift()
+
+  proof edit_begins(self, splice, first)
+  var rest = splice.seen_from(first.start)
+  for index in first.index..last_index + 1 {
+    invariant @is_edited_up_to(index, old self, splice)
+      and @has_drafts_of(old self)
+      and @text_size == old @text_size
+    invariant if index == first.index {
+      rest == splice.seen_from(first.start)
+    } else {
+      rest.start == 0
+        and rest.new_end == 0
+        and rest.end == max(0, splice.end - (old self).start_at(index))
+    }
+
+    spec before = self
+    own = Splice { ..rest, end: min(rest.end, @size_of(index)) }
+    proof {
+      block_is_sound(old self, index)
+      next_start((old self).extents.blocks(), first.index)
+      if index > first.index {
+        starts_rise((old self).extents.blocks(), first.index + 1, index)
+      }
+
+      next_start((old self).extents.blocks(), index)
+      edit_reaches(self, old self, splice, index)
+    }
+
+    @edit_block(index, own, proof_only(splice), proof_only((old self).scope_at(index)))
+    proof edit_goes_on(old self, before, self, splice, own, index)
+    rest = Splice { start: 0, end: rest.end - own.end, new_end: 0 }
+  }
+
+  spec edited = self
+  @text_size += splice.shift()
+  @ledger = proof_only(@ledger.after(splice))
+  proof edit_ends(old self, edited, self, splice, first, last_index + 1)
+}
+
+fn Memo.edit_block(
+  edit self,
+  index: Size,
+  own: Splice,
+  whole: ProofOnly<Splice>,
+  scope: ProofOnly<Scope>,
+) {
+  proved require index < @blocks.size
+    and @block_at(index).is_in(scope)
+    and @block_at(index).marks.size <= @size_at(index)
+  proved require is_part_of(own, whole, scope.start, @size_at(index))
+  proved require whole.is_idle() or @block_at(index).shorts_end_by(0, whole.start - scope.start)
+  claim @differs_at_most_at(index, old self) and @has_drafts_of(old self) and @fits_at(index)
+  claim @block_at(index)
+    .is_in(Scope { ledger: scope.ledger.after(whole), start: start_after(whole, scope.start) })
+  claim @block_at(index).pages.draft_number == (old self).block_at(index).pages.draft_number
+  claim @size_at(index) == (old self).size_at(index) + own.shift()
+  claim @extents.blocks()
+    == (old self).extents.blocks().with_item_at(index, @extents.blocks()[index])
+
+  size = @size_of(index)
+  @nth(index).enter(@revision, size, 0)
+  @result_count -= @nth(index).edit_offsets(own, whole, scope)
+  @measure(index, size + own.shift())
+}
+
+fn Memo.measure(edit self, index: Size, size: Size) {
+  claim identical(self, Memo { ..old self, extents: @extents }) and index < @blocks.size
+  claim @extents.blocks()
+    == (old self).extents.blocks().with_item_at(index, @extents.blocks()[index])
+  claim @size_at(index) == size and @block_at(index).entries_end_by(@extents.blocks()[index].reach)
+  claim if size == (old self).size_at(index) { @has_layout_of(old self) }
+
+  extent = Extent { size, reach: @nth(index).entries.reach() }
+  proof starts_after_set(@extents.blocks(), index, extent)
+  @extents.set(index, extent)
 }
 
 // Moves the results of the blocks from `first` up to `end_index` into new ones.
-fn Memo.redivide(edit self, first: Location, end_index: Int, new_extents: [Extent]) {
-  all = @extents.blocks()
-  @extents = Extents.new(all[..first.index] + new_extents + all[end_index..])
+fn Memo.redivide(edit self, first: Location, end_index: Size, new_extents: [Extent]) {
+  proved require @is_sound() and @current == first and first.index < end_index <= @blocks.size
+  proved require new_extents.size > 0
+    and new_extents.sum(block => block.size) == @start_at(end_index) - first.start
+  proved require @draft_users.is_empty()
+  claim @is_like(old self)
 
-  old_blocks = List.filled_by(
-    end_index - first.index,
-    index => replace(edit @nth(first.index + index), Block.new()),
-  )
-  @blocks.replace_range(first.index, end_index, new_extents.map(_ => Block.new()))
-
-  result_count = @result_count
+  sizes = copy @extents.blocks()[first.index..end_index]
+  old_blocks = @replace_blocks(end_index, new_extents)
   var start = first.start
-  for block in old_blocks {
-    for offset in 0..block.marks.size {
-      if block.marks[offset] == 0 { continue }
-      new_offset = @seek(start + offset)
-      @block.set_marks(new_offset, block.marks[offset])
-      block.shorts.each_at(offset, short => @put_moved(start + offset, short, block))
-    }
+  for index, block in old_blocks {
+    invariant @is_like(old self)
+      and @draft_users.is_empty()
+      and start == (old self).start_at(first.index + index)
 
-    for entry in block.entries.all { @put(start + entry.offset, entry) }
-    start += block.marks.size
+    proof block_is_sound(old self, first.index + index)
+    proof next_start((old self).extents.blocks(), first.index + index)
+    @adopt_results(block, start)
+    start += sizes[index].size
+  }
+}
+
+// Puts empty blocks in place of those from the current one up to `end_index`, and returns those.
+fn Memo.replace_blocks(edit self, end_index: Size, new_extents: [Extent]) -> List<Block> {
+  spec first = old @current.index
+
+  proved require @is_sound() and first < end_index <= @blocks.size and @draft_users.is_empty()
+  proved require new_extents.size > 0
+    and new_extents.sum(block => block.size) == @start_at(end_index) - @current.start
+  claim @is_like(old self) and @draft_users.is_empty() and result.size == end_index - first
+  claim every index, block in result { identical(block, (old self).block_at(first + index)) }
+
+  index = @current.index
+  @blocks[index] = replace(edit @block, Block.new())
+  var old_blocks = @blocks.split_off(index)
+  later = old_blocks.split_off(end_index - index)
+  @blocks.append(new_extents.map(_ => Block.new()))
+  @blocks.append(later)
+
+  all = @extents.blocks()
+  @extents = Extents.new(all[..index] + new_extents + all[end_index..])
+  proof division_is_sound(old self, self, end_index, new_extents)
+  old_blocks
+}
+
+fn Memo.adopt_results(edit self, block: Block, start: Int) {
+  spec scope = Scope { ledger: old @ledger, start }
+
+  proved require @is_sound() and @draft_users.is_empty() and block.is_in(scope)
+  claim @is_like(old self) and @draft_users.is_empty()
+
+  for offset in 0..block.marks.size {
+    invariant @is_like(old self) and @draft_users.is_empty()
+
+    if block.marks[offset] == 0 { continue }
+    new_offset = @seek(start + offset)
+    spec before = self
+    @block.set_marks(new_offset, block.marks[offset])
+    proof one_block_changes(before, self, @current.index)
+
+    var slot = block.shorts.slot_after(0, offset)
+    while slot != 0 {
+      invariant @is_like(old self) and @draft_users.is_empty()
+      invariant slot == 0
+        or slot < block.shorts.slots.size
+          and block.shorts.holds(slot, offset, block.shorts.slots[slot])
+
+      proof short_is_in(block, slot, offset, block.shorts.slots[slot], scope)
+      @adopt_short(start + offset, block.shorts.slots[slot], block)
+      slot = block.shorts.slot_after(slot, offset)
+    }
   }
 
-  @result_count = result_count
+  proof entries_are_in(block, scope)
+  for entry in block.entries.all {
+    invariant @is_like(old self) and @draft_users.is_empty()
+
+    @store(start + entry.offset, entry)
+  }
 }
 
 // A short result becomes a long one if its new block has no room for it.
-fn Memo.put_moved(edit self, at: Int, short: Short, old_block: Block) {
+fn Memo.adopt_short(edit self, at: Int, short: Short, owner: Block) {
+  proved require @is_sound() and @draft_users.is_empty()
+  proved require owner.can_hold(short, 0, Scope { ledger: @ledger, start: at })
+  claim @is_like(old self) and @draft_users.is_empty()
+
   offset = @seek(at)
-  if @block.shorts.has_room() {
-    if short.page == no_page { return @put_short(offset, short) }
-
-    page = old_block.pages.get(short.page) else panic("a parse seals its last draft")
-    if @block.pages.number(page) is some(number) {
-      return @put_short(offset, Short { ..short, page: number })
-    }
+  spec before = self
+  proof block_is_sound(self, @current.index)
+  scope: ProofOnly<Scope> = proof_only(@scope())
+  if @block.shorts.has_room() and @block.adopt(short, owner, scope) is some(own) {
+    @block.add_short(offset, own, scope)
+    proof one_block_changes(before, self, @current.index)
+  } else {
+    proof one_block_changes(before, self, @current.index)
+    @store(at, Entry {
+      key: short.key,
+      outcome: owner.outcome_of(short, @ledger),
+      revision: @revision,
+    })
   }
-
-  @put(at, Entry { key: short.key, outcome: old_block.outcome_of(short), revision: @revision })
 }

@@ -25,11 +25,11 @@ test "it behaves like a list with a result for each position" (steps: List<Step>
         entry = entry_examining(1 + Int(length) % (plain.size - at), revision)
         if is_short and entry.outcome.examined <= max_examined {
           offset = memo.seek(at)
-          memo.put_short(offset, Short {
-            key: 0,
-            size: u8(revision % 256),
-            examined: u8(entry.outcome.examined),
-          })
+          memo.put_short(
+            offset,
+            Short { key: 0, size: u8(revision % 256), examined: u8(entry.outcome.examined) },
+            proof_only([]),
+          )
         } else {
           memo.put(at, entry)
         }

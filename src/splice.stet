@@ -17,6 +17,20 @@ pub fn Splice.seen_from(self, origin: Size) -> Splice {
 
 // Edits a list that has an item for each position, and gives the new ones `blank`.
 pub fn Splice.apply_to<T: Plain>(self, edit items: List<T>, blank: T) {
+  claim items.size == old items.size + @new_end - @end and @end <= old items.size
+  claim every index in 0..items.size {
+    identical(
+      items[index],
+      if index < @start {
+        (old items)[index]
+      } else if index < @new_end {
+        blank
+      } else {
+        (old items)[index - @new_end + @end]
+      },
+    )
+  }
+
   later_count = items.size - @end
   if @shift() > 0 { growth.make_room(edit items, @shift()) }
   items.grow_to(@new_end + later_count, blank)
