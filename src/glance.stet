@@ -1,9 +1,14 @@
 // What the next byte alone settles. Most attempts fail on their first byte, so the machine looks up
 // where they lead, and only marks the rules that it would have run on the way.
 
-import ./automaton { Action, State }
+part proofs/glance
+
+import ./automaton { Action, Keys, State, are_wired }
 import ./marks as position_marks { shared_mark }
-import ./program { Op, Program }
+import ./meaning as definition { Meaning, is_stretch, matched, meaning, mismatched, stretch_grows }
+import ./plan { Plan, Point, Trial }
+import ./program { CharRange, Op, Program }
+import ./traits { fixed_holds, is_fixed }
 
 // How an operation ends, if it examines at most one character and makes no node.
 pub type Verdict = unknown | mismatch | empty | one_byte
@@ -22,9 +27,12 @@ pub data Glances {
   class_count: u16,
   moves: List<Move>,
   verdicts: List<Verdict>,
+  samples: ProofOnly<List<u8?>>,  // One of each class.
 }
 
 pub inline fn Glances.class_at(self, text: [u8], at: Int) -> u16 {
+  claim result == @class_of(text.get(at))
+
   if text.get(at) is some(byte) { @classes[byte] } else { @class_count - 1 }
 }
 
@@ -34,12 +42,33 @@ pub inline fn Glances.verdicts_of(self, op: u32) -> [Verdict] {
 
 // Passes over a repetition's items of one byte, up to `end`. Returns whether that's all of its
 // items.
-pub inline fn Glances.skip_items(self, repeat: u32, text: [u8], edit at: Int, end: Int) -> Bool {
+pub inline fn Glances.skip_items(
+  self,
+  repeat: u32,
+  text: [u8],
+  edit at: Int,
+  end: Int,
+  program: ProofOnly<Program>,
+) -> Bool {
+  spec item = item_of(program, repeat)
+
+  proved require @have_right_verdicts(program) and 0 <= at <= text.size
+  proved require program.ops.get(repeat) is some(:repeat(_)) and is_fixed(program, repeat, none)
+  claim old at <= at <= text.size
+    and is_stretch(program, item, text, old at, matched(at - old at, at - old at))
+  claim if result { meaning(program, repeat, text, at) == matched(0, 1) }
+
   verdicts = @verdicts_of(repeat)
   part = text[..end]
   while part.get(at) is some(byte) {
+    invariant old at <= at <= text.size
+      and is_stretch(program, item, text, old at, matched(at - old at, at - old at))
+
     verdict = verdicts[@classes[byte]]
+    proof verdict_is_right(self, program, repeat, trial_at(text, at))
+    proof fixed_holds(program, repeat, none, trial_at(text, at))
     if verdict is not :one_byte { return verdict is :mismatch }
+    proof stretch_grows(program, item, text, old at, matched(at - old at, at - old at))
     at += 1
   }
 
@@ -47,57 +76,127 @@ pub inline fn Glances.skip_items(self, repeat: u32, text: [u8], edit at: Int, en
 }
 
 // `ranked` has each operation after all that it may call at its own start. `marks` is by operation.
-pub fn Glances.new(program: Program, ranked: [Size], marks: [u32], states: [State]) -> Glances {
-  samples = class_samples(program)
-  var classes = [u8(0); 256]
-  for class, sample in samples {
-    if sample is some(first) { classes[first..].fill(u8(class)) }
-  }
+pub fn Glances.new(
+  program: Program,
+  ranked: [Size],
+  marks: [u32],
+  states: [State],
+  plans: ProofOnly<List<Plan>>,
+  keys: ProofOnly<Keys>,
+) -> Glances {
+  proved require are_wired(program, keys, states, plans)
+  claim result.are_right(program, states, plans)
 
+  (classes, samples) = classes_of(program)
   var moves = List<Move>(), verdicts = List.filled(program.ops.size * samples.size, Verdict.unknown)
-  var glances = List.filled(program.ops.size, Glance {})
   moves.reserve_exact(states.size * samples.size)
   for class, byte in samples {
-    for op in ranked {
-      glances[op] = glance(program.ops[op], marks[op], byte, glances)
+    invariant moves.size == class * states.size
+      and are_right_moves(moves, program, states, plans, samples)
+    invariant are_right_verdicts(verdicts, program, samples)
+
+    glances = glances_at(byte, program, ranked, marks)
+    for op, seen in glances {
+      invariant are_right_verdicts(verdicts, program, samples)
+
+      proof index_splits(op, class, samples.size)
       verdicts[op * samples.size + class] = match program.ops[op] {
         :repeat(item) => if glances[item].marks == 0 { glances[item].verdict } else { :unknown }
-        else => glances[op].verdict
+        else => seen.verdict
       }
     }
 
-    add_moves(states, glances, edit moves)
+    row = moves_of(states, glances, proof_only(program), plans, keys, proof_only(byte))
+    prove every index in moves.size..moves.size + row.size {
+      index / states.size == class and index % states.size == index - moves.size
+    } by {
+      index_splits(class, index - moves.size, states.size)
+    }
+
+    moves.extend(row)
   }
 
-  Glances { classes, class_count: u16(samples.size), moves, verdicts }
+  Glances { classes, class_count: u16(samples.size), moves, verdicts, samples: proof_only(samples) }
 }
 
-// Returns the lowest byte of each class, and then none for the end of the text.
-fn class_samples(program: Program) -> List<u8?> {
+// The glances are by operation.
+fn glances_at(byte: u8?, program: Program, ranked: [Size], marks: [u32]) -> List<Glance> {
+  claim result.size == program.ops.size
+  claim every op in 0..result.size { settles(result[op].verdict, program, op, byte) }
+
+  var glances = List.filled(program.ops.size, Glance {})
+  for op in ranked {
+    invariant glances.size == program.ops.size
+    invariant every other in 0..glances.size {
+      settles(glances[other].verdict, program, other, byte)
+    }
+
+    seen = glance(program.ops[op], marks[op], byte, glances)
+    proof verdict_follows(program, op, byte, glances, seen.verdict)
+    glances[op] = seen
+  }
+
+  glances
+}
+
+// Returns each byte's class. With it go the lowest byte of each class, and then none for the end of
+// the text.
+fn classes_of(program: Program) -> ([u8; 256], List<u8?>) {
+  claim are_classes(program, result.0, result.1)
+
+  begins_class = class_starts(program)
+  var classes = [u8(0); 256], samples: List<u8?> = [0]
+  for byte in 1..256 {
+    invariant 1 <= samples.size <= byte and classes[byte - 1] == samples.size - 1
+    invariant every done in 0..byte {
+      classes[done] < samples.size and look_alike(program, u8(done), samples[classes[done]])
+    }
+
+    if begins_class[byte] { samples.push(u8(byte)) }
+    proof if not begins_class[byte] {
+      class_goes_on(program, begins_class, byte, samples[samples.size - 1])
+    }
+
+    classes[byte] = u8(samples.size - 1)
+  }
+
+  samples.push(none)
+  (classes, samples)
+}
+
+fn class_starts(program: Program) -> [Bool; 257] {
+  claim result[128] and every op in program.ops { is_divided(op, result) }
+
   var begins_class = [false; 257]
-  begins_class[0] = true
   begins_class[128] = true
-  for op in program.ops {
+  for done, op in program.ops {
+    invariant begins_class[128]
+      and every earlier in program.ops[..done] { is_divided(earlier, begins_class) }
+
+    spec before = begins_class
     if op is :literal(text) and text.get(0) is some(byte) {
-      begins_class[byte..Int(byte) + 2].fill(true)
+      begins_class[byte] = true
+      begins_class[Int(byte) + 1] = true
     } else if op is :char_in(ranges) {
-      for range in ranges {
+      for index, range in ranges {
+        invariant every byte in 0..257 {
+          if before[byte] { begins_class[byte] }
+        }
+
+        invariant every earlier in ranges[..index] { is_range_divided(earlier, begins_class) }
+
         begins_class[min(Int(range.low), 128)] = true
         begins_class[min(Int(range.high) + 1, 128)] = true
       }
     }
   }
 
-  var samples = List<u8?>()
-  for byte in 0..256 {
-    if begins_class[byte] { samples.push(u8(byte)) }
-  }
-
-  samples.push(none)
-  samples
+  begins_class
 }
 
 fn glance(op: Op, own_mark: u32, byte: u8?, earlier: [Glance]) -> Glance {
+  claim follows_from(result.verdict, op, byte, earlier)
+
   match op {
     :literal(_) | :char_in(_) => Glance { verdict: terminal_verdict(op, byte) }
     :sequence(first, rest) => match earlier[first].verdict {
@@ -135,6 +234,8 @@ table negated(verdict: Verdict) -> Verdict {
 }
 
 fn terminal_verdict(op: Op, next: u8?) -> Verdict {
+  claim is_terminal_verdict(result, op, next)
+
   if op is :literal("") { return :empty }
 
   byte = next else return :mismatch
@@ -146,18 +247,45 @@ fn terminal_verdict(op: Op, next: u8?) -> Verdict {
   }
 }
 
-// Adds each state's move for one class. A state comes after its successors, so it can use theirs.
-fn add_moves(states: [State], glances: [Glance], edit moves: List<Move>) {
-  first = moves.size
+// Returns each state's move for one class. A state comes after its successors, so it can use
+// theirs.
+fn moves_of(
+  states: [State],
+  glances: [Glance],
+  program: ProofOnly<Program>,
+  plans: ProofOnly<List<Plan>>,
+  keys: ProofOnly<Keys>,
+  byte: ProofOnly<u8?>,
+) -> List<Move> {
+  proved require are_wired(program, keys, states, plans)
+  proved require every op in 0..glances.size { settles(glances[op].verdict, program, op, byte) }
+  claim result.size == states.size and every index in 0..states.size {
+    result[index].is_right(program, states, plans, index, byte)
+  }
+
+  var moves = List<Move>()
+  moves.reserve_exact(states.size)
   for index, state in states {
+    invariant moves.size == index
+      and every done in 0..index { moves[done].is_right(program, states, plans, done, byte) }
+
     own = Move { action: state.action, state: u32(index) }
     seen = if index < Action.all.size { Glance {} } else { glances[state.op] }
-    moves.push(match seen.verdict {
-      :unknown => own
-      :one_byte => seen.before(Move { action: :advance, state: state.on_match }) else own
-      :empty | :mismatch => seen.before(moves[first + state.next(seen.verdict is :empty)]) else own
-    })
+    shortcut: Move? = match seen.verdict {
+      :unknown => none
+      :one_byte => seen.before(Move { action: :advance, state: state.on_match })
+      :empty | :mismatch => seen.before(moves[state.next(seen.verdict is :empty)])
+    }
+
+    proof own_move_is_right(own, program, states, plans, byte)
+    proof if shortcut is some(move) {
+      shortcut_is_right(move, seen.verdict, moves, program, keys, states, plans, byte)
+    }
+
+    moves.push(shortcut else own)
   }
+
+  moves
 }
 
 fn Glance.before(self, next: Move) -> Move? {

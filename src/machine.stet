@@ -120,7 +120,7 @@ pub fn Machine.run(edit self, program: Program, automaton: Automaton, text: [u8]
 
         start = cursor
         block_end = @memo.block_end(cursor.at)
-        if glances.skip_items(state.op, text, edit cursor.at, block_end) {
+        if glances.skip_items(state.op, text, edit cursor.at, block_end, proof_only(program)) {
           cursor.reach = max(cursor.reach, cursor.at + 1)
           state.on_match
         } else {
@@ -145,7 +145,13 @@ pub fn Machine.run(edit self, program: Program, automaton: Automaton, text: [u8]
           cursor.reach = cursor.at
         }
 
-        _ = glances.skip_items(repeat.op, text, edit cursor.at, repetition.block_end)
+        _ = glances.skip_items(
+          repeat.op,
+          text,
+          edit cursor.at,
+          repetition.block_end,
+          proof_only(program),
+        )
         repeat.body
       }
       :end_repeat => {

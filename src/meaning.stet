@@ -87,12 +87,17 @@ pub spec fn literal_meaning(literal: [u8], text: [u8], at: Int, done: Int) -> Me
 pub spec fn char_meaning(ranges: [CharRange], text: [u8], at: Int) -> Meaning {
   if ranges.size == 0 { return mismatched(0) }
   lead = text.get(at) else return mismatched(1)
+  if lead >= 128 and are_ascii(ranges) { return mismatched(1) }
   size = utf8_width(lead)
   if at + size <= text.size and is_in(ranges, text[at..at + size]) {
     matched(size, size)
   } else {
     mismatched(size)
   }
+}
+
+pub spec fn are_ascii(ranges: [CharRange]) -> Bool {
+  every range in ranges { Int(range.high) < 128 }
 }
 
 pub spec fn is_in(ranges: [CharRange], encoded: [u8]) -> Bool {

@@ -26,6 +26,9 @@ pub fn match_char(ranges: [CharRange], text: [u8], at: Size) -> Reading {
 
   if ranges.is_empty() { return Reading { is_match: false, examined: 0 } }
   if at >= text.size { return Reading { is_match: false, examined: 1 } }
+  if text[at] >= 128 and ranges.all(range => Int(range.high) < 128) {
+    return Reading { is_match: false, examined: 1 }
+  }
 
   (char, size) = text.decode_char(at) else panic("matches only consume whole characters")
   Reading { is_match: ranges.any(range => range.low <= char <= range.high), examined: size }

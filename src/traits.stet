@@ -1,5 +1,9 @@
 // What can be known of each operation without a text.
 
+part proofs/traits
+
+import ./meaning { matched, mismatched }
+import ./plan { Trial }
 import ./program { Op, Program }
 
 // An operation that's used twice is only written out twice if it has at most this many parts, since
@@ -19,30 +23,67 @@ pub data Traits {
 
 // Each operation comes after all that it may call at its own start.
 pub fn ranked_ops(program: Program) -> List<Size> {
+  claim is_ranking(program, result)
+
   var ops = List.filled_by(program.ops.size, op => Size(op))
+  prove every op in 0..ops.size { ops[op] == op }
   ops.sort_by_int(op => program.progress[op].rank)
   ops
 }
 
 pub fn traits_of(program: Program, ranked: [Size]) -> List<Traits> {
-  var fixed: List<Bool?> = List.filled_by(program.ops.size, _ => none)
-  for op in ranked { fixed[op] = fixed_result(program.ops[op], fixed) }
+  proved require is_ranking(program, ranked)
+  claim result.size == program.ops.size
+    and every op in 0..result.size { are_right(program, op, result) }
+
+  fixed = fixed_results(program, ranked)
 
   // The rules come first, and any other operation comes after its operands.
   var all = List<Traits>()
   for index, op in program.ops {
+    invariant all.size == index and every done in 0..index { are_right(program, done, all) }
+
     if op is :sequence(item, rest) and program.ops[rest] == :repeat(item) {
       all[item].is_subroutine = all[item].part_count > max_repeated_parts
     }
 
-    all.push(Traits { ..combined(op, all), fixed_result: fixed[index] })
+    prove every done in 0..index { are_right(program, done, all) }
+    all.push(Traits { ..combined(program, index, all), fixed_result: fixed[index] })
   }
 
   all
 }
 
-fn fixed_result(op: Op, fixed: [Bool?]) -> Bool? {
-  match op {
+fn fixed_results(program: Program, ranked: [Size]) -> List<Bool?> {
+  proved require is_ranking(program, ranked)
+  claim result.size == program.ops.size
+    and every op in 0..result.size { is_fixed(program, op, result[op]) }
+
+  var fixed: List<Bool?> = List.filled_by(program.ops.size, _ => none)
+  for done, op in ranked {
+    invariant fixed.size == program.ops.size
+    invariant every earlier in 0..done {
+      is_fixed(program, ranked[earlier], fixed[ranked[earlier]])
+    }
+
+    fixed[op] = fixed_result(program, op, fixed)
+  }
+
+  fixed
+}
+
+fn fixed_result(program: Program, op: Size, fixed: [Bool?]) -> Bool? {
+  proved require op < program.ops.size == fixed.size
+  proved require every other in 0..fixed.size {
+    if program.progress[other].rank < program.progress[op].rank {
+      is_fixed(program, other, fixed[other])
+    }
+  }
+
+  claim is_fixed(program, op, result)
+
+  proof fixed_follows(program, op, fixed)
+  match program.ops[op] {
     :literal(text) => if text.is_empty() { true } else { none }
     :char_in(ranges) => if ranges.is_empty() { false } else { none }
     :sequence(first, rest) => if try fixed[first] { fixed[rest] } else { false }
@@ -53,7 +94,14 @@ fn fixed_result(op: Op, fixed: [Bool?]) -> Bool? {
   }
 }
 
-fn combined(op: Op, all: [Traits]) -> Traits {
+fn combined(program: Program, index: Size, all: [Traits]) -> Traits {
+  proved require every done in 0..all.size { are_right(program, done, all) }
+  claim index < program.ops.size and fails_late_as(program.ops[index], result, all)
+  claim result.can_fail or never_fails(program, index)
+  claim result.can_consume or never_consumes(program, index)
+
+  op = program.ops[index]
+  proof traits_follow(program, index)
   match op {
     :literal(_) | :char_in(_) => Traits { can_fail: op != :literal("") }
     :rule(_, _) => Traits { can_make_nodes: true }

@@ -20,6 +20,7 @@ pub fn match_char(ranges: [CharRange], text: [u8], at: Size) -> Outcome {
 
   if ranges.is_empty() { return Outcome.mismatched(0) }
   if at >= text.size { return Outcome.mismatched(1) }
+  if text[at] >= 128 and ranges.all(range => Int(range.high) < 128) { return Outcome.mismatched(1) }
 
   (char, size) = text.decode_char(at) else panic("matches only consume whole characters")
   if ranges.any(range => range.low <= char <= range.high) {

@@ -1,0 +1,395 @@
+part of glance
+
+pub spec fn trial_at(text: [u8], at: Int) -> Trial {
+  Trial { text, point: Point { at, reach: at, spans: [] } }
+}
+
+pub spec fn item_of(program: Program, op: Int) -> Int {
+  if program.ops.get(op) is some(:repeat(item)) { item } else { op }
+}
+
+// Whether no terminal can tell these two apart.
+spec fn look_alike(program: Program, next: u8?, sample: u8?) -> Bool {
+  opaque
+
+  claim if next == sample { result }
+
+  (next is none) == (sample is none)
+    and every op in program.ops { look_alike_to(op, next else 0, sample else 0) }
+}
+
+spec fn look_alike_to(op: Op, byte: u8, other: u8) -> Bool {
+  match op {
+    :literal(text) => text.size == 0 or (text.bytes[0] == byte) == (text.bytes[0] == other)
+    :char_in(ranges) => (byte >= 128) == (other >= 128)
+      and (byte >= 128 or every range in ranges { has_byte(range, byte) == has_byte(range, other) })
+    else => true
+  }
+}
+
+spec fn has_byte(range: CharRange, byte: u8) -> Bool { Int(range.low) <= byte <= Int(range.high) }
+
+spec fn is_range_divided(range: CharRange, begins_class: [Bool; 257]) -> Bool {
+  begins_class[min(Int(range.low), 128)] and begins_class[min(Int(range.high) + 1, 128)]
+}
+
+spec fn is_divided(op: Op, begins_class: [Bool; 257]) -> Bool {
+  match op {
+    :literal(text) =>
+      text.size == 0 or begins_class[text.bytes[0]] and begins_class[Int(text.bytes[0]) + 1]
+    :char_in(ranges) => every range in ranges { is_range_divided(range, begins_class) }
+    else => true
+  }
+}
+
+proof fn class_goes_on(program: Program, begins_class: [Bool; 257], byte: Int, sample: u8?) {
+  require begins_class[128], every op in program.ops { is_divided(op, begins_class) }
+  require 0 < byte < 256, not begins_class[byte], look_alike(program, u8(byte - 1), sample)
+  claim look_alike(program, u8(byte), sample)
+}
+
+spec fn are_classes(program: Program, classes: [u8; 256], samples: [u8?]) -> Bool {
+  samples.size > 0 and samples[samples.size - 1] is none and every byte in 0..256 {
+    classes[byte] < samples.size and look_alike(program, u8(byte), samples[classes[byte]])
+  }
+}
+
+pub spec fn Glances.class_of(self, next: u8?) -> Int {
+  if next is some(byte) { @classes[byte] } else { @class_count - 1 }
+}
+
+spec fn is_before(trial: Trial, program: Program, sample: u8?) -> Bool {
+  trial.is_valid() and look_alike(program, trial.text.get(trial.point.at), sample)
+}
+
+pub spec fn Verdict.describes(self, found: Meaning) -> Bool {
+  self is :unknown
+    or found.examined <= 1
+      and found.spans.size == 0
+      and found.is_match == (self is not :mismatch)
+      and found.size == if self is :one_byte { 1 } else { 0 }
+}
+
+// Whether the operation has this verdict wherever the next byte is in the sample's class.
+spec fn settles(verdict: Verdict, program: Program, op: Int, sample: u8?) -> Bool {
+  opaque
+
+  claim if verdict is :unknown { result }
+
+  every trial: Trial {
+    if is_before(trial, program, sample) { verdict.describes(trial.of(program, op)) }
+  }
+}
+
+proof fn settled_verdict_holds(
+  verdict: Verdict,
+  program: Program,
+  op: Int,
+  sample: u8?,
+  trial: Trial,
+) {
+  require settles(verdict, program, op, sample), is_before(trial, program, sample)
+  claim verdict.describes(trial.of(program, op))
+}
+
+spec fn is_terminal_verdict(verdict: Verdict, op: Op, next: u8?) -> Bool {
+  verdict is :unknown or match op {
+    :literal(text) => {
+      if text.size == 0 {
+        verdict is :empty
+      } else if next != text.bytes[0] {
+        verdict is :mismatch
+      } else {
+        text.size == 1 and verdict is :one_byte
+      }
+    }
+    :char_in(ranges) => {
+      if next is some(byte) and byte < 128 and any range in ranges { has_byte(range, byte) } {
+        verdict is :one_byte
+      } else {
+        verdict is :mismatch and ((next else 0) < 128 or definition.are_ascii(ranges))
+      }
+    }
+    else => true
+  }
+}
+
+spec fn verdict_in(glances: [Glance], op: Int) -> Verdict { glances.get(op)?.verdict else :unknown }
+
+spec fn follows_from(verdict: Verdict, op: Op, next: u8?, glances: [Glance]) -> Bool {
+  verdict is :unknown or match op {
+    :literal(_) | :char_in(_) => is_terminal_verdict(verdict, op, next)
+    :sequence(first, rest) => {
+      head = verdict_in(glances, first)
+      head is :mismatch and verdict is :mismatch
+        or head is :empty and verdict == verdict_in(glances, rest)
+    }
+    :choice(first, other) => verdict
+      == verdict_in(glances, if verdict_in(glances, first) is :mismatch { other } else { first })
+    :repeat(item) => verdict_in(glances, item) is :mismatch and verdict is :empty
+    :unless(inner) => {
+      tried = verdict_in(glances, inner)
+      tried is not :unknown
+        and verdict == if tried is :mismatch { Verdict.empty } else { :mismatch }
+    }
+    :rule(body, is_visible) =>
+      verdict == verdict_in(glances, body) and not (is_visible and verdict is :one_byte)
+  }
+}
+
+proof fn terminal_verdict_holds(
+  program: Program,
+  op: Int,
+  sample: u8?,
+  verdict: Verdict,
+  trial: Trial,
+) {
+  require 0 <= op < program.ops.size, program.ops[op] is :literal(_) | :char_in(_)
+  require is_terminal_verdict(verdict, program.ops[op], sample), is_before(trial, program, sample)
+  claim verdict.describes(trial.of(program, op))
+
+  at = trial.point.at
+  prove (trial.text.get(at) is none) == (sample is none)
+  prove look_alike_to(program.ops[op], trial.text.get(at) else 0, sample else 0)
+  if trial.text.get(at) is some(byte) and byte < 128 {
+    prove trial.text[at..at + 1].decode_char(0) is some((char, _)) and Int(char) == byte
+  }
+}
+
+proof fn verdict_follows(
+  program: Program,
+  op: Int,
+  sample: u8?,
+  glances: [Glance],
+  verdict: Verdict,
+) {
+  require 0 <= op < program.ops.size, follows_from(verdict, program.ops[op], sample, glances)
+  require every other in 0..glances.size { settles(glances[other].verdict, program, other, sample) }
+  claim settles(verdict, program, op, sample)
+
+  prove every trial: Trial {
+    if is_before(trial, program, sample) { verdict.describes(trial.of(program, op)) }
+  } by {
+    if is_before(trial, program, sample) {
+      match program.ops[op] {
+        :literal(_) | :char_in(_) => terminal_verdict_holds(program, op, sample, verdict, trial)
+        :sequence(first, second) | :choice(first, second) => {
+          settled_verdict_holds(verdict_in(glances, first), program, first, sample, trial)
+          settled_verdict_holds(verdict_in(glances, second), program, second, sample, trial)
+        }
+        :repeat(inner) | :unless(inner) | :rule(inner, _) => {
+          settled_verdict_holds(verdict_in(glances, inner), program, inner, sample, trial)
+        }
+      }
+    }
+  }
+}
+
+pub spec fn Move.point_after(self, point: Point) -> Point {
+  Point {
+    ..point,
+    at: point.at + if @action is :advance { 1 } else { 0 },
+    reach: max(point.reach, point.at + @examined),
+  }
+}
+
+// Whether making the move leads to the same finish as running the state would. The first state is
+// only there to keep the others' numbers, and nothing goes to it.
+pub spec fn Move.is_right_in(
+  self,
+  trial: Trial,
+  program: Program,
+  states: [State],
+  plans: [Plan],
+  index: Int,
+) -> Bool {
+  if not (0 <= index < plans.size and @state < plans.size == states.size) { return false }
+  whole = trial.finish(program, plans[index])
+  later = Trial { ..trial, point: @point_after(trial.point) }
+  whole.action is :advance
+    or @examined <= 1
+      and later.is_valid()
+      and whole == later.finish(program, plans[@state])
+      and (@action is :advance or @action == states[@state].action)
+}
+
+spec fn Move.is_right(
+  self,
+  program: Program,
+  states: [State],
+  plans: [Plan],
+  index: Int,
+  sample: u8?,
+) -> Bool {
+  opaque
+
+  every trial: Trial {
+    if is_before(trial, program, sample) { @is_right_in(trial, program, states, plans, index) }
+  }
+}
+
+proof fn right_move_holds(
+  move: Move,
+  program: Program,
+  states: [State],
+  plans: [Plan],
+  index: Int,
+  sample: u8?,
+  trial: Trial,
+) {
+  require move.is_right(program, states, plans, index, sample), is_before(trial, program, sample)
+  claim move.is_right_in(trial, program, states, plans, index)
+}
+
+proof fn own_move_is_right(
+  move: Move,
+  program: Program,
+  states: [State],
+  plans: [Plan],
+  sample: u8?,
+) {
+  require move.state < states.size == plans.size,
+    move.action == states[move.state].action,
+    move.examined == 0
+  require move.action is not :advance or plans[move.state] == :end(:advance)
+  claim move.is_right(program, states, plans, move.state, sample)
+}
+
+// The move is for the state that comes after those of `moves`.
+proof fn shortcut_is_right(
+  move: Move,
+  verdict: Verdict,
+  moves: [Move],
+  program: Program,
+  keys: Keys,
+  states: [State],
+  plans: [Plan],
+  sample: u8?,
+) {
+  spec index = moves.size
+  spec state = states[index]
+  spec next = if verdict is :mismatch { state.on_mismatch } else { state.on_match }
+
+  require are_wired(program, keys, states, plans), Action.all.size <= index < states.size
+  require verdict is not :unknown,
+    settles(verdict, program, state.op, sample),
+    move.examined == 1,
+    next < index
+  require if verdict is :one_byte {
+    move.action is :advance and move.state == next
+  } else {
+    moves[next].is_right(program, states, plans, next, sample)
+      and move.action == moves[next].action
+      and move.state == moves[next].state
+  }
+
+  claim move.is_right(program, states, plans, index, sample)
+
+  prove plans[index] == :step(state.op, plans[state.on_match], plans[state.on_mismatch])
+    and is_fixed(program, state.op, none)
+  prove every trial: Trial {
+    if is_before(trial, program, sample) { move.is_right_in(trial, program, states, plans, index) }
+  } by {
+    if is_before(trial, program, sample) {
+      settled_verdict_holds(verdict, program, state.op, sample, trial)
+      fixed_holds(program, state.op, none, trial)
+      if verdict is not :one_byte {
+        right_move_holds(
+          moves[next],
+          program,
+          states,
+          plans,
+          next,
+          sample,
+          trial.after(trial.of(program, state.op)),
+        )
+      }
+    }
+  }
+}
+
+proof fn index_splits(row: Int, column: Int, width: Int) {
+  require 0 <= row, 0 <= column < width
+  claim (row * width + column) / width == row and (row * width + column) % width == column
+}
+
+spec fn are_right_moves(
+  moves: [Move],
+  program: Program,
+  states: [State],
+  plans: [Plan],
+  samples: [u8?],
+) -> Bool {
+  states.size > 0 and every index in 0..moves.size {
+    index / states.size < samples.size
+      and moves[index].is_right(
+        program,
+        states,
+        plans,
+        index % states.size,
+        samples[index / states.size],
+      )
+  }
+}
+
+spec fn are_right_verdicts(verdicts: [Verdict], program: Program, samples: [u8?]) -> Bool {
+  samples.size > 0 and every index in 0..verdicts.size {
+    settles(
+      verdicts[index],
+      program,
+      item_of(program, index / samples.size),
+      samples[index % samples.size],
+    )
+  }
+}
+
+pub spec fn Glances.have_right_verdicts(self, program: Program) -> Bool {
+  opaque
+
+  @class_count == @samples.size
+    and are_classes(program, @classes, @samples)
+    and are_right_verdicts(@verdicts, program, @samples)
+}
+
+pub spec fn Glances.are_right(self, program: Program, states: [State], plans: [Plan]) -> Bool {
+  @have_right_verdicts(program) and are_right_moves(@moves, program, states, plans, @samples)
+}
+
+pub proof fn verdict_is_right(glances: Glances, program: Program, op: Int, trial: Trial) {
+  spec class = glances.class_of(trial.text.get(trial.point.at))
+  spec index = op * glances.class_count + class
+
+  require glances.have_right_verdicts(program), trial.is_valid(), op >= 0
+
+  claim if glances.verdicts.get(index) is some(verdict) {
+    verdict.describes(trial.of(program, item_of(program, op)))
+  }
+
+  index_splits(op, class, glances.class_count)
+  if glances.verdicts.get(index) is some(verdict) {
+    settled_verdict_holds(verdict, program, item_of(program, op), glances.samples[class], trial)
+  }
+}
+
+pub proof fn move_is_right(
+  glances: Glances,
+  program: Program,
+  states: [State],
+  plans: [Plan],
+  state: Int,
+  trial: Trial,
+) {
+  spec class = glances.class_of(trial.text.get(trial.point.at))
+  spec index = class * states.size + state
+
+  require glances.are_right(program, states, plans), trial.is_valid(), 0 <= state < states.size
+
+  claim if glances.moves.get(index) is some(move) {
+    move.is_right_in(trial, program, states, plans, state)
+  }
+
+  index_splits(class, state, states.size)
+  if glances.moves.get(index) is some(move) {
+    right_move_holds(move, program, states, plans, state, glances.samples[class], trial)
+  }
+}
