@@ -1,6 +1,9 @@
 // Grammars as callers write them, and their translation into a Program.
 
-import ./automaton { Automaton }
+import ./automaton { Automaton, are_rules_first }
+import ./expressions {
+  Chain, built_op_is_right, chain_ends, chain_goes_on, is_built_for, means, means_chain,
+}
 import ./program { CharRange, Op, Program }
 
 // A parsing expression.
@@ -47,50 +50,147 @@ GrammarError is Shown {
 
 // A grammar that has been checked. Its copies share their memory.
 pub type Grammar {
-  internal names: Frozen<List<Text>>,
-  internal program: Frozen<Program>,
-  internal automaton: Frozen<Automaton>,
+  internal readonly names: Frozen<List<Text>>,
+  internal readonly program: Frozen<Program>,
+  internal readonly automaton: Frozen<Automaton>,
+}
+  // Its tables do what its operations do, and a name tells which rule made a node.
+  claim @automaton.runs(@program.value, @names.value) and are_distinct(@names.value)
+
+pub spec fn are_distinct(names: [Text]) -> Bool {
+  every index, name in names { names.find(name) == index }
+}
+
+// Whether a rule's operation does what its body says, and makes a node unless it's hidden.
+pub spec fn is_translation(program: Program, names: [Text], rule: Rule, op: Int) -> Bool {
+  program.ops.get(op) is some(:rule(body, makes_node))
+    and makes_node != rule.is_hidden
+    and means(program, names, rule.body, body)
 }
 
 // Checks a list of rules. The first is the start rule, which has to match the whole of a text.
 pub fn Grammar.new(rules: [Rule]) -> Grammar fails GrammarError {
+  // Each rule does what it was written to do.
+  claim if succeeds {
+    result.names.value == rules.map(rule => rule.name) and every op, rule in rules {
+      is_translation(result.program.value, result.names.value, rule, op)
+    }
+  }
+
   start = rules.first() else fail :no_rules
   if start.is_hidden { fail :hidden_start(start.name) }
 
   // Each rule's place is held for it, so that a body can refer to a later rule.
-  var builder = Builder { ops: rules.map(_ => Op.literal("")), rule_ops: Map() }
-  for index, rule in rules {
-    if builder.rule_ops.has(rule.name) { fail :duplicate_rule(rule.name) }
-    builder.rule_ops[rule.name] = index
+  names = rules.map(rule => rule.name)
+  var builder = Builder {
+    ops: rules.map(_ => Op.rule(0, false)),
+    rule_ops: positions_of(names),
+    names: proof_only(names),
   }
 
   var owners = List.filled_by(rules.size, index => index)  // The rule that each operation is in.
   for index, rule in rules {
+    invariant builder.names == names
+    invariant every done in 0..index {
+      builder.ops[done] is :rule(body, makes_node)
+        and makes_node != rules[done].is_hidden
+        and builder.has_op_for(rules[done].body, body)
+    }
+
+    spec before = builder
     body = builder.add_expr(rule.body)
     builder.ops[index] = :rule(body, not rule.is_hidden)
     owners.grow_to(builder.ops.size, index)
+    prove every program: Program {
+      if builder.is_part_of(program) { before.is_part_of(program) }
+    }
   }
 
-  program = Program.new(take builder.ops) catch endless {
+  spec built = builder
+  program = Program.new(builder.ops) catch endless {
     match endless {
       :left_recursion(op) => fail :left_recursion(rules[owners[op]].name)
       :empty_repeat(op) => fail :empty_repetition(rules[owners[op]].name)
     }
   }
 
-  names = rules.map(rule => rule.name)
+  prove built.is_part_of(program)
   automaton = Frozen.of(Automaton.new(program, names))
   Grammar { names: Frozen.of(names), program: Frozen.of(program), automaton }
+}
+
+fn positions_of(names: [Text]) -> Map<Text, Size> fails GrammarError {
+  claim if succeeds {
+    are_distinct(names) and every name, index in result { names.find(name) == index }
+  }
+
+  var positions = Map<Text, Size>()
+  for index, name in names {
+    invariant every done in 0..index {
+      positions.has(names[done]) and names.find(names[done]) == done
+    }
+
+    invariant every known, position in positions { names.find(known) == position }
+
+    if positions.has(name) { fail :duplicate_rule(name) }
+    positions[name] = index
+  }
+
+  positions
 }
 
 // These two are for the plain parser in tests/plain, and callers can't reach them.
 pub fn program_of(grammar: Grammar) -> read Program { grammar.program.value }
 pub fn names_of(grammar: Grammar) -> Frozen<List<Text>> { grammar.names }
 
-type Builder { ops: List<Op>, rule_ops: Map<Text, Size> }
+type Builder { ops: List<Op>, rule_ops: Map<Text, Size>, names: ProofOnly<List<Text>> }
+  claim every name, op in @rule_ops { @names.find(name) == op }
+  claim @names.size <= @ops.size
+    and every op in 0..@ops.size { (@ops[op] is :rule(_, _)) == (op < @names.size) }
+
+// Whether a program has all these operations, apart from the rules' own.
+spec fn Builder.is_part_of(self, program: Program) -> Bool {
+  @ops.size <= program.ops.size
+    and every op in @names.size..@ops.size { program.ops[op] == @ops[op] }
+}
+
+spec fn Builder.has_op_for(self, expr: Expr, op: Int) -> Bool {
+  every program: Program {
+    if @is_part_of(program) { means(program, @names, expr, op) }
+  }
+}
+
+spec fn Builder.has_chain(self, chain: Chain, op: Int) -> Bool {
+  every program: Program {
+    if @is_part_of(program) { means_chain(program, @names, chain, op) }
+  }
+}
+
+spec fn Builder.extends(self, earlier: Builder) -> Bool {
+  @names == earlier.names and earlier.ops.is_prefix_of(@ops)
+}
 
 // Adds the operations for an expression, and returns the one that stands for all of it.
 fn Builder.add_expr(edit self, expr: Expr) -> Size fails GrammarError {
+  claim if succeeds { @extends(old self) and @has_op_for(expr, result) }
+
+  op = @add_ops(expr)
+  prove every program: Program {
+    if @is_part_of(program) { means(program, @names, expr, op) }
+  } by {
+    if @is_part_of(program) { built_op_is_right(program, @names, expr, op) }
+  }
+
+  op
+}
+
+fn Builder.add_ops(edit self, expr: Expr) -> Size fails GrammarError {
+  claim if succeeds {
+    @extends(old self) and every program: Program {
+      if @is_part_of(program) { is_built_for(program, @names, expr, result) }
+    }
+  }
+
   op: Op = match expr {
     :literal(text) => :literal(text)
     :range(low, high) => {
@@ -101,9 +201,9 @@ fn Builder.add_expr(edit self, expr: Expr) -> Size fails GrammarError {
     :any_char => :char_in([CharRange { low: '\u{0}', high: '\u{10FFFF}' }])
     :rule(name) => return @rule_ops.get(name) else fail :unknown_rule(name)
     :sequence([]) => :literal("")
-    :sequence(parts) => return @add_chain(parts, (first, rest) => :sequence(first, rest))
+    :sequence(parts) => return @add_chain(parts, false)
     :choice([]) => :char_in([])
-    :choice(options) => return @add_chain(options, (first, rest) => :choice(first, rest))
+    :choice(options) => return @add_chain(options, true)
     :optional(inner) => :choice(@add_expr(inner), @add(:literal("")))
     :zero_or_more(inner) => :repeat(@add_expr(inner))
     :one_or_more(inner) => {
@@ -121,18 +221,45 @@ fn Builder.add_expr(edit self, expr: Expr) -> Size fails GrammarError {
 }
 
 // Links one or more expressions in pairs, each with all that come after it.
-fn Builder.add_chain(edit self, exprs: [Expr], link: fn(Size, Size) -> Op) -> Size
-    fails GrammarError {
+fn Builder.add_chain(edit self, exprs: [Expr], is_choice: Bool) -> Size fails GrammarError {
+  claim if succeeds {
+    @extends(old self) and @has_chain(Chain { exprs, first: 0, is_choice }, result)
+  }
+
   var chain = @add_expr(exprs[exprs.size - 1])
-  for expr in reverse exprs[..exprs.size - 1] {
-    first = @add_expr(expr)
-    chain = @add(link(first, chain))
+  spec last = Chain { exprs, first: exprs.size - 1, is_choice }
+  prove every program: Program {
+    if @is_part_of(program) { means_chain(program, @names, last, chain) }
+  } by {
+    if @is_part_of(program) { chain_ends(program, @names, last, chain) }
+  }
+
+  for index in reverse 0..exprs.size - 1 {
+    invariant @extends(old self) and @has_chain(Chain { exprs, first: index, is_choice }, chain)
+
+    rest = chain
+    spec before = self
+    first = @add_expr(exprs[index])
+    spec between = self
+    chain = @add(if is_choice { :choice(first, rest) } else { :sequence(first, rest) })
+    spec longer = Chain { exprs, first: index, is_choice }
+    prove every program: Program {
+      if @is_part_of(program) { means_chain(program, @names, longer, chain) }
+    } by {
+      if @is_part_of(program) {
+        prove before.is_part_of(program) and between.is_part_of(program)
+        chain_goes_on(program, @names, longer, first, rest, chain)
+      }
+    }
   }
 
   chain
 }
 
 fn Builder.add(edit self, take op: Op) -> Size {
+  proved require op is not :rule(_, _)
+  claim @names == old @names and @ops == old @ops + [op] and result == old @ops.size
+
   @ops.push(op)
   @ops.size - 1
 }

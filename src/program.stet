@@ -26,6 +26,8 @@ pub type Program { pub readonly ops: List<Op>, pub readonly progress: List<Progr
   claim all_advance(@ops, @progress)
 
 pub fn Program.new(take ops: List<Op>) -> Program fails Endless {
+  claim if succeeds { result.ops == ops }
+
   progress = rank_ops(ops)
   Program { ops, progress }
 }
