@@ -40,7 +40,10 @@ pub spec fn Mark.leads_to(self, later: Mark) -> Bool {
 }
 
 pub proof fn marks_chain(first: Mark, second: Mark, third: Mark) {
+  about first.leads_to(second), second.leads_to(third)
+
   require first.leads_to(second), second.leads_to(third)
+
   claim first.leads_to(third)
 }
 
@@ -77,6 +80,10 @@ pub spec fn Builder.has_cells_of(self, earlier: Builder) -> Bool {
 // Whether it has the nodes that it had at the mark, followed by `more`.
 pub spec fn Builder.extends(self, mark: Mark, more: [Stored]) -> Bool {
   mark.leads_to(@mark) and @nodes() == mark.nodes() + more
+}
+
+pub spec fn Builder.is_same_as(self, earlier: Builder) -> Bool {
+  identical(self, Builder { ..earlier, group_count: @group_count })
 }
 
 pub proof fn mark_is_current(builder: Builder) { claim builder.mark.leads_to(builder.mark) }
@@ -252,7 +259,7 @@ pub fn Builder.seal(edit self) -> Frozen<Piece>? {
       and @pages == old @pages + [page.sheet]
       and page.is_among_with_sources(@pages)
   } else {
-    @pages == old @pages and old @draft.sheet.contents.size == 1
+    @pages == old @pages and old @draft.sheet.contents == [[]]
   }
 
   page: Frozen<Piece>? = if @is_sealed() {
@@ -310,12 +317,9 @@ pub fn Builder.close(edit self, mark: Mark, rule: u32?, start: Int, size: Int) -
     held: proof_only(Held { nodes: mark.nodes(), trail: Trail.empty() }),
   }
 
-  spec emptied = @mark
-
   move_all(edit parts, -start)
   nodes = if rule is some(number) { @node(number, parts, size) } else { @group(parts, size) }
   @add_part(nodes.moved(start))
-  proof marks_chain(mark, emptied, @mark)
   nodes
 }
 
@@ -329,7 +333,7 @@ fn Builder.node(edit self, rule: u32, take parts: List<Forest>, size: Int) -> Fo
 }
 
 pub fn Builder.group(edit self, take parts: List<Forest>, size: Int) -> Forest {
-  claim identical(self, Builder { ..old self, group_count: @group_count })
+  claim @is_same_as(old self)
   claim result.nodes() == nodes_of(parts)
 
   if parts is [only] { return only }

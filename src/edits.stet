@@ -26,8 +26,20 @@ EditError is Shown {
 
 // For an edit that has been checked.
 internal fn Edit.splice(self) -> Splice {
+  claim result == @as_splice()
+
   Splice { start: @start, end: @end, new_end: @start + @text.size }
 }
+
+internal spec fn Edit.as_splice(self) -> Splice {
+  if not (0 <= @start <= @end <= 1 << 56 and @start + @text.size <= 1 << 56) {
+    return Splice { start: 0, end: 0, new_end: 0 }
+  }
+
+  Splice { start: @start, end: @end, new_end: @start + @text.size }
+}
+
+pub spec fn splices_of(edits: [Edit]) -> [Splice] { edits.map(change => change.as_splice()) }
 
 // What it means to make edits one at a time.
 pub spec fn edited(text: [u8], edits: [Edit]) -> [u8] fails EditError {

@@ -1,24 +1,53 @@
 // Runs an Automaton on a text. It keeps stacks of its own, so the text can nest to any depth.
 
-import ./automaton { Automaton, State }
-import ./builder { Builder, Mark }
+part proofs/machine, proofs/course
+
+import ./automaton { Action, Automaton, State, action_of, body_plan, has_body, is_wired }
+import ./block { short_is_in }
+import ./builder { Builder, Mark, mark_is_current }
 import ./draft { can_link_to }
 import ./entries { Entry }
-import ./forest { Forest }
-import ./glance as glancing { Move, Verdict }
+import ./forest { Forest, Piece, nodes_in }
+import ./glance as glancing { Glances, Move, item_of, move_is_right, trial_at, verdict_is_right }
+import ./grammar { are_distinct }
+import ./ledger { Fact }
 import ./marks { shared_mark }
+import ./meaning as definition { Meaning, Span, is_result, is_stretch, matched, moved }
 import ./memo { Memo }
+import ./numbering { are_numbered, has_all, only_gains }
 import ./outcome { Outcome }
 import ./pages { no_page }
-import ./program { Program }
+import ./plan { Finish, Plan, Point, Trial, acts_alike, finish, point_moves_twice }
+import ./program { Op, Program }
 import ./shorts { Short, key_count, max_examined, mismatch }
+import ./stored { Stored, shifted }
 import ./stretches
 import ./terminals
+import ./traits { fixed_holds, is_fixed, repeat_matches }
+import ./truth { Input, fact_is_added, fact_is_true, node_is_added, span_of, spans_of, spans_split }
 
 const usual_depth = 32
 
 // What lasts from one parse to the next. The counts are for the latest parse.
-pub data Machine { memo: Memo, builder: Builder, reused: Int = 0, new_stretches: Int = 0 }
+pub data Machine {
+  memo: Memo,
+  builder: Builder,
+  reused: Int = 0,
+  new_stretches: Int = 0,
+  known: ProofOnly<List<Stored>> = proof_only([]),
+}
+
+// Whether all that it remembers is what a fresh attempt would give, and each id is for one node.
+pub spec fn Machine.is_sound(self, input: Input) -> Bool {
+  is_valid(input)
+    and @memo.is_sound()
+    and input.bears_out_all(@memo.ledger.facts, @known)
+    and @memo.ledger.pages == @builder.pages
+    and @memo.ledger.draft.is_prefix_of(@builder.draft.sheet.contents)
+    and @builder.names.value == input.automaton.names.value
+    and are_numbered(@known, @builder.last_id)
+    and has_all(@known, @builder.nodes())
+}
 
 // A position, and how far the innermost rule or stretch has examined.
 data Cursor { at: Int, reach: Int }
@@ -29,10 +58,24 @@ data Frame { state: u32, cursor: Cursor, mark: Mark }
 // A repetition is remembered in stretches, each of which ends with the first item that runs past
 // the end of a memo block. So a reparse doesn't take a step for each item of a long list. Blocks
 // move with the text, so new stretches soon line up with the old ones.
-data Repetition { stretch: Frame, block_end: Int, mark: Mark }
+data Repetition { stretch: Frame, block_end: Int, mark: Mark, items: ProofOnly<Meaning> }
 
 // Tries the start rule at the start of the text.
-pub fn Machine.run(edit self, program: Program, automaton: Automaton, text: [u8]) -> Outcome {
+pub fn Machine.run(
+  edit self,
+  program: Program,
+  automaton: Automaton,
+  text: [u8],
+  input: ProofOnly<Input>,
+) -> Outcome {
+  proved require identical(input.program, program)
+    and identical(input.automaton, automaton)
+    and input.text == text
+  proved require @is_sound(input) and @builder.nodes() == []
+  claim @continues(old self, input) and @builder.nodes() == []
+  claim input.meaning_of(result.fact(0, 0)) == input.meaning(0, 0)
+    and has_all(@known, nodes_in(result.nodes))
+
   @reused = 0
   @new_stretches = 0
 
@@ -46,7 +89,13 @@ pub fn Machine.run(edit self, program: Program, automaton: Automaton, text: [u8]
   repetitions.reserve(usual_depth / 2)
 
   var current = automaton.start, cursor = Cursor { at: 0, reach: 0 }
+  proof mark_is_current(@builder)
+  proof course_begins(input, Course { empty, frames, repetitions, now: @frame(current, cursor) })
   loop {
+    invariant @continues(old self, input)
+    invariant Course { empty, frames, repetitions, now: @frame(current, cursor) }.is_right(input)
+
+    spec arrived = Course { empty, frames, repetitions, now: @frame(current, cursor) }
     class = glances.class_at(text, cursor.at)
     var move = moves[Int(class) * state_count + current]
     if move.marks != 0 and not @memo.put_marks(cursor.at, move.marks, move.uses, edit @reused) {
@@ -55,115 +104,146 @@ pub fn Machine.run(edit self, program: Program, automaton: Automaton, text: [u8]
 
     cursor.reach = max(cursor.reach, cursor.at + move.examined)
     current = move.state
+    if move.action is :advance {
+      cursor.at += 1
+      proof move_keeps_course(input, arrived, move, @frame(current, cursor))
+      continue
+    }
+
+    proof move_keeps_course(input, arrived, move, @frame(current, cursor))
+    spec course = Course { empty, frames, repetitions, now: @frame(current, cursor) }
+    proof mark_is_current(@builder)
+    proof state_is_wired(input, course)
     state = states[current]
     current = match move.action {
-      :advance => {
-        cursor.at += 1
-        move.state
-      }
+      :advance => panic("that's been done")
       :literal | :char_in => {
-        reading = match program.ops[state.op] {
-          :literal(literal) => terminals.match_literal(literal, text, cursor.at)
-          :char_in(ranges) => terminals.match_char(ranges, text, cursor.at)
-          else => panic("the state is for a terminal")
-        }
-
-        cursor.reach = max(cursor.reach, cursor.at + reading.examined)
-        if reading.is_match { cursor.at += reading.examined }
-        state.next(reading.is_match)
+        next = state.next(
+          read_terminal(program.ops[state.op], text, edit cursor, input, proof_only(state.op))
+        )
+        proof op_keeps_course(input, course, @frame(next, cursor))
+        next
       }
       :call => {
-        if @recall(state, () => glances.verdicts_of(state.op)[class], edit cursor)
-            is some(is_match) {
+        if @recall(state, glances, class, edit cursor, input) is some(is_match) {
+          proof op_keeps_course(input, course, @frame(state.next(is_match), cursor))
           state.next(is_match)
         } else {
-          frames.push(Frame { state: current, cursor, mark: @builder.mark })
+          frames.push(@frame(current, cursor))
           cursor.reach = cursor.at
+          proof frame_begins(input, course, @frame(state.body, cursor))
           state.body
         }
       }
       :accept => {
+        proof frame_ends(input, course)
         frame = last_of(edit frames)
         caller = states[frame.state]
-        @accept(caller.key, caller.makes_node, frame, cursor)
+        @accept(caller, frame, cursor, input)
         cursor.reach = max(cursor.reach, frame.cursor.reach)
+        proof op_keeps_course(input, course.before_frame(), @frame(caller.on_match, cursor))
         caller.on_match
       }
       :reject => {
+        proof frame_ends(input, course)
         frame = last_of(edit frames)
         caller = states[frame.state]
-        @reject(caller.key, frame, cursor.reach)
+        @reject(caller, frame, cursor.reach, input)
         cursor = Cursor { at: frame.cursor.at, reach: max(cursor.reach, frame.cursor.reach) }
+        proof op_keeps_course(input, course.before_frame(), @frame(caller.on_mismatch, cursor))
         caller.on_mismatch
       }
       :attempt => {
-        frames.push(Frame { state: current, cursor, mark: @builder.mark })
+        frames.push(@frame(current, cursor))
+        proof frame_begins(input, course, @frame(state.body, cursor))
         state.body
       }
       :commit => {
+        proof frame_ends(input, course)
         frame = last_of(edit frames)
-        @builder.join(frame.mark)
+        @join(frame.mark, input)
+        proof op_keeps_course(
+          input,
+          course.before_frame(),
+          @frame(states[frame.state].on_match, cursor),
+        )
         states[frame.state].on_match
       }
       :backtrack | :forbid | :allow => {
+        proof frame_ends(input, course)
         frame = last_of(edit frames)
-        if state.action is :forbid { @builder.join(frame.mark) }
-        @builder.rewind(frame.mark)
+        if state.action is :forbid { @join(frame.mark, input) }
+        @rewind(frame.mark, input)
         cursor.at = frame.cursor.at
-        states[frame.state].next(state.action is :allow)
+        next = states[frame.state].next(state.action is :allow)
+        proof op_keeps_course(input, course.before_frame(), @frame(next, cursor))
+        next
       }
       :repeat => {
         mark = @builder.mark
         if @memo.marks_at(cursor.at) & shared_mark != 0 {
-          cursor = @skip_stretches(state.key, mark, cursor)
+          cursor = @skip_stretches(state, mark, cursor, input)
         }
 
-        start = cursor
+        stretch = @frame(current, cursor)
+        spec skipped = Course { ..course, now: stretch }
+        proof skip_keeps_course(input, course, stretch)
+        proof mark_is_current(@builder)
         block_end = @memo.block_end(cursor.at)
-        if glances.skip_items(state.op, text, edit cursor.at, block_end, proof_only(program)) {
+        is_over = glances.skip_items(state.op, text, edit cursor.at, block_end, proof_only(program))
+        spec items = matched(cursor.at - stretch.cursor.at, cursor.at - stretch.cursor.at)
+        if is_over {
           cursor.reach = max(cursor.reach, cursor.at + 1)
+          proof definition.repeat_splits(
+            program,
+            state.op,
+            item_of(program, state.op),
+            text,
+            stretch.cursor.at,
+            items,
+          )
+          proof op_keeps_course(input, skipped, @frame(state.on_match, cursor))
           state.on_match
         } else {
-          stretch = Frame { state: current, cursor: start, mark: @builder.mark }
-          repetitions.push(Repetition { stretch, block_end, mark })
+          repetition = Repetition { stretch, block_end, mark, items: proof_only(items) }
+          repetitions.push(repetition)
           cursor.reach = cursor.at
+          proof item_begins(input, skipped, repetition, @frame(state.body, cursor))
           state.body
         }
       }
       :next_item => {
-        edit repetition = repetitions[repetitions.size - 1]
-        stretch = repetition.stretch
-        repeat = states[stretch.state]
-        @builder.join(stretch.mark)
-        if cursor.at > repetition.block_end {
-          @new_stretches += 1
-          @remember_long(repeat.key, false, stretch, cursor)
-          cursor.reach = max(cursor.reach, stretch.cursor.reach)
-          cursor = @skip_stretches(repeat.key, repetition.mark, cursor)
-          repetition.stretch = Frame { state: stretch.state, cursor, mark: @builder.mark }
-          repetition.block_end = @memo.block_end(cursor.at)
-          cursor.reach = cursor.at
-        }
-
-        _ = glances.skip_items(
-          repeat.op,
-          text,
-          edit cursor.at,
-          repetition.block_end,
-          proof_only(program),
+        proof item_ends(input, course)
+        spec outer = course.before_repetition()
+        last = repetitions.size - 1
+        repeat = states[repetitions[last].stretch.state]
+        @add_item(repeat, edit repetitions[last], glances, text, edit cursor, input)
+        proof skip_keeps_course(input, outer, repetitions[last].stretch)
+        proof item_begins(
+          input,
+          Course { ..outer, now: repetitions[last].stretch },
+          repetitions[last],
+          @frame(repeat.body, cursor),
         )
+        prove repetitions == outer.repetitions + [repetitions[last]]
         repeat.body
       }
       :end_repeat => {
+        proof item_ends(input, course)
         repetition = last_of(edit repetitions)
-        @builder.join(repetition.mark)
+        @join(repetition.mark, input)
         cursor.reach = max(cursor.reach, repetition.stretch.cursor.reach)
-        states[repetition.stretch.state].on_match
+        next = states[repetition.stretch.state].on_match
+        proof op_keeps_course(input, course.before_repetition(), @frame(next, cursor))
+        next
       }
       :succeed | :give_up => {
-        nodes = @close(empty, none, 0, cursor.at)
-        @seal()
-        @builder.rewind(empty)
+        proof course_ends(input, course)
+        nodes = @group(empty, 0, cursor.at, input)
+        spec all = @builder.nodes()
+        _ = @seal(input)
+        @rewind(empty, input)
+        prove all == nodes_in(nodes)
         return Outcome {
           is_match: state.action is :succeed,
           size: cursor.at,
@@ -175,17 +255,131 @@ pub fn Machine.run(edit self, program: Program, automaton: Automaton, text: [u8]
   }
 }
 
+inline fn Machine.frame(self, state: u32, cursor: Cursor) -> Frame {
+  Frame { state, cursor, mark: @builder.mark }
+}
+
 fn last_of<T>(edit stack: List<T>) -> T {
   stack.pop() else panic("a body only ends after it begins")
 }
 
-// Returns the cursor after the remembered stretches that follow it.
-fn Machine.skip_stretches(edit self, key: u32, mark: Mark, take cursor: Cursor) -> Cursor {
-  if stretches.recall(key, cursor.at, @memo.revision, edit @memo, edit @builder) is some(entry) {
-    @reuse(entry, edit cursor)
+// Returns whether it matches.
+inline fn read_terminal(
+  op: Op,
+  text: [u8],
+  edit cursor: Cursor,
+  input: ProofOnly<Input>,
+  index: ProofOnly<Int>,
+) -> Bool {
+  spec found = input.meaning(index, old cursor.at)
+
+  proved require input.text == text
+    and input.program.ops.get(index) == op
+    and 0 <= cursor.at <= text.size
+  claim result == found.is_match and found.spans == [] and cursor.is_after(old cursor, found)
+
+  reading = match op {
+    :literal(literal) => terminals.match_literal(literal, text, cursor.at)
+    :char_in(ranges) => terminals.match_char(ranges, text, cursor.at)
+    else => panic("the state is for a terminal")
   }
 
-  @builder.join(mark)
+  cursor.reach = max(cursor.reach, cursor.at + reading.examined)
+  if reading.is_match { cursor.at += reading.examined }
+  reading.is_match
+}
+
+// Adds the item that has just matched to its stretch, and passes over any that are known.
+inline fn Machine.add_item(
+  edit self,
+  repeat: State,
+  edit repetition: Repetition,
+  glances: Glances,
+  text: [u8],
+  edit cursor: Cursor,
+  input: ProofOnly<Input>,
+) {
+  spec start = old repetition.stretch
+  spec longer = (old repetition).with_item(input, repeat.op)
+
+  proved require @is_sound(input) and is_state(input, repeat, :repeat)
+  proved require identical(glances, input.automaton.glances) and input.text == text
+  proved require start.is_in(input)
+    and longer.size > 0
+    and is_result(input.program, repeat.op, text, start.cursor.at, longer)
+  proved require @has_found(longer, start, cursor, input)
+  claim @continues(old self, input) and repetition.stretch.skips_from(start, repeat.op, input)
+  claim repetition.is_at(@frame(0, cursor), repeat.op, input)
+
+  stretch = repetition.stretch
+  @join(stretch.mark, input)
+  spec var items = longer
+  if cursor.at > repetition.block_end {
+    @new_stretches += 1
+    @remember_long(repeat, false, stretch, cursor, input, proof_only(longer))
+    cursor.reach = max(cursor.reach, stretch.cursor.reach)
+    spec remembered = @frame(stretch.state, cursor)
+    proof stretch_is_skipped(input, repeat.op, stretch, remembered, longer)
+    cursor = @skip_stretches(repeat, repetition.mark, cursor, input)
+    repetition.stretch = @frame(stretch.state, cursor)
+    repetition.block_end = @memo.block_end(cursor.at)
+    cursor.reach = cursor.at
+    spec items = matched(0, 0)
+    proof mark_is_current(@builder)
+  }
+
+  spec at = cursor.at
+  proof state_has_op(input, repeat, :repeat)
+  _ = glances.skip_items(
+    repeat.op,
+    text,
+    edit cursor.at,
+    repetition.block_end,
+    proof_only(input.program),
+  )
+  spec bytes = matched(cursor.at - at, cursor.at - at)
+  proof definition.stretches_join(
+    input.program,
+    item_of(input.program, repeat.op),
+    text,
+    repetition.stretch.cursor.at,
+    items,
+    bytes,
+  )
+  repetition.items = proof_only(items.then(bytes))
+}
+
+// Returns the cursor after the remembered stretches that follow it.
+fn Machine.skip_stretches(
+  edit self,
+  repeat: State,
+  mark: Mark,
+  take cursor: Cursor,
+  input: ProofOnly<Input>,
+) -> Cursor {
+  proved require @is_sound(input)
+    and is_state(input, repeat, :repeat)
+    and @frame(0, cursor).is_in(input)
+  claim @continues(old self, input)
+    and @frame(0, result).skips_from((old self).frame(0, cursor), repeat.op, input)
+
+  spec start = @frame(0, cursor)
+  proof mark_is_current(@builder)
+  if stretches.recall(
+    repeat.key,
+    cursor.at,
+    @memo.revision,
+    edit @memo,
+    edit @builder,
+    input,
+    @known,
+  ) is some(entry) {
+    spec items = input.meaning_of(entry.fact(cursor.at))
+    @reuse(entry, edit cursor, input)
+    proof stretch_is_skipped(input, repeat.op, start, @frame(0, cursor), items)
+  }
+
+  @join(mark, input)
   cursor
 }
 
@@ -193,73 +387,172 @@ fn Machine.skip_stretches(edit self, key: u32, mark: Mark, take cursor: Cursor) 
 inline fn Machine.recall(
   edit self,
   state: State,
-  glance: fn() -> Verdict,
+  glances: Glances,
+  class: u16,
   edit cursor: Cursor,
+  input: ProofOnly<Input>,
 ) -> Bool? {
+  spec found = input.meaning(state.op, old cursor.at)
+
+  proved require @is_sound(input)
+    and is_state(input, state, :call)
+    and @frame(0, cursor).is_in(input)
+  proved require identical(glances, input.automaton.glances)
+    and class == glances.class_of(input.text.get(cursor.at))
+  claim @continues(old self, input)
+  claim if result is some(is_match) {
+    is_match == found.is_match
+      and @frame(0, cursor).is_after((old self).frame(0, old cursor), found, input)
+  } else {
+    cursor == old cursor and identical(@builder, old @builder)
+  }
+
   offset = @memo.seek(cursor.at)
   block = @memo.block
   if block.marks[offset] & state.mark == 0 { return none }
   if block.shorts.find(state.key, offset) is some(slot) {
     short = block.shorts.slots[slot]
+    proof short_is_in(block, slot, offset, short, @memo.scope())
+    proof fact_is_true(input, @memo.ledger, @known, short.fact(cursor.at))
     @reused += Int(block.is_kept(slot))
-    if short.page != no_page { @reuse_packed(short, cursor.at) }
-    cursor.reach = max(cursor.reach, cursor.at + short.examined)
-    if short.size != mismatch { cursor.at += short.size }
+    @reuse_short(short, edit cursor, input)
     return short.size != mismatch
   }
 
   if block.marks[offset] & shared_mark != 0 and @memo.get(state.key, cursor.at) is some(entry) {
-    @reuse(entry, edit cursor)
+    proof fact_is_true(input, @memo.ledger, @known, entry.fact(cursor.at))
+    @reuse(entry, edit cursor, input)
     return entry.outcome.is_match
   }
 
   if state.mark == shared_mark { return none }
 
-  verdict = glance()
+  // A mark holds no result of its own, so this is always read from the current text.
+  verdict = glances.verdicts_of(state.op)[class]
+  if verdict is :unknown { panic("a mark is only alone if its byte settles the result") }
+  proof {
+    state_has_op(input, state, :call)
+    verdict_is_right(glances, input.program, state.op, trial_at(input.text, cursor.at))
+    fixed_holds(input.program, state.op, none, trial_at(input.text, cursor.at))
+    mark_is_current(@builder)
+  }
+
   @reused += Int(not @memo.block.is_all_new(offset))
   cursor.reach = max(cursor.reach, cursor.at + 1)
   cursor.at += Int(verdict is :one_byte)
   verdict is not :mismatch
 }
 
-fn Machine.reuse_packed(edit self, short: Short, start: Int) {
-  if @builder.is_draft_full() { @seal() }
+inline fn Machine.reuse_short(
+  edit self,
+  short: Short,
+  edit cursor: Cursor,
+  input: ProofOnly<Input>,
+) {
+  spec fact = short.fact(old cursor.at)
 
-  page = @memo.block.pages.get(short.page) else return @builder.add_again(short.cell, start)
-  nodes = Forest.at_cell(page, short.cell, start)
-  if can_link_to(nodes) { @builder.add_link(nodes) } else { @add_part(nodes, 1) }
+  proved require @is_sound(input) and input.bears_out(fact, @known) and cursor.at <= cursor.reach
+  proved require @memo.block.can_hold(short, cursor.at - @memo.scope().start, @memo.scope())
+  claim @continues(old self, input) and @has_reused(fact, old self, old cursor, cursor, input)
+
+  proof mark_is_current(@builder)
+  if short.page != no_page { @reuse_packed(short, cursor.at, input) }
+  proof spans_split(input.names, (old self).builder.nodes(), shifted(short.nodes, cursor.at))
+  cursor.reach = max(cursor.reach, cursor.at + short.examined)
+  if short.size != mismatch { cursor.at += short.size }
 }
 
-inline fn Machine.reuse(edit self, entry: Entry, edit cursor: Cursor) {
+fn Machine.reuse_packed(edit self, short: Short, start: Int, input: ProofOnly<Input>) {
+  proved require @is_sound(input) and has_all(@known, shifted(short.nodes, start))
+  proved require short.page != no_page and @memo.block.pages.have_nodes_of(short, @memo.ledger)
+  claim @continues(old self, input)
+    and @builder.extends(old @builder.mark, shifted(short.nodes, start))
+
+  proof mark_is_current(@builder)
+  if @memo.block.pages.get(short.page) is some(page) {
+    @add_packed(Forest.at_cell(page, short.cell, start), input)
+  } else if @builder.is_draft_full() {
+    page = @seal(input) else panic("a full draft isn't empty")
+    @add_packed(Forest.at_cell(page, short.cell, start), input)
+  } else {
+    @builder.add_again(short.cell, start)
+  }
+}
+
+inline fn Machine.add_packed(edit self, nodes: Forest, input: ProofOnly<Input>) {
+  proved require @is_sound(input) and has_all(@known, nodes.nodes())
+  proved require nodes.piece.is_among(@builder.pages) and nodes.packed_count > 0
+  claim @continues(old self, input) and @builder.extends(old @builder.mark, nodes.nodes())
+
+  proof mark_is_current(@builder)
+  if @builder.is_draft_full() { _ = @seal(input) }
+  if can_link_to(nodes) { @builder.add_link(nodes) } else { @add_part(nodes, 1, input) }
+}
+
+inline fn Machine.reuse(edit self, entry: Entry, edit cursor: Cursor, input: ProofOnly<Input>) {
+  spec fact = entry.fact(old cursor.at)
+
+  proved require @is_sound(input) and input.bears_out(fact, @known) and cursor.at <= cursor.reach
+  claim @continues(old self, input) and @has_reused(fact, old self, old cursor, cursor, input)
+
   tally = entry.tally(@memo.revision)
   @reused += tally.kept
-  if entry.outcome.nodes is some(nodes) { @add_part(nodes.moved(cursor.at), tally.forests) }
+  proof mark_is_current(@builder)
+  if entry.outcome.nodes is some(nodes) { @add_part(nodes.moved(cursor.at), tally.forests, input) }
+  proof spans_split(input.names, (old self).builder.nodes(), shifted(fact.nodes, cursor.at))
   cursor.reach = max(cursor.reach, cursor.at + entry.outcome.examined)
   cursor.at += entry.outcome.size
 }
 
 // An empty match makes no node, since it could be used twice at the same place, and two nodes of
 // one tree would then have the same id.
-inline fn Machine.accept(edit self, key: u32, is_visible: Bool, frame: Frame, end: Cursor) {
-  @builder.join(frame.mark)
-  makes_node = is_visible and end.at > frame.cursor.at
-  if not @remember_short(key, makes_node, frame, end) {
-    @remember_long(key, makes_node, frame, end)
+inline fn Machine.accept(
+  edit self,
+  rule: State,
+  frame: Frame,
+  end: Cursor,
+  input: ProofOnly<Input>,
+) {
+  spec inner = body_meaning(input, rule.op, frame.cursor.at)
+
+  proved require @is_sound(input) and is_state(input, rule, :call) and frame.is_in(input)
+  proved require inner.is_match and @has_found(inner, frame, end, input)
+  claim @continues(old self, input)
+    and @has_found(input.meaning(rule.op, frame.cursor.at), frame, end, input)
+
+  proof fixed_holds(input.program, rule.op, none, trial_at(input.text, frame.cursor.at))
+  @join(frame.mark, input)
+  makes_node = rule.makes_node and end.at > frame.cursor.at
+  if not @remember_short(rule, makes_node, frame, end, input, proof_only(inner)) {
+    @remember_long(rule, makes_node, frame, end, input, proof_only(inner))
   }
 }
 
-inline fn Machine.reject(edit self, key: u32, frame: Frame, reach: Int) {
-  @builder.rewind(frame.mark)
+inline fn Machine.reject(
+  edit self,
+  rule: State,
+  frame: Frame,
+  reach: Int,
+  input: ProofOnly<Input>,
+) {
+  spec found = input.meaning(rule.op, frame.cursor.at)
+
+  proved require @is_sound(input) and is_state(input, rule, :call) and frame.is_in(input)
+  proved require frame.mark.leads_to(@builder.mark)
+    and not found.is_match
+    and reach == frame.cursor.at + found.examined
+  claim @continues(old self, input) and @builder.extends(frame.mark, [])
+
+  proof fixed_holds(input.program, rule.op, none, trial_at(input.text, frame.cursor.at))
+  @rewind(frame.mark, input)
   examined = reach - frame.cursor.at
   offset = @memo.seek(frame.cursor.at)
-  if @is_short(key, examined) {
-    @memo.put_short(
-      offset,
-      Short { key: u8(key), size: mismatch, examined: u8(examined) },
-      proof_only(@builder.draft.sheet.contents),
-    )
+  if @is_short(rule.key, examined) {
+    short = Short { key: u8(rule.key), size: mismatch, examined: u8(examined) }
+    proof fact_is_added(input, @memo.ledger.facts, @known, short.fact(frame.cursor.at))
+    @memo.put_short(offset, short, proof_only(@builder.draft.sheet.contents))
   } else {
-    @remember(key, frame.cursor.at, Outcome.mismatched(examined))
+    @remember(rule.key, frame.cursor.at, Outcome.mismatched(examined), input)
   }
 }
 
@@ -271,52 +564,151 @@ inline fn Machine.is_short(self, key: u32, examined: Int) -> Bool {
 // Returns false, and does nothing, if the match can't be a short result.
 inline fn Machine.remember_short(
   edit self,
-  key: u32,
+  state: State,
   makes_node: Bool,
   frame: Frame,
   end: Cursor,
+  input: ProofOnly<Input>,
+  inner: ProofOnly<Meaning>,
 ) -> Bool {
+  spec found = if makes_node { inner.in_node(state.op) } else { inner }
+
+  proved require @is_sound(input) and @has_found(inner, frame, end, input)
+  proved require can_remember(input, state, makes_node, frame.cursor.at, inner)
+  claim @continues(old self, input)
+    and @has_found(if result { found } else { inner }, frame, end, input)
+
   start = frame.cursor.at
   offset = @memo.seek(start)
-  if not @is_short(key, end.reach - start) { return false }
+  if not @is_short(state.key, end.reach - start) { return false }
 
-  var short = Short { key: u8(key), size: u8(end.at - start), examined: u8(end.reach - start) }
+  var short = Short {
+    key: u8(state.key),
+    size: u8(end.at - start),
+    examined: u8(end.reach - start),
+  }
+
   if makes_node or @builder.has_nodes_since(frame.mark) {
     if not @builder.can_pack(frame.mark) { return false }
     short.page = @memo.draft_number() else return false
-    short.cell = if makes_node {
-      @builder.pack_node(frame.mark, short.key, start, short.size)
+    if makes_node {
+      spec before = self
+      short.cell = @builder.pack_node(frame.mark, short.key, start, short.size)
+      @note_node(
+        proof_only(before),
+        proof_only(state),
+        proof_only(frame),
+        proof_only(end),
+        input,
+        inner,
+      )
     } else {
-      @builder.pack_group(frame.mark, start)
+      short.cell = @builder.pack_group(frame.mark, start)
     }
   }
 
+  short.nodes = proof_only(shifted(@builder.nodes_since(frame.mark), -start))
+  proof found_is_true(self, input, state, frame, end, found, short.fact(start))
+  proof fact_is_added(input, @memo.ledger.facts, @known, short.fact(start))
   @memo.put_short(offset, short, proof_only(@builder.draft.sheet.contents))
   true
 }
 
-fn Machine.remember_long(edit self, key: u32, makes_node: Bool, frame: Frame, end: Cursor) {
+fn Machine.remember_long(
+  edit self,
+  state: State,
+  makes_node: Bool,
+  frame: Frame,
+  end: Cursor,
+  input: ProofOnly<Input>,
+  inner: ProofOnly<Meaning>,
+) {
+  spec found = if makes_node { inner.in_node(state.op) } else { inner }
+
+  proved require @is_sound(input) and @has_found(inner, frame, end, input)
+  proved require can_remember(input, state, makes_node, frame.cursor.at, inner)
+  claim @continues(old self, input) and @has_found(found, frame, end, input)
+
   start = frame.cursor.at
   size = end.at - start
-  nodes = @close(frame.mark, if makes_node { key } else { none }, start, size)
-  @remember(key, start, Outcome { is_match: true, size, examined: end.reach - start, nodes })
+  var nodes: Forest? = none
+  if makes_node {
+    _ = @seal(input)
+    spec before = self
+    nodes = @builder.close(frame.mark, state.key, start, size)
+    @note_node(
+      proof_only(before),
+      proof_only(state),
+      proof_only(frame),
+      proof_only(end),
+      input,
+      inner,
+    )
+  } else {
+    nodes = @group(frame.mark, start, size, input)
+  }
+
+  outcome = Outcome { is_match: true, size, examined: end.reach - start, nodes }
+  prove shifted(nodes_in(outcome.nodes), start) == @builder.nodes_since(frame.mark)
+  proof found_is_true(self, input, state, frame, end, found, outcome.fact(state.key, start))
+  @remember(state.key, start, outcome, input)
 }
 
-fn Machine.remember(edit self, key: u32, at: Int, take outcome: Outcome) {
+fn Machine.remember(edit self, key: u32, at: Int, take outcome: Outcome, input: ProofOnly<Input>) {
+  proved require @is_sound(input)
+    and outcome.examined > 0
+    and input.bears_out(outcome.fact(key, at), @known)
+  claim @continues(old self, input) and identical(@builder, old @builder)
+
+  proof fact_is_added(input, @memo.ledger.facts, @known, outcome.fact(key, at))
   @memo.put(at, Entry { key, outcome, revision: @memo.revision })
 }
 
-fn Machine.close(edit self, mark: Mark, rule: u32?, start: Int, size: Int) -> Forest? {
-  if rule is none and not @builder.has_nodes_since(mark) { return none }
-  @seal()
-  @builder.close(mark, rule, start, size)
+// Returns the nodes since the mark, counted from `start`.
+fn Machine.group(edit self, mark: Mark, start: Int, size: Int, input: ProofOnly<Input>) -> Forest? {
+  proved require @is_sound(input) and mark.leads_to(@builder.mark)
+  claim @continues(old self, input) and @builder.nodes() == old @builder.nodes()
+  claim @builder.extends(mark, shifted(nodes_in(result), start))
+
+  if not @builder.has_nodes_since(mark) { return none }
+  _ = @seal(input)
+  @builder.close(mark, none, start, size)
 }
 
-fn Machine.add_part(edit self, take nodes: Forest, forest_count: Int) {
-  @seal()
+fn Machine.add_part(edit self, take nodes: Forest, forest_count: Int, input: ProofOnly<Input>) {
+  proved require @is_sound(input) and has_all(@known, nodes.nodes())
+  claim @continues(old self, input) and @builder.extends(old @builder.mark, nodes.nodes())
+
+  _ = @seal(input)
   @builder.add_part(nodes, forest_count)
 }
 
-fn Machine.seal(edit self) {
-  if @builder.seal() is some(page) { @memo.seal_draft(page) }
+// Returns the page that the draft has become, unless it was empty.
+fn Machine.seal(edit self, input: ProofOnly<Input>) -> Frozen<Piece>? {
+  proved require @is_sound(input)
+  claim @continues(old self, input)
+    and @builder.extends(old @builder.mark, [])
+    and @known == old @known
+  claim (old @builder.pages).is_prefix_of(@builder.pages)
+  claim if result is some(page) {
+    page.sheet == old @builder.draft.sheet and page.is_among_with_sources(@builder.pages)
+  }
+
+  page = try @builder.seal()
+  @memo.seal_draft(page)
+  page
+}
+
+inline fn Machine.join(edit self, mark: Mark, input: ProofOnly<Input>) {
+  proved require @is_sound(input)
+  claim @continues(old self, input) and @builder.extends(old @builder.mark, [])
+
+  @builder.join(mark)
+}
+
+inline fn Machine.rewind(edit self, mark: Mark, input: ProofOnly<Input>) {
+  proved require @is_sound(input) and mark.leads_to(@builder.mark)
+  claim @continues(old self, input) and @builder.extends(mark, [])
+
+  @builder.rewind(mark)
 }

@@ -1,33 +1,67 @@
 // Keeps a text, its tree and the remembered results in step.
 
+part proofs/parser
+
 import ./builder { Builder }
-import ./edits as text_edits { Edit, EditError }
-import ./forest { Names }
+import ./edits as text_edits { Edit, EditError, edited, splices_of }
+import ./forest { Names, nodes_in }
 import ./grammar { Grammar }
-import ./machine { Machine }
+import ./ledger { Fact, Ledger }
+import ./machine { Machine, is_valid }
+import ./meaning as definition { Meaning }
 import ./memo { BlockSize, Memo }
+import ./numbering { after_all, all_after, has_all, id_names_one_node, survivors_are_numbered }
 import ./outcome { Outcome }
+import ./splice { Splice }
+import ./stored { Stored, shifted }
 import ./tree { SyntaxError, Top, Tree }
+import ./truth { Input, spans_of }
 import ./update { Update, Work }
 
 // This is also how long a stretch is, so changing it would change the counts of work.
 const usual_block_size = 2048
 
 pub type Parser { grammar: Grammar, pub readonly text: Text, machine: Machine, outcome: Outcome }
+  // Whatever edits led to this text, the outcome is that of a fresh parse, and nothing is stale.
+  claim input_of(@grammar, @text).meaning_of(@outcome.fact(0, 0)) == fresh_parse(@grammar, @text)
+  claim @machine.is_sound(input_of(@grammar, @text)) and @machine.builder.nodes() == []
+  claim has_all(@machine.known, nodes_in(@outcome.nodes))
+
+spec fn input_of(grammar: Grammar, text: Str) -> Input {
+  Input {
+    program: grammar.program.value,
+    names: grammar.names.value,
+    automaton: grammar.automaton.value,
+    text: text.bytes,
+  }
+}
+
+spec fn fresh_parse(grammar: Grammar, text: Str) -> Meaning {
+  definition.meaning(grammar.program.value, 0, text.bytes, 0)
+}
 
 // Parses a text from scratch. If it doesn't match the grammar, the tree says where.
 pub fn Parser.new(grammar: Grammar, take text: Text) -> Parser {
+  claim result.text == text and identical(result.grammar, grammar)
+
   parse_in_blocks(grammar, text, usual_block_size)
 }
 
 // Tests pass a small block size, so that a short text has many blocks.
 pub fn parse_in_blocks(grammar: Grammar, take text: Text, block_size: BlockSize) -> Parser {
+  claim result.text == text and identical(result.grammar, grammar)
+
   var machine = Machine {
     memo: Memo.new(text.size, block_size),
     builder: Builder.new(grammar.automaton.names),
   }
 
-  outcome = machine.run(grammar.program.value, grammar.automaton.value, text)
+  outcome = machine.run(
+    grammar.program.value,
+    grammar.automaton.value,
+    text,
+    proof_only(input_of(grammar, text)),
+  )
   Parser { grammar, text, machine, outcome }
 }
 
@@ -35,16 +69,61 @@ pub fn parse_in_blocks(grammar: Grammar, take text: Text, block_size: BlockSize)
 // ones before it leave. If one doesn't fit, none is made.
 pub fn Parser.apply(edit self, edits: [Edit]) -> Update fails EditError {
   claim if succeeds { identical(result.tree, @tree()) } else { identical(self, old self) }
+  claim identical(@grammar, old @grammar)
+
+  // It makes every edit in order, or else says which is the first that doesn't fit.
+  claim if succeeds { edited(old @text.bytes, edits) == @text.bytes }
+  claim if fails error { edited(old @text.bytes, edits) fails error }
+
+  // A node that has the id of one in the previous tree is that node, moved by the edits.
+  claim if succeeds {
+    every before in nodes_in(old @outcome.nodes) {
+      every node in nodes_in(@outcome.nodes) {
+        if node.id == before.id { after_all(before, splices_of(edits)) == node }
+      }
+    }
+  }
 
   previous = @tree()
   unedited = text_edits.apply(edit @text, edits)
 
   remembered = @machine.memo.result_count
-  @machine.memo.apply_all(edits.map(change => change.splice()))
+  splices = edits.map(change => change.splice())
+  @machine.memo.apply_all(splices)
+  @machine.known = proof_only(all_after(@machine.known, splices))
+  proof {
+    prove splices == splices_of(edits)
+    survivors_stay_true(
+      input_of(@grammar, old @text),
+      old @machine.memo.ledger,
+      old @machine.known,
+      edits,
+    )
+    survivors_are_numbered(old @machine.known, splices, @machine.builder.last_id)
+  }
 
   kept = @machine.memo.result_count
   @machine.memo.begin_revision()
-  @outcome = @machine.run(@grammar.program.value, @grammar.automaton.value, @text)
+  @outcome = @machine.run(
+    @grammar.program.value,
+    @grammar.automaton.value,
+    @text,
+    proof_only(input_of(@grammar, @text)),
+  )
+  prove every before in nodes_in(old @outcome.nodes) {
+    every node in @machine.known {
+      if node.id == before.id { after_all(before, splices) == node }
+    }
+  } by {
+    id_names_one_node(
+      old @machine.known,
+      splices,
+      @machine.known,
+      old @machine.builder.last_id,
+      before,
+    )
+  }
+
   work = Work {
     kept,
     discarded: remembered - kept,
@@ -56,16 +135,50 @@ pub fn Parser.apply(edit self, edits: [Edit]) -> Update fails EditError {
 }
 
 // Returns the tree of the current text, in constant time.
-pub fn Parser.tree(self) -> Tree { Tree { top: top_of(@outcome, @text, @grammar.names) } }
+pub fn Parser.tree(self) -> Tree {
+  spec fresh = fresh_parse(@grammar, @text)
+
+  claim (result.top is :root(_)) == (fresh.is_match and fresh.size == @text.size)
+  claim if result.top is :root(root) and @text.size > 0 {
+    root.nodes() == nodes_in(@outcome.nodes)
+      and spans_of(@grammar.names.value, root.nodes()) == fresh.spans
+  }
+
+  // An error is at the furthest character examined, or the first that the start rule left over.
+  claim if result.top is :error(error) {
+    is_char_at(@text, error.at, max(fresh.size, fresh.examined - 1))
+  }
+
+  Tree { top: top_of(@outcome, @text, @grammar.names) }
+}
 
 // There's only a root if the start rule matched the whole text.
 fn top_of(outcome: Outcome, text: Str, names: Names) -> Top {
+  claim (result is :root(_)) == (outcome.is_match and outcome.size == text.size)
+  claim if result is :root(root) and text.size > 0 { root.nodes() == nodes_in(outcome.nodes) }
+  claim if result is :error(error) {
+    is_char_at(text, error.at, max(outcome.size, outcome.examined - 1))
+  }
+
   if outcome.is_match and outcome.size == text.size {
     if text.is_empty() { return :root(forest.empty_root(names)) }
     return :root(outcome.nodes else panic("the start rule isn't hidden"))
   }
 
   var at = max(outcome.size, outcome.examined - 1)
-  while not text.is_boundary(at) { at -= 1 }
+  spec furthest = at
+  while not text.is_boundary(at) {
+    invariant at <= furthest and every later in at + 1..=furthest { not text.is_boundary(later) }
+
+    at -= 1
+  }
+
   :error(SyntaxError { at })
+}
+
+// Whether `start` is where the character begins that has this byte. The end of the text is one too.
+spec fn is_char_at(text: Str, start: Int, byte: Int) -> Bool {
+  start <= byte
+    and text.is_boundary(start)
+    and every later in start + 1..=byte { not text.is_boundary(later) }
 }

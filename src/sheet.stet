@@ -94,9 +94,11 @@ pub spec fn Sheet.is_right_at(self, index: Int) -> Bool {
 pub spec fn Sheet.is_right(self) -> Bool {
   opaque
 
-  claim if result { @contents.size == @steps.size >= 1 }
+  claim if result { @contents.size == @steps.size >= 1 and @contents[0] == [] }
 
-  @contents.size == @steps.size >= 1 and every index in 1..@steps.size { @is_right_at(index) }
+  @contents.size == @steps.size >= 1
+    and @contents[0] == []
+    and every index in 1..@steps.size { @is_right_at(index) }
 }
 
 pub proof fn cell_is_right(sheet: Sheet, index: Int) {

@@ -172,3 +172,73 @@ proof fn then_regroups(first: Meaning, second: Meaning, third: Meaning) {
   require second.is_match
   claim first.then(second).then(third) == first.then(second.then(third))
 }
+
+// Whether each node covers some of the text that was consumed, and none beyond it.
+pub spec fn holds_its_spans(found: Meaning) -> Bool {
+  every span in found.spans { 0 <= span.start < span.end <= found.size }
+}
+
+pub proof fn result_holds_its_spans(
+  program: Program,
+  op: Int,
+  text: [u8],
+  at: Int,
+  found: Meaning,
+) {
+  require is_result(program, op, text, at, found)
+  claim holds_its_spans(found) and found.size <= found.examined
+
+  if program.ops[op] is :repeat(item) {
+    stretch_holds_its_spans(program, item, text, at, found.size)
+  } else {
+    meaning_holds_its_spans(program, op, text, at)
+  }
+}
+
+proof fn both_hold_their_spans(first: Meaning, second: Meaning) {
+  require holds_its_spans(first), holds_its_spans(second), first.size >= 0, second.size >= 0
+  claim holds_its_spans(first.then(second))
+}
+
+proof fn meaning_holds_its_spans(program: Program, op: Int, text: [u8], at: Int) {
+  decreases (max(0, text.size - at), program.progress.get(op)?.rank else 0)
+  claim holds_its_spans(meaning(program, op, text, at))
+
+  if not (0 <= op < program.ops.size and 0 <= at <= text.size) { return }
+  match program.ops[op] {
+    :literal(_) | :char_in(_) | :unless(_) => {}
+    :sequence(first, second) => {
+      meaning_holds_its_spans(program, first, text, at)
+      head = meaning(program, first, text, at)
+      if head.is_match {
+        meaning_holds_its_spans(program, second, text, at + head.size)
+        both_hold_their_spans(head, meaning(program, second, text, at + head.size))
+      }
+    }
+    :choice(first, second) => {
+      meaning_holds_its_spans(program, first, text, at)
+      meaning_holds_its_spans(program, second, text, at)
+    }
+    :repeat(item) => {
+      meaning_holds_its_spans(program, item, text, at)
+      head = meaning(program, item, text, at)
+      if head.is_match {
+        meaning_holds_its_spans(program, op, text, at + head.size)
+        both_hold_their_spans(head, meaning(program, op, text, at + head.size))
+      }
+    }
+    :rule(body, _) => meaning_holds_its_spans(program, body, text, at)
+  }
+}
+
+proof fn stretch_holds_its_spans(program: Program, item: Int, text: [u8], at: Int, size: Int) {
+  decreases max(0, size)
+  claim holds_its_spans(stretch(program, item, text, at, size))
+
+  head = meaning(program, item, text, at)
+  if size > 0 and head.size > 0 {
+    meaning_holds_its_spans(program, item, text, at)
+    stretch_holds_its_spans(program, item, text, at + head.size, size - head.size)
+    both_hold_their_spans(head, stretch(program, item, text, at + head.size, size - head.size))
+  }
+}

@@ -1,0 +1,90 @@
+part of parser
+
+// What survives some edits is as true of the new text as it was of the old.
+proof fn survivors_stay_true(input: Input, ledger: Ledger, known: [Stored], edits: [Edit]) {
+  spec splices = splices_of(edits)
+
+  require input.bears_out_all(ledger.facts, known), edited(input.text, edits) succeeds
+  require every change in edits {
+    change.as_splice().new_end == change.start + change.text.size
+      and change.as_splice().end == change.end
+  }
+
+  decreases edits.size
+
+  claim Input { ..input, text: edited(input.text, edits) }.bears_out_all(
+    ledger.after_all(splices).facts,
+    all_after(known, splices),
+  )
+
+  if edits.last() is some(last) {
+    earlier = edits[..edits.size - 1]
+    survivors_stay_true(input, ledger, known, earlier)
+    prove splices[..edits.size - 1] == splices_of(earlier)
+      and splices[edits.size - 1] == last.as_splice()
+    before = Input { ..input, text: edited(input.text, earlier) }
+    prove last.as_splice().turns(before.text, edited(input.text, edits))
+    numbering.edits_add_up(known, splices)
+    ledger_stays_true(
+      before,
+      ledger.after_all(splices_of(earlier)),
+      all_after(known, splices_of(earlier)),
+      last.as_splice(),
+      edited(input.text, edits),
+      all_after(known, splices),
+    )
+  } else {
+    prove all_after(known, splices) == known
+  }
+}
+
+spec fn has_survivors_of(later: [Stored], known: [Stored], splice: Splice) -> Bool {
+  every node in known {
+    if numbering.survives(node, splice) { later.has(numbering.after(node, splice)) }
+  }
+}
+
+proof fn ledger_stays_true(
+  input: Input,
+  ledger: Ledger,
+  known: [Stored],
+  splice: Splice,
+  text: [u8],
+  later: [Stored],
+) {
+  require input.bears_out_all(ledger.facts, known),
+    splice.turns(input.text, text),
+    has_survivors_of(later, known, splice)
+  claim Input { ..input, text }.bears_out_all(ledger.after(splice).facts, later)
+
+  prove every fact in ledger.facts {
+    if fact.survives(splice) { Input { ..input, text }.bears_out(fact.after(splice), later) }
+  } by {
+    if fact.survives(splice) { survivor_stays_true(input, fact, known, splice, text, later) }
+  }
+
+  unfold ledger.after(splice)
+}
+
+proof fn survivor_stays_true(
+  input: Input,
+  fact: Fact,
+  known: [Stored],
+  splice: Splice,
+  text: [u8],
+  later: [Stored],
+) {
+  require input.bears_out(fact, known),
+    fact.survives(splice),
+    splice.turns(input.text, text),
+    has_survivors_of(later, known, splice)
+  claim Input { ..input, text }.bears_out(fact.after(splice), later)
+
+  (op, found, at) = (input.op_of(fact.key), input.meaning_of(fact), fact.after(splice).at)
+  definition.result_is_local(input.program, op, input.text, fact.at, text, at, found)
+  definition.result_holds_its_spans(input.program, op, input.text, fact.at, found)
+  prove every index in 0..fact.nodes.size { later.has(shifted(fact.nodes, at)[index]) } by {
+    prove found.spans[index] == truth.span_of(input.names, fact.nodes[index])
+    prove known.has(shifted(fact.nodes, fact.at)[index])
+  }
+}
