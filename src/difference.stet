@@ -41,6 +41,8 @@ fn is_before(a: Head, b: Head) -> Bool {
 }
 
 fn list_and_enter(edit walk: Walk, head: Head, edit nodes: List<Node>) {
+  proved require walk.is_at(head)
+
   if head.is_node { nodes.push(walk.node()) }
   walk.enter()
 }

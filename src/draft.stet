@@ -192,7 +192,7 @@ pub fn Draft.link_to(edit self, nodes: Forest, pages: ProofOnly<List<Sheet>>) ->
   page = nodes.piece
   source = @sources.find_last_where(each => each.piece.serial == page.serial) else @sources.size
   if source == @sources.size {
-    @sources.push(Forest.of(page))
+    @sources.push(nodes)
     @sheet = proof_only(Sheet { ..@sheet, sources: @sheet.sources + [page.sheet.steps] })
     proof sheet_stays_right(old @sheet, @sheet)
     @link_depth = max(@link_depth, page.link_depth + 1)

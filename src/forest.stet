@@ -3,15 +3,16 @@
 //
 // A long node is a piece of its own. Short ones, which are nearly all, are cells in a shared page.
 
-import ./sheet { Sheet, cell_is_right, follow }
-import ./stored { Stored, shift_splits, shifted }
+import ./sheet { Sheet, cell_is_right, follow, shorter_thread_is_a_prefix }
+import ./stored { Stored, first_tree, shift_splits, shifted }
 
 pub type Names = Frozen<List<Text>>
 
 // A group is several nodes side by side.
 pub type Kind = node | group | page
 
-// A page's `id` is what its cells' ids count from, and its `parts` are the pages that they link to.
+// A page's `id` is what its cells' ids count from, and its `parts` are in the pages that they link
+// to.
 pub type Piece {
   pub readonly names: Names,
   pub readonly kind: Kind,
@@ -142,6 +143,7 @@ pub type Forest {
   pub readonly packed_count: u8 = 0,
 }
   claim is_in_piece(@piece.value, @cell, @packed_count)
+    and (@piece.kind is :page) == (@packed_count > 0)
 
 pub spec fn is_in_piece(piece: Piece, cell: Int, packed_count: Int) -> Bool {
   packed_count == 0
@@ -178,8 +180,9 @@ pub spec fn Piece.is_among_with_sources(self, sheets: [Sheet]) -> Bool {
   @is_among(sheets) and every source in @parts { source.piece.is_among(sheets) }
 }
 
-// Stands for all of a node or a group, or for none of a page.
+// For a node or a group.
 pub fn Forest.of(take piece: Frozen<Piece>) -> Forest {
+  proved require piece.kind is not :page
   claim identical(result.piece, piece) and result.nodes() == piece.nodes
 
   Forest { piece }
@@ -218,11 +221,49 @@ pub data Place { piece: read Frozen<Piece>, start: Int, cell: Int, packed_count:
 
 pub spec fn Place.is_valid(self) -> Bool { is_in_piece(@piece.value, @cell, @packed_count) }
 
+// Whether it has something to read.
+pub spec fn Place.is_ready(self) -> Bool {
+  @is_valid() and (@piece.kind is :page) == (@packed_count > 0)
+}
+
+pub spec fn Place.is_at_link(self) -> Bool {
+  @packed_count > 0 and @piece.cells.get(@cell)?.is_link == true
+}
+
+pub spec fn Place.is_at_node(self) -> Bool {
+  @is_ready() and @piece.kind is not :group and not @is_at_link()
+}
+
+// How many nodes its first cell stands for by itself.
+pub spec fn Place.own_count(self) -> Int { @piece.sheet.steps.get(@cell)?.own.size else 0 }
+
+// For a place in a page.
+pub proof fn first_cell_is_right(place: Place) {
+  spec page = place.piece
+  spec cell = page.cells[place.cell]
+  spec nodes = place.nodes()
+
+  require place.is_valid(), place.packed_count > 0
+
+  claim page.has_cell(place.cell)
+    and place.cell < page.cells.size
+    and 0 < cell.node_count <= nodes.size
+  claim nodes[..cell.node_count] == shifted(page.sheet.contents[place.cell], place.start)
+  claim is_in_piece(page.value, place.cell, cell.node_count)
+    and nodes_at(page.value, place.cell, cell.node_count, place.start) == nodes[..cell.node_count]
+  claim place.own_count() == if cell.is_link { cell.node_count } else { 1 }
+  claim cell.is_link or nodes[0] == page.sheet.node(cell, place.start)
+
+  cell_is_right(page.sheet, place.cell)
+  prove cell.is_step(page.sheet, place.cell)
+  shorter_thread_is_a_prefix(page.sheet.steps, place.cell, cell.node_count, place.packed_count)
+}
+
 pub spec fn Place.nodes(self) -> [Stored] { nodes_at(@piece.value, @cell, @packed_count, @start) }
 
 // `origin` is where whatever holds the forest starts.
 pub inline fn Forest.place(self, origin: Int) -> Place {
-  claim result.is_valid() and result.nodes() == shifted(@nodes(), origin)
+  claim result.is_ready() and result.nodes() == shifted(@nodes(), origin)
 
   Place { piece: @piece, start: origin + @start, cell: @cell, packed_count: @packed_count }
 }
@@ -256,8 +297,18 @@ pub inline fn Place.at_cell(page: Frozen<Piece>, index: Int, start: Int) -> Plac
 
 // For a place in a page. A node's children stay in it, and a link's nodes all leave it.
 pub inline fn Place.drop_first_cell(edit self) {
+  spec count = (old self).own_count()
+
+  proved require @is_valid() and @packed_count > 0
+  claim @is_valid() and identical(@piece, old @piece) and @packed_count == old @packed_count - count
+  claim 0 < count <= old @packed_count and @nodes() == (old self).nodes()[count..]
+  claim if @packed_count > 0 { @piece.sheet.steps.get(old @cell)?.next == @cell }
+
+  proof first_cell_is_right(self)
   cell = @piece.cells[@cell]
+  prove cell.is_step(@piece.sheet, @cell)
   @packed_count -= if cell.is_link { cell.node_count } else { 1 }
+  if cell.step == 0 and @packed_count > 0 { panic("a forest's cells are near each other") }
   @cell += cell.step
   @start += cell.advance
 }

@@ -56,6 +56,7 @@ pub type Grammar {
 }
   // Its tables do what its operations do, and a name tells which rule made a node.
   claim @automaton.runs(@program.value, @names.value) and are_distinct(@names.value)
+  claim @program.ops.first() is some(:rule(_, true))
 
 pub spec fn are_distinct(names: [Text]) -> Bool {
   every index, name in names { names.find(name) == index }

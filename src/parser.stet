@@ -13,7 +13,7 @@ import ./memo { BlockSize, Memo }
 import ./numbering { after_all, all_after, has_all, id_names_one_node, survivors_are_numbered }
 import ./outcome { Outcome }
 import ./splice { Splice }
-import ./stored { Stored, shifted }
+import ./stored { Stored, first_tree, shifted }
 import ./tree { SyntaxError, Top, Tree }
 import ./truth { Input, spans_of }
 import ./update { Update, Work }
@@ -142,6 +142,7 @@ pub fn Parser.tree(self) -> Tree {
   claim if result.top is :root(root) and @text.size > 0 {
     root.nodes() == nodes_in(@outcome.nodes)
       and spans_of(@grammar.names.value, root.nodes()) == fresh.spans
+      and first_tree(root.nodes()) == root.nodes()
   }
 
   // An error is at the furthest character examined, or the first that the start rule left over.

@@ -123,6 +123,19 @@ pub proof fn thread_stays(steps: [Step], later: [Step], first: Int, count: Int) 
   if step.own.size < count { thread_stays(steps, later, step.next, count - step.own.size) }
 }
 
+pub proof fn shorter_thread_is_a_prefix(steps: [Step], first: Int, count: Int, longer: Int) {
+  require follow(steps, first, count).last > 0,
+    follow(steps, first, longer).last > 0,
+    count <= longer
+  decreases max(0, count)
+  claim follow(steps, first, count).nodes == follow(steps, first, longer).nodes[..count]
+
+  step = steps[first]
+  if step.own.size < count {
+    shorter_thread_is_a_prefix(steps, step.next, count - step.own.size, longer - step.own.size)
+  }
+}
+
 pub proof fn threads_join(steps: [Step], first: Int, count: Int, second: Int, more: Int) {
   spec head = follow(steps, first, count)
   spec tail = follow(steps, second, more)

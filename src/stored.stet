@@ -16,6 +16,12 @@ pub spec fn shifted(nodes: [Stored], distance: Int) -> [Stored] {
   nodes.map(node => node.shifted(distance))
 }
 
+// The first node, with all that's inside it.
+pub spec fn first_tree(nodes: [Stored]) -> [Stored] {
+  first = nodes.first() else return []
+  nodes[..max(0, min(first.descendants + 1, nodes.size))]
+}
+
 pub proof fn shift_splits(first: [Stored], second: [Stored], distance: Int) {
   claim shifted(first + second, distance) == shifted(first, distance) + shifted(second, distance)
 }

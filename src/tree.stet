@@ -1,7 +1,8 @@
 // Trees and nodes as callers see them, with rule names and positions in the text.
 
-import ./forest { Cell, Forest, Piece, Place }
-import ./walk { Walk }
+import ./forest { Forest, Piece, Place, first_cell_is_right, is_in_piece, nodes_at }
+import ./stored { Stored, first_tree }
+import ./walk { Walk, are_ready }
 
 // The bytes from `start` up to but not including `end`.
 pub data Range { start: Int, end: Int }
@@ -21,8 +22,16 @@ pub type Tree { internal top: Top }
 
 // Returns the start rule's node, which covers the whole text.
 pub fn Tree.root(self) -> Node fails SyntaxError {
+  claim if @top is :root(root) { succeeds and result.nodes() == first_tree(root.nodes()) }
+  claim if @top is :error(error) { fails error }
+
   match @top {
-    :root(root) => Node.at(root.place(0))
+    :root(root) => {
+      place = root.place(0)
+      is_link = place.packed_count > 0 and place.piece.cells[place.cell].is_link
+      if is_link or place.piece.kind is :group { panic("a tree begins with its root") }
+      Node.at(place)
+    }
     :error(error) => fail error
   }
 }
@@ -43,18 +52,46 @@ pub type Node {
   cell_size: u8 = 0,
   cell_node_count: u8 = 0,
 }
+  claim is_in_piece(@piece.value, @cell, @cell_node_count)
+  claim if @cell_node_count == 0 {
+    @piece.kind is :node and @cell_id == 0 and @cell_rule == 0 and @cell_size == 0
+  } else {
+    @piece.cells.get(@cell) is some(cell)
+      and not cell.is_link
+      and cell.id == @cell_id
+      and cell.rule == @cell_rule
+      and cell.size == @cell_size
+      and cell.node_count == @cell_node_count
+  }
+
+// This node and then all that's inside it, with each parent before its children.
+internal spec fn Node.nodes(self) -> [Stored] {
+  claim result.size > 0 and result[0].descendants == result.size - 1
+
+  proof if @cell_node_count > 0 { first_cell_is_right(@as_place()) }
+
+  nodes_at(@piece.value, @cell, @cell_node_count, @start)
+}
+
+spec fn Node.as_place(self) -> Place {
+  Place { piece: @piece, start: @start, cell: @cell, packed_count: @cell_node_count }
+}
 
 // Returns a forest's first node. The forest can't begin with a group or a link.
 internal inline fn Node.at(place: Place) -> Node {
-  if place.packed_count == 0 { return Node { piece: place.piece, start: place.start } }
-  Node.in_page(place.piece, place.cell, place.piece.cells[place.cell], place.start)
-}
+  proved require place.is_at_node()
+  claim result.nodes() == first_tree(place.nodes())
+    and place.nodes()[0].descendants < place.nodes().size
 
-inline fn Node.in_page(page: Frozen<Piece>, index: Int, cell: Cell, start: Int) -> Node {
+  proof if place.packed_count > 0 { first_cell_is_right(place) }
+
+  if place.packed_count == 0 { return Node { piece: place.piece, start: place.start } }
+
+  cell = place.piece.cells[place.cell]
   Node {
-    piece: page,
-    start,
-    cell: u16(index),
+    piece: place.piece,
+    start: place.start,
+    cell: u16(place.cell),
     cell_id: cell.id,
     cell_rule: cell.rule,
     cell_size: cell.size,
@@ -63,27 +100,54 @@ inline fn Node.in_page(page: Frozen<Piece>, index: Int, cell: Cell, start: Int) 
 }
 
 fn Node.place(self) -> Place {
+  claim result.is_at_node() and result.nodes() == @nodes()
+
   Place { piece: @piece, start: @start, cell: @cell, packed_count: @cell_node_count }
 }
 
 // A node keeps its id for as long as it's reused, and its parser never gives that id to another.
-pub fn Node.id(self) -> Size { @piece.id + @cell_id }
+pub fn Node.id(self) -> Size {
+  claim result == @nodes()[0].id
 
-pub fn Node.rule(self) -> Str { @piece.names.value[@rule_number()] }
+  proof if @cell_node_count > 0 { first_cell_is_right(@as_place()) }
+
+  @piece.id + @cell_id
+}
+
+pub fn Node.rule(self) -> Str {
+  claim @nodes()[0].rule is some(name) and name == result
+
+  proof if @cell_node_count > 0 { first_cell_is_right(@as_place()) }
+
+  @piece.names.value[@rule_number()]
+}
 
 internal fn Node.rule_number(self) -> Size { Int(@piece.rule) + @cell_rule }
 
 pub fn Node.range(self) -> Range {
+  claim result.start == @nodes()[0].start and result.end == @nodes()[0].end
+
+  proof if @cell_node_count > 0 { first_cell_is_right(@as_place()) }
+
   Range { start: @start, end: @start + @piece.size + @cell_size }
 }
 
 // Counts this node and all the nodes inside it, in constant time.
-pub fn Node.node_count(self) -> Size { @piece.node_count + @cell_node_count }
+pub fn Node.node_count(self) -> Size {
+  claim result == @nodes().size
+
+  @piece.node_count + @cell_node_count
+}
 
 pub fn Node.children(self) -> List<Node> {
+  // Each child's nodes are a whole tree, so only one list can meet this.
+  claim result.flat_map(child => child.nodes()) == @nodes()[1..]
+
   var children = List<Node>(), walk = Walk.new(@place())
   walk.enter()
   while walk.head() is some(head) {
+    invariant children.flat_map(child => child.nodes()) + walk.nodes() == @nodes()[1..]
+
     if head.is_node {
       children.push(walk.node())
       walk.skip(head)
@@ -109,6 +173,8 @@ pub fn Node.nodes_in(self, range: Range) -> List<Node> {
 
   var pending: List<Place> = [@place()]
   while pending.pop() is some(place) {
+    invariant are_ready(pending)
+
     if place.packed_count > 0 {
       add_packed(place, wanted, edit nodes)
       continue
@@ -120,6 +186,8 @@ pub fn Node.nodes_in(self, range: Range) -> List<Node> {
     parts = place.piece.parts[..]
     end = parts.partition_point(part => place.start + part.start < wanted.end)
     for part in reverse parts[..end] {
+      invariant are_ready(pending)
+
       pending.push(part.place(place.start))
       if place.start + part.start <= wanted.start { break }
     }
@@ -128,24 +196,22 @@ pub fn Node.nodes_in(self, range: Range) -> List<Node> {
   nodes
 }
 
-fn add_packed(place: Place, wanted: Range, edit nodes: List<Node>) {
-  page = place.piece
-  cells = page.cells[..]
-  var index = place.cell, start = place.start, left = place.packed_count
-  while left > 0 and start < wanted.end {
-    cell = cells[index]
+fn add_packed(take place: Place, wanted: Range, edit nodes: List<Node>) {
+  proved require place.is_ready() and place.packed_count > 0
+
+  while place.packed_count > 0 and place.start < wanted.end {
+    invariant place.is_valid() and place.piece.kind is :page
+
+    proof first_cell_is_right(place)
+    cell = place.piece.cells[place.cell]
     if cell.is_link {
       // allow(may-not-terminate): each link has fewer nodes than the one around it, or starts later
-      add_packed(Place.at_cell(page, index, start), wanted, edit nodes)
-      left -= cell.node_count
-    } else {
-      if start + cell.size > wanted.start { nodes.push(Node.in_page(page, index, cell, start)) }
-
-      left -= 1
+      add_packed(Place.at_cell(place.piece, place.cell, place.start), wanted, edit nodes)
+    } else if place.start + cell.size > wanted.start {
+      nodes.push(Node.at(place))
     }
 
-    index += cell.step
-    start += cell.advance
+    place.drop_first_cell()
   }
 }
 
