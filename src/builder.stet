@@ -2,9 +2,9 @@
 // into a draft of a page. Sealing that turns them into parts, of which a long node can be made.
 
 import ./draft { Draft, Trail, trail_splits }
-import ./forest { Cell, Forest, Names, Piece, in_node, nodes_of }
+import ./forest { Cell, Forest, Names, Piece, are_apart, in_node, nodes_of, parts_end_by }
 import ./sheet { Sheet }
-import ./stored { Stored, shift_splits, shifted }
+import ./stored { Stored, end_by, shift_splits, shifted }
 
 // A state of the builder, which it can go back to. Each operation that has matched leaves at most
 // one forest. `tail` is where the draft's thread ends.
@@ -64,6 +64,7 @@ pub type Builder {
   claim @mark.node_count == @mark.nodes().size and @sealed_count == nodes_of(@parts).size
   claim @draft.sheet.names == @names.value and @draft.sheet.first_id == @draft_id
   claim @page_count == @pages.size and @draft.links_within(@pages)
+  claim are_apart(@parts) and @draft.trail.comes_after(nodes_of(@parts))
   claim every pub method { identical(@names, old @names) and @last_id >= old @last_id }
 
 pub spec fn Builder.nodes(self) -> [Stored] { @mark.nodes() }
@@ -160,7 +161,7 @@ pub spec fn Builder.is_drafting_since(self, mark: Mark) -> Bool { mark.node_coun
 pub inline fn Builder.pack_node(edit self, mark: Mark, rule: u8, start: Int, size: u8) -> u16 {
   spec inside = (old self).nodes_since(mark)
 
-  proved require mark.leads_to(@mark) and @is_drafting_since(mark)
+  proved require mark.leads_to(@mark) and @is_drafting_since(mark) and end_by(mark.nodes(), start)
   claim @last_id == old @last_id + 1 and @has_cells_of(old self)
   claim @extends(mark, [@newest(rule, start, size, inside)] + inside)
   claim @draft.sheet.has_contents(result, start, [@newest(rule, start, size, inside)] + inside)
@@ -208,7 +209,7 @@ pub fn Builder.is_draft_full(self) -> Bool { @draft.is_full() }
 
 // The next three add a remembered result's nodes. This is for a cell of the draft.
 pub fn Builder.add_again(edit self, cell: u16, start: Int) {
-  proved require 0 < cell < @draft.sheet.contents.size
+  proved require 0 < cell < @draft.sheet.contents.size and end_by(@nodes(), start)
   claim @extends(old @mark, shifted(old @draft.sheet.contents[cell], start))
     and @has_cells_of(old self)
 
@@ -218,6 +219,7 @@ pub fn Builder.add_again(edit self, cell: u16, start: Int) {
 // This is for nodes in a page that may be linked to.
 pub fn Builder.add_link(edit self, nodes: Forest) {
   proved require nodes.piece.is_among(@pages) and nodes.packed_count > 0
+  proved require end_by(@nodes(), nodes.start)
   claim @extends(old @mark, nodes.nodes()) and @has_cells_of(old self)
 
   link = @draft.link_to(nodes, @pages)
@@ -227,8 +229,10 @@ pub fn Builder.add_link(edit self, nodes: Forest) {
 // This is for any nodes.
 pub fn Builder.add_part(edit self, take nodes: Forest, forest_count: Int = 1) {
   require @is_sealed()
+  proved require end_by(@nodes(), nodes.start)
   claim @extends(old @mark, nodes.nodes()) and @has_cells_of(old self) and @last_id == old @last_id
 
+  proof parts_end_by(@parts, nodes.start)
   @sealed_count += nodes.node_count()
   @mark = Mark {
     forest_count: @mark.forest_count + forest_count,
@@ -241,6 +245,7 @@ pub fn Builder.add_part(edit self, take nodes: Forest, forest_count: Int = 1) {
 
 fn Builder.add_cell(edit self, cell: Cell, start: Int, own: ProofOnly<List<Stored>>) {
   proved require @draft.sheet.reads(cell, start, own) and cell.node_count == own.size > 0
+  proved require end_by(@nodes(), start)
   claim @extends(old @mark, own) and @has_cells_of(old self)
 
   @mark.forest_count += 1
@@ -297,7 +302,7 @@ pub fn Builder.close(edit self, mark: Mark, rule: u32?, start: Int, size: Int) -
   spec inside = (old self).nodes_since(mark)
 
   require @is_sealed()
-  proved require mark.leads_to(@mark)
+  proved require mark.leads_to(@mark) and end_by(mark.nodes(), start)
   claim @extends(mark, shifted(result.nodes(), start)) and @has_cells_of(old self)
   claim if rule is some(number) {
     @last_id == old @last_id + 1
@@ -324,6 +329,7 @@ pub fn Builder.close(edit self, mark: Mark, rule: u32?, start: Int, size: Int) -
 }
 
 fn Builder.node(edit self, rule: u32, take parts: List<Forest>, size: Int) -> Forest {
+  proved require are_apart(parts)
   claim identical(self, Builder { ..old self, last_id: old @last_id + 1 })
   claim result.piece.kind is :node
   claim result.nodes() == in_node(@last_id, @names.value.get(rule), size, nodes_of(parts))
@@ -333,6 +339,7 @@ fn Builder.node(edit self, rule: u32, take parts: List<Forest>, size: Int) -> Fo
 }
 
 pub fn Builder.group(edit self, take parts: List<Forest>, size: Int) -> Forest {
+  proved require are_apart(parts)
   claim @is_same_as(old self)
   claim result.nodes() == nodes_of(parts)
 
@@ -343,11 +350,16 @@ pub fn Builder.group(edit self, take parts: List<Forest>, size: Int) -> Forest {
 }
 
 fn move_all(edit parts: List<Forest>, distance: Int) {
-  claim nodes_of(parts) == shifted(nodes_of(old parts), distance)
+  proved require are_apart(parts)
+  claim nodes_of(parts) == shifted(nodes_of(old parts), distance) and are_apart(parts)
 
   for index in 0..parts.size {
     invariant parts.size == (old parts).size and identical(parts[index..], (old parts)[index..])
     invariant nodes_of(parts[..index]) == shifted(nodes_of((old parts)[..index]), distance)
+    invariant every done in 0..index {
+      parts[done].start == (old parts)[done].start + distance
+        and parts[done].nodes() == shifted((old parts)[done].nodes(), distance)
+    }
 
     proof shift_splits(nodes_of((old parts)[..index]), parts[index].nodes(), distance)
     parts[index].start += distance
@@ -356,7 +368,8 @@ fn move_all(edit parts: List<Forest>, distance: Int) {
 
 // Removes and returns the parts that come after the first `kept_count` nodes.
 fn parts_after(edit parts: List<Forest>, node_count: Int, kept_count: Int) -> List<Forest> {
-  proved require node_count == nodes_of(parts).size
+  proved require node_count == nodes_of(parts).size and are_apart(parts)
+  claim are_apart(parts) and are_apart(result)
   claim nodes_of(parts) + nodes_of(result) == nodes_of(old parts)
     and nodes_of(parts).size == kept_count
 

@@ -1,6 +1,7 @@
 // Finds the nodes that are in only one of two trees, without looking inside those that they share.
 
 import ./forest { Forest }
+import ./stored { are_nested }
 import ./tree { Node }
 import ./unedited { Unedited }
 import ./walk { Head, Walk }
@@ -14,6 +15,8 @@ pub data Replaced {
 // Both trees have to come from one parser. A node that they share covers the same unedited text in
 // both, so two walks that keep in step reach it together.
 pub fn between(before: Forest, after: Forest, unedited: Unedited) -> Replaced {
+  proved require are_nested(before.nodes()) and are_nested(after.nodes())
+
   var replaced = Replaced { removed: [], added: [] }, runs = unedited.by_old_position()
   var old_walk = Walk.new(before.place(0)), new_walk = Walk.new(after.place(0))
   while old_walk.head() is some(old_head) and new_walk.head() is some(new_head) {

@@ -3,11 +3,14 @@
 
 part proofs/draft
 
-import ./forest { Cell, Forest, Piece, are_sources_of, is_page_of, nodes_of }
-import ./sheet as sheets {
-  Sheet, Step, Thread, cell_is_right, follow, sheet_stays_right, thread_stays, threads_join,
+import ./forest {
+  Cell, Forest, Piece, are_apart, are_sources_of, is_page_of, nodes_of, parts_end_by,
 }
-import ./stored { Stored, shifted }
+import ./sheet as sheets {
+  Sheet, Step, Thread, cell_is_right, follow, own_nodes_start_in_cell, sheet_stays_right,
+  thread_stays, threads_join,
+}
+import ./stored { Stored, end_by, shifted }
 
 // A forest is only packed if it lies within this many cells, so that its steps fit their field.
 const max_span = 127
@@ -35,7 +38,7 @@ pub type Draft {
   claim are_steps(@slots, @sheet.steps) and has_trail(@slots, @sheet.steps, @trail)
 
 // An outermost cell on the thread, the last cell inside it, and their nodes.
-pub spec data Top { slot: Int, last: Int, nodes: List<Stored> }
+pub spec data Top { slot: Int, start: Int, last: Int, nodes: List<Stored> }
 
 // The thread as it was at one time. `open` has the slots on it that it can be cut back to.
 pub spec data Trail { tops: List<Top>, open: List<Int> }
@@ -100,9 +103,11 @@ pub inline fn Draft.add_node(
 
   proved require earlier.leads_to(@trail) and before == earlier.tail() and tail == @trail.tail()
   proved require @sheet.reads(cell, start, own) and own.size > 0 and cell.node_count == nodes.size
+  proved require end_by(earlier.nodes(), start)
   claim earlier.leads_to(@trail)
     and tail == @trail.tail()
     and @trail.nodes() == earlier.nodes() + nodes
+  claim @trail.adds_top(earlier, start)
   claim @has_grown_from(old self) and @sheet.has_contents(result, start, nodes)
 
   @settle(earlier)
@@ -119,10 +124,15 @@ pub inline fn Draft.add_node(
   spec step = Step { cell, start, own, next: if tail == slot { 0 } else { next } }
   @sheet = proof_only(@sheet.with_cell(step, nodes))
   @trail = proof_only(
-    Trail { tops: earlier.tops + [Top { slot, last: tail, nodes }], open: earlier.open + [tail] }
+    Trail {
+      tops: earlier.tops + [Top { slot, start, last: tail, nodes }],
+      open: earlier.open + [tail],
+    }
   )
 
   proof {
+    own_nodes_start_in_cell(old @sheet, cell, start, own)
+    tops_end_by(earlier.tops, start)
     if tail != slot {
       thread_stays(settled.sheet.steps, @sheet.steps, next, nodes.size - own.size)
     }
@@ -162,6 +172,7 @@ pub inline fn Draft.add_group(
 
   spec step = Step { cell, start, own: nodes, next: 0 }
   @sheet = proof_only(@sheet.with_cell(step, nodes))
+  proof own_nodes_start_in_cell(settled.sheet, cell, start, nodes)
   proof new_cell_is_right(settled.sheet, step, nodes)
   proof trail_stays(settled.slots, settled.sheet.steps, @trail, @trail, @slots, @sheet.steps)
   u16(@slots.size - 1)
@@ -211,10 +222,11 @@ pub fn Draft.append(
   proved require tail == @trail.tail()
     and @sheet.reads(cell, start, own)
     and cell.node_count == own.size > 0
+  proved require end_by(@trail.nodes(), start)
   claim (old @trail).leads_to(@trail)
     and tail == @trail.tail()
     and @trail.nodes() == (old @trail).nodes() + own
-  claim @has_grown_from(old self)
+  claim @has_grown_from(old self) and @trail.adds_top(old @trail, start)
 
   before = tail
   _ = @add_node(cell, start, before, edit tail, proof_only(@trail), own)
@@ -223,18 +235,24 @@ pub fn Draft.append(
 // Adds a forest for each outermost cell, once the draft has become `page`.
 pub fn Draft.add_outermost(self, page: Frozen<Piece>, node_count: Int, edit parts: List<Forest>) {
   proved require page.kind is :page and page.sheet == @sheet and node_count == @trail.nodes().size
-  claim nodes_of(parts) == nodes_of(old parts) + @trail.nodes()
+  proved require are_apart(parts) and @trail.comes_after(nodes_of(parts))
+  claim nodes_of(parts) == nodes_of(old parts) + @trail.nodes() and are_apart(parts)
 
   var slot = @slots[0].next, left = node_count
   spec var done = 0
   while left > 0 {
     invariant 0 <= done <= @trail.tops.size and left == nodes_of_tops(@trail.tops[done..]).size
     invariant if done < @trail.tops.size { slot == @trail.tops[done].slot }
+    invariant are_apart(parts) and every later in done..@trail.tops.size {
+      end_by(nodes_of(parts), @trail.tops[later].start)
+    }
+
     invariant nodes_of(parts) + nodes_of_tops(@trail.tops[done..])
       == nodes_of(old parts) + @trail.nodes()
 
     proof cell_is_right(@sheet, slot)
     prove @trail.tops[done..] == [@trail.tops[done]] + @trail.tops[done + 1..]
+    proof parts_end_by(parts, @slots[slot].start)
     parts.push(Forest.at_cell(page, slot, @slots[slot].start))
     left -= @slots[slot].cell.node_count
     slot = @slots[@slots[slot].last].next

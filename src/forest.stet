@@ -4,7 +4,7 @@
 // A long node is a piece of its own. Short ones, which are nearly all, are cells in a shared page.
 
 import ./sheet { Sheet, cell_is_right, follow, shorter_thread_is_a_prefix }
-import ./stored { Stored, first_tree, shift_splits, shifted }
+import ./stored { Stored, end_by, shifted }
 
 pub type Names = Frozen<List<Text>>
 
@@ -28,6 +28,9 @@ pub type Piece {
   pub readonly sheet: ProofOnly<Sheet> = proof_only(Sheet.empty([], 0)),
 }
   claim @node_count == @nodes.size
+  claim if @kind is not :page {
+    are_apart(@parts) and @nodes.size > 0 and @nodes[0].start >= 0
+  }
   claim if @kind is :group { @nodes == nodes_of(@parts) }
   claim if @kind is :node {
     @nodes == in_node(@id, @names.value.get(@rule), @size, nodes_of(@parts))
@@ -40,6 +43,17 @@ pub type Piece {
       and @sheet.first_id == @id
       and is_page_of(@sheet, @cells, @parts)
   }
+
+// Whether each part starts after the nodes before it have ended.
+pub spec fn are_apart(parts: [Forest]) -> Bool {
+  every later in 0..parts.size {
+    every index in 0..later { end_by(parts[index].nodes(), parts[later].start) }
+  }
+}
+
+pub proof fn parts_end_by(parts: [Forest], at: Int) {
+  claim end_by(nodes_of(parts), at) == every part in parts { end_by(part.nodes(), at) }
+}
 
 pub spec fn in_node(id: Int, rule: Text?, size: Int, inside: [Stored]) -> [Stored] {
   [Stored { id, rule, start: 0, end: size, descendants: inside.size }] + inside
@@ -65,6 +79,7 @@ pub fn Piece.node(
   size: Size,
   take parts: List<Forest>,
 ) -> Piece {
+  proved require are_apart(parts)
   claim result.kind is :node
   claim result.nodes == in_node(id, names.value.get(rule), size, nodes_of(parts))
 
@@ -75,9 +90,12 @@ pub fn Piece.node(
 }
 
 pub fn Piece.group(names: Names, serial: Size, size: Size, take parts: List<Forest>) -> Piece {
+  require parts.size > 0
+  proved require are_apart(parts)
   claim result.kind is :group and result.nodes == nodes_of(parts)
 
   node_count = count_nodes(parts)
+  prove nodes_of(parts) == parts[0].nodes() + nodes_of(parts[1..])
   nodes: ProofOnly<List<Stored>> = proof_only(nodes_of(parts))
   Piece { names, kind: :group, serial, size, node_count, parts, nodes }
 }
@@ -153,6 +171,10 @@ pub spec fn is_in_piece(piece: Piece, cell: Int, packed_count: Int) -> Bool {
 // The nodes at some place in a piece.
 pub spec fn nodes_at(piece: Piece, cell: Int, packed_count: Int, start: Int) -> [Stored] {
   claim if is_in_piece(piece, cell, packed_count) { result.size == piece.nodes.size + packed_count }
+  claim if is_in_piece(piece, cell, packed_count)
+      and (packed_count > 0 or piece.kind is not :page) {
+    result.size > 0 and result[0].start >= start
+  }
 
   if packed_count == 0 { return shifted(piece.nodes, start) }
   first = piece.sheet.steps.get(cell) else return []
@@ -191,7 +213,7 @@ pub fn Forest.of(take piece: Frozen<Piece>) -> Forest {
 pub fn Forest.at_cell(page: Frozen<Piece>, index: u16, start: Int) -> Forest {
   proved require page.has_cell(index)
   claim result.nodes() == shifted(page.sheet.contents[index], start)
-  claim result.piece.kind is :page and result.packed_count > 0
+  claim result.piece.kind is :page and result.packed_count > 0 and result.start >= start
   claim identical(result.piece, page)
     or any source in page.parts { identical(source.piece, result.piece) }
 
@@ -211,7 +233,7 @@ pub fn Forest.node_count(self) -> Size {
 }
 
 pub fn Forest.moved(self, distance: Int) -> Forest {
-  claim result.nodes() == shifted(@nodes(), distance)
+  claim result.nodes() == shifted(@nodes(), distance) and result.start == @start + distance
 
   Forest { ..self, start: @start + distance }
 }
@@ -273,6 +295,7 @@ pub inline fn Place.at_cell(page: Frozen<Piece>, index: Int, start: Int) -> Plac
   claim if page.has_cell(index) {
     result.is_valid()
       and result.packed_count > 0
+      and result.start >= start
       and result.nodes() == shifted(page.sheet.contents[index], start)
       and (identical(result.piece, page)
         or any source in page.parts { identical(source.piece, result.piece) })

@@ -20,7 +20,7 @@ import ./pages { no_page }
 import ./plan { Finish, Plan, Point, Trial, acts_alike, finish, point_moves_twice }
 import ./program { Op, Program }
 import ./shorts { Short, key_count, max_examined, mismatch }
-import ./stored { Stored, shifted }
+import ./stored { Stored, end_by, shifted }
 import ./stretches
 import ./terminals
 import ./traits { fixed_holds, is_fixed, repeat_matches }
@@ -451,7 +451,9 @@ inline fn Machine.reuse_short(
 ) {
   spec fact = short.fact(old cursor.at)
 
-  proved require @is_sound(input) and input.bears_out(fact, @known) and cursor.at <= cursor.reach
+  proved require @is_sound(input)
+    and input.bears_out(fact, @known)
+    and @frame(0, cursor).is_in(input)
   proved require @memo.block.can_hold(short, cursor.at - @memo.scope().start, @memo.scope())
   claim @continues(old self, input) and @has_reused(fact, old self, old cursor, cursor, input)
 
@@ -464,6 +466,7 @@ inline fn Machine.reuse_short(
 
 fn Machine.reuse_packed(edit self, short: Short, start: Int, input: ProofOnly<Input>) {
   proved require @is_sound(input) and has_all(@known, shifted(short.nodes, start))
+  proved require end_by(@builder.nodes(), start)
   proved require short.page != no_page and @memo.block.pages.have_nodes_of(short, @memo.ledger)
   claim @continues(old self, input)
     and @builder.extends(old @builder.mark, shifted(short.nodes, start))
@@ -481,6 +484,7 @@ fn Machine.reuse_packed(edit self, short: Short, start: Int, input: ProofOnly<In
 
 inline fn Machine.add_packed(edit self, nodes: Forest, input: ProofOnly<Input>) {
   proved require @is_sound(input) and has_all(@known, nodes.nodes())
+  proved require end_by(@builder.nodes(), nodes.start)
   proved require nodes.piece.is_among(@builder.pages) and nodes.packed_count > 0
   claim @continues(old self, input) and @builder.extends(old @builder.mark, nodes.nodes())
 
@@ -492,7 +496,9 @@ inline fn Machine.add_packed(edit self, nodes: Forest, input: ProofOnly<Input>) 
 inline fn Machine.reuse(edit self, entry: Entry, edit cursor: Cursor, input: ProofOnly<Input>) {
   spec fact = entry.fact(old cursor.at)
 
-  proved require @is_sound(input) and input.bears_out(fact, @known) and cursor.at <= cursor.reach
+  proved require @is_sound(input)
+    and input.bears_out(fact, @known)
+    and @frame(0, cursor).is_in(input)
   claim @continues(old self, input) and @has_reused(fact, old self, old cursor, cursor, input)
 
   tally = entry.tally(@memo.revision)
@@ -573,7 +579,7 @@ inline fn Machine.remember_short(
 ) -> Bool {
   spec found = if makes_node { inner.in_node(state.op) } else { inner }
 
-  proved require @is_sound(input) and @has_found(inner, frame, end, input)
+  proved require @is_sound(input) and frame.is_in(input) and @has_found(inner, frame, end, input)
   proved require can_remember(input, state, makes_node, frame.cursor.at, inner)
   claim @continues(old self, input)
     and @has_found(if result { found } else { inner }, frame, end, input)
@@ -625,7 +631,7 @@ fn Machine.remember_long(
 ) {
   spec found = if makes_node { inner.in_node(state.op) } else { inner }
 
-  proved require @is_sound(input) and @has_found(inner, frame, end, input)
+  proved require @is_sound(input) and frame.is_in(input) and @has_found(inner, frame, end, input)
   proved require can_remember(input, state, makes_node, frame.cursor.at, inner)
   claim @continues(old self, input) and @has_found(found, frame, end, input)
 
@@ -666,7 +672,7 @@ fn Machine.remember(edit self, key: u32, at: Int, take outcome: Outcome, input: 
 
 // Returns the nodes since the mark, counted from `start`.
 fn Machine.group(edit self, mark: Mark, start: Int, size: Int, input: ProofOnly<Input>) -> Forest? {
-  proved require @is_sound(input) and mark.leads_to(@builder.mark)
+  proved require @is_sound(input) and mark.leads_to(@builder.mark) and end_by(mark.nodes(), start)
   claim @continues(old self, input) and @builder.nodes() == old @builder.nodes()
   claim @builder.extends(mark, shifted(nodes_in(result), start))
 
@@ -677,6 +683,7 @@ fn Machine.group(edit self, mark: Mark, start: Int, size: Int, input: ProofOnly<
 
 fn Machine.add_part(edit self, take nodes: Forest, forest_count: Int, input: ProofOnly<Input>) {
   proved require @is_sound(input) and has_all(@known, nodes.nodes())
+  proved require end_by(@builder.nodes(), nodes.start)
   claim @continues(old self, input) and @builder.extends(old @builder.mark, nodes.nodes())
 
   _ = @seal(input)

@@ -150,13 +150,16 @@ pub fn Parser.tree(self) -> Tree {
     is_char_at(@text, error.at, max(fresh.size, fresh.examined - 1))
   }
 
-  Tree { top: top_of(@outcome, @text, @grammar.names) }
+  proof definition.meaning_holds_its_spans(@grammar.program.value, 0, @text.bytes, 0)
+  proof truth.nodes_are_as_spans(@grammar.names.value, nodes_in(@outcome.nodes), fresh)
+  Tree.new(top_of(@outcome, @text, @grammar.names))
 }
 
 // There's only a root if the start rule matched the whole text.
 fn top_of(outcome: Outcome, text: Str, names: Names) -> Top {
   claim (result is :root(_)) == (outcome.is_match and outcome.size == text.size)
   claim if result is :root(root) and text.size > 0 { root.nodes() == nodes_in(outcome.nodes) }
+  claim if result is :root(root) and text.size == 0 { root.nodes().size == 1 }
   claim if result is :error(error) {
     is_char_at(text, error.at, max(outcome.size, outcome.examined - 1))
   }

@@ -17,6 +17,8 @@ pub spec fn follow(steps: [Step], first: Int, count: Int) -> Thread {
     or 0 < result.last < steps.size
       and 0 < first < steps.size
       and result.nodes.size == count
+      and count > 0
+      and result.nodes[0].start >= steps[first].start
       and 1 <= steps[first].own.size <= steps[first].cell.node_count <= count
 
   if not 0 < first < steps.size { return Thread { nodes: [], last: 0 } }
@@ -25,6 +27,7 @@ pub spec fn follow(steps: [Step], first: Int, count: Int) -> Thread {
     return Thread { nodes: [], last: 0 }
   }
 
+  if step.own[0].start < step.start { return Thread { nodes: [], last: 0 } }
   if step.own.size == count { return Thread { nodes: step.own, last: first } }
   rest = follow(steps, step.next, count - step.own.size)
   Thread { nodes: step.own + rest.nodes, last: rest.last }
@@ -81,6 +84,11 @@ pub spec fn Sheet.reads(self, cell: Cell, start: Int, own: [Stored]) -> Bool {
       start + cell.size,
       own,
     )
+}
+
+pub proof fn own_nodes_start_in_cell(sheet: Sheet, cell: Cell, start: Int, own: [Stored]) {
+  require sheet.reads(cell, start, own)
+  claim own.size > 0 and own[0].start >= start
 }
 
 pub spec fn Sheet.is_right_at(self, index: Int) -> Bool {

@@ -22,6 +22,35 @@ pub spec fn first_tree(nodes: [Stored]) -> [Stored] {
   nodes[..max(0, min(first.descendants + 1, nodes.size))]
 }
 
+pub spec fn end_by(nodes: [Stored], at: Int) -> Bool {
+  every node in nodes { node.end <= at }
+}
+
+// Whether they're in the text's order, and each covers its descendants. Only a root can be empty.
+pub spec fn are_nested(nodes: [Stored]) -> Bool {
+  opaque
+
+  every later in 0..nodes.size {
+    (nodes[later].start < nodes[later].end or nodes.size == 1) and every index in 0..later {
+      nodes[index].start <= nodes[later].start
+        and (later > index + nodes[index].descendants or nodes[later].end <= nodes[index].end)
+    }
+  }
+}
+
+pub proof fn part_is_nested(nodes: [Stored], start: Int, end: Int) {
+  require are_nested(nodes), 0 <= start <= end <= nodes.size
+  claim are_nested(nodes[start..end])
+}
+
+pub proof fn halves_are_nested(first: [Stored], second: [Stored]) {
+  require are_nested(first + second)
+  claim are_nested(first) and are_nested(second)
+
+  part_is_nested(first + second, 0, first.size)
+  part_is_nested(first + second, first.size, first.size + second.size)
+}
+
 pub proof fn shift_splits(first: [Stored], second: [Stored], distance: Int) {
   claim shifted(first + second, distance) == shifted(first, distance) + shifted(second, distance)
 }

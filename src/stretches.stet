@@ -4,13 +4,13 @@
 
 import ./builder { Builder }
 import ./entries { Entry, Tally }
-import ./forest { nodes_in, nodes_of }
+import ./forest { Forest, nodes_in }
 import ./ledger { Fact }
-import ./meaning { stretches_join }
+import ./meaning { result_holds_its_spans, stretches_join }
 import ./memo { Memo }
 import ./outcome { Outcome }
-import ./stored { Stored, shift_splits, shifted }
-import ./truth { Input, fact_is_added, fact_is_true, spans_split }
+import ./stored { Stored, end_by, shift_splits, shifted }
+import ./truth { Input, fact_is_added, fact_is_true, nodes_are_as_spans, spans_split }
 
 // An entry, where it starts, and how many stretches come before it in its row.
 data Found { entry: Entry, start: Size, rank: Size }
@@ -86,6 +86,9 @@ fn join(
   first = join(row[..split], row[split].rank, revision, edit memo, edit builder, input, known)
   second = join(row[split..], end_rank, revision, edit memo, edit builder, input, known)
 
+  spec found = input.meaning_of(first.fact(row[0].start))
+  proof result_holds_its_spans(input.program, input.op_of(key), input.text, row[0].start, found)
+  proof nodes_are_as_spans(input.names, nodes_in(first.outcome.nodes), found)
   outcome = both(first.outcome, second.outcome, edit builder)
   (a, b) = (first.tally(revision), second.tally(revision))
   tally = Tally {
@@ -109,6 +112,7 @@ fn join(
 }
 
 fn both(first: Outcome, second: Outcome, edit builder: Builder) -> Outcome {
+  proved require end_by(nodes_in(first.nodes), first.size)
   claim builder.is_same_as(old builder)
     and result.is_match
     and result.size == first.size + second.size
@@ -117,7 +121,7 @@ fn both(first: Outcome, second: Outcome, edit builder: Builder) -> Outcome {
     == nodes_in(first.nodes) + shifted(nodes_in(second.nodes), first.size)
 
   size = first.size + second.size
-  later = second.nodes.map(nodes => nodes.moved(first.size))
+  later: Forest? = if second.nodes is some(nodes) { nodes.moved(first.size) } else { none }
   nodes = if first.nodes is some(left) and later is some(right) {
     builder.group([left, right], size)
   } else {

@@ -1,8 +1,15 @@
 // Trees and nodes as callers see them, with rule names and positions in the text.
 
-import ./forest { Forest, Piece, Place, first_cell_is_right, is_in_piece, nodes_at }
-import ./stored { Stored, first_tree }
-import ./walk { Walk, are_ready }
+part proofs/tree
+
+import ./forest {
+  Forest, Piece, Place, are_apart, first_cell_is_right, is_in_piece, nodes_at, nodes_of,
+  parts_end_by,
+}
+import ./stored {
+  Stored, are_nested, first_tree, halves_are_nested, part_is_nested, shift_splits, shifted,
+}
+import ./walk { Walk, are_ready, nodes_left, push_parts }
 
 // The bytes from `start` up to but not including `end`.
 pub data Range { start: Int, end: Int }
@@ -18,7 +25,14 @@ SyntaxError is Shown {
 pub type Top = root(Forest) | error(SyntaxError)
 
 // The parse of one version of a text. It's cheap to copy, and later edits don't change it.
-pub type Tree { internal top: Top }
+pub type Tree { internal readonly top: Top }
+  claim if @top is :root(root) { are_nested(root.nodes()) }
+
+internal fn Tree.new(take top: Top) -> Tree {
+  proved require if top is :root(root) { are_nested(root.nodes()) }
+
+  Tree { top }
+}
 
 // Returns the start rule's node, which covers the whole text.
 pub fn Tree.root(self) -> Node fails SyntaxError {
@@ -53,6 +67,7 @@ pub type Node {
   cell_node_count: u8 = 0,
 }
   claim is_in_piece(@piece.value, @cell, @cell_node_count)
+  claim are_nested(nodes_at(@piece.value, @cell, @cell_node_count, @start))
   claim if @cell_node_count == 0 {
     @piece.kind is :node and @cell_id == 0 and @cell_rule == 0 and @cell_size == 0
   } else {
@@ -79,12 +94,13 @@ spec fn Node.as_place(self) -> Place {
 
 // Returns a forest's first node. The forest can't begin with a group or a link.
 internal inline fn Node.at(place: Place) -> Node {
-  proved require place.is_at_node()
+  proved require place.is_at_node() and are_nested(place.nodes())
   claim result.nodes() == first_tree(place.nodes())
     and place.nodes()[0].descendants < place.nodes().size
 
   proof if place.packed_count > 0 { first_cell_is_right(place) }
 
+  proof part_is_nested(place.nodes(), 0, first_tree(place.nodes()).size)
   if place.packed_count == 0 { return Node { piece: place.piece, start: place.start } }
 
   cell = place.piece.cells[place.cell]
@@ -159,12 +175,18 @@ pub fn Node.children(self) -> List<Node> {
   children
 }
 
+internal spec fn heads_of(nodes: [Node]) -> [Stored] { nodes.map(node => node.nodes()[0]) }
+
 // Returns the nodes from this one down that have a byte in `range`. They come in the text's order,
 // with each parent before its children.
 pub fn Node.nodes_in(self, range: Range) -> List<Node> {
+  claim heads_of(result)
+    == @nodes().filter(node => max(node.start, range.start) < min(node.end, range.end))
+
   var nodes = List<Node>()
   own = @range()
   wanted = Range { start: max(own.start, range.start), end: min(own.end, range.end) }
+  proof range_can_be_narrowed(@nodes(), range, wanted)
   if wanted.start >= wanted.end { return nodes }
 
   // There's usually room for all, if the nodes are spread evenly.
@@ -173,36 +195,73 @@ pub fn Node.nodes_in(self, range: Range) -> List<Node> {
 
   var pending: List<Place> = [@place()]
   while pending.pop() is some(place) {
-    invariant are_ready(pending)
+    invariant are_ready(pending) and every each in pending { are_nested(each.nodes()) }
+    invariant heads_of(nodes) + overlapping(nodes_left(pending), wanted)
+      == overlapping(@nodes(), wanted)
 
     if place.packed_count > 0 {
       add_packed(place, wanted, edit nodes)
-      continue
-    }
-
-    if place.start + place.piece.size <= wanted.start { continue }
-    if place.piece.kind is :node { nodes.push(Node.at(place)) }
-
-    parts = place.piece.parts[..]
-    end = parts.partition_point(part => place.start + part.start < wanted.end)
-    for part in reverse parts[..end] {
-      invariant are_ready(pending)
-
-      pending.push(part.place(place.start))
-      if place.start + part.start <= wanted.start { break }
+    } else {
+      add_piece(place, wanted, edit nodes, edit pending)
     }
   }
 
   nodes
 }
 
-fn add_packed(take place: Place, wanted: Range, edit nodes: List<Node>) {
-  proved require place.is_ready() and place.packed_count > 0
+// Adds a long node if it's wanted, and leaves those of its parts, or a group's, that may be.
+inline fn add_piece(
+  place: Place,
+  wanted: Range,
+  edit nodes: List<Node>,
+  edit pending: List<Place>,
+) {
+  from place
 
+  proved require place.is_ready() and place.packed_count == 0 and are_nested(place.nodes())
+  proved require are_ready(pending) and every each in pending { are_nested(each.nodes()) }
+  claim are_ready(pending) and every each in pending { are_nested(each.nodes()) }
+  claim heads_of(nodes) + overlapping(nodes_left(pending), wanted)
+    == heads_of(old nodes)
+      + overlapping(place.nodes(), wanted)
+      + overlapping(nodes_left(old pending), wanted)
+
+  parts = place.piece.parts[..]
+  spec inside = shifted(nodes_of(parts), place.start)
+  spec own = place.nodes()[..if place.piece.kind is :node { 1 } else { 0 }]
+  prove place.nodes() == own + inside
+  proof halves_are_nested(own, inside)
+  if place.piece.kind is :node {
+    if place.start >= wanted.end or place.start + place.piece.size <= wanted.start {
+      proof none_overlaps(place.nodes(), wanted)
+      return
+    }
+
+    nodes.push(Node.at(place))
+  }
+
+  end = parts.partition_point(part => place.start + part.start < wanted.end)
+  first = parts[..end].find_last_where(part => place.start + part.start <= wanted.start) else 0
+  proof other_parts_are_unwanted(parts, place.start, first, end, wanted)
+  push_parts(parts[first..end], place.start, edit pending)
+}
+
+fn add_packed(take place: Place, wanted: Range, edit nodes: List<Node>) {
+  proved require place.is_ready() and place.packed_count > 0 and are_nested(place.nodes())
+  claim heads_of(nodes) == heads_of(old nodes) + overlapping(place.nodes(), wanted)
+
+  spec all = place.nodes()
   while place.packed_count > 0 and place.start < wanted.end {
-    invariant place.is_valid() and place.piece.kind is :page
+    invariant place.is_valid() and place.piece.kind is :page and are_nested(place.nodes())
+    invariant heads_of(nodes) + overlapping(place.nodes(), wanted)
+      == heads_of(old nodes) + overlapping(all, wanted)
 
     proof first_cell_is_right(place)
+    spec own = place.nodes()[..place.own_count()]
+    spec rest = place.nodes()[place.own_count()..]
+    spec before = heads_of(nodes)
+    prove place.nodes() == own + rest
+    proof halves_are_nested(own, rest)
     cell = place.piece.cells[place.cell]
     if cell.is_link {
       // allow(may-not-terminate): each link has fewer nodes than the one around it, or starts later
@@ -211,8 +270,11 @@ fn add_packed(take place: Place, wanted: Range, edit nodes: List<Node>) {
       nodes.push(Node.at(place))
     }
 
+    prove heads_of(nodes) == before + overlapping(own, wanted)
     place.drop_first_cell()
   }
+
+  proof none_overlaps(place.nodes(), wanted)
 }
 
 // Writes a node and all that's inside it without their ids, as in "(sum 0..3 (term 0..1))".

@@ -2,10 +2,10 @@
 
 import ./automaton { Automaton }
 import ./ledger { Fact, Ledger }
-import ./meaning as definition { Meaning, Span, is_result, meaning, moved }
+import ./meaning as definition { Meaning, Span, holds_its_spans, is_result, meaning, moved }
 import ./numbering { has_all }
 import ./program { Program }
-import ./stored { Stored, shifted }
+import ./stored { Stored, are_nested, end_by, shifted }
 
 // All that a parse reads. The names are by operation.
 pub spec data Input { program: Program, names: List<Text>, automaton: Automaton, text: List<u8> }
@@ -35,6 +35,13 @@ pub proof fn spans_split(names: [Text], first: [Stored], second: [Stored]) {
 pub proof fn spans_move(names: [Text], nodes: [Stored], distance: Int) {
   about spans_of(names, shifted(nodes, distance))
   claim spans_of(names, shifted(nodes, distance)) == moved(spans_of(names, nodes), distance)
+}
+
+pub proof fn nodes_are_as_spans(names: [Text], nodes: [Stored], found: Meaning) {
+  require spans_of(names, nodes) == found.spans, holds_its_spans(found)
+  claim are_nested(nodes) and end_by(nodes, found.size)
+
+  prove every index in 0..nodes.size { found.spans[index] == span_of(names, nodes[index]) }
 }
 
 pub spec fn Input.meaning_of(self, fact: Fact) -> Meaning {

@@ -1,7 +1,9 @@
 // Goes through a forest in the text's order, and only looks inside what it's told to.
 
 import ./forest { Forest, Place, first_cell_is_right, is_in_piece, nodes_of }
-import ./stored { Stored, first_tree, shift_splits, shifted }
+import ./stored {
+  Stored, are_nested, first_tree, halves_are_nested, part_is_nested, shift_splits, shifted,
+}
 import ./tree { Node }
 
 // The node or group that a walk has reached. A group's id is its serial number.
@@ -10,6 +12,7 @@ pub data Head { start: Size, is_node: Bool, id: Size, node_count: Size }
 // What's left to visit is in reverse, at its positions in the text. The next is never a link.
 pub type Walk { pending: List<Place> }
   claim are_ready(@pending) and @pending.last()?.is_at_link() != true
+  claim are_nested(nodes_left(@pending))
 
 pub spec fn are_ready(pending: [Place]) -> Bool {
   every place in pending { place.is_ready() }
@@ -39,7 +42,7 @@ pub spec fn Walk.is_at(self, head: Head) -> Bool {
 }
 
 pub fn Walk.new(take node: Place) -> Walk {
-  proved require node.is_ready()
+  proved require node.is_ready() and are_nested(node.nodes())
   claim result.nodes() == node.nodes() and if node.is_at_node() { result.is_at_node() }
 
   var pending = List<Place>()
@@ -69,6 +72,10 @@ pub inline fn Walk.node(self) -> Node {
   proved require @is_at_node()
   claim result.nodes() == first_tree(@nodes())
 
+  proof halves_are_nested(
+    @pending[@pending.size - 1].nodes(),
+    nodes_left(@pending[..@pending.size - 1]),
+  )
   Node.at(@pending[@pending.size - 1])
 }
 
@@ -77,6 +84,7 @@ pub fn Walk.skip(edit self, head: Head) {
   proved require @is_at(head)
   claim @nodes() == (old self).nodes()[head.node_count..]
 
+  proof part_is_nested(@nodes(), head.node_count, @nodes().size)
   var rest = @pending.pop() else panic("there's a head")
   later_count = rest.packed_count - head.node_count
   if later_count > 0 {
@@ -100,6 +108,7 @@ pub fn Walk.skip(edit self, head: Head) {
 pub inline fn Walk.enter(edit self) {
   claim @nodes() == (old self).nodes()[if (old self).is_at_node() { 1 } else { 0 }..]
 
+  proof if @nodes().size > 0 { part_is_nested(@nodes(), 1, @nodes().size) }
   edit place = @pending[@pending.size - 1]
   proof if place.packed_count > 0 { first_cell_is_right(place) }
   if place.packed_count > 1 {
@@ -115,16 +124,30 @@ pub inline fn push_parts(parts: [Forest], origin: Int, edit pending: List<Place>
   from parts
 
   proved require are_ready(pending)
+  claim has_parts_after(pending, old pending, parts, origin)
   claim are_ready(pending)
     and nodes_left(pending) == shifted(nodes_of(parts), origin) + nodes_left(old pending)
 
   for index, part in reverse parts {
+    invariant has_parts_after(pending, old pending, parts, origin)
     invariant are_ready(pending)
       and nodes_left(pending) == shifted(nodes_of(parts[index..]), origin) + nodes_left(old pending)
 
     prove parts[index..] == [part] + parts[index + 1..]
     proof shift_splits(part.nodes(), nodes_of(parts[index + 1..]), origin)
     pending.push(part.place(origin))
+  }
+}
+
+// Whether each place that has been added has the nodes of one of these parts.
+pub spec fn has_parts_after(
+  pending: [Place],
+  earlier: [Place],
+  parts: [Forest],
+  origin: Int,
+) -> Bool {
+  earlier.is_prefix_of(pending) and every index in earlier.size..pending.size {
+    any part in parts { pending[index].nodes() == shifted(part.nodes(), origin) }
   }
 }
 

@@ -59,6 +59,7 @@ spec fn Course.is_right(self, input: Input) -> Bool {
   opaque
 
   decreases @frames.size + @repetitions.size
+  claim if result { @now.is_past_its_nodes() }
   claim if result {
     @now.state < input.automaton.states.size and 0 <= @now.cursor.at <= input.text.size
   }
@@ -67,6 +68,7 @@ spec fn Course.is_right(self, input: Input) -> Bool {
     return false
   }
 
+  if not @now.is_past_its_nodes() { return false }
   goal = @now.goal(input)
   match goal.action {
     :succeed | :give_up => {
@@ -146,6 +148,7 @@ proof fn course_begins(input: Input, course: Course) {
 
 proof fn same_goal_keeps_course(input: Input, course: Course, now: Frame) {
   require course.is_right(input), now.goal(input) == course.now.goal(input)
+  require now.is_past_its_nodes()
   require course.now.mark.leads_to(now.mark) or identical(course.now.mark, now.mark)
   require now.state < input.automaton.states.size, 0 <= now.cursor.at <= input.text.size
   claim Course { ..course, now }.is_right(input)
@@ -199,6 +202,8 @@ proof fn op_keeps_course(input: Input, course: Course, now: Frame) {
   claim Course { ..course, now }.is_right(input)
 
   state_is_wired(input, course)
+  definition.meaning_holds_its_spans(input.program, state.op, input.text, course.now.cursor.at)
+  result_is_passed(input, course.now, now, found)
   same_goal_keeps_course(input, course, now)
 }
 
@@ -253,6 +258,8 @@ proof fn frame_begins(input: Input, course: Course, now: Frame) {
     course.now.mark.leads_to(now.mark),
     now.point(input) == course.now.body_start(input)
 
+  require now.is_past_its_nodes()
+
   claim later.is_right(input)
 
   state_is_wired(input, course)
@@ -305,6 +312,10 @@ proof fn item_begins(input: Input, course: Course, repetition: Repetition, now: 
 
   state_is_wired(input, course)
   body_begins(input, course, now)
+  definition.result_holds_its_spans(
+    input.program, state.op, input.text, course.now.cursor.at, repetition.items,
+  )
+  result_is_passed(input, course.now, now, repetition.items)
   prove later.before_repetition() == course
   unfold later.is_right(input)
 }

@@ -2,6 +2,19 @@ part of draft
 
 spec fn nodes_of_tops(tops: [Top]) -> [Stored] { tops.flat_map(top => top.nodes) }
 
+proof fn tops_end_by(tops: [Top], at: Int) {
+  require end_by(nodes_of_tops(tops), at)
+  claim every top in tops { end_by(top.nodes, at) }
+}
+
+pub spec fn Trail.comes_after(self, nodes: [Stored]) -> Bool {
+  every top in @tops { end_by(nodes, top.start) }
+}
+
+pub spec fn Trail.adds_top(self, earlier: Trail, start: Int) -> Bool {
+  @tops.size == earlier.tops.size + 1 and @tops[earlier.tops.size].start == start
+}
+
 pub proof fn trail_splits(earlier: Trail, trail: Trail) {
   require earlier.leads_to(trail)
   claim trail.nodes() == earlier.nodes() + trail.nodes_since(earlier)
@@ -30,6 +43,7 @@ spec fn has_top(slots: [Slot], steps: [Step], top: Top, before: Int) -> Bool {
     and 0 < top.slot < slots.size
     and slots[before].next == top.slot
     and slots[top.slot].last == top.last
+    and slots[top.slot].start == top.start
     and slots[top.slot].cell.node_count == top.nodes.size
     and follow(steps, top.slot, top.nodes.size) == Thread { nodes: top.nodes, last: top.last }
 }
@@ -43,7 +57,9 @@ spec fn has_trail(slots: [Slot], steps: [Step], trail: Trail) -> Bool {
       every i in 0..j { trail.open[i] < trail.open[j] }
     })
     and (every j in 0..tops.size {
-      every i in 0..j { tops[i].last < tops[j].last }
+      every i in 0..j {
+        tops[i].last < tops[j].last and end_by(tops[i].nodes, tops[j].start)
+      }
     })
     and every j in 0..tops.size {
       has_top(slots, steps, tops[j], if j == 0 { 0 } else { tops[j - 1].last })
@@ -65,6 +81,7 @@ proof fn trail_stays(
   require slots.size <= new_slots.size
   require every index in 0..slots.size {
     new_slots[index].cell == slots[index].cell
+      and new_slots[index].start == slots[index].start
       and new_slots[index].last == slots[index].last
       and (index == earlier.tail() or new_slots[index].next == slots[index].next)
   }

@@ -53,7 +53,26 @@ spec fn Frame.point(self, input: Input) -> Point {
 spec fn Frame.entry(self, input: Input) -> Point { Point { ..@point(input), reach: @cursor.at } }
 
 spec fn Frame.is_in(self, input: Input) -> Bool {
-  0 <= @cursor.at <= input.text.size and @cursor.at <= @cursor.reach
+  0 <= @cursor.at <= input.text.size and @cursor.at <= @cursor.reach and @is_past_its_nodes()
+}
+
+spec fn Frame.is_past_its_nodes(self) -> Bool { end_by(@mark.nodes(), @cursor.at) }
+
+proof fn result_is_passed(input: Input, start: Frame, end: Frame, found: Meaning) {
+  require start.is_past_its_nodes(), definition.holds_its_spans(found), found.size >= 0
+  require end.cursor.at == start.cursor.at + found.size,
+    end.point(input).spans == start.point(input).after(found).spans
+  claim end.is_past_its_nodes()
+
+  (before, nodes) = (start.mark.nodes(), end.mark.nodes())
+  prove every index in 0..before.size {
+    spans_of(input.names, before)[index].end == before[index].end
+  }
+
+  prove every index in 0..nodes.size { spans_of(input.names, nodes)[index].end == nodes[index].end }
+  prove every index in 0..found.spans.size {
+    moved(found.spans, start.cursor.at)[index].end <= end.cursor.at
+  }
 }
 
 spec fn Frame.is_after(self, start: Frame, found: Meaning, input: Input) -> Bool {
@@ -211,7 +230,7 @@ proof fn found_is_true(
 proof fn stretch_is_skipped(input: Input, op: Int, start: Frame, end: Frame, items: Meaning) {
   require input.program.ops.get(op) is some(:repeat(_)),
     is_result(input.program, op, input.text, start.cursor.at, items)
-  require end.is_after(start, items, input), end.state == start.state
+  require end.is_after(start, items, input), end.state == start.state, start.is_past_its_nodes()
   claim end.skips_from(start, op, input)
 
   definition.repeat_splits(
@@ -222,6 +241,8 @@ proof fn stretch_is_skipped(input: Input, op: Int, start: Frame, end: Frame, ite
     start.cursor.at,
     items,
   )
+  definition.result_holds_its_spans(input.program, op, input.text, start.cursor.at, items)
+  result_is_passed(input, start, end, items)
   repeat_matches(input.program, op, input.text, end.cursor.at)
   point_moves_twice(start.point(input), items, input.meaning(op, end.cursor.at))
 }

@@ -173,9 +173,17 @@ proof fn then_regroups(first: Meaning, second: Meaning, third: Meaning) {
   claim first.then(second).then(third) == first.then(second.then(third))
 }
 
-// Whether each node covers some of the text that was consumed, and none beyond it.
+// Whether each node covers its descendants and some of the consumed text, and they're all in order.
 pub spec fn holds_its_spans(found: Meaning) -> Bool {
-  every span in found.spans { 0 <= span.start < span.end <= found.size }
+  spans = found.spans
+  every later in 0..spans.size {
+    0 <= spans[later].start < spans[later].end <= found.size
+      and later + spans[later].descendants < spans.size
+      and every index in 0..later {
+        spans[index].start <= spans[later].start
+          and (later > index + spans[index].descendants or spans[later].end <= spans[index].end)
+      }
+  }
 }
 
 pub proof fn result_holds_its_spans(
@@ -200,7 +208,7 @@ proof fn both_hold_their_spans(first: Meaning, second: Meaning) {
   claim holds_its_spans(first.then(second))
 }
 
-proof fn meaning_holds_its_spans(program: Program, op: Int, text: [u8], at: Int) {
+pub proof fn meaning_holds_its_spans(program: Program, op: Int, text: [u8], at: Int) {
   decreases (max(0, text.size - at), program.progress.get(op)?.rank else 0)
   claim holds_its_spans(meaning(program, op, text, at))
 
