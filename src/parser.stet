@@ -4,13 +4,15 @@ part proofs/parser
 
 import ./builder { Builder }
 import ./edits as text_edits { Edit, EditError, edited, splices_of }
-import ./forest { Names, nodes_in }
+import ./forest { Forest, Names, nodes_in }
 import ./grammar { Grammar }
 import ./ledger { Fact, Ledger }
 import ./machine { Machine, is_valid }
 import ./meaning as definition { Meaning }
 import ./memo { BlockSize, Memo }
-import ./numbering { after_all, all_after, has_all, id_names_one_node, survivors_are_numbered }
+import ./numbering {
+  after_all, all_after, has_all, id_names_one_node, only_gains, survivors_are_numbered,
+}
 import ./outcome { Outcome }
 import ./splice { Splice }
 import ./stored { Stored, first_tree, shifted }
@@ -74,6 +76,21 @@ pub fn Parser.apply(edit self, edits: [Edit]) -> Update fails EditError {
   // It makes every edit in order, or else says which is the first that doesn't fit.
   claim if succeeds { edited(old @text.bytes, edits) == @text.bytes }
   claim if fails error { edited(old @text.bytes, edits) fails error }
+
+  // The reparse only starts with results whose examined text every edit left alone.
+  claim before Machine.run(machine) {
+    machine.memo.ledger == (old @machine.memo.ledger).after_all(splices_of(edits))
+  }
+
+  // An id from any earlier call is only ever used for the same node, while its text is unedited.
+  claim if succeeds {
+    @machine.builder.last_id >= old @machine.builder.last_id
+      and only_gains(
+        all_after(old @machine.known, splices_of(edits)),
+        @machine.known,
+        old @machine.builder.last_id,
+      )
+  }
 
   // A node that has the id of one in the previous tree is that node, moved by the edits.
   claim if succeeds {
@@ -145,6 +162,8 @@ pub fn Parser.tree(self) -> Tree {
       and first_tree(root.nodes()) == root.nodes()
   }
 
+  claim if result.top is :root(root) and @text.size == 0 { is_empty_root(root, @grammar.names) }
+
   // An error is at the furthest character examined, or the first that the start rule left over.
   claim if result.top is :error(error) {
     is_char_at(@text, error.at, max(fresh.size, fresh.examined - 1))
@@ -159,7 +178,7 @@ pub fn Parser.tree(self) -> Tree {
 fn top_of(outcome: Outcome, text: Str, names: Names) -> Top {
   claim (result is :root(_)) == (outcome.is_match and outcome.size == text.size)
   claim if result is :root(root) and text.size > 0 { root.nodes() == nodes_in(outcome.nodes) }
-  claim if result is :root(root) and text.size == 0 { root.nodes().size == 1 }
+  claim if result is :root(root) and text.size == 0 { is_empty_root(root, names) }
   claim if result is :error(error) {
     is_char_at(text, error.at, max(outcome.size, outcome.examined - 1))
   }
@@ -178,6 +197,10 @@ fn top_of(outcome: Outcome, text: Str, names: Names) -> Top {
   }
 
   :error(SyntaxError { at })
+}
+
+spec fn is_empty_root(root: Forest, names: Names) -> Bool {
+  root.nodes() == [Stored { id: 0, rule: names.value.get(0), start: 0, end: 0, descendants: 0 }]
 }
 
 // Whether `start` is where the character begins that has this byte. The end of the text is one too.
