@@ -9,10 +9,7 @@ import ./marks { mark_of }
 import ./plan { Plan, Trial, acts_alike, acts_as, goes_back, point_moves_twice }
 import ./program { Op, Program }
 import ./shorts { key_count }
-import ./traits {
-  Traits, are_right, fixed_holds, is_fixed, is_ranking, never_consumes, never_fails, ranked_ops,
-  traits_hold, traits_of,
-}
+import ./traits { Traits, are_right, is_fixed, never_consumes, never_fails, ranked_ops, traits_of }
 
 pub type Action =
   | advance  // Consumes a byte that a glance has matched.
@@ -119,7 +116,6 @@ fn keys_of(rules: [Size], op_count: Size, rule_count: Size) -> List<u32> {
 
   var keys = List.filled_by(op_count, op => u32(key_count + op))
   for key, op in rules {
-    invariant keys.size == op_count
     invariant every other in 0..op_count {
       keys[other] < key and rules[keys[other]] == other
         or keys[other] == key_count + other and not rules[..key].has(other)
@@ -170,11 +166,6 @@ fn Compiler.add_bodies(edit self) {
 
   var next = Action.all.size
   while next < @states.size {
-    invariant @has_plans_of(old self) and Action.all.size <= next <= @states.size
-    invariant every index in Action.all.size..next {
-      has_body(@program, @states[index].op, @states[index].body, @plans)
-    }
-
     body = @body_of(@states[next].op)
     @states[next].body = body
     next += 1
@@ -206,13 +197,6 @@ fn Compiler.add_op(edit self, op: Size, exits: Exits) -> u32 {
 
   own = @traits[op]
   if own.fixed_result is some(is_match) {
-    proof fixed_op_is_a_jump(
-      @program,
-      op,
-      is_match,
-      @plan_at(exits.on_match),
-      @plan_at(exits.on_mismatch),
-    )
     return if is_match { exits.on_match } else { exits.on_mismatch }
   }
 

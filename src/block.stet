@@ -6,10 +6,10 @@ import bitset { BitSet }
 import ./entries { Entries, Entry }
 import ./forest { Forest, Piece }
 import ./growth
-import ./ledger { Fact, Ledger, Scope, survivor_is_kept }
+import ./ledger { Ledger, Scope }
 import ./marks { mark_of, shared_mark }
 import ./outcome { Outcome }
-import ./pages { Pages, is_page_of, no_page }
+import ./pages { Pages, no_page }
 import ./shorts { Short, Shorts, max_examined, mismatch }
 import ./splice { Splice }
 
@@ -267,9 +267,6 @@ pub fn Block.discard_shorts_reaching(
     invariant @shorts_between_end_by(earliest, offset, at)
 
     while offset + @shorts.most_examined(offset) > at {
-      invariant @is_in(scope) and @marks.size == old @marks.size and @keeps_entries_of(old self)
-      invariant @shorts_between_end_by(earliest, offset, at)
-
       @discard_first_short(offset, scope)
       count += 1
     }
@@ -327,13 +324,6 @@ fn Block.discard_shorts_in(edit self, start: Size, end: Size, scope: ProofOnly<S
     }
 
     while @shorts.has_any_at(offset) {
-      invariant @is_in(scope)
-        and @keeps_entries_of(old self)
-        and @shorts.has_others_of(old @shorts, 0)
-      invariant every slot in 1..@shorts.seats.size {
-        not start <= @shorts.seats[slot].offset < offset
-      }
-
       @discard_first_short(offset, scope)
       count += 1
     }

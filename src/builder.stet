@@ -375,8 +375,6 @@ fn parts_after(edit parts: List<Forest>, node_count: Int, kept_count: Int) -> Li
 
   var first = parts.size, left = node_count
   while left > kept_count {
-    invariant 0 <= first <= parts.size and left == nodes_of(parts[..first]).size
-
     first -= 1
     left -= parts[first].node_count()
   }

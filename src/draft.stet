@@ -7,8 +7,7 @@ import ./forest {
   Cell, Forest, Piece, are_apart, are_sources_of, is_page_of, nodes_of, parts_end_by,
 }
 import ./sheet as sheets {
-  Sheet, Step, Thread, cell_is_right, follow, own_nodes_start_in_cell, sheet_stays_right,
-  thread_stays, threads_join,
+  Sheet, Step, Thread, cell_is_right, follow, sheet_stays_right, thread_stays, threads_join,
 }
 import ./stored { Stored, end_by, shifted }
 
@@ -131,13 +130,11 @@ pub inline fn Draft.add_node(
   )
 
   proof {
-    own_nodes_start_in_cell(old @sheet, cell, start, own)
     tops_end_by(earlier.tops, start)
     if tail != slot {
       thread_stays(settled.sheet.steps, @sheet.steps, next, nodes.size - own.size)
     }
 
-    prove follow(@sheet.steps, slot, nodes.size) == Thread { nodes, last: tail }
     new_cell_is_right(settled.sheet, step, nodes)
     trail_stays(settled.slots, settled.sheet.steps, settled.trail, earlier, @slots, @sheet.steps)
   }
@@ -164,7 +161,6 @@ pub inline fn Draft.add_group(
   @settle(earlier)
   spec settled = self
   first = @slots[before].next
-  proof cell_is_right(@sheet, first)
   if @slots[first].cell.node_count == node_count and @slots[first].start == start { return first }
 
   cell = Cell { id: first, size: u8(@slots[first].start - start), node_count, is_link: true }
@@ -172,7 +168,6 @@ pub inline fn Draft.add_group(
 
   spec step = Step { cell, start, own: nodes, next: 0 }
   @sheet = proof_only(@sheet.with_cell(step, nodes))
-  proof own_nodes_start_in_cell(settled.sheet, cell, start, nodes)
   proof new_cell_is_right(settled.sheet, step, nodes)
   proof trail_stays(settled.slots, settled.sheet.steps, @trail, @trail, @slots, @sheet.steps)
   u16(@slots.size - 1)
@@ -185,8 +180,6 @@ pub fn Draft.repeat_of(self, slot: u16) -> Cell {
   claim every start: Int {
     @sheet.reads(result, start, shifted(@sheet.contents[slot], start))
   }
-
-  proof cell_is_right(@sheet, slot)
 
   cell = @slots[slot].cell
   if cell.is_link or cell.node_count == 1 { return cell }
@@ -205,7 +198,6 @@ pub fn Draft.link_to(edit self, nodes: Forest, pages: ProofOnly<List<Sheet>>) ->
   if source == @sources.size {
     @sources.push(nodes)
     @sheet = proof_only(Sheet { ..@sheet, sources: @sheet.sources + [page.sheet.steps] })
-    proof sheet_stays_right(old @sheet, @sheet)
     @link_depth = max(@link_depth, page.link_depth + 1)
   }
 

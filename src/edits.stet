@@ -79,7 +79,6 @@ fn combine(text: Str, edits: [Edit]) -> (Edit, Unedited) fails EditError {
     invariant draft.is_made_from(text.bytes)
     invariant edited(text.bytes, edits[..index]) == draft.bytes()
 
-    prove edits[..index + 1][..index] == edits[..index]
     proof refusal_stays(text.bytes, edits, index + 1)
     if not 0 <= change.start <= change.end <= draft.size { fail :out_of_range(index) }
     if not draft.replace(change.start, change.end, change.text) { fail :splits_character(index) }
@@ -198,11 +197,8 @@ fn covering_edit(segments: [Segment], old_text: Str) -> Edit {
     middle = middle[..middle.size - 1]
   }
 
-  spec tail = old_text.bytes[change.end..]
-  prove joined(rest) == joined(middle) + tail
   change.text.reserve(middle.sum(segment => segment.text.size))
   for done, segment in middle {
-    invariant change.start == head.size and change.end == old_size - tail.size
     invariant change.text.bytes == joined(middle[..done])
 
     change.text.add(segment.text)

@@ -85,14 +85,10 @@ pub fn Entries.apply(edit self, splice: Splice, edit all_marks: [u32]) -> Int {
   for position in 0..@all.size {
     invariant kept <= position and @all.size == old @all.size and @index.size == 0
     invariant every later in position..@all.size { identical(@all[later], (old @all)[later]) }
-    invariant every done in 0..kept {
-      any earlier in old @all { earlier.becomes(@all[done], splice) }
-    }
 
     edit entry = @all[position]
     if splice.new_position(entry.offset, entry.outcome.examined) is some(offset) {
       entry.offset = offset
-      prove (old @all)[position].becomes(@all[position], splice)
       if kept < position { @all.swap(kept, position) }
       kept += 1
     } else {

@@ -28,20 +28,11 @@ pub fn Extents.new(blocks: [Extent]) -> Extents {
   claim result.blocks() == blocks
 
   var first_leaf: Size = 1
-  while first_leaf < blocks.size {
-    invariant is_power_of_two(first_leaf)
-
-    first_leaf *= 2
-  }
+  while first_leaf < blocks.size { first_leaf *= 2 }
 
   var sums = List.filled(2 * first_leaf, Extent {})
   sums[first_leaf..first_leaf + blocks.size].copy_from(blocks)
-  for sum in reverse 1..first_leaf {
-    invariant sums.size == 2 * first_leaf and sums[first_leaf..first_leaf + blocks.size] == blocks
-    invariant every later in sum..first_leaf { is_sum_at(sums, later) }
-
-    sums[sum] = sums[2 * sum].then(sums[2 * sum + 1])
-  }
+  for sum in reverse 1..first_leaf { sums[sum] = sums[2 * sum].then(sums[2 * sum + 1]) }
 
   Extents { sums, first_leaf, count: blocks.size }
 }
@@ -55,8 +46,6 @@ pub fn Extents.set(edit self, index: Size, extent: Extent) {
   var sum = @first_leaf + index
   @sums[sum] = extent
   while sum > 1 {
-    invariant @sums.size == 2 * @first_leaf and 1 <= sum < @sums.size
-    invariant @sums[@first_leaf..] == (old @sums)[@first_leaf..].with_item_at(index, extent)
     invariant every other in 1..@first_leaf { other == sum / 2 or is_sum_at(@sums, other) }
 
     sum /= 2
@@ -111,7 +100,6 @@ inline fn Extents.first_past(self, at: Size, with_reach: Bool) -> Location {
 
     invariant with_reach or at < start_of(leaves, low + width) or low + width == @first_leaf
 
-    proof halves_are_covered(self, sum, low, width)
     sum *= 2
     spec width /= 2
     proof sum_is_right(self, sum, low, width)
@@ -124,7 +112,5 @@ inline fn Extents.first_past(self, at: Size, with_reach: Bool) -> Location {
 
   proof halves_are_covered(self, sum, low, width)
   prove every index in 0..=@count { start_of(leaves, index) == start_of(@blocks(), index) }
-  proof starts_rise(leaves, @count, @first_leaf)
-  proof next_start(leaves, low)
   Location { index: sum - @first_leaf, start }
 }

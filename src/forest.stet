@@ -121,11 +121,7 @@ fn count_nodes(parts: [Forest]) -> Size {
   claim result == nodes_of(parts).size
 
   var count: Size = 0
-  for done, part in parts {
-    invariant count == nodes_of(parts[..done]).size
-
-    count += part.node_count()
-  }
+  for part in parts { count += part.node_count() }
 
   count
 }
@@ -277,7 +273,6 @@ pub proof fn first_cell_is_right(place: Place) {
   claim cell.is_link or nodes[0] == page.sheet.node(cell, place.start)
 
   cell_is_right(page.sheet, place.cell)
-  prove cell.is_step(page.sheet, place.cell)
   shorter_thread_is_a_prefix(page.sheet.steps, place.cell, cell.node_count, place.packed_count)
 }
 
@@ -301,7 +296,6 @@ pub inline fn Place.at_cell(page: Frozen<Piece>, index: Int, start: Int) -> Plac
         or any source in page.parts { identical(source.piece, result.piece) })
   }
 
-  proof if page.has_cell(index) { cell_is_right(page.sheet, index) }
   cell = page.cells[index]
   if not cell.is_link {
     return Place { piece: page, start, cell: index, packed_count: cell.node_count }
@@ -327,9 +321,7 @@ pub inline fn Place.drop_first_cell(edit self) {
   claim 0 < count <= old @packed_count and @nodes() == (old self).nodes()[count..]
   claim if @packed_count > 0 { @piece.sheet.steps.get(old @cell)?.next == @cell }
 
-  proof first_cell_is_right(self)
   cell = @piece.cells[@cell]
-  prove cell.is_step(@piece.sheet, @cell)
   @packed_count -= if cell.is_link { cell.node_count } else { 1 }
   if cell.step == 0 and @packed_count > 0 { panic("a forest's cells are near each other") }
   @cell += cell.step

@@ -5,7 +5,7 @@ part proofs/glance
 
 import ./automaton { Action, Keys, State, are_wired }
 import ./marks as position_marks { shared_mark }
-import ./meaning as definition { Meaning, is_stretch, matched, meaning, mismatched, stretch_grows }
+import ./meaning as definition { Meaning, is_stretch, matched, meaning, stretch_grows }
 import ./plan { Plan, Point, Trial }
 import ./program { CharRange, Op, Program }
 import ./traits { fixed_holds, is_fixed }
@@ -61,9 +61,6 @@ pub inline fn Glances.skip_items(
   verdicts = @verdicts_of(repeat)
   part = text[..end]
   while part.get(at) is some(byte) {
-    invariant old at <= at <= text.size
-      and is_stretch(program, item, text, old at, matched(at - old at, at - old at))
-
     verdict = verdicts[@classes[byte]]
     proof verdict_is_right(self, program, repeat, trial_at(text, at))
     proof fixed_holds(program, repeat, none, trial_at(text, at))
@@ -97,9 +94,6 @@ pub fn Glances.new(
 
     glances = glances_at(byte, program, ranked, marks)
     for op, seen in glances {
-      invariant are_right_verdicts(verdicts, program, samples)
-
-      proof index_splits(op, class, samples.size)
       verdicts[op * samples.size + class] = match program.ops[op] {
         :repeat(item) => if glances[item].marks == 0 { glances[item].verdict } else { :unknown }
         else => seen.verdict
@@ -107,11 +101,6 @@ pub fn Glances.new(
     }
 
     row = moves_of(states, glances, proof_only(program), plans, keys, proof_only(byte))
-    prove every index in moves.size..moves.size + row.size {
-      index / states.size == class and index % states.size == index - moves.size
-    } by {
-      index_splits(class, index - moves.size, states.size)
-    }
 
     moves.extend(row)
   }
@@ -126,11 +115,6 @@ fn glances_at(byte: u8?, program: Program, ranked: [Size], marks: [u32]) -> List
 
   var glances = List.filled(program.ops.size, Glance {})
   for op in ranked {
-    invariant glances.size == program.ops.size
-    invariant every other in 0..glances.size {
-      settles(glances[other].verdict, program, other, byte)
-    }
-
     seen = glance(program.ops[op], marks[op], byte, glances)
     proof verdict_follows(program, op, byte, glances, seen.verdict)
     glances[op] = seen
@@ -148,14 +132,8 @@ fn classes_of(program: Program) -> ([u8; 256], List<u8?>) {
   var classes = [u8(0); 256], samples: List<u8?> = [0]
   for byte in 1..256 {
     invariant 1 <= samples.size <= byte and classes[byte - 1] == samples.size - 1
-    invariant every done in 0..byte {
-      classes[done] < samples.size and look_alike(program, u8(done), samples[classes[done]])
-    }
 
     if begins_class[byte] { samples.push(u8(byte)) }
-    proof if not begins_class[byte] {
-      class_goes_on(program, begins_class, byte, samples[samples.size - 1])
-    }
 
     classes[byte] = u8(samples.size - 1)
   }
@@ -169,20 +147,12 @@ fn class_starts(program: Program) -> [Bool; 257] {
 
   var begins_class = [false; 257]
   begins_class[128] = true
-  for done, op in program.ops {
-    invariant begins_class[128]
-      and every earlier in program.ops[..done] { is_divided(earlier, begins_class) }
-
-    spec before = begins_class
+  for op in program.ops {
     if op is :literal(text) and text.get(0) is some(byte) {
       begins_class[byte] = true
       begins_class[Int(byte) + 1] = true
     } else if op is :char_in(ranges) {
       for index, range in ranges {
-        invariant every byte in 0..257 {
-          if before[byte] { begins_class[byte] }
-        }
-
         invariant every earlier in ranges[..index] { is_range_divided(earlier, begins_class) }
 
         begins_class[min(Int(range.low), 128)] = true
@@ -277,7 +247,6 @@ fn moves_of(
       :empty | :mismatch => seen.before(moves[state.next(seen.verdict is :empty)])
     }
 
-    proof own_move_is_right(own, program, states, plans, byte)
     proof if shortcut is some(move) {
       shortcut_is_right(move, seen.verdict, moves, program, keys, states, plans, byte)
     }

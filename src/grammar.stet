@@ -1,9 +1,7 @@
 // Grammars as callers write them, and their translation into a Program.
 
-import ./automaton { Automaton, are_rules_first }
-import ./expressions {
-  Chain, built_op_is_right, chain_ends, chain_goes_on, is_built_for, means, means_chain,
-}
+import ./automaton { Automaton }
+import ./expressions { Chain, built_op_is_right, chain_goes_on, is_built_for, means, means_chain }
 import ./program { CharRange, Op, Program }
 
 // A parsing expression.
@@ -91,23 +89,17 @@ pub fn Grammar.new(rules: [Rule]) -> Grammar fails GrammarError {
 
   var owners = List.filled_by(rules.size, index => index)  // The rule that each operation is in.
   for index, rule in rules {
-    invariant builder.names == names
     invariant every done in 0..index {
       builder.ops[done] is :rule(body, makes_node)
         and makes_node != rules[done].is_hidden
         and builder.has_op_for(rules[done].body, body)
     }
 
-    spec before = builder
     body = builder.add_expr(rule.body)
     builder.ops[index] = :rule(body, not rule.is_hidden)
     owners.grow_to(builder.ops.size, index)
-    prove every program: Program {
-      if builder.is_part_of(program) { before.is_part_of(program) }
-    }
   }
 
-  spec built = builder
   program = Program.new(builder.ops) catch endless {
     match endless {
       :left_recursion(op) => fail :left_recursion(rules[owners[op]].name)
@@ -115,7 +107,6 @@ pub fn Grammar.new(rules: [Rule]) -> Grammar fails GrammarError {
     }
   }
 
-  prove built.is_part_of(program)
   automaton = Frozen.of(Automaton.new(program, names))
   Grammar { names: Frozen.of(names), program: Frozen.of(program), automaton }
 }
@@ -127,12 +118,6 @@ fn positions_of(names: [Text]) -> Map<Text, Size> fails GrammarError {
 
   var positions = Map<Text, Size>()
   for index, name in names {
-    invariant every done in 0..index {
-      positions.has(names[done]) and names.find(names[done]) == done
-    }
-
-    invariant every known, position in positions { names.find(known) == position }
-
     if positions.has(name) { fail :duplicate_rule(name) }
     positions[name] = index
   }
@@ -228,29 +213,18 @@ fn Builder.add_chain(edit self, exprs: [Expr], is_choice: Bool) -> Size fails Gr
   }
 
   var chain = @add_expr(exprs[exprs.size - 1])
-  spec last = Chain { exprs, first: exprs.size - 1, is_choice }
-  prove every program: Program {
-    if @is_part_of(program) { means_chain(program, @names, last, chain) }
-  } by {
-    if @is_part_of(program) { chain_ends(program, @names, last, chain) }
-  }
 
   for index in reverse 0..exprs.size - 1 {
     invariant @extends(old self) and @has_chain(Chain { exprs, first: index, is_choice }, chain)
 
     rest = chain
-    spec before = self
     first = @add_expr(exprs[index])
-    spec between = self
     chain = @add(if is_choice { :choice(first, rest) } else { :sequence(first, rest) })
     spec longer = Chain { exprs, first: index, is_choice }
     prove every program: Program {
       if @is_part_of(program) { means_chain(program, @names, longer, chain) }
     } by {
-      if @is_part_of(program) {
-        prove before.is_part_of(program) and between.is_part_of(program)
-        chain_goes_on(program, @names, longer, first, rest, chain)
-      }
+      if @is_part_of(program) { chain_goes_on(program, @names, longer, first, rest, chain) }
     }
   }
 

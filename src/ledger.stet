@@ -74,13 +74,5 @@ pub proof fn survivor_is_kept(ledger: Ledger, splice: Splice, fact: Fact) {
   claim ledger.after(splice).has(fact.after(splice))
 }
 
-pub proof fn edit_is_a_barrier(ledger: Ledger, splice: Splice, earlier: Int) {
-  claim if splice.start == splice.end == splice.new_end {
-    ledger.crosses(earlier) or not ledger.after(splice).crosses(earlier)
-  } else {
-    not ledger.after(splice).crosses(splice.start)
-  }
-}
-
 // A ledger, and where some block starts.
 pub spec data Scope { ledger: Ledger, start: Int }

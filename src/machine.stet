@@ -2,7 +2,7 @@
 
 part proofs/machine, proofs/course
 
-import ./automaton { Action, Automaton, State, action_of, body_plan, has_body, is_wired }
+import ./automaton { Action, Automaton, State, action_of, body_plan, has_body }
 import ./block { short_is_in }
 import ./builder { Builder, Mark, mark_is_current }
 import ./draft { can_link_to }
@@ -24,7 +24,7 @@ import ./stored { Stored, end_by, shifted }
 import ./stretches
 import ./terminals
 import ./traits { fixed_holds, is_fixed, repeat_matches }
-import ./truth { Input, fact_is_added, fact_is_true, node_is_added, span_of, spans_of, spans_split }
+import ./truth { Input, fact_is_added, node_is_added, span_of, spans_of, spans_split }
 
 const usual_depth = 32
 
@@ -89,7 +89,6 @@ pub fn Machine.run(
   repetitions.reserve(usual_depth / 2)
 
   var current = automaton.start, cursor = Cursor { at: 0, reach: 0 }
-  proof mark_is_current(@builder)
   proof course_begins(input, Course { empty, frames, repetitions, now: @frame(current, cursor) })
   loop {
     invariant @continues(old self, input)
@@ -112,11 +111,10 @@ pub fn Machine.run(
 
     proof move_keeps_course(input, arrived, move, @frame(current, cursor))
     spec course = Course { empty, frames, repetitions, now: @frame(current, cursor) }
-    proof mark_is_current(@builder)
     proof state_is_wired(input, course)
     state = states[current]
     current = match move.action {
-      :advance => panic("that's been done")
+      :advance => panic("an advance goes straight to the next move")
       :literal | :char_in => {
         next = state.next(
           read_terminal(program.ops[state.op], text, edit cursor, input, proof_only(state.op))
@@ -188,7 +186,6 @@ pub fn Machine.run(
         stretch = @frame(current, cursor)
         spec skipped = Course { ..course, now: stretch }
         proof skip_keeps_course(input, course, stretch)
-        proof mark_is_current(@builder)
         block_end = @memo.block_end(cursor.at)
         is_over = glances.skip_items(state.op, text, edit cursor.at, block_end, proof_only(program))
         spec items = matched(cursor.at - stretch.cursor.at, cursor.at - stretch.cursor.at)
@@ -218,14 +215,12 @@ pub fn Machine.run(
         last = repetitions.size - 1
         repeat = states[repetitions[last].stretch.state]
         @add_item(repeat, edit repetitions[last], glances, text, edit cursor, input)
-        proof skip_keeps_course(input, outer, repetitions[last].stretch)
         proof item_begins(
           input,
           Course { ..outer, now: repetitions[last].stretch },
           repetitions[last],
           @frame(repeat.body, cursor),
         )
-        prove repetitions == outer.repetitions + [repetitions[last]]
         repeat.body
       }
       :end_repeat => {
@@ -240,10 +235,8 @@ pub fn Machine.run(
       :succeed | :give_up => {
         proof course_ends(input, course)
         nodes = @group(empty, 0, cursor.at, input)
-        spec all = @builder.nodes()
         _ = @seal(input)
         @rewind(empty, input)
-        prove all == nodes_in(nodes)
         return Outcome {
           is_match: state.action is :succeed,
           size: cursor.at,
@@ -329,7 +322,6 @@ inline fn Machine.add_item(
   }
 
   spec at = cursor.at
-  proof state_has_op(input, repeat, :repeat)
   _ = glances.skip_items(
     repeat.op,
     text,
@@ -364,7 +356,6 @@ fn Machine.skip_stretches(
     and @frame(0, result).skips_from((old self).frame(0, cursor), repeat.op, input)
 
   spec start = @frame(0, cursor)
-  proof mark_is_current(@builder)
   if stretches.recall(
     repeat.key,
     cursor.at,
@@ -413,14 +404,12 @@ inline fn Machine.recall(
   if block.shorts.find(state.key, offset) is some(slot) {
     short = block.shorts.slots[slot]
     proof short_is_in(block, slot, offset, short, @memo.scope())
-    proof fact_is_true(input, @memo.ledger, @known, short.fact(cursor.at))
     @reused += Int(block.is_kept(slot))
     @reuse_short(short, edit cursor, input)
     return short.size != mismatch
   }
 
   if block.marks[offset] & shared_mark != 0 and @memo.get(state.key, cursor.at) is some(entry) {
-    proof fact_is_true(input, @memo.ledger, @known, entry.fact(cursor.at))
     @reuse(entry, edit cursor, input)
     return entry.outcome.is_match
   }
@@ -431,10 +420,7 @@ inline fn Machine.recall(
   verdict = glances.verdicts_of(state.op)[class]
   if verdict is :unknown { panic("a mark is only alone if its byte settles the result") }
   proof {
-    state_has_op(input, state, :call)
     verdict_is_right(glances, input.program, state.op, trial_at(input.text, cursor.at))
-    fixed_holds(input.program, state.op, none, trial_at(input.text, cursor.at))
-    mark_is_current(@builder)
   }
 
   @reused += Int(not @memo.block.is_all_new(offset))
@@ -471,7 +457,6 @@ fn Machine.reuse_packed(edit self, short: Short, start: Int, input: ProofOnly<In
   claim @continues(old self, input)
     and @builder.extends(old @builder.mark, shifted(short.nodes, start))
 
-  proof mark_is_current(@builder)
   if @memo.block.pages.get(short.page) is some(page) {
     @add_packed(Forest.at_cell(page, short.cell, start), input)
   } else if @builder.is_draft_full() {
@@ -488,7 +473,6 @@ inline fn Machine.add_packed(edit self, nodes: Forest, input: ProofOnly<Input>) 
   proved require nodes.piece.is_among(@builder.pages) and nodes.packed_count > 0
   claim @continues(old self, input) and @builder.extends(old @builder.mark, nodes.nodes())
 
-  proof mark_is_current(@builder)
   if @builder.is_draft_full() { _ = @seal(input) }
   if can_link_to(nodes) { @builder.add_link(nodes) } else { @add_part(nodes, 1, input) }
 }
@@ -666,7 +650,6 @@ fn Machine.remember(edit self, key: u32, at: Int, take outcome: Outcome, input: 
     and input.bears_out(outcome.fact(key, at), @known)
   claim @continues(old self, input) and identical(@builder, old @builder)
 
-  proof fact_is_added(input, @memo.ledger.facts, @known, outcome.fact(key, at))
   @memo.put(at, Entry { key, outcome, revision: @memo.revision })
 }
 

@@ -7,7 +7,7 @@
 part proofs/memo
 
 import ./block {
-  Block, block_stays_in, early_shorts_end, entries_are_in, is_part_of, short_is_in, start_after,
+  Block, block_stays_in, early_shorts_end, is_part_of, short_is_in, start_after,
   untouched_block_is_in,
 }
 import ./entries { Entry }
@@ -16,7 +16,7 @@ import ./extents {
   starts_rise,
 }
 import ./forest { Piece }
-import ./ledger { Fact, Ledger, Scope, edit_is_a_barrier }
+import ./ledger { Ledger, Scope }
 import ./pages { no_page }
 import ./shorts { Short, max_examined }
 import ./splice { Splice }
@@ -136,9 +136,7 @@ fn Memo.enter(edit self, location: Location) {
 
   @block.enter(@revision, size, expected_count)
   @current = location
-  prove every other in 0..@blocks.size { @is_sound_at(other) } by {
-    block_is_sound(old self, other)
-  }
+  prove every other in 0..@blocks.size { @is_sound_at(other) }
 }
 
 fn Memo.locate(edit self, at: Int) -> Location {
@@ -235,10 +233,7 @@ pub inline fn Memo.put_short(
 
   @result_count += 1
   @record(proof_only(ledger))
-  spec before = self
-  prove ledger.has(short.fact(@current.start + offset))
   @block.add_short(offset, short, proof_only(@scope()))
-  proof one_block_changes(before, self, @current.index)
 }
 
 // Adds results that are only marks, or else counts `uses` of them as reused. Returns false, and
@@ -278,7 +273,6 @@ fn Memo.number_draft(edit self) -> u8? {
 
   number = @block.number_draft()
   if number is not none { @draft_users.push(@current.index) }
-  proof one_block_changes(old self, self, @current.index)
   number
 }
 
@@ -296,7 +290,6 @@ pub fn Memo.seal_draft(edit self, page: Frozen<Piece>) {
 
     spec before = self
     scope: ProofOnly<Scope> = proof_only(@scope_at(index))
-    proof if 0 <= index < @blocks.size { block_is_sound(self, index) }
     @nth(index).seal_draft(page, scope)
     _ = @draft_users.pop()
     proof one_block_changes(before, self, index)
@@ -313,10 +306,10 @@ pub fn Memo.apply_all(edit self, splices: [Splice]) {
   var barrier: Size = 0
   for done, splice in splices {
     invariant @is_sound() and @ledger == (old @ledger).after_all(splices[..done])
+
+    // An edit discards every result that crosses its start, so the next can stop searching there.
     invariant barrier == 0 or not @ledger.crosses(barrier)
 
-    prove splices[..done + 1][..done] == splices[..done]
-    proof edit_is_a_barrier(@ledger, splice, barrier)
     @apply(splice, barrier)
     if not splice.is_idle() { barrier = splice.start }
   }
@@ -369,7 +362,6 @@ fn Memo.discard_entries_reaching(edit self, splice: Splice, edited: Location) {
     spec before = self
     proof {
       block_is_sound(self, index)
-      next_start(@extents.blocks(), index)
       starts_rise(@extents.blocks(), index + 1, edited.index)
     }
 
@@ -381,8 +373,6 @@ fn Memo.discard_entries_reaching(edit self, splice: Splice, edited: Location) {
 
   prove every index in 0..edited.index {
     @block_at(index).entries_end_by(splice.start - @start_at(index))
-  } by {
-    block_is_sound(self, index)
   }
 }
 
@@ -447,9 +437,6 @@ fn Memo.edit_blocks(edit self, splice: Splice, first: Location, last_index: Size
   proof edit_begins(self, splice, first)
   var rest = splice.seen_from(first.start)
   for index in first.index..last_index + 1 {
-    invariant @is_edited_up_to(index, old self, splice)
-      and @has_drafts_of(old self)
-      and @text_size == old @text_size
     invariant if index == first.index {
       rest == splice.seen_from(first.start)
     } else {
@@ -463,9 +450,6 @@ fn Memo.edit_blocks(edit self, splice: Splice, first: Location, last_index: Size
     proof {
       block_is_sound(old self, index)
       next_start((old self).extents.blocks(), first.index)
-      if index > first.index {
-        starts_rise((old self).extents.blocks(), first.index + 1, index)
-      }
 
       next_start((old self).extents.blocks(), index)
       edit_reaches(self, old self, splice, index)
@@ -516,7 +500,6 @@ fn Memo.measure(edit self, index: Size, size: Size) {
   claim if size == (old self).size_at(index) { @has_layout_of(old self) }
 
   extent = Extent { size, reach: @nth(index).entries.reach() }
-  proof starts_after_set(@extents.blocks(), index, extent)
   @extents.set(index, extent)
 }
 
@@ -583,23 +566,13 @@ fn Memo.adopt_results(edit self, block: Block, start: Int) {
 
     var slot = block.shorts.slot_after(0, offset)
     while slot != 0 {
-      invariant @is_like(old self) and @draft_users.is_empty()
-      invariant slot == 0
-        or slot < block.shorts.slots.size
-          and block.shorts.holds(slot, offset, block.shorts.slots[slot])
-
       proof short_is_in(block, slot, offset, block.shorts.slots[slot], scope)
       @adopt_short(start + offset, block.shorts.slots[slot], block)
       slot = block.shorts.slot_after(slot, offset)
     }
   }
 
-  proof entries_are_in(block, scope)
-  for entry in block.entries.all {
-    invariant @is_like(old self) and @draft_users.is_empty()
-
-    @store(start + entry.offset, entry)
-  }
+  for entry in block.entries.all { @store(start + entry.offset, entry) }
 }
 
 // A short result becomes a long one if its new block has no room for it.
@@ -610,7 +583,6 @@ fn Memo.adopt_short(edit self, at: Int, short: Short, owner: Block) {
 
   offset = @seek(at)
   spec before = self
-  proof block_is_sound(self, @current.index)
   scope: ProofOnly<Scope> = proof_only(@scope())
   if @block.shorts.has_room() and @block.adopt(short, owner, scope) is some(own) {
     @block.add_short(offset, own, scope)

@@ -4,7 +4,7 @@
 // at their positions in the current text.
 
 import ./splice { Splice }
-import ./stored { Stored, shifted }
+import ./stored { Stored }
 
 // Whether no two nodes have the same id, and none has one that's yet to be given.
 pub spec fn are_numbered(known: [Stored], last_id: Int) -> Bool {
@@ -48,39 +48,9 @@ pub spec fn all_after(known: [Stored], splices: [Splice]) -> [Stored] {
   known.filter_map(node => after_all(node, splices))
 }
 
-pub proof fn survivors_are_known(known: [Stored], splices: [Splice], node: Stored) {
-  require known.has(node)
-  claim if after_all(node, splices) is some(later) { all_after(known, splices).has(later) }
-}
-
-pub proof fn known_are_survivors(known: [Stored], splices: [Splice]) {
-  claim every later in all_after(known, splices) {
-    any node in known { after_all(node, splices) == later }
-  }
-}
-
-pub proof fn edits_add_up(known: [Stored], splices: [Splice]) {
-  spec last = splices[splices.size - 1]
-
-  require splices.size > 0
-
-  claim every node in all_after(known, splices[..splices.size - 1]) {
-    if survives(node, last) { all_after(known, splices).has(after(node, last)) }
-  }
-
-  known_are_survivors(known, splices[..splices.size - 1])
-  prove every node in known {
-    if after_all(node, splices) is some(later) { all_after(known, splices).has(later) }
-  } by {
-    survivors_are_known(known, splices, node)
-  }
-}
-
 pub proof fn survivors_are_numbered(known: [Stored], splices: [Splice], last_id: Int) {
   require are_numbered(known, last_id)
   claim are_numbered(all_after(known, splices), last_id)
-
-  known_are_survivors(known, splices)
 }
 
 // A node that has an old one's id is that node, moved by the edits.
@@ -97,6 +67,4 @@ pub proof fn id_names_one_node(
   claim every other in later {
     if other.id == node.id { after_all(node, splices) == other }
   }
-
-  known_are_survivors(known, splices)
 }

@@ -7,7 +7,7 @@ import ./edits as text_edits { Edit, EditError, edited, splices_of }
 import ./forest { Forest, Names, nodes_in }
 import ./grammar { Grammar }
 import ./ledger { Fact, Ledger }
-import ./machine { Machine, is_valid }
+import ./machine { Machine }
 import ./meaning as definition { Meaning }
 import ./memo { BlockSize, Memo }
 import ./numbering {
@@ -15,7 +15,7 @@ import ./numbering {
 }
 import ./outcome { Outcome }
 import ./splice { Splice }
-import ./stored { Stored, first_tree, shifted }
+import ./stored { Stored, first_tree }
 import ./tree { SyntaxError, Top, Tree }
 import ./truth { Input, spans_of }
 import ./update { Update, Work }
@@ -189,12 +189,7 @@ fn top_of(outcome: Outcome, text: Str, names: Names) -> Top {
   }
 
   var at = max(outcome.size, outcome.examined - 1)
-  spec furthest = at
-  while not text.is_boundary(at) {
-    invariant at <= furthest and every later in at + 1..=furthest { not text.is_boundary(later) }
-
-    at -= 1
-  }
+  while not text.is_boundary(at) { at -= 1 }
 
   :error(SyntaxError { at })
 }

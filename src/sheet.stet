@@ -86,11 +86,6 @@ pub spec fn Sheet.reads(self, cell: Cell, start: Int, own: [Stored]) -> Bool {
     )
 }
 
-pub proof fn own_nodes_start_in_cell(sheet: Sheet, cell: Cell, start: Int, own: [Stored]) {
-  require sheet.reads(cell, start, own)
-  claim own.size > 0 and own[0].start >= start
-}
-
 pub spec fn Sheet.is_right_at(self, index: Int) -> Bool {
   0 < index < @steps.size
     and index < @contents.size
@@ -165,7 +160,6 @@ pub proof fn cell_stays_right(sheet: Sheet, later: Sheet, index: Int) {
   claim later.is_right_at(index)
 
   cell = sheet.steps[index].cell
-  thread_stays(sheet.steps, later.steps, index, cell.node_count)
   if cell.is_link and cell.rule == 0 {
     thread_stays(sheet.steps, later.steps, cell.id, cell.node_count)
   }
@@ -185,7 +179,6 @@ pub proof fn sheet_stays_right(sheet: Sheet, later: Sheet) {
   claim later.is_right()
 
   prove every index in 1..sheet.steps.size { later.is_right_at(index) } by {
-    cell_is_right(sheet, index)
     cell_stays_right(sheet, later, index)
   }
 }

@@ -46,9 +46,6 @@ pub proof fn part_is_nested(nodes: [Stored], start: Int, end: Int) {
 pub proof fn halves_are_nested(first: [Stored], second: [Stored]) {
   require are_nested(first + second)
   claim are_nested(first) and are_nested(second)
-
-  part_is_nested(first + second, 0, first.size)
-  part_is_nested(first + second, first.size, first.size + second.size)
 }
 
 pub proof fn shift_splits(first: [Stored], second: [Stored], distance: Int) {

@@ -10,7 +10,7 @@ import ./meaning { result_holds_its_spans, stretches_join }
 import ./memo { Memo }
 import ./outcome { Outcome }
 import ./stored { Stored, end_by, shift_splits, shifted }
-import ./truth { Input, fact_is_added, fact_is_true, nodes_are_as_spans, spans_split }
+import ./truth { Input, fact_is_added, fact_is_true }
 
 // An entry, where it starts, and how many stretches come before it in its row.
 data Found { entry: Entry, start: Size, rank: Size }
@@ -88,7 +88,6 @@ fn join(
 
   spec found = input.meaning_of(first.fact(row[0].start))
   proof result_holds_its_spans(input.program, input.op_of(key), input.text, row[0].start, found)
-  proof nodes_are_as_spans(input.names, nodes_in(first.outcome.nodes), found)
   outcome = both(first.outcome, second.outcome, edit builder)
   (a, b) = (first.tally(revision), second.tally(revision))
   tally = Tally {
@@ -174,7 +173,6 @@ proof fn shortcut_is_true(
 
   claim input.bears_out(shortcut, known)
 
-  spans_split(input.names, first.nodes, shifted(second.nodes, first.size))
   shift_splits(first.nodes, shifted(second.nodes, first.size), first.at)
   if input.program.ops[input.op_of(first.key)] is :repeat(item) {
     stretches_join(

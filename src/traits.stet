@@ -26,7 +26,6 @@ pub fn ranked_ops(program: Program) -> List<Size> {
   claim is_ranking(program, result)
 
   var ops = List.filled_by(program.ops.size, op => Size(op))
-  prove every op in 0..ops.size { ops[op] == op }
   ops.sort_by_int(op => program.progress[op].rank)
   ops
 }
@@ -47,7 +46,6 @@ pub fn traits_of(program: Program, ranked: [Size]) -> List<Traits> {
       all[item].is_subroutine = all[item].part_count > max_repeated_parts
     }
 
-    prove every done in 0..index { are_right(program, done, all) }
     all.push(Traits { ..combined(program, index, all), fixed_result: fixed[index] })
   }
 
@@ -61,7 +59,6 @@ fn fixed_results(program: Program, ranked: [Size]) -> List<Bool?> {
 
   var fixed: List<Bool?> = List.filled_by(program.ops.size, _ => none)
   for done, op in ranked {
-    invariant fixed.size == program.ops.size
     invariant every earlier in 0..done {
       is_fixed(program, ranked[earlier], fixed[ranked[earlier]])
     }
@@ -82,7 +79,6 @@ fn fixed_result(program: Program, op: Size, fixed: [Bool?]) -> Bool? {
 
   claim is_fixed(program, op, result)
 
-  proof fixed_follows(program, op, fixed)
   match program.ops[op] {
     :literal(text) => if text.is_empty() { true } else { none }
     :char_in(ranges) => if ranges.is_empty() { false } else { none }

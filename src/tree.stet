@@ -6,9 +6,7 @@ import ./forest {
   Forest, Piece, Place, are_apart, first_cell_is_right, is_in_piece, nodes_at, nodes_of,
   parts_end_by,
 }
-import ./stored {
-  Stored, are_nested, first_tree, halves_are_nested, part_is_nested, shift_splits, shifted,
-}
+import ./stored { Stored, are_nested, first_tree, halves_are_nested, shifted }
 import ./walk { Walk, are_ready, nodes_left, push_parts }
 
 // The bytes from `start` up to but not including `end`.
@@ -100,7 +98,6 @@ internal inline fn Node.at(place: Place) -> Node {
 
   proof if place.packed_count > 0 { first_cell_is_right(place) }
 
-  proof part_is_nested(place.nodes(), 0, first_tree(place.nodes()).size)
   if place.packed_count == 0 { return Node { piece: place.piece, start: place.start } }
 
   cell = place.piece.cells[place.cell]
@@ -125,15 +122,11 @@ fn Node.place(self) -> Place {
 pub fn Node.id(self) -> Size {
   claim result == @nodes()[0].id
 
-  proof if @cell_node_count > 0 { first_cell_is_right(@as_place()) }
-
   @piece.id + @cell_id
 }
 
 pub fn Node.rule(self) -> Str {
   claim @nodes()[0].rule is some(name) and name == result
-
-  proof if @cell_node_count > 0 { first_cell_is_right(@as_place()) }
 
   @piece.names.value[@rule_number()]
 }
@@ -142,8 +135,6 @@ internal fn Node.rule_number(self) -> Size { Int(@piece.rule) + @cell_rule }
 
 pub fn Node.range(self) -> Range {
   claim result.start == @nodes()[0].start and result.end == @nodes()[0].end
-
-  proof if @cell_node_count > 0 { first_cell_is_right(@as_place()) }
 
   Range { start: @start, end: @start + @piece.size + @cell_size }
 }

@@ -40,8 +40,6 @@ pub proof fn spans_move(names: [Text], nodes: [Stored], distance: Int) {
 pub proof fn nodes_are_as_spans(names: [Text], nodes: [Stored], found: Meaning) {
   require spans_of(names, nodes) == found.spans, holds_its_spans(found)
   claim are_nested(nodes) and end_by(nodes, found.size)
-
-  prove every index in 0..nodes.size { found.spans[index] == span_of(names, nodes[index]) }
 }
 
 pub spec fn Input.meaning_of(self, fact: Fact) -> Meaning {

@@ -1,9 +1,7 @@
 // Goes through a forest in the text's order, and only looks inside what it's told to.
 
 import ./forest { Forest, Place, first_cell_is_right, is_in_piece, nodes_of }
-import ./stored {
-  Stored, are_nested, first_tree, halves_are_nested, part_is_nested, shift_splits, shifted,
-}
+import ./stored { Stored, are_nested, first_tree, part_is_nested, shift_splits, shifted }
 import ./tree { Node }
 
 // The node or group that a walk has reached. A group's id is its serial number.
@@ -61,7 +59,6 @@ pub inline fn Walk.head(self) -> Head? {
     :node => Head { start, is_node: true, id: piece.id, node_count: piece.node_count }
     :group => Head { start, is_node: false, id: piece.serial, node_count: piece.node_count }
     :page => {
-      proof first_cell_is_right(place)
       cell = piece.cells[index]
       Head { start, is_node: true, id: piece.id + cell.id, node_count: cell.node_count }
     }
@@ -72,10 +69,6 @@ pub inline fn Walk.node(self) -> Node {
   proved require @is_at_node()
   claim result.nodes() == first_tree(@nodes())
 
-  proof halves_are_nested(
-    @pending[@pending.size - 1].nodes(),
-    nodes_left(@pending[..@pending.size - 1]),
-  )
   Node.at(@pending[@pending.size - 1])
 }
 

@@ -114,28 +114,6 @@ spec fn Compiler.extends(self, earlier: Compiler) -> Bool {
   @has_plans_of(earlier) and earlier.states.is_prefix_of(@states)
 }
 
-proof fn fixed_op_is_a_jump(
-  program: Program,
-  op: Int,
-  is_match: Bool,
-  on_match: Plan,
-  on_mismatch: Plan,
-) {
-  spec exit = if is_match { on_match } else { on_mismatch }
-
-  require is_fixed(program, op, is_match)
-
-  claim acts_as(program, exit, :step(op, on_match, on_mismatch))
-
-  prove every trial: Trial {
-    if trial.is_valid() {
-      trial.finish(program, exit) == trial.finish(program, :step(op, on_match, on_mismatch))
-    }
-  } by {
-    if trial.is_valid() { fixed_holds(program, op, is_match, trial) }
-  }
-}
-
 proof fn sequence_is_two_steps(
   program: Program,
   op: Int,
@@ -161,10 +139,7 @@ proof fn sequence_is_two_steps(
     if trial.is_valid() and program.ops[op] is :sequence(first, second) {
       head = trial.of(program, first)
       later = trial.after(head)
-      acts_alike(program, plan, :step(first, rest, on_mismatch), trial)
       acts_alike(program, rest, :step(second, on_match, on_mismatch), later)
-      traits_hold(program, first, trial)
-      traits_hold(program, second, later)
       if later.of(program, second).is_match {
         point_moves_twice(trial.point, head, later.of(program, second))
       }
@@ -187,18 +162,4 @@ proof fn choice_is_two_steps(
     and acts_as(program, rest, :step(other, on_match, on_mismatch))
 
   claim acts_as(program, plan, whole)
-
-  prove every trial: Trial {
-    if trial.is_valid() { trial.finish(program, plan) == trial.finish(program, whole) }
-  } by {
-    if trial.is_valid() and program.ops[op] is :choice(first, other) {
-      acts_alike(program, plan, :step(first, on_match, rest), trial)
-      acts_alike(
-        program,
-        rest,
-        :step(other, on_match, on_mismatch),
-        trial.after(trial.of(program, first)),
-      )
-    }
-  }
 }

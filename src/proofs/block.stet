@@ -43,25 +43,6 @@ proof fn edited_block_is_in(block: Block, later: Block, own: Splice, whole: Spli
   require identical(later.pages, block.pages)
 
   claim later.is_in(new_scope)
-
-  prove every earlier in block.entries.all {
-    if earlier.fact(earlier.offset).survives(own) {
-      new_scope.ledger.has(
-        earlier.fact(new_scope.start + earlier.fact(earlier.offset).after(own).at)
-      )
-    }
-  } by {
-    survivor_is_kept(scope.ledger, whole, earlier.fact(scope.start + earlier.offset))
-  }
-
-  prove every slot in 1..later.shorts.seats.size {
-    if later.shorts.is_used(slot) { later.has_short_in(slot, new_scope) }
-  } by {
-    seat = block.shorts.seats[slot]
-    if block.shorts.is_used(slot) {
-      survivor_is_kept(scope.ledger, whole, seat.short.fact(scope.start + seat.offset))
-    }
-  }
 }
 
 // A block needs no change if it's after the edit, or if nothing in it examined that far.
@@ -79,21 +60,6 @@ pub proof fn untouched_block_is_in(block: Block, splice: Splice, scope: Scope) {
     or block.marks.size <= end and block.entries_end_by(end) and block.shorts_end_by(0, end)
 
   claim block.is_in(new_scope)
-
-  prove every entry in block.entries.all {
-    new_scope.ledger.has(entry.fact(new_scope.start + entry.offset))
-  } by {
-    survivor_is_kept(scope.ledger, splice, entry.fact(scope.start + entry.offset))
-  }
-
-  prove every slot in 1..block.shorts.seats.size {
-    if block.shorts.is_used(slot) { block.has_short_in(slot, new_scope) }
-  } by {
-    seat = block.shorts.seats[slot]
-    if block.shorts.is_used(slot) {
-      survivor_is_kept(scope.ledger, splice, seat.short.fact(scope.start + seat.offset))
-    }
-  }
 }
 
 // A short result can't reach `end` from too far back, or from before a position that none crosses.
@@ -103,13 +69,6 @@ pub proof fn early_shorts_end(block: Block, scope: Scope, barrier: Int, first: I
     or scope.start + first <= 0 <= scope.start
     or scope.start + first == barrier and first <= end and not scope.ledger.crosses(barrier)
   claim block.shorts_end_by(0, end)
-
-  prove every slot in 1..block.shorts.seats.size {
-    seat = block.shorts.seats[slot]
-    if block.shorts.is_used(slot) {
-      scope.ledger.facts.has(seat.short.fact(scope.start + seat.offset))
-    }
-  }
 }
 
 pub proof fn block_stays_in(block: Block, scope: Scope, later: Ledger) {
@@ -118,20 +77,9 @@ pub proof fn block_stays_in(block: Block, scope: Scope, later: Ledger) {
     scope.ledger.pages.is_prefix_of(later.pages)
   require block.pages.draft_number == no_page or scope.ledger.draft.is_prefix_of(later.draft)
   claim block.is_in(Scope { ..scope, ledger: later })
-
-  prove every fact: Fact {
-    if scope.ledger.has(fact) { later.has(fact) }
-  }
 }
 
 pub proof fn short_is_in(block: Block, slot: Int, offset: Int, short: Short, scope: Scope) {
   require block.is_in(scope), block.shorts.holds(slot, offset, short)
   claim block.can_hold(short, offset, scope)
-}
-
-pub proof fn entries_are_in(block: Block, scope: Scope) {
-  require block.is_in(scope)
-  claim every entry in block.entries.all {
-    scope.ledger.has(entry.fact(scope.start + entry.offset))
-  }
 }

@@ -123,27 +123,12 @@ proof fn state_is_wired(input: Input, course: Course) {
 
   claim input.automaton.plans.size == input.automaton.states.size
   claim input.automaton.glances.have_right_verdicts(input.program)
-
-  automaton = input.automaton
-  unfold automaton.runs(input.program, input.names)
-  unfold course.is_right(input)
-  prove is_wired(input.program, automaton.keys, automaton.states, automaton.plans, index)
 }
 
 proof fn course_begins(input: Input, course: Course) {
   require is_valid(input), course.empty.leads_to(course.now.mark), course.now.mark.nodes() == []
   require course.now.state == input.automaton.start, course.now.cursor == Cursor { at: 0, reach: 0 }
   claim course.is_right(input)
-
-  unfold input.automaton.runs(input.program, input.names)
-  unfold course.is_right(input)
-  trial = Trial { text: input.text, point: course.now.point(input) }
-  acts_alike(
-    input.program,
-    plan_at(input, course.now.state),
-    :step(0, :end(:succeed), :end(:give_up)),
-    trial,
-  )
 }
 
 proof fn same_goal_keeps_course(input: Input, course: Course, now: Frame) {
@@ -153,7 +138,6 @@ proof fn same_goal_keeps_course(input: Input, course: Course, now: Frame) {
   require now.state < input.automaton.states.size, 0 <= now.cursor.at <= input.text.size
   claim Course { ..course, now }.is_right(input)
 
-  unfold course.is_right(input)
   unfold Course { ..course, now }.is_right(input)
 }
 
@@ -175,8 +159,6 @@ proof fn move_keeps_course(input: Input, course: Course, move: Move, now: Frame)
   claim move.action is :advance or move.action == state_at(input, now.state).action
 
   state_is_wired(input, course)
-  unfold automaton.runs(input.program, input.names)
-  unfold course.is_right(input)
   move_is_right(
     automaton.glances,
     input.program,
@@ -219,7 +201,6 @@ proof fn skip_keeps_course(input: Input, course: Course, now: Frame) {
 
   state_is_wired(input, course)
   repeat_matches(input.program, state.op, input.text, course.now.cursor.at)
-  repeat_matches(input.program, state.op, input.text, now.cursor.at)
   same_goal_keeps_course(input, course, now)
 }
 
@@ -263,9 +244,6 @@ proof fn frame_begins(input: Input, course: Course, now: Frame) {
   claim later.is_right(input)
 
   state_is_wired(input, course)
-  body_begins(input, course, now)
-  prove later.before_frame() == course
-  unfold later.is_right(input)
 }
 
 proof fn frame_ends(input: Input, course: Course) {
@@ -316,8 +294,6 @@ proof fn item_begins(input: Input, course: Course, repetition: Repetition, now: 
     input.program, state.op, input.text, course.now.cursor.at, repetition.items,
   )
   result_is_passed(input, course.now, now, repetition.items)
-  prove later.before_repetition() == course
-  unfold later.is_right(input)
 }
 
 proof fn item_ends(input: Input, course: Course) {
@@ -371,7 +347,4 @@ proof fn course_ends(input: Input, course: Course) {
     == Point { at: whole.size, reach: whole.examined, spans: whole.spans }
 
   state_is_wired(input, course)
-  unfold course.is_right(input)
-  prove course.now.goal(input).action == action
-  prove moved(whole.spans, 0) == whole.spans
 }

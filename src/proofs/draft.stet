@@ -18,8 +18,6 @@ pub spec fn Trail.adds_top(self, earlier: Trail, start: Int) -> Bool {
 pub proof fn trail_splits(earlier: Trail, trail: Trail) {
   require earlier.leads_to(trail)
   claim trail.nodes() == earlier.nodes() + trail.nodes_since(earlier)
-
-  prove trail.tops == earlier.tops + trail.tops[earlier.tops.size..]
 }
 
 pub spec fn Draft.links_within(self, pages: [Sheet]) -> Bool {
@@ -119,7 +117,6 @@ inline fn Draft.settle(edit self, earlier: ProofOnly<Trail>) {
   }
 
   proof {
-    prove sheets.grows_into(@sheet.steps, steps)
     sheet_stays_right(@sheet, Sheet { ..@sheet, steps })
     prove every top in trail.tops {
       follow(steps, top.slot, top.nodes.size) == follow(@sheet.steps, top.slot, top.nodes.size)
@@ -129,7 +126,6 @@ inline fn Draft.settle(edit self, earlier: ProofOnly<Trail>) {
 
     prove has_trail(@slots, steps, Trail { ..trail, open })
     prove trail.tops == earlier.tops + trail.tops[earlier.tops.size..]
-    prove nodes == nodes_of_tops(trail.tops[earlier.tops.size..])
     if earlier.tops.size < trail.tops.size {
       tops_join(@slots, steps, Trail { ..trail, open }, earlier.tops.size)
     }
@@ -162,7 +158,6 @@ proof fn tops_join(slots: [Slot], steps: [Step], trail: Trail, first: Int) {
   claim follow(steps, trail.tops[first].slot, nodes.size) == Thread { nodes, last: trail.tail() }
 
   top = trail.tops[first]
-  prove trail.tops[first..] == [top] + trail.tops[first + 1..]
   if first + 1 < trail.tops.size {
     tops_join(slots, steps, trail, first + 1)
     threads_join(

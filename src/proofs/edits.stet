@@ -36,8 +36,5 @@ pub proof fn refusal_stays(text: [u8], edits: [Edit], count: Int) {
   decreases edits.size - count
   claim if edited(text, edits[..count]) fails error { edited(text, edits) fails error }
 
-  if count < edits.size {
-    prove edits[..count + 1][..count] == edits[..count]
-    refusal_stays(text, edits, count + 1)
-  }
+  if count < edits.size { refusal_stays(text, edits, count + 1) }
 }

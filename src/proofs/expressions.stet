@@ -51,23 +51,6 @@ proof fn chain_holds(program: Program, names: [Text], chain: Chain, op: Int, tri
     == Context { program, names, text: trial.text }.attempt_chain(chain, trial.point.at)
 }
 
-pub proof fn chain_ends(program: Program, names: [Text], chain: Chain, op: Int) {
-  require 0 <= chain.first == chain.exprs.size - 1,
-    means(program, names, chain.exprs[chain.first], op)
-  claim means_chain(program, names, chain, op)
-
-  prove every trial: Trial {
-    if trial.is_valid() {
-      trial.of(program, op)
-        == Context { program, names, text: trial.text }.attempt_chain(chain, trial.point.at)
-    }
-  } by {
-    if trial.is_valid() {
-      meaning_holds(program, names, chain.exprs[chain.first], op, trial)
-    }
-  }
-}
-
 pub proof fn chain_goes_on(
   program: Program,
   names: [Text],
@@ -92,8 +75,6 @@ pub proof fn chain_goes_on(
     }
   } by {
     if trial.is_valid() {
-      meaning_holds(program, names, chain.exprs[chain.first], head, trial)
-      chain_holds(program, names, later, rest, trial)
       chain_holds(program, names, later, rest, trial.after(trial.of(program, head)))
     }
   }
@@ -198,7 +179,6 @@ proof fn repetition_holds(
   claim trial.of(program, op)
     == Context { program, names, text: trial.text }.many_of(inner, trial.point.at)
 
-  meaning_holds(program, names, inner, item, trial)
   head = trial.of(program, item)
   if head.is_match {
     repetition_holds(program, names, inner, item, op, trial.after(head))

@@ -35,8 +35,6 @@ proof fn halves_are_covered(extents: Extents, sum: Int, low: Int, width: Int) {
   } else {
     width == 1 and sum == extents.first_leaf + low
   }
-
-  prove if width >= 2 { sum * width >= 2 * sum }
 }
 
 proof fn sum_is_right(extents: Extents, sum: Int, low: Int, width: Int) {
@@ -57,8 +55,6 @@ proof fn sum_is_right(extents: Extents, sum: Int, low: Int, width: Int) {
   if sum < extents.first_leaf {
     sum_is_right(extents, 2 * sum, low, width / 2)
     sum_is_right(extents, 2 * sum + 1, low + width / 2, width / 2)
-  } else {
-    next_start(leaves, low)
   }
 }
 
@@ -91,9 +87,5 @@ pub proof fn starts_after_division(blocks: [Extent], first: Int, end: Int, middl
   claim every index in 0..=first { start_of(divided, index) == start_of(blocks, index) }
   claim every index in first + middle.size..=divided.size {
     start_of(divided, index) == start_of(blocks, index - first - middle.size + end)
-  }
-
-  prove every index in first + middle.size..=divided.size {
-    divided[..index] == blocks[..first] + middle + blocks[end..index - first - middle.size + end]
   }
 }

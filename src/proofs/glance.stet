@@ -42,12 +42,6 @@ spec fn is_divided(op: Op, begins_class: [Bool; 257]) -> Bool {
   }
 }
 
-proof fn class_goes_on(program: Program, begins_class: [Bool; 257], byte: Int, sample: u8?) {
-  require begins_class[128], every op in program.ops { is_divided(op, begins_class) }
-  require 0 < byte < 256, not begins_class[byte], look_alike(program, u8(byte - 1), sample)
-  claim look_alike(program, u8(byte), sample)
-}
-
 spec fn are_classes(program: Program, classes: [u8; 256], samples: [u8?]) -> Bool {
   samples.size > 0 and samples[samples.size - 1] is none and every byte in 0..256 {
     classes[byte] < samples.size and look_alike(program, u8(byte), samples[classes[byte]])
@@ -147,13 +141,6 @@ proof fn terminal_verdict_holds(
   require 0 <= op < program.ops.size, program.ops[op] is :literal(_) | :char_in(_)
   require is_terminal_verdict(verdict, program.ops[op], sample), is_before(trial, program, sample)
   claim verdict.describes(trial.of(program, op))
-
-  at = trial.point.at
-  prove (trial.text.get(at) is none) == (sample is none)
-  prove look_alike_to(program.ops[op], trial.text.get(at) else 0, sample else 0)
-  if trial.text.get(at) is some(byte) and byte < 128 {
-    prove trial.text[at..at + 1].decode_char(0) is some((char, _)) and Int(char) == byte
-  }
 }
 
 proof fn verdict_follows(
@@ -174,7 +161,6 @@ proof fn verdict_follows(
       match program.ops[op] {
         :literal(_) | :char_in(_) => terminal_verdict_holds(program, op, sample, verdict, trial)
         :sequence(first, second) | :choice(first, second) => {
-          settled_verdict_holds(verdict_in(glances, first), program, first, sample, trial)
           settled_verdict_holds(verdict_in(glances, second), program, second, sample, trial)
         }
         :repeat(inner) | :unless(inner) | :rule(inner, _) => {
@@ -228,33 +214,6 @@ spec fn Move.is_right(
   }
 }
 
-proof fn right_move_holds(
-  move: Move,
-  program: Program,
-  states: [State],
-  plans: [Plan],
-  index: Int,
-  sample: u8?,
-  trial: Trial,
-) {
-  require move.is_right(program, states, plans, index, sample), is_before(trial, program, sample)
-  claim move.is_right_in(trial, program, states, plans, index)
-}
-
-proof fn own_move_is_right(
-  move: Move,
-  program: Program,
-  states: [State],
-  plans: [Plan],
-  sample: u8?,
-) {
-  require move.state < states.size == plans.size,
-    move.action == states[move.state].action,
-    move.examined == 0
-  require move.action is not :advance or plans[move.state] == :end(:advance)
-  claim move.is_right(program, states, plans, move.state, sample)
-}
-
 // The move is for the state that comes after those of `moves`.
 proof fn shortcut_is_right(
   move: Move,
@@ -284,33 +243,6 @@ proof fn shortcut_is_right(
   }
 
   claim move.is_right(program, states, plans, index, sample)
-
-  prove plans[index] == :step(state.op, plans[state.on_match], plans[state.on_mismatch])
-    and is_fixed(program, state.op, none)
-  prove every trial: Trial {
-    if is_before(trial, program, sample) { move.is_right_in(trial, program, states, plans, index) }
-  } by {
-    if is_before(trial, program, sample) {
-      settled_verdict_holds(verdict, program, state.op, sample, trial)
-      fixed_holds(program, state.op, none, trial)
-      if verdict is not :one_byte {
-        right_move_holds(
-          moves[next],
-          program,
-          states,
-          plans,
-          next,
-          sample,
-          trial.after(trial.of(program, state.op)),
-        )
-      }
-    }
-  }
-}
-
-proof fn index_splits(row: Int, column: Int, width: Int) {
-  require 0 <= row, 0 <= column < width
-  claim (row * width + column) / width == row and (row * width + column) % width == column
 }
 
 spec fn are_right_moves(
@@ -364,11 +296,6 @@ pub proof fn verdict_is_right(glances: Glances, program: Program, op: Int, trial
   claim if glances.verdicts.get(index) is some(verdict) {
     verdict.describes(trial.of(program, item_of(program, op)))
   }
-
-  index_splits(op, class, glances.class_count)
-  if glances.verdicts.get(index) is some(verdict) {
-    settled_verdict_holds(verdict, program, item_of(program, op), glances.samples[class], trial)
-  }
 }
 
 pub proof fn move_is_right(
@@ -386,10 +313,5 @@ pub proof fn move_is_right(
 
   claim if glances.moves.get(index) is some(move) {
     move.is_right_in(trial, program, states, plans, state)
-  }
-
-  index_splits(class, state, states.size)
-  if glances.moves.get(index) is some(move) {
-    right_move_holds(move, program, states, plans, state, glances.samples[class], trial)
   }
 }

@@ -29,8 +29,6 @@ proof fn state_has_op(input: Input, state: State, action: Action) {
   claim if action is :call {
     input.automaton.names.value.get(state.key) is some(name) and input.names.find(name) == state.op
   }
-
-  unfold input.automaton.runs(input.program, input.names)
 }
 
 spec fn body_meaning(input: Input, op: Int, at: Int) -> Meaning {
@@ -63,16 +61,6 @@ proof fn result_is_passed(input: Input, start: Frame, end: Frame, found: Meaning
   require end.cursor.at == start.cursor.at + found.size,
     end.point(input).spans == start.point(input).after(found).spans
   claim end.is_past_its_nodes()
-
-  (before, nodes) = (start.mark.nodes(), end.mark.nodes())
-  prove every index in 0..before.size {
-    spans_of(input.names, before)[index].end == before[index].end
-  }
-
-  prove every index in 0..nodes.size { spans_of(input.names, nodes)[index].end == nodes[index].end }
-  prove every index in 0..found.spans.size {
-    moved(found.spans, start.cursor.at)[index].end <= end.cursor.at
-  }
 }
 
 spec fn Frame.is_after(self, start: Frame, found: Meaning, input: Input) -> Bool {
@@ -167,10 +155,6 @@ proof fn spans_since(names: [Text], before: [Stored], inside: [Stored], spans: [
   require spans_of(names, before + inside) == spans_of(names, before) + moved(spans, start)
   claim spans_of(names, inside) == moved(spans, start)
     and spans_of(names, shifted(inside, -start)) == spans
-
-  spans_split(names, before, inside)
-  prove spans_of(names, inside) == spans_of(names, before + inside)[before.size..]
-  prove moved(moved(spans, start), -start) == spans
 }
 
 proof fn node_is_wrapped(
@@ -188,13 +172,6 @@ proof fn node_is_wrapped(
     == Span { rule: op, start: node.start, end: node.start + inner.size, descendants: inside.size }
   claim spans_of(names, before + ([node] + inside))
     == spans_of(names, before) + moved(inner.in_node(op).spans, node.start)
-
-  spans_since(names, before, inside, inner.spans, node.start)
-  spans_split(names, before, [node] + inside)
-  spans_split(names, [node], inside)
-  prove spans_of(names, [node]) == [span_of(names, node)]
-  prove moved(inner.in_node(op).spans, node.start)
-    == [span_of(names, node)] + moved(inner.spans, node.start)
 }
 
 proof fn found_is_true(
@@ -223,7 +200,6 @@ proof fn found_is_true(
 
   claim input.bears_out(fact, machine.known)
 
-  prove machine.builder.nodes() == frame.mark.nodes() + inside
   spans_since(input.names, frame.mark.nodes(), inside, found.spans, frame.cursor.at)
 }
 
@@ -242,7 +218,6 @@ proof fn stretch_is_skipped(input: Input, op: Int, start: Frame, end: Frame, ite
     items,
   )
   definition.result_holds_its_spans(input.program, op, input.text, start.cursor.at, items)
-  result_is_passed(input, start, end, items)
   repeat_matches(input.program, op, input.text, end.cursor.at)
   point_moves_twice(start.point(input), items, input.meaning(op, end.cursor.at))
 }

@@ -203,11 +203,6 @@ pub proof fn result_holds_its_spans(
   }
 }
 
-proof fn both_hold_their_spans(first: Meaning, second: Meaning) {
-  require holds_its_spans(first), holds_its_spans(second), first.size >= 0, second.size >= 0
-  claim holds_its_spans(first.then(second))
-}
-
 pub proof fn meaning_holds_its_spans(program: Program, op: Int, text: [u8], at: Int) {
   decreases (max(0, text.size - at), program.progress.get(op)?.rank else 0)
   claim holds_its_spans(meaning(program, op, text, at))
@@ -220,7 +215,6 @@ pub proof fn meaning_holds_its_spans(program: Program, op: Int, text: [u8], at: 
       head = meaning(program, first, text, at)
       if head.is_match {
         meaning_holds_its_spans(program, second, text, at + head.size)
-        both_hold_their_spans(head, meaning(program, second, text, at + head.size))
       }
     }
     :choice(first, second) => {
@@ -230,10 +224,7 @@ pub proof fn meaning_holds_its_spans(program: Program, op: Int, text: [u8], at: 
     :repeat(item) => {
       meaning_holds_its_spans(program, item, text, at)
       head = meaning(program, item, text, at)
-      if head.is_match {
-        meaning_holds_its_spans(program, op, text, at + head.size)
-        both_hold_their_spans(head, meaning(program, op, text, at + head.size))
-      }
+      if head.is_match { meaning_holds_its_spans(program, op, text, at + head.size) }
     }
     :rule(body, _) => meaning_holds_its_spans(program, body, text, at)
   }
@@ -247,6 +238,5 @@ proof fn stretch_holds_its_spans(program: Program, item: Int, text: [u8], at: In
   if size > 0 and head.size > 0 {
     meaning_holds_its_spans(program, item, text, at)
     stretch_holds_its_spans(program, item, text, at + head.size, size - head.size)
-    both_hold_their_spans(head, stretch(program, item, text, at + head.size, size - head.size))
   }
 }

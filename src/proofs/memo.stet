@@ -94,7 +94,6 @@ inline fn Memo.record(edit self, ledger: ProofOnly<Ledger>) {
 
   @ledger = ledger
   prove every index in 0..@blocks.size { @is_sound_at(index) } by {
-    block_is_sound(old self, index)
     block_stays_in(@block_at(index), (old self).scope_at(index), ledger)
   }
 }
@@ -133,17 +132,10 @@ proof fn edit_begins(memo: Memo, splice: Splice, first: Location) {
       and memo.shorts_end_by(splice.start, 0, first.index)
   claim memo.is_edited_up_to(first.index, memo, splice)
 
-  blocks = memo.extents.blocks()
-  prove every index in 0..=first.index { memo.start_at(index) <= splice.start } by {
-    starts_rise(blocks, index, first.index)
-  }
-
   prove every index in 0..first.index {
     memo.fits_at(index) and memo.block_at(index)
       .is_in(Scope { ledger: memo.ledger.after(splice), start: memo.start_at(index) })
   } by {
-    block_is_sound(memo, index)
-    next_start(blocks, index)
     untouched_block_is_in(memo.block_at(index), splice, memo.scope_at(index))
   }
 }

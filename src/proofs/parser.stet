@@ -20,11 +20,7 @@ proof fn survivors_stay_true(input: Input, ledger: Ledger, known: [Stored], edit
   if edits.last() is some(last) {
     earlier = edits[..edits.size - 1]
     survivors_stay_true(input, ledger, known, earlier)
-    prove splices[..edits.size - 1] == splices_of(earlier)
-      and splices[edits.size - 1] == last.as_splice()
     before = Input { ..input, text: edited(input.text, earlier) }
-    prove last.as_splice().turns(before.text, edited(input.text, edits))
-    numbering.edits_add_up(known, splices)
     ledger_stays_true(
       before,
       ledger.after_all(splices_of(earlier)),
@@ -33,8 +29,6 @@ proof fn survivors_stay_true(input: Input, ledger: Ledger, known: [Stored], edit
       edited(input.text, edits),
       all_after(known, splices),
     )
-  } else {
-    prove all_after(known, splices) == known
   }
 }
 
@@ -62,8 +56,6 @@ proof fn ledger_stays_true(
   } by {
     if fact.survives(splice) { survivor_stays_true(input, fact, known, splice, text, later) }
   }
-
-  unfold ledger.after(splice)
 }
 
 proof fn survivor_stays_true(
@@ -83,8 +75,4 @@ proof fn survivor_stays_true(
   (op, found, at) = (input.op_of(fact.key), input.meaning_of(fact), fact.after(splice).at)
   definition.result_is_local(input.program, op, input.text, fact.at, text, at, found)
   definition.result_holds_its_spans(input.program, op, input.text, fact.at, found)
-  prove every index in 0..fact.nodes.size { later.has(shifted(fact.nodes, at)[index]) } by {
-    prove found.spans[index] == truth.span_of(input.names, fact.nodes[index])
-    prove known.has(shifted(fact.nodes, fact.at)[index])
-  }
 }

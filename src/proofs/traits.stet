@@ -120,7 +120,6 @@ proof fn traits_follow(program: Program, op: Int) {
     }
   } by {
     if trial.is_valid() and program.ops[op] is :sequence(first, rest) {
-      traits_hold(program, first, trial)
       traits_hold(program, rest, trial.after(trial.of(program, first)))
     }
 
@@ -138,62 +137,5 @@ pub proof fn repeat_matches(program: Program, op: Int, text: [u8], at: Int) {
   if program.ops[op] is :repeat(item) {
     head = meaning.meaning(program, item, text, at)
     if head.is_match { repeat_matches(program, op, text, at + head.size) }
-  }
-}
-
-spec fn fixed_at(fixed: [Bool?], op: Int) -> Bool? {
-  if 0 <= op < fixed.size { fixed[op] } else { none }
-}
-
-spec fn expected_fixed(op: Op, fixed: [Bool?]) -> Bool? {
-  match op {
-    :literal(text) => if text.size == 0 { true } else { none }
-    :char_in(ranges) => if ranges.size == 0 { false } else { none }
-    :sequence(first, rest) => if fixed_at(fixed, first) == true {
-      fixed_at(fixed, rest)
-    } else {
-      fixed_at(fixed, first)
-    }
-    :choice(first, other) => if fixed_at(fixed, first) == false {
-      fixed_at(fixed, other)
-    } else {
-      fixed_at(fixed, first)
-    }
-    :repeat(item) => if fixed_at(fixed, item) is none { none } else { true }
-    :unless(inner) => if fixed_at(fixed, inner) is some(is_match) { not is_match } else { none }
-    :rule(body, _) => fixed_at(fixed, body)
-  }
-}
-
-proof fn fixed_follows(program: Program, op: Int, fixed: [Bool?]) {
-  spec expected = expected_fixed(program.ops[op], fixed)
-
-  require 0 <= op < program.ops.size == fixed.size
-  require every other in 0..fixed.size {
-    if program.progress[other].rank < program.progress[op].rank {
-      is_fixed(program, other, fixed[other])
-    }
-  }
-
-  claim is_fixed(program, op, expected)
-
-  prove every trial: Trial {
-    if trial.is_valid() { is_fixed_in(trial, program, op, expected) }
-  } by {
-    if trial.is_valid() {
-      match program.ops[op] {
-        :literal(_) | :char_in(_) => {}
-        :sequence(first, second) => {
-          fixed_holds(program, first, fixed[first], trial)
-          if fixed[first] == true { fixed_holds(program, second, fixed[second], trial) }
-        }
-        :choice(first, second) => {
-          fixed_holds(program, first, fixed[first], trial)
-          fixed_holds(program, second, fixed[second], trial)
-        }
-        :repeat(inner) | :unless(inner) | :rule(inner, _) =>
-          fixed_holds(program, inner, fixed[inner], trial)
-      }
-    }
   }
 }

@@ -10,9 +10,6 @@ proof fn range_can_be_narrowed(nodes: [Stored], range: Range, wanted: Range) {
     wanted.end == min(nodes[0].end, range.end)
   claim nodes.filter(node => max(node.start, range.start) < min(node.end, range.end))
     == if wanted.start < wanted.end { overlapping(nodes, wanted) } else { [] }
-
-  unfold are_nested(nodes)
-  prove every node in nodes { nodes[0].start <= node.start and node.end <= nodes[0].end }
 }
 
 // The first node is after the range, or else it's before it and holds all the others.
@@ -22,8 +19,6 @@ proof fn none_overlaps(nodes: [Stored], range: Range) {
     or nodes[0].start >= range.end
     or nodes[0].end <= range.start and nodes[0].descendants == nodes.size - 1
   claim overlapping(nodes, range) == []
-
-  unfold are_nested(nodes)
 }
 
 proof fn other_parts_are_unwanted(
@@ -45,7 +40,6 @@ proof fn other_parts_are_unwanted(
   (before, middle, later) =
     (nodes_of(parts[..first]), nodes_of(parts[first..end]), nodes_of(parts[end..]))
   parts_split(parts, origin, first, end)
-  halves_are_nested(shifted(before, origin) + shifted(middle, origin), shifted(later, origin))
   if end < parts.size {
     prove later == parts[end].nodes() + nodes_of(parts[end + 1..])
   }
@@ -57,7 +51,6 @@ proof fn other_parts_are_unwanted(
     parts_split(parts, origin, index, index + 1)
     head = shifted(nodes_of(parts[..index]), origin)
     own = shifted(nodes_of(parts[index..index + 1]), origin)
-    halves_are_nested(head + own, shifted(nodes_of(parts[index + 1..]), origin))
     halves_are_nested(head, own)
   }
 }
@@ -71,8 +64,4 @@ proof fn parts_split(parts: [Forest], origin: Int, first: Int, end: Int) {
 
   claim shifted(nodes_of(parts), origin)
     == shifted(before, origin) + shifted(middle, origin) + shifted(later, origin)
-
-  prove identical(parts, parts[..first] + parts[first..end] + parts[end..])
-  shift_splits(before, middle, origin)
-  shift_splits(before + middle, later, origin)
 }
