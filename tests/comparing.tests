@@ -168,12 +168,8 @@ test "nodes_in finds just the nodes that have a byte in the range, from any node
   }
 }
 
-test "the changed ranges are the model's, and leave nothing stale on an editor's screen" (
-  seed: u64,
-) {
-  var rng = random.new(seed)
-  var parser = parse_in_blocks(Grammar.new(random_rules(edit rng)), random_text(edit rng, 24), 4)
-  for _ in 0..12 {
+fn expect_the_models_ranges(edit parser: Parser, edit rng: random.Rng, call_count: Int) {
+  for _ in 0..call_count {
     before = rows_of(parser.tree())
     edits = random_edits(edit rng, parser.text)
     var origins = Origins.new(parser.text)
@@ -197,4 +193,20 @@ test "the changed ranges are the model's, and leave nothing stale on an editor's
       expect index == 0 or ranges[index - 1].end < range.start
     }
   }
+}
+
+test "the changed ranges are the model's, and leave nothing stale on an editor's screen" (
+  seed: u64,
+) {
+  var rng = random.new(seed)
+  var parser = parse_in_blocks(Grammar.new(random_rules(edit rng)), random_text(edit rng, 24), 4)
+  expect_the_models_ranges(edit parser, edit rng, 12)
+}
+
+test "so they are in a long text" (seed: u64) {
+  set_time_limit(120s)
+
+  var rng = random.new(seed)
+  var parser = parse_in_blocks(Grammar.new(random_rules(edit rng)), random_long_text(edit rng), 100)
+  expect_the_models_ranges(edit parser, edit rng, 3)
 }
