@@ -91,29 +91,46 @@ takes about 0.1 ms for 25 rules, so make a grammar once and share it. bench/unus
 odd cases, and bench/main.stet the demo's grammar.
 
 ## What's proved, and what's tested
-`Grammar.new` translates your rules into simpler operations. These are proved of the parser that you
-call, for calls that return:
-- **Edits that are refused change nothing.**
-- **A grammar's operations always consume some text before they recurse or repeat.** Compiling them
-  into the tables that the parser runs is only tested.
+These are proved of the parser that you call, for any accepted grammar, text and series of edits.
+The proofs are about calls that return, so they don't rule out a panic or a hang.
+- **Your tree is the one that a fresh parse gives.** It has the same rules, positions and nesting,
+  and there's a syntax error exactly when that parse doesn't match the whole text. The error is at
+  the furthest character examined, or the first left over. A fresh parse is the recursive definition
+  in src/meaning.stet, which remembers nothing.
+- **Your rules do what they say.** Each is translated into operations that do what
+  src/expressions.stet defines for its body, and the tables that the parser runs do what those do.
+- **No result outlives an edit to what it examined,** even by lookahead or in a failed attempt. That
+  holds for short results, long ones, stretches and the shortcuts over them. A result that's kept as
+  just a mark is read again from the current text each time it's used.
+- **A call makes all of its edits, in order.** Or else it names the first that doesn't fit, and
+  changes nothing.
+- **An id only ever stands for one node.** If a node has the id of one that the parser gave earlier,
+  no edit has touched that node's text, and it has the same rule and size, at the position that the
+  edits moved it to. The root of an empty text is left out of that, and always has the id 0.
+- **Reading a tree gives what's in it,** through `root()`, `id()`, `rule()`, `range()`,
+  `node_count()`, `children()` and `nodes_in(range)`.
+- **A grammar's operations always consume some text before they recurse or repeat.**
 
-**That your tree is the one that a fresh parse gives is only tested.** It's proved of a slower, plain
-parser in tests/plain, for any accepted operations, text and series of edits, in calls that return:
-- Its stored tree has the same rules, positions and nesting as a fresh parse of the current text, and
-  there's a syntax error exactly when that parse doesn't match the whole text. A fresh parse is the
-  recursive definition in src/meaning.stet, which remembers nothing.
-- None of its results outlives an edit to what it examined, and a result depends on nothing else.
+These are only tested, against a model that shares no code with the package:
+- That no other result is discarded, and so that a node does keep its id whenever its result is
+  kept. A parser that reused nothing would meet the proofs.
+- That no id comes twice in one tree.
+- The replaced nodes, `reused_nodes` and the four counts of work, which have to match exactly. The
+  cases are random grammars, texts and edits, an editor's work, and ones that overflow the compact
+  forms in which results and nodes are stored.
+- The changed ranges, on random cases.
+- Which grammars are refused, and that the error names a real fault.
 
-Tests check that the two parsers give the same trees, ids, errors, changed ranges, replaced nodes and
-counts. They use random grammars and edits, an editor's work, and cases that overflow the compact
-forms in which results and nodes are stored.
+Tests also check that a slower, plain parser in tests/plain gives the same answers, down to the ids.
+How a node or an error is printed is only tested. So is that a parse ends without a panic, to a
+depth of 100,000.
 
-These are also tested against an independent model, on random grammars, texts and edits:
-- That `apply` makes each of your edits, in order, and that the tree is that of a fresh parse.
-- The translation of your rules, reading a tree through its nodes, and the root of an empty text.
-- That just the affected results are discarded, that reused nodes keep their ids, and that no id is
-  given twice.
-- The replaced nodes, the changed ranges, and the counts apart from `work.reused`.
+Some things that the proofs rely on are checked at run time, and would panic:
+- Indexes, sums and conversions that the compiler couldn't prove safe.
+- That a mark is only kept alone if the byte there settles its result.
+- That the cells of a packed node are near enough to lead to each other, that the builder never goes
+  back into the middle of a node, and that a tree begins with its root.
+- A few other `require` and `panic` lines in src/, such as that a parse has sealed its last page.
 
-Examples alone test which grammars are refused. That a parse ends without a panic is only tested too,
-to a depth of 100,000. Indexes and sums that the compiler couldn't prove safe are checked at run time.
+The main claims are in src/parser.stet, src/grammar.stet and src/tree.stet, and
+`stet prove --list-claims` lists them.
