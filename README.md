@@ -81,8 +81,8 @@ replaced nodes and the nodes in the 4 KB around it.
 | 5 MB | 80 and 165 ms | 0.09 ms | 110 and 210 ms |
 
 In a large text, most of a keystroke goes to moving the bytes after it, since `parser.text` is one
-string. A call moves them once however many edits it has, and is quickest if they go forward or
-backward through the text.
+string. A call moves them once however many edits it has. It's quickest if they go forward or
+backward through the text, and takes a few times as long if they're shuffled.
 
 That language takes about 20 bytes of memory for each byte of text, and 30 while the word is
 replaced. There's no limit on a text's size or depth, or on a grammar's size. Up to 31 rules get the

@@ -2,6 +2,7 @@
 
 part proofs/edits
 
+import ./rope as ropes { Rope, Segment, are_measured, bytes_of, tie_last }
 import ./splice { Splice }
 import ./unedited { Run, Unedited }
 
@@ -74,7 +75,7 @@ fn combine(text: Str, edits: [Edit]) -> (Edit, Unedited) fails EditError {
   claim if succeeds { result.0.turns(text.bytes, edited(text.bytes, edits)) }
   claim if fails error { edited(text.bytes, edits) fails error }
 
-  var draft = Draft { before: [], after: [Segment { text, old_start: 0 }], size: text.size }
+  var draft = Draft { before: [], after: [Rope.of(text, 0)], size: text.size }
   for index, change in edits {
     invariant draft.is_made_from(text.bytes)
     invariant edited(text.bytes, edits[..index]) == draft.bytes()
@@ -89,13 +90,12 @@ fn combine(text: Str, edits: [Edit]) -> (Edit, Unedited) fails EditError {
   (covering_edit(segments, text), Unedited.new(runs_of(segments), text.size, size))
 }
 
-// Some of the old text, or some that an edit inserted.
-data Segment { text: Str, old_start: Size? }
-
-// An edited text, with a cursor between its segments. Those after the cursor are in reverse, so
-// an edit is cheap if it's next to the one before it.
-type Draft { before: List<Segment>, after: List<Segment>, cursor: Size = 0, size: Size }
-  claim @cursor == joined(@before).size and @size == @cursor + joined_backward(@after).size
+// An edited text, with a cursor between its ropes. Those after the cursor are in reverse, so an
+// edit is cheap if it's next to the one before it. The cursor ties together the ropes that it
+// passes, so an edit that's far away only takes a few more steps.
+type Draft { before: List<Rope>, after: List<Rope>, cursor: Size = 0, size: Size }
+  claim @cursor == bytes_of(@before).size and @size == @cursor + joined_backward(@after).size
+  claim are_measured(@before) and are_measured(@after)
 
 // Returns false if either end is inside a character.
 fn Draft.replace(edit self, start: Size, end: Size, take text: Str) -> Bool {
@@ -115,7 +115,7 @@ fn Draft.replace(edit self, start: Size, end: Size, take text: Str) -> Bool {
   @before.truncate(kept)
   @cursor = start + text.size
   @size += text.size - (end - start)
-  if not text.is_empty() { @before.push(Segment { text, old_start: none }) }
+  if not text.is_empty() { @before.push(Rope.of(text, none)) }
   true
 }
 
@@ -131,36 +131,81 @@ fn Draft.move_to(edit self, at: Size) -> Bool {
     if (old self).is_made_from(original) { @is_made_from(original) }
   }
 
-  while @cursor > at {
-    invariant @cursor == joined(@before).size and @size == before.size and @bytes() == before
+  if @cursor > at { @move_back_past(at) }
+
+  earlier_count = @before.size
+  spec earlier = @before
+  while @cursor < at {
+    invariant @cursor == bytes_of(@before).size and @size == before.size and @bytes() == before
+    invariant are_measured(@before) and are_measured(@after)
     invariant every original: List<u8> {
       if (old self).is_made_from(original) { @is_made_from(original) }
     }
 
-    invariant if at >= old @cursor { @before == old @before }
+    invariant @cursor <= at and earlier.is_prefix_of(@before)
 
-    segment = @before.pop() else panic("the cursor is after some text")
-    @cursor -= segment.text.size
-    @after.push(segment)
+    if not @step_forward(at - @cursor) { return false }
   }
 
-  while @cursor < at {
-    invariant @cursor == joined(@before).size and @size == before.size and @bytes() == before
-    invariant every original: List<u8> {
-      if (old self).is_made_from(original) { @is_made_from(original) }
+  passed_count = @before.size - earlier_count
+  if passed_count > 1 {
+    passed = tie_last(edit @before, passed_count)
+    @before.push(passed)
+  }
+
+  true
+}
+
+// Moves back over whole ropes, until the cursor is at or before the position.
+fn Draft.move_back_past(edit self, at: Size) {
+  proved require at < @cursor
+  claim @cursor <= at and @bytes() == (old self).bytes()
+  claim every original: List<u8> {
+    if (old self).is_made_from(original) { @is_made_from(original) }
+  }
+
+  var first = @before.size
+  while @cursor > at {
+    invariant 0 <= first <= @before.size and @cursor == bytes_of(@before[..first]).size
+
+    first -= 1
+    @cursor -= @before[first].size()
+  }
+
+  @after.push(tie_last(edit @before, @before.size - first))
+}
+
+// Passes the next rope, or divides it if it's longer than `distance`. Returns false if that would
+// split a character.
+fn Draft.step_forward(edit self, distance: Size) -> Bool {
+  proved require 0 < distance <= @size - @cursor
+  claim result or is_inside_char(@bytes(), old @cursor + distance)
+  claim @cursor <= old @cursor + distance and @bytes() == (old self).bytes()
+  claim (old @before).is_prefix_of(@before)
+  claim every original: List<u8> {
+    if (old self).is_made_from(original) { @is_made_from(original) }
+  }
+
+  if @after.last() is some(:segment(Segment { text, .. }))
+      and not text.is_boundary(min(distance, text.size)) {
+    return false
+  }
+
+  next = @after.pop() else panic("the position is in the text")
+  if next.size() <= distance {
+    @cursor += next.size()
+    @before.push(next)
+    return true
+  }
+
+  match take next {
+    :pair(_, first, second) => {
+      @after.push(second)
+      @after.push(first)
     }
-
-    invariant @cursor <= at and if at >= old @cursor { (old @before).is_prefix_of(@before) }
-
-    Segment { text, old_start } = @after.last() else panic("the position is in the text")
-    size = min(at - @cursor, text.size)
-    if not text.is_boundary(size) { return false }
-
-    _ = @after.pop()
-    @cursor += size
-    @before.push(Segment { text: text[..size], old_start })
-    if size < text.size {
-      @after.push(Segment { text: text[size..], old_start: old_start.map(start => start + size) })
+    :segment(Segment { text, old_start }) => {
+      @after.push(Rope.of(text[distance..], old_start.map(start => start + distance)))
+      @after.push(Rope.of(text[..distance], old_start))
     }
   }
 
@@ -173,8 +218,46 @@ fn Draft.into_segments(take self) -> List<Segment> {
     if (old self).is_made_from(original) { are_from(result, original) }
   }
 
-  while @after.pop() is some(segment) { @before.push(segment) }
-  take @before
+  while @before.pop() is some(rope) {
+    invariant bytes_of(@before) + joined_backward(@after) == (old self).bytes()
+    invariant every original: List<u8> {
+      if (old self).is_made_from(original) {
+        ropes.are_from(@before, original) and ropes.are_from(@after, original)
+      }
+    }
+
+    @after.push(rope)
+  }
+
+  untie(take @after)
+}
+
+// Returns the segments of some ropes, which are in reverse.
+fn untie(take pending: List<Rope>) -> List<Segment> {
+  claim joined(result) == joined_backward(old pending)
+  claim every original: List<u8> {
+    if ropes.are_from(old pending, original) { are_from(result, original) }
+  }
+
+  var segments = List<Segment>()
+  while pending.pop() is some(rope) {
+    invariant joined(segments) + joined_backward(pending) == joined_backward(old pending)
+    invariant every original: List<u8> {
+      if ropes.are_from(old pending, original) {
+        are_from(segments, original) and ropes.are_from(pending, original)
+      }
+    }
+
+    match take rope {
+      :segment(segment) => segments.push(segment)
+      :pair(_, first, second) => {
+        pending.push(second)
+        pending.push(first)
+      }
+    }
+  }
+
+  segments
 }
 
 // Returns an edit of all that's between the untouched start and end of the old text.

@@ -6,8 +6,8 @@ import reparser { Edit, Grammar, Parser, Rule }
 const edit_count = 100_000
 const small_call_size = 100
 
-// The one call should be the quicker, so this only allows for a busy machine.
-const max_ratio = 3
+// Shuffled edits take about as long as the small calls. The rest of this allows for a busy machine.
+const max_ratio = 8
 
 type Order = forward | backward | shuffled | inward | outward | strided
 

@@ -3,7 +3,9 @@
 import random
 import reparser { Edit, Grammar, Node, Parser, Range, Rule, Tree, Update, Work }
 import ../src/parser { parse_in_blocks }
-import ./generate { random_edits, random_long_text, random_rules, random_text, with_spare_rules }
+import ./generate {
+  random_edits, random_long_text, random_rules, random_text, so_many_edits, with_spare_rules,
+}
 import ./model { Model, Origins, Row }
 import ./samples { shown }
 
@@ -168,30 +170,27 @@ test "nodes_in finds just the nodes that have a byte in the range, from any node
   }
 }
 
-fn expect_the_models_ranges(edit parser: Parser, edit rng: random.Rng, call_count: Int) {
-  for _ in 0..call_count {
-    before = rows_of(parser.tree())
-    edits = random_edits(edit rng, parser.text)
-    var origins = Origins.new(parser.text)
-    for change in edits { origins.apply(change) }
+fn expect_the_models_ranges(edit parser: Parser, edits: [Edit]) {
+  before = rows_of(parser.tree())
+  var origins = Origins.new(parser.text)
+  for change in edits { origins.apply(change) }
 
-    ranges = parser.apply(edits).changed_ranges
-    after = rows_of(parser.tree())
-    for at, is_changed in origins.changed_bytes(before, after) {
-      is_reported = ranges.any(range => range.start <= at < range.end)
-      expect is_reported == is_changed
-      expect is_reported or origins.looks_the_same(at, before, after)
-    }
+  ranges = parser.apply(edits).changed_ranges
+  after = rows_of(parser.tree())
+  for at, is_changed in origins.changed_bytes(before, after) {
+    is_reported = ranges.any(range => range.start <= at < range.end)
+    expect is_reported == is_changed
+    expect is_reported or origins.looks_the_same(at, before, after)
+  }
 
-    for at in 0..=parser.text.size {
-      if origins.is_seam(at) { expect ranges.any(range => range.start <= at <= range.end) }
-    }
+  for at in 0..=parser.text.size {
+    if origins.is_seam(at) { expect ranges.any(range => range.start <= at <= range.end) }
+  }
 
-    for index, range in ranges {
-      expect 0 <= range.start <= range.end <= parser.text.size
-      expect range.start < range.end or origins.is_seam(range.start)
-      expect index == 0 or ranges[index - 1].end < range.start
-    }
+  for index, range in ranges {
+    expect 0 <= range.start <= range.end <= parser.text.size
+    expect range.start < range.end or origins.is_seam(range.start)
+    expect index == 0 or ranges[index - 1].end < range.start
   }
 }
 
@@ -200,7 +199,9 @@ test "the changed ranges are the model's, and leave nothing stale on an editor's
 ) {
   var rng = random.new(seed)
   var parser = parse_in_blocks(Grammar.new(random_rules(edit rng)), random_text(edit rng, 24), 4)
-  expect_the_models_ranges(edit parser, edit rng, 12)
+  for _ in 0..12 {
+    expect_the_models_ranges(edit parser, random_edits(edit rng, parser.text))
+  }
 }
 
 test "so they are in a long text" (seed: u64) {
@@ -208,5 +209,19 @@ test "so they are in a long text" (seed: u64) {
 
   var rng = random.new(seed)
   var parser = parse_in_blocks(Grammar.new(random_rules(edit rng)), random_long_text(edit rng), 100)
-  expect_the_models_ranges(edit parser, edit rng, 3)
+  for _ in 0..3 {
+    expect_the_models_ranges(edit parser, random_edits(edit rng, parser.text))
+  }
+}
+
+test "a call with hundreds of edits in no order has the same effects as in the model" (seed: u64) {
+  set_time_limit(120s)
+
+  var rng = random.new(seed)
+  var watched = Watched.new(random_rules(edit rng), random_text(edit rng, 200), 30)
+  edits = so_many_edits(edit rng, watched.parser.text, rng.below(300))
+
+  var parser = copy watched.parser
+  expect_the_models_ranges(edit parser, edits)
+  _ = watched.apply(edits)
 }

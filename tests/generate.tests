@@ -14,6 +14,10 @@ pub fn random_text(edit rng: Rng, max_chars: Int) -> Text {
 // Returns edits for one reparse, each of which fits the text that those before it leave.
 pub fn random_edits(edit rng: Rng, take text: Text) -> List<Edit> {
   count = if rng.below(2) == 0 { 1 } else { rng.below(5) }
+  so_many_edits(edit rng, text, count)
+}
+
+pub fn so_many_edits(edit rng: Rng, take text: Text, count: Int) -> List<Edit> {
   List.filled_by(count, _ => {
     change = random_edit(edit rng, text)
     text.replace_range(change.start, change.end, change.text)

@@ -8,27 +8,21 @@ spec fn Edit.turns(self, text: [u8], new_text: [u8]) -> Bool {
 
 spec fn joined(segments: [Segment]) -> [u8] { segments.flat_map(segment => segment.text.bytes) }
 
-spec fn joined_backward(segments: [Segment]) -> [u8] {
+spec fn joined_backward(stack: [Rope]) -> [u8] {
   claim result.size == 0 or not is_inside_char(result, 0)
 
-  last = segments.last() else return []
-  last.text.bytes + joined_backward(segments[..segments.size - 1])
+  last = stack.last() else return []
+  last.bytes() + joined_backward(stack[..stack.size - 1])
 }
 
-spec fn Draft.bytes(self) -> [u8] { joined(@before) + joined_backward(@after) }
+spec fn Draft.bytes(self) -> [u8] { bytes_of(@before) + joined_backward(@after) }
 
-// Whether each segment that says where it was in the old text is right about that.
 spec fn are_from(segments: [Segment], original: [u8]) -> Bool {
-  every segment in segments {
-    if segment.old_start is some(start) {
-      start + segment.text.size <= original.size
-        and segment.text.bytes == original[start..start + segment.text.size]
-    }
-  }
+  every segment in segments { segment.is_from(original) }
 }
 
 spec fn Draft.is_made_from(self, original: [u8]) -> Bool {
-  are_from(@before, original) and are_from(@after, original)
+  ropes.are_from(@before, original) and ropes.are_from(@after, original)
 }
 
 pub proof fn refusal_stays(text: [u8], edits: [Edit], count: Int) {
