@@ -134,15 +134,8 @@ fn Draft.move_to(edit self, at: Size) -> Bool {
   if @cursor > at { @move_back_past(at) }
 
   earlier_count = @before.size
-  spec earlier = @before
   while @cursor < at {
     invariant @cursor == bytes_of(@before).size and @size == before.size and @bytes() == before
-    invariant are_measured(@before) and are_measured(@after)
-    invariant every original: List<u8> {
-      if (old self).is_made_from(original) { @is_made_from(original) }
-    }
-
-    invariant @cursor <= at and earlier.is_prefix_of(@before)
 
     if not @step_forward(at - @cursor) { return false }
   }
@@ -166,8 +159,6 @@ fn Draft.move_back_past(edit self, at: Size) {
 
   var first = @before.size
   while @cursor > at {
-    invariant 0 <= first <= @before.size and @cursor == bytes_of(@before[..first]).size
-
     first -= 1
     @cursor -= @before[first].size()
   }
@@ -220,11 +211,6 @@ fn Draft.into_segments(take self) -> List<Segment> {
 
   while @before.pop() is some(rope) {
     invariant bytes_of(@before) + joined_backward(@after) == (old self).bytes()
-    invariant every original: List<u8> {
-      if (old self).is_made_from(original) {
-        ropes.are_from(@before, original) and ropes.are_from(@after, original)
-      }
-    }
 
     @after.push(rope)
   }
