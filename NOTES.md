@@ -9,6 +9,14 @@
 - **What's the tree of a text that doesn't match?** We say that there's none, only a position. The
   edit still applies, and the remembered results are kept. Error recovery is up to the grammar.
 - **Is left recursion allowed?** We say no, as is usual for grammars of ordered choices.
+- **May a stretch that's no longer used be dropped, to save memory?** We say no, since the spec only
+  discards what an edit could affect. So 100,000 lines that are each added at the top of a file take
+  1.2 GB for 1.2 MB of text. Dropping them would change rule 3 and the counts of work.
+- **Does every accepted grammar have to be quick?** We say no: rule 7 only means that a parse ends.
+  Nested repetitions in one rule can take minutes on 4 KB (README.md, Costs). Remembering each one
+  would bound that, but would cost other grammars memory and change the counts of work.
+- **Should a very deep expression be refused?** We set no limit, so `Grammar.new` panics when the
+  stack runs out. Refusing it would need a limit, and a new case of `GrammarError`.
 
 ## Rules that must always hold
 1. After any series of edits, my tree is the one that a fresh parse of my text would give.

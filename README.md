@@ -85,10 +85,20 @@ string. A call moves them once however many edits it has. It's quickest if they 
 backward through the text, and takes a few times as long if they're shuffled.
 
 That language takes about 20 bytes of memory for each byte of text, and 30 while the word is
-replaced. There's no limit on a text's size or depth, or on a grammar's size. Up to 31 rules get the
-quickest treatment, and any beyond 256 cost several times as much time and memory. `Grammar.new`
+replaced. There's no limit on a text's size or depth, or on the number of rules. Up to 31 rules get
+the quickest treatment, and any beyond 256 cost several times as much time and memory. `Grammar.new`
 takes about 0.1 ms for 25 rules, so make a grammar once and share it. bench/unusual.stet times some
 odd cases, and bench/main.stet the demo's grammar.
+
+Three things can cost far more:
+- **Nested repetitions that can fail late, all in one rule.** Each level multiplies the time. With
+  four kinds of bracket written inside each other, 4 KB of unclosed brackets takes minutes. Give
+  each level a rule of its own, which may be hidden, and it takes 20 ms.
+- **A parser that has been edited for a long time.** After a million scattered edits to 1 MB, it
+  takes 100 bytes of memory for each byte of text. Adding line after line at the very start of a
+  list can take 1,000. A new `Parser` is small again, but numbers its nodes afresh.
+- **An expression that's nested some 200,000 levels deep.** `Grammar.new` runs out of stack and
+  panics, and does so sooner on a small stack. Put a long list in one `:choice` or `:sequence`.
 
 ## What's proved, and what's tested
 These are proved of the parser that you call, for any accepted grammar, text and series of edits.
