@@ -132,8 +132,12 @@ These are only tested, against a model that shares no code with the package:
 - Which grammars are refused, and that the error names a real fault.
 
 Tests also check that a slower, plain parser in tests/plain gives the same answers, down to the ids.
-How a node or an error is printed is only tested. So is that a parse ends without a panic, to a
-depth of 100,000.
+That's the only check on the children of a node that `nodes_in` returned, whose own id, rule, range
+and count are proved. How a node or an error is printed is only tested. So is that a parse ends
+without a panic, to a depth of 100,000.
+
+Nothing is proved about time or memory. test/many_edits.stet checks that a call with 100,000 edits
+is quick in several orders.
 
 Some things that the proofs rely on are checked at run time, and would panic:
 - Indexes, sums and conversions that the compiler couldn't prove safe.
