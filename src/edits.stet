@@ -212,6 +212,13 @@ fn Draft.into_segments(take self) -> List<Segment> {
   while @before.pop() is some(rope) {
     invariant bytes_of(@before) + joined_backward(@after) == (old self).bytes()
 
+    // Moving a rope doesn't change where it came from.
+    invariant every original: List<u8> {
+      if (old self).is_made_from(original) {
+        ropes.are_from(@before, original) and ropes.are_from(@after, original)
+      }
+    }
+
     @after.push(rope)
   }
 
