@@ -1,29 +1,94 @@
 // Checks that repetitions written inside each other cost about what they do in separate rules.
 
+import random { Rng }
 import reparser { Edit, Expr, Grammar, Parser, Rule }
 
 const max_ratio = 3
 const max_tries = 3  // A busy machine can spoil one.
 const noise = 2ms
+const long_enough = 20ms
+const max_text_size = 30_000
 
 // Each level is an expression that may use the one before it, by the name "inner".
 data Nest { levels: List<Expr>, text: Text, change: Edit }
 
 fn main() -> u8 {
+  // The shallow ones come first, so that a fault is found before it takes forever.
+  var rng = random.new(1)
+  for depth in [2, 2, 3, 3, 5, 8, 20, 150, 300] {
+    verdicts = List.filled_by(8, _ => is_quick_at_any_size(depth, edit rng))
+    if verdicts.has(false) { return 1 }
+  }
+
   if is_quick("three kinds of unclosed bracket", markup()) { 0 } else { 1 }
 }
 
 fn markup() -> Nest {
+  spans = [("<", ">"), ("\{", "}"), ("[", "]")].map(((open, close)) => span(open, close, false))
   Nest {
-    levels: [:any_char, span("<", ">"), span("\{", "}"), span("[", "]")],
+    levels: [Expr.any_char] + spans.map(each => Expr.choice([each, :any_char])),
     text: "if a[i < n \{ more text here\n".repeat(1000),
     change: Edit.insert(14_000, "x"),
   }
 }
 
-fn span(open: Str, close: Str) -> Expr {
-  inside = Expr.zero_or_more(:sequence([:not_followed_by(:literal(close)), :rule("inner")]))
-  :choice([:sequence([:literal(open), inside, :literal(close)]), :any_char])
+fn span(open: Str, close: Str, needs_one: Bool) -> Expr {
+  item = Expr.sequence([:not_followed_by(:literal(close)), :rule("inner")])
+  :sequence([:literal(open), repeated(item, needs_one), :literal(close)])
+}
+
+fn repeated(item: Expr, needs_one: Bool) -> Expr {
+  if needs_one { :one_or_more(item) } else { :zero_or_more(item) }
+}
+
+// Draws a nest, and lengthens its text until a parse is long enough to time.
+fn is_quick_at_any_size(depth: Size, edit rng: Rng) -> Bool {
+  levels = [random_innermost(edit rng)] + List.filled_by(depth, _ => random_level(edit rng))
+  pieces = ["a", "aaaaaaaa", "[", "[", "<", " ", "é"]
+  phrase = List.filled_by(2 + rng.below(8), _ => pieces[rng.below(pieces.size)]).join("")
+
+  var count = 2
+  loop {
+    change = Edit.insert(phrase.size * rng.below(count), "x")
+    nest = Nest { levels: copy levels, text: phrase.repeat(count), change }
+    (one, many) = (nest.run(false), nest.run(true))
+    if max(one.fresh, many.fresh) > long_enough or nest.text.size > max_text_size {
+      return is_quick("{depth} levels on \"{phrase}\"", nest)
+    }
+
+    count += count / 2
+  }
+}
+
+fn random_innermost(edit rng: Rng) -> Expr {
+  match rng.below(4) {
+    0 => :any_char
+    1 => :choice([:rule("word"), :any_char])
+    2 => :choice(keywords().map(keyword => Expr.rule(keyword.name)) + [Expr.any_char])
+    else => :choice(keywords().map(keyword => keyword.body) + [Expr.any_char])
+  }
+}
+
+// No text has a "!", a "]" or a ">", so most of these fail late.
+fn random_level(edit rng: Rng) -> Expr {
+  needs_one = rng.chance(0.5)
+  unended = Expr.sequence([repeated(:rule("inner"), needs_one), :literal("!")])
+  after_a_run = Expr.sequence([:zero_or_more(:literal("a")), :rule("inner")])
+  attempt: Expr = match rng.below(7) {
+    0 => span("[", "]", needs_one)
+    1 => span("<", ">", needs_one)
+    2 => unended
+    3 => :sequence([:followed_by(repeated(:rule("inner"), needs_one)), :any_char])
+    4 => :sequence([:not_followed_by(unended), :any_char])
+    5 => :sequence([:optional(unended), :literal("a")])
+    else => :sequence([repeated(:choice([after_a_run, :any_char]), needs_one), :literal("!")])
+  }
+
+  :choice([attempt, :any_char])
+}
+
+fn keywords() -> List<Rule> {
+  List.filled_by(25, index => Rule { name: "keyword{index}", body: :literal("aa{index}") })
 }
 
 // The first rule repeats the last level.
@@ -37,7 +102,8 @@ fn Nest.grammar(self, has_level_rules: Bool) -> Grammar {
     }
   }
 
-  Grammar.new([Rule { name: "file", body: :zero_or_more(inner) }] + rules)
+  word = Rule { name: "word", body: :one_or_more(:range('a', 'z')) }
+  Grammar.new([Rule { name: "file", body: :zero_or_more(inner) }, word] + keywords() + rules)
 }
 
 fn around(inner: Expr, expr: Expr) -> Expr {
@@ -56,6 +122,10 @@ fn around(inner: Expr, expr: Expr) -> Expr {
 
 data Run { fresh: Duration, edited: Duration, tree: Text }
 
+Run is Shown {
+  fn text(self) -> Text { "{@fresh.ms()} + {@edited.ms()} ms" }
+}
+
 fn Nest.run(self, has_level_rules: Bool) -> Run {
   grammar = @grammar(has_level_rules)
   started = Clock.monotonic()
@@ -70,9 +140,7 @@ fn is_quick(title: Str, nest: Nest) -> Bool {
     (one, many) = (nest.run(false), nest.run(true))
     if one.tree != many.tree { panic("hidden rules shouldn't change the tree") }
 
-    Console.print("{title}, {nest.text.size} bytes:")
-    Console.print("  {one.fresh.ms()} ms and then {one.edited.ms()} ms in one rule")
-    Console.print("  {many.fresh.ms()} ms and then {many.edited.ms()} ms in separate ones")
+    Console.print("{title}, {nest.text.size} bytes: {one} in one rule, and {many} in many")
     if is_near(one.fresh, many.fresh) and is_near(one.edited, many.edited) { return true }
   }
 
