@@ -1,22 +1,9 @@
 # Notes
 
 ## Open questions about the spec
-- **Is a character edited if it's replaced by the same character?** We say yes: all of an edit's
-  range counts as edited. That can never reuse too much, but a caller who replaces the whole text
-  gets no reuse.
-- **Does a rule that matches no text make a node?** We say no, apart from the root of an empty
-  text. One empty result can be used twice at the same place, and two nodes would then share an id.
-- **What's the tree of a text that doesn't match?** We say that there's none, only a position. The
-  edit still applies, and the remembered results are kept. Error recovery is up to the grammar.
-- **Is left recursion allowed?** We say no, as is usual for grammars of ordered choices.
 - **May a stretch that's no longer used be dropped, to save memory?** We say no, since the spec only
   discards what an edit could affect. So 100,000 lines that are each added at the top of a file take
   1.2 GB for 1.2 MB of text. Dropping them would change rule 3 and the counts of work.
-- **Does every accepted grammar have to be quick?** We say no: rule 7 only means that a parse ends.
-  Nested repetitions in one rule can take minutes on 4 KB (README.md, Costs). Remembering each one
-  would bound that, but would cost other grammars memory and change the counts of work.
-- **Should a very deep expression be refused?** We set no limit, so `Grammar.new` panics when the
-  stack runs out. Refusing it would need a limit, and a new case of `GrammarError`.
 
 ## Rules that must always hold
 1. After any series of edits, my tree is the one that a fresh parse of my text would give.
@@ -28,8 +15,16 @@
    outside the changed ranges.
 6. Edits that are refused change nothing.
 7. A grammar that's accepted never hangs or crashes the parser, however long or deep my text is.
+   A parse that ends, but only after it has frozen my editor, is a hang.
+8. How I divide my grammar into rules never turns a quick parse into a frozen editor. Repetitions
+   that are nested in one rule take at most about three times what they do with a hidden rule for
+   each level, in a fresh parse or after an edit.
+9. Saving time or memory never costs me a node's id, or makes a rule run again on text that I left
+   alone.
 
 ## Other rules
+- A character that's replaced by itself is edited, so replacing the whole text gets no reuse.
+- `Grammar.new` has no limit on an expression's depth.
 - A rule that examines no text at all, such as an empty literal, isn't in any count of work.
 - Text that's inserted just before or just after what a result examined doesn't discard it.
 - A node that left the tree comes back with its old id if its result was kept. It's listed as added.
@@ -39,3 +34,11 @@
 - Any lookahead is taken to be able to match when a grammar is checked, even one that never can.
 - A repetition is also remembered in stretches of about 2 KB, and each counts as one result that's
   kept, discarded or reused.
+- Some parts of a rule, called levels, are remembered as if they were hidden rules. They're never in
+  `kept`, `discarded` or `evaluated`. Using a kept one adds 1 to `reused` if it has nodes, and what's
+  inside it isn't counted. These are the levels:
+  - A repetition's item that has a repetition in it.
+  - An item of more than 12 expressions, or more than 4 if its repetition is inside another. A
+    `:literal` or a `:one_of` counts once more for each 16 bytes.
+  - A repetition that comes after a part of an item whose size can vary, which is anything but a
+    terminal or a lookahead. One that only repeats a terminal isn't a level.

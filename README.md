@@ -90,10 +90,11 @@ the quickest treatment, and any beyond 256 cost several times as much time and m
 takes about 0.1 ms for 25 rules, so make a grammar once and share it. bench/unusual.stet times some
 odd cases, and bench/main.stet the demo's grammar.
 
-Three things can cost far more:
-- **Nested repetitions that can fail late, all in one rule.** Each level multiplies the time. With
-  four kinds of bracket written inside each other, 4 KB of unclosed brackets takes minutes. Give
-  each level a rule of its own, which may be hidden, and it takes 20 ms.
+Repetitions that are nested in one rule cost about what they do with a hidden rule for each level,
+since the parser remembers each level as if it were one. Levels count toward the 31 and the 256,
+after your own rules. With three kinds of bracket, 28 KB that has 3,000 unclosed ones takes 25 ms.
+
+Two things can cost far more:
 - **A parser that has been edited for a long time.** After a million scattered edits to 1 MB, it
   takes 100 bytes of memory for each byte of text. Adding line after line at the very start of a
   list can take 1,000. A new `Parser` is small again, but numbers its nodes afresh.

@@ -5,7 +5,7 @@ part proofs/automaton
 
 import ./forest { Names }
 import ./glance { Glances }
-import ./marks { mark_of }
+import ./marks { LevelKeys, mark_of }
 import ./plan { Plan, Trial, acts_alike, acts_as, goes_back, point_moves_twice }
 import ./program { Op, Program }
 import ./shorts { key_count }
@@ -50,6 +50,7 @@ pub data Automaton {
   states: List<State>,
   start: u32,
   names: Names,
+  levels: LevelKeys,
   glances: Glances,
   plans: ProofOnly<List<Plan>>,
   keys: ProofOnly<Keys>,
@@ -69,15 +70,16 @@ pub spec fn Automaton.runs(self, program: Program, names: [Text]) -> Bool {
 }
 
 pub fn Automaton.new(program: Program, names: [Text]) -> Automaton {
-  proved require names.size > 0 and are_rules_first(program, names.size)
+  proved require names.size > 0 and are_rules_first(program.ops, names.size)
   claim result.runs(program, names)
 
-  // Low keys are cheaper to remember, so they go to the rules that others begin with. A
-  // repetition's is too high for a short result, since its stretches are only looked for among the
-  // long ones.
+  // Low keys are cheaper to remember, so they go to the rules that others begin with, and then to
+  // the levels. A repetition's is too high for a short result, since its stretches are only looked
+  // for among the long ones.
   ranked = ranked_ops(program)
   ranked_rules = ranked.filter(op => op < names.size)
-  keys = keys_of(ranked_rules, program.ops.size, names.size)
+  ranked_levels = ranked.filter(op => op >= names.size and program.ops[op] is :rule(_, _))
+  keys = keys_of(ranked_rules, ranked_levels, program.ops.size, names.size)
 
   var compiler = Compiler {
     program,
@@ -86,7 +88,7 @@ pub fn Automaton.new(program: Program, names: [Text]) -> Automaton {
     states: Action.all.map(action => State { action }),
     bodies: List.filled_by(program.ops.size, _ => none),
     plans: proof_only(Action.all.map(action => Plan.end(action))),
-    ops: proof_only(Keys { rules: ranked_rules }),
+    ops: proof_only(Keys { rules: ranked_rules, levels: ranked_levels }),
   }
 
   start = compiler.add_op(0, compiler.ending(:succeed, :give_up))
@@ -98,27 +100,31 @@ pub fn Automaton.new(program: Program, names: [Text]) -> Automaton {
   })
 
   Automaton {
-    glances: Glances.new(program, ranked, own_marks, compiler.states, compiler.plans, compiler.ops),
+    glances: Glances.new(
+      program, ranked, own_marks, names.size, compiler.states, compiler.plans, compiler.ops,
+    ),
     states: compiler.states,
     start,
     names: Frozen.of(ranked_rules.map(op => names[op])),
+    levels: LevelKeys { first: u32(names.size), end: u32(names.size + ranked_levels.size) },
     plans: compiler.plans,
     keys: compiler.ops,
   }
 }
 
 // The keys are by operation.
-fn keys_of(rules: [Size], op_count: Size, rule_count: Size) -> List<u32> {
+fn keys_of(rules: [Size], levels: [Size], op_count: Size, rule_count: Size) -> List<u32> {
   require rules.size == rule_count
   proved require every op in 0..rule_count { rules.has(op) }
   claim result.size == op_count
-    and every op in 0..op_count { Keys { rules }.op_of(result[op]) == op }
+    and every op in 0..op_count { Keys { rules, levels }.op_of(result[op]) == op }
 
-  var keys = List.filled_by(op_count, op => u32(key_count + op))
-  for key, op in rules {
+  called = rules + levels
+  var keys = List.filled_by(op_count, op => u32(key_count + levels.size + op))
+  for key, op in called {
     invariant every other in 0..op_count {
-      keys[other] < key and rules[keys[other]] == other
-        or keys[other] == key_count + other and not rules[..key].has(other)
+      keys[other] < key and called[keys[other]] == other
+        or keys[other] == key_count + levels.size + other and not called[..key].has(other)
     }
 
     keys[op] = u32(key)
@@ -200,7 +206,7 @@ fn Compiler.add_op(edit self, op: Size, exits: Exits) -> u32 {
     return if is_match { exits.on_match } else { exits.on_mismatch }
   }
 
-  needs_frame = own.is_subroutine or own.can_join and not exits.joins
+  needs_frame = own.can_join and not exits.joins
   match @program.ops[op] {
     :literal(_) => @add(:literal, op, exits)
     :char_in(_) => @add(:char_in, op, exits)

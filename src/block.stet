@@ -7,7 +7,7 @@ import ./entries { Entries, Entry }
 import ./forest { Forest, Piece }
 import ./growth
 import ./ledger { Ledger, Scope }
-import ./marks { mark_of, shared_mark }
+import ./marks { LevelKeys, mark_of, shared_mark }
 import ./outcome { Outcome }
 import ./pages { Pages, no_page }
 import ./shorts { Short, Shorts, max_examined, mismatch }
@@ -130,7 +130,7 @@ inline fn Block.note_new(edit self, offset: Int) {
 
 // Adds results that are only marks, and returns how many weren't there. Returns none, and adds
 // nothing, if they couldn't then be told from those of an earlier parse.
-pub inline fn Block.add_marks(edit self, offset: Int, more: u32) -> Int? {
+pub inline fn Block.add_marks(edit self, offset: Int, more: u32, levels: LevelKeys) -> Int? {
   claim @adds_nothing_to(old self)
 
   known = @marks[offset]
@@ -140,7 +140,7 @@ pub inline fn Block.add_marks(edit self, offset: Int, more: u32) -> Int? {
   }
 
   @marks[offset] = known | more
-  marks.result_count(more & ~known)
+  marks.result_count(more & ~known, levels)
 }
 
 pub fn Block.set_marks(edit self, offset: Int, all: u32) {
@@ -255,6 +255,7 @@ pub fn Block.discard_shorts_reaching(
   edit self,
   earliest: Int,
   at: Int,
+  levels: LevelKeys,
   scope: ProofOnly<Scope>,
 ) -> Int {
   proved require @is_in(scope)
@@ -267,8 +268,7 @@ pub fn Block.discard_shorts_reaching(
     invariant @shorts_between_end_by(earliest, offset, at)
 
     while offset + @shorts.most_examined(offset) > at {
-      @discard_first_short(offset, scope)
-      count += 1
+      count += Int(not levels.has(@discard_first_short(offset, scope)))
     }
   }
 
@@ -276,19 +276,25 @@ pub fn Block.discard_shorts_reaching(
 }
 
 // For an edit that comes after the block.
-pub fn Block.discard_entries_reaching(edit self, splice: Splice, scope: ProofOnly<Scope>) -> Int {
+pub fn Block.discard_entries_reaching(
+  edit self,
+  splice: Splice,
+  levels: LevelKeys,
+  scope: ProofOnly<Scope>,
+) -> Int {
   proved require @is_in(scope) and @marks.size <= splice.start
   claim @is_in(scope)
     and @marks.size == old @marks.size
     and @pages.draft_number == old @pages.draft_number
 
-  @entries.apply(splice, edit @marks)
+  @entries.apply(splice, edit @marks, levels)
 }
 
 // For an edit to the block's own text, which is its part of `whole`.
 pub fn Block.edit_offsets(
   edit self,
   splice: Splice,
+  levels: LevelKeys,
   whole: ProofOnly<Splice>,
   scope: ProofOnly<Scope>,
 ) -> Int {
@@ -299,17 +305,23 @@ pub fn Block.edit_offsets(
   claim @marks.size == old @marks.size + splice.new_end - splice.end
   claim @pages.draft_number == old @pages.draft_number
 
-  var count = @discard_shorts_in(splice.start, splice.end, scope)
+  var count = @discard_shorts_in(splice.start, splice.end, levels, scope)
   spec emptied = self
-  count += @entries.apply(splice, edit @marks)
-  count += @marks[splice.start..splice.end].sum(marks.result_count)
+  count += @entries.apply(splice, edit @marks, levels)
+  count += @marks[splice.start..splice.end].sum(each => marks.result_count(each, levels))
   @shorts.apply(splice)
   splice.apply_to(edit @marks, 0)
   proof edited_block_is_in(emptied, self, splice, whole, scope)
   count
 }
 
-fn Block.discard_shorts_in(edit self, start: Size, end: Size, scope: ProofOnly<Scope>) -> Int {
+fn Block.discard_shorts_in(
+  edit self,
+  start: Size,
+  end: Size,
+  levels: LevelKeys,
+  scope: ProofOnly<Scope>,
+) -> Int {
   proved require @is_in(scope)
   claim @is_in(scope) and @keeps_entries_of(old self) and @shorts.has_others_of(old @shorts, 0)
   claim every slot in 1..@shorts.seats.size { not start <= @shorts.seats[slot].offset < end }
@@ -324,19 +336,20 @@ fn Block.discard_shorts_in(edit self, start: Size, end: Size, scope: ProofOnly<S
     }
 
     while @shorts.has_any_at(offset) {
-      @discard_first_short(offset, scope)
-      count += 1
+      count += Int(not levels.has(@discard_first_short(offset, scope)))
     }
   }
 
   count
 }
 
-inline fn Block.discard_first_short(edit self, offset: Int, scope: ProofOnly<Scope>) {
+// Returns its key.
+inline fn Block.discard_first_short(edit self, offset: Int, scope: ProofOnly<Scope>) -> u8 {
   proved require @is_in(scope) and 0 <= offset < @marks.size and @shorts.heads[offset] != 0
   claim @is_in(scope) and @keeps_entries_of(old self) and @shorts.has_others_of(old @shorts, 0)
 
   (slot, short) = @shorts.remove_first(offset)
   marks.remove(edit @marks[offset], short.key)
   @pages.remove_user(short.page, slot)
+  short.key
 }

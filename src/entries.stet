@@ -2,7 +2,7 @@
 
 import ./growth
 import ./ledger { Fact }
-import ./marks
+import ./marks { LevelKeys }
 import ./outcome { Outcome }
 import ./splice { Splice }
 
@@ -22,6 +22,10 @@ pub data Entry {
 }
 
 pub spec fn Entry.fact(self, at: Int) -> Fact { @outcome.fact(@key, at) }
+
+pub fn Entry.is_counted(self, levels: LevelKeys) -> Bool {
+  @joined is none and not levels.has(@key)
+}
 
 pub fn Entry.tally(self, revision: Size) -> Tally {
   own = @joined?.value else Tally { results: 1, kept: 0, forests: Int(@outcome.nodes is not none) }
@@ -74,7 +78,7 @@ pub fn Entries.prepare_to_get(edit self) {
 
 // Returns how many results it discarded, and clears their marks. The splice counts from the block's
 // start.
-pub fn Entries.apply(edit self, splice: Splice, edit all_marks: [u32]) -> Int {
+pub fn Entries.apply(edit self, splice: Splice, edit all_marks: [u32], levels: LevelKeys) -> Int {
   claim every entry in @all {
     any earlier in old @all { earlier.becomes(entry, splice) }
   }
@@ -93,7 +97,7 @@ pub fn Entries.apply(edit self, splice: Splice, edit all_marks: [u32]) -> Int {
       kept += 1
     } else {
       marks.remove(edit all_marks[entry.offset], entry.key)
-      if entry.joined is none { discarded += 1 }
+      discarded += Int(entry.is_counted(levels))
     }
   }
 

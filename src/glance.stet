@@ -73,10 +73,12 @@ pub inline fn Glances.skip_items(
 }
 
 // `ranked` has each operation after all that it may call at its own start. `marks` is by operation.
+// The rules from `rule_count` on are levels.
 pub fn Glances.new(
   program: Program,
   ranked: [Size],
   marks: [u32],
+  rule_count: Size,
   states: [State],
   plans: ProofOnly<List<Plan>>,
   keys: ProofOnly<Keys>,
@@ -92,7 +94,7 @@ pub fn Glances.new(
       and are_right_moves(moves, program, states, plans, samples)
     invariant are_right_verdicts(verdicts, program, samples)
 
-    glances = glances_at(byte, program, ranked, marks)
+    glances = glances_at(byte, program, ranked, marks, rule_count)
     for op, seen in glances {
       verdicts[op * samples.size + class] = match program.ops[op] {
         :repeat(item) => if glances[item].marks == 0 { glances[item].verdict } else { :unknown }
@@ -109,13 +111,19 @@ pub fn Glances.new(
 }
 
 // The glances are by operation.
-fn glances_at(byte: u8?, program: Program, ranked: [Size], marks: [u32]) -> List<Glance> {
+fn glances_at(
+  byte: u8?,
+  program: Program,
+  ranked: [Size],
+  marks: [u32],
+  rule_count: Size,
+) -> List<Glance> {
   claim result.size == program.ops.size
   claim every op in 0..result.size { settles(result[op].verdict, program, op, byte) }
 
   var glances = List.filled(program.ops.size, Glance {})
   for op in ranked {
-    seen = glance(program.ops[op], marks[op], byte, glances)
+    seen = glance(program.ops[op], marks[op], op >= rule_count, byte, glances)
     proof verdict_follows(program, op, byte, glances, seen.verdict)
     glances[op] = seen
   }
@@ -164,7 +172,7 @@ fn class_starts(program: Program) -> [Bool; 257] {
   begins_class
 }
 
-fn glance(op: Op, own_mark: u32, byte: u8?, earlier: [Glance]) -> Glance {
+fn glance(op: Op, own_mark: u32, is_level: Bool, byte: u8?, earlier: [Glance]) -> Glance {
   claim follows_from(result.verdict, op, byte, earlier)
 
   match op {
@@ -187,8 +195,12 @@ fn glance(op: Op, own_mark: u32, byte: u8?, earlier: [Glance]) -> Glance {
     :unless(inner) => Glance { ..earlier[inner], verdict: negated(earlier[inner].verdict) }
     :rule(body, is_visible) => {
       Glance { verdict, marks, .. } = earlier[body]
-      if own_mark == shared_mark or is_visible and verdict is :one_byte { return Glance {} }
-      Glance { verdict, marks: marks | own_mark, uses: Int(own_mark != 0) }
+      if is_visible and verdict is :one_byte { return Glance {} }
+
+      // A level that the byte settles without a rule is quicker to settle again than to remember.
+      if is_level and marks == 0 { return Glance { verdict } }
+      if own_mark == shared_mark { return Glance {} }
+      Glance { verdict, marks: marks | own_mark, uses: Int(own_mark != 0 and not is_level) }
     }
   }
 }

@@ -1,7 +1,10 @@
 // Grammars as callers write them, and their translation into a Program.
 
-import ./automaton { Automaton }
-import ./expressions { Chain, built_op_is_right, chain_goes_on, is_built_for, means, means_chain }
+import ./automaton { Automaton, are_rules_first }
+import ./expressions {
+  Chain, built_op_is_right, chain_goes_on, is_built_for, level_is_right, means, means_chain,
+}
+import ./levels { Setting }
 import ./program { CharRange, Op, Program }
 
 // A parsing expression.
@@ -95,7 +98,7 @@ pub fn Grammar.new(rules: [Rule]) -> Grammar fails GrammarError {
         and builder.has_op_for(rules[done].body, body)
     }
 
-    body = builder.add_expr(rule.body)
+    body = builder.add_expr(rule.body, :outside)
     builder.ops[index] = :rule(body, not rule.is_hidden)
     owners.grow_to(builder.ops.size, index)
   }
@@ -131,8 +134,7 @@ pub fn names_of(grammar: Grammar) -> Frozen<List<Text>> { grammar.names }
 
 type Builder { ops: List<Op>, rule_ops: Map<Text, Size>, names: ProofOnly<List<Text>> }
   claim every name, op in @rule_ops { @names.find(name) == op }
-  claim @names.size <= @ops.size
-    and every op in 0..@ops.size { (@ops[op] is :rule(_, _)) == (op < @names.size) }
+  claim are_rules_first(@ops, @names.size)
 
 // Whether a program has all these operations, apart from the rules' own.
 spec fn Builder.is_part_of(self, program: Program) -> Bool {
@@ -157,20 +159,35 @@ spec fn Builder.extends(self, earlier: Builder) -> Bool {
 }
 
 // Adds the operations for an expression, and returns the one that stands for all of it.
-fn Builder.add_expr(edit self, expr: Expr) -> Size fails GrammarError {
+fn Builder.add_expr(edit self, expr: Expr, setting: Setting) -> Size fails GrammarError {
   claim if succeeds { @extends(old self) and @has_op_for(expr, result) }
 
-  op = @add_ops(expr)
+  op = @add_ops(expr, setting)
   prove every program: Program {
     if @is_part_of(program) { means(program, @names, expr, op) }
   } by {
     if @is_part_of(program) { built_op_is_right(program, @names, expr, op) }
   }
 
-  op
+  if levels.is_level(expr, setting) { @add_level(op, proof_only(expr)) } else { op }
 }
 
-fn Builder.add_ops(edit self, expr: Expr) -> Size fails GrammarError {
+// A level is a hidden rule that has no name.
+fn Builder.add_level(edit self, body: Size, expr: ProofOnly<Expr>) -> Size {
+  proved require @has_op_for(expr, body)
+  claim @extends(old self) and @has_op_for(expr, result)
+
+  level = @add(:rule(body, false))
+  prove every program: Program {
+    if @is_part_of(program) { means(program, @names, expr, level) }
+  } by {
+    if @is_part_of(program) { level_is_right(program, @names, expr, body, level) }
+  }
+
+  level
+}
+
+fn Builder.add_ops(edit self, expr: Expr, setting: Setting) -> Size fails GrammarError {
   claim if succeeds {
     @extends(old self) and every program: Program {
       if @is_part_of(program) { is_built_for(program, @names, expr, result) }
@@ -187,38 +204,40 @@ fn Builder.add_ops(edit self, expr: Expr) -> Size fails GrammarError {
     :any_char => :char_in([CharRange { low: '\u{0}', high: '\u{10FFFF}' }])
     :rule(name) => return @rule_ops.get(name) else fail :unknown_rule(name)
     :sequence([]) => :literal("")
-    :sequence(parts) => return @add_chain(parts, false)
+    :sequence(parts) => return @add_chain(parts, false, setting)
     :choice([]) => :char_in([])
-    :choice(options) => return @add_chain(options, true)
-    :optional(inner) => :choice(@add_expr(inner), @add(:literal("")))
-    :zero_or_more(inner) => :repeat(@add_expr(inner))
+    :choice(options) => return @add_chain(options, true, setting)
+    :optional(inner) => :choice(@add_expr(inner, setting.of_part()), @add(:literal("")))
+    :zero_or_more(inner) => :repeat(@add_expr(inner, setting.of_item()))
     :one_or_more(inner) => {
-      item = @add_expr(inner)
+      item = @add_expr(inner, setting.of_item())
       :sequence(item, @add(:repeat(item)))
     }
     :followed_by(inner) => {
-      wanted = @add_expr(inner)
+      wanted = @add_expr(inner, setting.of_part())
       :unless(@add(:unless(wanted)))
     }
-    :not_followed_by(inner) => :unless(@add_expr(inner))
+    :not_followed_by(inner) => :unless(@add_expr(inner, setting.of_part()))
   }
 
   @add(op)
 }
 
 // Links one or more expressions in pairs, each with all that come after it.
-fn Builder.add_chain(edit self, exprs: [Expr], is_choice: Bool) -> Size fails GrammarError {
+fn Builder.add_chain(edit self, exprs: [Expr], is_choice: Bool, setting: Setting) -> Size
+    fails GrammarError {
   claim if succeeds {
     @extends(old self) and @has_chain(Chain { exprs, first: 0, is_choice }, result)
   }
 
-  var chain = @add_expr(exprs[exprs.size - 1])
+  settings = setting.of_parts(exprs, is_choice)
+  var chain = @add_expr(exprs[exprs.size - 1], settings[exprs.size - 1])
 
   for index in reverse 0..exprs.size - 1 {
     invariant @extends(old self) and @has_chain(Chain { exprs, first: index, is_choice }, chain)
 
     rest = chain
-    first = @add_expr(exprs[index])
+    first = @add_expr(exprs[index], settings[index])
     chain = @add(if is_choice { :choice(first, rest) } else { :sequence(first, rest) })
     spec longer = Chain { exprs, first: index, is_choice }
     prove every program: Program {
@@ -232,7 +251,7 @@ fn Builder.add_chain(edit self, exprs: [Expr], is_choice: Bool) -> Size fails Gr
 }
 
 fn Builder.add(edit self, take op: Op) -> Size {
-  proved require op is not :rule(_, _)
+  proved require op is not :rule(_, true)
   claim @names == old @names and @ops == old @ops + [op] and result == old @ops.size
 
   @ops.push(op)

@@ -404,7 +404,7 @@ inline fn Machine.recall(
   if block.shorts.find(state.key, offset) is some(slot) {
     short = block.shorts.slots[slot]
     proof short_is_in(block, slot, offset, short, @memo.scope())
-    @reused += Int(block.is_kept(slot))
+    @reused += Int(block.is_kept(slot) and @counts_use(state.key, short.page != no_page))
     @reuse_short(short, edit cursor, input)
     return short.size != mismatch
   }
@@ -423,10 +423,15 @@ inline fn Machine.recall(
     verdict_is_right(glances, input.program, state.op, trial_at(input.text, cursor.at))
   }
 
-  @reused += Int(not @memo.block.is_all_new(offset))
+  @reused += Int(not @memo.block.is_all_new(offset) and @counts_use(state.key, false))
   cursor.reach = max(cursor.reach, cursor.at + 1)
   cursor.at += Int(verdict is :one_byte)
   verdict is not :mismatch
+}
+
+// A level isn't the caller's, so using its result only counts if that brings nodes with it.
+inline fn Machine.counts_use(self, key: u32, has_nodes: Bool) -> Bool {
+  has_nodes or not @memo.levels.has(key)
 }
 
 inline fn Machine.reuse_short(
@@ -486,7 +491,7 @@ inline fn Machine.reuse(edit self, entry: Entry, edit cursor: Cursor, input: Pro
   claim @continues(old self, input) and @has_reused(fact, old self, old cursor, cursor, input)
 
   tally = entry.tally(@memo.revision)
-  @reused += tally.kept
+  if @counts_use(entry.key, tally.forests > 0) { @reused += tally.kept }
   proof mark_is_current(@builder)
   if entry.outcome.nodes is some(nodes) { @add_part(nodes.moved(cursor.at), tally.forests, input) }
   proof spans_split(input.names, (old self).builder.nodes(), shifted(fact.nodes, cursor.at))

@@ -11,4 +11,13 @@ pub fn mark_of(key: u32) -> u32 { 1 << min(key, own_mark_count) }
 
 pub fn remove(edit marks: u32, key: u32) { marks &= ~mark_of(key) | shared_mark }
 
-pub fn result_count(marks: u32) -> Size { (marks & ~shared_mark).count_ones() }
+// The keys of a grammar's levels, which come just after those of the caller's rules. The counts of
+// work leave out their results.
+pub data LevelKeys { first: u32, end: u32 }
+
+pub inline fn LevelKeys.has(self, key: u32) -> Bool { @first <= key < @end }
+
+// How many results these marks stand for, apart from those of levels.
+pub inline fn result_count(marks: u32, levels: LevelKeys) -> Size {
+  (marks & (mark_of(levels.first) - 1)).count_ones()
+}

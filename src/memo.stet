@@ -17,6 +17,7 @@ import ./extents {
 }
 import ./forest { Piece }
 import ./ledger { Ledger, Scope }
+import ./marks { LevelKeys }
 import ./pages { no_page }
 import ./shorts { Short, max_examined }
 import ./splice { Splice }
@@ -30,9 +31,10 @@ pub type Memo {
   blocks: List<Block>,
   extents: Extents,
   block_size: BlockSize,
+  pub readonly levels: LevelKeys,
   pub readonly text_size: Int,
-  pub readonly result_count: Int = 0,
-  pub readonly revision: Int = 0,  // This is 0 for the first parse, and rises between parses.
+  pub readonly result_count: Int = 0,  // This leaves out shortcuts, and the results of levels.
+  pub readonly revision: Int = 0,      // This is 0 for the first parse, and rises between parses.
   current: Location = Location { index: 0, start: 0 },
   draft_users: List<Int> = [],  // The blocks with results whose nodes are in the builder's draft.
   pub readonly ledger: ProofOnly<Ledger> = proof_only(Ledger { facts: [], pages: [], draft: [] }),
@@ -55,7 +57,7 @@ pub spec fn Memo.scope(self) -> Scope { Scope { ledger: @ledger, start: @current
 // Whether it's sound, and has only changed in ways that its ledger doesn't show.
 pub spec fn Memo.is_like(self, earlier: Memo) -> Bool { @is_sound() and @ledger == earlier.ledger }
 
-pub fn Memo.new(text_size: Int, block_size: BlockSize) -> Memo {
+pub fn Memo.new(text_size: Int, block_size: BlockSize, levels: LevelKeys) -> Memo {
   claim result.is_sound() and result.ledger == Ledger { facts: [], pages: [], draft: [] }
 
   extents = divide(text_size, true, block_size)
@@ -64,6 +66,7 @@ pub fn Memo.new(text_size: Int, block_size: BlockSize) -> Memo {
     blocks: extents.map(_ => Block.new()),
     extents: Extents.new(extents),
     block_size,
+    levels,
     text_size,
   }
 }
@@ -182,7 +185,7 @@ pub fn Memo.put(edit self, at: Int, take entry: Entry) {
   proved require @is_sound() and entry.outcome.examined > 0
   claim @is_sound() and @ledger == (old @ledger).with_fact(entry.fact(at))
 
-  if entry.joined is none { @result_count += 1 }
+  @result_count += Int(entry.is_counted(@levels))
   @record(proof_only(@ledger.with_fact(entry.fact(at))))
   @store(at, entry)
 }
@@ -231,7 +234,7 @@ pub inline fn Memo.put_short(
 
   claim @is_sound() and @ledger == ledger
 
-  @result_count += 1
+  @result_count += Int(not @levels.has(short.key))
   @record(proof_only(ledger))
   @block.add_short(offset, short, proof_only(@scope()))
 }
@@ -247,7 +250,7 @@ pub inline fn Memo.put_marks(edit self, at: Int, marks: u32, uses: u16, edit reu
   if @block.has_kept_all(offset, marks) {
     reused += uses
   } else {
-    added = @block.add_marks(offset, marks)
+    added = @block.add_marks(offset, marks, @levels)
     proof one_block_changes(before, self, @current.index)
     @result_count += added else return false
   }
@@ -366,7 +369,7 @@ fn Memo.discard_entries_reaching(edit self, splice: Splice, edited: Location) {
     }
 
     scope: ProofOnly<Scope> = proof_only(@scope_at(index))
-    @result_count -= @nth(index).discard_entries_reaching(splice.seen_from(start), scope)
+    @result_count -= @nth(index).discard_entries_reaching(splice.seen_from(start), @levels, scope)
     @measure(index, @size_of(index))
     proof one_block_changes(before, self, index)
   }
@@ -400,7 +403,7 @@ fn Memo.discard_shorts_reaching(edit self, at: Size, edited: Location, barrier: 
     proof block_is_sound(self, index)
     proof next_start(@extents.blocks(), index)
     scope: ProofOnly<Scope> = proof_only(@scope_at(index))
-    @result_count -= @nth(index).discard_shorts_reaching(earliest - end, at - end, scope)
+    @result_count -= @nth(index).discard_shorts_reaching(earliest - end, at - end, @levels, scope)
     proof early_shorts_end(@block_at(index), scope, barrier, earliest - end, at - end)
     proof one_block_changes(before, self, index)
   }
@@ -488,7 +491,7 @@ fn Memo.edit_block(
 
   size = @size_of(index)
   @nth(index).enter(@revision, size, 0)
-  @result_count -= @nth(index).edit_offsets(own, whole, scope)
+  @result_count -= @nth(index).edit_offsets(own, @levels, whole, scope)
   @measure(index, size + own.shift())
 }
 

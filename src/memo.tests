@@ -1,5 +1,7 @@
 import ./outcome { Outcome }
 
+const one_rule = LevelKeys { first: 1, end: 1 }
+
 // A step's numbers are reduced to fit the text.
 type Step = put(u8, u8, Bool) | replace(u8, u8, u8)
 
@@ -15,7 +17,7 @@ fn Memo.label_at(edit self, at: Size) -> Int? {
 }
 
 test "it behaves like a list with a result for each position" (steps: List<Step>) {
-  var memo = Memo.new(20, each(1, 3, 8, 100))
+  var memo = Memo.new(20, each(1, 3, 8, 100), one_rule)
   var plain: List<Entry?> = List.filled_by(21, _ => none)
   for revision, step in steps {
     match step {
@@ -59,7 +61,7 @@ test "it behaves like a list with a result for each position" (steps: List<Step>
 }
 
 test "blocks are split as the text grows, and merged as it shrinks" {
-  var memo = Memo.new(0, 10)
+  var memo = Memo.new(0, 10, one_rule)
   for size in 0..1000 {
     memo.apply(Splice { start: size, end: size, new_end: size + 1 })
   }

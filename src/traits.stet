@@ -6,10 +6,6 @@ import ./meaning { matched, mismatched }
 import ./plan { Trial }
 import ./program { Op, Program }
 
-// An operation that's used twice is only written out twice if it has at most this many parts, since
-// nested ones would otherwise double at each level.
-const max_repeated_parts = 16
-
 pub data Traits {
   fixed_result: Bool? = none,  // Whether it matches, if it examines no text to find that out.
   can_fail: Bool = true,
@@ -17,8 +13,6 @@ pub data Traits {
   can_fail_late: Bool = false,  // It can fail after consuming text, and doesn't go back by itself.
   can_make_nodes: Bool = false,
   can_join: Bool = false,  // It's a sequence, and several of its parts can make nodes.
-  part_count: Size = 1,
-  is_subroutine: Bool = false,
 }
 
 // Each operation comes after all that it may call at its own start.
@@ -39,12 +33,8 @@ pub fn traits_of(program: Program, ranked: [Size]) -> List<Traits> {
 
   // The rules come first, and any other operation comes after its operands.
   var all = List<Traits>()
-  for index, op in program.ops {
+  for index in 0..program.ops.size {
     invariant all.size == index and every done in 0..index { are_right(program, done, all) }
-
-    if op is :sequence(item, rest) and program.ops[rest] == :repeat(item) {
-      all[item].is_subroutine = all[item].part_count > max_repeated_parts
-    }
 
     all.push(Traits { ..combined(program, index, all), fixed_result: fixed[index] })
   }
@@ -126,6 +116,5 @@ fn either(a: Traits, b: Traits) -> Traits {
   Traits {
     can_consume: a.can_consume or b.can_consume,
     can_make_nodes: a.can_make_nodes or b.can_make_nodes,
-    part_count: min(a.part_count + b.part_count, max_repeated_parts + 1),
   }
 }

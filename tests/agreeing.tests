@@ -5,7 +5,9 @@ import random { Rng }
 import reparser { Edit, Expr, Grammar, Node, Range, Rule, Tree }
 import ../bench/editor/typist { Language }
 import ./comparing { Watched }
-import ./generate { random_edits, random_long_text, random_rules, random_text, with_spare_rules }
+import ./generate {
+  random_edits, random_long_text, random_nested_rules, random_rules, random_text, with_spare_rules,
+}
 import ./plain/parser as plain_parser
 import ./plain/tree as plain_tree
 import ./samples { list_rules, rules_of }
@@ -96,6 +98,17 @@ test "they agree on random grammars, texts and edits" (seed: u64) { compare_rand
 
 test "they agree on a random case where a short node once overflowed its count" {
   compare_random_case(8_589_934_846)
+}
+
+test "they agree on repetitions that are nested in one rule" (seed: u64) {
+  set_time_limit(120s)
+
+  var rng = random.new(seed)
+  rules = with_spare_rules(random_nested_rules(edit rng), [0, 0, 24, 40, 249][rng.below(5)])
+  text = random_text(edit rng, 24) + random_text(edit rng, 3).repeat(rng.below(2) * rng.below(70))
+  var pair = Pair.new(rules, text, [1, 4, 30, 2048][rng.below(4)])
+  for _ in 0..8 { pair.apply(random_edits(edit rng, pair.fast.parser.text)) }
+  pair.expect_same_trees()
 }
 
 test "they agree on many edits at once, some of which are refused" (seed: u64) {

@@ -44,6 +44,23 @@ pub fn random_rules(edit rng: Rng) -> List<Rule> {
   }
 }
 
+// Returns rules whose first has repetitions inside each other, around any expressions.
+pub fn random_nested_rules(edit rng: Rng) -> List<Rule> {
+  loop {
+    var rules = random_rules(edit rng), inner = random_expr(edit rng, 2)
+    for _ in 0..1 + rng.below(4) {
+      item = Expr.choice([inner, random_expr(edit rng, 1)])
+      repeated = if rng.below(2) == 0 { Expr.zero_or_more(item) } else { Expr.one_or_more(item) }
+      middle = if rng.below(4) == 0 { Expr.followed_by(repeated) } else { repeated }
+      inner = :sequence([random_expr(edit rng, 1), middle, random_expr(edit rng, 0)])
+    }
+
+    rules[0].body = :zero_or_more(:choice([inner, :any_char]))
+    _ = Grammar.new(rules) catch _ { continue }
+    return rules
+  }
+}
+
 pub fn unchecked_rules(edit rng: Rng, is_strict: Bool = true) -> List<Rule> {
   skipping = Expr.zero_or_more(:choice([:rule("p"), :rule("q"), :any_char]))
   var bodies = names.map(name => (name[..], random_expr(edit rng, 3)))

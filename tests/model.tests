@@ -2,6 +2,7 @@
 // keeps absolute positions, and calls none of the package's code.
 
 import reparser { Edit, Expr, Rule }
+import ./samples { all_within, parts_of }
 
 // One node of a tree, which is a list of these with each parent before its children.
 pub data Row { id: Int, depth: Int, rule: Text, start: Int, end: Int }
@@ -10,14 +11,15 @@ pub data Row { id: Int, depth: Int, rule: Text, start: Int, end: Int }
 data Attempt { end: Int?, reach: Int, rows: List<Row> = [], is_kept: Bool = false }
 
 // Stands for one expression in the rules. Two could share a number, but only by a rare accident.
-data Path { number: u64 }
+// It's adrift if the nearest item around it has something of varying size before it.
+data Path { number: u64, repetition_depth: Int = 0, is_adrift: Bool = false }
 
 fn Path.part(self, index: Int) -> Path {
-  Path { number: ((@number ^ (@number >> 29)) +% u64(index + 1)) *% 0x9e37_79b9_7f4a_7c15 }
+  Path { ..self, number: ((@number ^ (@number >> 29)) +% u64(index + 1)) *% 0x9e37_79b9_7f4a_7c15 }
 }
 
-// What a result is for: a rule, or a stretch of a repetition's items.
-type Subject = rule(Text) | stretch(Path)
+// What a result is for: a rule, a level, or a stretch of a repetition's items.
+type Subject = rule(Text) | level(Path) | stretch(Path)
 
 pub type Model {
   pub readonly text: Text,
@@ -50,7 +52,7 @@ pub fn Model.parse(edit self, rules: [Rule]) -> List<Row> {
   whole.rows
 }
 
-pub fn Model.result_count(self) -> Int { @results.size }
+pub fn Model.result_count(self) -> Int { @results.count((key, _) => key.0 is not :level(_)) }
 
 // Keeps a result if all the bytes that it examined are still there, and still side by side.
 pub fn Model.apply(edit self, change: Edit) {
@@ -98,6 +100,11 @@ fn Model.block_end(self, at: Int) -> Int {
 }
 
 fn Model.attempt(edit self, rules: [Rule], expr: Expr, path: Path, at: Int) -> Attempt {
+  is_inner = path.repetition_depth > 0 and is_repetition(expr)
+  if is_inner and path.is_adrift and not parts_of(expr).all(is_terminal) {
+    return @level(rules, expr, Path { ..path, is_adrift: false }, at)
+  }
+
   match expr {
     :literal(text) => @attempt(rules, :sequence(single_chars(text)), path, at)
     :range(low, high) => @one_char(at, char => low <= char <= high)
@@ -105,9 +112,10 @@ fn Model.attempt(edit self, rules: [Rule], expr: Expr, path: Path, at: Int) -> A
     :any_char => @one_char(at, _ => true)
     :rule(name) => @rule(rules, name, at)
     :sequence(parts) => {
-      var all = nothing_at(at)
+      var all = nothing_at(at), is_adrift = path.is_adrift
       for index, part in parts {
-        all.add(@attempt(rules, part, path.part(index), all.end else break))
+        all.add(@attempt(rules, part, Path { ..path.part(index), is_adrift }, all.end else break))
+        is_adrift = is_adrift or not (is_terminal(part) or is_lookahead(part))
       }
 
       all
@@ -128,7 +136,7 @@ fn Model.attempt(edit self, rules: [Rule], expr: Expr, path: Path, at: Int) -> A
     }
     :zero_or_more(item) => @repeat(rules, item, path, at)
     :one_or_more(item) => {
-      var all = @attempt(rules, item, path.part(0), at)
+      var all = @item(rules, item, path, at)
       if all.end is some(end) { all.add(@repeat(rules, item, path, end)) }
       all
     }
@@ -138,6 +146,31 @@ fn Model.attempt(edit self, rules: [Rule], expr: Expr, path: Path, at: Int) -> A
       Attempt { end: if passes { at } else { none }, reach: tried.reach }
     }
   }
+}
+
+fn is_terminal(expr: Expr) -> Bool { expr is :literal(_) | :range(_, _) | :one_of(_) | :any_char }
+fn is_lookahead(expr: Expr) -> Bool { expr is :followed_by(_) | :not_followed_by(_) }
+fn is_repetition(expr: Expr) -> Bool { expr is :zero_or_more(_) | :one_or_more(_) }
+
+// The path is the repetition's.
+fn Model.item(edit self, rules: [Rule], item: Expr, path: Path, at: Int) -> Attempt {
+  own = Path { number: path.part(0).number, repetition_depth: path.repetition_depth + 1 }
+  parts = all_within(item)
+  texts = parts.sum(part => if part is :literal(text) | :one_of(text) { text.size / 16 } else { 0 })
+  is_heavy = parts.size + texts > if path.repetition_depth == 0 { 12 } else { 4 }
+  if is_heavy or parts.any(is_repetition) {
+    @level(rules, item, own, at)
+  } else {
+    @attempt(rules, item, own, at)
+  }
+}
+
+fn Model.level(edit self, rules: [Rule], expr: Expr, path: Path, at: Int) -> Attempt {
+  if @recall(:level(path), at) is some(known) { return known }
+
+  tried = @attempt(rules, expr, path, at)
+  if tried.reach > at { @results[(:level(path), at)] = tried }
+  tried
 }
 
 fn nothing_at(at: Int) -> Attempt { Attempt { end: at, reach: at } }
@@ -158,7 +191,7 @@ fn Model.repeat(edit self, rules: [Rule], item: Expr, path: Path, at: Int) -> At
 
     var stretch = nothing_at(start)
     while stretch.end is some(end) and end <= @block_end(start) {
-      next = @attempt(rules, item, path.part(0), end)
+      next = @item(rules, item, path, end)
       if next.end is none {
         all.add(Attempt { ..stretch, reach: max(stretch.reach, next.reach) })
         return all
@@ -176,7 +209,7 @@ fn Model.repeat(edit self, rules: [Rule], item: Expr, path: Path, at: Int) -> At
 
 fn Model.recall(edit self, subject: Subject, at: Int) -> Attempt? {
   known = try @results.get((subject, at))
-  @reuse_count += Int(known.is_kept)
+  @reuse_count += Int(known.is_kept and (subject is not :level(_) or known.rows.size > 0))
   Attempt { ..known, is_kept: false }
 }
 

@@ -4,17 +4,7 @@
 import random
 import reparser { Expr, Grammar, GrammarError, Parser, Rule }
 import ./generate { random_text, unchecked_rules }
-
-fn parts_of(expr: Expr) -> List<Expr> {
-  match expr {
-    :literal(_) | :range(_, _) | :one_of(_) | :any_char | :rule(_) => []
-    :sequence(parts) | :choice(parts) => parts
-    :optional(inner) | :zero_or_more(inner) | :one_or_more(inner) => [inner]
-    :followed_by(inner) | :not_followed_by(inner) => [inner]
-  }
-}
-
-fn all_within(expr: Expr) -> List<Expr> { [expr] + parts_of(expr).flat_map(all_within) }
+import ./samples { all_within, parts_of }
 
 fn can_be_empty(expr: Expr, empty_rules: [Text]) -> Bool {
   match expr {

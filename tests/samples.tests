@@ -27,3 +27,14 @@ pub fn list_rules() -> List<Rule> {
 pub fn lists() -> Grammar { Grammar.new(list_rules()) }
 
 pub fn shown(tree: Tree) -> Text { "{tree.root() catch error { return "{error}" }}" }
+
+pub fn parts_of(expr: Expr) -> List<Expr> {
+  match expr {
+    :literal(_) | :range(_, _) | :one_of(_) | :any_char | :rule(_) => []
+    :sequence(parts) | :choice(parts) => parts
+    :optional(inner) | :zero_or_more(inner) | :one_or_more(inner) => [inner]
+    :followed_by(inner) | :not_followed_by(inner) => [inner]
+  }
+}
+
+pub fn all_within(expr: Expr) -> List<Expr> { [expr] + parts_of(expr).flat_map(all_within) }

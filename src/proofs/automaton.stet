@@ -1,29 +1,34 @@
 part of automaton
 
-// The rules' operations, by key.
-pub spec data Keys { rules: List<Int> }
+// The rules' operations by key, and then the levels'.
+pub spec data Keys { rules: List<Int>, levels: List<Int> }
 
 pub spec fn Keys.op_of(self, key: Int) -> Int {
   if 0 <= key < @rules.size {
     @rules[key]
-  } else if key - key_count >= @rules.size {
-    key - key_count
+  } else if 0 <= key - @rules.size < @levels.size {
+    @levels[key - @rules.size]
+  } else if key - key_count - @levels.size >= @rules.size {
+    key - key_count - @levels.size
   } else {
     -1
   }
 }
 
 pub spec fn Keys.are_right(self, program: Program, names: [Text], names_by_key: [Text]) -> Bool {
-  are_rules_first(program, names.size)
+  are_rules_first(program.ops, names.size)
     and @rules.size == names_by_key.size == names.size
+    and (every level in @levels { level >= names.size })
     and every key in 0..@rules.size {
       0 <= @rules[key] < names.size and names_by_key[key] == names[@rules[key]]
     }
 }
 
-pub spec fn are_rules_first(program: Program, rule_count: Int) -> Bool {
-  0 < rule_count <= program.ops.size
-    and every op in 0..program.ops.size { (program.ops[op] is :rule(_, _)) == (op < rule_count) }
+// Any later rule is a level, which makes no node.
+pub spec fn are_rules_first(ops: [Op], rule_count: Int) -> Bool {
+  0 < rule_count <= ops.size and every op in 0..ops.size {
+    if op < rule_count { ops[op] is :rule(_, _) } else { ops[op] is not :rule(_, true) }
+  }
 }
 
 pub spec fn action_of(op: Op) -> Action {

@@ -26,7 +26,7 @@ spec fn is_state(input: Input, state: State, action: Action) -> Bool {
 proof fn state_has_op(input: Input, state: State, action: Action) {
   require is_valid(input), is_state(input, state, action)
   claim input.automaton.glances.have_right_verdicts(input.program)
-  claim if action is :call {
+  claim if state.makes_node {
     input.automaton.names.value.get(state.key) is some(name) and input.names.find(name) == state.op
   }
 }
@@ -113,7 +113,9 @@ spec fn can_remember(
     and inner.examined > 0
     and inner.size <= inner.examined
     and is_result(input.program, state.op, input.text, at, found)
-    and if makes_node { inner.size > 0 and is_state(input, state, :call) }
+    and if makes_node {
+      inner.size > 0 and is_state(input, state, :call) and state.makes_node
+    }
 }
 
 // Adds the node that the builder has just made to those that are known. This does nothing as it
@@ -131,7 +133,7 @@ inline fn Machine.note_node(
   spec node = (old @builder).newest(state.key, frame.cursor.at, inner.size, inside)
 
   proved require earlier.is_sound(input) and earlier.has_found(inner, frame, end, input)
-  proved require is_state(input, state, :call) and inner.size > 0
+  proved require is_state(input, state, :call) and state.makes_node and inner.size > 0
   proved require identical(@memo, earlier.memo)
     and @known == earlier.known
     and @builder.has_cells_of(earlier.builder)

@@ -13,6 +13,7 @@ import ./terminals
 // What lasts from one parse to the next. The counts are for the latest parse.
 pub data Machine {
   memo: Memo,
+  rule_count: Size,  // Any later rule is a level.
   // Results that examined nothing have no text to move with, so they only last for one parse.
   textless: Map<Goal, Outcome> = Map(),
   ids: Ids = Ids.new(),
@@ -127,8 +128,9 @@ fn Machine.after_first(edit self, input: Input, goal: Goal, take first: Outcome)
       if outcome.examined == 0 {
         @textless[goal] = outcome
       } else {
-        @evaluated += 1
-        @remember(goal, outcome)
+        is_level = goal.op >= @rule_count
+        @evaluated += Int(not is_level)
+        @remember(goal, outcome, is_level)
       }
 
       :done(outcome)
@@ -195,12 +197,13 @@ fn Machine.after_item(
 
 fn Machine.recall(edit self, goal: Goal) -> Outcome? {
   entry = @memo.get(goal.op, goal.at) else return @textless.get(goal)
-  if entry.revision < @revision { @reused += 1 }
+  is_counted = not entry.is_level or entry.outcome.nodes is not none
+  if entry.revision < @revision and is_counted { @reused += 1 }
   entry.outcome
 }
 
-fn Machine.remember(edit self, goal: Goal, outcome: Outcome) {
-  @memo.put(goal.op, goal.at, Entry { outcome, revision: @revision })
+fn Machine.remember(edit self, goal: Goal, outcome: Outcome, is_level: Bool = false) {
+  @memo.put(goal.op, goal.at, Entry { outcome, revision: @revision, is_level })
 }
 
 // Waits at `stage` for an operand, which is tried `offset` bytes after this goal's own start.

@@ -12,7 +12,7 @@ import /src/splice { Splice }
 pub type BlockSize = Size where it >= 1
 
 // `revision` says which parse worked the outcome out.
-pub data Entry { outcome: Outcome, revision: Size }
+pub data Entry { outcome: Outcome, revision: Size, is_level: Bool }
 
 data Slot { op: Size, offset: Size }
 
@@ -37,7 +37,9 @@ fn empty_blocks(start: Size, end: Size, block_size: BlockSize) -> List<Block> {
   List.filled_by(count, index => Block { start: start + index * block_size })
 }
 
-pub fn Memo.result_count(self) -> Size { @blocks.sum(block => block.entries.size) }
+pub fn Memo.result_count(self) -> Size {
+  @blocks.sum(block => block.entries.count((_, entry) => not entry.is_level))
+}
 
 pub fn Memo.get(self, op: Size, at: Size) -> read Entry? {
   claim if result is some(entry) { @has(op, at, entry) }

@@ -32,7 +32,11 @@ pub fn Parser.new(grammar: Grammar, take text: Text) -> Parser {
 
 // Tests pass a small block size, so that a short text has many blocks.
 pub fn parse_in_blocks(grammar: Grammar, take text: Text, block_size: BlockSize) -> Parser {
-  var machine = Machine { memo: Memo.new(text.size, block_size) }
+  var machine = Machine {
+    memo: Memo.new(text.size, block_size),
+    rule_count: names_of(grammar).value.size,
+  }
+
   outcome = machine.run(program_of(grammar), text)
   Parser { grammar, text, machine, outcome }
 }
