@@ -6,6 +6,7 @@ import bitset { BitSet }
 import ./entries { Entries, Entry }
 import ./forest { Forest, Piece }
 import ./growth
+import ./landmarks { Landmarks }
 import ./ledger { Ledger, Scope }
 import ./marks { LevelKeys, mark_of, shared_mark }
 import ./outcome { Outcome }
@@ -23,7 +24,8 @@ pub type Block {
   revision: Int = 0,
   new_slots: BitSet = BitSet.new(),
   new_offsets: BitSet = BitSet.new(),
-  new_end: Int = 0,  // It has added nothing from this offset on.
+  new_end: Int = 0,              // It has added nothing from this offset on.
+  landmarks: Landmarks? = none,  // These are found once it needs them.
 }
   claim @shorts.heads.size == @marks.size
   claim every entry in @entries.all { entry.offset < @marks.size and entry.outcome.examined > 0 }
@@ -101,6 +103,7 @@ pub fn Block.enter(edit self, revision: Int, size: Int, expected_count: Int) {
     @new_slots.clear()
     @new_offsets.clear()
     @new_end = 0
+    @landmarks = none
   }
 }
 
@@ -232,6 +235,14 @@ pub fn Block.entry(edit self, key: u32, offset: Int) -> Entry? {
   if @marks[offset] & shared_mark == 0 { return none }
   @entries.prepare_to_get()
   @entries.get(key, offset)
+}
+
+// Returns the offset of the kept stretch that a new one should end at, if it starts at `offset`.
+pub inline fn Block.next_landmark(edit self, key: u32, offset: Int) -> Size? {
+  claim @adds_nothing_to(old self)
+
+  if @landmarks is none { @landmarks = Landmarks.new(@entries.all, @revision) }
+  @landmarks?.next(key, offset)
 }
 
 pub fn Block.add_entry(edit self, take entry: Entry, scope: ProofOnly<Scope>) {

@@ -27,6 +27,7 @@ import ./traits { fixed_holds, is_fixed, repeat_matches }
 import ./truth { Input, fact_is_added, node_is_added, span_of, spans_of, spans_split }
 
 const usual_depth = 32
+const slight_stretches_per_block = 16
 
 // What lasts from one parse to the next. The counts are for the latest parse.
 pub data Machine {
@@ -56,9 +57,9 @@ data Cursor { at: Int, reach: Int }
 data Frame { state: u32, cursor: Cursor, mark: Mark }
 
 // A repetition is remembered in stretches, each of which ends with the first item that runs past
-// the end of a memo block. So a reparse doesn't take a step for each item of a long list. Blocks
-// move with the text, so new stretches soon line up with the old ones.
-data Repetition { stretch: Frame, block_end: Int, mark: Mark, items: ProofOnly<Meaning> }
+// the end of a memo block, or reaches a landmark. So a reparse doesn't take a step for each item of
+// a long list. Blocks move with the text, so new stretches soon line up with the old ones.
+data Repetition { start: Int, stretch: Frame, limit: Int, mark: Mark, items: ProofOnly<Meaning> }
 
 // Tries the start rule at the start of the text.
 pub fn Machine.run(
@@ -178,7 +179,7 @@ pub fn Machine.run(
         next
       }
       :repeat => {
-        mark = @builder.mark
+        (start, mark) = (cursor.at, @builder.mark)
         if @memo.marks_at(cursor.at) & shared_mark != 0 {
           cursor = @skip_stretches(state, mark, cursor, input)
         }
@@ -186,8 +187,8 @@ pub fn Machine.run(
         stretch = @frame(current, cursor)
         spec skipped = Course { ..course, now: stretch }
         proof skip_keeps_course(input, course, stretch)
-        block_end = @memo.block_end(cursor.at)
-        is_over = glances.skip_items(state.op, text, edit cursor.at, block_end, proof_only(program))
+        limit = @memo.stretch_limit(state.key, cursor.at)
+        is_over = glances.skip_items(state.op, text, edit cursor.at, limit, proof_only(program))
         spec items = matched(cursor.at - stretch.cursor.at, cursor.at - stretch.cursor.at)
         if is_over {
           cursor.reach = max(cursor.reach, cursor.at + 1)
@@ -202,7 +203,7 @@ pub fn Machine.run(
           proof op_keeps_course(input, skipped, @frame(state.on_match, cursor))
           state.on_match
         } else {
-          repetition = Repetition { stretch, block_end, mark, items: proof_only(items) }
+          repetition = Repetition { start, stretch, limit, mark, items: proof_only(items) }
           repetitions.push(repetition)
           cursor.reach = cursor.at
           proof item_begins(input, skipped, repetition, @frame(state.body, cursor))
@@ -307,15 +308,18 @@ inline fn Machine.add_item(
   stretch = repetition.stretch
   @join(stretch.mark, input)
   spec var items = longer
-  if cursor.at > repetition.block_end {
-    @new_stretches += 1
-    @remember_long(repeat, false, stretch, cursor, input, proof_only(longer))
+  if cursor.at > repetition.limit {
+    if not @is_slight(repetition, cursor.at) {
+      @new_stretches += 1
+      @remember_long(repeat, false, stretch, cursor, input, proof_only(longer))
+    }
+
     cursor.reach = max(cursor.reach, stretch.cursor.reach)
     spec remembered = @frame(stretch.state, cursor)
     proof stretch_is_skipped(input, repeat.op, stretch, remembered, longer)
     cursor = @skip_stretches(repeat, repetition.mark, cursor, input)
     repetition.stretch = @frame(stretch.state, cursor)
-    repetition.block_end = @memo.block_end(cursor.at)
+    repetition.limit = @memo.stretch_limit(repeat.key, cursor.at)
     cursor.reach = cursor.at
     spec items = matched(0, 0)
     proof mark_is_current(@builder)
@@ -326,7 +330,7 @@ inline fn Machine.add_item(
     repeat.op,
     text,
     edit cursor.at,
-    repetition.block_end,
+    repetition.limit,
     proof_only(input.program),
   )
   spec bytes = matched(cursor.at - at, cursor.at - at)
@@ -339,6 +343,15 @@ inline fn Machine.add_item(
     bytes,
   )
   repetition.items = proof_only(items.then(bytes))
+}
+
+// Whether a reparse is better off forgetting a stretch that ends here. One would be left behind for
+// each item that's added at the front of a list, and these have no nodes to share.
+fn Machine.is_slight(self, repetition: Repetition, end: Int) -> Bool {
+  @memo.revision > 0
+    and repetition.stretch.cursor.at == repetition.start
+    and end - repetition.start < @memo.block_size / slight_stretches_per_block
+    and not @builder.has_nodes_since(repetition.mark)
 }
 
 // Returns the cursor after the remembered stretches that follow it.

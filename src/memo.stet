@@ -30,7 +30,7 @@ pub type Memo {
   pub readonly block: Block = Block.new(),
   blocks: List<Block>,
   extents: Extents,
-  block_size: BlockSize,
+  pub readonly block_size: BlockSize,
   pub readonly levels: LevelKeys,
   pub readonly text_size: Int,
   pub readonly result_count: Int = 0,  // This leaves out shortcuts, and the results of levels.
@@ -163,11 +163,19 @@ pub inline fn Memo.marks_at(edit self, at: Int) -> u32 {
   @block.marks[offset]
 }
 
-pub inline fn Memo.block_end(edit self, at: Int) -> Int {
+// A stretch that starts at `at` ends with the first item that runs past the position this returns.
+pub inline fn Memo.stretch_limit(edit self, key: u32, at: Int) -> Int {
   proved require @is_sound()
   claim @is_like(old self)
 
-  _ = @seek(at)
+  offset = @seek(at)
+  if @revision > 0 {
+    spec before = self
+    landmark = @block.next_landmark(key, offset)
+    proof one_block_changes(before, self, @current.index)
+    if landmark is some(start) { return @current.start + start - 1 }
+  }
+
   min(@current.start + @block.marks.size, @text_size)
 }
 

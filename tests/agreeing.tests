@@ -111,6 +111,27 @@ test "they agree on repetitions that are nested in one rule" (seed: u64) {
   pair.expect_same_trees()
 }
 
+test "they agree when items are added at the front of a list, among other edits" (seed: u64) {
+  set_time_limit(120s)
+
+  var rng = random.new(seed)
+  rules = if rng.below(2) == 0 { list_rules() } else { random_rules(edit rng) }
+  items = ["a ", " ", "(b)", "aab", "b", "é"].filter(_ => rng.below(2) == 0) + ["ab "]
+  lead = ["", "(", "a (b "][rng.below(3)]
+  text = lead + items[0].repeat(rng.below(40)) + (if lead == "" { "" } else { ")" })
+  var pair = Pair.new(rules, text, [8, 64, 100, 2048][rng.below(4)])
+  for _ in 0..40 {
+    front = if pair.fast.parser.text.starts_with(lead) { lead.size } else { 0 }
+    if rng.below(8) == 0 {
+      pair.apply(random_edits(edit rng, pair.fast.parser.text))
+    } else {
+      pair.apply([Edit.insert(front, items[rng.below(items.size)])])
+    }
+  }
+
+  pair.expect_same_trees()
+}
+
 test "they agree on many edits at once, some of which are refused" (seed: u64) {
   var rng = random.new(seed)
   var pair = Pair.new(list_rules(), "(if a (b c)) ;é\n".repeat(4), 8)

@@ -25,6 +25,7 @@ pub type Model {
   pub readonly text: Text,
   blocks: Blocks,
   results: Map<(Subject, Int), Attempt> = Map(),  // By position too.
+  parse_count: Int = 0,
   pub readonly rules_run: Int = 0,
   pub readonly reuse_count: Int = 0,
   pub readonly error_at: Int? = none,  // This is for the latest parse.
@@ -37,6 +38,7 @@ pub fn Model.new(text: Str, block_size: Int = 2048) -> Model {
 // Returns no rows if the text doesn't match.
 pub fn Model.parse(edit self, rules: [Rule]) -> List<Row> {
   for _, edit known in @results { known.is_kept = true }
+  @parse_count += 1
   whole = @rule(rules, rules[0].name, 0)
   if whole.end != @text.size {
     furthest = max(whole.end else 0, whole.reach - 1)
@@ -175,12 +177,15 @@ fn Model.level(edit self, rules: [Rule], expr: Expr, path: Path, at: Int) -> Att
 
 fn nothing_at(at: Int) -> Attempt { Attempt { end: at, reach: at } }
 
+fn Attempt.matched_end(self) -> Int { @end else panic("this is only asked of a match") }
+
 fn Attempt.add(edit self, next: Attempt) {
   (@end, @reach) = (next.end, max(@reach, next.reach))
   if next.end is none { @rows.clear() } else { @rows += next.rows }
 }
 
-// Remembers each stretch of items that ends by running past the end of the block where it began.
+// Remembers each stretch of items that ends by running past the end of the block where it began, or
+// by reaching a longer one that was kept.
 fn Model.repeat(edit self, rules: [Rule], item: Expr, path: Path, at: Int) -> Attempt {
   var all = nothing_at(at)
   while all.end is some(start) {
@@ -189,8 +194,8 @@ fn Model.repeat(edit self, rules: [Rule], item: Expr, path: Path, at: Int) -> At
       continue
     }
 
-    var stretch = nothing_at(start)
-    while stretch.end is some(end) and end <= @block_end(start) {
+    var stretch = nothing_at(start), has_arrived = false
+    while stretch.end is some(end) and end <= @block_end(start) and not has_arrived {
       next = @item(rules, item, path, end)
       if next.end is none {
         all.add(Attempt { ..stretch, reach: max(stretch.reach, next.reach) })
@@ -198,9 +203,18 @@ fn Model.repeat(edit self, rules: [Rule], item: Expr, path: Path, at: Int) -> At
       }
 
       stretch.add(next)
+      has_arrived = any place in end + 1..min(next.matched_end() + 1, @block_end(start)) {
+        @results.get((:stretch(path), place)) is some(later)
+          and later.is_kept
+          and later.matched_end() - place > place - start
+      }
     }
 
-    @results[(:stretch(path), start)] = stretch
+    is_slight = stretch.rows.is_empty() and stretch.matched_end() - start < @blocks.size / 16
+    if not (is_slight and start == at and @parse_count > 1) {
+      @results[(:stretch(path), start)] = stretch
+    }
+
     all.add(stretch)
   }
 

@@ -37,9 +37,9 @@ type Stage =
   | next_item(Repetition)
 
 // A repetition is remembered in stretches, each of which ends with the first item that runs past
-// the end of a memo block. So a reparse takes one step for each unchanged block of a long list, and
-// not one for each item. Blocks move with the text, so new stretches soon line up with the old
-// ones.
+// the end of a memo block, or reaches a longer one that was kept. So a reparse takes one step for
+// each unchanged block of a long list, and not one for each item. Blocks move with the text, so new
+// stretches soon line up with the old ones.
 data Repetition { item: Size, earlier: Outcome, stretch: Outcome, block_end: Size }
 
 type Step = done(Outcome) | call(Frame, Goal)
@@ -184,15 +184,25 @@ fn Machine.after_item(
   }
 
   proof definition.stretch_grows(input.program, item, input.text, start.at, stretch.meaning())
+  has_arrived = any offset in stretch.size + 1..=stretch.size + outcome.size {
+    start.at + offset < block_end and @has_kept_more_than(offset, start.moved(offset))
+  }
+
   longer = stretch.then(outcome, edit @ids)
-  if start.at + longer.size <= block_end {
+  if start.at + longer.size <= block_end and not has_arrived {
     return goal.call_item(Repetition { item, earlier, stretch: longer, block_end })
   }
 
-  @remember(start, longer)
+  is_slight = longer.nodes is none and longer.size < @memo.block_size / 16
+  if not (is_slight and earlier.size == 0 and @revision > 1) { @remember(start, longer) }
   proof stretches_join(input, goal, earlier, longer)
   so_far = earlier.then(longer, edit @ids)
   @begin_stretch(input, goal, item, so_far)
+}
+
+fn Machine.has_kept_more_than(self, size: Size, goal: Goal) -> Bool {
+  entry = @memo.get(goal.op, goal.at) else return false
+  entry.revision < @revision and entry.outcome.size > size
 }
 
 fn Machine.recall(edit self, goal: Goal) -> Outcome? {

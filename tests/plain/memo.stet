@@ -21,7 +21,7 @@ type Block { start: Size, reach: Size = 0, entries: Map<Slot, Entry> = Map() }
   claim every slot, entry in @entries { slot.offset + entry.outcome.examined <= @reach }
 
 // The blocks are in order, and the first starts at 0.
-pub type Memo { blocks: List<Block>, block_size: BlockSize, text_size: Size }
+pub type Memo { blocks: List<Block>, pub readonly block_size: BlockSize, text_size: Size }
 
 pub fn Memo.new(text_size: Size, block_size: BlockSize) -> Memo {
   claim every op: Int, at: Int, entry: Entry { not result.has(op, at, entry) }
