@@ -1,15 +1,13 @@
 # Notes
 
 ## Open questions about the spec
-- **May a stretch that's no longer used be dropped, to save memory?** We say no, since the spec only
-  discards what an edit could affect. So 100,000 lines that are each added at the top of a file take
-  1.2 GB for 1.2 MB of text. Dropping them would change rule 3 and the counts of work.
+None.
 
 ## Rules that must always hold
 1. After any series of edits, my tree is the one that a fresh parse of my text would give.
 2. A result is never reused if it examined a character that I edited, even by lookahead, in a
    failed attempt, or by finding the end of the text.
-3. No other result is thrown away, so a rule never runs again on text that I left alone.
+3. No other result of my rules is thrown away, so a rule never runs again on text that I left alone.
 4. A reused node keeps its id and reports its shifted position. No other node ever gets that id.
 5. I'm told of exactly the nodes that left and joined the tree, and nothing is parsed differently
    outside the changed ranges.
@@ -19,8 +17,10 @@
 8. How I divide my grammar into rules never turns a quick parse into a frozen editor. Repetitions
    that are nested in one rule take at most about three times what they do with a hidden rule for
    each level, in a fresh parse or after an edit.
-9. Saving time or memory never costs me a node's id, or makes a rule run again on text that I left
-   alone.
+9. Adding at the front of a list takes at most three times the memory of adding the same items at
+   its end, unless the results that rule 3 keeps need more.
+10. Saving time or memory never costs me a node's id, or makes a rule run again on text that I left
+    alone.
 
 ## Other rules
 - A character that's replaced by itself is edited, so replacing the whole text gets no reuse.
@@ -32,8 +32,13 @@
 - A syntax error is at the furthest character examined, or the first that the start rule left over.
 - When a syntax error comes or goes, the whole text is changed. While one stays, only the edits are.
 - Any lookahead is taken to be able to match when a grammar is checked, even one that never can.
-- A repetition is also remembered in stretches of about 2 KB, and each counts as one result that's
-  kept, discarded or reused.
+- A repetition is also remembered in stretches of items, and each counts as one result that's kept,
+  discarded or reused. A stretch ends with the item that runs past the end of a block of about 2 KB.
+  One that's no longer used may be dropped, but today only an edit discards it. In a reparse:
+  - A stretch also ends on reaching a kept one in its block that's longer than the way to it.
+  - A repetition's first stretch isn't remembered if it ends with under 128 bytes and under 8 nodes.
+  - The items left at a repetition's end are a stretch too, if 12 of them have had nodes since one of
+    my rules last ran.
 - Some parts of a rule, called levels, are remembered as if they were hidden rules. They're never in
   `kept`, `discarded` or `evaluated`. Using a kept one adds 1 to `reused` if it has nodes, and what's
   inside it isn't counted. These are the levels:

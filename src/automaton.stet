@@ -106,7 +106,7 @@ pub fn Automaton.new(program: Program, names: [Text]) -> Automaton {
     states: compiler.states,
     start,
     names: Frozen.of(ranked_rules.map(op => names[op])),
-    levels: LevelKeys { first: u32(names.size), end: u32(names.size + ranked_levels.size) },
+    levels: LevelKeys.new(names.size, ranked_levels.size),
     plans: compiler.plans,
     keys: compiler.ops,
   }

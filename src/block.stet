@@ -14,6 +14,10 @@ import ./pages { Pages, no_page }
 import ./shorts { Short, Shorts, max_examined, mismatch }
 import ./splice { Splice }
 
+// A parse only indexes a block's entries once it has searched them this often. Most blocks are just
+// passed over, and an index takes about as much memory as the entries do.
+const max_plain_searches = 8
+
 pub type Block {
   pub readonly marks: List<u32> = [],  // By offset.
   pub readonly shorts: Shorts = Shorts.empty(),
@@ -24,7 +28,8 @@ pub type Block {
   revision: Int = 0,
   new_slots: BitSet = BitSet.new(),
   new_offsets: BitSet = BitSet.new(),
-  new_end: Int = 0,              // It has added nothing from this offset on.
+  new_end: Int = 0,  // It has added nothing from this offset on.
+  search_count: Int = 0,
   landmarks: Landmarks? = none,  // These are found once it needs them.
 }
   claim @shorts.heads.size == @marks.size
@@ -103,6 +108,7 @@ pub fn Block.enter(edit self, revision: Int, size: Int, expected_count: Int) {
     @new_slots.clear()
     @new_offsets.clear()
     @new_end = 0
+    @search_count = 0
     @landmarks = none
   }
 }
@@ -233,7 +239,8 @@ pub fn Block.entry(edit self, key: u32, offset: Int) -> Entry? {
   }
 
   if @marks[offset] & shared_mark == 0 { return none }
-  @entries.prepare_to_get()
+  @search_count += 1
+  if @search_count > max_plain_searches { @entries.prepare_to_get() }
   @entries.get(key, offset)
 }
 

@@ -27,7 +27,11 @@ import ./traits { fixed_holds, is_fixed, repeat_matches }
 import ./truth { Input, fact_is_added, node_is_added, span_of, spans_of, spans_split }
 
 const usual_depth = 32
+
+// These decide which stretches are remembered, so changing one would change the counts of work.
 const slight_stretches_per_block = 16
+const few_nodes = 8
+const long_streak = 12
 
 // What lasts from one parse to the next. The counts are for the latest parse.
 pub data Machine {
@@ -59,7 +63,19 @@ data Frame { state: u32, cursor: Cursor, mark: Mark }
 // A repetition is remembered in stretches, each of which ends with the first item that runs past
 // the end of a memo block, or reaches a landmark. So a reparse doesn't take a step for each item of
 // a long list. Blocks move with the text, so new stretches soon line up with the old ones.
-data Repetition { start: Int, stretch: Frame, limit: Int, mark: Mark, items: ProofOnly<Meaning> }
+data Repetition {
+  start: Int,
+  stretch: Frame,
+  limit: Int,
+  reach: Int,  // How far the stretch's items have examined.
+  streak: Streak,
+  mark: Mark,
+  items: ProofOnly<Meaning>,
+}
+
+// How many items with nodes a stretch has had since a rule last ran. The other two are the totals
+// from after its latest item.
+data Streak { size: Int = 0, node_count: Int, evaluated: Int }
 
 // Tries the start rule at the start of the text.
 pub fn Machine.run(
@@ -203,7 +219,16 @@ pub fn Machine.run(
           proof op_keeps_course(input, skipped, @frame(state.on_match, cursor))
           state.on_match
         } else {
-          repetition = Repetition { start, stretch, limit, mark, items: proof_only(items) }
+          repetition = Repetition {
+            start,
+            stretch,
+            limit,
+            reach: cursor.at,
+            streak: @new_streak(),
+            mark,
+            items: proof_only(items),
+          }
+
           repetitions.push(repetition)
           cursor.reach = cursor.at
           proof item_begins(input, skipped, repetition, @frame(state.body, cursor))
@@ -227,6 +252,17 @@ pub fn Machine.run(
       :end_repeat => {
         proof item_ends(input, course)
         repetition = last_of(edit repetitions)
+        if @is_settled(repetition.streak) {
+          end = Cursor { at: cursor.at, reach: repetition.reach }
+          @remember_stretch(
+            states[repetition.stretch.state],
+            repetition.stretch,
+            end,
+            input,
+            repetition.items,
+          )
+        }
+
         @join(repetition.mark, input)
         cursor.reach = max(cursor.reach, repetition.stretch.cursor.reach)
         next = states[repetition.stretch.state].on_match
@@ -310,8 +346,7 @@ inline fn Machine.add_item(
   spec var items = longer
   if cursor.at > repetition.limit {
     if not @is_slight(repetition, cursor.at) {
-      @new_stretches += 1
-      @remember_long(repeat, false, stretch, cursor, input, proof_only(longer))
+      @remember_stretch(repeat, stretch, cursor, input, proof_only(longer))
     }
 
     cursor.reach = max(cursor.reach, stretch.cursor.reach)
@@ -323,6 +358,9 @@ inline fn Machine.add_item(
     cursor.reach = cursor.at
     spec items = matched(0, 0)
     proof mark_is_current(@builder)
+    repetition.streak = @new_streak()
+  } else if @memo.revision > 0 {
+    repetition.streak = @extended(repetition.streak)
   }
 
   spec at = cursor.at
@@ -342,16 +380,52 @@ inline fn Machine.add_item(
     items,
     bytes,
   )
+  repetition.reach = max(cursor.reach, cursor.at)
   repetition.items = proof_only(items.then(bytes))
 }
 
+inline fn Machine.new_streak(self) -> Streak {
+  Streak { node_count: @builder.mark.node_count, evaluated: @memo.result_count - @new_stretches }
+}
+
+// Adds the item that has just matched.
+inline fn Machine.extended(self, streak: Streak) -> Streak {
+  now = @new_streak()
+  if now.evaluated != streak.evaluated { return now }
+  Streak { ..now, size: streak.size + Int(now.node_count > streak.node_count) }
+}
+
+// Whether to remember the stretch that a list ends with. Otherwise each result around the list
+// would have its own copy of those nodes. A list that's growing at its end isn't settled.
+inline fn Machine.is_settled(self, streak: Streak) -> Bool {
+  streak.size >= long_streak and @new_streak().evaluated == streak.evaluated
+}
+
+fn Machine.remember_stretch(
+  edit self,
+  repeat: State,
+  stretch: Frame,
+  end: Cursor,
+  input: ProofOnly<Input>,
+  items: ProofOnly<Meaning>,
+) {
+  require end.at > stretch.cursor.at
+  proved require @is_sound(input) and is_state(input, repeat, :repeat) and stretch.is_in(input)
+  proved require is_result(input.program, repeat.op, input.text, stretch.cursor.at, items)
+    and @has_found(items, stretch, end, input)
+  claim @continues(old self, input) and @has_found(items, stretch, end, input)
+
+  @new_stretches += 1
+  @remember_long(repeat, false, stretch, end, input, items)
+}
+
 // Whether a reparse is better off forgetting a stretch that ends here. One would be left behind for
-// each item that's added at the front of a list, and these have no nodes to share.
+// each item that's added at the front of a list, and these have little to share.
 fn Machine.is_slight(self, repetition: Repetition, end: Int) -> Bool {
   @memo.revision > 0
     and repetition.stretch.cursor.at == repetition.start
     and end - repetition.start < @memo.block_size / slight_stretches_per_block
-    and not @builder.has_nodes_since(repetition.mark)
+    and @builder.mark.node_count - repetition.mark.node_count < few_nodes
 }
 
 // Returns the cursor after the remembered stretches that follow it.

@@ -13,11 +13,16 @@ pub fn remove(edit marks: u32, key: u32) { marks &= ~mark_of(key) | shared_mark 
 
 // The keys of a grammar's levels, which come just after those of the caller's rules. The counts of
 // work leave out their results.
-pub data LevelKeys { first: u32, end: u32 }
+pub type LevelKeys { first: u32, end: u32, rule_marks: u32 }
+
+pub fn LevelKeys.new(rule_count: Size, level_count: Size) -> LevelKeys {
+  first = u32(rule_count)
+  LevelKeys { first, end: u32(rule_count + level_count), rule_marks: mark_of(first) - 1 }
+}
 
 pub inline fn LevelKeys.has(self, key: u32) -> Bool { @first <= key < @end }
 
 // How many results these marks stand for, apart from those of levels.
 pub inline fn result_count(marks: u32, levels: LevelKeys) -> Size {
-  (marks & (mark_of(levels.first) - 1)).count_ones()
+  (marks & levels.rule_marks).count_ones()
 }

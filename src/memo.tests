@@ -1,6 +1,6 @@
 import ./outcome { Outcome }
 
-const one_rule = LevelKeys { first: 1, end: 1 }
+const one_rule = LevelKeys.new(1, 0)
 
 // A step's numbers are reduced to fit the text.
 type Step = put(u8, u8, Bool) | replace(u8, u8, u8)

@@ -9,7 +9,7 @@ import ../bench/editor/records
 
 const max_ratio = 3
 const cases_per_shape = 3
-const drawn_item_count = 4000
+const drawn_item_count = 8000
 
 // Each list begins as `before`, `loaded` and `after`, at the end of the text. Items are then added
 // just before or just after `loaded`, and each of `keys` is a call of its own.
@@ -138,7 +138,8 @@ fn Case.grow(self, side: Side) {
     }
   }
 
-  _ = parser.tree().root()
+  size = @before.size + @loaded.size + @item_count * @keys.sum(key => key.size) + @after.size
+  if parser.tree().root().range().end != @list_count * size { panic("the tree has all the text") }
 }
 
 fn memory_for(index: Int, side: Side) -> Int {

@@ -185,7 +185,7 @@ fn Attempt.add(edit self, next: Attempt) {
 }
 
 // Remembers each stretch of items that ends by running past the end of the block where it began, or
-// by reaching a longer one that was kept.
+// by reaching a longer one that was kept. A reparse also remembers the last, if it has settled.
 fn Model.repeat(edit self, rules: [Rule], item: Expr, path: Path, at: Int) -> Attempt {
   var all = nothing_at(at)
   while all.end is some(start) {
@@ -194,10 +194,18 @@ fn Model.repeat(edit self, rules: [Rule], item: Expr, path: Path, at: Int) -> At
       continue
     }
 
-    var stretch = nothing_at(start), has_arrived = false
+    var stretch = nothing_at(start), has_arrived = false, settled_count = 0
     while stretch.end is some(end) and end <= @block_end(start) and not has_arrived {
+      rules_run = @rules_run
       next = @item(rules, item, path, end)
+      settled_count = if @rules_run > rules_run {
+        0
+      } else {
+        settled_count + Int(next.rows.size > 0)
+      }
+
       if next.end is none {
+        if settled_count >= 12 and @parse_count > 1 { @results[(:stretch(path), start)] = stretch }
         all.add(Attempt { ..stretch, reach: max(stretch.reach, next.reach) })
         return all
       }
@@ -210,7 +218,7 @@ fn Model.repeat(edit self, rules: [Rule], item: Expr, path: Path, at: Int) -> At
       }
     }
 
-    is_slight = stretch.rows.is_empty() and stretch.matched_end() - start < @blocks.size / 16
+    is_slight = stretch.rows.size < 8 and stretch.matched_end() - start < @blocks.size / 16
     if not (is_slight and start == at and @parse_count > 1) {
       @results[(:stretch(path), start)] = stretch
     }

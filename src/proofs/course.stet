@@ -41,6 +41,7 @@ spec fn Course.before_repetition(self) -> Course {
 
 spec fn Repetition.has_items(self, op: Int, input: Input) -> Bool {
   is_stretch(input.program, item_of(input.program, op), input.text, @stretch.cursor.at, @items)
+    and @reach == @stretch.cursor.at + @items.examined
 }
 
 // Whether its next item begins at `now`.
@@ -314,7 +315,11 @@ proof fn item_ends(input: Input, course: Course) {
         and point == stretch.entry(input).after(longer)
     } else {
       found = input.meaning(state.op, stretch.cursor.at)
-      found.is_match and point == stretch.entry(input).after(found)
+      found.is_match
+        and point == stretch.entry(input).after(found)
+        and repetition.has_items(state.op, input)
+        and found.size == repetition.items.size
+        and found.spans == repetition.items.spans
     }
 
   state_is_wired(input, course)

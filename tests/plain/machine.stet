@@ -40,7 +40,10 @@ type Stage =
 // the end of a memo block, or reaches a longer one that was kept. So a reparse takes one step for
 // each unchanged block of a long list, and not one for each item. Blocks move with the text, so new
 // stretches soon line up with the old ones.
-data Repetition { item: Size, earlier: Outcome, stretch: Outcome, block_end: Size }
+data Repetition { item: Size, earlier: Outcome, stretch: Outcome, block_end: Size, streak: Streak }
+
+// How many items with nodes a stretch has had since the count of rules that ran became `evaluated`.
+data Streak { size: Size = 0, evaluated: Size }
 
 type Step = done(Outcome) | call(Frame, Goal)
 
@@ -160,7 +163,8 @@ fn Machine.begin_stretch(
   }
 
   block_end = @memo.block_end(goal.at + earlier.size)
-  goal.call_item(Repetition { item, earlier, stretch: Outcome.matched(0, 0), block_end })
+  streak = Streak { evaluated: @evaluated }
+  goal.call_item(Repetition { item, earlier, stretch: Outcome.matched(0, 0), block_end, streak })
 }
 
 fn Machine.after_item(
@@ -174,9 +178,16 @@ fn Machine.after_item(
   proved require Frame { goal, stage: :next_item(repetition) }.is_answered_by(outcome, input)
   claim @is_sound(input) and result.serves(goal, input)
 
-  Repetition { item, earlier, stretch, block_end } = take repetition
+  Repetition { item, earlier, stretch, block_end, streak: before } = take repetition
   start = goal.moved(earlier.size)
+  streak = if before.evaluated == @evaluated {
+    Streak { ..before, size: before.size + Int(outcome.nodes is not none) }
+  } else {
+    Streak { evaluated: @evaluated }
+  }
+
   if not outcome.is_match {
+    if streak.size >= 12 and @revision > 1 { @remember(start, stretch) }
     proof repeat_splits(input, goal, earlier)
     proof repeat_splits(input, start, stretch)
     examined = stretch.size + outcome.examined
@@ -190,10 +201,10 @@ fn Machine.after_item(
 
   longer = stretch.then(outcome, edit @ids)
   if start.at + longer.size <= block_end and not has_arrived {
-    return goal.call_item(Repetition { item, earlier, stretch: longer, block_end })
+    return goal.call_item(Repetition { item, earlier, stretch: longer, block_end, streak })
   }
 
-  is_slight = longer.nodes is none and longer.size < @memo.block_size / 16
+  is_slight = (longer.nodes?.piece.node_count else 0) < 8 and longer.size < @memo.block_size / 16
   if not (is_slight and earlier.size == 0 and @revision > 1) { @remember(start, longer) }
   proof stretches_join(input, goal, earlier, longer)
   so_far = earlier.then(longer, edit @ids)
