@@ -280,14 +280,13 @@ pub fn Block.discard_shorts_reaching(
   claim @is_in(scope) and @marks.size == old @marks.size and @keeps_entries_of(old self)
   claim @shorts_end_by(earliest, at)
 
-  var count = 0
-  for offset in max(0, earliest)..min(at, @marks.size) {
+  var count = 0, done = max(0, earliest)
+  while @shorts.first_reaching(done, at) is some(offset) {
     invariant @is_in(scope) and @marks.size == old @marks.size and @keeps_entries_of(old self)
-    invariant @shorts_between_end_by(earliest, offset, at)
+    invariant done >= 0 and @shorts_between_end_by(earliest, done, at)
 
-    while offset + @shorts.most_examined(offset) > at {
-      count += Int(not levels.has(@discard_first_short(offset, scope)))
-    }
+    count += Int(not levels.has(@discard_first_short(offset, scope)))
+    done = offset
   }
 
   count

@@ -182,8 +182,23 @@ pub fn Shorts.make_room(edit self) {
   if @first_free == 0 { growth.make_room(edit @slots, 1) }
 }
 
+// Returns the first offset from `first` on with a result that starts before `at` and examined it.
+pub fn Shorts.first_reaching(self, first: Size, at: Int) -> Size? {
+  claim if result is some(offset) { first <= offset < @heads.size and @heads[offset] != 0 }
+  claim every slot in 1..@seats.size {
+    seat = @seats[slot]
+    if first <= seat.offset < (result else at) { seat.offset + seat.short.examined <= at }
+  }
+
+  for offset in first..min(at, @heads.size) {
+    if offset + @most_examined(offset) > at { return offset }
+  }
+
+  none
+}
+
 // How much was examined by the first result at an offset, which is the most of any there.
-pub inline fn Shorts.most_examined(self, offset: Int) -> u8 {
+inline fn Shorts.most_examined(self, offset: Int) -> u8 {
   claim every slot in 1..@seats.size {
     if @is_at(slot, offset) { @seats[slot].short.examined <= result }
   }
