@@ -111,6 +111,16 @@ test "they agree on repetitions that are nested in one rule" (seed: u64) {
   pair.expect_same_trees()
 }
 
+test "they agree on items that are only just levels, or only just not" {
+  misses = List.filled(each(1, 2, 9, 10), Expr.rule("miss"))
+  item = Expr.choice([Expr.literal("z".repeat(each(15, 16)))] + misses + [Expr.rule("a")])
+  items = Expr.zero_or_more(item)
+  top = each(items, Expr.optional(:one_or_more(:sequence([:literal("b"), items]))))
+  bodies = [("top", top), ("miss", Expr.literal("a!")), ("a", Expr.any_char)]
+  var pair = Pair.new(rules_of(bodies), "baaa", 2048)
+  pair.apply([Edit.insert(2, "a")])
+}
+
 test "they agree when items are added at the front of a list, among other edits" (seed: u64) {
   set_time_limit(120s)
 
