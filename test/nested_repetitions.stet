@@ -20,7 +20,27 @@ fn main() -> u8 {
     if verdicts.has(false) { return 1 }
   }
 
-  if is_quick("three kinds of unclosed bracket", markup()) { 0 } else { 1 }
+  if is_quick("three kinds of unclosed bracket", markup()) and are_links_quick() { 0 } else { 1 }
+}
+
+// A link is tried at each letter of a word, and all those tries lead to the same bracket.
+fn are_links_quick() -> Bool {
+  text = "if abcdefghijkl[i < n \{ more text\n".repeat(1000)
+  is_near_in_some_try("links", text, Edit.insert(14_000, "x"), links(false), links(true))
+}
+
+fn links(has_span_rule: Bool) -> Grammar {
+  inside = span("[", "]", false)
+  word = Expr.one_or_more(:range('a', 'z'))
+  Grammar.new([
+    Rule { name: "file", body: :zero_or_more(:choice([:rule("link"), :any_char])) },
+    Rule {
+      name: "link",
+      body: :sequence([word, if has_span_rule { :rule("span") } else { inside }]),
+    },
+    Rule { name: "span", body: inside, is_hidden: true },
+    Rule { name: "inner", body: :any_char, is_hidden: true },
+  ])
 }
 
 fn markup() -> Nest {
@@ -51,8 +71,10 @@ fn is_quick_at_any_size(depth: Size, edit rng: Rng) -> Bool {
   loop {
     change = Edit.insert(phrase.size * rng.below(count), "x")
     nest = Nest { levels: copy levels, text: phrase.repeat(count), change }
-    (one, many) = (nest.run(false), nest.run(true))
-    if max(one.fresh, many.fresh) > long_enough or nest.text.size > max_text_size {
+    is_long = [false, true].any(
+      is_divided => run(nest.grammar(is_divided), nest.text, change).fresh > long_enough
+    )
+    if is_long or nest.text.size > max_text_size {
       return is_quick("{depth} levels on \"{phrase}\"", nest)
     }
 
@@ -126,21 +148,30 @@ Run is Shown {
   fn text(self) -> Text { "{@fresh.ms()} + {@edited.ms()} ms" }
 }
 
-fn Nest.run(self, has_level_rules: Bool) -> Run {
-  grammar = @grammar(has_level_rules)
+fn run(grammar: Grammar, text: Str, change: Edit) -> Run {
   started = Clock.monotonic()
-  var parser = Parser.new(grammar, @text)
+  var parser = Parser.new(grammar, text)
   parsed = Clock.monotonic()
-  update = parser.apply([@change])
+  update = parser.apply([change])
   Run { fresh: parsed - started, edited: Clock.monotonic() - parsed, tree: "{update.tree.root()}" }
 }
 
 fn is_quick(title: Str, nest: Nest) -> Bool {
+  is_near_in_some_try(title, nest.text, nest.change, nest.grammar(false), nest.grammar(true))
+}
+
+fn is_near_in_some_try(
+  title: Str,
+  text: Str,
+  change: Edit,
+  whole: Grammar,
+  divided: Grammar,
+) -> Bool {
   for _ in 0..max_tries {
-    (one, many) = (nest.run(false), nest.run(true))
+    (one, many) = (run(whole, text, change), run(divided, text, change))
     if one.tree != many.tree { panic("hidden rules shouldn't change the tree") }
 
-    Console.print("{title}, {nest.text.size} bytes: {one} in one rule, and {many} in many")
+    Console.print("{title}, {text.size} bytes: {one} in one rule, and {many} in many")
     if is_near(one.fresh, many.fresh) and is_near(one.edited, many.edited) { return true }
   }
 
