@@ -33,12 +33,14 @@ None.
 - When a syntax error comes or goes, the whole text is changed. While one stays, only the edits are.
 - Any lookahead is taken to be able to match when a grammar is checked, even one that never can.
 - A repetition is also remembered in stretches of items, and each counts as one result that's kept,
-  discarded or reused. A stretch ends with the item that runs past the end of a block of about 2 KB.
-  One that's no longer used may be dropped, but today only an edit discards it. In a reparse:
-  - A stretch also ends on reaching a kept one in its block that's longer than the way to it.
-  - A repetition's first stretch isn't remembered if it ends with under 128 bytes and under 8 nodes.
-  - The items left at a repetition's end are a stretch too, if 12 of them have had nodes since one of
-    my rules last ran.
+  discarded or reused. One that's no longer used may be dropped, but today only an edit discards it.
+  - A stretch ends with the item that runs past the end of a block of about 2 KB, or that reaches a
+    kept stretch in that block which is longer than the way to it.
+  - A reparse doesn't remember a repetition's first stretch if it ends in that way with under 128
+    bytes and under 8 nodes.
+  - The items that are left at a repetition's end are a stretch too, if they come after another,
+    have over 256 bytes, and none of my rules ran for them. In a reparse, it's enough that 12 of them
+    have had nodes since one of my rules last ran.
 - Some parts of a rule, called levels, are remembered as if they were hidden rules. They're never in
   `kept`, `discarded` or `evaluated`. Using a kept one adds 1 to `reused` if it has nodes, and what's
   inside it isn't counted. These are the levels:

@@ -32,6 +32,7 @@ const usual_depth = 32
 const slight_stretches_per_block = 16
 const few_nodes = 8
 const long_streak = 12
+const long_endings_per_block = 8
 
 // What lasts from one parse to the next. The counts are for the latest parse.
 pub data Machine {
@@ -73,9 +74,9 @@ data Repetition {
   items: ProofOnly<Meaning>,
 }
 
-// How many items with nodes a stretch has had since a rule last ran. The other two are the totals
-// from after its latest item.
-data Streak { size: Int = 0, node_count: Int, evaluated: Int }
+// How many items with nodes a stretch has had since a rule last ran, and whether that was before it
+// began. The other two are the totals from after its latest item. A fresh parse doesn't extend it.
+data Streak { size: Int = 0, is_whole: Bool = true, node_count: Int, evaluated: Int }
 
 // Tries the start rule at the start of the text.
 pub fn Machine.run(
@@ -206,7 +207,7 @@ pub fn Machine.run(
         limit = @memo.stretch_limit(state.key, cursor.at)
         is_over = glances.skip_items(state.op, text, edit cursor.at, limit, proof_only(program))
         spec items = matched(cursor.at - stretch.cursor.at, cursor.at - stretch.cursor.at)
-        if is_over {
+        if is_over and not @is_long_ending(start, stretch, cursor.at) {
           cursor.reach = max(cursor.reach, cursor.at + 1)
           proof definition.repeat_splits(
             program,
@@ -252,7 +253,7 @@ pub fn Machine.run(
       :end_repeat => {
         proof item_ends(input, course)
         repetition = last_of(edit repetitions)
-        if @is_settled(repetition.streak) {
+        if @is_settled(repetition, cursor.at) {
           end = Cursor { at: cursor.at, reach: repetition.reach }
           @remember_stretch(
             states[repetition.stretch.state],
@@ -391,14 +392,23 @@ inline fn Machine.new_streak(self) -> Streak {
 // Adds the item that has just matched.
 inline fn Machine.extended(self, streak: Streak) -> Streak {
   now = @new_streak()
-  if now.evaluated != streak.evaluated { return now }
-  Streak { ..now, size: streak.size + Int(now.node_count > streak.node_count) }
+  if now.evaluated != streak.evaluated { return Streak { ..now, is_whole: false } }
+  size = streak.size + Int(now.node_count > streak.node_count)
+  Streak { ..streak, size, node_count: now.node_count }
 }
 
 // Whether to remember the stretch that a list ends with. Otherwise each result around the list
-// would have its own copy of those nodes. A list that's growing at its end isn't settled.
-inline fn Machine.is_settled(self, streak: Streak) -> Bool {
-  streak.size >= long_streak and @new_streak().evaluated == streak.evaluated
+// would have its own copy of those nodes, and each attempt that leads there would go over them all.
+// A list that's growing at its end isn't settled.
+inline fn Machine.is_settled(self, repetition: Repetition, end: Int) -> Bool {
+  Repetition { start, stretch, streak, .. } = repetition
+  is_long = streak.size >= long_streak or streak.is_whole and @is_long_ending(start, stretch, end)
+  is_long and @new_streak().evaluated == streak.evaluated
+}
+
+// Whether a stretch is long, and comes after others in the repetition that began at `start`.
+inline fn Machine.is_long_ending(self, start: Int, stretch: Frame, end: Int) -> Bool {
+  stretch.cursor.at > start and end - stretch.cursor.at > @memo.block_size / long_endings_per_block
 }
 
 fn Machine.remember_stretch(

@@ -25,7 +25,7 @@ fn main() -> u8 {
 
 // A link is tried at each letter of a word, and all those tries lead to the same bracket.
 fn are_links_quick() -> Bool {
-  text = "if abcdefghijkl[i < n \{ more text\n".repeat(1000)
+  text = "if abcdefghijkl[i < n \{ more text\n".repeat(6000)
   is_near_in_some_try("links", text, Edit.insert(14_000, "x"), links(false), links(true))
 }
 

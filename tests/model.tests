@@ -185,7 +185,7 @@ fn Attempt.add(edit self, next: Attempt) {
 }
 
 // Remembers each stretch of items that ends by running past the end of the block where it began, or
-// by reaching a longer one that was kept. A reparse also remembers the last, if it has settled.
+// by reaching a longer one that was kept. It remembers the last too, if that has settled.
 fn Model.repeat(edit self, rules: [Rule], item: Expr, path: Path, at: Int) -> Attempt {
   var all = nothing_at(at)
   while all.end is some(start) {
@@ -194,6 +194,7 @@ fn Model.repeat(edit self, rules: [Rule], item: Expr, path: Path, at: Int) -> At
       continue
     }
 
+    rules_run_at_start = @rules_run
     var stretch = nothing_at(start), has_arrived = false, settled_count = 0
     while stretch.end is some(end) and end <= @block_end(start) and not has_arrived {
       rules_run = @rules_run
@@ -205,7 +206,11 @@ fn Model.repeat(edit self, rules: [Rule], item: Expr, path: Path, at: Int) -> At
       }
 
       if next.end is none {
-        if settled_count >= 12 and @parse_count > 1 { @results[(:stretch(path), start)] = stretch }
+        is_long = start > at and end - start > @blocks.size / 8 and @rules_run == rules_run_at_start
+        if is_long or settled_count >= 12 and @parse_count > 1 {
+          @results[(:stretch(path), start)] = stretch
+        }
+
         all.add(Attempt { ..stretch, reach: max(stretch.reach, next.reach) })
         return all
       }

@@ -43,7 +43,7 @@ type Stage =
 data Repetition { item: Size, earlier: Outcome, stretch: Outcome, block_end: Size, streak: Streak }
 
 // How many items with nodes a stretch has had since the count of rules that ran became `evaluated`.
-data Streak { size: Size = 0, evaluated: Size }
+data Streak { size: Size = 0, is_whole: Bool = true, evaluated: Size }
 
 type Step = done(Outcome) | call(Frame, Goal)
 
@@ -183,11 +183,12 @@ fn Machine.after_item(
   streak = if before.evaluated == @evaluated {
     Streak { ..before, size: before.size + Int(outcome.nodes is not none) }
   } else {
-    Streak { evaluated: @evaluated }
+    Streak { is_whole: false, evaluated: @evaluated }
   }
 
   if not outcome.is_match {
-    if streak.size >= 12 and @revision > 1 { @remember(start, stretch) }
+    is_long = streak.is_whole and earlier.size > 0 and stretch.size > @memo.block_size / 8
+    if is_long or streak.size >= 12 and @revision > 1 { @remember(start, stretch) }
     proof repeat_splits(input, goal, earlier)
     proof repeat_splits(input, start, stretch)
     examined = stretch.size + outcome.examined
