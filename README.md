@@ -59,7 +59,7 @@ edit is out of range or splits a character, it fails with an `EditError` and mak
 | `replaced()` | The nodes that were `removed` from the tree, and those that were `added` |
 | `changed_ranges` | The parts of the new text that were edited, or are now parsed differently |
 | `reused_nodes` | How many nodes were in the previous tree too |
-| `work` | How many rule results were `kept`, `discarded`, `reused` and `evaluated` |
+| `work` | How many results were `kept`, `discarded`, `reused` and `evaluated`, as NOTES.md says |
 
 A node has `id()`, `rule()`, `range()`, `children()`, `node_count()` and `nodes_in(range)`. Trees are
 cheap to keep, and an old one goes on reporting its old positions.
@@ -91,13 +91,30 @@ takes about 0.1 ms for 25 rules, so make a grammar once and share it. bench/unus
 odd cases, and bench/main.stet the demo's grammar.
 
 Repetitions that are nested in one rule cost about what they do with a hidden rule for each level,
-since the parser remembers each level as if it were one. Levels count toward the 31 and the 256,
-after your own rules. With three kinds of bracket, 28 KB that has 3,000 unclosed ones takes 25 ms.
+at any depth, since the parser remembers each level as if it were one. With three kinds of bracket,
+28 KB that has 3,000 unclosed ones takes 10 ms, or 90 ms with those rules written out. Levels cost a
+little even where nothing fails, and count toward the 31 and the 256, after your own rules.
 
-Two things can cost far more:
+Adding items at the front of a list takes up to about two and a half times the memory of adding them
+at its end. These are for one call each:
+
+| Items | At the front | At the end |
+|-|-|-|
+| 100,000 lines of 12 bytes | 105 MB | 52 MB |
+| 50,000 objects in a JSON array | 57 MB | 44 MB |
+| 100,000 lines of 12 bytes that make no nodes | 42 MB | 19 MB |
+
+Four things can cost far more:
+- **Tiny items that make no nodes, added where a rule or a level starts.** It keeps a result for
+  each earlier front, in case you delete back to it. That's about 200 bytes for each call, so 100,000
+  lines of 2 bytes take 23 MB at the front of a file, and 4 MB at its end.
+- **Many attempts that each get far into a list,** as when most of a text is unclosed brackets. Each
+  can go over a few KB of items, and may keep a copy of their nodes, so 28 KB with a bracket in every
+  other byte takes 0.4 s. If a rule has a long word before such a list, and the list is under 4 KB,
+  each letter that the rule is tried at counts as an attempt.
 - **A parser that has been edited for a long time.** After a million scattered edits to 1 MB, it
-  takes 100 bytes of memory for each byte of text. Adding line after line at the very start of a
-  list can take 1,000. A new `Parser` is small again, but numbers its nodes afresh.
+  takes 100 bytes of memory for each byte of text. A new `Parser` is small again, but numbers its
+  nodes afresh.
 - **An expression that's nested some 200,000 levels deep.** `Grammar.new` runs out of stack and
   panics, and does so sooner on a small stack. Put a long list in one `:choice` or `:sequence`.
 
@@ -111,8 +128,8 @@ The proofs are about calls that return, so they don't rule out a panic or a hang
 - **Your rules do what they say.** Each is translated into operations that do what
   src/expressions.stet defines for its body, and the tables that the parser runs do what those do.
 - **No result outlives an edit to what it examined,** even by lookahead or in a failed attempt. That
-  holds for short results, long ones, stretches and the shortcuts over them. A result that's kept as
-  just a mark is read again from the current text each time it's used.
+  holds for short results, long ones, levels, stretches and the shortcuts over them. A result that's
+  kept as just a mark is read again from the current text each time it's used.
 - **A call makes all of its edits, in order.** Or else it names the first that doesn't fit, and
   changes nothing.
 - **An id only ever stands for one node.** If a node has the id of one that the parser gave earlier,
@@ -127,8 +144,8 @@ These are only tested, against a model that shares no code with the package:
   kept. A parser that reused nothing would meet the proofs.
 - That no id comes twice in one tree.
 - The replaced nodes, `reused_nodes` and the four counts of work, which have to match exactly. The
-  cases are random grammars, texts and edits, an editor's work, and ones that overflow the compact
-  forms in which results and nodes are stored.
+  cases are random grammars, texts and edits, nested repetitions, lists that grow at the front, an
+  editor's work, and ones that overflow the compact forms in which results and nodes are stored.
 - The changed ranges, on random cases.
 - Which grammars are refused, and that the error names a real fault.
 
@@ -137,8 +154,9 @@ That's the only check on the children of a node that `nodes_in` returned, whose 
 and count are proved. How a node or an error is printed is only tested. So is that a parse ends
 without a panic, to a depth of 100,000.
 
-Nothing is proved about time or memory. test/many_edits.stet checks that a call with 100,000 edits
-is quick in several orders.
+Nothing is proved about time or memory. The scripts in test/ check that a call with 100,000 edits is
+quick in several orders, that random nests of repetitions take at most three times as long in one
+rule as in many, and that the front of a list takes at most three times the memory of its end.
 
 Some things that the proofs rely on are checked at run time, and would panic:
 - Indexes, sums and conversions that the compiler couldn't prove safe.
