@@ -1,9 +1,7 @@
 // Grammars as callers write them, and their translation into a Program.
 
 import ./automaton { Automaton, are_rules_first }
-import ./expressions {
-  Chain, built_op_is_right, chain_goes_on, is_built_for, level_is_right, means, means_chain,
-}
+import ./expressions { Chain, built_op_is_right, chain_goes_on, is_built_for, means, means_chain }
 import ./levels { Setting }
 import ./program { CharRange, Op, Program }
 
@@ -177,14 +175,7 @@ fn Builder.add_level(edit self, body: Size, expr: ProofOnly<Expr>) -> Size {
   proved require @has_op_for(expr, body)
   claim @extends(old self) and @has_op_for(expr, result)
 
-  level = @add(:rule(body, false))
-  prove every program: Program {
-    if @is_part_of(program) { means(program, @names, expr, level) }
-  } by {
-    if @is_part_of(program) { level_is_right(program, @names, expr, body, level) }
-  }
-
-  level
+  @add(:rule(body, false))
 }
 
 fn Builder.add_ops(edit self, expr: Expr, setting: Setting) -> Size fails GrammarError {

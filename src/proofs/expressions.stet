@@ -184,8 +184,3 @@ proof fn repetition_holds(
     repetition_holds(program, names, inner, item, op, trial.after(head))
   }
 }
-
-pub proof fn level_is_right(program: Program, names: [Text], expr: Expr, body: Size, level: Int) {
-  require means(program, names, expr, body), program.ops.get(level) == Op.rule(body, false)
-  claim means(program, names, expr, level)
-}
