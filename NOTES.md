@@ -1,7 +1,9 @@
 # Notes
 
 ## Open questions about the spec
-None.
+- **Should a level's results be dropped, to keep rule 9 for tiny items?** We say no. If a list starts
+  just where a level does, and its items have no nodes and under about 4 bytes, the level's results
+  can take it past three times. Dropping them would make an edit redo work that rule 8 relies on.
 
 ## Rules that must always hold
 1. After any series of edits, my tree is the one that a fresh parse of my text would give.
@@ -39,11 +41,11 @@ None.
   - A reparse doesn't remember a repetition's first stretch if it ends in that way with under 128
     bytes and under 8 nodes.
   - The items that are left at a repetition's end are a stretch too, if they come after another,
-    have over 256 bytes, and none of my rules ran for them. In a reparse, it's enough that 12 of them
-    have had nodes since one of my rules last ran.
+    have over 256 bytes, and none of my rules ran for them. In a reparse, it's enough that 12 of
+    them have had nodes since one of my rules last ran.
 - Some parts of a rule, called levels, are remembered as if they were hidden rules. They're never in
-  `kept`, `discarded` or `evaluated`. Using a kept one adds 1 to `reused` if it has nodes, and what's
-  inside it isn't counted. These are the levels:
+  `kept`, `discarded` or `evaluated`. Using a kept one adds 1 to `reused` if it has nodes, and
+  what's inside it isn't counted. These are the levels:
   - A repetition's item that has a repetition in it.
   - An item of more than 12 expressions, or more than 4 if its repetition is inside another. A
     `:literal` or a `:one_of` counts once more for each 16 bytes.

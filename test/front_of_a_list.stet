@@ -109,7 +109,7 @@ fn random_case(shape: Shape, edit rng: Rng) -> Case {
   list_count = [1, 1, 8, 40][rng.below(4)]
   loaded_count = [1, 300][rng.below(2)]
   Case {
-    title: "{list_count} {shape.name}, {loaded_count} loaded, {text.size} bytes in {keys.size} calls",
+    title: "{list_count} {shape.name}, {loaded_count} loaded, {text.size} bytes, {keys.size} keys",
     rules,
     before: "(",
     loaded: text.repeat(loaded_count),
