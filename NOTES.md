@@ -1,9 +1,7 @@
 # Notes
 
 ## Open questions about the spec
-- **Should a level's results be dropped, to keep rule 9 for tiny items?** We say no. If a list starts
-  just where a level does, and its items have no nodes and under about 4 bytes, the level's results
-  can take it past three times. Dropping them would make an edit redo work that rule 8 relies on.
+None.
 
 ## Rules that must always hold
 1. After any series of edits, my tree is the one that a fresh parse of my text would give.
@@ -20,9 +18,16 @@
    that are nested in one rule take at most about three times what they do with a hidden rule for
    each level, in a fresh parse or after an edit.
 9. Adding at the front of a list takes at most three times the memory of adding the same items at
-   its end, unless the results that rule 3 keeps need more.
+   its end, unless the results that rule 3 keeps, or a level's, need more.
 10. Saving time or memory never costs me a node's id, or makes a rule run again on text that I left
     alone.
+11. After any edits, my errors are exactly those of a fresh parse, with the same ranges, positions
+    and expectations.
+12. Skipped text is never hidden from me: the list of errors is empty exactly when I have a tree
+    with no error node.
+13. Asking for the errors changes no later id or count.
+14. With a few errors in 5 MB, a keystroke and the list of errors together average under a twentieth
+    of a fresh parse, even if a failed attempt covers the whole text.
 
 ## Other rules
 - A character that's replaced by itself is edited, so replacing the whole text gets no reuse.
@@ -51,3 +56,16 @@
     `:literal` or a `:one_of` counts once more for each 16 bytes.
   - A repetition that comes after a part of an item whose size can vary, which is anything but a
     terminal or a lookahead. One that only repeats a terminal isn't a level.
+  - A recovering list's item, end or skip, if it has more than 4 expressions or a repetition. A
+    recovering list is a repetition in all of these.
+- Skipping counts as work just as the rule `error = (!item !end (skip / .))+` would. Each recovering
+  list has such a rule of its own, which is tried wherever an item fails, even at the list's end.
+  - Each try is one result, however much it skips, and a long one has stretches too.
+  - The rules in the item, the end and the skip count as usual at each place that it tries them.
+- For the changed ranges, the error nodes of all lists have the same rule. But text that another
+  list now skips gets a new node.
+- What's tried inside a "followed by" is expected, unless that's inside something that doesn't count.
+- Something that fails without examining any text is never expected, such as an empty set of
+  characters, or a token that's a choice with no alternatives.
+- Two ways of writing the same thing, such as `:literal("a")` and `:one_of("a")`, are both expected.
+- An error that expects nothing prints as `syntax error at byte 9`.
