@@ -6,6 +6,7 @@ part proofs/automaton
 import ./forest { Names }
 import ./glance { Glances }
 import ./marks { LevelKeys, mark_of }
+import ./name { Name }
 import ./plan { Plan, Trial, acts_alike, acts_as, goes_back, point_moves_twice }
 import ./program { Op, Program }
 import ./shorts { key_count }
@@ -57,7 +58,7 @@ pub data Automaton {
 }
 
 // Whether each state, and each shortcut that a glance takes, does what a fresh parse would.
-pub spec fn Automaton.runs(self, program: Program, names: [Text]) -> Bool {
+pub spec fn Automaton.runs(self, program: Program, names: [Name]) -> Bool {
   opaque
 
   @keys.are_right(program, names, @names.value)
@@ -69,7 +70,7 @@ pub spec fn Automaton.runs(self, program: Program, names: [Text]) -> Bool {
     and @glances.are_right(program, @states, @plans)
 }
 
-pub fn Automaton.new(program: Program, names: [Text]) -> Automaton {
+pub fn Automaton.new(program: Program, names: [Name]) -> Automaton {
   proved require names.size > 0 and are_rules_first(program.ops, names.size)
   claim result.runs(program, names)
 

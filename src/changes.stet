@@ -29,7 +29,7 @@ pub fn changed_ranges(replaced: Replaced, unedited: Unedited) -> List<Range> {
 }
 
 // A node's rule, and the unedited text that it covers.
-data Cover { rule: Size, range: Range }
+data Cover { rule: Str, range: Range }
 
 // These come in the order of `is_before`, and the outermost is first among those with one range.
 type Covers { nodes: [Node], runs: Finder }
@@ -37,7 +37,7 @@ type Covers { nodes: [Node], runs: Finder }
 fn Covers.next(edit self) -> Cover? {
   while @nodes.first() is some(node) {
     @nodes = @nodes[1..]
-    if @runs.trim(node.range()) is some(range) { return Cover { rule: node.rule_number(), range } }
+    if @runs.trim(node.range()) is some(range) { return Cover { rule: node.rule(), range } }
   }
 
   none

@@ -6,6 +6,7 @@ part proofs/draft
 import ./forest {
   Cell, Forest, Piece, are_apart, are_sources_of, is_page_of, nodes_of, parts_end_by,
 }
+import ./name { Name }
 import ./sheet as sheets {
   Sheet, Step, Thread, cell_is_right, follow, sheet_stays_right, thread_stays, threads_join,
 }
@@ -56,7 +57,7 @@ pub spec fn Trail.nodes_since(self, earlier: Trail) -> [Stored] {
   @nodes()[min(earlier.nodes().size, @nodes().size)..]
 }
 
-pub fn Draft.new(names: ProofOnly<List<Text>>) -> Draft {
+pub fn Draft.new(names: ProofOnly<List<Name>>) -> Draft {
   claim result.sheet == Sheet.empty(names, 0)
     and result.trail == Trail.empty()
     and result.sources.size == 0

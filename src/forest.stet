@@ -3,10 +3,11 @@
 //
 // A long node is a piece of its own. Short ones, which are nearly all, are cells in a shared page.
 
+import ./name { Name }
 import ./sheet { Sheet, cell_is_right, follow, shorter_thread_is_a_prefix }
 import ./stored { Stored, end_by, shifted }
 
-pub type Names = Frozen<List<Text>>
+pub type Names = Frozen<List<Name>>
 
 // A group is several nodes side by side.
 pub type Kind = node | group | page
@@ -55,7 +56,7 @@ pub proof fn parts_end_by(parts: [Forest], at: Int) {
   claim end_by(nodes_of(parts), at) == every part in parts { end_by(part.nodes(), at) }
 }
 
-pub spec fn in_node(id: Int, rule: Text?, size: Int, inside: [Stored]) -> [Stored] {
+pub spec fn in_node(id: Int, rule: Name?, size: Int, inside: [Stored]) -> [Stored] {
   [Stored { id, rule, start: 0, end: size, descendants: inside.size }] + inside
 }
 

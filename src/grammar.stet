@@ -3,6 +3,7 @@
 import ./automaton { Automaton, are_rules_first }
 import ./expressions { Chain, built_op_is_right, chain_goes_on, is_built_for, means, means_chain }
 import ./levels { Setting }
+import ./name { Name }
 import ./program { CharRange, Op, Program }
 
 // A parsing expression.
@@ -49,7 +50,7 @@ GrammarError is Shown {
 
 // A grammar that has been checked. Its copies share their memory.
 pub type Grammar {
-  internal readonly names: Frozen<List<Text>>,
+  internal readonly names: Frozen<List<Name>>,
   internal readonly program: Frozen<Program>,
   internal readonly automaton: Frozen<Automaton>,
 }
@@ -57,7 +58,7 @@ pub type Grammar {
   claim @automaton.runs(@program.value, @names.value) and are_distinct(@names.value)
   claim @program.ops.first() is some(:rule(_, true))
 
-pub spec fn are_distinct(names: [Text]) -> Bool {
+pub spec fn are_distinct(names: [Name]) -> Bool {
   every index, name in names { names.find(name) == index }
 }
 
@@ -72,8 +73,8 @@ pub spec fn is_translation(program: Program, names: [Text], rule: Rule, op: Int)
 pub fn Grammar.new(rules: [Rule]) -> Grammar fails GrammarError {
   // Each rule does what it was written to do.
   claim if succeeds {
-    result.names.value == rules.map(rule => rule.name) and every op, rule in rules {
-      is_translation(result.program.value, result.names.value, rule, op)
+    result.names.value == rules.map(rule => Name { text: rule.name }) and every op, rule in rules {
+      is_translation(result.program.value, rules.map(each => each.name), rule, op)
     }
   }
 
@@ -108,13 +109,15 @@ pub fn Grammar.new(rules: [Rule]) -> Grammar fails GrammarError {
     }
   }
 
-  automaton = Frozen.of(Automaton.new(program, names))
-  Grammar { names: Frozen.of(names), program: Frozen.of(program), automaton }
+  all_names = rules.map(rule => Name { text: rule.name })
+  automaton = Frozen.of(Automaton.new(program, all_names))
+  Grammar { names: Frozen.of(all_names), program: Frozen.of(program), automaton }
 }
 
 fn positions_of(names: [Text]) -> Map<Text, Size> fails GrammarError {
   claim if succeeds {
-    are_distinct(names) and every name, index in result { names.find(name) == index }
+    (every index, name in names { names.find(name) == index })
+      and every name, index in result { names.find(name) == index }
   }
 
   var positions = Map<Text, Size>()
@@ -128,7 +131,7 @@ fn positions_of(names: [Text]) -> Map<Text, Size> fails GrammarError {
 
 // These two are for the plain parser in tests/plain, and callers can't reach them.
 pub fn program_of(grammar: Grammar) -> read Program { grammar.program.value }
-pub fn names_of(grammar: Grammar) -> Frozen<List<Text>> { grammar.names }
+pub fn names_of(grammar: Grammar) -> Frozen<List<Name>> { grammar.names }
 
 type Builder { ops: List<Op>, rule_ops: Map<Text, Size>, names: ProofOnly<List<Text>> }
   claim every name, op in @rule_ops { @names.find(name) == op }

@@ -41,7 +41,7 @@ test "left recursion is refused, even through other rules and after an empty mat
 
 test "recursion is allowed once some text has been consumed" {
   nested = Expr.sequence([:literal("("), :zero_or_more(:rule("a")), :literal(")")])
-  expect grammar_of([("a", nested)]).names.value == ["a"]
+  expect grammar_of([("a", nested)]).names.value == [Name { text: "a" }]
 }
 
 test "a repetition that could go on forever is refused" {

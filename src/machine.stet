@@ -14,6 +14,7 @@ import ./ledger { Fact }
 import ./marks { shared_mark }
 import ./meaning as definition { Meaning, Span, is_result, is_stretch, matched, moved }
 import ./memo { Memo }
+import ./name { Name }
 import ./numbering { are_numbered, has_all, only_gains }
 import ./outcome { Outcome }
 import ./pages { no_page }

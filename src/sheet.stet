@@ -1,6 +1,7 @@
 // What the cells of a page or a draft stand for. Nothing here ever runs.
 
 import ./forest { Cell }
+import ./name { Name }
 import ./stored { Stored, shifted }
 
 // A cell, with the nodes that are its `own`: one node, or all that a link stands for. Positions are
@@ -42,14 +43,14 @@ pub spec fn spells(steps: [Step], first: Int, start: Int, nodes: [Stored]) -> Bo
 // `sources` has the steps of the pages that it links to. `contents` has each cell's nodes, with all
 // that's inside them, counted from its start.
 pub spec data Sheet {
-  names: List<Text>,
+  names: List<Name>,
   first_id: Int,
   steps: List<Step>,
   sources: List<List<Step>>,
   contents: List<List<Stored>>,
 }
 
-pub spec fn Sheet.empty(names: [Text], first_id: Int) -> Sheet {
+pub spec fn Sheet.empty(names: [Name], first_id: Int) -> Sheet {
   origin = Step { cell: Cell { id: 0, node_count: 0 }, start: 0, own: [], next: 0 }
   Sheet { names, first_id, steps: [origin], sources: [], contents: [[]] }
 }

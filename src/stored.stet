@@ -1,7 +1,9 @@
 // Nodes as the claims see them, however they're packed. Nothing here ever runs.
 
+import ./name { Name }
+
 // A forest is a list of these, with each parent before its `descendants`.
-pub spec data Stored { id: Int, rule: Text?, start: Int, end: Int, descendants: Int }
+pub spec data Stored { id: Int, rule: Name?, start: Int, end: Int, descendants: Int }
 
 pub spec fn Stored.shifted(self, distance: Int) -> Stored {
   Stored { ..self, start: @start + distance, end: @end + distance }

@@ -6,6 +6,7 @@ import ./forest {
   Forest, Piece, Place, are_apart, first_cell_is_right, is_in_piece, nodes_at, nodes_of,
   parts_end_by,
 }
+import ./name { Name }
 import ./stored { Stored, are_nested, first_tree, halves_are_nested, shifted }
 import ./walk { Walk, are_ready, nodes_left, push_parts }
 
@@ -126,12 +127,16 @@ pub fn Node.id(self) -> Size {
 }
 
 pub fn Node.rule(self) -> Str {
-  claim @nodes()[0].rule is some(name) and name == result
+  claim @nodes()[0].rule is some(name) and name.text == result
 
-  @piece.names.value[@rule_number()]
+  @name().text
 }
 
-internal fn Node.rule_number(self) -> Size { Int(@piece.rule) + @cell_rule }
+internal fn Node.name(self) -> read Name {
+  claim @nodes()[0].rule == result
+
+  @piece.names.value[Int(@piece.rule) + @cell_rule]
+}
 
 pub fn Node.range(self) -> Range {
   claim result.start == @nodes()[0].start and result.end == @nodes()[0].end

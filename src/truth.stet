@@ -3,24 +3,25 @@
 import ./automaton { Automaton }
 import ./ledger { Fact, Ledger }
 import ./meaning as definition { Meaning, Span, holds_its_spans, is_result, meaning, moved }
+import ./name { Name }
 import ./numbering { has_all }
 import ./program { Program }
 import ./stored { Stored, are_nested, end_by, shifted }
 
 // All that a parse reads. The names are by operation.
-pub spec data Input { program: Program, names: List<Text>, automaton: Automaton, text: List<u8> }
+pub spec data Input { program: Program, names: List<Name>, automaton: Automaton, text: List<u8> }
 
 pub spec fn Input.meaning(self, op: Int, at: Int) -> Meaning { meaning(@program, op, @text, at) }
 
 pub spec fn Input.op_of(self, key: Int) -> Int { @automaton.keys.op_of(key) }
 
-pub spec fn span_of(names: [Text], node: Stored) -> Span {
+pub spec fn span_of(names: [Name], node: Stored) -> Span {
   rule = if node.rule is some(name) { names.find(name) else -1 } else { -1 }
   Span { rule, start: node.start, end: node.end, descendants: node.descendants }
 }
 
 // The nodes as a fresh parse has them, with their rules' positions and without their ids.
-pub spec fn spans_of(names: [Text], nodes: [Stored]) -> [Span] {
+pub spec fn spans_of(names: [Name], nodes: [Stored]) -> [Span] {
   opaque
 
   claim result.size == nodes.size
@@ -28,16 +29,16 @@ pub spec fn spans_of(names: [Text], nodes: [Stored]) -> [Span] {
   nodes.map(node => span_of(names, node))
 }
 
-pub proof fn spans_split(names: [Text], first: [Stored], second: [Stored]) {
+pub proof fn spans_split(names: [Name], first: [Stored], second: [Stored]) {
   claim spans_of(names, first + second) == spans_of(names, first) + spans_of(names, second)
 }
 
-pub proof fn spans_move(names: [Text], nodes: [Stored], distance: Int) {
+pub proof fn spans_move(names: [Name], nodes: [Stored], distance: Int) {
   about spans_of(names, shifted(nodes, distance))
   claim spans_of(names, shifted(nodes, distance)) == moved(spans_of(names, nodes), distance)
 }
 
-pub proof fn nodes_are_as_spans(names: [Text], nodes: [Stored], found: Meaning) {
+pub proof fn nodes_are_as_spans(names: [Name], nodes: [Stored], found: Meaning) {
   require spans_of(names, nodes) == found.spans, holds_its_spans(found)
   claim are_nested(nodes) and end_by(nodes, found.size)
 }

@@ -15,7 +15,7 @@ pub spec fn Keys.op_of(self, key: Int) -> Int {
   }
 }
 
-pub spec fn Keys.are_right(self, program: Program, names: [Text], names_by_key: [Text]) -> Bool {
+pub spec fn Keys.are_right(self, program: Program, names: [Name], names_by_key: [Name]) -> Bool {
   are_rules_first(program.ops, names.size)
     and @rules.size == names_by_key.size == names.size
     and (every level in @levels { level >= names.size })

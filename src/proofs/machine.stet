@@ -153,14 +153,14 @@ inline fn Machine.note_node(
   @known = proof_only(@known + [node])
 }
 
-proof fn spans_since(names: [Text], before: [Stored], inside: [Stored], spans: [Span], start: Int) {
+proof fn spans_since(names: [Name], before: [Stored], inside: [Stored], spans: [Span], start: Int) {
   require spans_of(names, before + inside) == spans_of(names, before) + moved(spans, start)
   claim spans_of(names, inside) == moved(spans, start)
     and spans_of(names, shifted(inside, -start)) == spans
 }
 
 proof fn node_is_wrapped(
-  names: [Text],
+  names: [Name],
   before: [Stored],
   node: Stored,
   inside: [Stored],

@@ -1,6 +1,7 @@
 // Trees and nodes as callers see them, with rule names and positions in the text.
 
 import ./forest { Forest }
+import /src/name { Name }
 
 // The bytes from `start` up to but not including `end`.
 pub data Range { start: Int, end: Int }
@@ -16,7 +17,7 @@ SyntaxError is Shown {
 pub type Top = root(Forest) | error(SyntaxError)
 
 // The parse of one version of a text. It's cheap to copy, and later edits don't change it.
-pub type Tree { internal names: Frozen<List<Text>>, internal top: Top }
+pub type Tree { internal names: Frozen<List<Name>>, internal top: Top }
 
 // Returns the start rule's node, which covers the whole text.
 pub fn Tree.root(self) -> Node fails SyntaxError {
@@ -27,14 +28,14 @@ pub fn Tree.root(self) -> Node fails SyntaxError {
 }
 
 // A match of one rule, at its position in one tree. It's cheap to copy.
-pub type Node { internal names: Frozen<List<Text>>, internal place: Forest }
+pub type Node { internal names: Frozen<List<Name>>, internal place: Forest }
 
 // A node keeps its id for as long as it's reused, and its parser never gives that id to another.
 pub fn Node.id(self) -> Size { @place.piece.id }
 
 pub fn Node.rule(self) -> Str {
   :node(rule, _) = @place.piece.shape else panic("a Node is never made from a pair")
-  @names.value[rule]
+  @names.value[rule].text
 }
 
 pub fn Node.range(self) -> Range { Range { start: @place.start, end: @place.end() } }

@@ -1,0 +1,7 @@
+// Says which rule made a node.
+
+// Each recovering list has a rule of its own for its error nodes. They're all called "error", so
+// `list` tells them apart. It's none for the caller's rules.
+pub data Name { text: Text, list: Size? = none }
+
+pub fn Name.is_error(self) -> Bool { @list is not none }
