@@ -37,6 +37,33 @@ pub spec fn Context.attempt(self, expr: Expr, at: Int) -> Meaning {
       if tried.is_match { matched(0, tried.examined) } else { mismatched(tried.examined) }
     }
     :not_followed_by(inner) => @attempt(inner, at).negated()
+    :recovering_list(item, end, skip) => @list_of(item, error_body(item, end, skip), at)
+  }
+}
+
+pub spec fn error_body(item: Expr, end: Expr, skip: Expr) -> Expr {
+  :one_or_more(:sequence([
+    :not_followed_by(item),
+    :not_followed_by(end),
+    :choice([skip, :any_char]),
+  ]))
+}
+
+// This is `(item / error)*`. An error node's rule is the one after the last that has a name.
+spec fn Context.list_of(self, item: Expr, error: Expr, at: Int) -> Meaning {
+  decreases (2 * max(weight(item), weight(error)) + 1, max(0, @text.size - at))
+
+  tried = @attempt(item, at)
+  head = if tried.is_match {
+    tried
+  } else {
+    @attempt(error, at).in_node(@names.size).also_examining(tried.examined)
+  }
+
+  if head.is_match and 0 < head.size <= @text.size - at {
+    head.then(@list_of(item, error, at + head.size))
+  } else {
+    matched(0, head.examined)
   }
 }
 

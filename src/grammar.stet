@@ -3,7 +3,7 @@
 import ./automaton { Automaton, are_rules_first }
 import ./expressions { Chain, built_op_is_right, chain_goes_on, is_built_for, means, means_chain }
 import ./levels { Setting }
-import ./name { Name }
+import ./name { Name, error_name }
 import ./program { CharRange, Op, Program }
 
 // A parsing expression.
@@ -20,6 +20,9 @@ pub type Expr =
   | one_or_more(Expr)
   | followed_by(Expr)  // A lookahead consumes nothing, and makes no nodes.
   | not_followed_by(Expr)
+  // An item, an end and a skip. It matches as `(item / error)*` would, where
+  // `error = (!item !end (skip / .))+` is a rule that makes a node.
+  | recovering_list(Expr, Expr, Expr)
 
 // A hidden rule makes no node of its own, so the nodes inside it go to the rule that used it.
 pub data Rule { name: Text, body: Expr, is_hidden: Bool = false }
@@ -73,23 +76,32 @@ pub spec fn is_translation(program: Program, names: [Text], rule: Rule, op: Int)
 pub fn Grammar.new(rules: [Rule]) -> Grammar fails GrammarError {
   // Each rule does what it was written to do.
   claim if succeeds {
-    result.names.value == rules.map(rule => Name { text: rule.name }) and every op, rule in rules {
-      is_translation(result.program.value, rules.map(each => each.name), rule, op)
-    }
+    result.names.value.size >= rules.size
+      and are_names_of(result.names.value, rules.map(rule => rule.name))
+      and every op, rule in rules {
+        is_translation(result.program.value, rules.map(each => each.name), rule, op)
+      }
   }
 
   start = rules.first() else fail :no_rules
   if start.is_hidden { fail :hidden_start(start.name) }
 
+  // The rule that each operation is in. The lists' error rules come just after the caller's.
+  var owners = List.filled_by(rules.size, index => index)
+  for index, rule in rules { owners.grow_by(list_count(rule.body), index) }
+
   // Each rule's place is held for it, so that a body can refer to a later rule.
-  names = rules.map(rule => rule.name)
+  own_names = rules.map(rule => rule.name)
+  names = with_error_names(own_names, owners.size - rules.size)
   var builder = Builder {
-    ops: rules.map(_ => Op.rule(0, false)),
-    rule_ops: positions_of(names),
-    names: proof_only(names),
+    ops: names.map(_ => Op.rule(0, false)),
+    rule_ops: positions_of(own_names),
+    names: proof_only(own_names),
+    rule_count: proof_only(names.size),
   }
 
-  var owners = List.filled_by(rules.size, index => index)  // The rule that each operation is in.
+  if names.size > rules.size and own_names.has(error_name) { fail :duplicate_rule(error_name) }
+
   for index, rule in rules {
     invariant every done in 0..index {
       builder.ops[done] is :rule(body, makes_node)
@@ -102,16 +114,43 @@ pub fn Grammar.new(rules: [Rule]) -> Grammar fails GrammarError {
     owners.grow_to(builder.ops.size, index)
   }
 
-  program = Program.new(builder.ops) catch endless {
+  program = Program.new(builder.finished_ops()) catch endless {
     match endless {
       :left_recursion(op) => fail :left_recursion(rules[owners[op]].name)
       :empty_repeat(op) => fail :empty_repetition(rules[owners[op]].name)
     }
   }
 
-  all_names = rules.map(rule => Name { text: rule.name })
-  automaton = Frozen.of(Automaton.new(program, all_names))
-  Grammar { names: Frozen.of(all_names), program: Frozen.of(program), automaton }
+  automaton = Frozen.of(Automaton.new(program, names))
+  Grammar { names: Frozen.of(names), program: Frozen.of(program), automaton }
+}
+
+fn list_count(expr: Expr) -> Size {
+  match expr {
+    :literal(_) | :range(_, _) | :one_of(_) | :any_char | :rule(_) => 0
+    :sequence(parts) | :choice(parts) => parts.sum(part => list_count(part))
+    :optional(inner) | :zero_or_more(inner) | :one_or_more(inner) => list_count(inner)
+    :followed_by(inner) | :not_followed_by(inner) => list_count(inner)
+    :recovering_list(item, end, skip) => 1 + list_count(item) + list_count(end) + list_count(skip)
+  }
+}
+
+// Whether these are the caller's names, and then one for each list's error rule.
+pub spec fn are_names_of(names: [Name], own_names: [Text]) -> Bool {
+  every index, name in names {
+    if own_names.get(index) is some(text) {
+      name.text == text and name.list is none
+    } else {
+      name.text == "error" and name.list == index - own_names.size
+    }
+  }
+}
+
+fn with_error_names(own_names: [Text], count: Size) -> List<Name> {
+  claim result.size == own_names.size + count and are_names_of(result, own_names)
+
+  own_names.map(text => Name { text })
+    + List.filled_by(count, list => Name { text: error_name, list })
 }
 
 fn positions_of(names: [Text]) -> Map<Text, Size> fails GrammarError {
@@ -133,14 +172,32 @@ fn positions_of(names: [Text]) -> Map<Text, Size> fails GrammarError {
 pub fn program_of(grammar: Grammar) -> read Program { grammar.program.value }
 pub fn names_of(grammar: Grammar) -> Frozen<List<Name>> { grammar.names }
 
-type Builder { ops: List<Op>, rule_ops: Map<Text, Size>, names: ProofOnly<List<Text>> }
+// `rule_ops` and `names` only have the caller's rules, and `rule_count` has the error rules too.
+type Builder {
+  ops: List<Op>,
+  rule_ops: Map<Text, Size>,
+  error_bodies: List<Size> = [],  // By list.
+  names: ProofOnly<List<Text>>,
+  rule_count: ProofOnly<Int>,
+}
   claim every name, op in @rule_ops { @names.find(name) == op }
-  claim are_rules_first(@ops, @names.size)
+  claim @rule_ops.size == @names.size <= @rule_count and are_rules_first(@ops, @rule_count)
 
-// Whether a program has all these operations, apart from the rules' own.
+// Whether a program has all these operations, apart from those of the caller's rules.
 spec fn Builder.is_part_of(self, program: Program) -> Bool {
   @ops.size <= program.ops.size
-    and every op in @names.size..@ops.size { program.ops[op] == @ops[op] }
+    and (every op in @rule_count..@ops.size { program.ops[op] == @ops[op] })
+    and every list, body in @error_bodies {
+      program.ops.get(@names.size + list) == :rule(body, true)
+    }
+}
+
+// Puts each error rule in the place that was held for it.
+fn Builder.finished_ops(self) -> List<Op> {
+  var ops = copy @ops
+  for list, body in @error_bodies { ops[@rule_ops.size + list] = :rule(body, true) }
+
+  ops
 }
 
 spec fn Builder.has_op_for(self, expr: Expr, op: Int) -> Bool {
@@ -156,7 +213,10 @@ spec fn Builder.has_chain(self, chain: Chain, op: Int) -> Bool {
 }
 
 spec fn Builder.extends(self, earlier: Builder) -> Bool {
-  @names == earlier.names and earlier.ops.is_prefix_of(@ops)
+  @names == earlier.names
+    and @rule_count == earlier.rule_count
+    and earlier.ops.is_prefix_of(@ops)
+    and earlier.error_bodies.is_prefix_of(@error_bodies)
 }
 
 // Adds the operations for an expression, and returns the one that stands for all of it.
@@ -195,7 +255,7 @@ fn Builder.add_ops(edit self, expr: Expr, setting: Setting) -> Size fails Gramma
       :char_in([CharRange { low, high }])
     }
     :one_of(text) => :char_in(text.char_list().map(char => CharRange { low: char, high: char }))
-    :any_char => :char_in([CharRange { low: '\u{0}', high: '\u{10FFFF}' }])
+    :any_char => any_char()
     :rule(name) => return @rule_ops.get(name) else fail :unknown_rule(name)
     :sequence([]) => :literal("")
     :sequence(parts) => return @add_chain(parts, false, setting)
@@ -212,9 +272,28 @@ fn Builder.add_ops(edit self, expr: Expr, setting: Setting) -> Size fails Gramma
       :unless(@add(:unless(wanted)))
     }
     :not_followed_by(inner) => :unless(@add_expr(inner, setting.of_part()))
+    :recovering_list(item, end, skip) => {
+      // The error rule repeats all three, so each is like the item of a nested repetition.
+      item_op = @add_expr(item, :inner_item)
+      error = @add_error_rule(item_op, @add_expr(end, :inner_item), @add_expr(skip, :inner_item))
+      :repeat(@add(:choice(item_op, error)))
+    }
   }
 
   @add(op)
+}
+
+fn any_char() -> Op { :char_in([CharRange { low: '\u{0}', high: '\u{10FFFF}' }]) }
+
+// Adds `error = (!item !end (skip / .))+`. It shares the list's item, since a copy would double the
+// grammar's size for each list that's nested.
+fn Builder.add_error_rule(edit self, item: Size, end: Size, skip: Size) -> Size {
+  bad_text = @add(:choice(skip, @add(any_char())))
+  unless_end = @add(:sequence(@add(:unless(end)), bad_text))
+  step = @add(:sequence(@add(:unless(item)), unless_end))
+  body = @add(:sequence(step, @add(:repeat(step))))
+  @error_bodies.push(body)
+  @rule_ops.size + @error_bodies.size - 1
 }
 
 // Links one or more expressions in pairs, each with all that come after it.
@@ -246,7 +325,8 @@ fn Builder.add_chain(edit self, exprs: [Expr], is_choice: Bool, setting: Setting
 
 fn Builder.add(edit self, take op: Op) -> Size {
   proved require op is not :rule(_, true)
-  claim @names == old @names and @ops == old @ops + [op] and result == old @ops.size
+  claim @extends(old self) and @error_bodies == old @error_bodies
+  claim @ops == old @ops + [op] and result == old @ops.size
 
   @ops.push(op)
   @ops.size - 1

@@ -15,7 +15,7 @@ const bytes_per_weight = 16
 pub type Setting =
   | outside     // It isn't in a repetition.
   | outer_item  // It's the item of a repetition that's outside.
-  | inner_item  // It's the item of any other.
+  | inner_item  // It's the item of any other, or a part of a recovering list.
   | in_item
   | adrift  // It's in an item, after a part whose size can vary, so many items may lead to it.
 
@@ -50,7 +50,8 @@ pub fn is_level(expr: Expr, setting: Setting) -> Bool {
     :outer_item => weight(expr) > max_outer_weight
     :inner_item => weight(expr) > max_inner_weight
     // A run of one terminal is quick enough to read again.
-    :adrift => expr is :zero_or_more(item) | :one_or_more(item) and not is_terminal(item)
+    :adrift => expr is :recovering_list(_, _, _)
+      or expr is :zero_or_more(item) | :one_or_more(item) and not is_terminal(item)
   }
 }
 
@@ -61,6 +62,6 @@ fn weight(expr: Expr) -> Int {
     :range(_, _) | :any_char | :rule(_) => 1
     :sequence(parts) | :choice(parts) => 1 + parts.sum(part => weight(part))
     :optional(inner) | :followed_by(inner) | :not_followed_by(inner) => 1 + weight(inner)
-    :zero_or_more(_) | :one_or_more(_) => max_outer_weight + 1
+    :zero_or_more(_) | :one_or_more(_) | :recovering_list(_, _, _) => max_outer_weight + 1
   }
 }

@@ -21,8 +21,8 @@ pub data Progress { rank: Size, can_be_empty: Bool }
 // Each case holds an operation that could go on forever.
 pub type Endless = left_recursion(Size) | empty_repeat(Size)
 
-// The first operations are the grammar's rules, in order, and a parse starts with the first. Any
-// later rule is a level, as levels.stet describes.
+// The first operations are the grammar's rules, in order, and then its lists' error rules. A parse
+// starts with the first. Any later rule is a level, as levels.stet describes.
 pub type Program { pub readonly ops: List<Op>, pub readonly progress: List<Progress> }
   claim all_advance(@ops, @progress)
 

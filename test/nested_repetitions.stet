@@ -139,6 +139,8 @@ fn around(inner: Expr, expr: Expr) -> Expr {
     :one_or_more(item) => :one_or_more(around(inner, item))
     :followed_by(part) => :followed_by(around(inner, part))
     :not_followed_by(part) => :not_followed_by(around(inner, part))
+    :recovering_list(item, end, skip) =>
+      :recovering_list(around(inner, item), around(inner, end), around(inner, skip))
   }
 }
 

@@ -6,11 +6,12 @@ import reparser { Edit, Expr, Grammar, Node, Range, Rule, Tree }
 import ../bench/editor/typist { Language }
 import ./comparing { Watched }
 import ./generate {
-  random_edits, random_long_text, random_nested_rules, random_rules, random_text, with_spare_rules,
+  random_edit, random_edits, random_long_text, random_nested_rules, random_recovering_rules,
+  random_rules, random_sets, random_text, with_spare_rules,
 }
 import ./plain/parser as plain_parser
 import ./plain/tree as plain_tree
-import ./samples { list_rules, rules_of }
+import ./samples { list_rules, rules_of, set_rules }
 
 data Facts { id: Int, rule: Str, start: Int, end: Int, node_count: Int }
 
@@ -108,6 +109,30 @@ test "they agree on repetitions that are nested in one rule" (seed: u64) {
   text = random_text(edit rng, 24) + random_text(edit rng, 3).repeat(rng.below(2) * rng.below(70))
   var pair = Pair.new(rules, text, [1, 4, 30, 2048][rng.below(4)])
   for _ in 0..8 { pair.apply(random_edits(edit rng, pair.fast.parser.text)) }
+  pair.expect_same_trees()
+}
+
+test "they agree on recovering lists" (seed: u64) {
+  set_time_limit(120s)
+
+  var rng = random.new(seed)
+  rules = with_spare_rules(random_recovering_rules(edit rng), [0, 0, 24, 40, 249][rng.below(5)])
+  text = if rng.below(3) == 0 { random_long_text(edit rng) } else { random_text(edit rng, 24) }
+  var pair = Pair.new(rules, text, [1, 4, 30, 2048][rng.below(4)])
+  for _ in 0..8 { pair.apply(random_edits(edit rng, pair.fast.parser.text)) }
+  pair.expect_same_trees()
+}
+
+test "they agree on half-typed statements and blocks" (seed: u64) {
+  set_time_limit(120s)
+
+  var rng = random.new(seed)
+  var pair = Pair.new(set_rules(), random_sets(edit rng, 100), [4, 30, 300, 2048][rng.below(4)])
+  for _ in 0..12 {
+    change = random_edit(edit rng, pair.fast.parser.text)
+    pair.apply([Edit { ..change, text: random_sets(edit rng, 2) }])
+  }
+
   pair.expect_same_trees()
 }
 

@@ -4,7 +4,8 @@ import random
 import reparser { Edit, Grammar, Node, Parser, Range, Rule, Tree, Update, Work }
 import ../src/parser { parse_in_blocks }
 import ./generate {
-  random_edits, random_long_text, random_rules, random_text, so_many_edits, with_spare_rules,
+  random_edits, random_long_text, random_recovering_rules, random_rules, random_text, so_many_edits,
+  with_spare_rules,
 }
 import ./model { Model, Origins, Row }
 import ./samples { shown }
@@ -199,6 +200,15 @@ test "the changed ranges are the model's, and leave nothing stale on an editor's
 ) {
   var rng = random.new(seed)
   var parser = parse_in_blocks(Grammar.new(random_rules(edit rng)), random_text(edit rng, 24), 4)
+  for _ in 0..12 {
+    expect_the_models_ranges(edit parser, random_edits(edit rng, parser.text))
+  }
+}
+
+test "so they are with recovering lists" (seed: u64) {
+  var rng = random.new(seed)
+  grammar = Grammar.new(random_recovering_rules(edit rng))
+  var parser = parse_in_blocks(grammar, random_text(edit rng, 24), 4)
   for _ in 0..12 {
     expect_the_models_ranges(edit parser, random_edits(edit rng, parser.text))
   }

@@ -11,6 +11,12 @@ pub fn random_text(edit rng: Rng, max_chars: Int) -> Text {
   Text.from_chars(List.filled_by(rng.below(max_chars + 1), _ => alphabet[rng.below(alphabet.size)]))
 }
 
+// Statements for `set_rules`, many of which are half typed.
+pub fn random_sets(edit rng: Rng, max_pieces: Int) -> Text {
+  pieces = ["a=1;", "bc=23;", "a=1;", "d=\{", "}", "}", "e=\{f=4;}", "a", "=", ";", "5", "\{", "é"]
+  List.filled_by(rng.below(max_pieces + 1), _ => pieces[rng.below(pieces.size)]).join("")
+}
+
 // Returns edits for one reparse, each of which fits the text that those before it leave.
 pub fn random_edits(edit rng: Rng, take text: Text) -> List<Edit> {
   count = if rng.below(2) == 0 { 1 } else { rng.below(5) }
@@ -25,7 +31,7 @@ pub fn so_many_edits(edit rng: Rng, take text: Text, count: Int) -> List<Edit> {
   })
 }
 
-fn random_edit(edit rng: Rng, text: Str) -> Edit {
+pub fn random_edit(edit rng: Rng, text: Str) -> Edit {
   boundaries = List.filled_by(text.size + 1, at => at).filter(at => text.is_boundary(at))
   first = rng.below(boundaries.size)
   max_chars = if rng.below(6) == 0 { 9 } else { 1 }
@@ -58,6 +64,52 @@ pub fn random_nested_rules(edit rng: Rng) -> List<Rule> {
     rules[0].body = :zero_or_more(:choice([inner, :any_char]))
     _ = Grammar.new(rules) catch _ { continue }
     return rules
+  }
+}
+
+// Returns rules that are accepted as a grammar, and that usually have recovering lists.
+pub fn random_recovering_rules(edit rng: Rng) -> List<Rule> {
+  loop {
+    var rules = if rng.below(3) == 0 {
+      random_nested_rules(edit rng)
+    } else {
+      random_rules(edit rng)
+    }
+
+    rules = with_lists(edit rng, rules)
+    if rng.below(2) == 0 {
+      skip = if rng.below(2) == 0 { random_expr(edit rng, 1) } else { Expr.rule("q") }
+      rules[0].body = :recovering_list(random_expr(edit rng, 2), :choice([]), skip)
+    }
+
+    _ = Grammar.new(rules) catch _ { continue }
+    return rules
+  }
+}
+
+// Turns some expressions into recovering lists, which may not be accepted.
+pub fn with_lists(edit rng: Rng, rules: [Rule]) -> List<Rule> {
+  rules.map(rule => Rule { ..rule, body: with_lists_in(edit rng, rule.body) })
+}
+
+fn with_lists_in(edit rng: Rng, expr: Expr) -> Expr {
+  match expr {
+    :zero_or_more(item) | :one_or_more(item) if rng.below(2) == 0 => :recovering_list(
+      with_lists_in(edit rng, item),
+      with_lists_in(edit rng, random_expr(edit rng, 1)),
+      with_lists_in(edit rng, random_expr(edit rng, 1)),
+    )
+    :sequence(parts) if rng.below(6) == 0 => {
+      end = Expr.literal(random_text(edit rng, 2))
+      list = Expr.recovering_list(random_expr(edit rng, 1), end, random_expr(edit rng, 1))
+      :sequence(parts + [list, end])
+    }
+    :sequence(parts) => :sequence(parts.map(part => with_lists_in(edit rng, part)))
+    :choice(options) => :choice(options.map(option => with_lists_in(edit rng, option)))
+    :zero_or_more(item) => :zero_or_more(with_lists_in(edit rng, item))
+    :followed_by(inner) => :followed_by(with_lists_in(edit rng, inner))
+    :not_followed_by(inner) => :not_followed_by(with_lists_in(edit rng, inner))
+    else => expr
   }
 }
 

@@ -11,15 +11,21 @@ pub data Row { id: Int, depth: Int, rule: Text, start: Int, end: Int }
 data Attempt { end: Int?, reach: Int, rows: List<Row> = [], is_kept: Bool = false }
 
 // Stands for one expression in the rules. Two could share a number, but only by a rare accident.
-// It's adrift if the nearest item around it has something of varying size before it.
-data Path { number: u64, repetition_depth: Int = 0, is_adrift: Bool = false }
+// It's adrift if the nearest item around it has something of varying size before it. A recovering
+// list's path is skipping if it stands for the repetition in that list's error rule.
+data Path {
+  number: u64,
+  repetition_depth: Int = 0,
+  is_adrift: Bool = false,
+  is_skipping: Bool = false,
+}
 
 fn Path.part(self, index: Int) -> Path {
   Path { ..self, number: ((@number ^ (@number >> 29)) +% u64(index + 1)) *% 0x9e37_79b9_7f4a_7c15 }
 }
 
-// What a result is for: a rule, a level, or a stretch of a repetition's items.
-type Subject = rule(Text) | level(Path) | stretch(Path)
+// What a result is for: a rule, a list's error rule, a level, or a stretch of a repetition's items.
+type Subject = rule(Text) | error(Path) | level(Path) | stretch(Path)
 
 pub type Model {
   pub readonly text: Text,
@@ -103,7 +109,8 @@ fn Model.block_end(self, at: Int) -> Int {
 
 fn Model.attempt(edit self, rules: [Rule], expr: Expr, path: Path, at: Int) -> Attempt {
   is_inner = path.repetition_depth > 0 and is_repetition(expr)
-  if is_inner and path.is_adrift and not parts_of(expr).all(is_terminal) {
+  is_run = expr is not :recovering_list(_, _, _) and parts_of(expr).all(is_terminal)
+  if is_inner and path.is_adrift and not is_run {
     return @level(rules, expr, Path { ..path, is_adrift: false }, at)
   }
 
@@ -136,12 +143,8 @@ fn Model.attempt(edit self, rules: [Rule], expr: Expr, path: Path, at: Int) -> A
       tried = @attempt(rules, inner, path.part(0), at)
       Attempt { ..tried, end: tried.end else at }
     }
-    :zero_or_more(item) => @repeat(rules, item, path, at)
-    :one_or_more(item) => {
-      var all = @item(rules, item, path, at)
-      if all.end is some(end) { all.add(@repeat(rules, item, path, end)) }
-      all
-    }
+    :zero_or_more(_) | :recovering_list(_, _, _) => @repeat(rules, expr, path, at)
+    :one_or_more(_) => @repeat_at_least_once(rules, expr, path, at)
     :followed_by(inner) | :not_followed_by(inner) => {
       tried = @attempt(rules, inner, path.part(0), at)
       passes = (tried.end is not none) == (expr is :followed_by(_))
@@ -152,14 +155,64 @@ fn Model.attempt(edit self, rules: [Rule], expr: Expr, path: Path, at: Int) -> A
 
 fn is_terminal(expr: Expr) -> Bool { expr is :literal(_) | :range(_, _) | :one_of(_) | :any_char }
 fn is_lookahead(expr: Expr) -> Bool { expr is :followed_by(_) | :not_followed_by(_) }
-fn is_repetition(expr: Expr) -> Bool { expr is :zero_or_more(_) | :one_or_more(_) }
+
+fn is_repetition(expr: Expr) -> Bool {
+  expr is :zero_or_more(_) | :one_or_more(_) | :recovering_list(_, _, _)
+}
 
 // The path is the repetition's.
-fn Model.item(edit self, rules: [Rule], item: Expr, path: Path, at: Int) -> Attempt {
-  own = Path { number: path.part(0).number, repetition_depth: path.repetition_depth + 1 }
+fn Model.next_item(edit self, rules: [Rule], repetition: Expr, path: Path, at: Int) -> Attempt {
+  if repetition is :zero_or_more(item) | :one_or_more(item) {
+    own = Path { number: path.part(0).number, repetition_depth: path.repetition_depth + 1 }
+    return @item(rules, item, own, at)
+  }
+
+  :recovering_list(item, end, skip) = repetition else panic("it's a repetition")
+  tried = @item(rules, item, path.list_part(0), at)
+  if not path.is_skipping {
+    if tried.end is not none { return tried }
+    return @error(rules, repetition, path, at).after(tried)
+  }
+
+  if tried.end is not none { return Attempt { end: none, reach: tried.reach } }
+  ending = @item(rules, end, path.list_part(1), at).after(tried)
+  if ending.end is not none { return Attempt { end: none, reach: ending.reach } }
+  skipped = @item(rules, skip, path.list_part(2), at).after(ending)
+  if skipped.end is not none { skipped } else { @one_char(at, _ => true).after(skipped) }
+}
+
+// Each part of a recovering list is like the item of a nested repetition.
+fn Path.list_part(self, index: Int) -> Path {
+  Path { number: @part(index).number, repetition_depth: 2 }
+}
+
+fn Attempt.after(self, failed: Attempt) -> Attempt {
+  Attempt { ..self, reach: max(@reach, failed.reach) }
+}
+
+fn Model.error(edit self, rules: [Rule], list: Expr, path: Path, at: Int) -> Attempt {
+  if @recall(:error(path), at) is some(known) { return known }
+
+  tried = @repeat_at_least_once(rules, list, Path { ..path, is_skipping: true }, at)
+  @remember_rule(:error(path), "error", tried, at)
+}
+
+fn Model.repeat_at_least_once(
+  edit self,
+  rules: [Rule],
+  expr: Expr,
+  path: Path,
+  at: Int,
+) -> Attempt {
+  var all = @next_item(rules, expr, path, at)
+  if all.end is some(end) { all.add(@repeat(rules, expr, path, end)) }
+  all
+}
+
+fn Model.item(edit self, rules: [Rule], item: Expr, own: Path, at: Int) -> Attempt {
   parts = all_within(item)
   texts = parts.sum(part => if part is :literal(text) | :one_of(text) { text.size / 16 } else { 0 })
-  is_heavy = parts.size + texts > if path.repetition_depth == 0 { 12 } else { 4 }
+  is_heavy = parts.size + texts > if own.repetition_depth == 1 { 12 } else { 4 }
   if is_heavy or parts.any(is_repetition) {
     @level(rules, item, own, at)
   } else {
@@ -186,7 +239,7 @@ fn Attempt.add(edit self, next: Attempt) {
 
 // Remembers each stretch of items that ends by running past the end of the block where it began, or
 // by reaching a longer one that was kept. It remembers the last too, if that has settled.
-fn Model.repeat(edit self, rules: [Rule], item: Expr, path: Path, at: Int) -> Attempt {
+fn Model.repeat(edit self, rules: [Rule], expr: Expr, path: Path, at: Int) -> Attempt {
   var all = nothing_at(at)
   while all.end is some(start) {
     if @recall(:stretch(path), start) is some(known) {
@@ -198,7 +251,7 @@ fn Model.repeat(edit self, rules: [Rule], item: Expr, path: Path, at: Int) -> At
     var stretch = nothing_at(start), has_arrived = false, settled_count = 0
     while stretch.end is some(end) and end <= @block_end(start) and not has_arrived {
       rules_run = @rules_run
-      next = @item(rules, item, path, end)
+      next = @next_item(rules, expr, path, end)
       settled_count = if @rules_run > rules_run {
         0
       } else {
@@ -252,16 +305,27 @@ fn Model.rule(edit self, rules: [Rule], name: Str, at: Int) -> Attempt {
 
   index = rules.find_where(each => each.name == name) else panic("the grammar was accepted")
   rule = rules[index]
-  var tried = @attempt(rules, rule.body, Path { number: 0 }.part(index), at)
+  tried = @attempt(rules, rule.body, Path { number: 0 }.part(index), at)
+  @remember_rule(:rule(name), if rule.is_hidden { none } else { name }, tried, at)
+}
+
+// A hidden rule has no name for a node.
+fn Model.remember_rule(
+  edit self,
+  subject: Subject,
+  node_name: Str?,
+  take tried: Attempt,
+  at: Int,
+) -> Attempt {
   if tried.reach == at { return tried }  // It has no text to be kept with.
 
   @rules_run += 1
-  if not rule.is_hidden and tried.end is some(end) and end > at {
+  if node_name is some(name) and tried.end is some(end) and end > at {
     tried.rows.insert(0, Row { id: @rules_run, depth: 0, rule: name, start: at, end })
     for edit row in tried.rows[1..] { row.depth += 1 }
   }
 
-  @results[(:rule(name), at)] = tried
+  @results[(subject, at)] = tried
   tried
 }
 

@@ -3,7 +3,7 @@
 
 import random
 import reparser { Expr, Grammar, GrammarError, Parser, Rule }
-import ./generate { random_text, unchecked_rules }
+import ./generate { random_rules, random_text, unchecked_rules, with_lists }
 import ./samples { all_within, parts_of }
 
 fn can_be_empty(expr: Expr, empty_rules: [Text]) -> Bool {
@@ -15,6 +15,7 @@ fn can_be_empty(expr: Expr, empty_rules: [Text]) -> Bool {
     :choice(options) => options.any(option => can_be_empty(option, empty_rules))
     :one_or_more(item) => can_be_empty(item, empty_rules)
     :optional(_) | :zero_or_more(_) | :followed_by(_) | :not_followed_by(_) => true
+    :recovering_list(_, _, _) => true
   }
 }
 
@@ -57,6 +58,12 @@ fn faults_of(rules: [Rule]) -> List<GrammarError> {
         :range(low, high) if low > high => faults.push(:backward_range(low, high))
         :zero_or_more(item) | :one_or_more(item) if can_be_empty(item, empty_rules) =>
           faults.push(:empty_repetition(rule.name))
+        :recovering_list(item, _, skip) => {
+          if rules.any(other => other.name == "error") { faults.push(:duplicate_rule("error")) }
+          if can_be_empty(item, empty_rules) or can_be_empty(skip, empty_rules) {
+            faults.push(:empty_repetition(rule.name))
+          }
+        }
         else => {}
       }
     }
@@ -89,6 +96,16 @@ test "a grammar is refused just if it has a fault, and the error names one" (see
       else => {}
     }
 
+    expect_a_fair_verdict(rules, random_text(edit rng, 8))
+  }
+}
+
+test "so it is with recovering lists" (seed: u64) {
+  var rng = random.new(seed)
+  for _ in 0..30 {
+    var rules = with_lists(edit rng, random_rules(edit rng))
+    if rng.below(8) == 0 { rules.push(Rule { name: "error", body: :any_char }) }
+    if rng.below(8) == 0 { rules.push(Rule { name: "other", body: :rule("error") }) }
     expect_a_fair_verdict(rules, random_text(edit rng, 8))
   }
 }

@@ -26,6 +26,23 @@ pub fn list_rules() -> List<Rule> {
 
 pub fn lists() -> Grammar { Grammar.new(list_rules()) }
 
+pub fn nothing() -> Expr { :choice([]) }
+
+// Statements and blocks of them, which recover from errors, as in "a=1;b={c=2;}".
+pub fn set_rules() -> List<Rule> {
+  value = Expr.choice([:sequence([:rule("number"), :literal(";")]), :rule("block")])
+  inside = Expr.recovering_list(:rule("set"), :literal("}"), :rule("block"))
+  rules_of([
+    ("file", :recovering_list(:rule("set"), nothing(), :rule("block"))),
+    ("set", :sequence([:rule("name"), :literal("="), value])),
+    ("block", :sequence([:literal("\{"), inside, :literal("}")])),
+    ("name", :one_or_more(:range('a', 'z'))),
+    ("number", :one_or_more(:range('0', '9'))),
+  ])
+}
+
+pub fn sets() -> Grammar { Grammar.new(set_rules()) }
+
 pub fn shown(tree: Tree) -> Text { "{tree.root() catch error { return "{error}" }}" }
 
 pub fn parts_of(expr: Expr) -> List<Expr> {
@@ -34,6 +51,7 @@ pub fn parts_of(expr: Expr) -> List<Expr> {
     :sequence(parts) | :choice(parts) => parts
     :optional(inner) | :zero_or_more(inner) | :one_or_more(inner) => [inner]
     :followed_by(inner) | :not_followed_by(inner) => [inner]
+    :recovering_list(item, end, skip) => [item, end, skip]
   }
 }
 

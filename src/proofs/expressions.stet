@@ -8,6 +8,7 @@ spec fn weight(expr: Expr) -> Int {
     :sequence(parts) | :choice(parts) => 1 + parts.sum(part => weight(part))
     :optional(inner) | :zero_or_more(inner) | :one_or_more(inner) => 1 + weight(inner)
     :followed_by(inner) | :not_followed_by(inner) => 1 + weight(inner)
+    :recovering_list(item, end, skip) => 7 + weight(item) + weight(end) + weight(skip)
   }
 }
 
@@ -113,7 +114,18 @@ pub spec fn is_built_for(program: Program, names: [Text], expr: Expr, index: Int
       and program.ops.get(outer) is some(:unless(wanted))
       and means(program, names, inner, wanted)
     :not_followed_by(inner) => op is :unless(wanted) and means(program, names, inner, wanted)
+    :recovering_list(item, end, skip) =>
+      op is :repeat(entry) and is_entry(program, names, item, error_body(item, end, skip), entry)
   }
+}
+
+// Whether an operation is `item / error`.
+spec fn is_entry(program: Program, names: [Text], item: Expr, error: Expr, op: Int) -> Bool {
+  program.ops.get(op) is some(:choice(first, other))
+    and means(program, names, item, first)
+    and other >= names.size
+    and program.ops.get(other) is some(:rule(body, true))
+    and means(program, names, error, body)
 }
 
 pub proof fn built_op_is_right(program: Program, names: [Text], expr: Expr, op: Int) {
@@ -163,6 +175,7 @@ proof fn built_op_holds(program: Program, names: [Text], expr: Expr, op: Int, tr
     :not_followed_by(inner) => if program.ops[op] is :unless(wanted) {
       meaning_holds(program, names, inner, wanted, trial)
     }
+    :recovering_list(_, _, _) => {}
   }
 }
 
