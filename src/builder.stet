@@ -49,6 +49,7 @@ pub proof fn marks_chain(first: Mark, second: Mark, third: Mark) {
 
 pub type Builder {
   pub readonly names: Names,
+  has_lists: Bool,
   pub readonly mark: Mark = Mark {},
   parts: List<Forest> = [],  // These are at their positions in the text.
   sealed_count: Int = 0,     // The nodes in `parts`.
@@ -93,7 +94,8 @@ pub fn Builder.new(take names: Names) -> Builder {
   claim identical(result.names, names) and result.nodes() == [] and result.last_id == 0
   claim result.pages == [] and result.draft.sheet.contents == [[]]
 
-  Builder { draft: Draft.new(proof_only(names.value)), names }
+  has_lists = names.value.any(name => name.is_error())
+  Builder { draft: Draft.new(proof_only(names.value)), names, has_lists }
 }
 
 pub inline fn Builder.rewind(edit self, mark: Mark) {
@@ -335,7 +337,7 @@ fn Builder.node(edit self, rule: u32, take parts: List<Forest>, size: Int) -> Fo
   claim result.nodes() == in_node(@last_id, @names.value.get(rule), size, nodes_of(parts))
 
   @last_id += 1
-  Forest.of(Frozen.of(Piece.node(@names, @last_id, rule, size, parts)))
+  Forest.of(Frozen.of(Piece.node(@names, @last_id, rule, size, parts, @has_lists)))
 }
 
 pub fn Builder.group(edit self, take parts: List<Forest>, size: Int) -> Forest {
@@ -346,7 +348,7 @@ pub fn Builder.group(edit self, take parts: List<Forest>, size: Int) -> Forest {
   if parts is [only] { return only }
 
   @group_count += 1
-  Forest.of(Frozen.of(Piece.group(@names, @group_count, size, parts)))
+  Forest.of(Frozen.of(Piece.group(@names, @group_count, size, parts, @has_lists)))
 }
 
 fn move_all(edit parts: List<Forest>, distance: Int) {

@@ -5,7 +5,7 @@
 
 import ./name { Name }
 import ./sheet { Sheet, cell_is_right, follow, shorter_thread_is_a_prefix }
-import ./stored { Stored, end_by, shifted }
+import ./stored { Stored, end_by, has_no_errors, shifted }
 
 pub type Names = Frozen<List<Name>>
 
@@ -25,10 +25,13 @@ pub type Piece {
   pub readonly parts: List<Forest> = [],
   pub readonly cells: List<Cell> = [],
   pub readonly link_depth: u8 = 0,  // The longest chain of pages that this one keeps alive.
+  // It has no error node. That isn't worked out for a page, or if the grammar has no lists.
+  pub readonly is_clean: Bool = false,
   pub readonly nodes: ProofOnly<List<Stored>> = proof_only([]),
   pub readonly sheet: ProofOnly<Sheet> = proof_only(Sheet.empty([], 0)),
 }
   claim @node_count == @nodes.size
+  claim if @is_clean { @kind is not :page and has_no_errors(@nodes) }
   claim if @kind is not :page {
     are_apart(@parts) and @nodes.size > 0 and @nodes[0].start >= 0
   }
@@ -79,6 +82,7 @@ pub fn Piece.node(
   rule: u32,
   size: Size,
   take parts: List<Forest>,
+  has_lists: Bool,
 ) -> Piece {
   proved require are_apart(parts)
   claim result.kind is :node
@@ -87,10 +91,17 @@ pub fn Piece.node(
   node_count = 1 + count_nodes(parts)
   nodes: ProofOnly<List<Stored>> =
     proof_only(in_node(id, names.value.get(rule), size, nodes_of(parts)))
-  Piece { names, kind: :node, id, rule, size, node_count, parts, nodes }
+  is_clean = has_lists and not names.value[rule].is_error() and are_clean(parts)
+  Piece { names, kind: :node, id, rule, size, node_count, parts, is_clean, nodes }
 }
 
-pub fn Piece.group(names: Names, serial: Size, size: Size, take parts: List<Forest>) -> Piece {
+pub fn Piece.group(
+  names: Names,
+  serial: Size,
+  size: Size,
+  take parts: List<Forest>,
+  has_lists: Bool,
+) -> Piece {
   require parts.size > 0
   proved require are_apart(parts)
   claim result.kind is :group and result.nodes == nodes_of(parts)
@@ -98,7 +109,8 @@ pub fn Piece.group(names: Names, serial: Size, size: Size, take parts: List<Fore
   node_count = count_nodes(parts)
   prove nodes_of(parts) == parts[0].nodes() + nodes_of(parts[1..])
   nodes: ProofOnly<List<Stored>> = proof_only(nodes_of(parts))
-  Piece { names, kind: :group, serial, size, node_count, parts, nodes }
+  is_clean = has_lists and are_clean(parts)
+  Piece { names, kind: :group, serial, size, node_count, parts, is_clean, nodes }
 }
 
 pub fn Piece.page(
@@ -125,6 +137,33 @@ fn count_nodes(parts: [Forest]) -> Size {
   for part in parts { count += part.node_count() }
 
   count
+}
+
+fn are_clean(parts: [Forest]) -> Bool {
+  claim if result { has_no_errors(nodes_of(parts)) }
+
+  parts.all(part => is_clean(part.place(0)))
+}
+
+fn is_clean(take place: Place) -> Bool {
+  proved require place.is_ready()
+  claim if result { has_no_errors((old place).nodes()) }
+
+  if place.packed_count == 0 { return place.piece.is_clean }
+
+  while place.packed_count > 0 {
+    cell = place.piece.cells[place.cell]
+    if cell.is_link {
+      // allow(may-not-terminate): each link has fewer nodes than the one around it, or starts later
+      if not is_clean(Place.at_cell(place.piece, place.cell, place.start)) { return false }
+    } else if place.piece.names.value[cell.rule].is_error() {
+      return false
+    }
+
+    place.drop_first_cell()
+  }
+
+  true
 }
 
 // A node, or a link that stands for `node_count` nodes in other cells. A forest's cells are
@@ -333,5 +372,5 @@ pub inline fn Place.drop_first_cell(edit self) {
 pub fn empty_root(names: Names) -> Forest {
   claim result.piece.kind is :node and result.nodes() == in_node(0, names.value.get(0), 0, [])
 
-  Forest.of(Frozen.of(Piece.node(names, 0, 0, 0, [])))
+  Forest.of(Frozen.of(Piece.node(names, 0, 0, 0, [], false)))
 }

@@ -24,6 +24,14 @@ pub spec fn first_tree(nodes: [Stored]) -> [Stored] {
   nodes[..max(0, min(first.descendants + 1, nodes.size))]
 }
 
+pub spec fn errors_in(nodes: [Stored]) -> [Stored] {
+  nodes.filter(node => node.rule?.list is not none)
+}
+
+pub spec fn has_no_errors(nodes: [Stored]) -> Bool {
+  every node in nodes { node.rule?.list is none }
+}
+
 pub spec fn end_by(nodes: [Stored], at: Int) -> Bool {
   every node in nodes { node.end <= at }
 }

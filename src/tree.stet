@@ -7,7 +7,7 @@ import ./forest {
   parts_end_by,
 }
 import ./name { Name }
-import ./stored { Stored, are_nested, first_tree, halves_are_nested, shifted }
+import ./stored { Stored, are_nested, errors_in, first_tree, halves_are_nested, shifted }
 import ./walk { Walk, are_ready, nodes_left, push_parts }
 
 // The bytes from `start` up to but not including `end`.
@@ -172,6 +172,25 @@ pub fn Node.children(self) -> List<Node> {
 }
 
 internal spec fn heads_of(nodes: [Node]) -> [Stored] { nodes.map(node => node.nodes()[0]) }
+
+// Returns the error nodes from this one down, without looking inside the long ones that have none.
+internal fn Node.error_nodes(self) -> List<Node> {
+  claim heads_of(result) == errors_in(@nodes())
+
+  var errors = List<Node>(), walk = Walk.new(@place())
+  while walk.head() is some(head) {
+    invariant heads_of(errors) + errors_in(walk.nodes()) == errors_in(@nodes())
+
+    if walk.is_at_clean_head() {
+      walk.skip(head)
+    } else {
+      if head.is_node and walk.node().name().is_error() { errors.push(walk.node()) }
+      walk.enter()
+    }
+  }
+
+  errors
+}
 
 // Returns the nodes from this one down that have a byte in `range`. They come in the text's order,
 // with each parent before its children.

@@ -35,3 +35,16 @@ test "nodes_in finds the nodes that have a byte in the range" {
   expect starts_in(-9, 99) == [0, 1, 4, 5, 8]
   expect starts_in(5, 5) == [] and starts_in(6, 2) == []
 }
+
+test "error_nodes finds each one, in short nodes and long ones, parents first" {
+  items = Expr.recovering_list(:rule("word"), :literal(")"), :rule("list"))
+  list = Rule { name: "list", body: :sequence([:literal("("), items, :literal(")")]) }
+  word = Rule { name: "word", body: :sequence([:one_or_more(:range('a', 'z')), :literal(" ")]) }
+  words = "ab ".repeat(each(1, 100, 3000))
+  var parser = Parser.new(Grammar.new([list, word]), "({words}?({words}!{words}){words})")
+  starts = [1 + words.size, 3 + 2 * words.size]
+  expect parser.tree().root().error_nodes().map(node => node.range().start) == starts
+
+  root = parser.apply([Edit.insert(1, "c")]).tree.root()
+  expect root.error_nodes().map(node => node.range().start - 1) == starts
+}

@@ -1,7 +1,9 @@
 // Goes through a forest in the text's order, and only looks inside what it's told to.
 
 import ./forest { Forest, Place, first_cell_is_right, is_in_piece, nodes_of }
-import ./stored { Stored, are_nested, first_tree, part_is_nested, shift_splits, shifted }
+import ./stored {
+  Stored, are_nested, first_tree, has_no_errors, part_is_nested, shift_splits, shifted,
+}
 import ./tree { Node }
 
 // The node or group that a walk has reached. A group's id is its serial number.
@@ -63,6 +65,15 @@ pub inline fn Walk.head(self) -> Head? {
       Head { start, is_node: true, id: piece.id + cell.id, node_count: cell.node_count }
     }
   }
+}
+
+// Whether the head is known to have no error node.
+pub inline fn Walk.is_at_clean_head(self) -> Bool {
+  claim every head: Head {
+    if result and @is_at(head) { has_no_errors(@nodes()[..head.node_count]) }
+  }
+
+  @pending[@pending.size - 1].piece.is_clean
 }
 
 pub inline fn Walk.node(self) -> Node {
