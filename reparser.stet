@@ -5,6 +5,7 @@ pub module
 
 import ./src/difference
 import ./src/edits
+import ./src/errors
 import ./src/grammar
 import ./src/parser
 import ./src/tree
@@ -26,3 +27,5 @@ pub type Tree = tree.Tree
 pub type Node = tree.Node
 pub type Range = tree.Range
 pub type SyntaxError = tree.SyntaxError
+
+pub type ParseError = errors.ParseError

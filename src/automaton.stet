@@ -46,13 +46,15 @@ pub fn State.next(self, is_match: Bool) -> u32 {
   if is_match { @on_match } else { @on_mismatch }
 }
 
-// The names are by key, and the plans by state.
+// The names are by key, and the plans by state. `op_keys` and `fixed_results` are by operation.
 pub data Automaton {
   states: List<State>,
   start: u32,
   names: Names,
   levels: LevelKeys,
   glances: Glances,
+  op_keys: List<u32>,
+  fixed_results: List<Bool?>,
   plans: ProofOnly<List<Plan>>,
   keys: ProofOnly<Keys>,
 }
@@ -68,6 +70,10 @@ pub spec fn Automaton.runs(self, program: Program, names: [Name]) -> Bool {
     })
     and begins(program, @start, :step(0, :end(:succeed), :end(:give_up)), @plans)
     and @glances.are_right(program, @states, @plans)
+    and @op_keys.size == @fixed_results.size == program.ops.size
+    and every op in 0..program.ops.size {
+      @keys.op_of(@op_keys[op]) == op and is_fixed(program, op, @fixed_results[op])
+    }
 }
 
 pub fn Automaton.new(program: Program, names: [Name]) -> Automaton {
@@ -108,6 +114,8 @@ pub fn Automaton.new(program: Program, names: [Name]) -> Automaton {
     start,
     names: Frozen.of(ranked_rules.map(op => names[op])),
     levels: LevelKeys.new(names.size, ranked_levels.size),
+    op_keys: compiler.keys,
+    fixed_results: compiler.traits.map(own => own.fixed_result),
     plans: compiler.plans,
     keys: compiler.ops,
   }

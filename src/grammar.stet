@@ -56,6 +56,8 @@ pub type Grammar {
   internal readonly names: Frozen<List<Name>>,
   internal readonly program: Frozen<Program>,
   internal readonly automaton: Frozen<Automaton>,
+  // The operation of each recovering list's item.
+  internal readonly list_items: Frozen<List<Size>>,
 }
   // Its tables do what its operations do, and a name tells which rule made a node.
   claim @automaton.runs(@program.value, @names.value) and are_distinct(@names.value)
@@ -122,7 +124,12 @@ pub fn Grammar.new(rules: [Rule]) -> Grammar fails GrammarError {
   }
 
   automaton = Frozen.of(Automaton.new(program, names))
-  Grammar { names: Frozen.of(names), program: Frozen.of(program), automaton }
+  Grammar {
+    names: Frozen.of(names),
+    program: Frozen.of(program),
+    automaton,
+    list_items: Frozen.of(builder.list_items),
+  }
 }
 
 fn list_count(expr: Expr) -> Size {
@@ -176,7 +183,8 @@ pub fn names_of(grammar: Grammar) -> Frozen<List<Name>> { grammar.names }
 type Builder {
   ops: List<Op>,
   rule_ops: Map<Text, Size>,
-  error_bodies: List<Size> = [],  // By list.
+  error_bodies: List<Size> = [],  // This and the next are by list.
+  list_items: List<Size> = [],
   names: ProofOnly<List<Text>>,
   rule_count: ProofOnly<Int>,
 }
@@ -293,6 +301,7 @@ fn Builder.add_error_rule(edit self, item: Size, end: Size, skip: Size) -> Size 
   step = @add(:sequence(@add(:unless(item)), unless_end))
   body = @add(:sequence(step, @add(:repeat(step))))
   @error_bodies.push(body)
+  @list_items.push(item)
   @rule_ops.size + @error_bodies.size - 1
 }
 

@@ -4,6 +4,7 @@ part proofs/parser
 
 import ./builder { Builder }
 import ./edits as text_edits { Edit, EditError, edited, splices_of }
+import ./errors { ParseError }
 import ./forest { Forest, Names, nodes_in }
 import ./grammar { Grammar }
 import ./ledger { Fact, Ledger }
@@ -14,9 +15,10 @@ import ./numbering {
   after_all, all_after, has_all, id_names_one_node, only_gains, survivors_are_numbered,
 }
 import ./outcome { Outcome }
+import ./replay { Replay }
 import ./splice { Splice }
 import ./stored { Stored, first_tree }
-import ./tree { SyntaxError, Top, Tree }
+import ./tree { Range, SyntaxError, Top, Tree }
 import ./truth { Input, spans_of }
 import ./update { Update, Work }
 
@@ -174,6 +176,33 @@ pub fn Parser.tree(self) -> Tree {
   Tree.new(top_of(@outcome, @text, @grammar.names))
 }
 
+// Lists the current text's errors. There's one for each error node, in the text's order with
+// parents first, or just one if the text has no tree.
+pub fn Parser.errors(edit self) -> List<ParseError> {
+  root = @tree().root() catch error {
+    return [ParseError { range: Range { start: error.at, end: error.at }, position: error.at }]
+  }
+
+  if @grammar.list_items.value.is_empty() { return [] }
+
+  replay = Replay {
+    program: @grammar.program.value,
+    automaton: @grammar.automaton.value,
+    text: @text,
+  }
+
+  var errors = List<ParseError>()
+  for node in root.error_nodes() {
+    range = node.range()
+    item = @grammar.list_items.value[node.name().list else panic("it's an error node")]
+    tried = replay.attempt(item, range.start, edit @machine.memo)
+    position = char_start(@text, range.start + max(0, tried.examined - 1))
+    errors.push(ParseError { range, position })
+  }
+
+  errors
+}
+
 // There's only a root if the start rule matched the whole text.
 fn top_of(outcome: Outcome, text: Str, names: Names) -> Top {
   claim (result is :root(_)) == (outcome.is_match and outcome.size == text.size)
@@ -188,10 +217,16 @@ fn top_of(outcome: Outcome, text: Str, names: Names) -> Top {
     return :root(outcome.nodes else panic("the start rule isn't hidden"))
   }
 
-  var at = max(outcome.size, outcome.examined - 1)
+  :error(SyntaxError { at: char_start(text, max(outcome.size, outcome.examined - 1)) })
+}
+
+fn char_start(text: Str, byte: Int) -> Size {
+  claim is_char_at(text, result, byte)
+
+  var at = byte
   while not text.is_boundary(at) { at -= 1 }
 
-  :error(SyntaxError { at })
+  at
 }
 
 spec fn is_empty_root(root: Forest, names: Names) -> Bool {

@@ -3,6 +3,7 @@
 import random
 import reparser { Edit, Grammar, Node, Parser, Range, Rule, Tree, Update, Work }
 import ../src/parser { parse_in_blocks }
+import ./explaining
 import ./generate {
   random_edits, random_long_text, random_recovering_rules, random_rules, random_text, so_many_edits,
   with_spare_rules,
@@ -84,6 +85,9 @@ fn Watched.expect_the_models_tree(edit self) {
   expect without_ids(@rows) == without_ids(expected)
   expect @id_pairs.add(@rows, expected)
   if @model.error_at is some(at) { expect @parser.tree().root() fails error and error.at == at }
+
+  // The model is never asked, so its ids and counts show that asking changes none.
+  expect @parser.errors() == explaining.errors_of(@rules, @model.text)
 }
 
 pub fn Watched.apply(edit self, edits: [Edit]) -> Update {
