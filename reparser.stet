@@ -6,6 +6,7 @@ pub module
 import ./src/difference
 import ./src/edits
 import ./src/errors
+import ./src/expected
 import ./src/grammar
 import ./src/parser
 import ./src/tree
@@ -29,3 +30,4 @@ pub type Range = tree.Range
 pub type SyntaxError = tree.SyntaxError
 
 pub type ParseError = errors.ParseError
+pub type Expected = expected.Expected

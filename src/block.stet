@@ -244,6 +244,21 @@ pub fn Block.entry(edit self, key: u32, offset: Int) -> Entry? {
   @entries.get(key, offset)
 }
 
+// Returns the latest that has examined no more than `limit` bytes.
+pub fn Block.entry_within(self, key: u32, offset: Int, limit: Int) -> Entry? {
+  claim every scope: Scope {
+    if result is some(entry) and @is_in(scope) {
+      entry.key == key
+        and entry.outcome.examined <= limit
+        and scope.ledger.has(entry.fact(scope.start + offset))
+    }
+  }
+
+  @entries.all.last_where(
+    each => each.offset == offset and each.key == key and each.outcome.examined <= limit
+  )
+}
+
 // Returns the offset of the kept stretch that a new one should end at, if it starts at `offset`.
 pub inline fn Block.next_landmark(edit self, key: u32, offset: Int) -> Size? {
   claim @adds_nothing_to(old self)

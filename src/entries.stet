@@ -14,14 +14,15 @@ const max_unindexed = 96
 pub data Tally { results: Size, kept: Size, forests: Size }
 
 pub data Entry {
-  key: u32,  // Which rule or repetition it's for.
+  key: u32,       // Which rule or repetition it's for.
+  note: u32 = 0,  // This is only for the memo in notes.stet.
   offset: Size = 0,
   outcome: Outcome,
   revision: Size,                 // Which parse worked it out.
   joined: Frozen<Tally>? = none,  // It's only a shortcut over these stretches of a repetition.
 }
 
-pub spec fn Entry.fact(self, at: Int) -> Fact { @outcome.fact(@key, at) }
+pub spec fn Entry.fact(self, at: Int) -> Fact { Fact { ..@outcome.fact(@key, at), note: @note } }
 
 pub fn Entry.is_counted(self, levels: LevelKeys) -> Bool {
   @joined is none and not levels.has(@key)

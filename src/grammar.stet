@@ -1,6 +1,7 @@
 // Grammars as callers write them, and their translation into a Program.
 
 import ./automaton { Automaton, are_rules_first }
+import ./expected { Role }
 import ./expressions { Chain, built_op_is_right, chain_goes_on, is_built_for, means, means_chain }
 import ./levels { Setting }
 import ./name { Name, error_name }
@@ -24,8 +25,9 @@ pub type Expr =
   // `error = (!item !end (skip / .))+` is a rule that makes a node.
   | recovering_list(Expr, Expr, Expr)
 
-// A hidden rule makes no node of its own, so the nodes inside it go to the rule that used it.
-pub data Rule { name: Text, body: Expr, is_hidden: Bool = false }
+// A hidden rule makes no node of its own, so the nodes inside it go to the rule that used it. An
+// error expects a token by its name, and never anything inside it.
+pub data Rule { name: Text, body: Expr, is_hidden: Bool = false, is_token: Bool = false }
 
 // Why a grammar was refused. Each Text is the name of a rule.
 pub type GrammarError =
@@ -56,6 +58,7 @@ pub type Grammar {
   internal readonly names: Frozen<List<Name>>,
   internal readonly program: Frozen<Program>,
   internal readonly automaton: Frozen<Automaton>,
+  internal readonly roles: Frozen<List<Role>>,  // By operation.
   // The operation of each recovering list's item.
   internal readonly list_items: Frozen<List<Size>>,
 }
@@ -97,6 +100,7 @@ pub fn Grammar.new(rules: [Rule]) -> Grammar fails GrammarError {
   names = with_error_names(own_names, owners.size - rules.size)
   var builder = Builder {
     ops: names.map(_ => Op.rule(0, false)),
+    roles: rules.map(role_of_rule) + List.filled_by(names.size - rules.size, _ => Role.silent),
     rule_ops: positions_of(own_names),
     names: proof_only(own_names),
     rule_count: proof_only(names.size),
@@ -128,7 +132,25 @@ pub fn Grammar.new(rules: [Rule]) -> Grammar fails GrammarError {
     names: Frozen.of(names),
     program: Frozen.of(program),
     automaton,
+    roles: Frozen.of(builder.roles),
     list_items: Frozen.of(builder.list_items),
+  }
+}
+
+fn role_of_rule(rule: Rule) -> Role {
+  if rule.is_token { :expects(:token(rule.name)) } else { :plain }
+}
+
+// For the operation that stands for all of an expression.
+fn role_of(expr: Expr) -> Role {
+  match expr {
+    :literal(text) => :expects(:literal(text))
+    :range(low, high) => :expects(:range(low, high))
+    :one_of(chars) => :expects(:one_of(chars))
+    :any_char => :expects(:any_char)
+    :not_followed_by(_) => :silent
+    :rule(_) | :sequence(_) | :choice(_) | :optional(_) | :followed_by(_) => :plain
+    :zero_or_more(_) | :one_or_more(_) | :recovering_list(_, _, _) => :plain
   }
 }
 
@@ -182,6 +204,7 @@ pub fn names_of(grammar: Grammar) -> Frozen<List<Name>> { grammar.names }
 // `rule_ops` and `names` only have the caller's rules, and `rule_count` has the error rules too.
 type Builder {
   ops: List<Op>,
+  roles: List<Role>,
   rule_ops: Map<Text, Size>,
   error_bodies: List<Size> = [],  // This and the next are by list.
   list_items: List<Size> = [],
@@ -288,7 +311,7 @@ fn Builder.add_ops(edit self, expr: Expr, setting: Setting) -> Size fails Gramma
     }
   }
 
-  @add(op)
+  @add(op, role_of(expr))
 }
 
 fn any_char() -> Op { :char_in([CharRange { low: '\u{0}', high: '\u{10FFFF}' }]) }
@@ -332,11 +355,12 @@ fn Builder.add_chain(edit self, exprs: [Expr], is_choice: Bool, setting: Setting
   chain
 }
 
-fn Builder.add(edit self, take op: Op) -> Size {
+fn Builder.add(edit self, take op: Op, take role: Role = :plain) -> Size {
   proved require op is not :rule(_, true)
   claim @extends(old self) and @error_bodies == old @error_bodies
   claim @ops == old @ops + [op] and result == old @ops.size
 
   @ops.push(op)
+  @roles.push(role)
   @ops.size - 1
 }

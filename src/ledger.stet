@@ -12,6 +12,7 @@ pub spec data Fact {
   size: Int,
   examined: Int,
   nodes: List<Stored>,
+  note: Int = 0,
 }
 
 // Whether the edit left all the bytes that it examined in place, and side by side.

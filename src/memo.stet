@@ -189,6 +189,21 @@ pub fn Memo.get(edit self, key: u32, at: Int) -> Entry? {
   @block.entry(key, offset)
 }
 
+// Like `get`, but passes over any that examined the byte at `end`. A shortcut may have, though the
+// first of its stretches didn't.
+pub fn Memo.get_within(edit self, key: u32, at: Int, end: Int) -> Entry? {
+  proved require @is_sound()
+  claim @is_like(old self)
+  claim if result is some(entry) {
+    entry.key == key and @ledger.has(entry.fact(at)) and at + entry.outcome.examined <= end
+  }
+
+  latest = try @get(key, at)
+  if at + latest.outcome.examined <= end { return latest }
+  offset = @seek(at)
+  @block.entry_within(key, offset, end - at)
+}
+
 pub fn Memo.put(edit self, at: Int, take entry: Entry) {
   proved require @is_sound() and entry.outcome.examined > 0
   claim @is_sound() and @ledger == (old @ledger).with_fact(entry.fact(at))

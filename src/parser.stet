@@ -11,11 +11,12 @@ import ./ledger { Fact, Ledger }
 import ./machine { Machine }
 import ./meaning as definition { Meaning }
 import ./memo { BlockSize, Memo }
+import ./notes { Goal, Notes }
 import ./numbering {
   after_all, all_after, has_all, id_names_one_node, only_gains, survivors_are_numbered,
 }
 import ./outcome { Outcome }
-import ./replay { Replay }
+import ./replay { Pass, Replay }
 import ./splice { Splice }
 import ./stored { Stored, first_tree }
 import ./tree { Range, SyntaxError, Top, Tree }
@@ -179,28 +180,40 @@ pub fn Parser.tree(self) -> Tree {
 // Lists the current text's errors. There's one for each error node, in the text's order with
 // parents first, or just one if the text has no tree.
 pub fn Parser.errors(edit self) -> List<ParseError> {
-  root = @tree().root() catch error {
-    return [ParseError { range: Range { start: error.at, end: error.at }, position: error.at }]
-  }
-
+  root = @tree().root() catch error { return [@error_without_tree(error.at)] }
   if @grammar.list_items.value.is_empty() { return [] }
 
-  replay = Replay {
-    program: @grammar.program.value,
-    automaton: @grammar.automaton.value,
-    text: @text,
-  }
-
+  replay = replay_of(@grammar, @text)
   var errors = List<ParseError>()
+  var pass = Pass { notes: Notes.new(@text.size, @machine.memo.block_size) }
   for node in root.error_nodes() {
     range = node.range()
-    item = @grammar.list_items.value[node.name().list else panic("it's an error node")]
-    tried = replay.attempt(item, range.start, edit @machine.memo)
-    position = char_start(@text, range.start + max(0, tried.examined - 1))
-    errors.push(ParseError { range, position })
+    list = node.name().list else panic("it's an error node")
+    item = Goal { op: @grammar.list_items.value[list], at: range.start }
+    examined = replay.result_of(item, edit @machine.memo, edit pass).examined
+    position = char_start(@text, range.start + max(0, examined - 1))
+    expected = replay.expected_by(item, position, edit @machine.memo, edit pass)
+    errors.push(ParseError { range, position, expected })
   }
 
   errors
+}
+
+fn Parser.error_without_tree(edit self, position: Size) -> ParseError {
+  replay = replay_of(@grammar, @text)
+  var pass = Pass { notes: Notes.new(@text.size, @machine.memo.block_size) }
+  var expected = replay.expected_by(Goal { op: 0, at: 0 }, position, edit @machine.memo, edit pass)
+  if @outcome.is_match and @outcome.size == position { expected.push(:end_of_text) }
+  ParseError { range: Range { start: position, end: position }, position, expected }
+}
+
+fn replay_of(grammar: Grammar, text: Str) -> Replay {
+  Replay {
+    program: grammar.program.value,
+    automaton: grammar.automaton.value,
+    roles: grammar.roles.value,
+    text,
+  }
 }
 
 // There's only a root if the start rule matched the whole text.

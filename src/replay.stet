@@ -1,57 +1,151 @@
-// Goes over an attempt that a parse has already made. It passes over each rule and stretch by what
-// the memo has for it, and adds nothing there, so no later id or count changes.
+// Goes over an attempt that a parse has already made, to find what it expected at one character,
+// the target. It passes over each rule and stretch that stopped short of the target by what the
+// memo has for it. It adds nothing there, so no later id or count changes.
 
 import ./automaton { Automaton }
+import ./expected { Expected, Role }
 import ./gist { Gist }
 import ./memo { Memo }
+import ./notes { Goal, Notes }
 import ./program { Program }
 import ./shorts { mismatch }
 import ./terminals
 
-pub data Replay { program: read Program, automaton: read Automaton, text: [u8] }
+// The roles are by operation.
+pub data Replay { program: read Program, automaton: read Automaton, roles: [Role], text: [u8] }
 
-// A loop follows the rest of a sequence or a choice, so this only recurses as deep as one rule's
-// expression.
-pub fn Replay.attempt(self, take op: Size, start: Size, edit memo: Memo) -> Gist {
+// What one pass over a goal has found. It never enters a rule, since the text can nest to any
+// depth. If it needs a note that's missing, it adds that goal to `pending`, and has to be made
+// again.
+pub data Pass { notes: Notes, expected: Set<Expected> = Set(), pending: List<Goal> = [] }
+
+// Whether an attempt examined the target. No attempt that's gone over examined anything after it.
+fn reaches(at: Int, examined: Int, target: Size?) -> Bool {
+  target is some(start) and examined > 0 and at + examined > start
+}
+
+// Returns a goal's result.
+pub fn Replay.result_of(self, goal: Goal, edit memo: Memo, edit pass: Pass) -> Gist {
+  @attempt(goal.op, goal.at, none, edit memo, edit pass)
+}
+
+// Returns what a goal expected at the last character that it examined, which starts at `target`.
+pub fn Replay.expected_by(
+  self,
+  whole: Goal,
+  target: Size,
+  edit memo: Memo,
+  edit pass: Pass,
+) -> List<Expected> {
+  if not reaches(whole.at, @result_of(whole, edit memo, edit pass).examined, target) { return [] }
+
+  pass.pending.push(whole)
+  while pass.pending.last() is some(goal) {
+    if pass.notes.get(goal, target, _ => {}) is none {
+      count = pass.pending.size
+      pass.expected.clear()
+      gist = @attempt(goal.op, goal.at, target, edit memo, edit pass)
+      if pass.pending.size > count { continue }
+      pass.notes.put(goal, target, gist, pass.expected.keys())
+    }
+
+    _ = pass.pending.pop()
+  }
+
+  pass.expected.clear()
+  _ = pass.add_noted(whole, target) else panic("the whole attempt was the last to get a note")
+  pass.expected.keys()
+}
+
+// Adds what a goal expected, and returns its result, if it has a note.
+fn Pass.add_noted(edit self, goal: Goal, target: Size) -> Gist? {
+  gist = @notes.get(goal, target, all => @expected.extend(all))
+  if gist is none { @pending.push(goal) }
+  gist
+}
+
+// There's no target where nothing counts. A loop follows the rest of a sequence or a choice, so
+// this only recurses as deep as one rule's expression.
+fn Replay.attempt(
+  self,
+  take op: Size,
+  start: Size,
+  target: Size?,
+  edit memo: Memo,
+  edit pass: Pass,
+) -> Gist {
   var done = Gist.empty(0)
   loop {
     at = start + done.size
+    if target is not none and @roles[op] is not :plain {
+      tried = @attempt(op, at, none, edit memo, edit pass)
+      if @roles[op] is :expects(own)
+          and not tried.is_match
+          and reaches(at, tried.examined, target) {
+        pass.expected.add(own)
+      }
+
+      return done.then(tried)
+    }
+
     match @program.ops[op] {
       :literal(text) => return done.then(Gist.of_reading(terminals.match_literal(text, @text, at)))
       :char_in(ranges) => return done.then(Gist.of_reading(terminals.match_char(ranges, @text, at)))
       :sequence(first, rest) => {
-        done = done.then(@attempt(first, at, edit memo))
+        done = done.then(@attempt(first, at, target, edit memo, edit pass))
         if not done.is_match { return done }
         op = rest
       }
       :choice(first, other) => {
-        tried = @attempt(first, at, edit memo)
+        tried = @attempt(first, at, target, edit memo, edit pass)
         if tried.is_match { return done.then(tried) }
         done = done.then(Gist.empty(tried.examined))
         op = other
       }
-      :repeat(item) => return done.then(@repeat(op, item, at, edit memo))
+      :repeat(item) => return done.then(@repeat(op, item, at, target, edit memo, edit pass))
       :unless(inner) => {
-        tried = @attempt(inner, at, edit memo)
+        tried = @attempt(inner, at, target, edit memo, edit pass)
         return done.then(Gist { is_match: not tried.is_match, size: 0, examined: tried.examined })
       }
-      :rule(_, _) => return done.then(@recall(op, at, edit memo))
+      :rule(body, _) => {
+        tried = @recall(op, at, edit memo)
+        if target is some(char) and reaches(at, tried.examined, target) {
+          _ = pass.add_noted(Goal { op: body, at }, char)
+        }
+
+        return done.then(tried)
+      }
     }
   }
 }
 
-fn Replay.repeat(self, op: Size, item: Size, start: Size, edit memo: Memo) -> Gist {
+fn Replay.repeat(
+  self,
+  op: Size,
+  item: Size,
+  start: Size,
+  target: Size?,
+  edit memo: Memo,
+  edit pass: Pass,
+) -> Gist {
   var done = Gist.empty(0)
   loop {
     at = start + done.size
-    if memo.get(@automaton.op_keys[op], at) is some(stretch) {
+    if memo.get_within(@automaton.op_keys[op], at, target else @text.size + 1) is some(stretch) {
       done = done.then(Gist.of_outcome(stretch.outcome))
       continue
     }
 
-    next = @attempt(item, at, edit memo)
+    next = @attempt(item, at, target, edit memo, edit pass)
     if not next.is_match { return done.then(Gist.empty(next.examined)) }
     done = done.then(next)
+
+    // If many items reach the target, as unclosed brackets do, each may hold all the later ones.
+    if target is some(char)
+        and reaches(at, next.examined, target)
+        and pass.add_noted(Goal { op, at: at + next.size }, char) is some(rest) {
+      return done.then(rest)
+    }
   }
 }
 

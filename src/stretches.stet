@@ -169,6 +169,7 @@ proof fn shortcut_is_true(
     size: first.size + second.size,
     examined: max(first.examined, first.size + second.examined),
     nodes: first.nodes + shifted(second.nodes, first.size),
+    note: 0,
   }
 
   claim input.bears_out(shortcut, known)

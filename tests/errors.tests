@@ -1,13 +1,17 @@
 // Lists of errors, which were worked out by hand.
 
-import reparser { Edit, Expr, ParseError, Parser, Range }
-import ./samples { grammar_of, nothing, sets }
+import reparser { Edit, Expected, Expr, Grammar, ParseError, Parser, Range, Rule }
+import ./samples { grammar_of, nothing, rules_of, set_rules, sets }
 
-fn error(start: Int, end: Int, position: Size) -> ParseError {
-  ParseError { range: Range { start, end }, position }
+const a_name: List<Expected> = [:token("name")]
+const a_value: List<Expected> = [:token("number"), :literal("\{")]
+const a_name_or_closer: List<Expected> = [:token("name"), :literal("}")]
+
+fn error(start: Int, end: Int, position: Size, expected: [Expected]) -> ParseError {
+  ParseError { range: Range { start, end }, position, expected }
 }
 
-fn errors_in(text: Str, grammar: reparser.Grammar = sets()) -> List<ParseError> {
+fn errors_in(text: Str, grammar: Grammar = sets()) -> List<ParseError> {
   var parser = Parser.new(grammar, text)
   parser.errors()
 }
@@ -16,37 +20,38 @@ test "an error comes and goes with its node" {
   var parser = Parser.new(sets(), "a=1;b=\{c=2;d=3;}e=4;")
   expect parser.errors() == []
   _ = parser.apply([Edit.delete(9, 10)])
-  expect parser.errors() == [error(7, 10, 9)]
+  expect parser.errors() == [error(7, 10, 9, a_value)]
   _ = parser.apply([Edit.insert(9, "2")])
   expect parser.errors() == []
 }
 
 test "an error moves with its text" {
   var parser = Parser.new(sets(), "a=;b=1;c=2;")
-  expect parser.errors() == [error(0, 3, 2)]
+  expect parser.errors() == [error(0, 3, 2, a_value)]
   _ = parser.apply([Edit { start: 9, end: 10, text: "7" }])
   _ = parser.apply([Edit.insert(0, "z=0;")])
-  expect parser.errors() == [error(4, 7, 6)]
+  expect parser.errors() == [error(4, 7, 6, a_value)]
 }
 
 test "an error's position can be far past its range" {
   var parser = Parser.new(sets(), "a=\{b=1;")
-  expect parser.errors() == [error(0, 3, 7)]
+  expect parser.errors() == [error(0, 3, 7, a_name_or_closer)]
   _ = parser.apply([Edit.insert(7, "c=2;")])
-  expect parser.errors() == [error(0, 3, 11)]
+  expect parser.errors() == [error(0, 3, 11, a_name_or_closer)]
   _ = parser.apply([Edit.insert(11, "}")])
   expect parser.errors() == []
 }
 
 test "errors come in the text's order, with parents first" {
-  expect errors_in("?\{a=;}b=1;") == [error(0, 6, 0), error(2, 5, 4)]
-  expect errors_in("a=1;}é") == [error(4, 7, 4)]
+  expect errors_in("?\{a=;}b=1;") == [error(0, 6, 0, a_name), error(2, 5, 4, a_value)]
+  expect errors_in("a=1;}é") == [error(4, 7, 4, a_name)]
   expect errors_in("") == []
 }
 
 test "an item that examines nothing fails at its node's start" {
   list = Expr.recovering_list(nothing(), nothing(), nothing())
-  expect errors_in("xab", grammar_of([("file", :sequence([:any_char, list]))])) == [error(1, 3, 1)]
+  expect errors_in("xab", grammar_of([("file", :sequence([:any_char, list]))]))
+    == [error(1, 3, 1, [])]
 }
 
 test "a node of the caller's own rule named error isn't an error" {
@@ -57,7 +62,84 @@ test "a node of the caller's own rule named error isn't an error" {
 test "a text with no tree has one error" {
   guarded = Expr.sequence([:literal("x"), :not_followed_by(:literal("y")), :literal("z")])
   grammar = grammar_of([("file", :zero_or_more(:choice([:literal("true"), guarded])))])
-  expect errors_in("tré", grammar) == [error(2, 2, 2)]
-  expect errors_in("true?", grammar) == [error(4, 4, 4)]
-  expect errors_in("xy", grammar) == [error(1, 1, 1)]
+  expect errors_in("tré", grammar) == [error(2, 2, 2, [:literal("true")])]
+  expect errors_in("true?", grammar)
+    == [error(4, 4, 4, [:literal("true"), :literal("x"), :end_of_text])]
+  expect errors_in("xy", grammar) == [error(1, 1, 1, [])]
+}
+
+test "nothing inside a token is expected" {
+  expect errors_in("a=12") == [error(0, 4, 4, [:literal(";")])]
+
+  plain = Grammar.new(set_rules().map(rule => Rule { ..rule, is_token: false }))
+  expect errors_in("a=12", plain) == [error(0, 4, 4, [:range('0', '9'), :literal(";")])]
+}
+
+// For a text that doesn't match. `_word` is a token, and so is `_none`.
+fn expected_by(body: Expr, text: Str) -> List<Expected> {
+  word = Expr.sequence([:literal("a"), :literal("b")])
+  rules = rules_of([("file", body), ("_word", word), ("_none", nothing())])
+  [only] = errors_in(text, Grammar.new(rules.map(rule => Rule {
+    ..rule,
+    is_token: rule.is_hidden,
+  }))) else {
+    panic("there's one error")
+  }
+
+  only.expected
+}
+
+test "a token is only expected if it failed having examined the error's character" {
+  word = Expr.rule("_word")
+  expect expected_by(word, "a?") == [:token("_word")]
+  expect expected_by(:choice([word, :literal("a?!")]), "a??") == [:literal("a?!")]
+  expect expected_by(:sequence([:any_char, :rule("_none")]), "é") == []
+}
+
+test "terminals are expected as they were written, and only once" {
+  a = Expr.literal("a")
+  options = Expr.choice([a, :one_of("a"), :one_of(""), :range('a', 'a'), :any_char, a])
+  expect expected_by(options, "") == [:literal("a"), :one_of("a"), :range('a', 'a'), :any_char]
+}
+
+test "all that failed on one character count, whichever of its bytes they stopped at" {
+  expect expected_by(:choice([:literal("a"), :literal("é"), :range('α', 'ω')]), "è")
+    == [:literal("a"), :literal("é"), :range('α', 'ω')]
+}
+
+test "what's inside a lookahead counts, unless that's negative" {
+  a = Expr.literal("a")
+  expect expected_by(:followed_by(a), "b") == [:literal("a")]
+  expect expected_by(:not_followed_by(:not_followed_by(a)), "b") == []
+
+  // The rule's result is remembered from where it didn't count.
+  word = Expr.rule("_word")
+  expect expected_by(:sequence([:not_followed_by(word), word]), "b") == [:token("_word")]
+}
+
+test "the end of the text isn't expected if the first rule stopped before the error" {
+  expect expected_by(:optional(:literal("ab")), "a?") == [:literal("ab")]
+  expect expected_by(:literal("a"), "ab") == [:end_of_text]
+}
+
+test "an attempt can nest more deeply than the native stack" {
+  set_time_limit(120s)
+
+  p = Expr.sequence([:literal("("), :optional(:rule("p")), :literal(")")])
+  expect errors_in("(".repeat(100_000), grammar_of([("p", p)]))
+    == [error(100_000, 100_000, 100_000, [:literal("("), :literal(")")])]
+}
+
+test "a rule that's tried twice at each depth is only gone over once" {
+  closed = [")", "]"].map(closer => Expr.sequence([:literal("("), :rule("p"), :literal(closer)]))
+  expect errors_in("(".repeat(200), grammar_of([("p", :choice(closed))]))
+    == [error(200, 200, 200, [:literal("(")])]
+}
+
+test "a choice can be far longer than the native stack is deep" {
+  set_time_limit(120s)
+
+  words = List.filled_by(70_000, index => "a{index}")
+  expect expected_by(:choice(words.map(word => Expr.literal(word))), "a")
+    == words.map(word => Expected.literal(word))
 }

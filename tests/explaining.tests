@@ -2,10 +2,16 @@
 // caller's own expressions, keeps nothing from one text to the next, and calls none of the
 // package's code.
 
-import reparser { Expr, ParseError, Range, Rule }
+import reparser { Expected, Expr, ParseError, Range, Rule }
 
-// `end` is none for a mismatch. `furthest` is where the last character that was examined starts.
-data Attempt { end: Int?, furthest: Int? = none, errors: List<ParseError> = [] }
+// `end` is none for a mismatch. `furthest` is where the last character that was examined starts,
+// and `expected` is what failed on that one.
+data Attempt {
+  end: Int?,
+  furthest: Int? = none,
+  expected: List<Expected> = [],
+  errors: List<ParseError> = [],
+}
 
 // Results are only remembered so that the tests end. They're the same wherever they're used.
 type Explainer { rules: [Rule], text: Str, known: Map<(Expr, Int), Attempt> = Map() }
@@ -16,7 +22,9 @@ pub fn errors_of(rules: [Rule], text: Str) -> List<ParseError> {
   if whole.end == text.size { return whole.errors }
 
   position = max(whole.end else 0, whole.furthest else 0)
-  [ParseError { range: Range { start: position, end: position }, position }]
+  var expected = if whole.furthest == position { copy whole.expected } else { List<Expected>() }
+  if whole.end == position { expected.push(:end_of_text) }
+  [ParseError { range: Range { start: position, end: position }, position, expected }]
 }
 
 fn Explainer.attempt(edit self, expr: Expr, at: Int) -> Attempt {
@@ -32,14 +40,18 @@ fn Explainer.attempt(edit self, expr: Expr, at: Int) -> Attempt {
 
 fn Explainer.work_out(edit self, expr: Expr, at: Int) -> Attempt {
   match expr {
-    :literal(text) => @attempt(:sequence(text.char_list().map(char => Expr.range(char, char))), at)
-    :range(low, high) => @one_char(at, char => low <= char <= high)
+    :literal(text) => {
+      chars = text.char_list().map(char => Expr.range(char, char))
+      @attempt(:sequence(chars), at).as_one(:literal(text))
+    }
+    :range(low, high) => @one_char(at, char => low <= char <= high).as_one(:range(low, high))
     :one_of("") => Attempt { end: none }
-    :one_of(chars) => @one_char(at, char => chars.char_list().has(char))
-    :any_char => @one_char(at, _ => true)
+    :one_of(chars) => @one_char(at, char => chars.char_list().has(char)).as_one(:one_of(chars))
+    :any_char => @one_char(at, _ => true).as_one(:any_char)
     :rule(name) => {
       rule = @rules.first_where(each => each.name == name) else panic("the grammar was accepted")
-      @attempt(copy rule.body, at)
+      tried = @attempt(copy rule.body, at)
+      if rule.is_token { tried.as_one(:token(name)) } else { tried }
     }
     :sequence(parts) => {
       var all = Attempt { end: at }
@@ -88,10 +100,14 @@ fn Explainer.next_item(edit self, repetition: Expr, at: Int) -> Attempt {
   var skipped = @attempt(:one_or_more(step), at)
   if skipped.end is some(stop) {
     range = Range { start: at, end: stop }
-    skipped.errors.insert(0, ParseError { range, position: tried.furthest else at })
+    skipped.errors.insert(0, ParseError {
+      range,
+      position: tried.furthest else at,
+      expected: tried.expected,
+    })
   }
 
-  tried.add(skipped)
+  tried.add(Attempt { ..skipped, expected: [] })
   tried
 }
 
@@ -100,9 +116,22 @@ fn Explainer.one_char(self, at: Int, accepts: fn(Char) -> Bool) -> Attempt {
   Attempt { end: if accepts(char) { at + size } else { none }, furthest: at }
 }
 
+// For a terminal or a token, inside which nothing counts.
+fn Attempt.as_one(self, take own: Expected) -> Attempt {
+  has_failed_on_text = @end is none and @furthest is not none
+  Attempt { ..self, expected: if has_failed_on_text { [own] } else { [] } }
+}
+
 // Adds whatever was tried next.
 fn Attempt.add(edit self, next: Attempt) {
   @end = next.end
   if next.end is none { @errors.clear() } else { @errors += next.errors }
-  if (next.furthest else -1) > (@furthest else -1) { @furthest = next.furthest }
+  if (next.furthest else -1) > (@furthest else -1) {
+    @furthest = next.furthest
+    @expected.clear()
+  }
+
+  if next.furthest == @furthest {
+    for each in next.expected { @expected.push_unique(each) }
+  }
 }

@@ -67,7 +67,7 @@ pub fn random_nested_rules(edit rng: Rng) -> List<Rule> {
   }
 }
 
-// Returns rules that are accepted as a grammar, and that usually have recovering lists.
+// Returns rules that are accepted as a grammar, and that usually have recovering lists and tokens.
 pub fn random_recovering_rules(edit rng: Rng) -> List<Rule> {
   loop {
     var rules = if rng.below(3) == 0 {
@@ -77,6 +77,7 @@ pub fn random_recovering_rules(edit rng: Rng) -> List<Rule> {
     }
 
     rules = with_lists(edit rng, rules)
+    for edit rule in rules { rule.is_token = rng.below(5) == 0 }
     if rng.below(2) == 0 {
       skip = if rng.below(2) == 0 { random_expr(edit rng, 1) } else { Expr.rule("q") }
       rules[0].body = :recovering_list(random_expr(edit rng, 2), :choice([]), skip)

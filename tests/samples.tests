@@ -38,7 +38,7 @@ pub fn set_rules() -> List<Rule> {
     ("block", :sequence([:literal("\{"), inside, :literal("}")])),
     ("name", :one_or_more(:range('a', 'z'))),
     ("number", :one_or_more(:range('0', '9'))),
-  ])
+  ]).map(rule => Rule { ..rule, is_token: rule.name == "name" or rule.name == "number" })
 }
 
 pub fn sets() -> Grammar { Grammar.new(set_rules()) }
