@@ -143,3 +143,20 @@ test "a choice can be far longer than the native stack is deep" {
   expect expected_by(:choice(words.map(word => Expr.literal(word))), "a")
     == words.map(word => Expected.literal(word))
 }
+
+test "an error prints as a sentence" {
+  expect "{error(7, 10, 9, a_value)}" == `expected number or "{" at byte 9`
+  expect "{error(0, 1, 0, a_name)}" == "expected name at byte 0"
+  expect "{error(1, 1, 1, [])}" == "syntax error at byte 1"
+  expect "{error(4, 4, 4, [:range('0', '9'), :one_of("+-"), :any_char, :end_of_text])}"
+    == `expected [0-9], one of "+-", any character or end of text at byte 4`
+}
+
+test "what it expects is escaped" {
+  expect "{error(0, 0, 0, [:literal("é\"\\\n"), :range('\u{0}', ']'), :token("a\u{2028}b")])}"
+    == `expected "é\"\\\n", [\u{0}-\]] or a\u{2028}b at byte 0`
+}
+
+test "so any error prints as one line" (any_error: ParseError) {
+  expect not "{any_error}".char_list().any(char => char.is_unsafe_to_print())
+}
