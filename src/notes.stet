@@ -1,5 +1,6 @@
 // Remembers what was expected in each attempt that has been gone over, so that it's only gone over
-// once however many others lead to it.
+// once however many others lead to it. Like a result, a note lasts until an edit to what it
+// examined.
 
 import ./entries { Entry }
 import ./expected { Expected }
@@ -7,6 +8,7 @@ import ./gist { Gist }
 import ./marks { LevelKeys }
 import ./memo { BlockSize, Memo }
 import ./outcome { Outcome }
+import ./splice { Splice }
 
 // An operation, and where in the text it was tried.
 pub data Goal { op: Size, at: Size }
@@ -22,6 +24,8 @@ pub type Notes { memo: Memo, all: Set<Note> = Set() }
 pub fn Notes.new(text_size: Size, block_size: BlockSize) -> Notes {
   Notes { memo: Memo.new(text_size, block_size, LevelKeys.new(0, 0)) }
 }
+
+pub fn Notes.apply_all(edit self, splices: [Splice]) { @memo.apply_all(splices) }
 
 // Returns a goal's result, and passes what it expected at `target` to `use`.
 pub fn Notes.get(edit self, goal: Goal, target: Size, use: fn([Expected])) -> Gist? {

@@ -16,17 +16,23 @@ import ./numbering {
   after_all, all_after, has_all, id_names_one_node, only_gains, survivors_are_numbered,
 }
 import ./outcome { Outcome }
-import ./replay { Pass, Replay }
+import ./replay { Replay, Search }
 import ./splice { Splice }
 import ./stored { Stored, first_tree }
-import ./tree { Range, SyntaxError, Top, Tree }
+import ./tree { Node, Range, SyntaxError, Top, Tree }
 import ./truth { Input, spans_of }
 import ./update { Update, Work }
 
 // This is also how long a stretch is, so changing it would change the counts of work.
 const usual_block_size = 2048
 
-pub type Parser { grammar: Grammar, pub readonly text: Text, machine: Machine, outcome: Outcome }
+pub type Parser {
+  grammar: Grammar,
+  pub readonly text: Text,
+  machine: Machine,
+  outcome: Outcome,
+  notes: Notes? = none,  // There are none until it's asked about an error.
+}
   // Whatever edits led to this text, the outcome is that of a fresh parse, and nothing is stale.
   claim input_of(@grammar, @text).meaning_of(@outcome.fact(0, 0)) == fresh_parse(@grammar, @text)
   claim @machine.is_sound(input_of(@grammar, @text)) and @machine.builder.nodes() == []
@@ -110,6 +116,7 @@ pub fn Parser.apply(edit self, edits: [Edit]) -> Update fails EditError {
   remembered = @machine.memo.result_count
   splices = edits.map(change => change.splice())
   @machine.memo.apply_all(splices)
+  if edit @notes is some(notes) { notes.apply_all(splices) }
   @machine.known = proof_only(all_after(@machine.known, splices))
   proof {
     prove splices == splices_of(edits)
@@ -178,33 +185,47 @@ pub fn Parser.tree(self) -> Tree {
 }
 
 // Lists the current text's errors. There's one for each error node, in the text's order with
-// parents first, or just one if the text has no tree.
+// parents first, or just one if the text has no tree. This only changes what the next list can
+// reuse.
 pub fn Parser.errors(edit self) -> List<ParseError> {
-  root = @tree().root() catch error { return [@error_without_tree(error.at)] }
-  if @grammar.list_items.value.is_empty() { return [] }
+  tree = @tree()
+  nodes = if @grammar.list_items.value.is_empty() { List<Node>() } else { tree.error_nodes() }
+  if tree.top is :root(_) and nodes.is_empty() { return [] }
 
   replay = replay_of(@grammar, @text)
+  var search = Search { notes: @notes.take() else Notes.new(@text.size, @machine.memo.block_size) }
   var errors = List<ParseError>()
-  var pass = Pass { notes: Notes.new(@text.size, @machine.memo.block_size) }
-  for node in root.error_nodes() {
-    range = node.range()
-    list = node.name().list else panic("it's an error node")
-    item = Goal { op: @grammar.list_items.value[list], at: range.start }
-    examined = replay.result_of(item, edit @machine.memo, edit pass).examined
-    position = char_start(@text, range.start + max(0, examined - 1))
-    expected = replay.expected_by(item, position, edit @machine.memo, edit pass)
-    errors.push(ParseError { range, position, expected })
+  for node in nodes {
+    item = @grammar.list_items.value[node.name().list else panic("it's an error node")]
+    errors.push(error_of(node.range(), item, replay, edit @machine.memo, edit search))
   }
 
+  if tree.top is :error(SyntaxError { at }) {
+    var expected = replay.expected_by(Goal { op: 0, at: 0 }, at, edit @machine.memo, edit search)
+    if @outcome.is_match and @outcome.size == at { expected.push(:end_of_text) }
+    errors.push(ParseError { range: Range { start: at, end: at }, position: at, expected })
+  }
+
+  @notes = search.notes
   errors
 }
 
-fn Parser.error_without_tree(edit self, position: Size) -> ParseError {
-  replay = replay_of(@grammar, @text)
-  var pass = Pass { notes: Notes.new(@text.size, @machine.memo.block_size) }
-  var expected = replay.expected_by(Goal { op: 0, at: 0 }, position, edit @machine.memo, edit pass)
-  if @outcome.is_match and @outcome.size == position { expected.push(:end_of_text) }
-  ParseError { range: Range { start: position, end: position }, position, expected }
+// For an error node, and the item of the list that made it.
+fn error_of(
+  range: Range,
+  item: Size,
+  replay: Replay,
+  edit memo: Memo,
+  edit search: Search,
+) -> ParseError {
+  goal = Goal { op: item, at: range.start }
+  examined = replay.result_of(goal, edit memo, edit search).examined
+  position = char_start(replay.text, range.start + max(0, examined - 1))
+  ParseError {
+    range,
+    position,
+    expected: replay.expected_by(goal, position, edit memo, edit search),
+  }
 }
 
 fn replay_of(grammar: Grammar, text: Str) -> Replay {

@@ -12,12 +12,12 @@ import ./shorts { mismatch }
 import ./terminals
 
 // The roles are by operation.
-pub data Replay { program: read Program, automaton: read Automaton, roles: [Role], text: [u8] }
+pub data Replay { program: read Program, automaton: read Automaton, roles: [Role], text: Str }
 
-// What one pass over a goal has found. It never enters a rule, since the text can nest to any
-// depth. If it needs a note that's missing, it adds that goal to `pending`, and has to be made
-// again.
-pub data Pass { notes: Notes, expected: Set<Expected> = Set(), pending: List<Goal> = [] }
+// `expected` is what the latest pass over a goal has found. A pass never enters a rule, since the
+// text can nest to any depth. If it needs a note that's missing, it adds that goal to `pending`,
+// and is made again afterward.
+pub data Search { notes: Notes, expected: Set<Expected> = Set(), pending: List<Goal> = [] }
 
 // Whether an attempt examined the target. No attempt that's gone over examined anything after it.
 fn reaches(at: Int, examined: Int, target: Size?) -> Bool {
@@ -25,8 +25,8 @@ fn reaches(at: Int, examined: Int, target: Size?) -> Bool {
 }
 
 // Returns a goal's result.
-pub fn Replay.result_of(self, goal: Goal, edit memo: Memo, edit pass: Pass) -> Gist {
-  @attempt(goal.op, goal.at, none, edit memo, edit pass)
+pub fn Replay.result_of(self, goal: Goal, edit memo: Memo, edit search: Search) -> Gist {
+  @attempt(goal.op, goal.at, none, edit memo, edit search)
 }
 
 // Returns what a goal expected at the last character that it examined, which starts at `target`.
@@ -35,30 +35,30 @@ pub fn Replay.expected_by(
   whole: Goal,
   target: Size,
   edit memo: Memo,
-  edit pass: Pass,
+  edit search: Search,
 ) -> List<Expected> {
-  if not reaches(whole.at, @result_of(whole, edit memo, edit pass).examined, target) { return [] }
+  if not reaches(whole.at, @result_of(whole, edit memo, edit search).examined, target) { return [] }
 
-  pass.pending.push(whole)
-  while pass.pending.last() is some(goal) {
-    if pass.notes.get(goal, target, _ => {}) is none {
-      count = pass.pending.size
-      pass.expected.clear()
-      gist = @attempt(goal.op, goal.at, target, edit memo, edit pass)
-      if pass.pending.size > count { continue }
-      pass.notes.put(goal, target, gist, pass.expected.keys())
+  search.pending.push(whole)
+  while search.pending.last() is some(goal) {
+    if search.notes.get(goal, target, _ => {}) is none {
+      count = search.pending.size
+      search.expected.clear()
+      gist = @attempt(goal.op, goal.at, target, edit memo, edit search)
+      if search.pending.size > count { continue }
+      search.notes.put(goal, target, gist, search.expected.keys())
     }
 
-    _ = pass.pending.pop()
+    _ = search.pending.pop()
   }
 
-  pass.expected.clear()
-  _ = pass.add_noted(whole, target) else panic("the whole attempt was the last to get a note")
-  pass.expected.keys()
+  search.expected.clear()
+  _ = search.add_noted(whole, target) else panic("the whole attempt was the last to get a note")
+  search.expected.keys()
 }
 
 // Adds what a goal expected, and returns its result, if it has a note.
-fn Pass.add_noted(edit self, goal: Goal, target: Size) -> Gist? {
+fn Search.add_noted(edit self, goal: Goal, target: Size) -> Gist? {
   gist = @notes.get(goal, target, all => @expected.extend(all))
   if gist is none { @pending.push(goal) }
   gist
@@ -72,17 +72,17 @@ fn Replay.attempt(
   start: Size,
   target: Size?,
   edit memo: Memo,
-  edit pass: Pass,
+  edit search: Search,
 ) -> Gist {
   var done = Gist.empty(0)
   loop {
     at = start + done.size
     if target is not none and @roles[op] is not :plain {
-      tried = @attempt(op, at, none, edit memo, edit pass)
+      tried = @attempt(op, at, none, edit memo, edit search)
       if @roles[op] is :expects(own)
           and not tried.is_match
           and reaches(at, tried.examined, target) {
-        pass.expected.add(own)
+        search.expected.add(own)
       }
 
       return done.then(tried)
@@ -92,25 +92,25 @@ fn Replay.attempt(
       :literal(text) => return done.then(Gist.of_reading(terminals.match_literal(text, @text, at)))
       :char_in(ranges) => return done.then(Gist.of_reading(terminals.match_char(ranges, @text, at)))
       :sequence(first, rest) => {
-        done = done.then(@attempt(first, at, target, edit memo, edit pass))
+        done = done.then(@attempt(first, at, target, edit memo, edit search))
         if not done.is_match { return done }
         op = rest
       }
       :choice(first, other) => {
-        tried = @attempt(first, at, target, edit memo, edit pass)
+        tried = @attempt(first, at, target, edit memo, edit search)
         if tried.is_match { return done.then(tried) }
         done = done.then(Gist.empty(tried.examined))
         op = other
       }
-      :repeat(item) => return done.then(@repeat(op, item, at, target, edit memo, edit pass))
+      :repeat(item) => return done.then(@repeat(op, item, at, target, edit memo, edit search))
       :unless(inner) => {
-        tried = @attempt(inner, at, target, edit memo, edit pass)
+        tried = @attempt(inner, at, target, edit memo, edit search)
         return done.then(Gist { is_match: not tried.is_match, size: 0, examined: tried.examined })
       }
       :rule(body, _) => {
         tried = @recall(op, at, edit memo)
         if target is some(char) and reaches(at, tried.examined, target) {
-          _ = pass.add_noted(Goal { op: body, at }, char)
+          _ = search.add_noted(Goal { op: body, at }, char)
         }
 
         return done.then(tried)
@@ -126,7 +126,7 @@ fn Replay.repeat(
   start: Size,
   target: Size?,
   edit memo: Memo,
-  edit pass: Pass,
+  edit search: Search,
 ) -> Gist {
   var done = Gist.empty(0)
   loop {
@@ -136,14 +136,14 @@ fn Replay.repeat(
       continue
     }
 
-    next = @attempt(item, at, target, edit memo, edit pass)
+    next = @attempt(item, at, target, edit memo, edit search)
     if not next.is_match { return done.then(Gist.empty(next.examined)) }
     done = done.then(next)
 
     // If many items reach the target, as unclosed brackets do, each may hold all the later ones.
     if target is some(char)
         and reaches(at, next.examined, target)
-        and pass.add_noted(Goal { op, at: at + next.size }, char) is some(rest) {
+        and search.add_noted(Goal { op, at: at + next.size }, char) is some(rest) {
       return done.then(rest)
     }
   }

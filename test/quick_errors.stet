@@ -8,11 +8,20 @@ const max_tries = 3   // A busy machine can spoil one.
 const set_count = 1_250_000
 
 // The keys are typed at `first_key`, and then each `step` bytes further on.
-data Case { title: Str, rules: List<Rule>, text: Text, key: Str, first_key: Int, step: Int = 0 }
+data Case {
+  title: Str,
+  rules: List<Rule>,
+  text: Text,
+  key: Str,
+  first_key: Int,
+  step: Int = 0,
+  is_listed_first: Bool = false,
+}
 
 fn main() -> u8 {
   check_unclosed_block()
-  verdicts = cases().map(case => is_quick(case)) + [is_deep_nest_quick(), are_many_errors_quick()]
+  verdicts = cases().map(case => is_quick(case))
+    + [is_deep_nest_quick(), is_deep_nest_quick_to_extend(), are_many_errors_quick()]
   if verdicts.has(false) { 1 } else { 0 }
 }
 
@@ -112,15 +121,16 @@ fn is_quick(case: Case) -> Bool {
   for _ in 0..max_tries {
     started = Clock.monotonic()
     var parser = Parser.new(grammar, case.text)
-    parsed = Clock.monotonic()
+    fresh = Clock.monotonic() - started
 
-    var errors = List<ParseError>()
+    var errors = if case.is_listed_first { parser.errors() } else { List<ParseError>() }
+    opened = Clock.monotonic()
     for typed in 0..key_count {
       _ = parser.apply([Edit.insert(case.first_key + typed * case.step, case.key)])
       errors = parser.errors()
     }
 
-    (fresh, typing) = (parsed - started, Clock.monotonic() - parsed)
+    typing = Clock.monotonic() - opened
     Console.print("{case.title}: {fresh.ms()} ms to parse, and {typing.ms()} ms to type and list")
     var anew = Parser.new(grammar, parser.text)
     if errors.is_empty() or errors != anew.errors() {
@@ -151,6 +161,18 @@ fn first_times(title: Str, rules: [Rule], text: Str, error_count: Int) -> (Durat
 fn is_deep_nest_quick() -> Bool {
   (parse, list) = first_times("100,000 open brackets", nest_rules(), "(".repeat(100_000), 1)
   parse + list < 500ms
+}
+
+// Every bracket's attempt examined the end, but a key at the front only discards the newest.
+fn is_deep_nest_quick_to_extend() -> Bool {
+  is_quick(Case {
+    title: "a million open brackets, once they've been listed",
+    rules: nest_rules(),
+    text: "(".repeat(1_000_000),
+    key: "(",
+    first_key: 0,
+    is_listed_first: true,
+  })
 }
 
 // Each of these errors' attempts holds all the later ones.

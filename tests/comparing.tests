@@ -70,6 +70,7 @@ pub type Watched {
   model: Model,
   id_pairs: IdPairs = IdPairs {},
   rows: List<Row> = [],
+  pub asks_for_errors: Bool = true,
 }
 
 pub fn Watched.new(rules: [Rule], text: Str, block_size: Int) -> Watched {
@@ -87,7 +88,15 @@ fn Watched.expect_the_models_tree(edit self) {
   if @model.error_at is some(at) { expect @parser.tree().root() fails error and error.at == at }
 
   // The model is never asked, so its ids and counts show that asking changes none.
-  expect @parser.errors() == explaining.errors_of(@rules, @model.text)
+  if @asks_for_errors { @expect_the_models_errors() }
+}
+
+// No test gives this a rule of its own named error.
+fn Watched.expect_the_models_errors(edit self) {
+  errors = @parser.errors()
+  is_clean = @model.error_at is none and not @rows.any(row => row.rule == "error")
+  expect errors.is_empty() == is_clean
+  if not is_clean { expect errors == explaining.errors_of(@rules, @model.text) }
 }
 
 pub fn Watched.apply(edit self, edits: [Edit]) -> Update {
@@ -126,6 +135,17 @@ test "a series of edits has the same effects as in the model" (seed: u64) {
   var rng = random.new(seed)
   var watched = Watched.new(random_rules(edit rng), random_text(edit rng, 24), each(1, 4, 1000))
   for _ in 0..12 {
+    _ = watched.apply(random_edits(edit rng, watched.parser.text))
+    watched.expect_a_fresh_tree()
+  }
+}
+
+test "so it has if the errors are only asked for now and then" (seed: u64) {
+  var rng = random.new(seed)
+  rules = random_recovering_rules(edit rng)
+  var watched = Watched.new(rules, random_text(edit rng, 24), each(1, 4, 1000))
+  for _ in 0..12 {
+    watched.asks_for_errors = rng.below(3) == 0
     _ = watched.apply(random_edits(edit rng, watched.parser.text))
     watched.expect_a_fresh_tree()
   }
