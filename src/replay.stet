@@ -104,8 +104,14 @@ fn Replay.attempt(
       }
       :repeat(item) => return done.then(@repeat(op, item, at, target, edit memo, edit search))
       :unless(inner) => {
-        tried = @attempt(inner, at, target, edit memo, edit search)
-        return done.then(Gist { is_match: not tried.is_match, size: 0, examined: tried.examined })
+        // A "followed by" is two of these, and they only get one call.
+        var operand = inner, wants_match = false
+        if @program.ops[inner] is :unless(wanted) and @roles[inner] is :plain {
+          (operand, wants_match) = (wanted, true)
+        }
+
+        Gist { is_match, examined, .. } = @attempt(operand, at, target, edit memo, edit search)
+        return done.then(Gist { is_match: is_match == wants_match, size: 0, examined })
       }
       :rule(body, _) => {
         tried = @recall(op, at, edit memo)
