@@ -4,13 +4,19 @@ part proofs/expressions
 
 import ./grammar { Expr }
 import ./meaning as definition {
-  Meaning, char_meaning, literal_meaning, matched, meaning, mismatched,
+  Meaning, Span, moved, char_meaning, literal_meaning, matched, meaning, mismatched,
 }
 import ./plan { Trial }
 import ./program { CharRange, Op, Program }
 
-// A text, and what each named rule does in it. That's what its operation in the program does.
+// A text, and what each named rule does in it. That's what its operation in the program does. The
+// names are the caller's, and every error node's rule is the one after the last of them.
 pub spec data Context { program: Program, names: List<Text>, text: List<u8> }
+
+// What an operation does, without telling one list's error nodes from another's.
+pub spec fn Context.run(self, op: Int, at: Int) -> Meaning {
+  with_rules_up_to(meaning(@program, op, @text, at), @names.size)
+}
 
 pub spec fn Context.attempt(self, expr: Expr, at: Int) -> Meaning {
   decreases (2 * weight(expr), 0)
@@ -20,7 +26,7 @@ pub spec fn Context.attempt(self, expr: Expr, at: Int) -> Meaning {
     :range(low, high) => char_meaning([CharRange { low, high }], @text, at)
     :one_of(chars) => char_meaning(single_chars(chars), @text, at)
     :any_char => char_meaning([CharRange { low: '\u{0}', high: '\u{10FFFF}' }], @text, at)
-    :rule(name) => meaning(@program, @names.find(name) else -1, @text, at)
+    :rule(name) => @run(@names.find(name) else -1, at)
     :sequence(parts) => @all_of(parts, 0, at)
     :choice(options) => @first_of(options, 0, at)
     :optional(inner) => {
@@ -49,7 +55,7 @@ pub spec fn error_body(item: Expr, end: Expr, skip: Expr) -> Expr {
   ]))
 }
 
-// This is `(item / error)*`. An error node's rule is the one after the last that has a name.
+// This is `(item / error)*`.
 spec fn Context.list_of(self, item: Expr, error: Expr, at: Int) -> Meaning {
   decreases (2 * max(weight(item), weight(error)) + 1, max(0, @text.size - at))
 
@@ -110,8 +116,8 @@ pub spec fn means(program: Program, names: [Text], expr: Expr, op: Int) -> Bool 
 
   every trial: Trial {
     if trial.is_valid() {
-      trial.of(program, op)
-        == Context { program, names, text: trial.text }.attempt(expr, trial.point.at)
+      context_of(program, names, trial).run(op, trial.point.at)
+        == context_of(program, names, trial).attempt(expr, trial.point.at)
     }
   }
 }

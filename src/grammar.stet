@@ -2,7 +2,10 @@
 
 import ./automaton { Automaton, are_rules_first }
 import ./expected { Role }
-import ./expressions { Chain, built_op_is_right, chain_goes_on, is_built_for, means, means_chain }
+import ./expressions {
+  Chain, built_op_is_right, chain_goes_on, error_body, error_body_is_right, is_built_for,
+  is_error_rule, means, means_chain,
+}
 import ./levels { Setting }
 import ./name { Name, error_name }
 import ./program { CharRange, Op, Program }
@@ -64,7 +67,7 @@ pub type Grammar {
 }
   // Its tables do what its operations do, and a name tells which rule made a node.
   claim @automaton.runs(@program.value, @names.value) and are_distinct(@names.value)
-  claim @program.ops.first() is some(:rule(_, true))
+  claim @program.ops.first() is some(:rule(_, true)) and @names.value.first()?.list is none
 
 pub spec fn are_distinct(names: [Name]) -> Bool {
   every index, name in names { names.find(name) == index }
@@ -93,7 +96,11 @@ pub fn Grammar.new(rules: [Rule]) -> Grammar fails GrammarError {
 
   // The rule that each operation is in. The lists' error rules come just after the caller's.
   var owners = List.filled_by(rules.size, index => index)
-  for index, rule in rules { owners.grow_by(list_count(rule.body), index) }
+  for index, rule in rules {
+    invariant owners.size >= rules.size
+
+    owners.grow_by(list_count(rule.body), index)
+  }
 
   // Each rule's place is held for it, so that a body can refer to a later rule.
   own_names = rules.map(rule => rule.name)
@@ -103,12 +110,13 @@ pub fn Grammar.new(rules: [Rule]) -> Grammar fails GrammarError {
     roles: rules.map(role_of_rule) + List.filled_by(names.size - rules.size, _ => Role.silent),
     rule_ops: positions_of(own_names),
     names: proof_only(own_names),
-    rule_count: proof_only(names.size),
+    rule_count: names.size,
   }
 
   if names.size > rules.size and own_names.has(error_name) { fail :duplicate_rule(error_name) }
 
   for index, rule in rules {
+    invariant builder.names == own_names and builder.rule_count == names.size
     invariant every done in 0..index {
       builder.ops[done] is :rule(body, makes_node)
         and makes_node != rules[done].is_hidden
@@ -209,7 +217,7 @@ type Builder {
   error_bodies: List<Size> = [],  // This and the next are by list.
   list_items: List<Size> = [],
   names: ProofOnly<List<Text>>,
-  rule_count: ProofOnly<Int>,
+  rule_count: Size,
 }
   claim every name, op in @rule_ops { @names.find(name) == op }
   claim @rule_ops.size == @names.size <= @rule_count and are_rules_first(@ops, @rule_count)
@@ -225,8 +233,24 @@ spec fn Builder.is_part_of(self, program: Program) -> Bool {
 
 // Puts each error rule in the place that was held for it.
 fn Builder.finished_ops(self) -> List<Op> {
+  require @rule_ops.size + @error_bodies.size == @rule_count
+  claim result[..@names.size] == @ops[..@names.size] and are_rules_first(result, @rule_count)
+  claim every program: Program {
+    if program.ops == result { @is_part_of(program) }
+  }
+
   var ops = copy @ops
-  for list, body in @error_bodies { ops[@rule_ops.size + list] = :rule(body, true) }
+  for list, body in @error_bodies {
+    invariant ops.size == @ops.size and every op in 0..ops.size {
+      if 0 <= op - @names.size < list {
+        ops[op] == :rule(@error_bodies[op - @names.size], true)
+      } else {
+        ops[op] == @ops[op]
+      }
+    }
+
+    ops[@rule_ops.size + list] = :rule(body, true)
+  }
 
   ops
 }
@@ -305,8 +329,13 @@ fn Builder.add_ops(edit self, expr: Expr, setting: Setting) -> Size fails Gramma
     :not_followed_by(inner) => :unless(@add_expr(inner, setting.of_part()))
     :recovering_list(item, end, skip) => {
       // The error rule repeats all three, so each is like the item of a nested repetition.
-      item_op = @add_expr(item, :inner_item)
-      error = @add_error_rule(item_op, @add_expr(end, :inner_item), @add_expr(skip, :inner_item))
+      (item_op, end_op) = (@add_expr(item, :inner_item), @add_expr(end, :inner_item))
+      error = @add_error_rule(
+        item_op,
+        end_op,
+        @add_expr(skip, :inner_item),
+        proof_only(ListParts { item, end, skip }),
+      )
       :repeat(@add(:choice(item_op, error)))
     }
   }
@@ -314,17 +343,42 @@ fn Builder.add_ops(edit self, expr: Expr, setting: Setting) -> Size fails Gramma
   @add(op, role_of(expr))
 }
 
+spec data ListParts { item: Expr, end: Expr, skip: Expr }
+
 fn any_char() -> Op { :char_in([CharRange { low: '\u{0}', high: '\u{10FFFF}' }]) }
 
 // Adds `error = (!item !end (skip / .))+`. It shares the list's item, since a copy would double the
 // grammar's size for each list that's nested.
-fn Builder.add_error_rule(edit self, item: Size, end: Size, skip: Size) -> Size {
+fn Builder.add_error_rule(
+  edit self,
+  item: Size,
+  end: Size,
+  skip: Size,
+  parts: ProofOnly<ListParts>,
+) -> Size {
+  spec error = error_body(parts.item, parts.end, parts.skip)
+
+  proved require @has_op_for(parts.item, item)
+    and @has_op_for(parts.end, end)
+    and @has_op_for(parts.skip, skip)
+  claim @extends(old self) and every program: Program {
+    if @is_part_of(program) { is_error_rule(program, @names, error, result) }
+  }
+
   bad_text = @add(:choice(skip, @add(any_char())))
   unless_end = @add(:sequence(@add(:unless(end)), bad_text))
   step = @add(:sequence(@add(:unless(item)), unless_end))
   body = @add(:sequence(step, @add(:repeat(step))))
   @error_bodies.push(body)
   @list_items.push(item)
+  prove every program: Program {
+    if @is_part_of(program) { means(program, @names, error, body) }
+  } by {
+    if @is_part_of(program) {
+      error_body_is_right(program, @names, parts.item, parts.end, parts.skip, body)
+    }
+  }
+
   @rule_ops.size + @error_bodies.size - 1
 }
 
