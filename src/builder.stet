@@ -3,6 +3,7 @@
 
 import ./draft { Draft, Trail, trail_splits }
 import ./forest { Cell, Forest, Names, Piece, are_apart, in_node, nodes_of, parts_end_by }
+import ./name { has_lists }
 import ./sheet { Sheet }
 import ./stored { Stored, end_by, shift_splits, shifted }
 
@@ -94,8 +95,7 @@ pub fn Builder.new(take names: Names) -> Builder {
   claim identical(result.names, names) and result.nodes() == [] and result.last_id == 0
   claim result.pages == [] and result.draft.sheet.contents == [[]]
 
-  has_lists = names.value.any(name => name.is_error())
-  Builder { draft: Draft.new(proof_only(names.value)), names, has_lists }
+  Builder { draft: Draft.new(proof_only(names.value)), has_lists: has_lists(names.value), names }
 }
 
 pub inline fn Builder.rewind(edit self, mark: Mark) {

@@ -47,7 +47,67 @@ pub type Role =
 
 // Leaves out each item that has come before.
 pub spec fn distinct(all: [Expected]) -> [Expected] {
+  claim every each: Expected { result.has(each) == all.has(each) }
+
   last = all.last() else return []
   earlier = distinct(all[..all.size - 1])
   if earlier.has(last) { earlier } else { earlier + [last] }
+}
+
+// Collects what has failed, each once. `all` has every failure.
+pub type Expectations {
+  set: Set<Expected> = Set(),
+  pub readonly all: ProofOnly<List<Expected>> = proof_only([]),
+}
+  claim @set.keys() == distinct(@all)
+
+pub fn Expectations.new() -> Expectations {
+  claim result.all == []
+
+  Expectations {}
+}
+
+pub fn Expectations.list(self) -> List<Expected> {
+  claim result == distinct(@all)
+
+  @set.keys()
+}
+
+pub fn Expectations.clear(edit self) {
+  claim @all == []
+
+  @set.clear()
+  @all = proof_only([])
+}
+
+pub fn Expectations.add(edit self, expected: Expected) {
+  claim @all == old @all + [expected]
+
+  @set.add(expected)
+  @all = proof_only(@all + [expected])
+}
+
+pub fn Expectations.add_all(edit self, more: [Expected], failures: ProofOnly<List<Expected>>) {
+  proved require more == distinct(failures)
+  claim @all == old @all + failures
+
+  for done, expected in more {
+    invariant @all == old @all + more[..done]
+
+    @add(expected)
+  }
+
+  proof repeats_add_nothing(old @all, failures)
+  @all = proof_only(old @all + failures)
+}
+
+proof fn repeats_add_nothing(first: [Expected], second: [Expected]) {
+  decreases second.size
+  claim distinct(first + distinct(second)) == distinct(first + second)
+
+  if second.last() is some(last) {
+    earlier = second[..second.size - 1]
+    repeats_add_nothing(first, earlier)
+    prove first + second == first + earlier + [last]
+  }
 }

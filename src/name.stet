@@ -7,3 +7,5 @@ pub const error_name = "error"
 pub data Name { text: Text, list: Size? = none }
 
 pub fn Name.is_error(self) -> Bool { @list is not none }
+
+pub fn has_lists(names: [Name]) -> Bool { names.any(name => name.is_error()) }

@@ -5,12 +5,15 @@ part proofs/parser
 import ./builder { Builder }
 import ./edits as text_edits { Edit, EditError, edited, splices_of }
 import ./errors { ParseError }
+import ./expected { Expected, distinct }
+import ./failures { Scene }
 import ./forest { Forest, Names, nodes_in }
 import ./grammar { Grammar }
 import ./ledger { Fact, Ledger }
 import ./machine { Machine }
-import ./meaning as definition { Meaning }
+import ./meaning as definition { Meaning, Span }
 import ./memo { BlockSize, Memo }
+import ./name { Name, has_lists }
 import ./notes { Goal, Notes }
 import ./numbering {
   after_all, all_after, has_all, id_names_one_node, only_gains, survivors_are_numbered,
@@ -18,8 +21,8 @@ import ./numbering {
 import ./outcome { Outcome }
 import ./replay { Replay, Search }
 import ./splice { Splice }
-import ./stored { Stored, first_tree }
-import ./tree { Node, Range, SyntaxError, Top, Tree }
+import ./stored { Stored, errors_in, first_tree }
+import ./tree { Node, Range, SyntaxError, Top, Tree, heads_of }
 import ./truth { Input, spans_of }
 import ./update { Update, Work }
 
@@ -37,6 +40,7 @@ pub type Parser {
   claim input_of(@grammar, @text).meaning_of(@outcome.fact(0, 0)) == fresh_parse(@grammar, @text)
   claim @machine.is_sound(input_of(@grammar, @text)) and @machine.builder.nodes() == []
   claim has_all(@machine.known, nodes_in(@outcome.nodes))
+  claim if @notes is some(notes) { notes.are_true(scene_of(@grammar, @text)) }
 
 spec fn input_of(grammar: Grammar, text: Str) -> Input {
   Input {
@@ -45,6 +49,10 @@ spec fn input_of(grammar: Grammar, text: Str) -> Input {
     automaton: grammar.automaton.value,
     text: text.bytes,
   }
+}
+
+spec fn scene_of(grammar: Grammar, text: Str) -> Scene {
+  Scene { program: grammar.program.value, roles: grammar.roles.value, text: text.bytes }
 }
 
 spec fn fresh_parse(grammar: Grammar, text: Str) -> Meaning {
@@ -116,7 +124,10 @@ pub fn Parser.apply(edit self, edits: [Edit]) -> Update fails EditError {
   remembered = @machine.memo.result_count
   splices = edits.map(change => change.splice())
   @machine.memo.apply_all(splices)
-  if edit @notes is some(notes) { notes.apply_all(splices) }
+  if edit @notes is some(notes) {
+    notes.apply_all(edits, proof_only(scene_of(@grammar, old @text)))
+  }
+
   @machine.known = proof_only(all_after(@machine.known, splices))
   proof {
     prove splices == splices_of(edits)
@@ -188,53 +199,134 @@ pub fn Parser.tree(self) -> Tree {
 // parents first, or just one if the text has no tree. This only changes what the next list can
 // reuse.
 pub fn Parser.errors(edit self) -> List<ParseError> {
-  tree = @tree()
-  nodes = if @grammar.list_items.value.is_empty() { List<Node>() } else { tree.error_nodes() }
-  if tree.top is :root(_) and nodes.is_empty() { return [] }
+  spec fresh = fresh_parse(old @grammar, old @text)
+  spec has_tree = fresh.is_match and fresh.size == old @text.size
+  spec skipped = error_spans(old @grammar.names.value, fresh.spans)
 
-  replay = replay_of(@grammar, @text)
-  var search = Search { notes: @notes.take() else Notes.new(@text.size, @machine.memo.block_size) }
-  var errors = List<ParseError>()
-  for node in nodes {
-    item = @grammar.list_items.value[node.name().list else panic("it's an error node")]
-    errors.push(error_of(node.range(), item, replay, edit @machine.memo, edit search))
+  // Skipped text is never hidden.
+  claim result.is_empty() == (has_tree and skipped.size == 0)
+
+  // Whatever edits led to this text, its errors are those of a fresh parse.
+  claim if has_tree {
+    result.size == skipped.size
+      and every index, error in result { is_error_of(error, skipped[index], @grammar, @text) }
+  } else {
+    result.size == 1 and is_error_without_tree(result[0], @grammar, @text)
   }
 
-  if tree.top is :error(SyntaxError { at }) {
+  // Asking leaves the tree, the ids to come and what the parse may reuse as they were.
+  claim identical(@grammar, old @grammar)
+    and @text == old @text
+    and identical(@outcome, old @outcome)
+  claim identical(@machine, Machine { ..old @machine, memo: @machine.memo })
+    and @machine.memo.ledger == old @machine.memo.ledger
+
+  nodes = @error_nodes()
+  top = @tree().top
+  if top is :root(_) and nodes.is_empty() { return [] }
+
+  replay = Replay {
+    program: @grammar.program.value,
+    automaton: @grammar.automaton.value,
+    roles: @grammar.roles.value,
+    text: @text,
+    input: proof_only(input_of(@grammar, @text)),
+    known: @machine.known,
+  }
+
+  var search = Search { notes: @notes.take() else Notes.new(@text.size, @machine.memo.block_size) }
+  errors: List<ParseError> = if top is :error(SyntaxError { at }) {
     var expected = replay.expected_by(Goal { op: 0, at: 0 }, at, edit @machine.memo, edit search)
     if @outcome.is_match and @outcome.size == at { expected.push(:end_of_text) }
-    errors.push(ParseError { range: Range { start: at, end: at }, position: at, expected })
+    [ParseError { range: Range { start: at, end: at }, position: at, expected }]
+  } else {
+    errors_of(nodes, @grammar, replay, edit @machine.memo, edit search)
   }
 
   @notes = search.notes
   errors
 }
 
-// For an error node, and the item of the list that made it.
-fn error_of(
-  range: Range,
-  item: Size,
+spec fn error_spans(names: [Name], spans: [Span]) -> [Span] {
+  spans.filter(span => names.get(span.rule)?.list is not none)
+}
+
+// The attempt is that of the list's item, at the node's start.
+spec fn is_error_of(error: ParseError, node: Span, grammar: Grammar, text: Str) -> Bool {
+  list = grammar.names.value.get(node.rule)?.list else return false
+  item = grammar.list_items.value.get(list) else return false
+  scene = scene_of(grammar, text)
+  (error.range.start, error.range.end) == (node.start, node.end)
+    and is_char_at(
+      text,
+      error.position,
+      node.start + max(0, scene.meaning(item, node.start).examined - 1),
+    )
+    and error.expected == distinct(scene.failures(item, node.start, error.position))
+}
+
+spec fn is_error_without_tree(error: ParseError, grammar: Grammar, text: Str) -> Bool {
+  fresh = fresh_parse(grammar, text)
+  expected = distinct(scene_of(grammar, text).failures(0, 0, error.position))
+  has_stopped_there = fresh.is_match and fresh.size == error.position
+  error.range.start == error.range.end == error.position
+    and is_char_at(text, error.position, max(fresh.size, fresh.examined - 1))
+    and error.expected
+      == if has_stopped_there { expected + [Expected.end_of_text] } else { expected }
+}
+
+fn Parser.error_nodes(self) -> List<Node> {
+  spec fresh = fresh_parse(@grammar, @text)
+  spec names = @grammar.names.value
+
+  claim if fresh.is_match and fresh.size == @text.size {
+    spans_of(names, heads_of(result)) == error_spans(names, fresh.spans)
+      and every node in result { node.nodes()[0].rule is some(name) and names.has(name) }
+  }
+
+  proof definition.meaning_holds_its_spans(@grammar.program.value, 0, @text.bytes, 0)
+  proof errors_are_as_spans(names, nodes_in(@outcome.nodes), fresh.spans)
+  if not has_lists(@grammar.names.value) { return [] }
+
+  root = @tree().root() catch _ { return [] }
+  root.error_nodes()
+}
+
+fn errors_of(
+  nodes: [Node],
+  grammar: Grammar,
   replay: Replay,
   edit memo: Memo,
   edit search: Search,
-) -> ParseError {
-  goal = Goal { op: item, at: range.start }
-  examined = replay.result_of(goal, edit memo, edit search).examined
-  position = char_start(replay.text, range.start + max(0, examined - 1))
-  ParseError {
-    range,
-    position,
-    expected: replay.expected_by(goal, position, edit memo, edit search),
-  }
-}
+) -> List<ParseError> {
+  spec spans = spans_of(grammar.names.value, heads_of(nodes))
 
-fn replay_of(grammar: Grammar, text: Str) -> Replay {
-  Replay {
-    program: grammar.program.value,
-    automaton: grammar.automaton.value,
-    roles: grammar.roles.value,
-    text,
+  proved require replay.can_use(memo) and search.is_sound(replay.scene())
+  proved require replay.scene() == scene_of(grammar, replay.text)
+  proved require every node in nodes {
+    node.nodes()[0].rule is some(name) and grammar.names.value.has(name)
   }
+
+  claim memo.is_like(old memo) and search.is_sound(replay.scene()) and result.size == nodes.size
+  claim every index, error in result { is_error_of(error, spans[index], grammar, replay.text) }
+
+  var errors = List<ParseError>()
+  for done, node in nodes {
+    invariant memo.is_like(old memo) and search.is_sound(replay.scene()) and errors.size == done
+    invariant every index, error in errors {
+      is_error_of(error, spans[index], grammar, replay.text)
+    }
+
+    range = node.range()
+    list = node.name().list else panic("it's an error node")
+    item = Goal { op: grammar.list_items.value[list], at: range.start }
+    examined = replay.result_of(item, edit memo, edit search).examined
+    position = char_start(replay.text, range.start + max(0, examined - 1))
+    expected = replay.expected_by(item, position, edit memo, edit search)
+    errors.push(ParseError { range, position, expected })
+  }
+
+  errors
 }
 
 // There's only a root if the start rule matched the whole text.

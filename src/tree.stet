@@ -54,11 +54,6 @@ internal fn Tree.all_nodes(self) -> List<Node> {
   if root.node_count() == 1 { [root] } else { root.nodes_in(root.range()) }
 }
 
-internal fn Tree.error_nodes(self) -> List<Node> {
-  root = @root() catch _ { return [] }
-  root.error_nodes()
-}
-
 // A match of one rule, at its position in one tree. It's cheap to copy.
 pub type Node {
   piece: Frozen<Piece>,

@@ -27,7 +27,7 @@ pub proof fn result_is_local(
   }
 }
 
-proof fn meaning_is_local(
+pub proof fn meaning_is_local(
   program: Program,
   op: Int,
   text: [u8],
@@ -178,6 +178,7 @@ pub spec fn holds_its_spans(found: Meaning) -> Bool {
   spans = found.spans
   every later in 0..spans.size {
     0 <= spans[later].start < spans[later].end <= found.size
+      and spans[later].rule >= 0
       and later + spans[later].descendants < spans.size
       and every index in 0..later {
         spans[index].start <= spans[later].start

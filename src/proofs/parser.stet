@@ -76,3 +76,9 @@ proof fn survivor_stays_true(
   definition.result_is_local(input.program, op, input.text, fact.at, text, at, found)
   definition.result_holds_its_spans(input.program, op, input.text, fact.at, found)
 }
+
+proof fn errors_are_as_spans(names: [Name], nodes: [Stored], spans: [Span]) {
+  require spans_of(names, nodes) == spans, every span in spans { span.rule >= 0 }
+  claim spans_of(names, errors_in(nodes)) == error_spans(names, spans)
+  claim every node in nodes { node.rule is some(name) and names.has(name) }
+}
