@@ -20,6 +20,11 @@ fn main() -> u8 {
     if verdicts.has(false) { return 1 }
   }
 
+  for depth in [2, 3, 5, 20] {
+    verdicts = List.filled_by(6, _ => is_quick_at_any_size(depth, edit rng, has_lists: true))
+    if verdicts.has(false) { return 1 }
+  }
+
   if is_quick("three kinds of unclosed bracket", markup()) and are_links_quick() { 0 } else { 1 }
 }
 
@@ -62,8 +67,13 @@ fn repeated(item: Expr, needs_one: Bool) -> Expr {
 }
 
 // Draws a nest, and lengthens its text until a parse is long enough to time.
-fn is_quick_at_any_size(depth: Size, edit rng: Rng) -> Bool {
-  levels = [random_innermost(edit rng)] + List.filled_by(depth, _ => random_level(edit rng))
+fn is_quick_at_any_size(depth: Size, edit rng: Rng, has_lists: Bool = false) -> Bool {
+  levels = [random_innermost(edit rng)] + List.filled_by(depth, _ => if has_lists {
+    random_list_level(edit rng)
+  } else {
+    random_level(edit rng)
+  })
+
   pieces = ["a", "aaaaaaaa", "[", "[", "<", " ", "é"]
   phrase = List.filled_by(2 + rng.below(8), _ => pieces[rng.below(pieces.size)]).join("")
 
@@ -107,6 +117,19 @@ fn random_level(edit rng: Rng) -> Expr {
   }
 
   :choice([attempt, :any_char])
+}
+
+// The level before it is the item, the end or the skip of a recovering list that's never closed.
+fn random_list_level(edit rng: Rng) -> Expr {
+  unended = Expr.sequence([:rule("inner"), :literal("!")])
+  list: Expr = match rng.below(4) {
+    0 => :recovering_list(:rule("inner"), :literal("]"), :choice([]))
+    1 => :recovering_list(unended, :literal("]"), :choice([]))
+    2 => :recovering_list(:literal("a"), unended, :choice([]))
+    else => :recovering_list(:literal("a"), :literal("]"), :rule("inner"))
+  }
+
+  :choice([:sequence([:literal("["), list, :literal("]")]), :any_char])
 }
 
 fn keywords() -> List<Rule> {
