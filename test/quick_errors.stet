@@ -106,6 +106,19 @@ fn cases() -> List<Case> {
       step: -50_000,
     },
     Case {
+      title: "an unclosed string, which is very quick to parse",
+      rules: [
+        Rule {
+          name: "file",
+          body: :sequence([:literal("'"), :zero_or_more(:range(' ', '&')), :literal("'")]),
+        },
+      ],
+      text: "'" + "#".repeat(5_000_000),
+      key: "#",
+      first_key: 4_999_000,
+      step: -50_000,
+    },
+    Case {
       title: "an item that isn't a rule",
       rules: [Rule { name: "file", body: :recovering_list(quoted, nothing(), nothing()) }, word],
       text: "'" + letters,
