@@ -43,9 +43,84 @@ the rule has `is_hidden: true`. An empty text that matches still has a root.
 | `:choice([a, b])` | The first alternative that matches |
 | `:optional(a)`, `:zero_or_more(a)`, `:one_or_more(a)` | As many as it can, and it gives none back |
 | `:followed_by(a)`, `:not_followed_by(a)` | No text, where `a` does or doesn't match |
+| `:recovering_list(item, end, skip)` | As many items as it can, and the bad text between them |
 
 `Grammar.new` fails with a `GrammarError` for left recursion, a repetition of something that can be
 empty, an unknown or repeated name, a backward range, or a first rule that's missing or hidden.
+
+## Keeping a tree while the text has errors
+`:recovering_list(item, end, skip)` matches as `(item / error)*` would, where
+`error = (!item !end (skip / .))+` is a rule that makes a node. So it passes over bad text until an
+item matches, `end` matches or the text ends, and it doesn't consume `end`. It passes over whatever
+`skip` matches in one step, so that it doesn't stop inside a block or a string. Use `:choice([])`,
+which never matches, if you have no `end` or no `skip`.
+
+Here's a list of statements, as in `a=1;b={c=2;}`:
+
+```stet
+value = Expr.choice([:sequence([:rule("number"), :literal(";")]), :rule("block")])
+inside = Expr.recovering_list(:rule("set"), :literal("}"), :rule("block"))
+grammar = Grammar.new([
+  Rule { name: "file", body: :recovering_list(:rule("set"), :choice([]), :rule("block")) },
+  Rule { name: "set", body: :sequence([:rule("name"), :literal("="), value]) },
+  Rule { name: "block", body: :sequence([:literal("\{"), inside, :literal("}")]) },
+  Rule { name: "name", body: :one_or_more(:range('a', 'z')), is_token: true },
+  Rule { name: "number", body: :one_or_more(:range('0', '9')), is_token: true },
+])
+
+var parser = Parser.new(grammar, "a=;b=1;")
+Console.print("{parser.tree().root().children()[0]}")  // (error 0..3)
+Console.print("{parser.errors()[0]}")                  // expected number or "{" at byte 2
+```
+
+In a comma-separated list, each item takes its own comma, or else looks ahead for the closer. This
+one allows a comma after the last item:
+
+```stet
+value = Expr.choice([:rule("number"), :rule("array")])
+item = Expr.sequence([value, :choice([:literal(","), :followed_by(:literal("]"))])])
+items = Expr.recovering_list(item, :literal("]"), :rule("array"))
+grammar = Grammar.new([
+  Rule { name: "array", body: :sequence([:literal("["), items, :literal("]")]) },
+  Rule { name: "number", body: :one_or_more(:range('0', '9')), is_token: true },
+])
+
+var parser = Parser.new(grammar, "[1,2?,3]")
+Console.print("{parser.tree().root().children()[1]}")  // (error 3..6)
+Console.print("{parser.errors()[0]}")                  // expected "," or "]" at byte 4
+```
+
+An error node's rule is `error`, and its children are the nodes that `skip` made. It's like any
+other node for ids, replaced nodes and changed ranges. A grammar with a list can't have a rule of its
+own named `error`, and `:rule("error")` never means the built-in one. An `item` or a `skip` that can
+be empty is refused, and so is left recursion through any of the three parts. There's still no tree
+if the first rule doesn't match the whole text.
+
+Recovery has two limits:
+- **An alternative that recovers wins over a later one that would match cleanly.** With
+  `"[" list("a", "]", never) "]" / "[b]"`, the text `[b]` has an error. Put the strict one first.
+- **An unclosed bracket may take a later one's closer.** If you leave out the inner `}` of
+  `a={b={c=1;}d=2;}`, then `b` takes the outer one and holds `d`, and the error is at `a={`.
+
+## The list of errors
+`parser.errors()` has a `ParseError` for each error node, in the text's order with parents first.
+It's empty exactly when there's a tree with no error node. The parser has to be a `var`, since it
+remembers what it found for the next list, but asking changes no later id or count.
+
+| In a `ParseError` | What it is |
+|-|-|
+| `range` | The node's range |
+| `position` | The furthest character examined by the failed attempt of `item` at the node's start, or that start if it examined none |
+| `expected` | What failed on that character in that attempt, each once, in the order first tried |
+
+Each `Expected` is a `:literal`, `:range`, `:one_of` or `:any_char` as you wrote it, a
+`:token(name)` or `:end_of_text`. Nothing counts inside a `:not_followed_by` or an `error`, so there
+may be none. Nothing counts inside a rule that has `is_token: true` either, and it's expected by name
+if it fails having examined that character. That's all that being a token changes.
+
+In any grammar, a text with no tree has exactly one error. It has the `SyntaxError`'s position and an
+empty range there, and the attempt is the first rule's. If that rule matched and stopped just there,
+`:end_of_text` comes last.
 
 ## Edits and updates
 Positions count bytes of UTF-8, and a range doesn't include its end. `parser.apply(edits)` makes each
@@ -94,6 +169,13 @@ Repetitions that are nested in one rule cost about what they do with a hidden ru
 at any depth, since the parser remembers each level as if it were one. With three kinds of bracket,
 28 KB that has 3,000 unclosed ones takes 10 ms, or 90 ms with those rules written out. Levels cost a
 little even where nothing fails, and count toward the 31 and the 256, after your own rules.
+Each recovering list counts as one more rule.
+
+With a few errors in 5 MB of those statements, a keystroke and the list of errors together take 0.3
+to 0.8 ms, against 200 ms for a fresh parse, even if a failed attempt covers the whole text. A list
+takes a step for each error, and for each node around one. It also goes over each rule that examined
+an error's position, and remembers what that expected until an edit touches it. So the first list
+for 100,000 unclosed `(` takes 30 ms, and the first for 700,000 errors takes 1 s and 400 MB.
 
 Adding items at the front of a list takes up to about two and a half times the memory of adding them
 at its end. These are for one call each:
@@ -110,7 +192,8 @@ Four things can cost far more:
   lines of 2 bytes take 23 MB at the front of a file, and 4 MB at its end.
 - **Many attempts that each get far into a list,** as when most of a text is unclosed brackets. Each
   can go over a few KB of items, and may keep a copy of their nodes, so 28 KB with a bracket in every
-  other byte takes 0.4 s. If a rule has a long word before such a list, and the list is under 4 KB,
+  other byte takes 0.4 s. A recovering list makes such attempts for you, since it tries its item
+  and its skip at each character that it passes over. If a rule has a long word before such a list, and the list is under 4 KB,
   each letter that the rule is tried at counts as an attempt.
 - **A parser that has been edited for a long time.** After a million scattered edits to 1 MB, it
   takes 100 bytes of memory for each byte of text. A new `Parser` is small again, but numbers its
@@ -127,6 +210,14 @@ The proofs are about calls that return, so they don't rule out a panic or a hang
   in src/meaning.stet, which remembers nothing.
 - **Your rules do what they say.** Each is translated into operations that do what
   src/expressions.stet defines for its body, and the tables that the parser runs do what those do.
+  That includes recovering lists and their error nodes.
+- **Your errors are those of a fresh parse.** There's one for each of its error nodes, in order, or
+  just one if there's no tree, so the list is empty exactly when there's a tree with no error node.
+  Each has the range, the position and the expectations that src/parser.stet and src/failures.stet
+  define from the grammar and the current text alone. That definition takes two tables as given, and
+  making them is only tested: which operation is each list's item, and which are tokens, terminals,
+  or places where nothing counts.
+- **Asking for the errors** changes neither your tree nor the next id that's given out.
 - **No result outlives an edit to what it examined,** even by lookahead or in a failed attempt. That
   holds for short results, long ones, levels, stretches and the shortcuts over them. A result that's
   kept as just a mark is read again from the current text each time it's used.
@@ -147,6 +238,8 @@ These are only tested, against a model that shares no code with the package:
   cases are random grammars, texts and edits, nested repetitions, lists that grow at the front, an
   editor's work, and ones that overflow the compact forms in which results and nodes are stored.
 - The changed ranges, on random cases.
+- That the errors are right for the expressions and tokens that you wrote, and that asking for them
+  changes no later id or count.
 - Which grammars are refused, and that the error names a real fault.
 
 Tests also check that a slower, plain parser in tests/plain gives the same answers, down to the ids.
@@ -156,13 +249,15 @@ without a panic, to a depth of 100,000.
 
 Nothing is proved about time or memory. The scripts in test/ check that a call with 100,000 edits is
 quick in several orders, that random nests of repetitions take at most three times as long in one
-rule as in many, and that the front of a list takes at most three times the memory of its end.
+rule as in many, that the front of a list takes at most three times the memory of its end, and
+that a keystroke and the list of errors take under a twentieth of a fresh parse of 5 MB.
 
 Some things that the proofs rely on are checked at run time, and would panic:
 - Indexes, sums and conversions that the compiler couldn't prove safe.
 - That a mark is only kept alone if the byte there settles its result.
 - That the cells of a packed node are near enough to lead to each other, that the builder never goes
   back into the middle of a node, and that a tree begins with its root.
+- That every rule which a failed attempt ran still has its result when the errors are listed.
 - A few other `require` and `panic` lines in src/, such as that a parse has sealed its last page.
 
 The main claims are in src/parser.stet, src/grammar.stet and src/tree.stet, and

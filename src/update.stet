@@ -7,7 +7,8 @@ import ./unedited { Unedited }
 
 // Counts of results. A result is one rule's match or mismatch at one place. A repetition has
 // results too, each for a stretch of its items, and those count in all but `evaluated`. A result
-// for a level of a nested repetition only counts as `reused`, and only if it has nodes.
+// for a level of a nested repetition only counts as `reused`, and only if it has nodes. Each
+// recovering list has an error rule, which counts as the caller's do.
 pub data Work {
   kept: Size = 0,       // Results that the edits left alone.
   discarded: Size = 0,  // Results that had examined some edited text.

@@ -1,6 +1,6 @@
 // The trees that recovering lists give, which were worked out by hand.
 
-import reparser { Edit, Expr, Node, Parser, Range, Work }
+import reparser { Edit, Expr, Grammar, Node, Parser, Range, Rule, Work }
 import ./samples { grammar_of, nothing, sets, shown }
 
 // Leaves out names and numbers.
@@ -130,4 +130,26 @@ test "lists that are nested in one rule don't make a grammar or a parse grow exp
   expect shown(Parser.new(grammar, "(".repeat(60) + "a?" + ")".repeat(60)).tree())
     == "(file 0..122 (error 61..62))"
   expect shown(Parser.new(grammar, "(".repeat(200)).tree()) == "(file 0..200 (error 0..200))"
+}
+
+test "an unclosed bracket takes a later one's closer" {
+  expect outline_of(Parser.new(sets(), "a=\{b=\{c=1;d=2;}"))
+    == "(file 0..15 (error 0..3) (set 3..15 (block 5..15 (set 6..10) (set 10..14))))"
+}
+
+test "the README's comma-separated list recovers at the next item" {
+  value = Expr.choice([:rule("number"), :rule("array")])
+  item = Expr.sequence([value, :choice([:literal(","), :followed_by(:literal("]"))])])
+  items = Expr.recovering_list(item, :literal("]"), :rule("array"))
+  grammar = Grammar.new([
+    Rule { name: "array", body: :sequence([:literal("["), items, :literal("]")]) },
+    Rule { name: "number", body: :one_or_more(:range('0', '9')), is_token: true },
+  ])
+
+  var parser = Parser.new(grammar, "[1,2?,3]")
+  expect shown(parser.tree()) == "(array 0..8 (number 1..2) (error 3..6) (number 6..7))"
+  expect parser.errors().map(error => "{error}") == [`expected "," or "]" at byte 4`]
+
+  _ = parser.apply([Edit.delete(4, 5)])
+  expect parser.errors() == []
 }
