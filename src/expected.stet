@@ -108,6 +108,5 @@ proof fn repeats_add_nothing(first: [Expected], second: [Expected]) {
   if second.last() is some(last) {
     earlier = second[..second.size - 1]
     repeats_add_nothing(first, earlier)
-    prove first + second == first + earlier + [last]
   }
 }

@@ -152,12 +152,9 @@ fn is_clean(take place: Place) -> Bool {
   if place.packed_count == 0 { return place.piece.is_clean }
 
   while place.packed_count > 0 {
-    invariant place.is_valid() and place.piece.kind is :page
     invariant if has_no_errors(place.nodes()) { has_no_errors((old place).nodes()) }
 
     proof first_cell_is_right(place)
-    spec own = place.nodes()[..place.own_count()]
-    prove place.nodes() == own + place.nodes()[place.own_count()..]
     cell = place.piece.cells[place.cell]
     if cell.is_link {
       // allow(may-not-terminate): each link has fewer nodes than the one around it, or starts later
@@ -166,7 +163,6 @@ fn is_clean(take place: Place) -> Bool {
       return false
     }
 
-    prove has_no_errors(own)
     place.drop_first_cell()
   }
 

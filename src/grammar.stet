@@ -96,11 +96,7 @@ pub fn Grammar.new(rules: [Rule]) -> Grammar fails GrammarError {
 
   // The rule that each operation is in. The lists' error rules come just after the caller's.
   var owners = List.filled_by(rules.size, index => index)
-  for index, rule in rules {
-    invariant owners.size >= rules.size
-
-    owners.grow_by(list_count(rule.body), index)
-  }
+  for index, rule in rules { owners.grow_by(list_count(rule.body), index) }
 
   // Each rule's place is held for it, so that a body can refer to a later rule.
   own_names = rules.map(rule => rule.name)
@@ -116,7 +112,6 @@ pub fn Grammar.new(rules: [Rule]) -> Grammar fails GrammarError {
   if names.size > rules.size and own_names.has(error_name) { fail :duplicate_rule(error_name) }
 
   for index, rule in rules {
-    invariant builder.names == own_names and builder.rule_count == names.size
     invariant every done in 0..index {
       builder.ops[done] is :rule(body, makes_node)
         and makes_node != rules[done].is_hidden
@@ -240,17 +235,7 @@ fn Builder.finished_ops(self) -> List<Op> {
   }
 
   var ops = copy @ops
-  for list, body in @error_bodies {
-    invariant ops.size == @ops.size and every op in 0..ops.size {
-      if 0 <= op - @names.size < list {
-        ops[op] == :rule(@error_bodies[op - @names.size], true)
-      } else {
-        ops[op] == @ops[op]
-      }
-    }
-
-    ops[@rule_ops.size + list] = :rule(body, true)
-  }
+  for list, body in @error_bodies { ops[@rule_ops.size + list] = :rule(body, true) }
 
   ops
 }

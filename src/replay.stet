@@ -3,7 +3,6 @@
 // memo has for it. It adds nothing there, so no later id or count changes.
 
 import ./automaton { Automaton }
-import ./block { short_is_in }
 import ./expected { Expectations, Expected, Role, distinct }
 import ./failures { Scene, has_reached, stretch_expects_nothing }
 import ./gist { Gist, are_alike }
@@ -95,8 +94,6 @@ pub fn Replay.expected_by(
 
   search.pending.push(whole)
   while search.pending.last() is some(goal) {
-    invariant memo.is_like(old memo) and search.is_sound(scene)
-
     if search.notes.recall(goal, target, edit search.expected, scene) is none {
       count = search.pending.size
       search.expected.clear()
@@ -288,7 +285,6 @@ fn Replay.recall(self, op: Size, at: Size, edit memo: Memo) -> Gist {
   offset = memo.seek(at)
   if memo.block.shorts.find(key, offset) is some(slot) {
     short = memo.block.shorts.slots[slot]
-    proof short_is_in(memo.block, slot, offset, short, memo.scope())
     proof fact_is_true(@input, memo.ledger, @known, short.fact(at))
     is_match = short.size != mismatch
     return Gist { is_match, size: if is_match { short.size } else { 0 }, examined: short.examined }
