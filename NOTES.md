@@ -1,7 +1,9 @@
 # Notes
 
 ## Open questions about the spec
-None.
+- **Does rule 14 cover an error that's inside hundreds of thousands of rules?** We say only in part,
+  since a keystroke inside such a nest already reruns every rule around it. The first list can take
+  ten fresh parses. Later ones reuse it, but still take a step for each node around an error node.
 
 ## Rules that must always hold
 1. After any series of edits, my tree is the one that a fresh parse of my text would give.

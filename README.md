@@ -175,7 +175,7 @@ With a few errors in 5 MB of those statements, a keystroke and the list of error
 to 0.8 ms, against 200 ms for a fresh parse, even if a failed attempt covers the whole text. A list
 takes a step for each error, and for each node around one. It also goes over each rule that examined
 an error's position, and remembers what that expected until an edit touches it. So the first list
-for 100,000 unclosed `(` takes 30 ms, and the first for 700,000 errors takes 1 s and 400 MB.
+for 100,000 unclosed `(` takes 30 ms, and the first for 700,000 errors takes 1 s and 450 MB.
 
 Adding items at the front of a list takes up to about two and a half times the memory of adding them
 at its end. These are for one call each:
@@ -192,9 +192,9 @@ Four things can cost far more:
   lines of 2 bytes take 23 MB at the front of a file, and 4 MB at its end.
 - **Many attempts that each get far into a list,** as when most of a text is unclosed brackets. Each
   can go over a few KB of items, and may keep a copy of their nodes, so 28 KB with a bracket in every
-  other byte takes 0.4 s. A recovering list makes such attempts for you, since it tries its item
-  and its skip at each character that it passes over. If a rule has a long word before such a list, and the list is under 4 KB,
-  each letter that the rule is tried at counts as an attempt.
+  other byte takes 0.4 s. If a rule has a long word before such a list, and the list is under 4 KB,
+  each letter that the rule is tried at counts as an attempt. A recovering list tries its item and
+  its skip at each character that it passes over, so 20,000 unclosed blocks take 0.5 s.
 - **A parser that has been edited for a long time.** After a million scattered edits to 1 MB, it
   takes 100 bytes of memory for each byte of text. A new `Parser` is small again, but numbers its
   nodes afresh.
