@@ -1,9 +1,7 @@
 # Notes
 
 ## Open questions about the spec
-- **Does rule 14 cover an error that's inside hundreds of thousands of rules?** We say only in part,
-  since a keystroke inside such a nest already reruns every rule around it. The first list can take
-  ten fresh parses. Later ones reuse it, but still take a step for each node around an error node.
+There are none.
 
 ## Rules that must always hold
 1. After any series of edits, my tree is the one that a fresh parse of my text would give.
@@ -29,7 +27,11 @@
     with no error node.
 13. Asking for the errors changes no later id or count.
 14. With a few errors in 5 MB, a keystroke and the list of errors together average under a twentieth
-    of a fresh parse, even if a failed attempt covers the whole text.
+    of a fresh parse, even if a failed attempt or a single line covers the whole text. An error
+    inside hundreds of thousands of rules is let off: its first list can take ten fresh parses, and
+    later ones take a step for each node around an error node.
+15. An error's line and column name the same place as the byte offset beside them, in the text that
+    the error was listed for.
 
 ## Other rules
 - A character that's replaced by itself is edited, so replacing the whole text gets no reuse.
@@ -70,4 +72,7 @@
 - Something that fails without examining any text is never expected, such as an empty set of
   characters, or a token that's a choice with no alternatives.
 - Two ways of writing the same thing, such as `:literal("a")` and `:one_of("a")`, are both expected.
-- An error that expects nothing prints as `syntax error at byte 9`.
+- An error that expects nothing prints as `syntax error at line 1, column 2`.
+- The place between a carriage return and its line feed is on the line that they end, one column
+  after the carriage return.
+- A byte order mark counts as a column, like any other character.
