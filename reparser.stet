@@ -8,6 +8,7 @@ import ./src/edits
 import ./src/errors
 import ./src/expected
 import ./src/grammar
+import ./src/location
 import ./src/parser
 import ./src/tree
 import ./src/update
@@ -31,3 +32,4 @@ pub type SyntaxError = tree.SyntaxError
 
 pub type ParseError = errors.ParseError
 pub type Expected = expected.Expected
+pub type Location = location.Location

@@ -1,0 +1,43 @@
+// Lines and columns, compared with a slow, plain count that calls none of the package's code.
+
+import random { Rng }
+import reparser { Location }
+import ../src/location { measure }
+
+pub fn location_of(text: Str, at: Int) -> Location {
+  // A carriage return that a line feed follows is like any other character.
+  lines =
+    text.replace("\r\n", "?\n").replace("\r", "\n")[..at].split('\n').map(line => line.char_count())
+  Location { line: lines.size, column: lines[lines.size - 1] + 1 }
+}
+
+fn random_lines(edit rng: Rng, max_pieces: Int) -> Text {
+  pieces = ["\r", "\n", "\r\n", "a=1;", "b=", ";", "\t", "é", "\u{301}", "\u{2028}", "\u{1f600}"]
+  List.filled_by(rng.below(max_pieces + 1), _ => pieces[rng.below(pieces.size)]).join("")
+}
+
+fn shown_at(text: Str, at: Size) -> Text { "{measure(text, 0, at)}" }
+
+test "each kind of line ending ends one line" {
+  text = "ab" + each("\n", "\r", "\r\n")
+  expect shown_at(text, 2) == "line 1, column 3"
+  expect shown_at(text, text.size) == "line 2, column 1"
+}
+
+test "a line feed is on the line of a carriage return before it, but not of one after it" {
+  expect shown_at("a\r\n", 2) == "line 1, column 3"
+  expect shown_at("a\n\r", 3) == "line 3, column 1"
+}
+
+test "any other character is one column" {
+  text = each("\t", "\u{b}", "\u{c}", "\u{85}", "\u{301}", "\u{2028}", "\u{feff}", "\u{1f600}")
+  expect shown_at(text, text.size) == "line 1, column 2"
+}
+
+test "every place is where the plain count says" (seed: u64) {
+  var rng = random.new(seed)
+  text = random_lines(edit rng, 30)
+  for at in 0..=text.size {
+    if text.is_boundary(at) { expect measure(text, 0, at) == location_of(text, at) }
+  }
+}
