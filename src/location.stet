@@ -27,3 +27,12 @@ pub fn measure(text: [u8], start: Size, end: Size) -> Location {
 
   Location { line, column }
 }
+
+// Returns the end of some text that starts here, given its own measure.
+internal fn Location.then(self, next: Location) -> Location {
+  if next.line == 1 {
+    return Location { line: @line, column: @column + next.column - 1 }
+  }
+
+  Location { line: @line + next.line - 1, column: next.column }
+}

@@ -27,6 +27,12 @@ pub fn Unedited.gaps(self) -> List<Range> {
   gaps
 }
 
+// Returns where some bytes of the old text now start, or none unless they're all in one run.
+pub fn Unedited.new_position(self, at: Size, examined: Size) -> Size? {
+  run = try @runs.get(@runs.partition_point(each => each.old_start <= at) - 1)
+  if at + examined <= run.old_start + run.size { run.start + at - run.old_start } else { none }
+}
+
 pub fn Unedited.by_old_position(self) -> Finder { Finder { runs: @runs, is_for_old_text: true } }
 pub fn Unedited.by_new_position(self) -> Finder { Finder { runs: @runs, is_for_old_text: false } }
 

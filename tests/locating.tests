@@ -1,8 +1,11 @@
 // Lines and columns, compared with a slow, plain count that calls none of the package's code.
 
 import random { Rng }
-import reparser { Location }
+import reparser { Edit, Location }
+import ../src/edits as text_edits
+import ../src/lines as text_lines { Lines }
 import ../src/location { measure }
+import ./generate { random_edit }
 
 pub fn location_of(text: Str, at: Int) -> Location {
   // A carriage return that a line feed follows is like any other character.
@@ -14,6 +17,14 @@ pub fn location_of(text: Str, at: Int) -> Location {
 fn random_lines(edit rng: Rng, max_pieces: Int) -> Text {
   pieces = ["\r", "\n", "\r\n", "a=1;", "b=", ";", "\t", "é", "\u{301}", "\u{2028}", "\u{1f600}"]
   List.filled_by(rng.below(max_pieces + 1), _ => pieces[rng.below(pieces.size)]).join("")
+}
+
+fn random_line_edits(edit rng: Rng, take text: Text) -> List<Edit> {
+  List.filled_by(rng.below(4), _ => {
+    change = Edit { ..random_edit(edit rng, text), text: random_lines(edit rng, 2) }
+    text.replace_range(change.start, change.end, change.text)
+    change
+  })
 }
 
 fn shown_at(text: Str, at: Size) -> Text { "{measure(text, 0, at)}" }
@@ -40,4 +51,27 @@ test "every place is where the plain count says" (seed: u64) {
   for at in 0..=text.size {
     if text.is_boundary(at) { expect measure(text, 0, at) == location_of(text, at) }
   }
+}
+
+test "so it is after edits, in whatever order it's asked for" (seed: u64) {
+  var rng = random.new(seed)
+  var text = random_lines(edit rng, 30), lines = Lines.new(each(1, 2, 7, 1000))
+  for _ in 0..12 {
+    lines.keep(text_edits.apply(edit text, random_line_edits(edit rng, text)))
+    if rng.below(3) == 0 { continue }
+
+    offsets = List.filled_by(10, _ => rng.below(text.size + 1)).filter(at => text.is_boundary(at))
+    expect lines.locate(text, offsets) == offsets.map(at => location_of(text, at))
+  }
+}
+
+test "an edit just after a block can join or part a carriage return and a line feed" {
+  var text = "a\rbcdef", lines = Lines.new(2)
+  expect lines.locate(text, [7]) == [Location { line: 2, column: 6 }]
+  lines.keep(text_edits.apply(edit text, [Edit.insert(2, "\n")]))
+  expect lines.locate(text, [8]) == [Location { line: 2, column: 6 }]
+  lines.keep(text_edits.apply(edit text, [Edit.insert(2, "x")]))
+  expect lines.locate(text, [9]) == [Location { line: 3, column: 6 }]
+  lines.keep(text_edits.apply(edit text, [Edit.delete(2, 3)]))
+  expect lines.locate(text, [8]) == [Location { line: 2, column: 6 }]
 }
