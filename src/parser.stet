@@ -4,12 +4,13 @@ part proofs/parser
 
 import ./builder { Builder }
 import ./edits as text_edits { Edit, EditError, edited, splices_of }
-import ./errors { ParseError }
+import ./errors { Fault, ParseError, locate_all }
 import ./expected { Expected, distinct }
 import ./failures { Scene }
 import ./forest { Forest, Names, nodes_in }
 import ./grammar { Grammar }
 import ./ledger { Fact, Ledger }
+import ./lines { Lines }
 import ./machine { Machine }
 import ./meaning as definition { Meaning, Span }
 import ./memo { BlockSize, Memo }
@@ -34,6 +35,7 @@ pub type Parser {
   pub readonly text: Text,
   machine: Machine,
   outcome: Outcome,
+  lines: Lines,
   notes: Notes? = none,  // There are none until it's asked about an error.
 }
   // Whatever edits led to this text, the outcome is that of a fresh parse, and nothing is stale.
@@ -81,7 +83,7 @@ pub fn parse_in_blocks(grammar: Grammar, take text: Text, block_size: BlockSize)
     text,
     proof_only(input_of(grammar, text)),
   )
-  Parser { grammar, text, machine, outcome }
+  Parser { grammar, text, machine, outcome, lines: Lines.new(block_size) }
 }
 
 // Makes the edits in order, and then reparses once. Each edit's range refers to the text that the
@@ -120,6 +122,7 @@ pub fn Parser.apply(edit self, edits: [Edit]) -> Update fails EditError {
 
   previous = @tree()
   unedited = text_edits.apply(edit @text, edits)
+  @lines.keep(unedited)
 
   remembered = @machine.memo.result_count
   splices = edits.map(change => change.splice())
@@ -208,10 +211,11 @@ pub fn Parser.errors(edit self) -> List<ParseError> {
 
   // Whatever edits led to this text, its errors are those of a fresh parse.
   claim if has_tree {
-    result.size == skipped.size
-      and every index, error in result { is_error_of(error, skipped[index], @grammar, @text) }
+    result.size == skipped.size and every index, error in result {
+      is_error_of(error.fault(), skipped[index], @grammar, @text)
+    }
   } else {
-    result.size == 1 and is_error_without_tree(result[0], @grammar, @text)
+    result.size == 1 and is_error_without_tree(result[0].fault(), @grammar, @text)
   }
 
   // Asking leaves the tree, the ids to come and what the parse may reuse as they were.
@@ -235,16 +239,16 @@ pub fn Parser.errors(edit self) -> List<ParseError> {
   }
 
   var search = Search { notes: @notes.take() else Notes.new(@text.size, @machine.memo.block_size) }
-  errors: List<ParseError> = if top is :error(SyntaxError { at }) {
+  faults: List<Fault> = if top is :error(SyntaxError { at }) {
     var expected = replay.expected_by(Goal { op: 0, at: 0 }, at, edit @machine.memo, edit search)
     if @outcome.is_match and @outcome.size == at { expected.push(:end_of_text) }
-    [ParseError { range: Range { start: at, end: at }, position: at, expected }]
+    [Fault { range: Range { start: at, end: at }, position: at, expected }]
   } else {
-    errors_of(nodes, @grammar, replay, edit @machine.memo, edit search)
+    faults_of(nodes, @grammar, replay, edit @machine.memo, edit search)
   }
 
   @notes = search.notes
-  errors
+  locate_all(faults, @text, edit @lines)
 }
 
 spec fn error_spans(names: [Name], spans: [Span]) -> [Span] {
@@ -252,7 +256,7 @@ spec fn error_spans(names: [Name], spans: [Span]) -> [Span] {
 }
 
 // The attempt is that of the list's item, at the node's start.
-spec fn is_error_of(error: ParseError, node: Span, grammar: Grammar, text: Str) -> Bool {
+spec fn is_error_of(error: Fault, node: Span, grammar: Grammar, text: Str) -> Bool {
   list = grammar.names.value.get(node.rule)?.list else return false
   item = grammar.list_items.value.get(list) else return false
   scene = scene_of(grammar, text)
@@ -265,7 +269,7 @@ spec fn is_error_of(error: ParseError, node: Span, grammar: Grammar, text: Str) 
     and error.expected == distinct(scene.failures(item, node.start, error.position))
 }
 
-spec fn is_error_without_tree(error: ParseError, grammar: Grammar, text: Str) -> Bool {
+spec fn is_error_without_tree(error: Fault, grammar: Grammar, text: Str) -> Bool {
   fresh = fresh_parse(grammar, text)
   expected = distinct(scene_of(grammar, text).failures(0, 0, error.position))
   has_stopped_there = fresh.is_match and fresh.size == error.position
@@ -292,13 +296,13 @@ fn Parser.error_nodes(self) -> List<Node> {
   root.error_nodes()
 }
 
-fn errors_of(
+fn faults_of(
   nodes: [Node],
   grammar: Grammar,
   replay: Replay,
   edit memo: Memo,
   edit search: Search,
-) -> List<ParseError> {
+) -> List<Fault> {
   spec spans = spans_of(grammar.names.value, heads_of(nodes))
 
   proved require replay.can_use(memo) and search.is_sound(replay.scene())
@@ -310,10 +314,10 @@ fn errors_of(
   claim memo.is_like(old memo) and search.is_sound(replay.scene()) and result.size == nodes.size
   claim every index, error in result { is_error_of(error, spans[index], grammar, replay.text) }
 
-  var errors = List<ParseError>()
+  var faults = List<Fault>()
   for done, node in nodes {
-    invariant memo.is_like(old memo) and search.is_sound(replay.scene()) and errors.size == done
-    invariant every index, error in errors {
+    invariant memo.is_like(old memo) and search.is_sound(replay.scene()) and faults.size == done
+    invariant every index, error in faults {
       is_error_of(error, spans[index], grammar, replay.text)
     }
 
@@ -323,10 +327,10 @@ fn errors_of(
     examined = replay.result_of(item, edit memo, edit search).examined
     position = char_start(replay.text, range.start + max(0, examined - 1))
     expected = replay.expected_by(item, position, edit memo, edit search)
-    errors.push(ParseError { range, position, expected })
+    faults.push(Fault { range, position, expected })
   }
 
-  errors
+  faults
 }
 
 // There's only a root if the start rule matched the whole text.

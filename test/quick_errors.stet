@@ -1,6 +1,6 @@
 // Checks that listing the errors after each keystroke is quick, even if a failed attempt is long.
 
-import reparser { Edit, Expected, Expr, Grammar, ParseError, Parser, Range, Rule }
+import reparser { Edit, Expected, Expr, Grammar, Location, ParseError, Parser, Range, Rule }
 
 const key_count = 100
 const max_parses = 5  // The keystrokes and lists together take less than this many fresh parses.
@@ -50,7 +50,15 @@ fn check_unclosed_block() {
   expected: List<Expected> = [:token("name"), :literal("}")]
   for typed in 0..=key_count {
     if typed > 0 { _ = parser.apply([Edit.insert(2_500_003, "b")]) }
-    only = ParseError { range: Range { start: 0, end: 3 }, position: 5_000_003 + typed, expected }
+    only = ParseError {
+      range: Range { start: 0, end: 3 },
+      position: 5_000_003 + typed,
+      expected,
+      location: Location { line: 1, column: 5_000_004 + typed },
+      start_location: Location { line: 1, column: 1 },
+      end_location: Location { line: 1, column: 4 },
+    }
+
     if parser.errors() != [only] { panic("only the error's position should change") }
   }
 }

@@ -8,8 +8,9 @@ import ./generate {
   random_edits, random_long_text, random_recovering_rules, random_rules, random_text, so_many_edits,
   with_spare_rules,
 }
+import ./locating { random_line_edits, random_lines }
 import ./model { Model, Origins, Row }
-import ./samples { shown }
+import ./samples { set_rules, shown }
 
 fn rows_of(tree: Tree) -> List<Row> {
   var rows = List<Row>()
@@ -148,6 +149,16 @@ test "so it has if the errors are only asked for now and then" (seed: u64) {
     watched.asks_for_errors = rng.below(3) == 0
     _ = watched.apply(random_edits(edit rng, watched.parser.text))
     watched.expect_a_fresh_tree()
+  }
+}
+
+test "so it has in a text of many lines" (seed: u64) {
+  var rng = random.new(seed)
+  rules = if rng.below(2) == 0 { set_rules() } else { random_recovering_rules(edit rng) }
+  var watched = Watched.new(rules, random_lines(edit rng, 20), each(1, 4, 1000))
+  for _ in 0..8 {
+    watched.asks_for_errors = rng.below(3) > 0
+    _ = watched.apply(random_line_edits(edit rng, watched.parser.text))
   }
 }
 

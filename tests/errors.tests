@@ -1,14 +1,22 @@
 // Lists of errors, which were worked out by hand.
 
-import reparser { Edit, Expected, Expr, Grammar, ParseError, Parser, Range, Rule }
+import reparser { Edit, Expected, Expr, Grammar, Location, ParseError, Parser, Range, Rule }
 import ./samples { grammar_of, nothing, rules_of, set_rules, sets }
 
 const a_name: List<Expected> = [:token("name")]
 const a_value: List<Expected> = [:token("number"), :literal("\{")]
 const a_name_or_closer: List<Expected> = [:token("name"), :literal("}")]
 
+// For a text of one line, in which each character is one byte.
 fn error(start: Int, end: Int, position: Size, expected: [Expected]) -> ParseError {
-  ParseError { range: Range { start, end }, position, expected }
+  ParseError {
+    range: Range { start, end },
+    position,
+    expected,
+    location: Location { line: 1, column: position + 1 },
+    start_location: Location { line: 1, column: start + 1 },
+    end_location: Location { line: 1, column: end + 1 },
+  }
 }
 
 fn errors_in(text: Str, grammar: Grammar = sets()) -> List<ParseError> {
@@ -44,7 +52,8 @@ test "an error's position can be far past its range" {
 
 test "errors come in the text's order, with parents first" {
   expect errors_in("?\{a=;}b=1;") == [error(0, 6, 0, a_name), error(2, 5, 4, a_value)]
-  expect errors_in("a=1;}é") == [error(4, 7, 4, a_name)]
+  expect errors_in("a=1;}é")
+    == [ParseError { ..error(4, 7, 4, a_name), end_location: Location { line: 1, column: 7 } }]
   expect errors_in("") == []
 }
 
@@ -145,16 +154,16 @@ test "a choice can be far longer than the native stack is deep" {
 }
 
 test "an error prints as a sentence" {
-  expect "{error(7, 10, 9, a_value)}" == `expected number or "{" at byte 9`
-  expect "{error(0, 1, 0, a_name)}" == "expected name at byte 0"
-  expect "{error(1, 1, 1, [])}" == "syntax error at byte 1"
+  expect "{error(7, 10, 9, a_value)}" == `expected number or "{" at line 1, column 10`
+  expect "{error(0, 1, 0, a_name)}" == "expected name at line 1, column 1"
+  expect "{error(1, 1, 1, [])}" == "syntax error at line 1, column 2"
   expect "{error(4, 4, 4, [:range('0', '9'), :one_of("+-"), :any_char, :end_of_text])}"
-    == `expected [0-9], one of "+-", any character or end of text at byte 4`
+    == `expected [0-9], one of "+-", any character or end of text at line 1, column 5`
 }
 
 test "what it expects is escaped" {
   expect "{error(0, 0, 0, [:literal("é\"\\\n"), :range('\u{0}', ']'), :token("a\u{2028}b")])}"
-    == `expected "é\"\\\n", [\u{0}-\]] or a\u{2028}b at byte 0`
+    == `expected "é\"\\\n", [\u{0}-\]] or a\u{2028}b at line 1, column 1`
 }
 
 test "so any error prints as one line" (any_error: ParseError) {

@@ -3,6 +3,7 @@
 // package's code.
 
 import reparser { Expected, Expr, ParseError, Range, Rule }
+import ./locating { location_of }
 
 // `end` is none for a mismatch. `furthest` is where the last character that was examined starts,
 // and `expected` is what failed on that one.
@@ -24,7 +25,18 @@ pub fn errors_of(rules: [Rule], text: Str) -> List<ParseError> {
   position = max(whole.end else 0, whole.furthest else 0)
   var expected = if whole.furthest == position { copy whole.expected } else { List<Expected>() }
   if whole.end == position { expected.push(:end_of_text) }
-  [ParseError { range: Range { start: position, end: position }, position, expected }]
+  [error_in(text, Range { start: position, end: position }, position, expected)]
+}
+
+fn error_in(text: Str, range: Range, position: Size, expected: [Expected]) -> ParseError {
+  ParseError {
+    range,
+    position,
+    expected,
+    location: location_of(text, position),
+    start_location: location_of(text, range.start),
+    end_location: location_of(text, range.end),
+  }
 }
 
 fn Explainer.attempt(edit self, expr: Expr, at: Int) -> Attempt {
@@ -100,11 +112,7 @@ fn Explainer.next_item(edit self, repetition: Expr, at: Int) -> Attempt {
   var skipped = @attempt(:one_or_more(step), at)
   if skipped.end is some(stop) {
     range = Range { start: at, end: stop }
-    skipped.errors.insert(0, ParseError {
-      range,
-      position: tried.furthest else at,
-      expected: tried.expected,
-    })
+    skipped.errors.insert(0, error_in(@text, range, tried.furthest else at, tried.expected))
   }
 
   tried.add(Attempt { ..skipped, expected: [] })

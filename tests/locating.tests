@@ -14,12 +14,25 @@ pub fn location_of(text: Str, at: Int) -> Location {
   Location { line: lines.size, column: lines[lines.size - 1] + 1 }
 }
 
-fn random_lines(edit rng: Rng, max_pieces: Int) -> Text {
-  pieces = ["\r", "\n", "\r\n", "a=1;", "b=", ";", "\t", "é", "\u{301}", "\u{2028}", "\u{1f600}"]
+pub fn random_lines(edit rng: Rng, max_pieces: Int) -> Text {
+  pieces = [
+    "\r",
+    "\n",
+    "\r\n",
+    "a=1;",
+    "b=",
+    "\{",
+    "}",
+    "\t",
+    "é",
+    "\u{301}",
+    "\u{2028}",
+    "\u{1f600}",
+  ]
   List.filled_by(rng.below(max_pieces + 1), _ => pieces[rng.below(pieces.size)]).join("")
 }
 
-fn random_line_edits(edit rng: Rng, take text: Text) -> List<Edit> {
+pub fn random_line_edits(edit rng: Rng, take text: Text) -> List<Edit> {
   List.filled_by(rng.below(4), _ => {
     change = Edit { ..random_edit(edit rng, text), text: random_lines(edit rng, 2) }
     text.replace_range(change.start, change.end, change.text)

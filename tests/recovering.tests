@@ -148,7 +148,7 @@ test "the README's comma-separated list recovers at the next item" {
 
   var parser = Parser.new(grammar, "[1,2?,3]")
   expect shown(parser.tree()) == "(array 0..8 (number 1..2) (error 3..6) (number 6..7))"
-  expect parser.errors().map(error => "{error}") == [`expected "," or "]" at byte 4`]
+  expect parser.errors().map(error => "{error}") == [`expected "," or "]" at line 1, column 5`]
 
   _ = parser.apply([Edit.delete(4, 5)])
   expect parser.errors() == []
