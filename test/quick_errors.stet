@@ -20,8 +20,12 @@ data Case {
 
 fn main() -> u8 {
   check_unclosed_block()
-  verdicts = cases().map(case => is_quick(case))
-    + [is_deep_nest_quick(), is_deep_nest_quick_to_extend(), are_many_errors_quick()]
+  verdicts = cases().map(case => is_quick(case)) + [
+    is_deep_nest_quick(),
+    is_deep_nest_quick_to_extend(),
+    are_many_errors_quick(),
+    is_crowded_line_quick(),
+  ]
   if verdicts.has(false) { 1 } else { 0 }
 }
 
@@ -127,6 +131,14 @@ fn cases() -> List<Case> {
       step: -50_000,
     },
     Case {
+      title: "millions of lines, with new ones typed before the error",
+      rules: [Rule { name: "file", body: :zero_or_more(:one_of("\r\n")) }],
+      text: "\r\n\n\r".repeat(set_count) + "?",
+      key: "\n",
+      first_key: 1,
+      step: 40_000,
+    },
+    Case {
       title: "an item that isn't a rule",
       rules: [Rule { name: "file", body: :recovering_list(quoted, nothing(), nothing()) }, word],
       text: "'" + letters,
@@ -200,5 +212,12 @@ fn is_deep_nest_quick_to_extend() -> Bool {
 fn are_many_errors_quick() -> Bool {
   (parse, list) =
     first_times("20,000 unclosed blocks", set_rules(), "a=\{b=1;".repeat(20_000), 20_000)
+  list < parse * max_parses
+}
+
+// Counting each column from the start of the line would take thousands of parses.
+fn is_crowded_line_quick() -> Bool {
+  (parse, list) =
+    first_times("100,000 errors on one line", set_rules(), "éa=1;".repeat(100_000), 100_000)
   list < parse * max_parses
 }
