@@ -9,7 +9,7 @@ import ./unedited { Unedited }
 data Measured { start: Size, end: Size, measure: Location }
 
 // The blocks are in the text's order. Edits leave gaps between them.
-pub type Lines { block_size: BlockSize, blocks: List<Measured> = [] }
+pub type Lines { block_size: BlockSize, blocks: List<Measured> = [], may_have_gaps: Bool = true }
 
 // Nothing is measured until a place is asked for.
 pub fn Lines.new(block_size: BlockSize) -> Lines { Lines { block_size } }
@@ -17,6 +17,7 @@ pub fn Lines.new(block_size: BlockSize) -> Lines { Lines { block_size } }
 // Moves the blocks that some edits left alone, and forgets the rest.
 pub fn Lines.keep(edit self, unedited: Unedited) {
   @blocks = @blocks.filter_map(block => block.moved(unedited))
+  @may_have_gaps = true
 }
 
 fn Measured.moved(self, unedited: Unedited) -> Measured? {
@@ -27,7 +28,7 @@ fn Measured.moved(self, unedited: Unedited) -> Measured? {
 
 // Returns the location of each offset. They may come in any order.
 pub fn Lines.locate(edit self, text: [u8], offsets: [Int]) -> List<Location> {
-  @fill_gaps(text)
+  if @may_have_gaps { @fill_gaps(text) }
 
   // In the text's order, no byte is counted twice, however many offsets a block has.
   var order = List.filled_by(offsets.size, index => index)
@@ -52,6 +53,7 @@ fn Lines.fill_gaps(edit self, text: [u8]) {
 
   measure_up_to(edit all, text, text.size, @block_size)
   @blocks = all
+  @may_have_gaps = false
 }
 
 // The last new block takes what's left over, or else each keystroke would add a tiny one.

@@ -14,18 +14,38 @@ pub const origin = Location { line: 1, column: 1 }
 pub fn measure(text: [u8], start: Size, end: Size) -> Location {
   require start <= end <= text.size
 
-  var line = 1, column = 1
-  for at in start..end {
-    byte = text[at]
-    if byte == '\n' or byte == '\r' and text.get(at + 1) != '\n' {
-      line += 1
-      column = 1
-    } else if not 128 <= byte < 192 {
-      column += 1
-    }
+  // Only the last line's characters are counted.
+  endings = count_endings(text, start, end)
+  var line_start = if endings == 0 { start } else { end }
+  while line_start > start and not is_ending(text, line_start - 1) { line_start -= 1 }
+
+  Location { line: 1 + endings, column: 1 + count_chars(text, line_start, end) }
+}
+
+fn is_ending(text: [u8], at: Size) -> Bool {
+  text[at] == '\n' or text[at] == '\r' and text.get(at + 1) != '\n'
+}
+
+// These two loops have no branches, so that they're vectorized.
+simd fn count_endings(text: [u8], start: Size, end: Size) -> Int {
+  require start <= end <= text.size
+
+  if start == end { return 0 }
+
+  var count = 0
+  for at in start..end - 1 {
+    count += Int((text[at] == '\n') | ((text[at] == '\r') & (text[at + 1] != '\n')))
   }
 
-  Location { line, column }
+  count + Int(is_ending(text, end - 1))
+}
+
+simd fn count_chars(text: [u8], start: Size, end: Size) -> Int {
+  require start <= end <= text.size
+
+  var count = 0
+  for at in start..end { count += Int(text[at] & 0xc0 != 0x80) }
+  count
 }
 
 // Returns the end of some text that starts here, given its own measure.
