@@ -63,6 +63,7 @@ spec fn is_inside_char(text: [u8], at: Int) -> Bool {
 pub fn apply(edit text: Text, edits: [Edit]) -> Unedited fails EditError {
   claim if fails { identical(text, old text) }
   claim if succeeds { edited((old text).bytes, edits) == text.bytes }
+  claim if succeeds { result.is_in((old text).bytes, text.bytes) }
   claim if fails error { edited((old text).bytes, edits) fails error }
 
   (whole, unedited) = combine(text, edits)
@@ -73,6 +74,7 @@ pub fn apply(edit text: Text, edits: [Edit]) -> Unedited fails EditError {
 // Returns one edit with the same effect as all of these, so that the text only has to move once.
 fn combine(text: Str, edits: [Edit]) -> (Edit, Unedited) fails EditError {
   claim if succeeds { result.0.turns(text.bytes, edited(text.bytes, edits)) }
+  claim if succeeds { result.1.is_in(text.bytes, edited(text.bytes, edits)) }
   claim if fails error { edited(text.bytes, edits) fails error }
 
   var draft = Draft { before: [], after: [Rope.of(text, 0)], size: text.size }
@@ -284,8 +286,23 @@ fn covering_edit(segments: [Segment], old_text: Str) -> Edit {
 }
 
 fn runs_of(segments: [Segment]) -> List<Run> {
+  claim every original: List<u8> {
+    if are_from(segments, original) {
+      every run in result { run.is_in(original, joined(segments)) }
+    }
+  }
+
   var runs = List<Run>(), start: Size = 0
-  for segment in segments {
+  for done, segment in segments {
+    invariant start == joined(segments[..done]).size
+    invariant every original: List<u8> {
+      if are_from(segments, original) {
+        every run in runs { run.is_in(original, joined(segments)) }
+      }
+    }
+
+    prove joined(segments)
+      == joined(segments[..done]) + segment.text.bytes + joined(segments[done + 1..])
     size = segment.text.size
     if segment.old_start is some(old_start) and size > 0 {
       runs.push(Run { old_start, start, size })

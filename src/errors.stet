@@ -35,7 +35,20 @@ internal spec fn ParseError.fault(self) -> Fault {
   Fault { range: @range, position: @position, expected: @expected }
 }
 
+// Whether each line and column names the same place as the byte offset beside it.
+internal spec fn ParseError.is_located_in(self, text: [u8]) -> Bool {
+  @location.is_at(text, @position)
+    and @start_location.is_at(text, @range.start)
+    and @end_location.is_at(text, @range.end)
+}
+
 pub fn locate_all(take faults: List<Fault>, text: [u8], edit lines: Lines) -> List<ParseError> {
+  proved require lines.are_true(text)
+  claim lines.are_true(text) and result.size == old faults.size
+  claim every index, error in result {
+    error.fault() == (old faults)[index] and error.is_located_in(text)
+  }
+
   positions = lines.locate(text, faults.map(fault => Int(fault.position)))
   starts = lines.locate(text, faults.map(fault => fault.range.start))
   ends = lines.locate(text, faults.map(fault => fault.range.end))
@@ -43,6 +56,11 @@ pub fn locate_all(take faults: List<Fault>, text: [u8], edit lines: Lines) -> Li
   var errors = List<ParseError>()
   errors.reserve_exact(faults.size)
   for index, fault in take faults {
+    invariant errors.size == index
+    invariant every earlier, error in errors {
+      error.fault() == (old faults)[earlier] and error.is_located_in(text)
+    }
+
     Fault { range, position, expected } = take fault
     errors.push(ParseError {
       range,

@@ -2,7 +2,7 @@
 // measure of each block of text, until an edit to what that examined. Blocks pay no heed to where
 // lines end, so a very long line costs no more than many short ones.
 
-import ./location { Location, measure, origin }
+import ./location { Location, measure, measure_is_local, measures_join, origin }
 import ./memo { BlockSize }
 import ./unedited { Unedited }
 
@@ -11,16 +11,43 @@ data Measured { start: Size, end: Size, measure: Location }
 // The blocks are in the text's order. Edits leave gaps between them.
 pub type Lines { block_size: BlockSize, blocks: List<Measured> = [], may_have_gaps: Bool = true }
 
+// Whether each block has the measure that a fresh count would give.
+pub spec fn Lines.are_true(self, text: [u8]) -> Bool { are_measured(@blocks, text) }
+
+spec fn are_measured(blocks: [Measured], text: [u8]) -> Bool {
+  every block in blocks { block.is_true(text) }
+}
+
+spec fn Measured.is_true(self, text: [u8]) -> Bool { @measure.measures(text, @start, @end) }
+
 // Nothing is measured until a place is asked for.
 pub fn Lines.new(block_size: BlockSize) -> Lines { Lines { block_size } }
 
 // Moves the blocks that some edits left alone, and forgets the rest.
 pub fn Lines.keep(edit self, unedited: Unedited) {
+  claim every old_text: List<u8> {
+    every text: List<u8> {
+      if (old self).are_true(old_text) and unedited.is_in(old_text, text) { @are_true(text) }
+    }
+  }
+
   @blocks = @blocks.filter_map(block => block.moved(unedited))
   @may_have_gaps = true
 }
 
 fn Measured.moved(self, unedited: Unedited) -> Measured? {
+  claim every old_text: List<u8> {
+    every text: List<u8> {
+      if @is_true(old_text) and unedited.is_in(old_text, text) and result is some(block) {
+        block.is_true(text)
+      }
+    }
+  } by {
+    if @is_true(old_text) and unedited.is_in(old_text, text) and result is some(block) {
+      measure_is_local(old_text, @start, text, block.start, @end - @start)
+    }
+  }
+
   size = @end - @start
   start = try unedited.new_position(@start, examined: size + 1)
   Measured { start, end: start + size, measure: @measure }
@@ -28,6 +55,10 @@ fn Measured.moved(self, unedited: Unedited) -> Measured? {
 
 // Returns the location of each offset. They may come in any order.
 pub fn Lines.locate(edit self, text: [u8], offsets: [Int]) -> List<Location> {
+  proved require @are_true(text)
+  claim @are_true(text) and result.size == offsets.size
+  claim every index, location in result { location.is_at(text, offsets[index]) }
+
   if @may_have_gaps { @fill_gaps(text) }
 
   // In the text's order, no byte is counted twice, however many offsets a block has.
@@ -35,7 +66,10 @@ pub fn Lines.locate(edit self, text: [u8], offsets: [Int]) -> List<Location> {
   order.sort_by_int(index => offsets[index])
 
   var locations = List.filled(offsets.size, origin), cursor = Cursor { blocks: @blocks }
-  for index in order {
+  for done, index in order {
+    invariant cursor.is_true(text) and locations.size == offsets.size
+    invariant every earlier in order[..done] { locations[earlier].is_at(text, offsets[earlier]) }
+
     cursor.advance(text, offsets[index])
     locations[index] = cursor.location
   }
@@ -44,6 +78,9 @@ pub fn Lines.locate(edit self, text: [u8], offsets: [Int]) -> List<Location> {
 }
 
 fn Lines.fill_gaps(edit self, text: [u8]) {
+  proved require @are_true(text)
+  claim @are_true(text)
+
   var all = List<Measured>()
   all.reserve(@blocks.size)
   for block in @blocks {
@@ -58,6 +95,9 @@ fn Lines.fill_gaps(edit self, text: [u8]) {
 
 // The last new block takes what's left over, or else each keystroke would add a tiny one.
 fn measure_up_to(edit blocks: List<Measured>, text: [u8], goal: Size, block_size: BlockSize) {
+  proved require are_measured(blocks, text)
+  claim are_measured(blocks, text)
+
   var start = blocks.last()?.end else 0
   while start < goal {
     end = if goal - start < 2 * block_size { goal } else { start + block_size }
@@ -69,19 +109,35 @@ fn measure_up_to(edit blocks: List<Measured>, text: [u8], goal: Size, block_size
 // Goes forward through a text. It's in the first of `blocks`, which begins at `block_location`.
 type Cursor {
   blocks: [Measured],
+  block_start: Size = 0,
   block_location: Location = origin,
   at: Size = 0,
   location: Location = origin,
 }
 
+spec fn Cursor.is_true(self, text: [u8]) -> Bool {
+  are_measured(@blocks, text)
+    and @block_location.is_at(text, @block_start)
+    and @location.is_at(text, @at)
+}
+
 fn Cursor.advance(edit self, text: [u8], goal: Size) {
+  proved require @is_true(text)
+  claim @is_true(text) and @at == goal
+
   while @blocks.first() is some(block) and block.end <= goal {
+    invariant @is_true(text)
+
+    if block.start != @block_start { panic("the blocks cover the text in order") }
+    proof measures_join(text, 0, block.start, block.end)
+    @block_start = block.end
     @block_location = @block_location.then(block.measure)
     @at = block.end
     @location = @block_location
     @blocks = @blocks[1..]
   }
 
+  proof if @at <= goal { measures_join(text, 0, @at, goal) }
   @location = @location.then(measure(text, @at, goal))
   @at = goal
 }

@@ -43,6 +43,7 @@ pub type Parser {
   claim @machine.is_sound(input_of(@grammar, @text)) and @machine.builder.nodes() == []
   claim has_all(@machine.known, nodes_in(@outcome.nodes))
   claim if @notes is some(notes) { notes.are_true(scene_of(@grammar, @text)) }
+  claim @lines.are_true(@text.bytes)
 
 spec fn input_of(grammar: Grammar, text: Str) -> Input {
   Input {
@@ -217,6 +218,9 @@ pub fn Parser.errors(edit self) -> List<ParseError> {
   } else {
     result.size == 1 and is_error_without_tree(result[0].fault(), @grammar, @text)
   }
+
+  // A line and column name the same place as the byte offset beside them.
+  claim every error in result { error.is_located_in(@text.bytes) }
 
   // Asking leaves the tree, the ids to come and what the parse may reuse as they were.
   claim identical(@grammar, old @grammar)

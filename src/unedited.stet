@@ -8,6 +8,16 @@ pub data Run { old_start: Size, start: Size, size: Size }
 // The runs are in the text's order.
 pub type Unedited { runs: List<Run>, old_text_size: Size, pub readonly text_size: Size }
 
+pub spec fn Run.is_in(self, old_text: [u8], text: [u8]) -> Bool {
+  @old_start + @size <= old_text.size
+    and @start + @size <= text.size
+    and old_text[@old_start..@old_start + @size] == text[@start..@start + @size]
+}
+
+pub spec fn Unedited.is_in(self, old_text: [u8], text: [u8]) -> Bool {
+  every run in @runs { run.is_in(old_text, text) }
+}
+
 pub fn Unedited.new(take runs: List<Run>, old_text_size: Size, text_size: Size) -> Unedited {
   Unedited { runs, old_text_size, text_size }
 }
@@ -29,6 +39,14 @@ pub fn Unedited.gaps(self) -> List<Range> {
 
 // Returns where some bytes of the old text now start, or none unless they're all in one run.
 pub fn Unedited.new_position(self, at: Size, examined: Size) -> Size? {
+  claim every old_text: List<u8> {
+    every text: List<u8> {
+      if @is_in(old_text, text) and result is some(start) {
+        Run { old_start: at, start, size: examined }.is_in(old_text, text)
+      }
+    }
+  }
+
   run = try @runs.get(@runs.partition_point(each => each.old_start <= at) - 1)
   if at + examined <= run.old_start + run.size { run.start + at - run.old_start } else { none }
 }
