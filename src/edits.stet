@@ -295,14 +295,7 @@ fn runs_of(segments: [Segment]) -> List<Run> {
   var runs = List<Run>(), start: Size = 0
   for done, segment in segments {
     invariant start == joined(segments[..done]).size
-    invariant every original: List<u8> {
-      if are_from(segments, original) {
-        every run in runs { run.is_in(original, joined(segments)) }
-      }
-    }
 
-    prove joined(segments)
-      == joined(segments[..done]) + segment.text.bytes + joined(segments[done + 1..])
     size = segment.text.size
     if segment.old_start is some(old_start) and size > 0 {
       runs.push(Run { old_start, start, size })

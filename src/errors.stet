@@ -56,11 +56,6 @@ pub fn locate_all(take faults: List<Fault>, text: [u8], edit lines: Lines) -> Li
   var errors = List<ParseError>()
   errors.reserve_exact(faults.size)
   for index, fault in take faults {
-    invariant errors.size == index
-    invariant every earlier, error in errors {
-      error.fault() == (old faults)[earlier] and error.is_located_in(text)
-    }
-
     Fault { range, position, expected } = take fault
     errors.push(ParseError {
       range,

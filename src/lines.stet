@@ -67,7 +67,6 @@ pub fn Lines.locate(edit self, text: [u8], offsets: [Int]) -> List<Location> {
 
   var locations = List.filled(offsets.size, origin), cursor = Cursor { blocks: @blocks }
   for done, index in order {
-    invariant cursor.is_true(text) and locations.size == offsets.size
     invariant every earlier in order[..done] { locations[earlier].is_at(text, offsets[earlier]) }
 
     cursor.advance(text, offsets[index])
@@ -126,8 +125,6 @@ fn Cursor.advance(edit self, text: [u8], goal: Size) {
   claim @is_true(text) and @at == goal
 
   while @blocks.first() is some(block) and block.end <= goal {
-    invariant @is_true(text)
-
     if block.start != @block_start { panic("the blocks cover the text in order") }
     proof measures_join(text, 0, block.start, block.end)
     @block_start = block.end

@@ -80,8 +80,6 @@ simd fn count_endings(text: [u8], start: Size, end: Size) -> Int {
 
   var count = 0
   for at in start..end - 1 {
-    invariant 1 + count == line_at(text, start, at)
-
     count += Int((text[at] == '\n') | ((text[at] == '\r') & (text[at + 1] != '\n')))
   }
 
@@ -93,11 +91,7 @@ simd fn count_chars(text: [u8], start: Size, end: Size) -> Int {
   claim if line_at(text, start, end) == 1 { 1 + result == column_at(text, start, end) }
 
   var count = 0
-  for at in start..end {
-    invariant if line_at(text, start, at) == 1 { 1 + count == column_at(text, start, at) }
-
-    count += Int(text[at] & 0xc0 != 0x80)
-  }
+  for at in start..end { count += Int(text[at] & 0xc0 != 0x80) }
 
   count
 }

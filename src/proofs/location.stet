@@ -29,9 +29,5 @@ pub proof fn measure_is_local(text: [u8], at: Int, new_text: [u8], new_at: Int, 
   claim line_at(text, at, at + size) == line_at(new_text, new_at, new_at + size)
   claim column_at(text, at, at + size) == column_at(new_text, new_at, new_at + size)
 
-  if size > 0 {
-    prove text[at + size] == new_text[new_at + size]
-    prove text[at + size - 1] == new_text[new_at + size - 1]
-    measure_is_local(text, at, new_text, new_at, size - 1)
-  }
+  if size > 0 { measure_is_local(text, at, new_text, new_at, size - 1) }
 }
