@@ -70,7 +70,7 @@ grammar = Grammar.new([
 
 var parser = Parser.new(grammar, "a=;b=1;")
 Console.print("{parser.tree().root().children()[0]}")  // (error 0..3)
-Console.print("{parser.errors()[0]}")                  // expected number or "{" at byte 2
+Console.print("{parser.errors()[0]}")  // expected number or "{" at line 1, column 3
 ```
 
 In a comma-separated list, each item takes its own comma, or else looks ahead for the closer. This
@@ -87,7 +87,7 @@ grammar = Grammar.new([
 
 var parser = Parser.new(grammar, "[1,2?,3]")
 Console.print("{parser.tree().root().children()[1]}")  // (error 3..6)
-Console.print("{parser.errors()[0]}")                  // expected "," or "]" at byte 4
+Console.print("{parser.errors()[0]}")  // expected "," or "]" at line 1, column 5
 ```
 
 An error node's rule is `error`, and its children are the nodes that `skip` made. It's like any
@@ -112,6 +112,14 @@ remembers what it found for the next list, but asking changes no later id or cou
 | `range` | The node's range |
 | `position` | The furthest character examined by the failed attempt of `item` at the node's start, or that start if it examined none |
 | `expected` | What failed on that character in that attempt, each once, in the order first tried |
+| `location` | The line and column of `position`, which is what the error prints |
+| `start_location`, `end_location` | The lines and columns of the range's start and end |
+
+A `Location { line, column }` counts both from 1, in the text that the error was listed for. A line
+ends after a line feed, or after a carriage return that no line feed follows. A column counts
+Unicode characters, so a tab, a combining accent and an emoji are one each. After a final line
+ending, the end of the text is column 1 of a new line. Edits, nodes, changed ranges and a
+`SyntaxError` only have bytes.
 
 Each `Expected` is a `:literal`, `:range`, `:one_of` or `:any_char` as you wrote it, a
 `:token(name)` or `:end_of_text`. Nothing counts inside a `:not_followed_by` or an `error`, so there
@@ -175,7 +183,12 @@ With a few errors in 5 MB of those statements, a keystroke and the list of error
 to 0.8 ms, against 200 ms for a fresh parse, even if a failed attempt covers the whole text. A list
 takes a step for each error, and for each node around one. It also goes over each rule that examined
 an error's position, and remembers what that expected until an edit touches it. So the first list
-for 100,000 unclosed `(` takes 30 ms, and the first for 700,000 errors takes 1 s and 450 MB.
+for 100,000 unclosed `(` takes 30 ms, and the first for 700,000 errors takes 1.5 s, with a peak of
+700 MB for the whole parser.
+
+Lines and columns take about 0.05 ms of that keystroke, however long the lines are. The first list
+that has an error counts the whole text, which takes 2 ms for 5 MB. Later ones only count a few KB
+around each edit and each error, and take a short step for every other 2 KB.
 
 Adding items at the front of a list takes up to about two and a half times the memory of adding them
 at its end. These are for one call each:
@@ -217,6 +230,9 @@ The proofs are about calls that return, so they don't rule out a panic or a hang
   define from the grammar and the current text alone. That definition takes two tables as given, and
   making them is only tested: which operation is each list's item, and which are tokens, terminals,
   or places where nothing counts.
+- **An error's lines and columns are those of its byte offsets,** as src/location.stet defines them
+  by counting from the start of the current text. No two places in a text share a line and column,
+  and they come in the same order as their offsets.
 - **Asking for the errors** changes neither your tree nor the next id that's given out.
 - **No result outlives an edit to what it examined,** even by lookahead or in a failed attempt. That
   holds for short results, long ones, levels, stretches and the shortcuts over them. A result that's
@@ -250,7 +266,8 @@ without a panic, to a depth of 100,000.
 Nothing is proved about time or memory. The scripts in test/ check that a call with 100,000 edits is
 quick in several orders, that random nests of repetitions take at most three times as long in one
 rule as in many, that the front of a list takes at most three times the memory of its end, and
-that a keystroke and the list of errors take under a twentieth of a fresh parse of 5 MB.
+that a keystroke and the list of errors take under a twentieth of a fresh parse of 5 MB, whether
+that's one line or millions.
 
 Some things that the proofs rely on are checked at run time, and would panic:
 - Indexes, sums and conversions that the compiler couldn't prove safe.
@@ -258,6 +275,7 @@ Some things that the proofs rely on are checked at run time, and would panic:
 - That the cells of a packed node are near enough to lead to each other, that the builder never goes
   back into the middle of a node, and that a tree begins with its root.
 - That every rule which a failed attempt ran still has its result when the errors are listed.
+- That the blocks whose lines are added up follow each other with no gap or overlap.
 - A few other `require` and `panic` lines in src/, such as that a parse has sealed its last page.
 
 The main claims are in src/parser.stet, src/grammar.stet and src/tree.stet, and
