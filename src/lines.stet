@@ -55,6 +55,7 @@ fn Measured.moved(self, unedited: Unedited) -> Measured? {
 
 // Returns the location of each offset. They may come in any order.
 pub fn Lines.locate(edit self, text: [u8], offsets: [Int]) -> List<Location> {
+  require (@blocks.last()?.end else 0) <= text.size, offsets.all(at => 0 <= at <= text.size)
   proved require @are_true(text)
   claim @are_true(text) and result.size == offsets.size
   claim every index, location in result { location.is_at(text, offsets[index]) }
