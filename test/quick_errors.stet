@@ -215,9 +215,9 @@ fn are_many_errors_quick() -> Bool {
   list < parse * max_parses
 }
 
-// Counting each column from the start of the line would take thousands of parses.
+// Counting each column from the start of the line would take hundreds of parses.
 fn is_crowded_line_quick() -> Bool {
-  (parse, list) =
-    first_times("100,000 errors on one line", set_rules(), "éa=1;".repeat(100_000), 100_000)
+  line = ("é" + "a=1;".repeat(5)).repeat(100_000)
+  (parse, list) = first_times("100,000 errors on one line", set_rules(), line, 100_000)
   list < parse * max_parses
 }
