@@ -183,11 +183,11 @@ With a few errors in 5 MB of those statements, a keystroke and the list of error
 to 0.8 ms, against 200 ms for a fresh parse, even if a failed attempt covers the whole text. A list
 takes a step for each error, and for each node around one. It also goes over each rule that examined
 an error's position, and remembers what that expected until an edit touches it. So the first list
-for 100,000 unclosed `(` takes 30 ms, and the first for 700,000 errors takes 1.5 s, with a peak of
-700 MB for the whole parser.
+for 100,000 unclosed `(` takes 30 ms, and the first for 700,000 errors takes 1.2 s, with a peak of
+700 MB for the whole parser. Each later list of those takes 0.5 s.
 
-Lines and columns take about 0.05 ms of that keystroke, however long the lines are. The first list
-that has an error counts the whole text, which takes 2 ms for 5 MB. Later ones only count a few KB
+Lines and columns take under 0.1 ms of a keystroke in 5 MB, however long the lines are. The first
+list that has an error counts the whole text, which takes 2 ms. Later ones only count a few KB
 around each edit and each error, and take a short step for every other 2 KB.
 
 Adding items at the front of a list takes up to about two and a half times the memory of adding them
