@@ -221,22 +221,20 @@ The proofs are about calls that return, so they don't rule out a panic or a hang
   and there's a syntax error exactly when that parse doesn't match the whole text. The error is at
   the furthest character examined, or the first left over. A fresh parse is the recursive definition
   in src/meaning.stet, which remembers nothing.
-- **Your rules do what they say.** Each is translated into operations that do what
-  src/expressions.stet defines for its body, and the tables that the parser runs do what those do.
-  That includes recovering lists and their error nodes.
+- **Your rules do what they say.** Each matches and makes nodes as src/expressions.stet defines for
+  its body. That includes recovering lists and their error nodes.
 - **Your errors are those of a fresh parse.** There's one for each of its error nodes, in order, or
   just one if there's no tree, so the list is empty exactly when there's a tree with no error node.
-  Each has the range, the position and the expectations that src/parser.stet and src/failures.stet
-  define from the grammar and the current text alone. That definition takes two tables as given, and
-  making them is only tested: which operation is each list's item, and which are tokens, terminals,
-  or places where nothing counts.
+  Each has the right range, and its position and expectations depend only on the grammar and the
+  current text. It's only tested that those two come from the right list's item, and that the
+  expectations follow the literals, character sets, tokens and lookaheads that you wrote.
 - **An error's lines and columns are those of its byte offsets,** as src/location.stet defines them
   by counting from the start of the current text. No two places in a text share a line and column,
   and they come in the same order as their offsets.
-- **Asking for the errors** changes neither your tree nor the next id that's given out.
-- **No result outlives an edit to what it examined,** even by lookahead or in a failed attempt. That
-  holds for short results, long ones, levels, stretches and the shortcuts over them. A result that's
-  kept as just a mark is read again from the current text each time it's used.
+- **Asking for the errors leaves your tree alone,** and uses up no id. That later ids and counts are
+  the same as if you hadn't asked is only tested.
+- **No result is reused after an edit to what it examined,** even by lookahead or in a failed
+  attempt.
 - **A call makes all of its edits, in order.** Or else it names the first that doesn't fit, and
   changes nothing.
 - **An id only ever stands for one node.** If a node has the id of one that the parser gave earlier,
@@ -244,7 +242,7 @@ The proofs are about calls that return, so they don't rule out a panic or a hang
   edits moved it to. The root of an empty text is left out of that, and always has the id 0.
 - **Reading a tree gives what's in it,** through `root()`, `id()`, `rule()`, `range()`,
   `node_count()`, `children()` and `nodes_in(range)`.
-- **A grammar's operations always consume some text before they recurse or repeat.**
+- **A rule always consumes some text before it recurses or repeats.**
 
 These are only tested, against a model that shares no code with the package:
 - That no other result is discarded, and so that a node does keep its id whenever its result is
@@ -254,8 +252,6 @@ These are only tested, against a model that shares no code with the package:
   cases are random grammars, texts and edits, nested repetitions, lists that grow at the front, an
   editor's work, and ones that overflow the compact forms in which results and nodes are stored.
 - The changed ranges, on random cases.
-- That the errors are right for the expressions and tokens that you wrote, and that asking for them
-  changes no later id or count.
 - Which grammars are refused, and that the error names a real fault.
 
 Tests also check that a slower, plain parser in tests/plain gives the same answers, down to the ids.
@@ -263,17 +259,18 @@ That's the only check on the children of a node that `nodes_in` returned, whose 
 and count are proved. How a node or an error is printed is only tested. So is that a parse ends
 without a panic, to a depth of 100,000.
 
-Nothing is proved about time or memory. The scripts in test/ check that a call with 100,000 edits is
-quick in several orders, that random nests of repetitions take at most three times as long in one
-rule as in many, that the front of a list takes at most three times the memory of its end, and
-that a keystroke and the list of errors take under a twentieth of a fresh parse of 5 MB, whether
-that's one line or millions.
+Nothing is proved about time or memory, and REVIEWS.md has inputs that take minutes or gigabytes.
+The scripts in test/ only check these:
+- A call with 100,000 edits to about 200 KB is quick, in several orders.
+- Random nests of repetitions take at most three times as long in one rule as in many.
+- The front of a list takes at most three times the memory of its end.
+- In eight texts of 5 MB, with one line or millions, a keystroke and the list of errors average under
+  a twentieth of a fresh parse. That isn't true of every text.
 
 Some things that the proofs rely on are checked at run time, and would panic:
 - Indexes, sums and conversions that the compiler couldn't prove safe.
-- That a mark is only kept alone if the byte there settles its result.
-- That the cells of a packed node are near enough to lead to each other, that the builder never goes
-  back into the middle of a node, and that a tree begins with its root.
+- That results and nodes fit the compact forms in which they're stored, that a parse never goes back
+  into the middle of a node, and that a tree begins with its root.
 - That every rule which a failed attempt ran still has its result when the errors are listed.
 - That the blocks whose lines are added up follow each other with no gap or overlap.
 - A few other `require` and `panic` lines in src/, such as that a parse has sealed its last page.
