@@ -84,6 +84,9 @@ fn Lines.fill_gaps(edit self, text: [u8]) {
   var all = List<Measured>()
   all.reserve(@blocks.size)
   for block in @blocks {
+    // A small gap takes in the block after it, so that it doesn't stay as a tiny one.
+    if 0 < block.start - (all.last()?.end else 0) < @block_size { continue }
+
     measure_up_to(edit all, text, block.start, @block_size)
     all.push(block)
   }
