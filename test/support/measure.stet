@@ -8,6 +8,11 @@ pub fn time<E>(work: fn() fails E) -> Duration fails E {
   time_so_far() - started
 }
 
+// A busy machine can spoil one try.
+pub fn quickest<E>(work: fn() fails E) -> Duration fails E {
+  min(time(work), min(time(work), time(work)))
+}
+
 fn time_so_far() -> Duration {
   :ok(user, system, _) = Process.resource_usage() else panic("a process can be measured")
   1us * (user + system)

@@ -1,0 +1,49 @@
+// Checks that a set of characters is about as quick as a range, whatever its size and order.
+
+import random
+import reparser { Expr, Grammar, Parser, Rule }
+import unicode
+import ./support/measure { check }
+
+const max_ratio = 5
+const word_count = 100_000
+
+fn main() {
+  var rng = random.new(1)
+  letters = chars_where(unicode.is_letter)
+  var shuffled = copy letters
+  rng.shuffle(edit shuffled)
+
+  text = "漢字，".repeat(word_count)
+  expect_quick("Unicode's letters", letters, text)
+  expect_quick("the same in reverse", letters.reversed(), text)
+  expect_quick("the same shuffled", shuffled, text)
+}
+
+fn chars_where(is_wanted: fn(Char) -> Bool) -> List<Char> {
+  List.filled_by(0x110000, code => u32(code)).filter_map(code => Char.of(code)).filter(is_wanted)
+}
+
+// The text has words of two characters from the set, each followed by one that isn't in it.
+fn expect_quick(title: Str, chars: [Char], text: Str) {
+  ranges = Expr.choice([:range('a', 'z'), :range('\u{4E00}', '\u{9FFF}')])
+  usual_text = "漢字，".repeat(word_count)
+  usual = measure.quickest(() => parse_words(ranges, usual_text))
+
+  set = Expr.one_of(Text.from_chars(chars))
+  taken = measure.quickest(() => parse_words(set, text))
+  Console.print("{title}: {taken.ms()} ms for {chars.size}, and {usual.ms()} ms for two ranges")
+  check(taken <= usual * max_ratio, "the set is about as quick as the ranges")
+}
+
+fn parse_words(letter: Expr, text: Str) {
+  grammar = Grammar.new([
+    Rule { name: "file", body: :zero_or_more(:choice([:rule("word"), :any_char])) },
+    Rule { name: "word", body: :one_or_more(letter) },
+  ])
+
+  root = Parser.new(grammar, text).tree().root()
+  check(root.node_count() == word_count + 1, "there's a node for each word, and the root")
+  words = root.nodes_in(reparser.Range { start: 0, end: 15 })[1..].map(word => "{word}")
+  check(words == ["(word 0..6)", "(word 9..15)"], "a word is two characters")
+}
