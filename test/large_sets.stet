@@ -1,6 +1,6 @@
 // Checks that a set of characters is about as quick as a range, whatever its size and order.
 
-import random
+import random { Rng }
 import reparser { Expr, Grammar, Parser, Rule }
 import unicode
 import ./support/measure { check }
@@ -18,7 +18,26 @@ fn main() {
   expect_quick("Unicode's letters", letters, text)
   expect_quick("the same in reverse", letters.reversed(), text)
   expect_quick("the same shuffled", shuffled, text)
+
+  for _ in 0..8 { expect_a_random_set_quick(edit rng) }
 }
+
+// The set may be too scattered to join into ranges, and may have a character more than once.
+fn expect_a_random_set_quick(edit rng: Rng) {
+  pool = chars_where(char => char.utf8_size() == 3)
+  var chars = List.filled_by([10, 1000, 30_000, 100_000][rng.below(4)], _ => any_of(pool, edit rng))
+  if rng.chance(0.5) { chars.sort() }
+
+  members = Set.of(chars)
+  others = pool.filter(char => not members.has(char))
+  words = List.filled_by(word_count, _ => {
+    "{any_of(chars, edit rng)}{any_of(chars, edit rng)}{any_of(others, edit rng)}"
+  })
+
+  expect_quick("a random set", chars, words.join(""))
+}
+
+fn any_of(chars: [Char], edit rng: Rng) -> Char { chars[rng.below(chars.size)] }
 
 fn chars_where(is_wanted: fn(Char) -> Bool) -> List<Char> {
   List.filled_by(0x110000, code => u32(code)).filter_map(code => Char.of(code)).filter(is_wanted)
