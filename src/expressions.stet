@@ -2,12 +2,13 @@
 
 part proofs/expressions
 
+import ./char_set { CharRange, single_chars }
 import ./grammar { Expr }
 import ./meaning as definition {
   Meaning, Span, moved, char_meaning, literal_meaning, matched, meaning, mismatched,
 }
 import ./plan { Trial }
-import ./program { CharRange, Op, Program }
+import ./program { Op, Program }
 
 // A text, and what each named rule does in it. That's what its operation in the program does. The
 // names are the caller's, and every error node's rule is the one after the last of them.
@@ -71,10 +72,6 @@ spec fn Context.list_of(self, item: Expr, error: Expr, at: Int) -> Meaning {
   } else {
     matched(0, head.examined)
   }
-}
-
-spec fn single_chars(chars: Str) -> [CharRange] {
-  chars.chars.remaining().map(char => CharRange { low: char, high: char })
 }
 
 // This and the next begin at the expression with index `first`.

@@ -4,10 +4,11 @@
 part proofs/glance
 
 import ./automaton { Action, Keys, State, are_wired }
+import ./char_set { CharRange }
 import ./marks as position_marks { shared_mark }
 import ./meaning as definition { Meaning, is_stretch, matched, meaning, stretch_grows }
 import ./plan { Plan, Point, Trial }
-import ./program { CharRange, Op, Program }
+import ./program { Op, Program }
 import ./traits { fixed_holds, is_fixed }
 
 // How an operation ends, if it examines at most one character and makes no node.
@@ -159,9 +160,9 @@ fn class_starts(program: Program) -> [Bool; 257] {
     if op is :literal(text) and text.get(0) is some(byte) {
       begins_class[byte] = true
       begins_class[Int(byte) + 1] = true
-    } else if op is :char_in(ranges) {
-      for index, range in ranges {
-        invariant every earlier in ranges[..index] { is_range_divided(earlier, begins_class) }
+    } else if op is :char_in(set) {
+      for index, range in set.ranges {
+        invariant every earlier in set.ranges[..index] { is_range_divided(earlier, begins_class) }
 
         begins_class[min(Int(range.low), 128)] = true
         begins_class[min(Int(range.high) + 1, 128)] = true
@@ -223,8 +224,8 @@ fn terminal_verdict(op: Op, next: u8?) -> Verdict {
   byte = next else return :mismatch
   match op {
     :literal(text) if text[0] == byte => if text.size == 1 { :one_byte } else { :unknown }
-    :char_in(ranges) if byte >= 128 and ranges.any(range => Int(range.high) >= 128) => :unknown
-    :char_in(ranges) if ranges.any(range => Int(range.low) <= byte <= Int(range.high)) => :one_byte
+    :char_in(set) if byte >= 128 and not set.is_ascii => :unknown
+    :char_in(set) if set.has(Char(byte)) => :one_byte
     else => :mismatch
   }
 }

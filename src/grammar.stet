@@ -1,6 +1,7 @@
 // Grammars as callers write them, and their translation into a Program.
 
 import ./automaton { Automaton, are_rules_first }
+import ./char_set { CharSet }
 import ./expected { Role }
 import ./expressions {
   Chain, built_op_is_right, chain_goes_on, error_body, error_body_is_right, is_built_for,
@@ -8,7 +9,7 @@ import ./expressions {
 }
 import ./levels { Setting }
 import ./name { Name, error_name }
-import ./program { CharRange, Op, Program }
+import ./program { Op, Program }
 
 // A parsing expression.
 pub type Expr =
@@ -292,14 +293,14 @@ fn Builder.add_ops(edit self, expr: Expr, setting: Setting) -> Size fails Gramma
     :literal(text) => :literal(text)
     :range(low, high) => {
       if low > high { fail :backward_range(low, high) }
-      :char_in([CharRange { low, high }])
+      :char_in(CharSet.of_range(low, high))
     }
-    :one_of(text) => :char_in(text.char_list().map(char => CharRange { low: char, high: char }))
+    :one_of(text) => :char_in(CharSet.of_chars(text))
     :any_char => any_char()
     :rule(name) => return @rule_ops.get(name) else fail :unknown_rule(name)
     :sequence([]) => :literal("")
     :sequence(parts) => return @add_chain(parts, false, setting)
-    :choice([]) => :char_in([])
+    :choice([]) => :char_in(CharSet.of_chars(""))
     :choice(options) => return @add_chain(options, true, setting)
     :optional(inner) => :choice(@add_expr(inner, setting.of_part()), @add(:literal("")))
     :zero_or_more(inner) => :repeat(@add_expr(inner, setting.of_item()))
@@ -330,7 +331,7 @@ fn Builder.add_ops(edit self, expr: Expr, setting: Setting) -> Size fails Gramma
 
 spec data ListParts { item: Expr, end: Expr, skip: Expr }
 
-fn any_char() -> Op { :char_in([CharRange { low: '\u{0}', high: '\u{10FFFF}' }]) }
+fn any_char() -> Op { :char_in(CharSet.of_range('\u{0}', '\u{10FFFF}')) }
 
 // Adds `error = (!item !end (skip / .))+`. It shares the list's item, since a copy would double the
 // grammar's size for each list that's nested.

@@ -312,7 +312,7 @@ inline fn read_terminal(
 
   reading = match op {
     :literal(literal) => terminals.match_literal(literal, text, cursor.at)
-    :char_in(ranges) => terminals.match_char(ranges, text, cursor.at)
+    :char_in(set) => terminals.match_char(set, text, cursor.at)
     else => panic("the state is for a terminal")
   }
 

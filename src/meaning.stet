@@ -3,7 +3,8 @@
 
 part proofs/meaning
 
-import ./program { CharRange, Program }
+import ./char_set { CharRange }
+import ./program { Program }
 
 // A tree is a list of these, with each parent before its `descendants`.
 pub spec data Span { rule: Int, start: Int, end: Int, descendants: Int }
@@ -20,7 +21,7 @@ pub spec fn meaning(program: Program, op: Int, text: [u8], at: Int) -> Meaning {
   if not (0 <= op < program.ops.size and 0 <= at <= text.size) { return mismatched(0) }
   match program.ops[op] {
     :literal(literal) => literal_meaning(literal.bytes, text, at, 0)
-    :char_in(ranges) => char_meaning(ranges, text, at)
+    :char_in(set) => char_meaning(set.ranges, text, at)
     :sequence(first, second) => {
       head = meaning(program, first, text, at)
       if head.is_match { head.then(meaning(program, second, text, at + head.size)) } else { head }

@@ -3,11 +3,11 @@
 
 part proofs/program
 
-pub data CharRange { low: Char, high: Char }
+import ./char_set { CharSet }
 
 pub type Op =
   | literal(Text)
-  | char_in(List<CharRange>)
+  | char_in(CharSet)
   | sequence(Size, Size)
   | choice(Size, Size)
   | repeat(Size)

@@ -171,7 +171,7 @@ fn Replay.attempt(
 
     match @program.ops[op] {
       :literal(text) => return done.then(Gist.of_reading(terminals.match_literal(text, @text, at)))
-      :char_in(ranges) => return done.then(Gist.of_reading(terminals.match_char(ranges, @text, at)))
+      :char_in(set) => return done.then(Gist.of_reading(terminals.match_char(set, @text, at)))
       :sequence(first, rest) => {
         done = done.then(@attempt(first, at, target, edit memo, edit search))
         if not done.is_match { return done }

@@ -1,7 +1,7 @@
 // The operations that read the text. Each says exactly how much of it was examined.
 
+import ./char_set { CharSet }
 import ./meaning { Meaning, char_meaning, literal_meaning, matched, mismatched }
-import ./program { CharRange }
 
 // A match consumes all that it examined.
 pub data Reading { is_match: Bool, examined: Size }
@@ -21,15 +21,13 @@ pub fn match_literal(literal: [u8], text: [u8], at: Size) -> Reading {
   Reading { is_match: true, examined: literal.size }
 }
 
-pub fn match_char(ranges: [CharRange], text: [u8], at: Size) -> Reading {
-  claim result.meaning() == char_meaning(ranges, text, at)
+pub fn match_char(set: CharSet, text: [u8], at: Size) -> Reading {
+  claim result.meaning() == char_meaning(set.ranges, text, at)
 
-  if ranges.is_empty() { return Reading { is_match: false, examined: 0 } }
+  if set.ranges.is_empty() { return Reading { is_match: false, examined: 0 } }
   if at >= text.size { return Reading { is_match: false, examined: 1 } }
-  if text[at] >= 128 and ranges.all(range => Int(range.high) < 128) {
-    return Reading { is_match: false, examined: 1 }
-  }
+  if text[at] >= 128 and set.is_ascii { return Reading { is_match: false, examined: 1 } }
 
   (char, size) = text.decode_char(at) else panic("matches only consume whole characters")
-  Reading { is_match: ranges.any(range => range.low <= char <= range.high), examined: size }
+  Reading { is_match: set.has(char), examined: size }
 }

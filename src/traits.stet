@@ -71,7 +71,7 @@ fn fixed_result(program: Program, op: Size, fixed: [Bool?]) -> Bool? {
 
   match program.ops[op] {
     :literal(text) => if text.is_empty() { true } else { none }
-    :char_in(ranges) => if ranges.is_empty() { false } else { none }
+    :char_in(set) => if set.ranges.is_empty() { false } else { none }
     :sequence(first, rest) => if try fixed[first] { fixed[rest] } else { false }
     :choice(first, other) => if try fixed[first] { true } else { fixed[other] }
     :repeat(item) => fixed[item].map(_ => true)

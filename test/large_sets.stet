@@ -1,7 +1,7 @@
 // Checks that a set of characters is about as quick as a range, whatever its size and order.
 
 import random { Rng }
-import reparser { Expr, Grammar, Parser, Rule }
+import reparser { Expr, Grammar, Parser, Range, Rule }
 import unicode
 import ./support/measure { check }
 
@@ -63,6 +63,6 @@ fn parse_words(letter: Expr, text: Str) {
 
   root = Parser.new(grammar, text).tree().root()
   check(root.node_count() == word_count + 1, "there's a node for each word, and the root")
-  words = root.nodes_in(reparser.Range { start: 0, end: 15 })[1..].map(word => "{word}")
+  words = root.nodes_in(Range { start: 0, end: 15 })[1..].map(word => "{word}")
   check(words == ["(word 0..6)", "(word 9..15)"], "a word is two characters")
 }

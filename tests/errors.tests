@@ -169,3 +169,8 @@ test "what it expects is escaped" {
 test "so any error prints as one line" (any_error: ParseError) {
   expect not "{any_error}".char_list().any(char => char.is_unsafe_to_print())
 }
+
+test "a set is expected as it was written" {
+  errors = errors_in("a漢孖", grammar_of([("file", :one_or_more(:one_of("字a漢a")))]))
+  expect "{errors[0]}" == `expected one of "字a漢a" or end of text at line 1, column 3`
+}

@@ -40,6 +40,14 @@ test "characters are matched whole, and positions count bytes" {
   expect parsed(:literal("aé"), "aè") == "syntax error at byte 1"
 }
 
+test "a set has just the characters that were written, in any order" (chars: Text, other: Char) {
+  grammar = grammar_of([("top", :one_of(chars))])
+  for char in chars.char_list() + [other] {
+    is_match = shown(Parser.new(grammar, "{char}").tree()).starts_with("(top")
+    expect is_match == chars.char_list().has(char)
+  }
+}
+
 test "a text can nest more deeply than the native stack" {
   depth = 100_000
   root = Parser.new(lists(), "(".repeat(depth) + ")".repeat(depth)).tree().root()

@@ -135,13 +135,13 @@ pub spec fn is_built_for(program: Program, names: [Text], expr: Expr, index: Int
   op = program.ops.get(index) else return false
   match expr {
     :literal(text) => op is :literal(own) and own == text
-    :range(low, high) => op is :char_in(ranges) and ranges == [CharRange { low, high }]
-    :one_of(chars) => op is :char_in(ranges) and ranges == single_chars(chars)
+    :range(low, high) => op is :char_in(set) and set.ranges == [CharRange { low, high }]
+    :one_of(chars) => op is :char_in(set) and set.ranges == single_chars(chars)
     :any_char =>
-      op is :char_in(ranges) and ranges == [CharRange { low: '\u{0}', high: '\u{10FFFF}' }]
+      op is :char_in(set) and set.ranges == [CharRange { low: '\u{0}', high: '\u{10FFFF}' }]
     :rule(_) => false
     :sequence(_) => op is :literal("")
-    :choice(_) => op is :char_in(ranges) and ranges.size == 0
+    :choice(_) => op is :char_in(set) and set.ranges.size == 0
     :optional(inner) => op is :choice(first, other)
       and means(program, names, inner, first)
       and program.ops.get(other) is some(:literal(""))

@@ -21,8 +21,9 @@ spec fn look_alike(program: Program, next: u8?, sample: u8?) -> Bool {
 spec fn look_alike_to(op: Op, byte: u8, other: u8) -> Bool {
   match op {
     :literal(text) => text.size == 0 or (text.bytes[0] == byte) == (text.bytes[0] == other)
-    :char_in(ranges) => (byte >= 128) == (other >= 128)
-      and (byte >= 128 or every range in ranges { has_byte(range, byte) == has_byte(range, other) })
+    :char_in(set) => (byte >= 128) == (other >= 128)
+      and (byte >= 128
+        or every range in set.ranges { has_byte(range, byte) == has_byte(range, other) })
     else => true
   }
 }
@@ -37,7 +38,7 @@ spec fn is_divided(op: Op, begins_class: [Bool; 257]) -> Bool {
   match op {
     :literal(text) =>
       text.size == 0 or begins_class[text.bytes[0]] and begins_class[Int(text.bytes[0]) + 1]
-    :char_in(ranges) => every range in ranges { is_range_divided(range, begins_class) }
+    :char_in(set) => every range in set.ranges { is_range_divided(range, begins_class) }
     else => true
   }
 }
@@ -97,11 +98,11 @@ spec fn is_terminal_verdict(verdict: Verdict, op: Op, next: u8?) -> Bool {
         text.size == 1 and verdict is :one_byte
       }
     }
-    :char_in(ranges) => {
-      if next is some(byte) and byte < 128 and any range in ranges { has_byte(range, byte) } {
+    :char_in(set) => {
+      if next is some(byte) and byte < 128 and any range in set.ranges { has_byte(range, byte) } {
         verdict is :one_byte
       } else {
-        verdict is :mismatch and ((next else 0) < 128 or definition.are_ascii(ranges))
+        verdict is :mismatch and ((next else 0) < 128 or definition.are_ascii(set.ranges))
       }
     }
     else => true

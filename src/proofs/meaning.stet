@@ -42,7 +42,7 @@ pub proof fn meaning_is_local(
   if not 0 <= op < program.ops.size { return }
   match program.ops[op] {
     :literal(literal) => literal_is_local(literal.bytes, text, at, other, other_at, 0)
-    :char_in(ranges) => char_is_local(ranges, text, at, other, other_at)
+    :char_in(set) => char_is_local(set.ranges, text, at, other, other_at)
     :sequence(first, second) => {
       meaning_is_local(program, first, text, at, other, other_at)
       head = meaning(program, first, text, at)

@@ -94,7 +94,7 @@ fn Machine.begin(edit self, input: Input, goal: Goal) -> Step {
 
   match input.program.ops[goal.op] {
     :literal(literal) => :done(terminals.match_literal(literal, input.text, goal.at))
-    :char_in(ranges) => :done(terminals.match_char(ranges, input.text, goal.at))
+    :char_in(set) => :done(terminals.match_char(set.ranges, input.text, goal.at))
     :sequence(first, _) | :choice(first, _) | :unless(first) => goal.call(first, 0, :first)
     :repeat(item) => @begin_stretch(input, goal, item, Outcome.matched(0, 0))
     :rule(body, _) => :done(@recall(goal) else return goal.call(body, 0, :first))

@@ -1,8 +1,8 @@
 // The only operations that read the text. Each says exactly how much of it was examined.
 
+import /src/char_set { CharRange }
 import /src/meaning { char_meaning, literal_meaning }
 import ./outcome { Outcome }
-import /src/program { CharRange }
 
 // Examines up to and including the first byte that differs.
 pub fn match_literal(literal: [u8], text: [u8], at: Size) -> Outcome {
