@@ -1,0 +1,66 @@
+// Checks that one call which deletes or adds text all through a long log takes a few fresh parses.
+
+import reparser { Edit, Expr, Grammar, Parser, Rule }
+import ./support/measure { check }
+
+const max_parses = 5
+const max_tries = 3  // A busy machine can spoil one.
+
+fn main() {
+  line_count = 500_000
+  log = ("x".repeat(99) + "\n").repeat(line_count)
+  forward = List.filled_by(line_count / 4, kept => Edit.delete(100 * kept, 100 * kept + 300))
+  backward =
+    List.filled_by(line_count / 4, kept => Edit.delete(400 * kept, 400 * kept + 300)).reversed()
+  for edits in [forward, backward] {
+    expect_every_fourth_id(log, edits)
+    expect_quick("three lines of every four are deleted", log, edits, line_count / 4)
+  }
+
+  added = "y".repeat(100)
+  insertions = List.filled_by(line_count, line => Edit.insert(200 * line, added))
+  expect_quick("each line is doubled", log, insertions, line_count)
+}
+
+fn parse(text: Str) -> Parser {
+  line = Expr.sequence([:zero_or_more(:range(' ', '~')), :literal("\n")])
+  grammar = Grammar.new([
+    Rule { name: "file", body: :zero_or_more(:rule("line")) },
+    Rule { name: "line", body: line },
+  ])
+
+  Parser.new(grammar, text)
+}
+
+fn expect_every_fourth_id(log: Str, edits: [Edit]) {
+  var parser = parse(log)
+  old_lines = parser.tree().root().children()
+  update = parser.apply(edits)
+  check(update.work.evaluated == 1, "only the file is evaluated")
+  for index, line in update.tree.root().children() {
+    check(line.id() == old_lines[4 * index + 3].id(), "each line that's left keeps its id")
+  }
+}
+
+// `line_count` is for the text that the edits leave.
+fn expect_quick(title: Str, log: Str, edits: [Edit], line_count: Int) {
+  for _ in 0..max_tries {
+    (call, edited) = time_call(log, edits, line_count)
+    fresh = measure.time(() => {
+      _ = parse(if edited.size > log.size { edited } else { log })
+    })
+
+    Console.print("{title}: {call.ms()} ms for the call, and {fresh.ms()} ms for a fresh parse")
+    if call <= fresh * max_parses { return }
+  }
+
+  check(false, "the call takes a few fresh parses")
+}
+
+// Returns the edited text too.
+fn time_call(log: Str, edits: [Edit], line_count: Int) -> (Duration, Text) {
+  var parser = parse(log)
+  taken = measure.time(() => { _ = parser.apply(edits) })
+  check(parser.tree().root().node_count() == line_count + 1, "each line has a node")
+  (taken, parser.text)
+}
