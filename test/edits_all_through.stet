@@ -1,10 +1,15 @@
 // Checks that one call which deletes or adds text all through a long log takes a few fresh parses.
 
+import random { Rng }
 import reparser { Edit, Expr, Grammar, Parser, Rule }
 import ./support/measure { check }
 
 const max_parses = 5
 const max_tries = 3  // A busy machine can spoil one.
+const drawn_size = 20_000_000
+
+// What's done to some lines of each group.
+type Change = delete | insert | lengthen | shorten
 
 fn main() {
   line_count = 500_000
@@ -20,6 +25,38 @@ fn main() {
   added = "y".repeat(100)
   insertions = List.filled_by(line_count, line => Edit.insert(200 * line, added))
   expect_quick("each line is doubled", log, insertions, line_count)
+
+  var rng = random.new(1)
+  for change in Change.all {
+    for is_forward in [true, false] { expect_a_random_call_quick(change, is_forward, edit rng) }
+  }
+}
+
+fn expect_a_random_call_quick(change: Change, is_forward: Bool, edit rng: Rng) {
+  line = "x".repeat([60, 100, 700, 5000][rng.below(4)]) + "\n"
+  line_count = drawn_size / line.size
+  group_size = [2, 4, 50][rng.below(3)]
+  changed_count = 1 + rng.below(group_size - 1)
+  (removed, added, new_lines) = match change {
+    :delete => (line.size, "", -1)
+    :insert => (0, line, 1)
+    :lengthen => (0, line[..line.size - 1], 0)
+    :shorten => (line.size - 2, "", 0)
+  }
+
+  var lines = List.filled_by(line_count, index => index)
+  lines.retain(index => index % group_size < changed_count)
+  if not is_forward { lines.reverse() }
+
+  var edits = List<Edit>()
+  for done, index in lines {
+    start = index * line.size + if is_forward { done * (added.size - removed) } else { 0 }
+    edits.push(Edit { start, end: start + removed, text: added })
+  }
+
+  way = if is_forward { "forward" } else { "backward" }
+  title = "{change.name} {changed_count} of {group_size} lines of {line.size} bytes, going {way}"
+  expect_quick(title, line.repeat(line_count), edits, line_count + new_lines * edits.size)
 }
 
 fn parse(text: Str) -> Parser {
