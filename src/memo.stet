@@ -10,12 +10,13 @@ import ./block {
   Block, block_stays_in, early_shorts_end, is_part_of, short_is_in, start_after,
   untouched_block_is_in,
 }
+import ./blocks { Blocks }
 import ./entries { Entry }
 import ./extents {
-  Extent, Extents, Location, next_start, start_of, starts_after_division, starts_after_set,
-  starts_rise,
+  Extent, Location, next_start, start_of, starts_after_division, starts_after_set, starts_rise,
 }
 import ./forest { Piece }
+import ./layout { Layout }
 import ./ledger { Ledger, Scope }
 import ./marks { LevelKeys }
 import ./pages { no_page }
@@ -28,8 +29,8 @@ pub type BlockSize = Size where it >= 1
 pub type Memo {
   // The block that `seek` went to is moved out of the list, so that it's quicker to reach.
   pub readonly block: Block = Block.new(),
-  blocks: List<Block>,
-  extents: Extents,
+  blocks: Blocks,
+  extents: Layout,
   pub readonly block_size: BlockSize,
   pub readonly levels: LevelKeys,
   pub readonly text_size: Int,
@@ -39,7 +40,7 @@ pub type Memo {
   draft_users: List<Int> = [],  // The blocks with results whose nodes are in the builder's draft.
   pub readonly ledger: ProofOnly<Ledger> = proof_only(Ledger { facts: [], pages: [], draft: [] }),
 }
-  claim @current.index < @blocks.size == @extents.count
+  claim @current.index < @blocks.count() == @extents.count
 
 // Whether every result that it has is in its ledger, at the right position. So none has outlived an
 // edit to what it examined.
@@ -63,8 +64,8 @@ pub fn Memo.new(text_size: Int, block_size: BlockSize, levels: LevelKeys) -> Mem
   extents = divide(text_size, true, block_size)
   prove start_of(extents, extents.size) == text_size + 1
   Memo {
-    blocks: extents.map(_ => Block.new()),
-    extents: Extents.new(extents),
+    blocks: Blocks.new(extents.map(_ => Block.new())),
+    extents: Layout.new(extents),
     block_size,
     levels,
     text_size,
@@ -102,7 +103,7 @@ pub inline fn Memo.seek(edit self, at: Int) -> Int {
 }
 
 fn Memo.nth(self, index: Int) -> edit Block {
-  if index == @current.index { @block } else { @blocks[index] }
+  if index == @current.index { @block } else { @blocks.nth(index) }
 }
 
 fn Memo.enter_block_at(edit self, at: Int) -> Int {
@@ -118,7 +119,7 @@ fn Memo.enter_block_at(edit self, at: Int) -> Int {
 
 fn Memo.enter(edit self, location: Location) {
   proved require @has_sound_blocks()
-  proved require if location.index < @blocks.size { location.start == @start_at(location.index) }
+  proved require if location.index < @blocks.count() { location.start == @start_at(location.index) }
   claim @is_like(old self) and @current == location and @has_drafts_of(old self)
   claim @text_size == old @text_size and identical(@extents, old @extents)
 
@@ -133,13 +134,13 @@ fn Memo.enter(edit self, location: Location) {
   }
 
   if index != @current.index {
-    swap(edit @block, edit @blocks[@current.index])
-    swap(edit @block, edit @blocks[index])
+    swap(edit @block, edit @blocks.nth(@current.index))
+    swap(edit @block, edit @blocks.nth(index))
   }
 
   @block.enter(@revision, size, expected_count)
   @current = location
-  prove every other in 0..@blocks.size { @is_sound_at(other) }
+  prove every other in 0..@blocks.count() { @is_sound_at(other) }
 }
 
 fn Memo.locate(edit self, at: Int) -> Location {
@@ -153,7 +154,7 @@ fn Memo.locate(edit self, at: Int) -> Location {
   @current
 }
 
-fn Memo.size_of(self, index: Int) -> Int { @extents.blocks()[index].size }
+fn Memo.size_of(self, index: Int) -> Int { @extents.get(index).size }
 
 pub inline fn Memo.marks_at(edit self, at: Int) -> u32 {
   proved require @is_sound()
@@ -219,7 +220,7 @@ fn Memo.store(edit self, at: Int, take entry: Entry) {
 
   entry.offset = @seek(at)
   spec before = self
-  extent = @extents.blocks()[@current.index]
+  extent = @extents.get(@current.index)
   reach = entry.offset + entry.outcome.examined
   if reach > extent.reach {
     longer = Extent { ..extent, reach }
@@ -355,7 +356,7 @@ fn Memo.apply(edit self, splice: Splice, barrier: Size = 0) {
   end = last.start + @size_of(last.index) + splice.shift()
   proof {
     next_start(@extents.blocks(), last.index)
-    starts_rise(@extents.blocks(), last.index + 1, @blocks.size)
+    starts_rise(@extents.blocks(), last.index + 1, @blocks.count())
     if last.index < first.index { starts_rise(@extents.blocks(), last.index + 1, first.index) }
   }
 
@@ -451,12 +452,12 @@ fn Memo.discard_shorts_reaching(edit self, at: Size, edited: Location, barrier: 
 fn Memo.edit_blocks(edit self, splice: Splice, first: Location, last_index: Size) {
   proved require @is_sound()
     and @is_located(splice.start, first)
-    and first.index <= last_index < @blocks.size
+    and first.index <= last_index < @blocks.count()
   proved require splice.end <= @start_at(last_index + 1)
   proved require splice.is_idle()
     or @entries_end_by(splice.start, first.index) and @shorts_end_by(splice.start, 0, first.index)
   claim @has_sound_blocks() and @ledger == (old @ledger).after(splice) and @has_drafts_of(old self)
-  claim @text_size == old @text_size + splice.shift() and @blocks.size == old @blocks.size
+  claim @text_size == old @text_size + splice.shift() and @blocks.count() == old @blocks.count()
   claim @start_at(first.index) == first.start
   claim @start_at(last_index + 1) == (old self).start_at(last_index + 1) + splice.shift()
 
@@ -499,7 +500,7 @@ fn Memo.edit_block(
   whole: ProofOnly<Splice>,
   scope: ProofOnly<Scope>,
 ) {
-  proved require index < @blocks.size
+  proved require index < @blocks.count()
     and @block_at(index).is_in(scope)
     and @block_at(index).marks.size <= @size_at(index)
   proved require is_part_of(own, whole, scope.start, @size_at(index))
@@ -519,7 +520,7 @@ fn Memo.edit_block(
 }
 
 fn Memo.measure(edit self, index: Size, size: Size) {
-  claim identical(self, Memo { ..old self, extents: @extents }) and index < @blocks.size
+  claim identical(self, Memo { ..old self, extents: @extents }) and index < @blocks.count()
   claim @extents.blocks()
     == (old self).extents.blocks().with_item_at(index, @extents.blocks()[index])
   claim @size_at(index) == size and @block_at(index).entries_end_by(@extents.blocks()[index].reach)
@@ -531,13 +532,13 @@ fn Memo.measure(edit self, index: Size, size: Size) {
 
 // Moves the results of the blocks from `first` up to `end_index` into new ones.
 fn Memo.redivide(edit self, first: Location, end_index: Size, new_extents: [Extent]) {
-  proved require @is_sound() and @current == first and first.index < end_index <= @blocks.size
+  proved require @is_sound() and @current == first and first.index < end_index <= @blocks.count()
   proved require new_extents.size > 0
     and new_extents.sum(block => block.size) == @start_at(end_index) - first.start
   proved require @draft_users.is_empty()
   claim @is_like(old self)
 
-  sizes = copy @extents.blocks()[first.index..end_index]
+  sizes = List.filled_by(end_index - first.index, index => @size_of(first.index + index))
   old_blocks = @replace_blocks(end_index, new_extents)
   var start = first.start
   for index, block in old_blocks {
@@ -548,7 +549,7 @@ fn Memo.redivide(edit self, first: Location, end_index: Size, new_extents: [Exte
     proof block_is_sound(old self, first.index + index)
     proof next_start((old self).extents.blocks(), first.index + index)
     @adopt_results(block, start)
-    start += sizes[index].size
+    start += sizes[index]
   }
 }
 
@@ -556,21 +557,16 @@ fn Memo.redivide(edit self, first: Location, end_index: Size, new_extents: [Exte
 fn Memo.replace_blocks(edit self, end_index: Size, new_extents: [Extent]) -> List<Block> {
   spec first = old @current.index
 
-  proved require @is_sound() and first < end_index <= @blocks.size and @draft_users.is_empty()
+  proved require @is_sound() and first < end_index <= @blocks.count() and @draft_users.is_empty()
   proved require new_extents.size > 0
     and new_extents.sum(block => block.size) == @start_at(end_index) - @current.start
   claim @is_like(old self) and @draft_users.is_empty() and result.size == end_index - first
   claim every index, block in result { identical(block, (old self).block_at(first + index)) }
 
   index = @current.index
-  @blocks[index] = replace(edit @block, Block.new())
-  var old_blocks = @blocks.split_off(index)
-  later = old_blocks.split_off(end_index - index)
-  @blocks.append(new_extents.map(_ => Block.new()))
-  @blocks.append(later)
-
-  all = @extents.blocks()
-  @extents = Extents.new(all[..index] + new_extents + all[end_index..])
+  @blocks.nth(index) = replace(edit @block, Block.new())
+  old_blocks = @blocks.replace(index, end_index, new_extents.map(_ => Block.new()))
+  @extents.replace(index, end_index, new_extents)
   proof division_is_sound(old self, self, end_index, new_extents)
   old_blocks
 }

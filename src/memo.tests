@@ -66,12 +66,12 @@ test "blocks are split as the text grows, and merged as it shrinks" {
     memo.apply(Splice { start: size, end: size, new_end: size + 1 })
   }
 
-  expect memo.blocks.size == 100
+  expect memo.blocks.count() == 100
 
   // This deletes nine bytes in every ten.
   for kept in 1..=100 {
     memo.apply(Splice { start: kept, end: kept + 9, new_end: kept })
   }
 
-  expect memo.text_size == 100 and memo.blocks.size <= 20
+  expect memo.text_size == 100 and memo.blocks.count() <= 20
 }

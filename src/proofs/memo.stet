@@ -1,7 +1,7 @@
 part of memo
 
 spec fn Memo.block_at(self, index: Int) -> Block {
-  if index != @current.index and 0 <= index < @blocks.size { @blocks[index] } else { @block }
+  if index != @current.index and 0 <= index < @blocks.count() { @blocks.nth(index) } else { @block }
 }
 
 spec fn Memo.start_at(self, index: Int) -> Int { start_of(@extents.blocks(), index) }
@@ -27,22 +27,22 @@ spec fn Memo.is_sound_at(self, index: Int) -> Bool {
 }
 
 spec fn Memo.has_sound_blocks(self) -> Bool {
-  @start_at(@blocks.size) == @text_size + 1
-    and every index in 0..@blocks.size { @is_sound_at(index) }
+  @start_at(@blocks.count()) == @text_size + 1
+    and every index in 0..@blocks.count() { @is_sound_at(index) }
 }
 
 spec fn Memo.has_drafts_of(self, earlier: Memo) -> Bool { @draft_users == earlier.draft_users }
 
 spec fn Memo.has_layout_of(self, earlier: Memo) -> Bool {
-  @blocks.size == earlier.blocks.size
+  @blocks.count() == earlier.blocks.count()
     and @text_size == earlier.text_size
     and @has_drafts_of(earlier)
-    and (every index in 0..=@blocks.size { @start_at(index) == earlier.start_at(index) })
-    and every index in 0..@blocks.size { @size_at(index) == earlier.size_at(index) }
+    and (every index in 0..=@blocks.count() { @start_at(index) == earlier.start_at(index) })
+    and every index in 0..@blocks.count() { @size_at(index) == earlier.size_at(index) }
 }
 
 spec fn Memo.is_located(self, at: Int, location: Location) -> Bool {
-  location.index < @blocks.size
+  location.index < @blocks.count()
     and location.start == @start_at(location.index)
     and location.start <= at < location.start + @size_at(location.index)
 }
@@ -60,11 +60,11 @@ spec fn Memo.shorts_end_by(self, at: Int, first_index: Int, last_index: Int) -> 
 }
 
 spec fn Memo.differs_at_most_at(self, changed: Int, earlier: Memo) -> Bool {
-  @blocks.size == earlier.blocks.size
+  @blocks.count() == earlier.blocks.count()
     and @current == earlier.current
     and @text_size == earlier.text_size
     and @ledger == earlier.ledger
-    and every index in 0..@blocks.size {
+    and every index in 0..@blocks.count() {
       if index != changed {
         identical(@block_at(index), earlier.block_at(index))
           and @extents.blocks()[index] == earlier.extents.blocks()[index]
@@ -73,13 +73,13 @@ spec fn Memo.differs_at_most_at(self, changed: Int, earlier: Memo) -> Bool {
 }
 
 proof fn block_is_sound(memo: Memo, index: Int) {
-  require memo.is_sound() or memo.has_sound_blocks(), 0 <= index < memo.blocks.size
+  require memo.is_sound() or memo.has_sound_blocks(), 0 <= index < memo.blocks.count()
   claim memo.is_sound_at(index)
 }
 
 proof fn one_block_changes(memo: Memo, later: Memo, changed: Int) {
   require memo.is_sound(), later.differs_at_most_at(changed, memo), later.is_sound_at(changed)
-  require every index in 0..=memo.blocks.size { later.start_at(index) == memo.start_at(index) }
+  require every index in 0..=memo.blocks.count() { later.start_at(index) == memo.start_at(index) }
   require every index in memo.draft_users { index == changed or later.draft_users.has(index) }
   claim later.is_sound()
 }
@@ -93,7 +93,7 @@ inline fn Memo.record(edit self, ledger: ProofOnly<Ledger>) {
   claim @is_sound() and identical(self, Memo { ..old self, ledger })
 
   @ledger = ledger
-  prove every index in 0..@blocks.size { @is_sound_at(index) } by {
+  prove every index in 0..@blocks.count() { @is_sound_at(index) } by {
     block_stays_in(@block_at(index), (old self).scope_at(index), ledger)
   }
 }
@@ -103,15 +103,15 @@ spec fn Memo.is_edited_up_to(self, end: Int, earlier: Memo, splice: Splice) -> B
   opaque
 
   claim if result {
-    0 <= end <= @blocks.size == earlier.blocks.size and @ledger == earlier.ledger
+    0 <= end <= @blocks.count() == earlier.blocks.count() and @ledger == earlier.ledger
   }
 
-  0 <= end <= @blocks.size == earlier.blocks.size
+  0 <= end <= @blocks.count() == earlier.blocks.count()
     and @ledger == earlier.ledger
     and (every index in 0..=end {
       @start_at(index) == start_after(splice, earlier.start_at(index))
     })
-    and (every index in end..=@blocks.size {
+    and (every index in end..=@blocks.count() {
       @start_at(index) - earlier.start_at(index) == @start_at(end) - earlier.start_at(end)
     })
     and (every index in 0..end {
@@ -119,7 +119,7 @@ spec fn Memo.is_edited_up_to(self, end: Int, earlier: Memo, splice: Splice) -> B
         and @block_at(index).pages.draft_number == earlier.block_at(index).pages.draft_number
         and @block_at(index).is_in(Scope { ledger: @ledger.after(splice), start: @start_at(index) })
     })
-    and every index in end..@blocks.size {
+    and every index in end..@blocks.count() {
       identical(@block_at(index), earlier.block_at(index))
         and @extents.blocks()[index] == earlier.extents.blocks()[index]
     }
@@ -141,7 +141,7 @@ proof fn edit_begins(memo: Memo, splice: Splice, first: Location) {
 }
 
 proof fn edit_reaches(memo: Memo, original: Memo, splice: Splice, index: Int) {
-  require memo.is_edited_up_to(index, original, splice), index < memo.blocks.size
+  require memo.is_edited_up_to(index, original, splice), index < memo.blocks.count()
   claim identical(memo.block_at(index), original.block_at(index))
     and memo.size_at(index) == original.size_at(index)
 }
@@ -154,7 +154,7 @@ proof fn edit_goes_on(
   own: Splice,
   index: Int,
 ) {
-  require memo.is_edited_up_to(index, original, splice), index < memo.blocks.size
+  require memo.is_edited_up_to(index, original, splice), index < memo.blocks.count()
   require is_part_of(own, splice, original.start_at(index), original.size_at(index))
   require later.differs_at_most_at(index, memo), later.fits_at(index)
   require later.block_at(index).is_in(Scope {
@@ -202,7 +202,7 @@ proof fn edit_ends(
   blocks = original.extents.blocks()
   next_start(blocks, first.index)
   starts_rise(blocks, first.index + 1, end)
-  prove every index in 0..later.blocks.size { later.is_sound_at(index) } by {
+  prove every index in 0..later.blocks.count() { later.is_sound_at(index) } by {
     block_is_sound(original, index)
     if index >= end {
       starts_rise(blocks, end, index)
@@ -221,7 +221,7 @@ proof fn division_is_sound(memo: Memo, later: Memo, end: Int, middle: [Extent]) 
   require later.current == memo.current
     and later.text_size == memo.text_size
     and later.ledger == memo.ledger
-  require every index in 0..later.blocks.size {
+  require every index in 0..later.blocks.count() {
     block = later.block_at(index)
     if index < first {
       identical(block, memo.block_at(index))
@@ -237,7 +237,7 @@ proof fn division_is_sound(memo: Memo, later: Memo, end: Int, middle: [Extent]) 
   claim later.is_sound()
 
   starts_after_division(blocks, first, end, middle)
-  prove every index in 0..later.blocks.size { later.is_sound_at(index) } by {
+  prove every index in 0..later.blocks.count() { later.is_sound_at(index) } by {
     if index < first { block_is_sound(memo, index) }
     if index >= first + middle.size { block_is_sound(memo, index - first - middle.size + end) }
   }
