@@ -1,5 +1,6 @@
 // What the timed scripts share. They run side by side, so they go by processor time.
 
+import exec
 import unix
 
 pub fn time<E>(work: fn() fails E) -> Duration fails E {
@@ -16,6 +17,19 @@ pub fn quickest<E>(work: fn() fails E) -> Duration fails E {
 fn time_so_far() -> Duration {
   :ok(user, system, _) = Process.resource_usage() else panic("a process can be measured")
   1us * (user + system)
+}
+
+// The most memory that this process has had, in bytes.
+pub fn peak_memory() -> Int {
+  :ok(_, _, bytes) = Process.resource_usage() else panic("a process can be measured")
+  bytes
+}
+
+// Runs this script again, so that its peak memory is for one case. Returns the numbers it prints.
+pub fn in_own_process(args: [Text]) -> List<Int> {
+  :ok(program) = Process.program_path() else panic("this program has a file")
+  output = exec.output(exec.any_program(program, args), timeout: 5m)
+  output.words().map(word => word.to_int() else panic("a run only prints numbers"))
 }
 
 pub fn check(holds: Bool, expected: Str) {

@@ -1,0 +1,98 @@
+// Checks that one typo at the end of a long row is quick, though a recovering list then tries the
+// row at each of its characters. Each run is in a process of its own.
+
+import reparser { Edit, Expr, Grammar, Parser, Rule }
+import ./support/measure { check }
+
+// The aim is about a second. The rest of this allows for a slower machine.
+const max_time = 3s
+const max_memory = 300 << 20
+
+// The typo is a comma, just before the row's semicolon.
+data Case { title: Text, rules: List<Rule>, before: Text = "", row: Text, after: Text = "" }
+
+type Way = typed | opened
+
+fn main() {
+  all = [row_of_numbers()]
+  if Env.args() is [index, way] {
+    case = all[index.to_int() else panic("the first argument is a case's index")]
+    taken = if way == "typed" { case.type_comma() } else { case.open_with_comma() }
+    Console.print("{taken.ms()} {measure.peak_memory()}")
+    return
+  }
+
+  for index, case in all {
+    for way in Way.all {
+      [ms, bytes] = measure.in_own_process(["{index}", way.name]) else panic("a run has two costs")
+      Console.print("{case.title}, {way.name}: {ms} ms and {bytes >> 20} MB")
+      check(
+        ms <= max_time.ms() and bytes <= max_memory,
+        "one typo is quick, and takes little memory",
+      )
+    }
+  }
+
+  check_the_answers(all[0])
+}
+
+fn nothing() -> Expr { :choice([]) }
+
+fn digits() -> Expr { :one_or_more(:range('0', '9')) }
+
+fn rows_of(row: Expr, number: Rule) -> List<Rule> {
+  [
+    Rule { name: "file", body: :recovering_list(:rule("row"), nothing(), nothing()) },
+    Rule { name: "row", body: :sequence([row, :literal(";")]) },
+    number,
+  ]
+}
+
+fn separated(cell: Expr) -> Expr {
+  :sequence([cell, :zero_or_more(:sequence([:literal(","), cell]))])
+}
+
+fn row_of_numbers() -> Case {
+  number = Rule { name: "number", body: digits(), is_token: true }
+  rules = rows_of(separated(:rule("number")), number)
+  Case { title: "300,000 numbers", rules, row: "12,".repeat(300_000) + "1" }
+}
+
+fn Case.text(self, typo: Str) -> Text { "{@before}{@row}{typo};{@after}" }
+
+fn Case.type_comma(self) -> Duration {
+  var parser = Parser.new(Grammar.new(@rules), @text(""))
+  check(parser.errors().is_empty(), "the text starts with no error")
+  measure.time(() => {
+    _ = parser.apply([Edit.insert(@before.size + @row.size, ",")])
+    check(parser.errors().size == 1, "the typo is one error")
+  })
+}
+
+fn Case.open_with_comma(self) -> Duration {
+  measure.time(() => {
+    var parser = Parser.new(Grammar.new(@rules), @text(","))
+    check(parser.errors().size == 1, "the typo is one error")
+  })
+}
+
+fn check_the_answers(case: Case) {
+  var parser = Parser.new(Grammar.new(case.rules), case.text(""))
+  first = parser.tree().root()
+  check(first.node_count() == 300_003, "each number has a node")
+
+  broken = parser.apply([Edit.insert(900_001, ",")]).tree.root()
+  check("{broken}" == "(file 0..900003 (error 0..900003))", "the whole row is skipped")
+  check(
+    "{parser.errors()[0]}" == "expected number at line 1, column 900003",
+    "a number is expected",
+  )
+
+  mended = parser.apply([Edit.delete(900_001, 900_002)])
+  check(mended.tree.root().node_count() == 300_003, "each number has a node again")
+  check(mended.work.evaluated == 3, "only the file, the row and the last number are evaluated")
+  ids = [first, mended.tree.root()].map(
+    root => root.children()[0].children().map(each => each.id())
+  )
+  check(ids[0][..300_000] == ids[1][..300_000], "each of the others has its first id")
+}
