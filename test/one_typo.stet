@@ -1,12 +1,15 @@
 // Checks that one typo at the end of a long row is quick, though a recovering list then tries the
 // row at each of its characters. Each run is in a process of its own.
 
+import random { Rng }
 import reparser { Edit, Expr, Grammar, Parser, Rule }
 import ./support/measure { check }
 
 // The aim is about a second. The rest of this allows for a slower machine.
 const max_time = 3s
 const max_memory = 300 << 20
+const cases_per_shape = 2
+const drawn_size = 900_000
 
 // The typo is a comma, just before the row's semicolon.
 data Case { title: Text, rules: List<Rule>, before: Text = "", row: Text, after: Text = "" }
@@ -14,7 +17,11 @@ data Case { title: Text, rules: List<Rule>, before: Text = "", row: Text, after:
 type Way = typed | opened
 
 fn main() {
-  all = [row_of_numbers()]
+  var rng = random.new(1)
+  all = [row_of_numbers()] + Shape.all.flat_map(
+    shape => List.filled_by(cases_per_shape, _ => random_case(shape, edit rng))
+  )
+
   if Env.args() is [index, way] {
     case = all[index.to_int() else panic("the first argument is a case's index")]
     taken = if way == "typed" { case.type_comma() } else { case.open_with_comma() }
@@ -56,6 +63,40 @@ fn row_of_numbers() -> Case {
   number = Rule { name: "number", body: digits(), is_token: true }
   rules = rows_of(separated(:rule("number")), number)
   Case { title: "300,000 numbers", rules, row: "12,".repeat(300_000) + "1" }
+}
+
+// How a row is written in the grammar.
+type Shape =
+  | with_nodes
+  | without_nodes
+  | in_one_rule
+  | comma_last
+  | with_spaces
+  | in_a_rule_of_cells
+
+// The row may start and end anywhere in a block, and its numbers may have any width.
+fn random_case(shape: Shape, edit rng: Rng) -> Case {
+  cell = Expr.rule("number")
+  row: Expr = match shape {
+    :with_nodes | :without_nodes => separated(cell)
+    :in_one_rule => separated(digits())
+    :comma_last => :sequence([:zero_or_more(:sequence([cell, :literal(",")])), cell])
+    :with_spaces => separated(:sequence([cell, :zero_or_more(:literal(" "))]))
+    :in_a_rule_of_cells => :rule("cells")
+  }
+
+  number = Rule { name: "number", body: digits(), is_hidden: shape is :without_nodes }
+  max_width = [1, 2, 5, 12][rng.below(4)]
+  var text = ""
+  while text.size < drawn_size { text.add("7".repeat(1 + rng.below(max_width)) + ",") }
+
+  Case {
+    title: "{shape.name}, with up to {max_width} digits",
+    rules: rows_of(row, number) + [Rule { name: "cells", body: separated(cell) }],
+    before: "1,2;".repeat(rng.below(1000)),
+    row: text + "1",
+    after: "1,2;".repeat(rng.below(1000)),
+  }
 }
 
 fn Case.text(self, typo: Str) -> Text { "{@before}{@row}{typo};{@after}" }
