@@ -52,6 +52,11 @@ There are none.
   - The items that are left at a repetition's end are a stretch too, if they come after another,
     have over 256 bytes, and none of my rules ran for them. In a reparse, it's enough that 12 of
     them have had nodes since one of my rules last ran.
+  - A parse notes each stretch that it remembers, and the items left at a repetition's end if they
+    have over 256 bytes. The same repetition is retracing if it starts in the block where those
+    began, and before they end. Until it's past them, each 32 bytes of a block ends a stretch as the
+    block's end does. If its first stretch ends in any of those ways, it's remembered just if it has
+    no nodes. The items left at its end only need over 32 bytes.
 - Some parts of a rule, called levels, are remembered as if they were hidden rules. They're never in
   `kept`, `discarded` or `evaluated`. Using a kept one adds 1 to `reused` if it has nodes, and
   what's inside it isn't counted. These are the levels:

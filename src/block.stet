@@ -240,7 +240,7 @@ pub fn Block.entry(edit self, key: u32, offset: Int) -> Entry? {
 
   if @marks[offset] & shared_mark == 0 { return none }
   @search_count += 1
-  if @search_count > max_plain_searches { @entries.prepare_to_get() }
+  if @search_count > max_plain_searches { @entries.prepare_to_get(key) }
   @entries.get(key, offset)
 }
 

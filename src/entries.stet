@@ -13,6 +13,9 @@ const max_unindexed = 96
 // many have nodes.
 pub data Tally { results: Size, kept: Size, forests: Size }
 
+// Stands for a key in a set of 64 bits, where it may be taken for another.
+pub fn bit_of(key: u32) -> u64 { 1 << (key % 64) }
+
 pub data Entry {
   key: u32,       // Which rule or repetition it's for.
   note: u32 = 0,  // This is only for the memo in notes.stet.
@@ -33,8 +36,13 @@ pub fn Entry.tally(self, revision: Size) -> Tally {
   if @revision < revision { Tally { ..own, kept: own.results } } else { own }
 }
 
-// `index` has the last position of each key and offset, unless it's empty.
-pub type Entries { pub readonly all: List<Entry> = [], index: Map<(u32, Size), Size> = Map() }
+// `index` has the last position of each key and offset, for the keys in `indexed`. Most keys are
+// never looked for, and an index takes about as much memory as its entries do.
+pub type Entries {
+  pub readonly all: List<Entry> = [],
+  index: Map<(u32, Size), Size> = Map(),
+  indexed: u64 = 0,
+}
   claim every place, position in @index {
     position < @all.size and @all[position].key == place.0 and @all[position].offset == place.1
   }
@@ -57,24 +65,29 @@ pub fn Entries.get(self, key: u32, offset: Size) -> read Entry? {
     entry.key == key and entry.offset == offset and any kept in @all { identical(kept, entry) }
   }
 
-  if @index.size > 0 { return @all[try @index.get((key, offset))] }
+  if @is_indexed(key) { return @all[try @index.get((key, offset))] }
   @all.last_where(entry => entry.offset == offset and entry.key == key)
 }
 
 pub fn Entries.add(edit self, take entry: Entry) {
   claim identical(@all, old @all + [entry])
 
-  if @index.size > 0 { @index[(entry.key, entry.offset)] = @all.size }
+  if @is_indexed(entry.key) { @index[(entry.key, entry.offset)] = @all.size }
   if entry.revision > 0 { growth.make_room(edit @all, 1) }
   @all.push(entry)
 }
 
-// Makes `get` quick, until the next edit.
-pub fn Entries.prepare_to_get(edit self) {
+fn Entries.is_indexed(self, key: u32) -> Bool { @indexed & bit_of(key) != 0 }
+
+// Makes `get` quick for a key, until the next edit.
+pub fn Entries.prepare_to_get(edit self, key: u32) {
   claim identical(@all, old @all)
 
-  if @all.size <= max_unindexed or @index.size > 0 { return }
-  for position, entry in @all { @index[(entry.key, entry.offset)] = position }
+  if @all.size <= max_unindexed or @is_indexed(key) { return }
+  @indexed |= bit_of(key)
+  for position, entry in @all {
+    if bit_of(entry.key) == bit_of(key) { @index[(entry.key, entry.offset)] = position }
+  }
 }
 
 // Returns how many results it discarded, and clears their marks. The splice counts from the block's
@@ -85,6 +98,7 @@ pub fn Entries.apply(edit self, splice: Splice, edit all_marks: [u32], levels: L
   }
 
   if @index.size > 0 { @index = Map() }
+  @indexed = 0
 
   var kept: Size = 0, discarded = 0
   for position in 0..@all.size {

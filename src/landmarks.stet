@@ -4,15 +4,13 @@
 // goes over any that's no longer. So the stretches there double in size, like the digits of a
 // binary counter. All the earlier results for the list then share its nodes, in a few parts each.
 
-import ./entries { Entry }
+import ./entries { Entry, bit_of }
 import ./shorts { key_count }
 
 data Landmark { key: u32, offset: Size, size: Size }
 
 // They're in order of key, and then of offset. Most repetitions have none, which `key_bits` shows.
 pub type Landmarks { all: List<Landmark>, key_bits: u64 }
-
-fn bit_of(key: u32) -> u64 { 1 << (key % 64) }
 
 pub fn Landmarks.new(entries: [Entry], revision: Size) -> Landmarks {
   var all = List<Landmark>(), key_bits: u64 = 0

@@ -18,6 +18,7 @@ import ./name { Name }
 import ./numbering { are_numbered, has_all, only_gains }
 import ./outcome { Outcome }
 import ./pages { no_page }
+import ./passes { Passes }
 import ./plan { Finish, Plan, Point, Trial, acts_alike, finish, point_moves_twice }
 import ./program { Op, Program }
 import ./shorts { Short, key_count, max_examined, mismatch }
@@ -34,6 +35,7 @@ const slight_stretches_per_block = 16
 const few_nodes = 8
 const long_streak = 12
 const long_endings_per_block = 8
+const steps_per_block = 64
 
 // What lasts from one parse to the next. The counts are for the latest parse.
 pub data Machine {
@@ -41,6 +43,7 @@ pub data Machine {
   builder: Builder,
   reused: Int = 0,
   new_stretches: Int = 0,
+  passes: Passes = Passes.new(),
   known: ProofOnly<List<Stored>> = proof_only([]),
 }
 
@@ -67,6 +70,7 @@ data Frame { state: u32, cursor: Cursor, mark: Mark }
 // a long list. Blocks move with the text, so new stretches soon line up with the old ones.
 data Repetition {
   start: Int,
+  retraced_end: Int?,  // See passes.stet.
   stretch: Frame,
   limit: Int,
   reach: Int,  // How far the stretch's items have examined.
@@ -97,6 +101,7 @@ pub fn Machine.run(
 
   @reused = 0
   @new_stretches = 0
+  @passes = Passes.new()
 
   states = automaton.states[..]
   glances = automaton.glances
@@ -198,6 +203,7 @@ pub fn Machine.run(
       }
       :repeat => {
         (start, mark) = (cursor.at, @builder.mark)
+        retraced_end = @passes.end_after(state.key, @memo.block_start(start), start)
         if @memo.marks_at(cursor.at) & shared_mark != 0 {
           cursor = @skip_stretches(state, mark, cursor, input)
         }
@@ -205,10 +211,10 @@ pub fn Machine.run(
         stretch = @frame(current, cursor)
         spec skipped = Course { ..course, now: stretch }
         proof skip_keeps_course(input, course, stretch)
-        limit = @memo.stretch_limit(state.key, cursor.at)
+        limit = @stretch_limit(state.key, cursor.at, retraced_end)
         is_over = glances.skip_items(state.op, text, edit cursor.at, limit, proof_only(program))
         spec items = matched(cursor.at - stretch.cursor.at, cursor.at - stretch.cursor.at)
-        if is_over and not @is_long_ending(start, stretch, cursor.at) {
+        if is_over and not @is_long(cursor.at - stretch.cursor.at, retraced_end) {
           cursor.reach = max(cursor.reach, cursor.at + 1)
           proof definition.repeat_splits(
             program,
@@ -223,6 +229,7 @@ pub fn Machine.run(
         } else {
           repetition = Repetition {
             start,
+            retraced_end,
             stretch,
             limit,
             reach: cursor.at,
@@ -263,6 +270,8 @@ pub fn Machine.run(
             input,
             repetition.items,
           )
+        } else if @is_long(cursor.at - repetition.stretch.cursor.at, none) {
+          @note_pass(states[repetition.stretch.state].key, repetition.stretch.cursor.at, cursor.at)
         }
 
         @join(repetition.mark, input)
@@ -356,7 +365,7 @@ inline fn Machine.add_item(
     proof stretch_is_skipped(input, repeat.op, stretch, remembered, longer)
     cursor = @skip_stretches(repeat, repetition.mark, cursor, input)
     repetition.stretch = @frame(stretch.state, cursor)
-    repetition.limit = @memo.stretch_limit(repeat.key, cursor.at)
+    repetition.limit = @stretch_limit(repeat.key, cursor.at, repetition.retraced_end)
     cursor.reach = cursor.at
     spec items = matched(0, 0)
     proof mark_is_current(@builder)
@@ -386,6 +395,28 @@ inline fn Machine.add_item(
   repetition.items = proof_only(items.then(bytes))
 }
 
+// A stretch that starts at `at` ends with the first item that runs past the position this returns.
+inline fn Machine.stretch_limit(edit self, key: u32, at: Int, retraced_end: Int?) -> Int {
+  proved require @memo.is_sound()
+  claim identical(self, Machine { ..old self, memo: @memo }) and @memo.is_like(old @memo)
+
+  limit = @memo.stretch_limit(key, at)
+  if at >= (retraced_end else return limit) { return limit }
+
+  step = @step_size()
+  min(limit, at + step - @memo.seek(at) % step)
+}
+
+fn Machine.step_size(self) -> Int { max(1, @memo.block_size / steps_per_block) }
+
+fn Machine.note_pass(edit self, key: u32, start: Int, end: Int) {
+  proved require @memo.is_sound()
+  claim identical(self, Machine { ..old self, memo: @memo, passes: @passes })
+    and @memo.is_like(old @memo)
+
+  @passes.add(key, @memo.block_start(start), end)
+}
+
 inline fn Machine.new_streak(self) -> Streak {
   Streak { node_count: @builder.mark.node_count, evaluated: @memo.result_count - @new_stretches }
 }
@@ -402,14 +433,16 @@ inline fn Machine.extended(self, streak: Streak) -> Streak {
 // would have its own copy of those nodes, and each attempt that leads there would go over them all.
 // A list that's growing at its end isn't settled.
 inline fn Machine.is_settled(self, repetition: Repetition, end: Int) -> Bool {
-  Repetition { start, stretch, streak, .. } = repetition
-  is_long = streak.size >= long_streak or streak.is_whole and @is_long_ending(start, stretch, end)
+  Repetition { start, retraced_end, stretch, streak, .. } = repetition
+  is_long_ending = stretch.cursor.at > start and @is_long(end - stretch.cursor.at, retraced_end)
+  is_long = streak.size >= long_streak or streak.is_whole and is_long_ending
   is_long and @new_streak().evaluated == streak.evaluated
 }
 
-// Whether a stretch is long, and comes after others in the repetition that began at `start`.
-inline fn Machine.is_long_ending(self, start: Int, stretch: Frame, end: Int) -> Bool {
-  stretch.cursor.at > start and end - stretch.cursor.at > @memo.block_size / long_endings_per_block
+// For the items that are left at a repetition's end.
+inline fn Machine.is_long(self, size: Int, retraced_end: Int?) -> Bool {
+  size
+    > @memo.block_size / if retraced_end is none { long_endings_per_block } else { steps_per_block }
 }
 
 fn Machine.remember_stretch(
@@ -427,14 +460,17 @@ fn Machine.remember_stretch(
   claim @continues(old self, input) and @has_found(items, stretch, end, input)
 
   @new_stretches += 1
+  @note_pass(repeat.key, stretch.cursor.at, end.at)
   @remember_long(repeat, false, stretch, end, input, items)
 }
 
-// Whether a reparse is better off forgetting a stretch that ends here. One would be left behind for
-// each item that's added at the front of a list, and these have little to share.
+// Whether a parse is better off forgetting a stretch that ends here. Each try that retraces a list
+// would leave behind a copy of its nodes. Each item that's added at the front of a list would leave
+// a stretch too, and these have little to share.
 fn Machine.is_slight(self, repetition: Repetition, end: Int) -> Bool {
+  if repetition.stretch.cursor.at > repetition.start { return false }
+  if repetition.retraced_end is not none { return @builder.has_nodes_since(repetition.mark) }
   @memo.revision > 0
-    and repetition.stretch.cursor.at == repetition.start
     and end - repetition.start < @memo.block_size / slight_stretches_per_block
     and @builder.mark.node_count - repetition.mark.node_count < few_nodes
 }

@@ -164,6 +164,13 @@ pub inline fn Memo.marks_at(edit self, at: Int) -> u32 {
   @block.marks[offset]
 }
 
+pub inline fn Memo.block_start(edit self, at: Int) -> Int {
+  proved require @is_sound()
+  claim @is_like(old self)
+
+  at - @seek(at)
+}
+
 // A stretch that starts at `at` ends with the first item that runs past the position this returns.
 pub inline fn Memo.stretch_limit(edit self, key: u32, at: Int) -> Int {
   proved require @is_sound()

@@ -6,13 +6,23 @@ import reparser { Edit, Expr, Grammar, Parser, Rule }
 import ./support/measure { check }
 
 // The aim is about a second. The rest of this allows for a slower machine.
-const max_time = 3s
-const max_memory = 300 << 20
+const max_time = 5s
+const usual_memory = 300 << 20
+
+// If the cells have a rule of their own, it matches at each digit, and all those nodes are kept.
+const memory_with_kept_nodes = 600 << 20
 const cases_per_shape = 2
 const drawn_size = 900_000
 
 // The typo is a comma, just before the row's semicolon.
-data Case { title: Text, rules: List<Rule>, before: Text = "", row: Text, after: Text = "" }
+data Case {
+  title: Text,
+  rules: List<Rule>,
+  before: Text = "",
+  row: Text,
+  after: Text = "",
+  max_memory: Int = usual_memory,
+}
 
 type Way = typed | opened
 
@@ -34,7 +44,7 @@ fn main() {
       [ms, bytes] = measure.in_own_process(["{index}", way.name]) else panic("a run has two costs")
       Console.print("{case.title}, {way.name}: {ms} ms and {bytes >> 20} MB")
       check(
-        ms <= max_time.ms() and bytes <= max_memory,
+        ms <= max_time.ms() and bytes <= case.max_memory,
         "one typo is quick, and takes little memory",
       )
     }
@@ -96,6 +106,7 @@ fn random_case(shape: Shape, edit rng: Rng) -> Case {
     before: "1,2;".repeat(rng.below(1000)),
     row: text + "1",
     after: "1,2;".repeat(rng.below(1000)),
+    max_memory: if shape is :in_a_rule_of_cells { memory_with_kept_nodes } else { usual_memory },
   }
 }
 

@@ -11,7 +11,7 @@ import ./generate {
 }
 import ./plain/parser as plain_parser
 import ./plain/tree as plain_tree
-import ./samples { list_rules, rules_of, set_rules }
+import ./samples { list_rules, nothing, rules_of, set_rules }
 
 data Facts { id: Int, rule: Str, start: Int, end: Int, node_count: Int }
 
@@ -164,6 +164,30 @@ test "they agree when items are added at the front of a list, among other edits"
     }
   }
 
+  pair.expect_same_trees()
+}
+
+test "they agree when a list is tried from each of its items" (seed: u64) {
+  set_time_limit(120s)
+
+  var rng = random.new(seed)
+  letters = Expr.one_or_more(:one_of("aé"))
+  cell = [Expr.rule("cell"), Expr.rule("_cell"), letters, Expr.one_of("aé")][rng.below(4)]
+  row = Expr.sequence([
+    cell,
+    :zero_or_more(:sequence([:optional(:literal("b")), cell])),
+    :literal("è"),
+  ])
+  rules = rules_of([
+    ("top", :recovering_list(:rule("row"), nothing(), nothing())),
+    ("row", row),
+    ("cell", letters),
+    ("_cell", letters),
+  ])
+
+  cells = List.filled_by(rng.below(70), _ => ["ab", "ab", "aab", "éb"][rng.below(4)])
+  var pair = Pair.new(rules, cells.join("") + "èaè", [16, 64, 128, 300][rng.below(4)])
+  for _ in 0..4 { pair.apply(random_edits(edit rng, pair.fast.parser.text)) }
   pair.expect_same_trees()
 }
 

@@ -27,10 +27,14 @@ fn Path.part(self, index: Int) -> Path {
 // What a result is for: a rule, a list's error rule, a level, or a stretch of a repetition's items.
 type Subject = rule(Text) | error(Path) | level(Path) | stretch(Path)
 
+// Where a stretch that a repetition has gone over ends.
+data Pass { path: Path, end: Int }
+
 pub type Model {
   pub readonly text: Text,
   blocks: Blocks,
   results: Map<(Subject, Int), Attempt> = Map(),  // By position too.
+  passes: Map<Int, List<Pass>> = Map(),           // The latest parse's, by their block's start.
   parse_count: Int = 0,
   pub readonly rules_run: Int = 0,
   pub readonly reuse_count: Int = 0,
@@ -45,6 +49,7 @@ pub fn Model.new(text: Str, block_size: Int = 2048) -> Model {
 pub fn Model.parse(edit self, rules: [Rule]) -> List<Row> {
   for _, edit known in @results { known.is_kept = true }
   @parse_count += 1
+  @passes.clear()
   whole = @rule(rules, rules[0].name, 0)
   if whole.end != @text.size {
     furthest = max(whole.end else 0, whole.reach - 1)
@@ -101,6 +106,10 @@ fn Blocks.apply(edit self, change: Edit, text_size: Int) {
   moved = later.map(at => at + shift)
   edited = starts_in(start, moved.first() else text_size, @size)
   @starts = @starts.filter(at => at < start) + edited + moved
+}
+
+fn Model.block_start(self, at: Int) -> Int {
+  @blocks.starts[@blocks.starts.partition_point(start => start <= at) - 1]
 }
 
 fn Model.block_end(self, at: Int) -> Int {
@@ -238,8 +247,11 @@ fn Attempt.add(edit self, next: Attempt) {
 }
 
 // Remembers each stretch of items that ends by running past the end of the block where it began, or
-// by reaching a longer one that was kept. It remembers the last too, if that has settled.
+// by reaching a longer one that was kept. It remembers the last too, if that has settled. Where
+// it's retracing, the block is divided into steps, which end its stretches in the same way.
 fn Model.repeat(edit self, rules: [Rule], expr: Expr, path: Path, at: Int) -> Attempt {
+  retraced_end = @passed_end(path, at)
+  is_retracing = at < retraced_end
   var all = nothing_at(at)
   while all.end is some(start) {
     if @recall(:stretch(path), start) is some(known) {
@@ -249,7 +261,8 @@ fn Model.repeat(edit self, rules: [Rule], expr: Expr, path: Path, at: Int) -> At
 
     rules_run_at_start = @rules_run
     var stretch = nothing_at(start), has_arrived = false, settled_count = 0
-    while stretch.end is some(end) and end <= @block_end(start) and not has_arrived {
+    limit = if start < retraced_end { @step_end(start) } else { @block_end(start) }
+    while stretch.end is some(end) and end <= limit and not has_arrived {
       rules_run = @rules_run
       next = @next_item(rules, expr, path, end)
       settled_count = if @rules_run > rules_run {
@@ -259,9 +272,12 @@ fn Model.repeat(edit self, rules: [Rule], expr: Expr, path: Path, at: Int) -> At
       }
 
       if next.end is none {
-        is_long = start > at and end - start > @blocks.size / 8 and @rules_run == rules_run_at_start
-        if is_long or settled_count >= 12 and @parse_count > 1 {
-          @results[(:stretch(path), start)] = stretch
+        is_long = end - start > @blocks.size / if is_retracing { 64 } else { 8 }
+        is_settled = start > at and is_long and @rules_run == rules_run_at_start
+        if is_settled or settled_count >= 12 and @parse_count > 1 {
+          @remember_stretch(path, start, stretch)
+        } else if end - start > @blocks.size / 8 {
+          @add_pass(path, start, end)
         }
 
         all.add(Attempt { ..stretch, reach: max(stretch.reach, next.reach) })
@@ -277,14 +293,35 @@ fn Model.repeat(edit self, rules: [Rule], expr: Expr, path: Path, at: Int) -> At
     }
 
     is_slight = stretch.rows.size < 8 and stretch.matched_end() - start < @blocks.size / 16
-    if not (is_slight and start == at and @parse_count > 1) {
-      @results[(:stretch(path), start)] = stretch
-    }
+    is_forgotten = start == at
+      and if is_retracing { stretch.rows.size > 0 } else { is_slight and @parse_count > 1 }
+    if not is_forgotten { @remember_stretch(path, start, stretch) }
 
     all.add(stretch)
   }
 
   panic("a stretch always matches")
+}
+
+fn Model.remember_stretch(edit self, path: Path, start: Int, stretch: Attempt) {
+  @results[(:stretch(path), start)] = stretch
+  @add_pass(path, start, stretch.matched_end())
+}
+
+fn Model.add_pass(edit self, path: Path, start: Int, end: Int) {
+  @passes.get_or_insert(@block_start(start), []).push(Pass { path, end })
+}
+
+// How far a repetition's passes have got, of those that started in the same block as `at`.
+fn Model.passed_end(self, path: Path, at: Int) -> Int {
+  passes = @passes.get(@block_start(at)) else return 0
+  passes.filter(pass => pass.path == path).map(pass => pass.end).max() else 0
+}
+
+fn Model.step_end(self, at: Int) -> Int {
+  var end = @block_start(at)
+  while end <= at { end += max(1, @blocks.size / 64) }
+  min(end, @block_end(at))
 }
 
 fn Model.recall(edit self, subject: Subject, at: Int) -> Attempt? {

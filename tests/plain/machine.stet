@@ -16,6 +16,8 @@ pub data Machine {
   rule_count: Size,  // Any later rule is a level.
   // Results that examined nothing have no text to move with, so they only last for one parse.
   textless: Map<Goal, Outcome> = Map(),
+  // How far each repetition has gone in this parse, by the block where those stretches began.
+  passed_ends: Map<Goal, Size> = Map(),
   ids: Ids = Ids.new(),
   revision: Size = 0,
   reused: Size = 0,
@@ -39,8 +41,16 @@ type Stage =
 // A repetition is remembered in stretches, each of which ends with the first item that runs past
 // the end of a memo block, or reaches a longer one that was kept. So a reparse takes one step for
 // each unchanged block of a long list, and not one for each item. Blocks move with the text, so new
-// stretches soon line up with the old ones.
-data Repetition { item: Size, earlier: Outcome, stretch: Outcome, block_end: Size, streak: Streak }
+// stretches soon line up with the old ones. One that starts before `passed_end` is retracing, and
+// its stretches end with a step of their block until it gets there.
+data Repetition {
+  item: Size,
+  passed_end: Size,
+  earlier: Outcome,
+  stretch: Outcome,
+  limit: Size,
+  streak: Streak,
+}
 
 // How many items with nodes a stretch has had since the count of rules that ran became `evaluated`.
 data Streak { size: Size = 0, is_whole: Bool = true, evaluated: Size }
@@ -63,6 +73,7 @@ pub fn Machine.run(edit self, program: Program, text: [u8]) -> Outcome {
   @reused = 0
   @evaluated = 0
   @textless.clear()
+  @passed_ends.clear()
 
   input = Input { program, text }
   var stack = List<Frame>()
@@ -96,7 +107,10 @@ fn Machine.begin(edit self, input: Input, goal: Goal) -> Step {
     :literal(literal) => :done(terminals.match_literal(literal, input.text, goal.at))
     :char_in(set) => :done(terminals.match_char(set.ranges, input.text, goal.at))
     :sequence(first, _) | :choice(first, _) | :unless(first) => goal.call(first, 0, :first)
-    :repeat(item) => @begin_stretch(input, goal, item, Outcome.matched(0, 0))
+    :repeat(item) => {
+      passed_end = @passed_ends.get(@at_block_start(goal)) else 0
+      @begin_stretch(input, goal, item, passed_end, Outcome.matched(0, 0))
+    }
     :rule(body, _) => :done(@recall(goal) else return goal.call(body, 0, :first))
   }
 }
@@ -148,6 +162,7 @@ fn Machine.begin_stretch(
   input: Input,
   goal: Goal,
   item: Size,
+  passed_end: Size,
   take earlier: Outcome,
 ) -> Step {
   proved require @is_sound(input)
@@ -162,9 +177,22 @@ fn Machine.begin_stretch(
     earlier = earlier.then(stretch, edit @ids)
   }
 
-  block_end = @memo.block_end(goal.at + earlier.size)
+  at = goal.at + earlier.size
+  var limit = @memo.block_end(at)
+  if at < passed_end {
+    step = max(1, @memo.block_size / 64)
+    limit = min(limit, at + step - (at - @memo.block_start(at)) % step)
+  }
+
   streak = Streak { evaluated: @evaluated }
-  goal.call_item(Repetition { item, earlier, stretch: Outcome.matched(0, 0), block_end, streak })
+  goal.call_item(Repetition {
+    item,
+    passed_end,
+    earlier,
+    stretch: Outcome.matched(0, 0),
+    limit,
+    streak,
+  })
 }
 
 fn Machine.after_item(
@@ -178,7 +206,8 @@ fn Machine.after_item(
   proved require Frame { goal, stage: :next_item(repetition) }.is_answered_by(outcome, input)
   claim @is_sound(input) and result.serves(goal, input)
 
-  Repetition { item, earlier, stretch, block_end, streak: before } = take repetition
+  Repetition { item, passed_end, earlier, stretch, limit, streak: before } = take repetition
+  is_retracing = goal.at < passed_end
   start = goal.moved(earlier.size)
   streak = if before.evaluated == @evaluated {
     Streak { ..before, size: before.size + Int(outcome.nodes is not none) }
@@ -187,8 +216,11 @@ fn Machine.after_item(
   }
 
   if not outcome.is_match {
-    is_long = streak.is_whole and earlier.size > 0 and stretch.size > @memo.block_size / 8
-    if is_long or streak.size >= 12 and @revision > 1 { @remember(start, stretch) }
+    is_long = stretch.size > @memo.block_size / if is_retracing { 64 } else { 8 }
+    is_settled =
+      streak.is_whole and earlier.size > 0 and is_long or streak.size >= 12 and @revision > 1
+    if is_settled { @remember(start, stretch) }
+    if is_settled or stretch.size > @memo.block_size / 8 { @add_pass(start, stretch.size) }
     proof repeat_splits(input, goal, earlier)
     proof repeat_splits(input, start, stretch)
     examined = stretch.size + outcome.examined
@@ -196,20 +228,35 @@ fn Machine.after_item(
   }
 
   proof definition.stretch_grows(input.program, item, input.text, start.at, stretch.meaning())
+  block_end = @memo.block_end(start.at)
   has_arrived = any offset in stretch.size + 1..=stretch.size + outcome.size {
     start.at + offset < block_end and @has_kept_more_than(offset, start.moved(offset))
   }
 
   longer = stretch.then(outcome, edit @ids)
-  if start.at + longer.size <= block_end and not has_arrived {
-    return goal.call_item(Repetition { item, earlier, stretch: longer, block_end, streak })
+  if start.at + longer.size <= limit and not has_arrived {
+    return goal.call_item(Repetition { item, passed_end, earlier, stretch: longer, limit, streak })
   }
 
   is_slight = (longer.nodes?.piece.node_count else 0) < 8 and longer.size < @memo.block_size / 16
-  if not (is_slight and earlier.size == 0 and @revision > 1) { @remember(start, longer) }
+  is_unwanted = if is_retracing { longer.nodes is not none } else { is_slight and @revision > 1 }
+  if earlier.size > 0 or not is_unwanted {
+    @remember(start, longer)
+    @add_pass(start, longer.size)
+  }
+
   proof stretches_join(input, goal, earlier, longer)
   so_far = earlier.then(longer, edit @ids)
-  @begin_stretch(input, goal, item, so_far)
+  @begin_stretch(input, goal, item, passed_end, so_far)
+}
+
+fn Machine.at_block_start(self, goal: Goal) -> Goal {
+  Goal { ..goal, at: @memo.block_start(goal.at) }
+}
+
+fn Machine.add_pass(edit self, start: Goal, size: Size) {
+  edit end = @passed_ends.get_or_insert(@at_block_start(start), 0)
+  end = max(end, start.at + size)
 }
 
 fn Machine.has_kept_more_than(self, size: Size, goal: Goal) -> Bool {

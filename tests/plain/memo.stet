@@ -63,6 +63,8 @@ pub fn Memo.put(edit self, op: Size, at: Size, take entry: Entry) {
   block.entries.put(Slot { op, offset }, entry)
 }
 
+pub fn Memo.block_start(self, at: Size) -> Size { @blocks[@block_index(at)].start }
+
 pub fn Memo.block_end(self, at: Size) -> Size {
   @blocks.get(@block_index(at) + 1)?.start else @text_size
 }
