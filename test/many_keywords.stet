@@ -1,0 +1,123 @@
+// Checks that a rule for each of hundreds of keywords costs about what they do in one rule. Each
+// run is in a process of its own.
+
+import reparser { Edit, Expr, Grammar, Parser, Rule }
+import ./support/measure { check }
+
+const max_ratio = 10
+const max_tries = 3  // A busy machine can spoil one.
+const key_count = 200
+
+// The keywords are the rules that `keyword` chooses among, and the keys are typed at `first_key`.
+data Case { title: Text, keywords: List<Rule>, others: List<Rule>, text: Text, first_key: Int }
+
+type Version = many_rules | one_rule
+
+fn main() {
+  all = [numbered_case(), spelled_case()]
+  if Env.args() is [index, version] {
+    case = all[index.to_int() else panic("the first argument is a case's index")]
+    return case.print_costs(if version == "one_rule" { :one_rule } else { :many_rules })
+  }
+
+  for index, case in all { expect_quick(index, case.title) }
+  check_the_answers(all[0], all[1])
+}
+
+fn expect_quick(index: Int, title: Str) {
+  for _ in 0..max_tries {
+    many = measure.in_own_process(["{index}", Version.many_rules.name])
+    one = measure.in_own_process(["{index}", Version.one_rule.name])
+    Console.print("{title}: {shown(many)} in many rules, and {shown(one)} in one")
+    if every cost in 0..many.size { many[cost] <= one[cost] * max_ratio } { return }
+  }
+
+  check(false, "many rules cost about what one does")
+}
+
+fn shown(costs: [Int]) -> Text {
+  "{costs[0] / 1000} ms, {costs[1] / key_count} us a key and {costs[2] >> 20} MB"
+}
+
+// These are the microseconds for a fresh parse and for all the keys, and the bytes at the peak.
+fn Case.print_costs(self, version: Version) {
+  grammar = @grammar(version)
+  var parser = Parser.new(grammar, "")
+  fresh = measure.time(() => { parser = Parser.new(grammar, @text) })
+  typing = measure.time(() => {
+    for _ in 0..key_count / 2 {
+      _ = parser.apply([Edit.insert(@first_key, "a")])
+      _ = parser.apply([Edit.delete(@first_key, @first_key + 1)])
+    }
+  })
+
+  check(parser.errors().is_empty(), "the text matches")
+  Console.print("{fresh.micros()} {typing.micros()} {measure.peak_memory()}")
+}
+
+fn Case.grammar(self, version: Version) -> Grammar {
+  if version is :one_rule {
+    keyword = Rule { name: "keyword", body: :choice(@keywords.map(each => each.body)) }
+    return Grammar.new(@others + [keyword])
+  }
+
+  keyword = Rule { name: "keyword", body: :choice(@keywords.map(each => Expr.rule(each.name))) }
+  Grammar.new(@others + [keyword] + @keywords)
+}
+
+fn letter() -> Expr { :range('a', 'z') }
+
+fn word_rules() -> List<Rule> {
+  word = Expr.choice([:rule("keyword"), :rule("name")])
+  [
+    Rule { name: "file", body: :zero_or_more(:sequence([word, :literal(" ")])) },
+    Rule { name: "name", body: :one_or_more(letter()) },
+  ]
+}
+
+fn numbered_case() -> Case {
+  words = List.filled_by(500, number => "K{number.zero_pad(3)}")
+  Case {
+    title: "K000 to K499",
+    keywords: words.map(word => Rule { name: word, body: :literal(word) }),
+    others: word_rules(),
+    text: "word ".repeat(200_000),
+    first_key: 500_000,
+  }
+}
+
+fn spelled_case() -> Case {
+  letters = "abcdefghijklmnopqrstuvwxy".char_list()
+  words = letters.flat_map(first => letters[..20].map(second => "{first}{second}x"))
+  Case {
+    title: "aax to ytx",
+    keywords: words.map(word => {
+      Rule { name: "k_{word}", body: :sequence([:literal(word), :not_followed_by(letter())]) }
+    }),
+    others: word_rules(),
+    text: "word wox ".repeat(100_000),
+    first_key: 450_001,
+  }
+}
+
+fn check_the_answers(numbered: Case, spelled: Case) {
+  var parser = Parser.new(numbered.grammar(:many_rules), numbered.text)
+  names = parser.tree().root().children()
+  check(parser.tree().root().node_count() == 200_001, "each word has a node")
+
+  update = parser.apply([Edit.insert(numbered.first_key, "a")])
+  check(update.work.evaluated == 503, "each rule is evaluated once")
+  for index, name in update.tree.root().children() {
+    check((name.id() == names[index].id()) == (index != 100_000), "every other name keeps its id")
+  }
+
+  parser = Parser.new(spelled.grammar(:many_rules), spelled.text)
+  root = parser.tree().root()
+  check(root.node_count() == 300_001, "a keyword has two nodes")
+  check(
+    root.nodes_in(root.range()).count(node => node.rule() == "k_wox") == 100_000,
+    "one is k_wox",
+  )
+  work = parser.apply([Edit.insert(spelled.first_key, "a")]).work
+  check(work.evaluated == 23, "only the keywords that begin with w are evaluated")
+}
