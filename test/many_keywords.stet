@@ -1,12 +1,14 @@
 // Checks that a rule for each of hundreds of keywords costs about what they do in one rule. Each
 // run is in a process of its own.
 
+import random { Rng }
 import reparser { Edit, Expr, Grammar, Parser, Rule }
 import ./support/measure { check }
 
 const max_ratio = 10
 const max_tries = 3  // A busy machine can spoil one.
 const key_count = 200
+const drawn_size = 500_000
 
 // The keywords are the rules that `keyword` chooses among, and the keys are typed at `first_key`.
 data Case { title: Text, keywords: List<Rule>, others: List<Rule>, text: Text, first_key: Int }
@@ -14,14 +16,27 @@ data Case { title: Text, keywords: List<Rule>, others: List<Rule>, text: Text, f
 type Version = many_rules | one_rule
 
 fn main() {
-  all = [numbered_case(), spelled_case()]
   if Env.args() is [index, version] {
-    case = all[index.to_int() else panic("the first argument is a case's index")]
+    case = case_at(index.to_int() else panic("the first argument is a case's index"))
     return case.print_costs(if version == "one_rule" { :one_rule } else { :many_rules })
   }
 
-  for index, case in all { expect_quick(index, case.title) }
-  check_the_answers(all[0], all[1])
+  for index in 0..2 + Spelling.all.size * Use.all.size { expect_quick(index, case_at(index).title) }
+  check_the_answers(numbered_case(), spelled_case())
+}
+
+// After the first two, there's a random case for each spelling and use.
+fn case_at(index: Int) -> Case {
+  if index < 2 {
+    return if index == 0 { numbered_case() } else { spelled_case() }
+  }
+
+  var rng = random.new(u64(index))
+  random_case(
+    Spelling.all[(index - 2) / Use.all.size],
+    Use.all[(index - 2) % Use.all.size],
+    edit rng,
+  )
 }
 
 fn expect_quick(index: Int, title: Str) {
@@ -98,6 +113,57 @@ fn spelled_case() -> Case {
     text: "word wox ".repeat(100_000),
     first_key: 450_001,
   }
+}
+
+type Spelling = plain | in_any_case | with_one_prefix | cyrillic
+
+// Where the keywords are tried: at each word, at each character, or inside ten other rules.
+type Use = as_words | anywhere | in_expressions
+
+fn random_case(spelling: Spelling, use: Use, edit rng: Rng) -> Case {
+  count = [45, 120, 500, 900][rng.below(4)]
+  words = List.filled_by(count, _ => random_word(spelling, edit rng))
+  percent = [0, 40, 100][rng.below(3)]
+  var text = "", first_key = 0
+  while text.size < drawn_size {
+    if text.size < drawn_size / 2 { first_key = text.size }
+    is_keyword = rng.below(100) < percent
+    text.add(if is_keyword { words[rng.below(count)] } else { random_word(spelling, edit rng) })
+    text.add(" ")
+  }
+
+  name_char = Expr.choice([letter(), :range('а', 'я')])
+  keywords = List.filled_by(count, index => {
+    chars = words[index].char_list().map(char => Expr.one_of("{char}" + "{char}".upper_ascii()))
+    spelled = if spelling is :in_any_case { Expr.sequence(chars) } else { :literal(words[index]) }
+    Rule { name: "k{index}", body: :sequence([spelled, :not_followed_by(name_char)]) }
+  })
+
+  others = rules_for(use) + [Rule { name: "name", body: :one_or_more(name_char) }]
+  title = "{count} {spelling.name}, {use.name}, {percent}% of the words"
+  Case { title, keywords, others, text, first_key }
+}
+
+fn random_word(spelling: Spelling, edit rng: Rng) -> Text {
+  alphabet = if spelling is :cyrillic { "абвгдежзиклмнопрстуф" } else { "abcdefghiklmnopqrstu" }
+  letters = alphabet.char_list()
+  word = Text.from_chars(List.filled_by(2 + rng.below(7), _ => letters[rng.below(letters.size)]))
+  if spelling is :with_one_prefix { "gl{word}" } else { word }
+}
+
+fn rules_for(use: Use) -> List<Rule> {
+  word = Expr.choice([:rule("keyword"), :rule("name")])
+  item: Expr = match use {
+    :as_words => :sequence([word, :literal(" ")])
+    :anywhere => :choice([:rule("keyword"), :any_char])
+    :in_expressions => :sequence([:rule("level9"), :literal(" ")])
+  }
+
+  [Rule { name: "file", body: :zero_or_more(item) }] + List.filled_by(10, level => {
+    operand = if level == 0 { word } else { Expr.rule("level{level - 1}") }
+    more = Expr.zero_or_more(:sequence([:literal("+{level}"), operand]))
+    Rule { name: "level{level}", body: :sequence([operand, more]) }
+  })
 }
 
 fn check_the_answers(numbered: Case, spelled: Case) {
