@@ -5,7 +5,7 @@ part proofs/automaton
 
 import ./forest { Names }
 import ./glance { Glances }
-import ./marks { LevelKeys, mark_of }
+import ./marks { LevelKeys, mark_of, shared_mark }
 import ./name { Name }
 import ./plan { Plan, Trial, acts_alike, acts_as, goes_back, point_moves_twice }
 import ./program { Op, Program }
@@ -102,18 +102,27 @@ pub fn Automaton.new(program: Program, names: [Name]) -> Automaton {
   compiler.add_bodies()
 
   // A rule that examines nothing isn't remembered.
+  levels = LevelKeys.new(names.size, ranked_levels.size)
   own_marks = List.filled_by(keys.size, op => {
-    if compiler.traits[op].fixed_result is none { mark_of(keys[op]) } else { 0 }
+    if compiler.traits[op].fixed_result is not none { return 0 }
+    if levels.is_wide() { shared_mark } else { mark_of(keys[op]) }
   })
 
   Automaton {
     glances: Glances.new(
-      program, ranked, own_marks, names.size, compiler.states, compiler.plans, compiler.ops,
+      program,
+      ranked,
+      own_marks,
+      levels.is_wide(),
+      names.size,
+      compiler.states,
+      compiler.plans,
+      compiler.ops,
     ),
     states: compiler.states,
     start,
     names: Frozen.of(ranked_rules.map(op => names[op])),
-    levels: LevelKeys.new(names.size, ranked_levels.size),
+    levels,
     op_keys: compiler.keys,
     fixed_results: compiler.traits.map(own => own.fixed_result),
     plans: compiler.plans,

@@ -11,6 +11,7 @@ import ./ledger { Ledger, Scope }
 import ./marks { LevelKeys, mark_of, shared_mark }
 import ./outcome { Outcome }
 import ./pages { Pages, no_page }
+import ./settled { KeySets, Settled, empty_set }
 import ./shorts { Short, Shorts, max_examined, mismatch }
 import ./splice { Splice }
 
@@ -23,6 +24,7 @@ pub type Block {
   pub readonly shorts: Shorts = Shorts.empty(),
   pub readonly pages: Pages = Pages.new(),
   pub readonly entries: Entries = Entries.new(),
+  pub readonly settled: Settled = Settled.new(),
   // The latest parse to come here. Unless that was the first, the sets have the short results that
   // it added, and the offsets at which it added every result.
   revision: Int = 0,
@@ -110,6 +112,7 @@ pub fn Block.enter(edit self, revision: Int, size: Int, expected_count: Int) {
     @new_end = 0
     @search_count = 0
     @landmarks = none
+    @settled.begin_revision()
   }
 }
 
@@ -156,6 +159,18 @@ pub fn Block.set_marks(edit self, offset: Int, all: u32) {
   claim @adds_nothing_to(old self)
 
   @marks[offset] = all
+}
+
+// The set of settled results that earlier parses left at an offset.
+pub inline fn Block.kept_set(self, offset: Int) -> u32 {
+  if @revision == 0 { empty_set } else { @settled.kept_at(offset) }
+}
+
+pub inline fn Block.add_set(edit self, offset: Int, set: u32) {
+  claim @adds_nothing_to(old self)
+
+  if @revision > 0 { @settled.save_kept(offset) }
+  @settled.put(offset, set, @marks.size)
 }
 
 pub inline fn Block.add_short(edit self, offset: Int, short: Short, scope: ProofOnly<Scope>) {
@@ -327,6 +342,7 @@ pub fn Block.edit_offsets(
   edit self,
   splice: Splice,
   levels: LevelKeys,
+  key_sets: KeySets,
   whole: ProofOnly<Splice>,
   scope: ProofOnly<Scope>,
 ) -> Int {
@@ -341,6 +357,7 @@ pub fn Block.edit_offsets(
   spec emptied = self
   count += @entries.apply(splice, edit @marks, levels)
   count += @marks[splice.start..splice.end].sum(each => marks.result_count(each, levels))
+  count += @settled.apply(splice, key_sets)
   @shorts.apply(splice)
   splice.apply_to(edit @marks, 0)
   proof edited_block_is_in(emptied, self, splice, whole, scope)

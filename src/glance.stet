@@ -14,7 +14,8 @@ import ./traits { fixed_holds, is_fixed }
 // How an operation ends, if it examines at most one character and makes no node.
 pub type Verdict = unknown | mismatch | empty | one_byte
 
-// `marks` has every rule that it runs, and `uses` counts its own calls of them.
+// `marks` has every rule that it runs, and `uses` counts its own calls of them. In a wide grammar,
+// the shared mark just shows that it runs some.
 data Glance { verdict: Verdict = :unknown, marks: u32 = 0, uses: Size = 0 }
 
 // What to do instead of a state's own action. An `advance` has the state that comes after it.
@@ -79,6 +80,7 @@ pub fn Glances.new(
   program: Program,
   ranked: [Size],
   marks: [u32],
+  is_wide: Bool,
   rule_count: Size,
   states: [State],
   plans: ProofOnly<List<Plan>>,
@@ -95,7 +97,7 @@ pub fn Glances.new(
       and are_right_moves(moves, program, states, plans, samples)
     invariant are_right_verdicts(verdicts, program, samples)
 
-    glances = glances_at(byte, program, ranked, marks, rule_count)
+    glances = glances_at(byte, program, ranked, marks, is_wide, rule_count)
     for op, seen in glances {
       verdicts[op * samples.size + class] = match program.ops[op] {
         :repeat(item) => if glances[item].marks == 0 { glances[item].verdict } else { :unknown }
@@ -117,6 +119,7 @@ fn glances_at(
   program: Program,
   ranked: [Size],
   marks: [u32],
+  is_wide: Bool,
   rule_count: Size,
 ) -> List<Glance> {
   claim result.size == program.ops.size
@@ -124,7 +127,7 @@ fn glances_at(
 
   var glances = List.filled(program.ops.size, Glance {})
   for op in ranked {
-    seen = glance(program.ops[op], marks[op], op >= rule_count, byte, glances)
+    seen = glance(program.ops[op], marks[op], is_wide, op >= rule_count, byte, glances)
     proof verdict_follows(program, op, byte, glances, seen.verdict)
     glances[op] = seen
   }
@@ -173,7 +176,14 @@ fn class_starts(program: Program) -> [Bool; 257] {
   begins_class
 }
 
-fn glance(op: Op, own_mark: u32, is_level: Bool, byte: u8?, earlier: [Glance]) -> Glance {
+fn glance(
+  op: Op,
+  own_mark: u32,
+  is_wide: Bool,
+  is_level: Bool,
+  byte: u8?,
+  earlier: [Glance],
+) -> Glance {
   claim follows_from(result.verdict, op, byte, earlier)
 
   match op {
@@ -200,6 +210,7 @@ fn glance(op: Op, own_mark: u32, is_level: Bool, byte: u8?, earlier: [Glance]) -
 
       // A level that the byte settles without a rule is quicker to settle again than to remember.
       if is_level and marks == 0 { return Glance { verdict } }
+      if is_wide { return Glance { verdict, marks: marks | own_mark } }
       if own_mark == shared_mark { return Glance {} }
       Glance { verdict, marks: marks | own_mark, uses: Int(own_mark != 0 and not is_level) }
     }

@@ -121,8 +121,12 @@ pub fn Machine.run(
     spec arrived = Course { empty, frames, repetitions, now: @frame(current, cursor) }
     class = glances.class_at(text, cursor.at)
     var move = moves[Int(class) * state_count + current]
-    if move.marks != 0 and not @memo.put_marks(cursor.at, move.marks, move.uses, edit @reused) {
-      move = Move { action: states[current].action, state: current }
+    if move.marks != 0 {
+      if move.marks == shared_mark {
+        @reused += @memo.settle(cursor.at, current, class, program, automaton)
+      } else if not @memo.put_marks(cursor.at, move.marks, move.uses, edit @reused) {
+        move = Move { action: states[current].action, state: current }
+      }
     }
 
     cursor.reach = max(cursor.reach, cursor.at + move.examined)

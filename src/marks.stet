@@ -7,6 +7,10 @@ pub const own_mark_count = 31
 // This is set by the other keys and by any long result, and stays until its position is deleted.
 pub const shared_mark: u32 = 1 << own_mark_count
 
+// A grammar with more keys than this is wide. Its settled results are kept as settled.stet says,
+// and a mark never stands alone. With only a few keys that share a mark, that wouldn't pay.
+const max_narrow_keys = 40
+
 pub fn mark_of(key: u32) -> u32 { 1 << min(key, own_mark_count) }
 
 pub fn remove(edit marks: u32, key: u32) { marks &= ~mark_of(key) | shared_mark }
@@ -19,6 +23,8 @@ pub fn LevelKeys.new(rule_count: Size, level_count: Size) -> LevelKeys {
   first = u32(rule_count)
   LevelKeys { first, end: u32(rule_count + level_count), rule_marks: mark_of(first) - 1 }
 }
+
+pub fn LevelKeys.is_wide(self) -> Bool { @end > max_narrow_keys }
 
 pub inline fn LevelKeys.has(self, key: u32) -> Bool { @first <= key < @end }
 

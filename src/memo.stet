@@ -6,6 +6,7 @@
 
 part proofs/memo
 
+import ./automaton { Automaton }
 import ./block {
   Block, block_stays_in, early_shorts_end, is_part_of, short_is_in, start_after,
   untouched_block_is_in,
@@ -20,6 +21,8 @@ import ./layout { Layout }
 import ./ledger { Ledger, Scope }
 import ./marks { LevelKeys }
 import ./pages { no_page }
+import ./program { Program }
+import ./settled { KeySets, Visit, empty_set }
 import ./shorts { Short, max_examined }
 import ./splice { Splice }
 import ./stored { Stored }
@@ -33,6 +36,7 @@ pub type Memo {
   extents: Layout,
   pub readonly block_size: BlockSize,
   pub readonly levels: LevelKeys,
+  key_sets: KeySets = KeySets.new(),
   pub readonly text_size: Int,
   pub readonly result_count: Int = 0,  // This leaves out shortcuts, and the results of levels.
   pub readonly revision: Int = 0,      // This is 0 for the first parse, and rises between parses.
@@ -289,6 +293,28 @@ pub inline fn Memo.put_marks(edit self, at: Int, marks: u32, uses: u16, edit reu
   true
 }
 
+// In a wide grammar, adds the results that a move settles. Returns how many it reused instead.
+pub fn Memo.settle(
+  edit self,
+  at: Int,
+  state: u32,
+  class: u16,
+  program: Program,
+  automaton: Automaton,
+) -> Int {
+  proved require @is_sound()
+  claim @is_like(old self)
+
+  offset = @seek(at)
+  spec before = self
+  visit = Visit { state, class, kept: @block.kept_set(offset), now: @block.settled.set_at(offset) }
+  effect = @key_sets.effect_of(visit, program, automaton)
+  if effect.set != visit.now { @block.add_set(offset, effect.set) }
+  proof one_block_changes(before, self, @current.index)
+  @result_count += effect.added
+  effect.reused
+}
+
 // Returns what the current block calls the builder's draft, or none if it has too many pages.
 pub inline fn Memo.draft_number(edit self) -> u8? {
   proved require @is_sound()
@@ -522,7 +548,7 @@ fn Memo.edit_block(
 
   size = @size_of(index)
   @nth(index).enter(@revision, size, 0)
-  @result_count -= @nth(index).edit_offsets(own, @levels, whole, scope)
+  @result_count -= @nth(index).edit_offsets(own, @levels, @key_sets, whole, scope)
   @measure(index, size + own.shift())
 }
 
@@ -556,6 +582,7 @@ fn Memo.redivide(edit self, first: Location, end_index: Size, new_extents: [Exte
     proof block_is_sound(old self, first.index + index)
     proof next_start((old self).extents.blocks(), first.index + index)
     @adopt_results(block, start)
+    if not block.settled.is_unused() { @adopt_sets(block, start) }
     start += sizes[index]
   }
 }
@@ -602,6 +629,22 @@ fn Memo.adopt_results(edit self, block: Block, start: Int) {
   }
 
   for entry in block.entries.all { @store(start + entry.offset, entry) }
+}
+
+fn Memo.adopt_sets(edit self, block: Block, start: Int) {
+  proved require @is_sound() and @draft_users.is_empty()
+  claim @is_like(old self) and @draft_users.is_empty()
+
+  for offset in 0..block.marks.size {
+    invariant @is_like(old self) and @draft_users.is_empty()
+
+    set = block.settled.set_at(offset)
+    if set == empty_set { continue }
+    new_offset = @seek(start + offset)
+    spec before = self
+    @block.add_set(new_offset, set)
+    proof one_block_changes(before, self, @current.index)
+  }
 }
 
 // A short result becomes a long one if its new block has no room for it.

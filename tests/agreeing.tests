@@ -7,7 +7,7 @@ import ../bench/editor/typist { Language }
 import ./comparing { Watched }
 import ./generate {
   random_edit, random_edits, random_long_text, random_nested_rules, random_recovering_rules,
-  random_rules, random_sets, random_text, with_spare_rules,
+  random_rules, random_sets, random_text, with_keywords, with_spare_rules,
 }
 import ./plain/parser as plain_parser
 import ./plain/tree as plain_tree
@@ -191,6 +191,16 @@ test "they agree when a list is tried from each of its items" (seed: u64) {
   pair.expect_same_trees()
 }
 
+test "they agree on grammars with a rule for each keyword" (seed: u64) {
+  set_time_limit(120s)
+
+  var rng = random.new(seed)
+  rules = with_keywords(edit rng, random_rules(edit rng), [30, 36, 70, 140][rng.below(4)])
+  var pair = Pair.new(rules, random_text(edit rng, 16), [1, 4, 30, 2048][rng.below(4)])
+  for _ in 0..6 { pair.apply(random_edits(edit rng, pair.fast.parser.text)) }
+  pair.expect_same_trees()
+}
+
 test "they agree on many edits at once, some of which are refused" (seed: u64) {
   var rng = random.new(seed)
   var pair = Pair.new(list_rules(), "(if a (b c)) ;é\n".repeat(4), 8)
@@ -306,6 +316,7 @@ test "they agree when one byte settles more calls than a move can count" {
   set_time_limit(120s)
 
   top = Expr.choice(List.filled(66_000, Expr.rule("a")) + [Expr.zero_or_more(:any_char)])
-  var pair = Pair.new(rules_of([("top", top), ("a", :literal("a"))]), "b", 2048)
+  rules = with_spare_rules(rules_of([("top", top), ("a", :literal("a"))]), each(0, 40))
+  var pair = Pair.new(rules, "b", 2048)
   pair.apply([Edit.insert(1, "c")])
 }

@@ -154,3 +154,28 @@ pub fn with_spare_rules(rules: [Rule], count: Size) -> List<Rule> {
   body = Expr.choice(spares.map(spare => Expr.rule(spare.name)) + [rules[0].body])
   [Rule { name: rules[0].name, body }] + spares + rules[1..]
 }
+
+// Adds rules like keywords, which two choices try in different orders wherever the start rule has
+// got to. Some of them use the other rules, or each other.
+pub fn with_keywords(edit rng: Rng, rules: [Rule], count: Size) -> List<Rule> {
+  keywords = List.filled_by(count, index => {
+    word = Expr.literal("{alphabet[rng.below(alphabet.size)]}{random_text(edit rng, 3)}")
+    body: Expr = match rng.below(8) {
+      0 if index > 0 => :sequence([:rule("k{rng.below(index)}"), word])
+      1 => :sequence([:not_followed_by(random_expr(edit rng, 0)), word])
+      4 => :sequence([:optional(random_expr(edit rng, 0)), word])
+      2 | 3 => :sequence([word, :not_followed_by(:one_of("ab"))])
+      else => :sequence([word, :literal("è")])
+    }
+
+    Rule { name: "k{index}", body, is_hidden: rng.below(4) == 0, is_token: rng.below(4) == 0 }
+  })
+
+  var all = keywords.map(keyword => Expr.rule(keyword.name))
+  rng.shuffle(edit all)
+  some_of_them = Expr.choice(all.filter(_ => rng.below(3) == 0).reversed())
+  item = Expr.choice([:sequence([some_of_them, :literal("b")]), :rule("keyword")])
+  list = Expr.recovering_list(item, :literal("éé"), :choice([]))
+  top = Rule { name: "top", body: :sequence([list, rules[0].body]) }
+  [top] + rules[1..] + [Rule { name: "keyword", body: :choice(all) }] + keywords
+}
