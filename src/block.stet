@@ -9,6 +9,7 @@ import ./growth
 import ./landmarks { Landmarks }
 import ./ledger { Ledger, Scope }
 import ./marks { LevelKeys, mark_of, shared_mark }
+import ./misses { Miss, Misses }
 import ./outcome { Outcome }
 import ./pages { Pages, no_page }
 import ./settled { KeySets, Settled, empty_set }
@@ -24,6 +25,7 @@ pub type Block {
   pub readonly shorts: Shorts = Shorts.empty(),
   pub readonly pages: Pages = Pages.new(),
   pub readonly entries: Entries = Entries.new(),
+  pub readonly misses: Misses = Misses.new(),
   pub readonly settled: Settled = Settled.new(),
   // The latest parse to come here. Unless that was the first, the sets have the short results that
   // it added, and the offsets at which it added every result.
@@ -34,7 +36,7 @@ pub type Block {
   search_count: Int = 0,
   landmarks: Landmarks? = none,  // These are found once it needs them.
 }
-  claim @shorts.heads.size == @marks.size
+  claim @shorts.heads.size == @marks.size and @misses.start_before(@marks.size)
   claim every entry in @entries.all { entry.offset < @marks.size and entry.outcome.examined > 0 }
 
 // Whether each of its results is in the ledger, with the nodes that the ledger says.
@@ -42,6 +44,7 @@ pub spec fn Block.is_in(self, scope: Scope) -> Bool {
   opaque
 
   @pages.are_among(scope.ledger)
+    and @misses.are_in(scope)
     and (every entry in @entries.all { scope.ledger.has(entry.fact(scope.start + entry.offset)) })
     and every slot in 1..@shorts.seats.size {
       if @shorts.is_used(slot) { @has_short_in(slot, scope) }
@@ -77,7 +80,7 @@ pub spec fn Block.entries_end_by(self, end: Int) -> Bool {
 
 // The same for the short results that start from `first` up to that byte.
 pub spec fn Block.shorts_end_by(self, first: Int, end: Int) -> Bool {
-  every slot in 1..@shorts.seats.size {
+  @misses.end_by(first, end, end) and every slot in 1..@shorts.seats.size {
     seat = @shorts.seats[slot]
     if max(0, first) <= seat.offset < end { seat.offset + seat.short.examined <= end }
   }
@@ -100,6 +103,9 @@ pub fn Block.enter(edit self, revision: Int, size: Int, expected_count: Int) {
   }
 
   claim @shorts.seats.size <= 1 or identical(@shorts.seats, old @shorts.seats)
+  claim every first: Int, end: Int {
+    if (old self).misses.end_by(first, end, end) { @misses.end_by(first, end, end) }
+  }
 
   if @marks.size < size {
     @marks = growth.filled(size, 0)
@@ -112,6 +118,7 @@ pub fn Block.enter(edit self, revision: Int, size: Int, expected_count: Int) {
     @new_end = 0
     @search_count = 0
     @landmarks = none
+    @misses.begin_revision()
     @settled.begin_revision()
   }
 }
@@ -121,6 +128,7 @@ pub fn Block.trim(edit self) {
 
   @shorts.trim()
   @entries.trim()
+  @misses.trim()
 }
 
 // Whether an earlier parse worked out the short result in this slot.
@@ -159,6 +167,15 @@ pub fn Block.set_marks(edit self, offset: Int, all: u32) {
   claim @adds_nothing_to(old self)
 
   @marks[offset] = all
+}
+
+// `mark` is for any of its keys that the offset may not have a mark for yet.
+pub inline fn Block.add_miss(edit self, miss: Miss, mark: u32, scope: ProofOnly<Scope>) {
+  proved require @is_in(scope) and miss.is_at(scope.start + miss.offset, scope.ledger)
+  claim @is_in(scope) and @marks.size == old @marks.size and @keeps_entries_of(old self)
+
+  @marks[miss.offset] |= mark
+  @misses.add(miss, scope)
 }
 
 // The set of settled results that earlier parses left at an offset.
@@ -319,7 +336,7 @@ pub fn Block.discard_shorts_reaching(
     done = offset
   }
 
-  count
+  count + @misses.discard(earliest, at, at, edit @marks)
 }
 
 // For an edit that comes after the block.
@@ -354,11 +371,13 @@ pub fn Block.edit_offsets(
   claim @pages.draft_number == old @pages.draft_number
 
   var count = @discard_shorts_in(splice.start, splice.end, levels, scope)
+  count += @misses.discard(splice.start, splice.end, splice.start, edit @marks)
   spec emptied = self
   count += @entries.apply(splice, edit @marks, levels)
   count += @marks[splice.start..splice.end].sum(each => marks.result_count(each, levels))
   count += @settled.apply(splice, key_sets)
   @shorts.apply(splice)
+  @misses.apply(splice)
   splice.apply_to(edit @marks, 0)
   proof edited_block_is_in(emptied, self, splice, whole, scope)
   count

@@ -3,7 +3,7 @@
 part proofs/machine, proofs/course
 
 import ./automaton { Action, Automaton, State, action_of, body_plan, has_body }
-import ./block { short_is_in }
+import ./block { misses_are_in, short_is_in }
 import ./builder { Builder, Mark, mark_is_current }
 import ./draft { can_link_to }
 import ./entries { Entry }
@@ -14,6 +14,7 @@ import ./ledger { Fact }
 import ./marks { shared_mark }
 import ./meaning as definition { Meaning, Span, is_result, is_stretch, matched, moved }
 import ./memo { Memo }
+import ./misses { mismatch_fact }
 import ./name { Name }
 import ./numbering { are_numbered, has_all, only_gains }
 import ./outcome { Outcome }
@@ -26,9 +27,10 @@ import ./stored { Stored, end_by, shifted }
 import ./stretches
 import ./terminals
 import ./traits { fixed_holds, is_fixed, repeat_matches }
-import ./truth { Input, fact_is_added, node_is_added, span_of, spans_of, spans_split }
+import ./truth { Input, fact_is_added, fact_is_true, node_is_added, span_of, spans_of, spans_split }
 
 const usual_depth = 32
+const few_results = 3
 
 // These decide which stretches are remembered, so changing one would change the counts of work.
 const slight_stretches_per_block = 16
@@ -547,6 +549,18 @@ inline fn Machine.recall(
     return short.size != mismatch
   }
 
+  if block.misses.find(state.key, offset) is some(miss) {
+    proof {
+      misses_are_in(block, @memo.scope())
+      fact_is_true(input, @memo.ledger, @known, mismatch_fact(state.key, cursor.at, miss.examined))
+      mark_is_current(@builder)
+    }
+
+    @reused += Int(@memo.revision > 0 and not miss.is_new)
+    cursor.reach = max(cursor.reach, cursor.at + miss.examined)
+    return false
+  }
+
   if block.marks[offset] & shared_mark != 0 and @memo.get(state.key, cursor.at) is some(entry) {
     @reuse(entry, edit cursor, input)
     return entry.outcome.is_match
@@ -680,13 +694,28 @@ inline fn Machine.reject(
   @rewind(frame.mark, input)
   examined = reach - frame.cursor.at
   offset = @memo.seek(frame.cursor.at)
-  if @is_short(rule.key, examined) {
+  if examined <= max_examined and @is_crowded(rule, offset) {
+    proof fact_is_added(
+      input,
+      @memo.ledger.facts,
+      @known,
+      mismatch_fact(rule.key, frame.cursor.at, examined),
+    )
+    @memo.put_miss(offset, rule.key, u8(examined))
+  } else if @is_short(rule.key, examined) {
     short = Short { key: u8(rule.key), size: mismatch, examined: u8(examined) }
     proof fact_is_added(input, @memo.ledger.facts, @known, short.fact(frame.cursor.at))
     @memo.put_short(offset, short, proof_only(@builder.draft.sheet.contents))
   } else {
     @remember(rule.key, frame.cursor.at, Outcome.mismatched(examined), input)
   }
+}
+
+// Whether a rule's mismatch joins those of others, in the block that the memo is at.
+inline fn Machine.is_crowded(self, rule: State, offset: Int) -> Bool {
+  if not @memo.levels.is_wide() or @memo.levels.has(rule.key) { return false }
+  known = @memo.block.marks[offset]
+  known & rule.mark != 0 or known.count_ones() >= few_results
 }
 
 // Whether a result can be a short one, in the block that the memo is at.

@@ -13,7 +13,9 @@ const max_narrow_keys = 40
 
 pub fn mark_of(key: u32) -> u32 { 1 << min(key, own_mark_count) }
 
-pub fn remove(edit marks: u32, key: u32) { marks &= ~mark_of(key) | shared_mark }
+pub fn remove(edit marks: u32, key: u32) { remove_all(edit marks, mark_of(key)) }
+
+pub fn remove_all(edit marks: u32, removed: u32) { marks &= ~removed | shared_mark }
 
 // The keys of a grammar's levels, which come just after those of the caller's rules. The counts of
 // work leave out their results.

@@ -8,7 +8,7 @@ part proofs/memo
 
 import ./automaton { Automaton }
 import ./block {
-  Block, block_stays_in, early_shorts_end, is_part_of, short_is_in, start_after,
+  Block, block_stays_in, early_shorts_end, is_part_of, misses_are_in, short_is_in, start_after,
   untouched_block_is_in,
 }
 import ./blocks { Blocks }
@@ -19,7 +19,8 @@ import ./extents {
 import ./forest { Piece }
 import ./layout { Layout }
 import ./ledger { Ledger, Scope }
-import ./marks { LevelKeys }
+import ./marks { LevelKeys, mark_of }
+import ./misses { Miss, mismatch_fact }
 import ./pages { no_page }
 import ./program { Program }
 import ./settled { KeySets, Visit, empty_set }
@@ -272,6 +273,22 @@ pub inline fn Memo.put_short(
   @result_count += Int(not @levels.has(short.key))
   @record(proof_only(ledger))
   @block.add_short(offset, short, proof_only(@scope()))
+}
+
+// The offset is from `seek`, and the key isn't a level's.
+pub inline fn Memo.put_miss(edit self, offset: Int, key: u32, examined: u8) {
+  spec ledger =
+    (old @ledger).with_fact(mismatch_fact(key, (old self).scope().start + offset, examined))
+
+  proved require @is_sound() and 0 < examined <= max_examined
+  claim @is_sound() and @ledger == ledger
+
+  @result_count += 1
+  @record(proof_only(ledger))
+  spec before = self
+  miss = Miss.of_key(key, offset, examined, @revision > 0)
+  @block.add_miss(miss, mark_of(key), proof_only(@scope()))
+  proof one_block_changes(before, self, @current.index)
 }
 
 // Adds results that are only marks, or else counts `uses` of them as reused. Returns false, and
@@ -582,6 +599,7 @@ fn Memo.redivide(edit self, first: Location, end_index: Size, new_extents: [Exte
     proof block_is_sound(old self, first.index + index)
     proof next_start((old self).extents.blocks(), first.index + index)
     @adopt_results(block, start)
+    @adopt_misses(block, start)
     if not block.settled.is_unused() { @adopt_sets(block, start) }
     start += sizes[index]
   }
@@ -629,6 +647,24 @@ fn Memo.adopt_results(edit self, block: Block, start: Int) {
   }
 
   for entry in block.entries.all { @store(start + entry.offset, entry) }
+}
+
+// Their marks have already been adopted.
+fn Memo.adopt_misses(edit self, block: Block, start: Int) {
+  proved require @is_sound()
+    and @draft_users.is_empty()
+    and block.is_in(Scope { ledger: @ledger, start })
+  claim @is_like(old self) and @draft_users.is_empty()
+
+  proof misses_are_in(block, Scope { ledger: @ledger, start })
+  for miss in block.misses.all {
+    invariant @is_like(old self) and @draft_users.is_empty()
+
+    offset = @seek(start + miss.offset)
+    spec before = self
+    @block.add_miss(Miss { ..miss, offset: u32(offset) }, 0, proof_only(@scope()))
+    proof one_block_changes(before, self, @current.index)
+  }
 }
 
 fn Memo.adopt_sets(edit self, block: Block, start: Int) {

@@ -3,12 +3,14 @@
 // memo has for it. It adds nothing there, so no later id or count changes.
 
 import ./automaton { Automaton }
+import ./block { misses_are_in }
 import ./expected { Expectations, Expected, Role, distinct }
 import ./failures { Scene, has_reached, stretch_expects_nothing }
 import ./gist { Gist, are_alike }
 import ./glance { trial_at, verdict_is_right }
 import ./meaning as definition
 import ./memo { Memo }
+import ./misses { mismatch_fact }
 import ./notes { Goal, Notes }
 import ./program { Program }
 import ./shorts { mismatch }
@@ -288,6 +290,12 @@ fn Replay.recall(self, op: Size, at: Size, edit memo: Memo) -> Gist {
     proof fact_is_true(@input, memo.ledger, @known, short.fact(at))
     is_match = short.size != mismatch
     return Gist { is_match, size: if is_match { short.size } else { 0 }, examined: short.examined }
+  }
+
+  if memo.block.misses.find(key, offset) is some(miss) {
+    proof misses_are_in(memo.block, memo.scope())
+    proof fact_is_true(@input, memo.ledger, @known, mismatch_fact(key, at, miss.examined))
+    return Gist { is_match: false, size: 0, examined: miss.examined }
   }
 
   entry = memo.get(key, at) else panic("a result is kept for as long as any that used it")

@@ -14,3 +14,11 @@ pub inline fn with_bit(word: u64, bit: Int) -> u64 {
 
   word | (1 << bit)
 }
+
+pub inline fn union(word: u64, other: u64) -> u64 {
+  claim every bit in 0..word_size {
+    has_bit(result, bit) == (has_bit(word, bit) or has_bit(other, bit))
+  }
+
+  word | other
+}

@@ -41,6 +41,9 @@ proof fn edited_block_is_in(block: Block, later: Block, own: Splice, whole: Spli
   }
 
   require identical(later.pages, block.pages)
+  require later.misses.all.size == block.misses.all.size and every index, miss in block.misses.all {
+    not own.start <= miss.offset < own.end and miss.becomes(later.misses.all[index], own)
+  }
 
   claim later.is_in(new_scope)
 }
@@ -82,4 +85,9 @@ pub proof fn block_stays_in(block: Block, scope: Scope, later: Ledger) {
 pub proof fn short_is_in(block: Block, slot: Int, offset: Int, short: Short, scope: Scope) {
   require block.is_in(scope), block.shorts.holds(slot, offset, short)
   claim block.can_hold(short, offset, scope)
+}
+
+pub proof fn misses_are_in(block: Block, scope: Scope) {
+  require block.is_in(scope)
+  claim block.misses.are_in(scope)
 }
