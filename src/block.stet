@@ -195,7 +195,7 @@ pub inline fn Block.add_short(edit self, offset: Int, short: Short, scope: Proof
   claim @is_in(scope) and @marks.size == old @marks.size and @keeps_entries_of(old self)
 
   slot = if @revision == 0 { @shorts.add(offset, short) } else { @add_new_short(offset, short) }
-  @marks[offset] |= mark_of(short.key)
+  @marks[offset] |= mark_of(short.key())
   @pages.add_user(short.page, slot)
 }
 
@@ -250,12 +250,16 @@ pub fn Block.seal_draft(edit self, page: Frozen<Piece>, scope: ProofOnly<Scope>)
 // Spells out a short result, whose page has been sealed.
 pub fn Block.outcome_of(self, short: Short, ledger: ProofOnly<Ledger>) -> Outcome {
   proved require @pages.have_nodes_of(short, ledger)
-  claim result.fact(short.key, 0) == short.fact(0)
+  claim result.fact(short.key(), 0) == short.fact(0)
 
   nodes: Forest? = if short.page == no_page {
     none
   } else {
-    Forest.at_cell(@pages.get(short.page) else panic("a parse seals its last draft"), short.cell, 0)
+    Forest.at_cell(
+      @pages.get(short.page) else panic("a parse seals its last draft"),
+      short.cell(),
+      0,
+    )
   }
 
   is_match = short.size != mismatch
@@ -412,12 +416,12 @@ fn Block.discard_shorts_in(
 }
 
 // Returns its key.
-inline fn Block.discard_first_short(edit self, offset: Int, scope: ProofOnly<Scope>) -> u8 {
+inline fn Block.discard_first_short(edit self, offset: Int, scope: ProofOnly<Scope>) -> u16 {
   proved require @is_in(scope) and 0 <= offset < @marks.size and @shorts.heads[offset] != 0
   claim @is_in(scope) and @keeps_entries_of(old self) and @shorts.has_others_of(old @shorts, 0)
 
   (slot, short) = @shorts.remove_first(offset)
-  marks.remove(edit @marks[offset], short.key)
+  marks.remove(edit @marks[offset], short.key())
   @pages.remove_user(short.page, slot)
-  short.key
+  short.key()
 }

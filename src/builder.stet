@@ -2,7 +2,7 @@
 // into a draft of a page. Sealing that turns them into parts, of which a long node can be made.
 
 import ./draft { Draft, Trail, trail_splits }
-import ./forest { Cell, Forest, Names, Piece, are_apart, in_node, nodes_of, parts_end_by }
+import ./forest { Cell, Forest, Names, Piece, are_apart, in_node, nodes_of, own_page, parts_end_by }
 import ./name { has_lists }
 import ./sheet { Sheet }
 import ./stored { Stored, end_by, shift_splits, shifted }
@@ -160,9 +160,10 @@ pub inline fn Builder.can_pack(self, mark: Mark) -> Bool {
 pub spec fn Builder.is_drafting_since(self, mark: Mark) -> Bool { mark.node_count >= @sealed_count }
 
 // Puts a node around those since the mark, and returns its cell.
-pub inline fn Builder.pack_node(edit self, mark: Mark, rule: u8, start: Int, size: u8) -> u16 {
+pub inline fn Builder.pack_node(edit self, mark: Mark, rule: u16, start: Int, size: u8) -> u16 {
   spec inside = (old self).nodes_since(mark)
 
+  require rule < own_page
   proved require mark.leads_to(@mark) and @is_drafting_since(mark) and end_by(mark.nodes(), start)
   claim @last_id == old @last_id + 1 and @has_cells_of(old self)
   claim @extends(mark, [@newest(rule, start, size, inside)] + inside)

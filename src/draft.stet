@@ -4,7 +4,7 @@
 part proofs/draft
 
 import ./forest {
-  Cell, Forest, Piece, are_apart, are_sources_of, is_page_of, nodes_of, parts_end_by,
+  Cell, Forest, Piece, are_apart, are_sources_of, is_page_of, nodes_of, own_page, parts_end_by,
 }
 import ./name { Name }
 import ./sheet as sheets {
@@ -19,6 +19,7 @@ const max_span = 127
 // limit, one could hold on to a page from every keystroke that was ever made.
 const max_link_depth = 8
 
+// A short result has 13 bits for a cell's number.
 const max_cells = 8192
 
 // A cell, its position in the text, the one after it, and the last of those inside it.
@@ -112,7 +113,7 @@ pub inline fn Draft.add_node(
 
   @settle(earlier)
   spec settled = self
-  proof if cell.is_link and cell.rule == 0 {
+  proof if cell.rule == own_page {
     thread_stays(old @sheet.steps, @sheet.steps, cell.id, cell.node_count)
   }
 
@@ -164,7 +165,7 @@ pub inline fn Draft.add_group(
   first = @slots[before].next
   if @slots[first].cell.node_count == node_count and @slots[first].start == start { return first }
 
-  cell = Cell { id: first, size: u8(@slots[first].start - start), node_count, is_link: true }
+  cell = Cell { id: first, rule: own_page, size: u8(@slots[first].start - start), node_count }
   @slots.push(Slot { cell, start })
 
   spec step = Step { cell, start, own: nodes, next: 0 }
@@ -183,8 +184,8 @@ pub fn Draft.repeat_of(self, slot: u16) -> Cell {
   }
 
   cell = @slots[slot].cell
-  if cell.is_link or cell.node_count == 1 { return cell }
-  Cell { id: slot, node_count: cell.node_count, is_link: true }
+  if cell.is_link() or cell.node_count == 1 { return cell }
+  Cell { id: slot, rule: own_page, node_count: cell.node_count }
 }
 
 // Returns a cell for some nodes in another page.
@@ -202,7 +203,7 @@ pub fn Draft.link_to(edit self, nodes: Forest, pages: ProofOnly<List<Sheet>>) ->
     @link_depth = max(@link_depth, page.link_depth + 1)
   }
 
-  Cell { id: nodes.cell, rule: u8(source + 1), node_count: nodes.packed_count, is_link: true }
+  Cell { id: nodes.cell, rule: u16(own_page + source + 1), node_count: nodes.packed_count }
 }
 
 pub fn Draft.append(

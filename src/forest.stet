@@ -156,7 +156,7 @@ fn is_clean(take place: Place) -> Bool {
 
     proof first_cell_is_right(place)
     cell = place.piece.cells[place.cell]
-    if cell.is_link {
+    if cell.is_link() {
       // allow(may-not-terminate): each link has fewer nodes than the one around it, or starts later
       if not is_clean(Place.at_cell(place.piece, place.cell, place.start)) { return false }
     } else if place.piece.names.value[cell.rule].is_error() {
@@ -172,14 +172,19 @@ fn is_clean(take place: Place) -> Bool {
 // A node, or a link that stands for `node_count` nodes in other cells. A forest's cells are
 // threaded in the text's order, with each parent before its children.
 pub data Cell {
-  id: u16,       // In a link, the first cell that it stands for.
-  rule: u8 = 0,  // In a link, the page that has that cell: 0 for this one, or 1 for its first part.
+  id: u16,  // In a link, the first cell that it stands for.
+  // In a link, the page that has that cell: `own_page`, or 1 more for its first part.
+  rule: u16 = 0,
   size: u8 = 0,  // In a link, how much later in the text that cell starts.
   node_count: u8,
-  is_link: Bool = false,
   step: i8 = 0,     // How far it is to the next cell, in the page. It's 0 if that's too far to say.
   advance: u8 = 0,  // How much later in the text that cell starts.
 }
+
+// This is above the rule of any node that's in a cell.
+pub const own_page = 1 << 15
+
+pub inline fn Cell.is_link(self) -> Bool { @rule >= own_page }
 
 pub spec fn Cell.is_step(self, sheet: Sheet, index: Int) -> Bool {
   step = sheet.steps.get(index) else return false
@@ -288,7 +293,7 @@ pub spec fn Place.is_ready(self) -> Bool {
 }
 
 pub spec fn Place.is_at_link(self) -> Bool {
-  @packed_count > 0 and @piece.cells.get(@cell)?.is_link == true
+  @packed_count > 0 and @piece.cells.get(@cell)?.is_link() == true
 }
 
 pub spec fn Place.is_at_node(self) -> Bool {
@@ -312,8 +317,8 @@ pub proof fn first_cell_is_right(place: Place) {
   claim nodes[..cell.node_count] == shifted(page.sheet.contents[place.cell], place.start)
   claim is_in_piece(page.value, place.cell, cell.node_count)
     and nodes_at(page.value, place.cell, cell.node_count, place.start) == nodes[..cell.node_count]
-  claim place.own_count() == if cell.is_link { cell.node_count } else { 1 }
-  claim cell.is_link or nodes[0] == page.sheet.node(cell, place.start)
+  claim place.own_count() == if cell.is_link() { cell.node_count } else { 1 }
+  claim cell.is_link() or nodes[0] == page.sheet.node(cell, place.start)
 
   cell_is_right(page.sheet, place.cell)
   shorter_thread_is_a_prefix(page.sheet.steps, place.cell, cell.node_count, place.packed_count)
@@ -340,7 +345,7 @@ pub inline fn Place.at_cell(page: Frozen<Piece>, index: Int, start: Int) -> Plac
   }
 
   cell = page.cells[index]
-  if not cell.is_link {
+  if not cell.is_link() {
     return Place { piece: page, start, cell: index, packed_count: cell.node_count }
   }
 
@@ -351,7 +356,7 @@ pub inline fn Place.at_cell(page: Frozen<Piece>, index: Int, start: Int) -> Plac
     packed_count: cell.node_count,
   }
 
-  if cell.rule > 0 { linked.piece = page.parts[cell.rule - 1].piece }
+  if cell.rule > own_page { linked.piece = page.parts[cell.rule - own_page - 1].piece }
   linked
 }
 
@@ -365,7 +370,7 @@ pub inline fn Place.drop_first_cell(edit self) {
   claim if @packed_count > 0 { @piece.sheet.steps.get(old @cell)?.next == @cell }
 
   cell = @piece.cells[@cell]
-  @packed_count -= if cell.is_link { cell.node_count } else { 1 }
+  @packed_count -= if cell.is_link() { cell.node_count } else { 1 }
   if cell.step == 0 and @packed_count > 0 { panic("a forest's cells are near each other") }
   @cell += cell.step
   @start += cell.advance

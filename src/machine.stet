@@ -615,12 +615,12 @@ fn Machine.reuse_packed(edit self, short: Short, start: Int, input: ProofOnly<In
     and @builder.extends(old @builder.mark, shifted(short.nodes, start))
 
   if @memo.block.pages.get(short.page) is some(page) {
-    @add_packed(Forest.at_cell(page, short.cell, start), input)
+    @add_packed(Forest.at_cell(page, short.cell(), start), input)
   } else if @builder.is_draft_full() {
     page = @seal(input) else panic("a full draft isn't empty")
-    @add_packed(Forest.at_cell(page, short.cell, start), input)
+    @add_packed(Forest.at_cell(page, short.cell(), start), input)
   } else {
-    @builder.add_again(short.cell, start)
+    @builder.add_again(short.cell(), start)
   }
 }
 
@@ -703,7 +703,7 @@ inline fn Machine.reject(
     )
     @memo.put_miss(offset, rule.key, u8(examined))
   } else if @is_short(rule.key, examined) {
-    short = Short { key: u8(rule.key), size: mismatch, examined: u8(examined) }
+    short = Short.new(rule.key, mismatch, u8(examined))
     proof fact_is_added(input, @memo.ledger.facts, @known, short.fact(frame.cursor.at))
     @memo.put_short(offset, short, proof_only(@builder.draft.sheet.contents))
   } else {
@@ -744,18 +744,13 @@ inline fn Machine.remember_short(
   offset = @memo.seek(start)
   if not @is_short(state.key, end.reach - start) { return false }
 
-  var short = Short {
-    key: u8(state.key),
-    size: u8(end.at - start),
-    examined: u8(end.reach - start),
-  }
-
+  var short = Short.new(state.key, u8(end.at - start), u8(end.reach - start))
   if makes_node or @builder.has_nodes_since(frame.mark) {
     if not @builder.can_pack(frame.mark) { return false }
     short.page = @memo.draft_number() else return false
     if makes_node {
       spec before = self
-      short.cell = @builder.pack_node(frame.mark, short.key, start, short.size)
+      short.set_cell(@builder.pack_node(frame.mark, u16(state.key), start, short.size))
       @note_node(
         proof_only(before),
         proof_only(state),
@@ -765,7 +760,7 @@ inline fn Machine.remember_short(
         inner,
       )
     } else {
-      short.cell = @builder.pack_group(frame.mark, start)
+      short.set_cell(@builder.pack_group(frame.mark, start))
     }
   }
 

@@ -264,13 +264,13 @@ pub inline fn Memo.put_short(
     short.nodes.size == 0
   } else {
     short.page == @block.pages.draft_number
-      and short.cell > 0
-      and draft.get(short.cell) == short.nodes
+      and short.cell() > 0
+      and draft.get(short.cell()) == short.nodes
   }
 
   claim @is_sound() and @ledger == ledger
 
-  @result_count += Int(not @levels.has(short.key))
+  @result_count += Int(not @levels.has(short.key()))
   @record(proof_only(ledger))
   @block.add_short(offset, short, proof_only(@scope()))
 }
@@ -698,7 +698,7 @@ fn Memo.adopt_short(edit self, at: Int, short: Short, owner: Block) {
   } else {
     proof one_block_changes(before, self, @current.index)
     @store(at, Entry {
-      key: short.key,
+      key: short.key(),
       outcome: owner.outcome_of(short, @ledger),
       revision: @revision,
     })

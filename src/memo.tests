@@ -29,7 +29,7 @@ test "it behaves like a list with a result for each position" (steps: List<Step>
           offset = memo.seek(at)
           memo.put_short(
             offset,
-            Short { key: 0, size: u8(revision % 256), examined: u8(entry.outcome.examined) },
+            Short.new(0, u8(revision % 256), u8(entry.outcome.examined)),
             proof_only([]),
           )
         } else {

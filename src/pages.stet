@@ -27,13 +27,13 @@ pub spec fn Pages.page_of(self, number: Int) -> Frozen<Piece>? {
 pub spec fn Pages.have_nodes_of(self, short: Short, ledger: Ledger) -> Bool {
   if short.page == no_page { return short.nodes.size == 0 }
   if @page_of(short.page) is some(page) { return is_page_of(short, page.value, ledger) }
-  short.page == @draft_number and short.cell > 0 and ledger.draft.get(short.cell) == short.nodes
+  short.page == @draft_number and short.cell() > 0 and ledger.draft.get(short.cell()) == short.nodes
 }
 
 pub spec fn is_page_of(short: Short, page: Piece, ledger: Ledger) -> Bool {
   page.is_among_with_sources(ledger.pages)
-    and page.has_cell(short.cell)
-    and page.sheet.contents[short.cell] == short.nodes
+    and page.has_cell(short.cell())
+    and page.sheet.contents[short.cell()] == short.nodes
 }
 
 // Whether the result in a slot is counted among the users of a page, which is kept while it is.

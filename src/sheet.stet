@@ -1,6 +1,6 @@
 // What the cells of a page or a draft stand for. Nothing here ever runs.
 
-import ./forest { Cell }
+import ./forest { Cell, own_page }
 import ./name { Name }
 import ./stored { Stored, shifted }
 
@@ -76,11 +76,11 @@ pub spec fn Sheet.node(self, cell: Cell, start: Int) -> Stored {
 
 // Whether a cell at `start` has these nodes as its own.
 pub spec fn Sheet.reads(self, cell: Cell, start: Int, own: [Stored]) -> Bool {
-  if not cell.is_link { return own == [@node(cell, start)] }
+  if not cell.is_link() { return own == [@node(cell, start)] }
   own.size == cell.node_count
-    and cell.rule <= @sources.size
+    and cell.rule - own_page <= @sources.size
     and spells(
-      if cell.rule == 0 { @steps } else { @sources[cell.rule - 1] },
+      if cell.rule == own_page { @steps } else { @sources[cell.rule - own_page - 1] },
       cell.id,
       start + cell.size,
       own,
@@ -161,7 +161,7 @@ pub proof fn cell_stays_right(sheet: Sheet, later: Sheet, index: Int) {
   claim later.is_right_at(index)
 
   cell = sheet.steps[index].cell
-  if cell.is_link and cell.rule == 0 {
+  if cell.rule == own_page {
     thread_stays(sheet.steps, later.steps, cell.id, cell.node_count)
   }
 }

@@ -11,24 +11,47 @@ import ./stored { Stored }
 
 pub const max_examined = 254
 pub const mismatch = 255  // This stands in for a size.
-pub const key_count = 256
+pub const key_count = 256 * key_bands
+
+// A cell's number leaves three of its 16 bits to spare, which say which 256 keys a key is among.
+const key_bands = 8
 
 // A result's nodes are at a cell of a page. The results at one offset are in a chain, and those
 // that examined the most come first.
 pub data Short {
-  key: u8,
+  low_key: u8,
   size: u8,
   examined: u8,
   page: u8 = no_page,
-  cell: u16 = 0,
+  cell_and_band: u16 = 0,
   next: u16 = 0,
   nodes: ProofOnly<List<Stored>> = proof_only([]),
+}
+
+// It has no nodes yet.
+pub inline fn Short.new(key: u32, size: u8, examined: u8) -> Short {
+  require key < key_count
+  claim result.key() == key and result.size == size and result.examined == examined
+  claim result.page == no_page and result.nodes == []
+
+  Short { low_key: u8(key % 256), size, examined, cell_and_band: u16(key / 256) }
+}
+
+pub inline fn Short.key(self) -> u16 { @cell_and_band % key_bands * 256 + @low_key }
+
+pub inline fn Short.cell(self) -> u16 { @cell_and_band / key_bands }
+
+pub inline fn Short.set_cell(edit self, cell: u16) {
+  claim identical(self, Short { ..old self, cell_and_band: @cell_and_band })
+  claim @cell() == cell and @key() == (old self).key()
+
+  @cell_and_band = cell * key_bands + @cell_and_band % key_bands
 }
 
 pub spec fn Short.fact(self, at: Int) -> Fact {
   is_match = @size != mismatch
   Fact {
-    key: @key,
+    key: @key(),
     at,
     is_match,
     size: if is_match { @size } else { 0 },
@@ -41,7 +64,7 @@ pub spec fn Short.fact(self, at: Int) -> Fact {
 pub spec data Seat { offset: Int, short: Short }
 
 // Every chain ends at this, in slot 0.
-const chain_end = Short { key: 0, size: mismatch, examined: 0 }
+const chain_end = Short { low_key: 0, size: mismatch, examined: 0 }
 
 pub type Shorts {
   pub readonly heads: List<u16> = [],  // By offset.
@@ -113,7 +136,7 @@ pub fn Shorts.trim(edit self) {
 // Returns the result's slot.
 pub fn Shorts.find(self, key: u32, offset: Int) -> u16? {
   claim if result is some(slot) {
-    slot < @slots.size and @holds(slot, offset, @slots[slot]) and @slots[slot].key == key
+    slot < @slots.size and @holds(slot, offset, @slots[slot]) and @slots[slot].key() == key
   }
 
   if key >= key_count { return none }
@@ -122,7 +145,7 @@ pub fn Shorts.find(self, key: u32, offset: Int) -> u16? {
   while slot != 0 {
     invariant slot == 0 or @is_at(slot, offset)
 
-    if @slots[slot].key == key { return slot }
+    if @slots[slot].key() == key { return slot }
     slot = @slots[slot].next
   }
 

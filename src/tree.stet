@@ -41,7 +41,7 @@ pub fn Tree.root(self) -> Node fails SyntaxError {
   match @top {
     :root(root) => {
       place = root.place(0)
-      is_link = place.packed_count > 0 and place.piece.cells[place.cell].is_link
+      is_link = place.packed_count > 0 and place.piece.cells[place.cell].is_link()
       if is_link or place.piece.kind is :group { panic("a tree begins with its root") }
       Node.at(place)
     }
@@ -61,7 +61,7 @@ pub type Node {
   // Reading a node takes no branch, since these are 0 outside a page and are added to the piece's.
   cell: u16 = 0,
   cell_id: u16 = 0,
-  cell_rule: u8 = 0,
+  cell_rule: u16 = 0,
   cell_size: u8 = 0,
   cell_node_count: u8 = 0,
 }
@@ -71,7 +71,7 @@ pub type Node {
     @piece.kind is :node and @cell_id == 0 and @cell_rule == 0 and @cell_size == 0
   } else {
     @piece.cells.get(@cell) is some(cell)
-      and not cell.is_link
+      and not cell.is_link()
       and cell.id == @cell_id
       and cell.rule == @cell_rule
       and cell.size == @cell_size
@@ -278,7 +278,7 @@ fn add_packed(take place: Place, wanted: Range, edit nodes: List<Node>) {
     prove place.nodes() == own + rest
     proof halves_are_nested(own, rest)
     cell = place.piece.cells[place.cell]
-    if cell.is_link {
+    if cell.is_link() {
       // allow(may-not-terminate): each link has fewer nodes than the one around it, or starts later
       add_packed(Place.at_cell(place.piece, place.cell, place.start), wanted, edit nodes)
     } else if place.start + cell.size > wanted.start {

@@ -164,7 +164,7 @@ inline fn follow_links(edit pending: List<Place>) {
 
   while pending.last() is some(place)
       and place.packed_count > 0
-      and place.piece.cells[place.cell].is_link {
+      and place.piece.cells[place.cell].is_link() {
     invariant are_ready(pending) and nodes_left(pending) == nodes_left(old pending)
     invariant if (old pending).last()?.is_at_link() == false { identical(pending, old pending) }
 

@@ -249,10 +249,20 @@ fn crowded(miss_count: Size, depth: Size) -> List<Rule> {
 test "they agree when a block has too many results, or a page too many cells" {
   set_time_limit(120s)
 
-  var pair = Pair.new(each(crowded(30, 1), crowded(40, 6)), "a".repeat(4100), 2048)
+  var pair = Pair.new(each(crowded(30, 1), crowded(30, 6), crowded(40, 6)), "a".repeat(4100), 2048)
   pair.apply([Edit.delete(2040, 2050)])  // This merges the two blocks.
   pair.apply([Edit.insert(3000, "a")])
   pair.apply([Edit.insert(10, "a".repeat(10))])  // This splits them again.
+  pair.expect_same_trees()
+}
+
+test "they agree on rules whose keys only just fit a short result, or only just don't" {
+  set_time_limit(120s)
+
+  var rng = random.new(u64(each(0..2)))
+  rules = with_spare_rules(list_rules(), each(252, 2042, 2044, 2046))
+  var pair = Pair.new(rules, "(if a (b c)) ;é\n".repeat(3), 30)
+  for _ in 0..3 { pair.apply(random_edits(edit rng, pair.fast.parser.text)) }
   pair.expect_same_trees()
 }
 

@@ -163,7 +163,7 @@ test "so it has in a text of many lines" (seed: u64) {
 }
 
 // Has texts that are too long for short results, and rules that are too many for marks or for
-// short results' keys.
+// one byte of a key.
 fn large_case(edit rng: random.Rng) -> Watched {
   rules = with_spare_rules(random_rules(edit rng), [0, 0, 28, 40, 254][rng.below(5)])
   Watched.new(rules, random_long_text(edit rng), [1, 4, 30, 300, 2048][rng.below(5)])

@@ -182,7 +182,7 @@ proof fn new_cell_is_right(sheet: Sheet, step: Step, nodes: [Stored]) {
   claim later.is_right()
 
   cell = step.cell
-  if cell.is_link and cell.rule == 0 {
+  if cell.rule == own_page {
     thread_stays(sheet.steps, later.steps, cell.id, cell.node_count)
   }
 
