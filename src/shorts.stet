@@ -70,12 +70,14 @@ pub type Shorts {
   pub readonly heads: List<u16> = [],  // By offset.
   pub readonly slots: List<Short> = [],
   first_free: u16 = 0,
+  longest: u8 = 0,  // None has examined more than this.
   pub readonly seats: ProofOnly<List<Seat>> = proof_only([]),
   heights: ProofOnly<Heights> = proof_only(Heights { by_slot: [] }),
 }
   claim @seats.size == @slots.size == @heights.by_slot.size
   claim @slots.size == 0 or @slots[0].examined == 0
   claim every slot in 1..@slots.size { @is_in_chain(slot) }
+  claim every slot in 1..@seats.size { @seats[slot].short.examined <= @longest }
   claim every offset in -1..@heads.size {
     @head_of(offset) == 0 or @is_at(@head_of(offset), offset)
   }
@@ -194,6 +196,7 @@ pub inline fn Shorts.add(edit self, offset: Int, short: Short) -> u16 {
   }
 
   if previous == 0 { @heads[offset] = slot } else { @slots[previous].next = slot }
+  @longest = max(@longest, short.examined)
   @heights = proof_only((old self).heights_with(slot, offset, next))
   @seats = proof_only(with_seat(@seats, slot, Seat { offset, short }))
   slot
@@ -213,7 +216,7 @@ pub fn Shorts.first_reaching(self, first: Size, at: Int) -> Size? {
     if first <= seat.offset < (result else at) { seat.offset + seat.short.examined <= at }
   }
 
-  for offset in first..min(at, @heads.size) {
+  for offset in max(first, at - @longest)..min(at, @heads.size) {
     if offset + @most_examined(offset) > at { return offset }
   }
 
