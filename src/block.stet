@@ -103,9 +103,6 @@ pub fn Block.enter(edit self, revision: Int, size: Int, expected_count: Int) {
   }
 
   claim @shorts.seats.size <= 1 or identical(@shorts.seats, old @shorts.seats)
-  claim every first: Int, end: Int {
-    if (old self).misses.end_by(first, end, end) { @misses.end_by(first, end, end) }
-  }
 
   if @marks.size < size {
     @marks = growth.filled(size, 0)

@@ -30,7 +30,7 @@ import ./traits { fixed_holds, is_fixed, repeat_matches }
 import ./truth { Input, fact_is_added, fact_is_true, node_is_added, span_of, spans_of, spans_split }
 
 const usual_depth = 32
-const few_results = 3
+const few_results = 3  // See `is_crowded`.
 
 // These decide which stretches are remembered, so changing one would change the counts of work.
 const slight_stretches_per_block = 16
@@ -409,11 +409,9 @@ inline fn Machine.stretch_limit(edit self, key: u32, at: Int, retraced_end: Int?
   limit = @memo.stretch_limit(key, at)
   if at >= (retraced_end else return limit) { return limit }
 
-  step = @step_size()
+  step = max(1, @memo.block_size / steps_per_block)
   min(limit, at + step - @memo.seek(at) % step)
 }
-
-fn Machine.step_size(self) -> Int { max(1, @memo.block_size / steps_per_block) }
 
 fn Machine.note_pass(edit self, key: u32, start: Int, end: Int) {
   proved require @memo.is_sound()
@@ -447,8 +445,8 @@ inline fn Machine.is_settled(self, repetition: Repetition, end: Int) -> Bool {
 
 // For the items that are left at a repetition's end.
 inline fn Machine.is_long(self, size: Int, retraced_end: Int?) -> Bool {
-  size
-    > @memo.block_size / if retraced_end is none { long_endings_per_block } else { steps_per_block }
+  parts = if retraced_end is none { long_endings_per_block } else { steps_per_block }
+  size > @memo.block_size / parts
 }
 
 fn Machine.remember_stretch(
