@@ -18,9 +18,10 @@ There are none.
    that are nested in one rule take at most about three times what they do with a hidden rule for
    each level, in a fresh parse or after an edit.
 9. Adding at the front of a list takes at most three times the memory of adding the same items at
-   its end, unless the results that rule 3 keeps, or a level's, need more.
-10. Saving time or memory never costs me a node's id, or makes a rule run again on text that I left
-    alone.
+   its end, unless the results that rule 3 keeps, or a level's, need more. That exception covers bad
+   text that I type at the front.
+10. Saving time or memory never changes my tree or errors, costs me a node's id, or makes a rule run
+    again on text that I left alone.
 11. After any edits, my errors are exactly those of a fresh parse, with the same ranges, positions
     and expectations.
 12. Skipped text is never hidden from me: the list of errors is empty exactly when I have a tree
@@ -32,6 +33,21 @@ There are none.
     later ones take a step for each node around an error node.
 15. An error's line and column name the same place as the byte offset beside them, in the text that
     the error was listed for.
+16. Neither hundreds of rules, a large set of characters nor one typo turns a quick parse into a
+    frozen editor.
+    - A rule for each keyword takes at most ten times the time and memory of the same keywords in
+      one rule, in a fresh parse or for a keystroke.
+    - A set of any size, in any order, takes at most five times as long as two ranges.
+    - A stray comma in a row of 900 KB takes at most about a second and 300 MB, typed or in a fresh
+      parse, and I don't have to write a skip.
+17. Many edits don't take time that grows as the square of their number, in one call or with the
+    errors listed after each.
+    - A call whose edits go forward or backward takes at most five fresh parses of the longer text.
+    - With the errors listed after each call, adding at the front of a list takes at most three
+      times as long as adding at its end.
+
+Where a figure in rule 16 or 17 can't be met while the other rules are kept, the rules come first.
+README.md gives those cases, and the known shortfalls against rules 7, 8, 14 and 17.
 
 ## Other rules
 - A character that's replaced by itself is edited, so replacing the whole text gets no reuse.
