@@ -130,6 +130,9 @@ In any grammar, a text with no tree has exactly one error. It has the `SyntaxErr
 empty range there, and the attempt is the first rule's. If that rule matched and stopped just there,
 `:end_of_text` comes last.
 
+Each error has its own copy of what's expected, so make a long choice of words a token. With a
+choice of 5,000 words that isn't one, 5,000 errors take 1.2 GB.
+
 ## Edits and updates
 Positions count bytes of UTF-8, and a range doesn't include its end. `parser.apply(edits)` makes each
 `Edit { start, end, text }` in the text that the ones before it leave, and then reparses once. If an
@@ -145,7 +148,8 @@ edit is out of range or splits a character, it fails with an `EditError` and mak
 | `work` | How many results were `kept`, `discarded`, `reused` and `evaluated`, as NOTES.md says |
 
 A node has `id()`, `rule()`, `range()`, `children()`, `node_count()` and `nodes_in(range)`. Trees are
-cheap to keep, and an old one goes on reporting its old positions.
+cheap to keep, at about 15 KB for each keystroke's, and an old one goes on reporting its old
+positions.
 
 The changed ranges cover all inserted text and the place of each deletion. They also cover each old
 or new node, unless both trees have nodes of the same rules over just the same unedited text. So a
@@ -165,19 +169,39 @@ replaced nodes and the nodes in the 4 KB around it.
 
 In a large text, most of a keystroke goes to moving the bytes after it, since `parser.text` is one
 string. A call moves them once however many edits it has. It's quickest if they go forward or
-backward through the text, and takes a few times as long if they're shuffled.
+backward through the text, and takes a few times as long if they're shuffled. Deleting three lines
+of every four from a log of 50 MB takes 0.5 s going forward and 0.7 s going backward, against 0.4 s
+for a fresh parse. Such a call is meant to take at most five fresh parses, but one that edits every
+line takes five or six if the lines have 12 bytes or fewer.
 
 That language takes about 20 bytes of memory for each byte of text, and 30 while the word is
-replaced. There's no limit on a text's size or depth, or on the number of rules. Up to 31 rules get
-the quickest treatment, and any beyond 256 cost several times as much time and memory. `Grammar.new`
-takes about 0.1 ms for 25 rules, so make a grammar once and share it. bench/unusual.stet times some
-odd cases, and bench/main.stet the demo's grammar.
+replaced. There's no limit on a text's size or depth, or on the number of rules. `Grammar.new` takes
+about 0.1 ms for 25 rules, so make a grammar once and share it. bench/unusual.stet times some odd
+cases, and bench/main.stet the demo's grammar.
+
+Up to 31 rules get the quickest treatment. A grammar with over 40 takes 4 more bytes for each byte
+of text, and any rules beyond 2,048 cost several times as much time and memory. These are fresh
+parses of about 1 MB, with 500 keywords:
+
+| Keywords | With a rule for each | In one rule |
+|-|-|-|
+| Each fails at a word's first letter | 53 ms and 26 MB | 51 ms and 21 MB |
+| 20 begin with each letter, and half the words are keywords | 320 ms and 40 MB | 180 ms and 22 MB |
+
+The size and order of a `:one_of` hardly matter. With all of Unicode's letters, 900 KB of Chinese
+takes 45 ms, against 31 ms with two ranges.
+
+A recovering list tries its item at each character that it passes over. So one stray comma at the
+end of a row of 900 KB takes 1.1 to 1.5 s and 200 MB, typed or in a fresh parse, and up to about
+310 MB for other numbers and ways of writing the row. If a rule of its own matches the row's cells
+without the `;`, it takes 2 s and 450 MB, since that rule's match at each digit is kept. A skip of
+`(!";" .)+` brings the first case down to 31 ms.
 
 Repetitions that are nested in one rule cost about what they do with a hidden rule for each level,
 at any depth, since the parser remembers each level as if it were one. With three kinds of bracket,
-28 KB that has 3,000 unclosed ones takes 10 ms, or 90 ms with those rules written out. Levels cost a
-little even where nothing fails, and count toward the 31 and the 256, after your own rules.
-Each recovering list counts as one more rule.
+28 KB that has 3,000 unclosed ones takes 5 ms, or 13 ms with those rules written out. Levels cost a
+little even where nothing fails, and count toward the 31, the 40 and the 2,048, after your own
+rules. Each recovering list counts as one more rule.
 
 With a few errors in 5 MB of those statements, a keystroke and the list of errors together take 0.3
 to 0.8 ms, against 200 ms for a fresh parse, even if a failed attempt covers the whole text. A list
@@ -188,7 +212,8 @@ for 100,000 unclosed `(` takes 30 ms, and the first for 700,000 errors takes 1.2
 
 Lines and columns take under 0.1 ms of a keystroke in 5 MB, however long the lines are. The first
 list that has an error counts the whole text, which takes 2 ms. Later ones only count a few KB
-around each edit and each error, and take a short step for every other 2 KB.
+around each edit and each error, and take a short step for every other 2 KB. With the errors listed
+after each call, adding 100,000 short lines takes 5 s at the front of a text, and 4 s at its end.
 
 Adding items at the front of a list takes up to about two and a half times the memory of adding them
 at its end. These are for one call each:
@@ -202,17 +227,53 @@ at its end. These are for one call each:
 Four things can cost far more:
 - **Tiny items that make no nodes, added where a rule or a level starts.** It keeps a result for
   each earlier front, in case you delete back to it. That's about 200 bytes for each call, so 100,000
-  lines of 2 bytes take 23 MB at the front of a file, and 4 MB at its end.
+  lines of 2 bytes take 23 MB at the front of a file, and 4 MB at its end. Bad text that's typed at
+  the front of a recovering list takes about 500 bytes for each call.
 - **Many attempts that each get far into a list,** as when most of a text is unclosed brackets. Each
-  can go over a few KB of items, and may keep a copy of their nodes, so 28 KB with a bracket in every
-  other byte takes 0.4 s. If a rule has a long word before such a list, and the list is under 4 KB,
-  each letter that the rule is tried at counts as an attempt. A recovering list tries its item and
-  its skip at each character that it passes over, so 20,000 unclosed blocks take 0.5 s.
+  can go over a few hundred bytes of items, takes a step for each further 2 KB, and may keep a copy
+  of those nodes. If a rule has a long word before such a list, each letter that the rule is tried
+  at counts as an attempt. A recovering list tries its item and its skip at each character that it
+  passes over, so 20,000 unclosed blocks take 0.5 s.
 - **A parser that has been edited for a long time.** After a million scattered edits to 1 MB, it
   takes 100 bytes of memory for each byte of text. A new `Parser` is small again, but numbers its
   nodes afresh.
-- **An expression that's nested some 200,000 levels deep.** `Grammar.new` runs out of stack and
-  panics, and does so sooner on a small stack. Put a long list in one `:choice` or `:sequence`.
+- **A very deep expression.** 100,000 levels work, but on 150,000 `Grammar.new` can run out of stack
+  and panic, and it does so sooner on a small stack. Put a long list in one `:choice` or
+  `:sequence`.
+
+### Known shortfalls
+These get the right answers, but more slowly than NOTES.md's rules allow. "Statements" and "arrays"
+are the two recovering grammars above.
+
+**A keystroke and its list of errors can take over a twentieth of a fresh parse,** though the 5 MB
+have just one error:
+
+| Text | A fresh parse | A key and its list | A way around it |
+|-|-|-|-|
+| Statements: 5,000,000 of `a` | 6 s and 2.5 GB | 5.6 s, with a peak of 3.9 GB | Skip `block / name`, for 35 ms and then 2 ms a key |
+| 50,000 lines and a stray `x`, with a hidden `lines = line lines?` | 52 ms | 42 ms | Write `line*`, for 0.4 ms a key |
+| Statements: a `?` inside 30,000 blocks | 430 ms | 49 ms | None is known |
+| Statements: a key that opens or closes a block around them all | 460 ms | 42 ms | None is known |
+
+**A run of unclosed brackets is slow.** With the arrays, 20,000 of `[` take 0.15 s to parse, and
+then 0.5 s for each key and its list. 500 KB of them take 3.5 s and 580 MB, and their list takes
+11 s more. With the statements, 20,000 of `{` take 0.1 s for each key. No way around it is known.
+
+**So is a rule for a letter, in a word that's tried at each position.** Take `file = (email / .)*`,
+`email = user "@"` and `user = letter+`, and a text with no `@`:
+
+| Text | With `letter = [a-z]` | With `user = [a-z]+` |
+|-|-|-|
+| 100 lines of 999 `a` | 0.35 s and 120 MB | 0.1 s and 35 MB |
+| 1,000 of those lines, with `letter` hidden | 1.6 s and 345 MB | 0.75 s and 345 MB |
+| 500 lines of 199 `a` | 0.9 s and 245 MB | 40 ms and 5 MB |
+
+With `email = (![ \n@] .)+ "@"`, 1,000 lines of 500 `漢` take 0.5 s and 135 MB. The way around it is
+to pass over a word that fails. With `(email / [a-z]+ / .)*`, the 500 lines take 14 ms and 5 MB.
+
+**Adding lines at the end of a text gets slower with every call.** A million calls that each add a
+line of 100 bytes take 230 s and 2 GB. The first 100,000 take 2 s, and the last 100,000 take 51 s.
+With 100 lines in each call, the million take 2 s.
 
 ## What's proved, and what's tested
 These are proved of the parser that you call, for any accepted grammar, text and series of edits.
@@ -259,11 +320,18 @@ That's the only check on the children of a node that `nodes_in` returned, whose 
 and count are proved. How a node or an error is printed is only tested. So is that a parse ends
 without a panic, to a depth of 100,000.
 
-Nothing is proved about time or memory, and REVIEWS.md has inputs that take minutes or gigabytes.
-The scripts in test/ only check these:
+Nothing is proved about time or memory, and the known shortfalls take minutes or gigabytes. The
+scripts in test/ only check these:
 - A call with 100,000 edits to about 200 KB is quick, in several orders.
+- A call that goes forward or backward through 20 or 50 MB, in lines of 60 bytes or more, takes at
+  most five fresh parses.
+- With up to 900 keywords, a rule for each takes at most ten times the time and memory of one rule.
+- A set of up to 131,756 characters, in any order, takes at most five times as long as two ranges.
+- A stray comma in a row of 900 KB, written in six ways, takes at most 5 s, which allows for a slow
+  machine. It takes at most 300 MB, or 600 MB if the cells have a rule of their own.
 - Random nests of repetitions take at most three times as long in one rule as in many.
-- The front of a list takes at most three times the memory of its end.
+- The front of a list takes at most three times the memory of its end. With the errors listed after
+  each of 100,000 lines, it takes at most three times as long.
 - In eight texts of 5 MB, with one line or millions, a keystroke and the list of errors average under
   a twentieth of a fresh parse. That isn't true of every text.
 

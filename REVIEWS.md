@@ -1,4 +1,6 @@
 # Reviews
+Bugs 1, 2, 3, 6 and 9 have been mended since these reviews, and the owner has answered their
+questions. README.md gives today's figures for bugs 4, 5, 7, 8 and 10, as known shortfalls.
 
 ## 2027-01-08, at a9f65f4
 I found no wrong answer, and no panic in a grammar that was accepted. I found five bugs in time or
