@@ -330,7 +330,6 @@ pub fn Block.discard_shorts_reaching(
 
   var count = 0, done = max(0, earliest)
   while @shorts.first_reaching(done, at) is some(offset) {
-    invariant @is_in(scope) and @marks.size == old @marks.size and @keeps_entries_of(old self)
     invariant done >= 0 and @shorts_between_end_by(earliest, done, at)
 
     count += Int(not levels.has(@discard_first_short(offset, scope)))
@@ -397,13 +396,6 @@ fn Block.discard_shorts_in(
 
   var count = 0
   for offset in start..end {
-    invariant @is_in(scope)
-      and @keeps_entries_of(old self)
-      and @shorts.has_others_of(old @shorts, 0)
-    invariant every slot in 1..@shorts.seats.size {
-      not start <= @shorts.seats[slot].offset < offset
-    }
-
     while @shorts.has_any_at(offset) {
       count += Int(not levels.has(@discard_first_short(offset, scope)))
     }

@@ -320,7 +320,6 @@ pub proof fn first_cell_is_right(place: Place) {
   claim place.own_count() == if cell.is_link() { cell.node_count } else { 1 }
   claim cell.is_link() or nodes[0] == page.sheet.node(cell, place.start)
 
-  cell_is_right(page.sheet, place.cell)
   shorter_thread_is_a_prefix(page.sheet.steps, place.cell, cell.node_count, place.packed_count)
 }
 

@@ -164,9 +164,7 @@ fn class_starts(program: Program) -> [Bool; 257] {
       begins_class[byte] = true
       begins_class[Int(byte) + 1] = true
     } else if op is :char_in(set) {
-      for index, range in set.ranges {
-        invariant every earlier in set.ranges[..index] { is_range_divided(earlier, begins_class) }
-
+      for range in set.ranges {
         begins_class[min(Int(range.low), 128)] = true
         begins_class[min(Int(range.high) + 1, 128)] = true
       }

@@ -81,7 +81,6 @@ pub fn Layout.replace(edit self, first: Size, end: Size, middle: [Extent]) {
   @move_gap(end)
   while @gap_start > first {
     invariant first <= @gap_start <= end and @blocks() == all[..@gap_start] + all[end..]
-    invariant @gap_size >= middle.size
 
     @extents.set(@gap_start - 1, Extent {})
     @gap_start -= 1

@@ -57,8 +57,6 @@ pub fn measure(text: [u8], start: Size, end: Size) -> Location {
   endings = count_endings(text, start, end)
   var line_start = if endings == 0 { start } else { end }
   while line_start > start and not is_ending(text, line_start - 1) {
-    invariant start <= line_start <= end and line_at(text, line_start, end) == 1
-
     proof measures_join(text, line_start - 1, line_start, end)
     line_start -= 1
   }

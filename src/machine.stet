@@ -3,7 +3,7 @@
 part proofs/machine, proofs/course
 
 import ./automaton { Action, Automaton, State, action_of, body_plan, has_body }
-import ./block { misses_are_in, short_is_in }
+import ./block { short_is_in }
 import ./builder { Builder, Mark, mark_is_current }
 import ./draft { can_link_to }
 import ./entries { Entry }
@@ -118,6 +118,8 @@ pub fn Machine.run(
   proof course_begins(input, Course { empty, frames, repetitions, now: @frame(current, cursor) })
   loop {
     invariant @continues(old self, input)
+
+    // The heart of the proof: finishing the frames from here gives what a fresh parse does.
     invariant Course { empty, frames, repetitions, now: @frame(current, cursor) }.is_right(input)
 
     spec arrived = Course { empty, frames, repetitions, now: @frame(current, cursor) }
@@ -548,11 +550,8 @@ inline fn Machine.recall(
   }
 
   if block.misses.find(state.key, offset) is some(miss) {
-    proof {
-      misses_are_in(block, @memo.scope())
-      fact_is_true(input, @memo.ledger, @known, mismatch_fact(state.key, cursor.at, miss.examined))
-      mark_is_current(@builder)
-    }
+    spec fact = mismatch_fact(state.key, cursor.at, miss.examined)
+    proof fact_is_true(input, @memo.ledger, @known, fact)
 
     @reused += Int(@memo.revision > 0 and not miss.is_new)
     cursor.reach = max(cursor.reach, cursor.at + miss.examined)

@@ -8,7 +8,7 @@ part proofs/memo
 
 import ./automaton { Automaton }
 import ./block {
-  Block, block_stays_in, early_shorts_end, is_part_of, misses_are_in, short_is_in, start_after,
+  Block, block_stays_in, early_shorts_end, is_part_of, short_is_in, start_after,
   untouched_block_is_in,
 }
 import ./blocks { Blocks }
@@ -285,10 +285,8 @@ pub inline fn Memo.put_miss(edit self, offset: Int, key: u32, examined: u8) {
 
   @result_count += 1
   @record(proof_only(ledger))
-  spec before = self
   miss = Miss.of_key(key, offset, examined, @revision > 0)
   @block.add_miss(miss, mark_of(key), proof_only(@scope()))
-  proof one_block_changes(before, self, @current.index)
 }
 
 // Adds results that are only marks, or else counts `uses` of them as reused. Returns false, and
@@ -486,7 +484,6 @@ fn Memo.discard_shorts_reaching(edit self, at: Size, edited: Location, barrier: 
     @block_at(earlier).shorts_end_by(0, at - @start_at(earlier))
   } by {
     block_is_sound(self, earlier)
-    next_start(@extents.blocks(), earlier)
     starts_rise(@extents.blocks(), earlier + 1, index)
     early_shorts_end(
       @block_at(earlier),
@@ -656,10 +653,7 @@ fn Memo.adopt_misses(edit self, block: Block, start: Int) {
     and block.is_in(Scope { ledger: @ledger, start })
   claim @is_like(old self) and @draft_users.is_empty()
 
-  proof misses_are_in(block, Scope { ledger: @ledger, start })
   for miss in block.misses.all {
-    invariant @is_like(old self) and @draft_users.is_empty()
-
     offset = @seek(start + miss.offset)
     spec before = self
     @block.add_miss(Miss { ..miss, offset: u32(offset) }, 0, proof_only(@scope()))
@@ -672,8 +666,6 @@ fn Memo.adopt_sets(edit self, block: Block, start: Int) {
   claim @is_like(old self) and @draft_users.is_empty()
 
   for offset in 0..block.marks.size {
-    invariant @is_like(old self) and @draft_users.is_empty()
-
     set = block.settled.set_at(offset)
     if set == empty_set { continue }
     new_offset = @seek(start + offset)

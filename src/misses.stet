@@ -155,9 +155,6 @@ pub fn Misses.apply(edit self, splice: Splice) {
   claim every index, miss in @all { (old @all)[index].becomes(miss, splice) }
 
   for index in 0..@all.size {
-    invariant @all.size == old @all.size and @all[index..] == (old @all)[index..]
-    invariant every done in 0..index { (old @all)[done].becomes(@all[done], splice) }
-
     offset = @all[index].offset
     if offset >= splice.end { @all[index].offset = u32(offset + splice.shift()) }
   }

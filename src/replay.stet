@@ -3,7 +3,6 @@
 // memo has for it. It adds nothing there, so no later id or count changes.
 
 import ./automaton { Automaton }
-import ./block { misses_are_in }
 import ./expected { Expectations, Expected, Role, distinct }
 import ./failures { Scene, has_reached, stretch_expects_nothing }
 import ./gist { Gist, are_alike }
@@ -293,7 +292,6 @@ fn Replay.recall(self, op: Size, at: Size, edit memo: Memo) -> Gist {
   }
 
   if memo.block.misses.find(key, offset) is some(miss) {
-    proof misses_are_in(memo.block, memo.scope())
     proof fact_is_true(@input, memo.ledger, @known, mismatch_fact(key, at, miss.examined))
     return Gist { is_match: false, size: 0, examined: miss.examined }
   }

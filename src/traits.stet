@@ -34,8 +34,6 @@ pub fn traits_of(program: Program, ranked: [Size]) -> List<Traits> {
   // The rules come first, and any other operation comes after its operands.
   var all = List<Traits>()
   for index in 0..program.ops.size {
-    invariant all.size == index and every done in 0..index { are_right(program, done, all) }
-
     all.push(Traits { ..combined(program, index, all), fixed_result: fixed[index] })
   }
 

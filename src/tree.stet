@@ -267,7 +267,6 @@ fn add_packed(take place: Place, wanted: Range, edit nodes: List<Node>) {
 
   spec all = place.nodes()
   while place.packed_count > 0 and place.start < wanted.end {
-    invariant place.is_valid() and place.piece.kind is :page and are_nested(place.nodes())
     invariant heads_of(nodes) + overlapping(place.nodes(), wanted)
       == heads_of(old nodes) + overlapping(all, wanted)
 

@@ -86,8 +86,3 @@ pub proof fn short_is_in(block: Block, slot: Int, offset: Int, short: Short, sco
   require block.is_in(scope), block.shorts.holds(slot, offset, short)
   claim block.can_hold(short, offset, scope)
 }
-
-pub proof fn misses_are_in(block: Block, scope: Scope) {
-  require block.is_in(scope)
-  claim block.misses.are_in(scope)
-}

@@ -300,8 +300,6 @@ pub proof fn error_body_is_right(
       and program.ops[step] is :sequence(not_item, unless_end)
       and program.ops[unless_end] is :sequence(not_end, bad_text)
       and program.ops[bad_text] is :choice(skipped, any_char) {
-    built_op_is_right(program, names, :any_char, any_char)
-    chain_ends(program, names, Chain { exprs: options, first: 1, is_choice: true }, any_char)
     chain_goes_on(
       program,
       names,
@@ -310,10 +308,6 @@ pub proof fn error_body_is_right(
       any_char,
       bad_text,
     )
-    built_op_is_right(program, names, :choice(options), bad_text)
-    built_op_is_right(program, names, :not_followed_by(end), not_end)
-    built_op_is_right(program, names, :not_followed_by(item), not_item)
-    chain_ends(program, names, Chain { exprs: parts, first: 2, is_choice: false }, bad_text)
     chain_goes_on(
       program,
       names,
@@ -331,7 +325,6 @@ pub proof fn error_body_is_right(
       step,
     )
     built_op_is_right(program, names, :sequence(parts), step)
-    built_op_is_right(program, names, error_body(item, end, skip), op)
   }
 }
 

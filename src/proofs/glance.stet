@@ -76,17 +76,6 @@ spec fn settles(verdict: Verdict, program: Program, op: Int, sample: u8?) -> Boo
   }
 }
 
-proof fn settled_verdict_holds(
-  verdict: Verdict,
-  program: Program,
-  op: Int,
-  sample: u8?,
-  trial: Trial,
-) {
-  require settles(verdict, program, op, sample), is_before(trial, program, sample)
-  claim verdict.describes(trial.of(program, op))
-}
-
 spec fn is_terminal_verdict(verdict: Verdict, op: Op, next: u8?) -> Bool {
   verdict is :unknown or match op {
     :literal(text) => {
@@ -158,16 +147,8 @@ proof fn verdict_follows(
   prove every trial: Trial {
     if is_before(trial, program, sample) { verdict.describes(trial.of(program, op)) }
   } by {
-    if is_before(trial, program, sample) {
-      match program.ops[op] {
-        :literal(_) | :char_in(_) => terminal_verdict_holds(program, op, sample, verdict, trial)
-        :sequence(first, second) | :choice(first, second) => {
-          settled_verdict_holds(verdict_in(glances, second), program, second, sample, trial)
-        }
-        :repeat(inner) | :unless(inner) | :rule(inner, _) => {
-          settled_verdict_holds(verdict_in(glances, inner), program, inner, sample, trial)
-        }
-      }
+    if is_before(trial, program, sample) and program.ops[op] is :literal(_) | :char_in(_) {
+      terminal_verdict_holds(program, op, sample, verdict, trial)
     }
   }
 }

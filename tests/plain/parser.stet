@@ -53,8 +53,6 @@ pub fn Parser.apply(edit self, edits: [Edit]) -> Update fails EditError {
   remembered = @machine.memo.result_count()
   var unedited = Unedited.new(@text.size)
   for change in edits {
-    invariant is_true_of(@machine.memo, program, @text.bytes)
-
     spec old_text = @text.bytes
     spec old_memo = @machine.memo
     splice = text_edits.apply(edit @text, change)
