@@ -192,7 +192,7 @@ The size and order of a `:one_of` hardly matter. With all of Unicode's letters, 
 takes 45 ms, against 31 ms with two ranges.
 
 A recovering list tries its item at each character that it passes over. So one stray comma at the
-end of a row of 900 KB takes 1.1 to 1.5 s and 200 MB, typed or in a fresh parse, and up to about
+end of a row of 900 KB takes 1.1 to 1.8 s and 200 MB, typed or in a fresh parse, and up to about
 310 MB for other numbers and ways of writing the row. If a rule of its own matches the row's cells
 without the `;`, it takes 2 s and 450 MB, since that rule's match at each digit is kept. A skip of
 `(!";" .)+` brings the first case down to 31 ms.

@@ -21,7 +21,11 @@ fn main() {
     return case.print_costs(if version == "one_rule" { :one_rule } else { :many_rules })
   }
 
-  for index in 0..2 + Spelling.all.size * Use.all.size { expect_quick(index, case_at(index).title) }
+  program = measure.optimized("many_keywords")
+  for index in 0..2 + Spelling.all.size * Use.all.size {
+    expect_quick(program, index, case_at(index).title)
+  }
+
   check_the_answers(numbered_case(), spelled_case())
 }
 
@@ -39,10 +43,10 @@ fn case_at(index: Int) -> Case {
   )
 }
 
-fn expect_quick(index: Int, title: Str) {
+fn expect_quick(program: Str, index: Int, title: Str) {
   for _ in 0..max_tries {
-    many = measure.in_own_process(["{index}", Version.many_rules.name])
-    one = measure.in_own_process(["{index}", Version.one_rule.name])
+    many = measure.in_own_process(program, ["{index}", Version.many_rules.name])
+    one = measure.in_own_process(program, ["{index}", Version.one_rule.name])
     Console.print("{title}: {shown(many)} in many rules, and {shown(one)} in one")
     if every cost in 0..many.size { many[cost] <= one[cost] * max_ratio } { return }
   }

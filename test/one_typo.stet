@@ -39,9 +39,11 @@ fn main() {
     return
   }
 
+  program = measure.optimized("one_typo")
   for index, case in all {
     for way in Way.all {
-      [ms, bytes] = measure.in_own_process(["{index}", way.name]) else panic("a run has two costs")
+      costs = measure.in_own_process(program, ["{index}", way.name])
+      [ms, bytes] = costs else panic("a run has two costs")
       Console.print("{case.title}, {way.name}: {ms} ms and {bytes >> 20} MB")
       check(
         ms <= max_time.ms() and bytes <= case.max_memory,

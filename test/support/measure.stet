@@ -25,9 +25,16 @@ pub fn peak_memory() -> Int {
   bytes
 }
 
-// Runs this script again, so that its peak memory is for one case. Returns the numbers it prints.
-pub fn in_own_process(args: [Text]) -> List<Int> {
-  :ok(program) = Process.program_path() else panic("this program has a file")
+// Builds a script as a user's program would be, and returns its path. As `stet test` builds it, it
+// takes twice the time and more memory.
+pub fn optimized(script: Str) -> Text {
+  program = "tmp/{script}"
+  _ = exec.output(exec.any_program("stet", ["build", "test/{script}.stet", "-o", program]))
+  program
+}
+
+// Runs a program, so that its peak memory is for one case. Returns the numbers that it prints.
+pub fn in_own_process(program: Str, args: [Text]) -> List<Int> {
   output = exec.output(exec.any_program(program, args), timeout: 5m)
   output.words().map(word => word.to_int() else panic("a run only prints numbers"))
 }
