@@ -1,62 +1,56 @@
 # Notes
 
-## Open questions about the spec
-There are none.
-
 ## Rules that must always hold
-1. After any series of edits, my tree is the one that a fresh parse of my text would give.
+1. After any series of edits, my tree and my errors are those that a fresh parse of my text would
+   give. The errors have the same ranges, positions and expectations.
 2. A result is never reused if it examined a character that I edited, even by lookahead, in a
    failed attempt, or by finding the end of the text.
 3. No other result of my rules is thrown away, so a rule never runs again on text that I left alone.
+   Saving time or memory never breaks that, changes my tree or errors, or costs me a node's id.
 4. A reused node keeps its id and reports its shifted position. No other node ever gets that id.
 5. I'm told of exactly the nodes that left and joined the tree, and nothing is parsed differently
    outside the changed ranges.
 6. Edits that are refused change nothing.
-7. A grammar that's accepted never hangs or crashes the parser, however long or deep my text is.
-   A parse that ends, but only after it has frozen my editor, is a hang.
-8. How I divide my grammar into rules never turns a quick parse into a frozen editor. Repetitions
-   that are nested in one rule take at most about three times what they do with a hidden rule for
-   each level, in a fresh parse or after an edit.
-9. Adding at the front of a list takes at most three times the memory of adding the same items at
-   its end, unless the results that rule 3 keeps, or a level's, need more. That exception covers bad
-   text that I type at the front.
-10. Saving time or memory never changes my tree or errors, costs me a node's id, or makes a rule run
-    again on text that I left alone.
-11. After any edits, my errors are exactly those of a fresh parse, with the same ranges, positions
-    and expectations.
-12. Skipped text is never hidden from me: the list of errors is empty exactly when I have a tree
-    with no error node.
-13. Asking for the errors changes no later id or count.
-14. With a few errors in 5 MB, a keystroke and the list of errors together average under a twentieth
+7. Skipped text is never hidden from me: the list of errors is empty exactly when I have a tree
+   with no error node.
+8. Asking for the errors changes no later id or count.
+9. An error's line and column name the same place as the byte offset beside them, in the text that
+   the error was listed for.
+10. A grammar that's accepted never crashes the parser, hangs it or freezes my editor, however long
+    or deep my text is. That holds however I divide my grammar into rules, and with hundreds of
+    rules, a large set of characters or one typo.
+    - (a) Repetitions that are nested in one rule take at most about three times what they do with
+      a hidden rule for each level, in a fresh parse or after an edit.
+    - (b) A rule for each keyword takes at most ten times the time and memory of the same keywords
+      in one rule, in a fresh parse or for a keystroke.
+    - (c) A set of any size, in any order, takes at most five times as long as two ranges.
+    - (d) A stray comma in a row of 900 KB takes at most about a second and 300 MB, typed or in a
+      fresh parse, and I don't have to write a skip.
+11. Many edits stay cheap wherever I make them. Their time doesn't grow as the square of their
+    number, in one call or with the errors listed after each.
+    - (a) Adding at the front of a list takes at most three times the memory of adding the same
+      items at its end, unless the results that rule 3 keeps, or a level's, need more. That
+      exception covers bad text that I type at the front.
+    - (b) With the errors listed after each call, adding at the front of a list takes at most three
+      times as long as adding at its end.
+    - (c) A call whose edits go forward or backward takes at most five fresh parses of the longer
+      text.
+12. With a few errors in 5 MB, a keystroke and the list of errors together average under a twentieth
     of a fresh parse, even if a failed attempt or a single line covers the whole text. An error
     inside hundreds of thousands of rules is let off: its first list can take ten fresh parses, and
     later ones take a step for each node around an error node.
-15. An error's line and column name the same place as the byte offset beside them, in the text that
-    the error was listed for.
-16. Neither hundreds of rules, a large set of characters nor one typo turns a quick parse into a
-    frozen editor.
-    - A rule for each keyword takes at most ten times the time and memory of the same keywords in
-      one rule, in a fresh parse or for a keystroke.
-    - A set of any size, in any order, takes at most five times as long as two ranges.
-    - A stray comma in a row of 900 KB takes at most about a second and 300 MB, typed or in a fresh
-      parse, and I don't have to write a skip.
-17. Many edits don't take time that grows as the square of their number, in one call or with the
-    errors listed after each.
-    - A call whose edits go forward or backward takes at most five fresh parses of the longer text.
-    - With the errors listed after each call, adding at the front of a list takes at most three
-      times as long as adding at its end.
 
-Where a figure in rule 16 or 17 can't be met while the other rules are kept, the rules come first.
-README.md gives those cases, and the known shortfalls against rules 7, 8, 14 and 17.
+Where a figure in 10(b), 10(c), 10(d), 11(b) or 11(c) can't be met while the other rules are kept,
+the rules come first. README.md gives those cases, and the known shortfalls against rules 10 to 12.
 
 ## Other rules
 - A character that's replaced by itself is edited, so replacing the whole text gets no reuse.
-- `Grammar.new` has no limit on an expression's depth.
+- `Grammar.new` refuses no expression for its depth, but a very deep one can make it run out of
+  stack and panic. README.md gives the figures.
 - A rule that examines no text at all, such as an empty literal, isn't in any count of work.
 - Text that's inserted just before or just after what a result examined doesn't discard it.
 - A node that left the tree comes back with its old id if its result was kept. It's listed as added.
 - A copy of a parser carries on numbering by itself, so ids from two copies can't be compared.
-- A syntax error is at the furthest character examined, or the first that the start rule left over.
 - When a syntax error comes or goes, the whole text is changed. While one stays, only the edits are.
 - Any lookahead is taken to be able to match when a grammar is checked, even one that never can.
 - A repetition is also remembered in stretches of items, and each counts as one result that's kept,
@@ -96,4 +90,3 @@ README.md gives those cases, and the known shortfalls against rules 7, 8, 14 and
 - An error that expects nothing prints as `syntax error at line 1, column 2`.
 - The place between a carriage return and its line feed is on the line that they end, one column
   after the carriage return.
-- A byte order mark counts as a column, like any other character.
