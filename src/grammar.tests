@@ -49,3 +49,12 @@ test "a repetition that could go on forever is refused" {
   empty = each_empty_match()
   expect grammar_of([("a", :any_char), ("b", repeated), ("c", empty)]) fails :empty_repetition("b")
 }
+
+test "a refused grammar prints as a sentence" {
+  expect grammar_of([("a", :rule("a"))]) fails error
+    and "{error}" == "the rule a can reach itself without consuming any text"
+  expect grammar_of([("a", :zero_or_more(:optional(:literal("x"))))]) fails error
+    and "{error}" == "the rule a repeats something that can match no text"
+  expect grammar_of([("a", :range('z', 'a'))]) fails error
+    and "{error}" == "the range from z to a is backward"
+}

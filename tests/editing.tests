@@ -1,8 +1,8 @@
 // Edits whose effects were worked out by hand.
 
-import reparser { Edit, Expr, Grammar, Parser, Rule, Work }
+import reparser { Edit, Expr, Grammar, Parser, Range, Rule, Work }
 import ../src/parser { parse_in_blocks }
-import ./samples { grammar_of, lists, shown }
+import ./samples { grammar_of, ids_of, lists, shown, words }
 
 test "a match isn't reused if its lookahead saw the edited character" {
   var parser = Parser.new(lists(), "if x")
@@ -39,6 +39,31 @@ test "the counts say what was kept, discarded, reused and evaluated" {
   expect parser.apply([Edit.insert(3, "")]).work == Work { kept: 5, reused: 1 }
 }
 
+test "a character that's replaced by itself is edited" {
+  var parser = Parser.new(words(), "one two")
+  before = ids_of(parser.tree())
+
+  update = parser.apply([Edit { start: 0, end: 1, text: "o" }])
+  expect shown(update.tree) == "(file 0..7 (word 0..3) (word 4..7))"
+  expect update.changed_ranges == [Range { start: 0, end: 1 }] and update.work.evaluated == 2
+  expect ids_of(update.tree).map(id => before.has(id)) == [false, false, true]
+  expect ids_of(update.tree)[2] == before[2]
+}
+
+test "a text that's deleted and typed again gets new ids" {
+  var parser = Parser.new(words(), "one two")
+  used = ids_of(parser.tree()) + [0]
+
+  emptied = parser.apply([Edit.delete(0, 7)])
+  expect shown(emptied.tree) == "(file 0..0)" and emptied.tree.root().id() == 0
+  expect emptied.changed_ranges == [Range { start: 0, end: 0 }] and emptied.work.evaluated == 1
+
+  retyped = parser.apply([Edit.insert(0, "one two")])
+  expect shown(retyped.tree) == "(file 0..7 (word 0..3) (word 4..7))"
+  expect retyped.changed_ranges == [Range { start: 0, end: 7 }] and retyped.work.evaluated == 4
+  expect Set.of(ids_of(retyped.tree).filter(id => not used.has(id))).size == 3
+}
+
 test "each edit's range refers to the text that the earlier ones leave" {
   var parser = Parser.new(lists(), "a")
   _ = parser.apply([Edit.insert(0, "(b "), Edit.insert(4, ")")])
@@ -56,6 +81,14 @@ test "edits that are refused change nothing" {
 
   expect parser.text == "a ;é"
   expect parser.apply([]).work.evaluated == 0
+}
+
+test "a refused edit prints as a sentence" {
+  var parser = Parser.new(words(), "one two")
+  expect parser.apply([Edit.insert(0, "é"), Edit.insert(1, "x")]) fails error
+    and "{error}" == "edit 1 starts or ends inside a character"
+  expect parser.apply([Edit.insert(8, "x")]) fails error
+    and "{error}" == "the range of edit 0 is backward or outside the text"
 }
 
 test "an edit in a long list doesn't visit every item" {

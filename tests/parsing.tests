@@ -48,6 +48,17 @@ test "a set has just the characters that were written, in any order" (chars: Tex
   }
 }
 
+test "a small or a large set can have the last character of Unicode" {
+  letters = Expr.one_of(each("abcdefg", "abcdefgh") + "\u{10ffff}")
+  grammar = grammar_of([
+    ("file", :zero_or_more(:choice([:rule("word"), :any_char]))),
+    ("word", :one_or_more(letters)),
+  ])
+
+  expect shown(Parser.new(grammar, "a\u{10ffff}\u{10fffe}g").tree())
+    == "(file 0..10 (word 0..5) (word 9..10))"
+}
+
 test "a text can nest more deeply than the native stack" {
   depth = 100_000
   root = Parser.new(lists(), "(".repeat(depth) + ")".repeat(depth)).tree().root()

@@ -9,6 +9,14 @@ pub fn rules_of(bodies: [(Str, Expr)]) -> List<Rule> {
 
 pub fn grammar_of(bodies: [(Str, Expr)]) -> Grammar { Grammar.new(rules_of(bodies)) }
 
+// Words and spaces, as in "one two".
+pub fn words() -> Grammar {
+  grammar_of([
+    ("file", :zero_or_more(:choice([:rule("word"), :literal(" ")]))),
+    ("word", :one_or_more(:range('a', 'z'))),
+  ])
+}
+
 // Nested lists of words, with comments, as in "(if a (b c)) ; note".
 pub fn list_rules() -> List<Rule> {
   letter = Expr.range('a', 'z')
@@ -44,6 +52,12 @@ pub fn set_rules() -> List<Rule> {
 pub fn sets() -> Grammar { Grammar.new(set_rules()) }
 
 pub fn shown(tree: Tree) -> Text { "{tree.root() catch error { return "{error}" }}" }
+
+// The id of every node, with parents first.
+pub fn ids_of(tree: Tree) -> List<Int> {
+  root = tree.root()
+  root.nodes_in(root.range()).map(node => node.id())
+}
 
 pub fn parts_of(expr: Expr) -> List<Expr> {
   match expr {
