@@ -39,19 +39,19 @@ pub type Draft {
   claim are_steps(@slots, @sheet.steps) and has_trail(@slots, @sheet.steps, @trail)
 
 // An outermost cell on the thread, the last cell inside it, and their nodes.
-pub spec data Top { slot: Int, start: Int, last: Int, nodes: List<Stored> }
+pub spec data Outer { slot: Int, start: Int, last: Int, nodes: List<Stored> }
 
 // The thread as it was at one time. `open` has the slots on it that it can be cut back to.
-pub spec data Trail { tops: List<Top>, open: List<Int> }
+pub spec data Trail { outers: List<Outer>, open: List<Int> }
 
-pub spec fn Trail.empty() -> Trail { Trail { tops: [], open: [0] } }
+pub spec fn Trail.empty() -> Trail { Trail { outers: [], open: [0] } }
 
-pub spec fn Trail.tail(self) -> Int { @tops.last()?.last else 0 }
+pub spec fn Trail.tail(self) -> Int { @outers.last()?.last else 0 }
 
-pub spec fn Trail.nodes(self) -> [Stored] { nodes_of_tops(@tops) }
+pub spec fn Trail.nodes(self) -> [Stored] { nodes_of_outers(@outers) }
 
 pub spec fn Trail.leads_to(self, later: Trail) -> Bool {
-  @open.last() == @tail() and @tops.is_prefix_of(later.tops) and @open.is_prefix_of(later.open)
+  @open.last() == @tail() and @outers.is_prefix_of(later.outers) and @open.is_prefix_of(later.open)
 }
 
 pub spec fn Trail.nodes_since(self, earlier: Trail) -> [Stored] {
@@ -68,7 +68,7 @@ pub fn Draft.new(names: ProofOnly<List<Name>>) -> Draft {
 
 pub fn Draft.is_empty(self) -> Bool {
   claim result == (@sheet.contents.size == 1)
-  claim if result { @trail.tops.size == 0 }
+  claim if result { @trail.outers.size == 0 }
 
   @slots.size == 1
 }
@@ -108,7 +108,7 @@ pub inline fn Draft.add_node(
   claim earlier.leads_to(@trail)
     and tail == @trail.tail()
     and @trail.nodes() == earlier.nodes() + nodes
-  claim @trail.adds_top(earlier, start)
+  claim @trail.adds_outer(earlier, start)
   claim @has_grown_from(old self) and @sheet.has_contents(result, start, nodes)
 
   @settle(earlier)
@@ -126,13 +126,13 @@ pub inline fn Draft.add_node(
   @sheet = proof_only(@sheet.with_cell(step, nodes))
   @trail = proof_only(
     Trail {
-      tops: earlier.tops + [Top { slot, start, last: tail, nodes }],
+      outers: earlier.outers + [Outer { slot, start, last: tail, nodes }],
       open: earlier.open + [tail],
     }
   )
 
   proof {
-    tops_end_by(earlier.tops, start)
+    outers_end_by(earlier.outers, start)
     if tail != slot {
       thread_stays(settled.sheet.steps, @sheet.steps, next, nodes.size - own.size)
     }
@@ -157,7 +157,7 @@ pub inline fn Draft.add_group(
   proved require earlier.leads_to(@trail)
     and before == earlier.tail()
     and node_count == nodes.size > 0
-  claim earlier.leads_to(@trail) and @trail.tops == old @trail.tops
+  claim earlier.leads_to(@trail) and @trail.outers == old @trail.outers
   claim @has_grown_from(old self) and @sheet.has_contents(result, start, nodes)
 
   @settle(earlier)
@@ -220,7 +220,7 @@ pub fn Draft.append(
   claim (old @trail).leads_to(@trail)
     and tail == @trail.tail()
     and @trail.nodes() == (old @trail).nodes() + own
-  claim @has_grown_from(old self) and @trail.adds_top(old @trail, start)
+  claim @has_grown_from(old self) and @trail.adds_outer(old @trail, start)
 
   before = tail
   _ = @add_node(cell, start, before, edit tail, proof_only(@trail), own)
@@ -235,17 +235,18 @@ pub fn Draft.add_outermost(self, page: Frozen<Piece>, node_count: Int, edit part
   var slot = @slots[0].next, left = node_count
   spec var done = 0
   while left > 0 {
-    invariant 0 <= done <= @trail.tops.size and left == nodes_of_tops(@trail.tops[done..]).size
-    invariant if done < @trail.tops.size { slot == @trail.tops[done].slot }
-    invariant are_apart(parts) and every later in done..@trail.tops.size {
-      end_by(nodes_of(parts), @trail.tops[later].start)
+    invariant 0 <= done <= @trail.outers.size
+      and left == nodes_of_outers(@trail.outers[done..]).size
+    invariant if done < @trail.outers.size { slot == @trail.outers[done].slot }
+    invariant are_apart(parts) and every later in done..@trail.outers.size {
+      end_by(nodes_of(parts), @trail.outers[later].start)
     }
 
-    invariant nodes_of(parts) + nodes_of_tops(@trail.tops[done..])
+    invariant nodes_of(parts) + nodes_of_outers(@trail.outers[done..])
       == nodes_of(old parts) + @trail.nodes()
 
     proof cell_is_right(@sheet, slot)
-    prove @trail.tops[done..] == [@trail.tops[done]] + @trail.tops[done + 1..]
+    prove @trail.outers[done..] == [@trail.outers[done]] + @trail.outers[done + 1..]
     proof parts_end_by(parts, @slots[slot].start)
     parts.push(Forest.at_cell(page, slot, @slots[slot].start))
     left -= @slots[slot].cell.node_count

@@ -77,30 +77,30 @@ fn combine(text: Str, edits: [Edit]) -> (Edit, Unedited) fails EditError {
   claim if succeeds { result.1.is_in(text.bytes, edited(text.bytes, edits)) }
   claim if fails error { edited(text.bytes, edits) fails error }
 
-  var draft = Draft { before: [], after: [Rope.of(text, 0)], size: text.size }
+  var current = EditedText { before: [], after: [Rope.of(text, 0)], size: text.size }
   for index, change in edits {
-    invariant draft.is_made_from(text.bytes)
-    invariant edited(text.bytes, edits[..index]) == draft.bytes()
+    invariant current.is_made_from(text.bytes)
+    invariant edited(text.bytes, edits[..index]) == current.bytes()
 
     proof refusal_stays(text.bytes, edits, index + 1)
-    if not 0 <= change.start <= change.end <= draft.size { fail :out_of_range(index) }
-    if not draft.replace(change.start, change.end, change.text) { fail :splits_character(index) }
+    if not 0 <= change.start <= change.end <= current.size { fail :out_of_range(index) }
+    if not current.replace(change.start, change.end, change.text) { fail :splits_character(index) }
   }
 
-  size = draft.size
-  segments = draft.into_segments()
+  size = current.size
+  segments = current.into_segments()
   (covering_edit(segments, text), Unedited.new(runs_of(segments), text.size, size))
 }
 
 // An edited text, with a cursor between its ropes. Those after the cursor are in reverse, so an
 // edit is cheap if it's next to the one before it. The cursor ties together the ropes that it
 // passes, so an edit that's far away only takes a few more steps.
-type Draft { before: List<Rope>, after: List<Rope>, cursor: Size = 0, size: Size }
+type EditedText { before: List<Rope>, after: List<Rope>, cursor: Size = 0, size: Size }
   claim @cursor == bytes_of(@before).size and @size == @cursor + joined_backward(@after).size
   claim are_measured(@before) and are_measured(@after)
 
 // Returns false if either end is inside a character.
-fn Draft.replace(edit self, start: Size, end: Size, take text: Str) -> Bool {
+fn EditedText.replace(edit self, start: Size, end: Size, take text: Str) -> Bool {
   spec before = (old self).bytes()
 
   proved require start <= end <= @size
@@ -122,7 +122,7 @@ fn Draft.replace(edit self, start: Size, end: Size, take text: Str) -> Bool {
 }
 
 // Returns false if the position is inside a character.
-fn Draft.move_to(edit self, at: Size) -> Bool {
+fn EditedText.move_to(edit self, at: Size) -> Bool {
   spec before = (old self).bytes()
 
   proved require at <= @size
@@ -152,7 +152,7 @@ fn Draft.move_to(edit self, at: Size) -> Bool {
 }
 
 // Moves back over whole ropes, until the cursor is at or before the position.
-fn Draft.move_back_past(edit self, at: Size) {
+fn EditedText.move_back_past(edit self, at: Size) {
   proved require at < @cursor
   claim @cursor <= at and @bytes() == (old self).bytes()
   claim every original: List<u8> {
@@ -170,7 +170,7 @@ fn Draft.move_back_past(edit self, at: Size) {
 
 // Passes the next rope, or divides it if it's longer than `distance`. Returns false if that would
 // split a character.
-fn Draft.step_forward(edit self, distance: Size) -> Bool {
+fn EditedText.step_forward(edit self, distance: Size) -> Bool {
   proved require 0 < distance <= @size - @cursor
   claim result or is_inside_char(@bytes(), old @cursor + distance)
   claim @cursor <= old @cursor + distance and @bytes() == (old self).bytes()
@@ -205,7 +205,7 @@ fn Draft.step_forward(edit self, distance: Size) -> Bool {
   true
 }
 
-fn Draft.into_segments(take self) -> List<Segment> {
+fn EditedText.into_segments(take self) -> List<Segment> {
   claim joined(result) == (old self).bytes()
   claim every original: List<u8> {
     if (old self).is_made_from(original) { are_from(result, original) }

@@ -53,9 +53,9 @@ pub fn Extents.set(edit self, index: Size, extent: Extent) {
   }
 }
 
-pub data Location { index: Size, start: Size }
+pub data BlockStart { index: Size, start: Size }
 
-pub fn Extents.block_at(self, at: Size) -> Location {
+pub fn Extents.block_at(self, at: Size) -> BlockStart {
   claim if result.index < @count { result.start == start_of(@blocks(), result.index) }
   claim if result.index < @count and at < start_of(@blocks(), @count) {
     result.start <= at < result.start + @blocks()[result.index].size
@@ -65,7 +65,7 @@ pub fn Extents.block_at(self, at: Size) -> Location {
 }
 
 // Returns the first block whose results examined `at`, or else the one that it's in.
-pub fn Extents.first_reaching(self, at: Size) -> Location {
+pub fn Extents.first_reaching(self, at: Size) -> BlockStart {
   claim if result.index < @count { result.start == start_of(@blocks(), result.index) }
   claim every index in 0..min(result.index, @count) {
     start_of(@blocks(), index) + @blocks()[index].length(true) <= at
@@ -78,7 +78,7 @@ pub fn Extent.length(self, with_reach: Bool) -> Size {
   if with_reach { max(@size, @reach) } else { @size }
 }
 
-inline fn Extents.first_past(self, at: Size, with_reach: Bool) -> Location {
+inline fn Extents.first_past(self, at: Size, with_reach: Bool) -> BlockStart {
   claim if result.index < @count { result.start == start_of(@blocks(), result.index) <= at }
   claim if result.index < @count and at < start_of(@blocks(), @count) and not with_reach {
     at < result.start + @blocks()[result.index].size
@@ -112,5 +112,5 @@ inline fn Extents.first_past(self, at: Size, with_reach: Bool) -> Location {
 
   proof halves_are_covered(self, sum, low, width)
   prove every index in 0..=@count { start_of(leaves, index) == start_of(@blocks(), index) }
-  Location { index: sum - @first_leaf, start }
+  BlockStart { index: sum - @first_leaf, start }
 }

@@ -102,7 +102,7 @@ pub fn Grammar.new(rules: [Rule]) -> Grammar fails GrammarError {
   // Each rule's place is held for it, so that a body can refer to a later rule.
   own_names = rules.map(rule => rule.name)
   names = with_error_names(own_names, owners.size - rules.size)
-  var builder = Builder {
+  var translator = Translator {
     ops: names.map(_ => Op.rule(0, false)),
     roles: rules.map(role_of_rule) + List.filled_by(names.size - rules.size, _ => Role.silent),
     rule_ops: positions_of(own_names),
@@ -114,17 +114,17 @@ pub fn Grammar.new(rules: [Rule]) -> Grammar fails GrammarError {
 
   for index, rule in rules {
     invariant every done in 0..index {
-      builder.ops[done] is :rule(body, makes_node)
+      translator.ops[done] is :rule(body, makes_node)
         and makes_node != rules[done].is_hidden
-        and builder.has_op_for(rules[done].body, body)
+        and translator.has_op_for(rules[done].body, body)
     }
 
-    body = builder.add_expr(rule.body, :outside)
-    builder.ops[index] = :rule(body, not rule.is_hidden)
-    owners.grow_to(builder.ops.size, index)
+    body = translator.add_expr(rule.body, :outside)
+    translator.ops[index] = :rule(body, not rule.is_hidden)
+    owners.grow_to(translator.ops.size, index)
   }
 
-  program = Program.new(builder.finished_ops()) catch endless {
+  program = Program.new(translator.finished_ops()) catch endless {
     match endless {
       :left_recursion(op) => fail :left_recursion(rules[owners[op]].name)
       :empty_repeat(op) => fail :empty_repetition(rules[owners[op]].name)
@@ -136,8 +136,8 @@ pub fn Grammar.new(rules: [Rule]) -> Grammar fails GrammarError {
     names: Frozen.of(names),
     program: Frozen.of(program),
     automaton,
-    roles: Frozen.of(builder.roles),
-    list_items: Frozen.of(builder.list_items),
+    roles: Frozen.of(translator.roles),
+    list_items: Frozen.of(translator.list_items),
   }
 }
 
@@ -206,7 +206,7 @@ pub fn program_of(grammar: Grammar) -> read Program { grammar.program.value }
 pub fn names_of(grammar: Grammar) -> Frozen<List<Name>> { grammar.names }
 
 // `rule_ops` and `names` only have the caller's rules, and `rule_count` has the error rules too.
-type Builder {
+type Translator {
   ops: List<Op>,
   roles: List<Role>,
   rule_ops: Map<Text, Size>,
@@ -219,7 +219,7 @@ type Builder {
   claim @rule_ops.size == @names.size <= @rule_count and are_rules_first(@ops, @rule_count)
 
 // Whether a program has all these operations, apart from those of the caller's rules.
-spec fn Builder.is_part_of(self, program: Program) -> Bool {
+spec fn Translator.is_part_of(self, program: Program) -> Bool {
   @ops.size <= program.ops.size
     and (every op in @rule_count..@ops.size { program.ops[op] == @ops[op] })
     and every list, body in @error_bodies {
@@ -228,7 +228,7 @@ spec fn Builder.is_part_of(self, program: Program) -> Bool {
 }
 
 // Puts each error rule in the place that was held for it.
-fn Builder.finished_ops(self) -> List<Op> {
+fn Translator.finished_ops(self) -> List<Op> {
   require @rule_ops.size + @error_bodies.size == @rule_count
   claim result[..@names.size] == @ops[..@names.size] and are_rules_first(result, @rule_count)
   claim every program: Program {
@@ -241,19 +241,19 @@ fn Builder.finished_ops(self) -> List<Op> {
   ops
 }
 
-spec fn Builder.has_op_for(self, expr: Expr, op: Int) -> Bool {
+spec fn Translator.has_op_for(self, expr: Expr, op: Int) -> Bool {
   every program: Program {
     if @is_part_of(program) { means(program, @names, expr, op) }
   }
 }
 
-spec fn Builder.has_chain(self, chain: Chain, op: Int) -> Bool {
+spec fn Translator.has_chain(self, chain: Chain, op: Int) -> Bool {
   every program: Program {
     if @is_part_of(program) { means_chain(program, @names, chain, op) }
   }
 }
 
-spec fn Builder.extends(self, earlier: Builder) -> Bool {
+spec fn Translator.extends(self, earlier: Translator) -> Bool {
   @names == earlier.names
     and @rule_count == earlier.rule_count
     and earlier.ops.is_prefix_of(@ops)
@@ -261,7 +261,7 @@ spec fn Builder.extends(self, earlier: Builder) -> Bool {
 }
 
 // Adds the operations for an expression, and returns the one that stands for all of it.
-fn Builder.add_expr(edit self, expr: Expr, setting: Setting) -> Size fails GrammarError {
+fn Translator.add_expr(edit self, expr: Expr, setting: Setting) -> Size fails GrammarError {
   claim if succeeds { @extends(old self) and @has_op_for(expr, result) }
 
   op = @add_ops(expr, setting)
@@ -275,14 +275,14 @@ fn Builder.add_expr(edit self, expr: Expr, setting: Setting) -> Size fails Gramm
 }
 
 // A level is a hidden rule that has no name.
-fn Builder.add_level(edit self, body: Size, expr: ProofOnly<Expr>) -> Size {
+fn Translator.add_level(edit self, body: Size, expr: ProofOnly<Expr>) -> Size {
   proved require @has_op_for(expr, body)
   claim @extends(old self) and @has_op_for(expr, result)
 
   @add(:rule(body, false))
 }
 
-fn Builder.add_ops(edit self, expr: Expr, setting: Setting) -> Size fails GrammarError {
+fn Translator.add_ops(edit self, expr: Expr, setting: Setting) -> Size fails GrammarError {
   claim if succeeds {
     @extends(old self) and every program: Program {
       if @is_part_of(program) { is_built_for(program, @names, expr, result) }
@@ -335,7 +335,7 @@ fn any_char() -> Op { :char_in(CharSet.of_range('\u{0}', '\u{10FFFF}')) }
 
 // Adds `error = (!item !end (skip / .))+`. It shares the list's item, since a copy would double the
 // grammar's size for each list that's nested.
-fn Builder.add_error_rule(
+fn Translator.add_error_rule(
   edit self,
   item: Size,
   end: Size,
@@ -369,7 +369,7 @@ fn Builder.add_error_rule(
 }
 
 // Links one or more expressions in pairs, each with all that come after it.
-fn Builder.add_chain(edit self, exprs: [Expr], is_choice: Bool, setting: Setting) -> Size
+fn Translator.add_chain(edit self, exprs: [Expr], is_choice: Bool, setting: Setting) -> Size
     fails GrammarError {
   claim if succeeds {
     @extends(old self) and @has_chain(Chain { exprs, first: 0, is_choice }, result)
@@ -395,7 +395,7 @@ fn Builder.add_chain(edit self, exprs: [Expr], is_choice: Bool, setting: Setting
   chain
 }
 
-fn Builder.add(edit self, take op: Op, take role: Role = :plain) -> Size {
+fn Translator.add(edit self, take op: Op, take role: Role = :plain) -> Size {
   proved require op is not :rule(_, true)
   claim @extends(old self) and @error_bodies == old @error_bodies
   claim @ops == old @ops + [op] and result == old @ops.size

@@ -1,7 +1,7 @@
 // The extents of a text's blocks. They have a gap of empty ones where blocks were last split or
 // merged, so doing that again nearby doesn't move all the others.
 
-import ./extents { Extent, Extents, Location, start_of, starts_after_division }
+import ./extents { BlockStart, Extent, Extents, start_of, starts_after_division }
 
 // An index here doesn't count the gap.
 pub type Layout { extents: Extents, gap_start: Size, gap_size: Size, pub readonly count: Size }
@@ -41,7 +41,7 @@ pub fn Layout.set(edit self, index: Size, extent: Extent) {
   @extents.set(@place_of(index), extent)
 }
 
-pub fn Layout.block_at(self, at: Size) -> Location {
+pub fn Layout.block_at(self, at: Size) -> BlockStart {
   claim if result.index < @count { result.start == start_of(@blocks(), result.index) }
   claim if result.index < @count and at < start_of(@blocks(), @count) {
     result.start <= at < result.start + @blocks()[result.index].size
@@ -52,7 +52,7 @@ pub fn Layout.block_at(self, at: Size) -> Location {
 }
 
 // Returns the first block whose results examined `at`, or else the one that it's in.
-pub fn Layout.first_reaching(self, at: Size) -> Location {
+pub fn Layout.first_reaching(self, at: Size) -> BlockStart {
   claim if result.index < @count { result.start == start_of(@blocks(), result.index) }
   claim every index in 0..min(result.index, @count) {
     start_of(@blocks(), index) + @blocks()[index].length(true) <= at
@@ -62,9 +62,9 @@ pub fn Layout.first_reaching(self, at: Size) -> Location {
   @without_gap(@extents.first_reaching(at))
 }
 
-inline fn Layout.without_gap(self, location: Location) -> Location {
-  if location.index < @gap_start { return location }
-  Location { ..location, index: max(@gap_start, location.index - @gap_size) }
+inline fn Layout.without_gap(self, block: BlockStart) -> BlockStart {
+  if block.index < @gap_start { return block }
+  BlockStart { ..block, index: max(@gap_start, block.index - @gap_size) }
 }
 
 // Puts `middle` in place of the blocks from `first` up to `end`.

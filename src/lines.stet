@@ -66,12 +66,12 @@ pub fn Lines.locate(edit self, text: [u8], offsets: [Int]) -> List<Location> {
   var order = List.filled_by(offsets.size, index => index)
   order.sort_by_int(index => offsets[index])
 
-  var locations = List.filled(offsets.size, origin), cursor = Cursor { blocks: @blocks }
+  var locations = List.filled(offsets.size, origin), counter = LineCounter { blocks: @blocks }
   for done, index in order {
     invariant every earlier in order[..done] { locations[earlier].is_at(text, offsets[earlier]) }
 
-    cursor.advance(text, offsets[index])
-    locations[index] = cursor.location
+    counter.advance(text, offsets[index])
+    locations[index] = counter.location
   }
 
   locations
@@ -110,7 +110,7 @@ fn measure_up_to(edit blocks: List<Measured>, text: [u8], goal: Size, block_size
 }
 
 // Goes forward through a text. It's in the first of `blocks`, which begins at `block_location`.
-type Cursor {
+type LineCounter {
   blocks: [Measured],
   block_start: Size = 0,
   block_location: Location = origin,
@@ -118,13 +118,13 @@ type Cursor {
   location: Location = origin,
 }
 
-spec fn Cursor.is_true(self, text: [u8]) -> Bool {
+spec fn LineCounter.is_true(self, text: [u8]) -> Bool {
   are_measured(@blocks, text)
     and @block_location.is_at(text, @block_start)
     and @location.is_at(text, @at)
 }
 
-fn Cursor.advance(edit self, text: [u8], goal: Size) {
+fn LineCounter.advance(edit self, text: [u8], goal: Size) {
   proved require @is_true(text)
   claim @is_true(text) and @at == goal
 

@@ -14,7 +14,7 @@ import ./block {
 import ./blocks { Blocks }
 import ./entries { Entry }
 import ./extents {
-  Extent, Location, next_start, start_of, starts_after_division, starts_after_set, starts_rise,
+  BlockStart, Extent, next_start, start_of, starts_after_division, starts_after_set, starts_rise,
 }
 import ./forest { Piece }
 import ./layout { Layout }
@@ -41,7 +41,7 @@ pub type Memo {
   pub readonly text_size: Int,
   pub readonly result_count: Int = 0,  // This leaves out shortcuts, and the results of levels.
   pub readonly revision: Int = 0,      // This is 0 for the first parse, and rises between parses.
-  current: Location = Location { index: 0, start: 0 },
+  current: BlockStart = BlockStart { index: 0, start: 0 },
   draft_users: List<Int> = [],  // The blocks with results whose nodes are in the builder's draft.
   pub readonly ledger: ProofOnly<Ledger> = proof_only(Ledger { facts: [], pages: [], draft: [] }),
 }
@@ -122,13 +122,13 @@ fn Memo.enter_block_at(edit self, at: Int) -> Int {
   at - @current.start
 }
 
-fn Memo.enter(edit self, location: Location) {
+fn Memo.enter(edit self, target: BlockStart) {
   proved require @has_sound_blocks()
-  proved require if location.index < @blocks.count() { location.start == @start_at(location.index) }
-  claim @is_like(old self) and @current == location and @has_drafts_of(old self)
+  proved require if target.index < @blocks.count() { target.start == @start_at(target.index) }
+  claim @is_like(old self) and @current == target and @has_drafts_of(old self)
   claim @text_size == old @text_size and identical(@extents, old @extents)
 
-  index = location.index
+  index = target.index
   size = @size_of(index)
 
   // The first parse fills the blocks in order, so it can judge by the last and trim the one before.
@@ -144,11 +144,11 @@ fn Memo.enter(edit self, location: Location) {
   }
 
   @block.enter(@revision, size, expected_count)
-  @current = location
+  @current = target
   prove every other in 0..@blocks.count() { @is_sound_at(other) }
 }
 
-fn Memo.locate(edit self, at: Int) -> Location {
+fn Memo.seek_block(edit self, at: Int) -> BlockStart {
   proved require @is_sound()
   claim @is_like(old self)
   claim result == @current and result.start == @start_at(result.index) and @has_drafts_of(old self)
@@ -396,11 +396,11 @@ fn Memo.apply(edit self, splice: Splice, barrier: Size = 0) {
   proved require @is_sound() and (barrier == 0 or not @ledger.crosses(barrier))
   claim @is_sound() and @ledger == (old @ledger).after(splice)
 
-  first = @locate(splice.start)
+  first = @seek_block(splice.start)
 
   // If the edited blocks will be very small, the next one is merged with them.
   enough = first.start + @block_size / 2 - splice.shift()
-  last = @locate(max(splice.end, min(enough, @text_size)))
+  last = @seek_block(max(splice.end, min(enough, @text_size)))
   end = last.start + @size_of(last.index) + splice.shift()
   proof {
     next_start(@extents.blocks(), last.index)
@@ -422,8 +422,8 @@ fn Memo.apply(edit self, splice: Splice, barrier: Size = 0) {
 }
 
 // Discards the long results that start in a block before the edit's, and examined the edit.
-fn Memo.discard_entries_reaching(edit self, splice: Splice, edited: Location) {
-  proved require @is_sound() and @is_located(splice.start, edited)
+fn Memo.discard_entries_reaching(edit self, splice: Splice, edited: BlockStart) {
+  proved require @is_sound() and @is_in_block(splice.start, edited)
   claim @is_like(old self)
     and @has_layout_of(old self)
     and @entries_end_by(splice.start, edited.index)
@@ -431,7 +431,7 @@ fn Memo.discard_entries_reaching(edit self, splice: Splice, edited: Location) {
   loop {
     invariant @is_like(old self) and @has_layout_of(old self)
 
-    Location { index, start } = @extents.first_reaching(splice.start)
+    BlockStart { index, start } = @extents.first_reaching(splice.start)
     if index == edited.index { break }
 
     spec before = self
@@ -452,9 +452,9 @@ fn Memo.discard_entries_reaching(edit self, splice: Splice, edited: Location) {
 }
 
 // Discards the short results that start before a byte, and examined it.
-fn Memo.discard_shorts_reaching(edit self, at: Size, edited: Location, barrier: Size) {
+fn Memo.discard_shorts_reaching(edit self, at: Size, edited: BlockStart, barrier: Size) {
   proved require @is_sound()
-    and @is_located(at, edited)
+    and @is_in_block(at, edited)
     and (barrier == 0 or not @ledger.crosses(barrier))
   proved require @entries_end_by(at, edited.index)
   claim @is_like(old self) and @has_layout_of(old self) and @entries_end_by(at, edited.index)
@@ -496,9 +496,9 @@ fn Memo.discard_shorts_reaching(edit self, at: Size, edited: Location, barrier: 
 }
 
 // The first block gets the inserted text, and each loses what's deleted from it.
-fn Memo.edit_blocks(edit self, splice: Splice, first: Location, last_index: Size) {
+fn Memo.edit_blocks(edit self, splice: Splice, first: BlockStart, last_index: Size) {
   proved require @is_sound()
-    and @is_located(splice.start, first)
+    and @is_in_block(splice.start, first)
     and first.index <= last_index < @blocks.count()
   proved require splice.end <= @start_at(last_index + 1)
   proved require splice.is_idle()
@@ -578,7 +578,7 @@ fn Memo.measure(edit self, index: Size, size: Size) {
 }
 
 // Moves the results of the blocks from `first` up to `end_index` into new ones.
-fn Memo.redivide(edit self, first: Location, end_index: Size, new_extents: [Extent]) {
+fn Memo.redivide(edit self, first: BlockStart, end_index: Size, new_extents: [Extent]) {
   proved require @is_sound() and @current == first and first.index < end_index <= @blocks.count()
   proved require new_extents.size > 0
     and new_extents.sum(block => block.size) == @start_at(end_index) - first.start

@@ -1,18 +1,18 @@
 part of draft
 
-spec fn nodes_of_tops(tops: [Top]) -> [Stored] { tops.flat_map(top => top.nodes) }
+spec fn nodes_of_outers(outers: [Outer]) -> [Stored] { outers.flat_map(outer => outer.nodes) }
 
-proof fn tops_end_by(tops: [Top], at: Int) {
-  require end_by(nodes_of_tops(tops), at)
-  claim every top in tops { end_by(top.nodes, at) }
+proof fn outers_end_by(outers: [Outer], at: Int) {
+  require end_by(nodes_of_outers(outers), at)
+  claim every outer in outers { end_by(outer.nodes, at) }
 }
 
 pub spec fn Trail.comes_after(self, nodes: [Stored]) -> Bool {
-  every top in @tops { end_by(nodes, top.start) }
+  every outer in @outers { end_by(nodes, outer.start) }
 }
 
-pub spec fn Trail.adds_top(self, earlier: Trail, start: Int) -> Bool {
-  @tops.size == earlier.tops.size + 1 and @tops[earlier.tops.size].start == start
+pub spec fn Trail.adds_outer(self, earlier: Trail, start: Int) -> Bool {
+  @outers.size == earlier.outers.size + 1 and @outers[earlier.outers.size].start == start
 }
 
 pub proof fn trail_splits(earlier: Trail, trail: Trail) {
@@ -36,31 +36,32 @@ spec fn are_steps(slots: [Slot], steps: [Step]) -> Bool {
   }
 }
 
-spec fn has_top(slots: [Slot], steps: [Step], top: Top, before: Int) -> Bool {
-  0 <= before < top.last < slots.size
-    and 0 < top.slot < slots.size
-    and slots[before].next == top.slot
-    and slots[top.slot].last == top.last
-    and slots[top.slot].start == top.start
-    and slots[top.slot].cell.node_count == top.nodes.size
-    and follow(steps, top.slot, top.nodes.size) == Thread { nodes: top.nodes, last: top.last }
+spec fn has_outer(slots: [Slot], steps: [Step], outer: Outer, before: Int) -> Bool {
+  0 <= before < outer.last < slots.size
+    and 0 < outer.slot < slots.size
+    and slots[before].next == outer.slot
+    and slots[outer.slot].last == outer.last
+    and slots[outer.slot].start == outer.start
+    and slots[outer.slot].cell.node_count == outer.nodes.size
+    and follow(steps, outer.slot, outer.nodes.size)
+      == Thread { nodes: outer.nodes, last: outer.last }
 }
 
 spec fn has_trail(slots: [Slot], steps: [Step], trail: Trail) -> Bool {
-  tops = trail.tops
+  outers = trail.outers
   trail.open.first() == 0
     and trail.open.last() == trail.tail()
     and (every slot in trail.open { 0 <= slot < steps.size and steps[slot].next == 0 })
     and (every j in 0..trail.open.size {
       every i in 0..j { trail.open[i] < trail.open[j] }
     })
-    and (every j in 0..tops.size {
+    and (every j in 0..outers.size {
       every i in 0..j {
-        tops[i].last < tops[j].last and end_by(tops[i].nodes, tops[j].start)
+        outers[i].last < outers[j].last and end_by(outers[i].nodes, outers[j].start)
       }
     })
-    and every j in 0..tops.size {
-      has_top(slots, steps, tops[j], if j == 0 { 0 } else { tops[j - 1].last })
+    and every j in 0..outers.size {
+      has_outer(slots, steps, outers[j], if j == 0 { 0 } else { outers[j - 1].last })
     }
 }
 
@@ -87,10 +88,10 @@ proof fn trail_stays(
   require every slot in earlier.open { new_steps[slot].next == 0 }
   claim has_trail(new_slots, new_steps, earlier)
 
-  prove every top in earlier.tops {
-    follow(new_steps, top.slot, top.nodes.size) == follow(steps, top.slot, top.nodes.size)
+  prove every outer in earlier.outers {
+    follow(new_steps, outer.slot, outer.nodes.size) == follow(steps, outer.slot, outer.nodes.size)
   } by {
-    thread_stays(steps, new_steps, top.slot, top.nodes.size)
+    thread_stays(steps, new_steps, outer.slot, outer.nodes.size)
   }
 }
 
@@ -100,7 +101,7 @@ inline fn Draft.settle(edit self, earlier: ProofOnly<Trail>) {
 
   proved require earlier.leads_to(@trail)
   claim @slots == old @slots and @has_grown_from(old self) and @sheet.sources == old @sheet.sources
-  claim @trail.tops == old @trail.tops and earlier.leads_to(@trail)
+  claim @trail.outers == old @trail.outers and earlier.leads_to(@trail)
   claim 0 <= earlier.tail() <= @trail.tail() < @slots.size
     and (nodes.size == 0) == (earlier.tail() == @trail.tail())
   claim if nodes.size > 0 {
@@ -118,16 +119,17 @@ inline fn Draft.settle(edit self, earlier: ProofOnly<Trail>) {
 
   proof {
     sheet_stays_right(@sheet, Sheet { ..@sheet, steps })
-    prove every top in trail.tops {
-      follow(steps, top.slot, top.nodes.size) == follow(@sheet.steps, top.slot, top.nodes.size)
+    prove every outer in trail.outers {
+      follow(steps, outer.slot, outer.nodes.size)
+        == follow(@sheet.steps, outer.slot, outer.nodes.size)
     } by {
-      thread_stays(@sheet.steps, steps, top.slot, top.nodes.size)
+      thread_stays(@sheet.steps, steps, outer.slot, outer.nodes.size)
     }
 
     prove has_trail(@slots, steps, Trail { ..trail, open })
-    prove trail.tops == earlier.tops + trail.tops[earlier.tops.size..]
-    if earlier.tops.size < trail.tops.size {
-      tops_join(@slots, steps, Trail { ..trail, open }, earlier.tops.size)
+    prove trail.outers == earlier.outers + trail.outers[earlier.outers.size..]
+    if earlier.outers.size < trail.outers.size {
+      outers_join(@slots, steps, Trail { ..trail, open }, earlier.outers.size)
     }
   }
 
@@ -145,27 +147,27 @@ spec fn settled_steps(slots: [Slot], steps: [Step], before: Int, tail: Int) -> [
   })
 }
 
-proof fn tops_join(slots: [Slot], steps: [Step], trail: Trail, first: Int) {
-  spec nodes = nodes_of_tops(trail.tops[first..])
+proof fn outers_join(slots: [Slot], steps: [Step], trail: Trail, first: Int) {
+  spec nodes = nodes_of_outers(trail.outers[first..])
 
-  require has_trail(slots, steps, trail), 0 <= first < trail.tops.size, slots.size == steps.size
-  require every index in trail.tops[first].last..trail.tail() {
+  require has_trail(slots, steps, trail), 0 <= first < trail.outers.size, slots.size == steps.size
+  require every index in trail.outers[first].last..trail.tail() {
     steps[index].next == slots[index].next
   }
 
-  decreases trail.tops.size - first
+  decreases trail.outers.size - first
 
-  claim follow(steps, trail.tops[first].slot, nodes.size) == Thread { nodes, last: trail.tail() }
+  claim follow(steps, trail.outers[first].slot, nodes.size) == Thread { nodes, last: trail.tail() }
 
-  top = trail.tops[first]
-  if first + 1 < trail.tops.size {
-    tops_join(slots, steps, trail, first + 1)
+  outer = trail.outers[first]
+  if first + 1 < trail.outers.size {
+    outers_join(slots, steps, trail, first + 1)
     threads_join(
       steps,
-      top.slot,
-      top.nodes.size,
-      trail.tops[first + 1].slot,
-      nodes_of_tops(trail.tops[first + 1..]).size,
+      outer.slot,
+      outer.nodes.size,
+      trail.outers[first + 1].slot,
+      nodes_of_outers(trail.outers[first + 1..]).size,
     )
   }
 }

@@ -15,13 +15,13 @@ spec fn joined_backward(stack: [Rope]) -> [u8] {
   last.bytes() + joined_backward(stack[..stack.size - 1])
 }
 
-spec fn Draft.bytes(self) -> [u8] { bytes_of(@before) + joined_backward(@after) }
+spec fn EditedText.bytes(self) -> [u8] { bytes_of(@before) + joined_backward(@after) }
 
 spec fn are_from(segments: [Segment], original: [u8]) -> Bool {
   every segment in segments { segment.is_from(original) }
 }
 
-spec fn Draft.is_made_from(self, original: [u8]) -> Bool {
+spec fn EditedText.is_made_from(self, original: [u8]) -> Bool {
   ropes.are_from(@before, original) and ropes.are_from(@after, original)
 }
 

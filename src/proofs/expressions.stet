@@ -293,7 +293,7 @@ pub proof fn error_body_is_right(
     and is_built_for(program, names, :any_char, any_char)
   claim means(program, names, error_body(item, end, skip), op)
 
-  // These steps build the expression from the inside out, as Builder.add_expr would.
+  // These steps build the expression from the inside out, as Translator.add_expr would.
   options: List<Expr> = [skip, :any_char]
   parts: List<Expr> = [:not_followed_by(item), :not_followed_by(end), :choice(options)]
   if program.ops[op] is :sequence(step, _)

@@ -41,10 +41,10 @@ spec fn Memo.has_layout_of(self, earlier: Memo) -> Bool {
     and every index in 0..@blocks.count() { @size_at(index) == earlier.size_at(index) }
 }
 
-spec fn Memo.is_located(self, at: Int, location: Location) -> Bool {
-  location.index < @blocks.count()
-    and location.start == @start_at(location.index)
-    and location.start <= at < location.start + @size_at(location.index)
+spec fn Memo.is_in_block(self, at: Int, block: BlockStart) -> Bool {
+  block.index < @blocks.count()
+    and block.start == @start_at(block.index)
+    and block.start <= at < block.start + @size_at(block.index)
 }
 
 // Whether no long result in the blocks before `end_index` has examined this byte.
@@ -125,8 +125,8 @@ spec fn Memo.is_edited_up_to(self, end: Int, earlier: Memo, splice: Splice) -> B
     }
 }
 
-proof fn edit_begins(memo: Memo, splice: Splice, first: Location) {
-  require memo.is_sound(), memo.is_located(splice.start, first)
+proof fn edit_begins(memo: Memo, splice: Splice, first: BlockStart) {
+  require memo.is_sound(), memo.is_in_block(splice.start, first)
   require splice.is_idle()
     or memo.entries_end_by(splice.start, first.index)
       and memo.shorts_end_by(splice.start, 0, first.index)
@@ -177,7 +177,7 @@ proof fn edit_ends(
   memo: Memo,
   later: Memo,
   splice: Splice,
-  first: Location,
+  first: BlockStart,
   end: Int,
 ) {
   spec shift = splice.new_end - splice.end
@@ -185,7 +185,7 @@ proof fn edit_ends(
   require original.is_sound(),
     memo.is_edited_up_to(end, original, splice),
     memo.has_drafts_of(original)
-  require original.is_located(splice.start, first),
+  require original.is_in_block(splice.start, first),
     first.index < end,
     splice.end <= original.start_at(end)
   require identical(later, Memo {
