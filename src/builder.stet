@@ -9,7 +9,7 @@ import ./stored { Stored, end_by, shift_splits, shifted }
 
 // A state of the builder, which it can go back to. Each operation that has matched leaves at most
 // one forest. `tail` is where the draft's thread ends.
-pub data Mark {
+pub data Checkpoint {
   forest_count: Int = 0,
   node_count: Int = 0,
   tail: u16 = 0,
@@ -19,12 +19,12 @@ pub data Mark {
 // The nodes that the builder held at one time. The last of them were on the draft's thread.
 pub spec data Held { nodes: List<Stored>, trail: Trail }
 
-pub spec fn Mark.nodes(self) -> [Stored] { @held.nodes }
+pub spec fn Checkpoint.nodes(self) -> [Stored] { @held.nodes }
 
-spec fn Mark.sealed_count(self) -> Int { @node_count - @held.trail.nodes().size }
+spec fn Checkpoint.sealed_count(self) -> Int { @node_count - @held.trail.nodes().size }
 
 // Whether the builder can go back to this from `later`.
-pub spec fn Mark.leads_to(self, later: Mark) -> Bool {
+pub spec fn Checkpoint.leads_to(self, later: Checkpoint) -> Bool {
   opaque
 
   claim if result {
@@ -40,7 +40,7 @@ pub spec fn Mark.leads_to(self, later: Mark) -> Bool {
     }
 }
 
-pub proof fn marks_chain(first: Mark, second: Mark, third: Mark) {
+pub proof fn checkpoints_chain(first: Checkpoint, second: Checkpoint, third: Checkpoint) {
   about first.leads_to(second), second.leads_to(third)
 
   require first.leads_to(second), second.leads_to(third)
@@ -51,7 +51,7 @@ pub proof fn marks_chain(first: Mark, second: Mark, third: Mark) {
 pub type Builder {
   pub readonly names: Names,
   has_lists: Bool,
-  pub readonly mark: Mark = Mark {},
+  pub readonly checkpoint: Checkpoint = Checkpoint {},
   parts: List<Forest> = [],  // These are at their positions in the text.
   sealed_count: Int = 0,     // The nodes in `parts`.
   pub readonly draft: Draft,
@@ -61,18 +61,19 @@ pub type Builder {
   page_count: Int = 0,
   pub readonly pages: ProofOnly<List<Sheet>> = proof_only([]),  // All that it has sealed.
 }
-  claim @mark.held.trail == @draft.trail and @mark.tail == @draft.trail.tail()
-  claim @mark.nodes() == nodes_of(@parts) + @draft.trail.nodes()
-  claim @mark.node_count == @mark.nodes().size and @sealed_count == nodes_of(@parts).size
+  claim @checkpoint.held.trail == @draft.trail and @checkpoint.tail == @draft.trail.tail()
+  claim @checkpoint.nodes() == nodes_of(@parts) + @draft.trail.nodes()
+  claim @checkpoint.node_count == @checkpoint.nodes().size
+    and @sealed_count == nodes_of(@parts).size
   claim @draft.sheet.names == @names.value and @draft.sheet.first_id == @draft_id
   claim @page_count == @pages.size and @draft.links_within(@pages)
   claim are_apart(@parts) and @draft.trail.comes_after(nodes_of(@parts))
   claim every pub method { identical(@names, old @names) and @last_id >= old @last_id }
 
-pub spec fn Builder.nodes(self) -> [Stored] { @mark.nodes() }
+pub spec fn Builder.nodes(self) -> [Stored] { @checkpoint.nodes() }
 
-pub spec fn Builder.nodes_since(self, mark: Mark) -> [Stored] {
-  @nodes()[min(mark.nodes().size, @nodes().size)..]
+pub spec fn Builder.nodes_since(self, checkpoint: Checkpoint) -> [Stored] {
+  @nodes()[min(checkpoint.nodes().size, @nodes().size)..]
 }
 
 // Whether all the cells and pages that `earlier` had are still there, with no more sealed.
@@ -80,16 +81,18 @@ pub spec fn Builder.has_cells_of(self, earlier: Builder) -> Bool {
   @pages == earlier.pages and earlier.draft.sheet.contents.is_prefix_of(@draft.sheet.contents)
 }
 
-// Whether it has the nodes that it had at the mark, followed by `more`.
-pub spec fn Builder.extends(self, mark: Mark, more: [Stored]) -> Bool {
-  mark.leads_to(@mark) and @nodes() == mark.nodes() + more
+// Whether it has the nodes that it had at the checkpoint, followed by `more`.
+pub spec fn Builder.extends(self, checkpoint: Checkpoint, more: [Stored]) -> Bool {
+  checkpoint.leads_to(@checkpoint) and @nodes() == checkpoint.nodes() + more
 }
 
 pub spec fn Builder.is_same_as(self, earlier: Builder) -> Bool {
   identical(self, Builder { ..earlier, group_count: @group_count })
 }
 
-pub proof fn mark_is_current(builder: Builder) { claim builder.mark.leads_to(builder.mark) }
+pub proof fn checkpoint_is_current(builder: Builder) {
+  claim builder.checkpoint.leads_to(builder.checkpoint)
+}
 
 pub fn Builder.new(take names: Names) -> Builder {
   claim identical(result.names, names) and result.nodes() == [] and result.last_id == 0
@@ -98,88 +101,112 @@ pub fn Builder.new(take names: Names) -> Builder {
   Builder { draft: Draft.new(proof_only(names.value)), has_lists: has_lists(names.value), names }
 }
 
-pub inline fn Builder.rewind(edit self, mark: Mark) {
-  proved require mark.leads_to(@mark)
-  claim @extends(mark, []) and @has_cells_of(old self) and @draft.sheet == old @draft.sheet
+pub inline fn Builder.rewind(edit self, checkpoint: Checkpoint) {
+  proved require checkpoint.leads_to(@checkpoint)
+  claim @extends(checkpoint, []) and @has_cells_of(old self) and @draft.sheet == old @draft.sheet
 
-  spec trail = @trail_at(mark)
-  tail = @tail_at(mark)
+  spec trail = @trail_at(checkpoint)
+  tail = @tail_at(checkpoint)
   @draft.go_back(proof_only(trail))
-  if mark.node_count < @sealed_count {
-    _ = parts_after(edit @parts, @sealed_count, mark.node_count)
-    @sealed_count = mark.node_count
+  if checkpoint.node_count < @sealed_count {
+    _ = parts_after(edit @parts, @sealed_count, checkpoint.node_count)
+    @sealed_count = checkpoint.node_count
   }
 
-  @mark = Mark { ..mark, tail, held: proof_only(Held { nodes: mark.nodes(), trail }) }
+  @checkpoint = Checkpoint {
+    ..checkpoint,
+    tail,
+    held: proof_only(Held { nodes: checkpoint.nodes(), trail }),
+  }
 }
 
-// A mark's own tail may be in a draft that has since been sealed.
-fn Builder.tail_at(self, mark: Mark) -> u16 {
-  claim if mark.leads_to(@mark) { result == @trail_at(mark).tail() }
+// A checkpoint's own tail may be in a draft that has since been sealed.
+fn Builder.tail_at(self, checkpoint: Checkpoint) -> u16 {
+  claim if checkpoint.leads_to(@checkpoint) { result == @trail_at(checkpoint).tail() }
 
-  if mark.node_count > @sealed_count { mark.tail } else { 0 }
+  if checkpoint.node_count > @sealed_count { checkpoint.tail } else { 0 }
 }
 
-spec fn Builder.trail_at(self, mark: Mark) -> Trail {
-  claim if mark.leads_to(@mark) { result.leads_to(@draft.trail) }
-  claim if mark.leads_to(@mark) and mark.node_count >= @sealed_count {
-    mark.nodes() == nodes_of(@parts) + result.nodes()
-      and @nodes_since(mark) == @draft.trail.nodes_since(result)
+spec fn Builder.trail_at(self, checkpoint: Checkpoint) -> Trail {
+  claim if checkpoint.leads_to(@checkpoint) { result.leads_to(@draft.trail) }
+  claim if checkpoint.leads_to(@checkpoint) and checkpoint.node_count >= @sealed_count {
+    checkpoint.nodes() == nodes_of(@parts) + result.nodes()
+      and @nodes_since(checkpoint) == @draft.trail.nodes_since(result)
   }
 
-  proof if mark.leads_to(@mark) and mark.node_count > @sealed_count {
-    trail_splits(mark.held.trail, @draft.trail)
-    prove mark.nodes() == @nodes()[..mark.node_count]
+  proof if checkpoint.leads_to(@checkpoint) and checkpoint.node_count > @sealed_count {
+    trail_splits(checkpoint.held.trail, @draft.trail)
+    prove checkpoint.nodes() == @nodes()[..checkpoint.node_count]
   }
 
-  if mark.node_count > @sealed_count { mark.held.trail } else { Trail.empty() }
+  if checkpoint.node_count > @sealed_count { checkpoint.held.trail } else { Trail.empty() }
 }
 
-// Counts the forests since the mark as one. The plain parser takes an id for each pair that it
-// joins, and this passes over as many, so that the two give each node the same id.
-pub inline fn Builder.join(edit self, mark: Mark) {
-  claim @extends(old @mark, []) and @has_cells_of(old self)
+// Counts the forests since the checkpoint as one. The plain parser takes an id for each pair that
+// it joins, and this passes over as many, so that the two give each node the same id.
+pub inline fn Builder.join(edit self, checkpoint: Checkpoint) {
+  claim @extends(old @checkpoint, []) and @has_cells_of(old self)
 
-  joins = max(0, @mark.forest_count - mark.forest_count - 1)
+  joins = max(0, @checkpoint.forest_count - checkpoint.forest_count - 1)
   @last_id += joins
-  @mark.forest_count -= joins
+  @checkpoint.forest_count -= joins
 }
 
-pub fn Builder.has_nodes_since(self, mark: Mark) -> Bool { @mark.node_count > mark.node_count }
+pub fn Builder.has_nodes_since(self, checkpoint: Checkpoint) -> Bool {
+  @checkpoint.node_count > checkpoint.node_count
+}
 
-// Whether a short result that began at the mark can be packed into the draft.
-pub inline fn Builder.can_pack(self, mark: Mark) -> Bool {
-  claim if result { @is_drafting_since(mark) }
+// Whether a short result that began at the checkpoint can be packed into the draft.
+pub inline fn Builder.can_pack(self, checkpoint: Checkpoint) -> Bool {
+  claim if result { @is_drafting_since(checkpoint) }
 
-  mark.node_count >= @sealed_count
-    and @mark.node_count - mark.node_count < u8.max_value()
-    and @draft.can_cover(@tail_at(mark))
+  checkpoint.node_count >= @sealed_count
+    and @checkpoint.node_count - checkpoint.node_count < u8.max_value()
+    and @draft.can_cover(@tail_at(checkpoint))
     and @last_id - @draft_id < u16.max_value()
 }
 
-pub spec fn Builder.is_drafting_since(self, mark: Mark) -> Bool { mark.node_count >= @sealed_count }
+pub spec fn Builder.is_drafting_since(self, checkpoint: Checkpoint) -> Bool {
+  checkpoint.node_count >= @sealed_count
+}
 
-// Puts a node around those since the mark, and returns its cell.
-pub inline fn Builder.pack_node(edit self, mark: Mark, rule: u16, start: Int, size: u8) -> u16 {
-  spec inside = (old self).nodes_since(mark)
+// Puts a node around those since the checkpoint, and returns its cell.
+pub inline fn Builder.pack_node(
+  edit self,
+  checkpoint: Checkpoint,
+  rule: u16,
+  start: Int,
+  size: u8,
+) -> u16 {
+  spec inside = (old self).nodes_since(checkpoint)
 
   require rule < own_page
-  proved require mark.leads_to(@mark) and @is_drafting_since(mark) and end_by(mark.nodes(), start)
+  proved require checkpoint.leads_to(@checkpoint)
+    and @is_drafting_since(checkpoint)
+    and end_by(checkpoint.nodes(), start)
   claim @last_id == old @last_id + 1 and @has_cells_of(old self)
-  claim @extends(mark, [@newest(rule, start, size, inside)] + inside)
+  claim @extends(checkpoint, [@newest(rule, start, size, inside)] + inside)
   claim @draft.sheet.has_contents(result, start, [@newest(rule, start, size, inside)] + inside)
 
-  spec earlier = @trail_at(mark)
-  before = @tail_at(mark)
+  spec earlier = @trail_at(checkpoint)
+  before = @tail_at(checkpoint)
 
   @last_id += 1
-  @mark.node_count += 1
-  @mark.forest_count = mark.forest_count + 1
-  node_count = u8(@mark.node_count - mark.node_count)
+  @checkpoint.node_count += 1
+  @checkpoint.forest_count = checkpoint.forest_count + 1
+  node_count = u8(@checkpoint.node_count - checkpoint.node_count)
   cell = Cell { id: u16(@last_id - @draft_id), rule, size, node_count }
   spec own = [@draft.sheet.node(cell, start)]
-  slot = @draft.add_node(cell, start, before, edit @mark.tail, proof_only(earlier), proof_only(own))
-  @mark.held = proof_only(Held { nodes: mark.nodes() + own + inside, trail: @draft.trail })
+  slot = @draft.add_node(
+    cell,
+    start,
+    before,
+    edit @checkpoint.tail,
+    proof_only(earlier),
+    proof_only(own),
+  )
+  @checkpoint.held =
+    proof_only(Held { nodes: checkpoint.nodes() + own + inside, trail: @draft.trail })
   slot
 }
 
@@ -194,17 +221,20 @@ pub spec fn Builder.newest(self, rule: Int, start: Int, size: Int, inside: [Stor
   }
 }
 
-// Returns a cell for the nodes since the mark.
-pub inline fn Builder.pack_group(edit self, mark: Mark, start: Int) -> u16 {
-  spec inside = (old self).nodes_since(mark)
+// Returns a cell for the nodes since the checkpoint.
+pub inline fn Builder.pack_group(edit self, checkpoint: Checkpoint, start: Int) -> u16 {
+  spec inside = (old self).nodes_since(checkpoint)
 
-  proved require mark.leads_to(@mark) and @is_drafting_since(mark) and inside.size > 0
-  claim @extends(mark, inside) and @has_cells_of(old self)
+  proved require checkpoint.leads_to(@checkpoint)
+    and @is_drafting_since(checkpoint)
+    and inside.size > 0
+  claim @extends(checkpoint, inside) and @has_cells_of(old self)
   claim @draft.sheet.has_contents(result, start, inside)
 
-  node_count = u8(@mark.node_count - mark.node_count)
-  slot = @draft.add_group(node_count, start, @tail_at(mark), proof_only(@trail_at(mark)))
-  @mark.held = proof_only(Held { ..@mark.held, trail: @draft.trail })
+  node_count = u8(@checkpoint.node_count - checkpoint.node_count)
+  slot =
+    @draft.add_group(node_count, start, @tail_at(checkpoint), proof_only(@trail_at(checkpoint)))
+  @checkpoint.held = proof_only(Held { ..@checkpoint.held, trail: @draft.trail })
   slot
 }
 
@@ -213,7 +243,7 @@ pub fn Builder.is_draft_full(self) -> Bool { @draft.is_full() }
 // The next three add a remembered result's nodes. This is for a cell of the draft.
 pub fn Builder.add_again(edit self, cell: u16, start: Int) {
   proved require 0 < cell < @draft.sheet.contents.size and end_by(@nodes(), start)
-  claim @extends(old @mark, shifted(old @draft.sheet.contents[cell], start))
+  claim @extends(old @checkpoint, shifted(old @draft.sheet.contents[cell], start))
     and @has_cells_of(old self)
 
   @add_cell(@draft.repeat_of(cell), start, proof_only(shifted(@draft.sheet.contents[cell], start)))
@@ -223,7 +253,7 @@ pub fn Builder.add_again(edit self, cell: u16, start: Int) {
 pub fn Builder.add_link(edit self, nodes: Forest) {
   proved require nodes.piece.is_among(@pages) and nodes.packed_count > 0
   proved require end_by(@nodes(), nodes.start)
-  claim @extends(old @mark, nodes.nodes()) and @has_cells_of(old self)
+  claim @extends(old @checkpoint, nodes.nodes()) and @has_cells_of(old self)
 
   link = @draft.link_to(nodes, @pages)
   @add_cell(link, nodes.start, proof_only(nodes.nodes()))
@@ -233,14 +263,16 @@ pub fn Builder.add_link(edit self, nodes: Forest) {
 pub fn Builder.add_part(edit self, take nodes: Forest, forest_count: Int = 1) {
   require @is_sealed()
   proved require end_by(@nodes(), nodes.start)
-  claim @extends(old @mark, nodes.nodes()) and @has_cells_of(old self) and @last_id == old @last_id
+  claim @extends(old @checkpoint, nodes.nodes())
+    and @has_cells_of(old self)
+    and @last_id == old @last_id
 
   proof parts_end_by(@parts, nodes.start)
   @sealed_count += nodes.node_count()
-  @mark = Mark {
-    forest_count: @mark.forest_count + forest_count,
+  @checkpoint = Checkpoint {
+    forest_count: @checkpoint.forest_count + forest_count,
     node_count: @sealed_count,
-    held: proof_only(Held { ..@mark.held, nodes: @mark.nodes() + nodes.nodes() }),
+    held: proof_only(Held { ..@checkpoint.held, nodes: @checkpoint.nodes() + nodes.nodes() }),
   }
 
   @parts.push(nodes)
@@ -249,19 +281,19 @@ pub fn Builder.add_part(edit self, take nodes: Forest, forest_count: Int = 1) {
 fn Builder.add_cell(edit self, cell: Cell, start: Int, own: ProofOnly<List<Stored>>) {
   proved require @draft.sheet.reads(cell, start, own) and cell.node_count == own.size > 0
   proved require end_by(@nodes(), start)
-  claim @extends(old @mark, own) and @has_cells_of(old self)
+  claim @extends(old @checkpoint, own) and @has_cells_of(old self)
 
-  @mark.forest_count += 1
-  @mark.node_count += cell.node_count
-  @draft.append(cell, start, edit @mark.tail, own)
-  @mark.held = proof_only(Held { nodes: @mark.nodes() + own, trail: @draft.trail })
+  @checkpoint.forest_count += 1
+  @checkpoint.node_count += cell.node_count
+  @draft.append(cell, start, edit @checkpoint.tail, own)
+  @checkpoint.held = proof_only(Held { nodes: @checkpoint.nodes() + own, trail: @draft.trail })
 }
 
 pub fn Builder.is_sealed(self) -> Bool { @draft.is_empty() }
 
 // Returns the page that the draft has become, unless it was empty.
 pub fn Builder.seal(edit self) -> Frozen<Piece>? {
-  claim @extends(old @mark, []) and @draft.sheet.contents == [[]] and @last_id == old @last_id
+  claim @extends(old @checkpoint, []) and @draft.sheet.contents == [[]] and @last_id == old @last_id
   claim if result is some(page) {
     page.sheet == old @draft.sheet
       and @pages == old @pages + [page.sheet]
@@ -287,26 +319,32 @@ pub fn Builder.seal(edit self) -> Frozen<Piece>? {
   }
 
   if page is some(sealed) {
-    @draft.add_outermost(sealed, @mark.node_count - @sealed_count, edit @parts)
+    @draft.add_outermost(sealed, @checkpoint.node_count - @sealed_count, edit @parts)
     @page_count += 1
     @pages = proof_only(@pages + [sealed.sheet])
   }
 
   @draft.clear(proof_only(@last_id))
   @draft_id = @last_id
-  @sealed_count = @mark.node_count
-  @mark.tail = 0
-  @mark.held = proof_only(Held { ..@mark.held, trail: Trail.empty() })
+  @sealed_count = @checkpoint.node_count
+  @checkpoint.tail = 0
+  @checkpoint.held = proof_only(Held { ..@checkpoint.held, trail: Trail.empty() })
   page
 }
 
-// Returns the nodes since the mark, which have been joined, inside a node if there's a rule.
-pub fn Builder.close(edit self, mark: Mark, rule: u32?, start: Int, size: Int) -> Forest {
-  spec inside = (old self).nodes_since(mark)
+// Returns the nodes since the checkpoint, which have been joined, inside a node if there's a rule.
+pub fn Builder.close(
+  edit self,
+  checkpoint: Checkpoint,
+  rule: u32?,
+  start: Int,
+  size: Int,
+) -> Forest {
+  spec inside = (old self).nodes_since(checkpoint)
 
   require @is_sealed()
-  proved require mark.leads_to(@mark) and end_by(mark.nodes(), start)
-  claim @extends(mark, shifted(result.nodes(), start)) and @has_cells_of(old self)
+  proved require checkpoint.leads_to(@checkpoint) and end_by(checkpoint.nodes(), start)
+  claim @extends(checkpoint, shifted(result.nodes(), start)) and @has_cells_of(old self)
   claim if rule is some(number) {
     @last_id == old @last_id + 1
       and shifted(result.nodes(), start) == [@newest(number, start, size, inside)] + inside
@@ -316,13 +354,13 @@ pub fn Builder.close(edit self, mark: Mark, rule: u32?, start: Int, size: Int) -
 
   claim if rule is not none { result.piece.kind is :node }
 
-  var parts = parts_after(edit @parts, @sealed_count, mark.node_count)
-  @sealed_count = mark.node_count
+  var parts = parts_after(edit @parts, @sealed_count, checkpoint.node_count)
+  @sealed_count = checkpoint.node_count
   @draft.go_back(proof_only(Trail.empty()))
-  @mark = Mark {
-    ..mark,
+  @checkpoint = Checkpoint {
+    ..checkpoint,
     tail: 0,
-    held: proof_only(Held { nodes: mark.nodes(), trail: Trail.empty() }),
+    held: proof_only(Held { nodes: checkpoint.nodes(), trail: Trail.empty() }),
   }
 
   move_all(edit parts, -start)
@@ -382,6 +420,6 @@ fn parts_after(edit parts: List<Forest>, node_count: Int, kept_count: Int) -> Li
     left -= parts[first].node_count()
   }
 
-  if left != kept_count { panic("a mark is never inside a part") }
+  if left != kept_count { panic("a checkpoint is never inside a part") }
   parts.split_off(first)
 }

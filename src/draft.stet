@@ -82,7 +82,7 @@ pub fn Draft.can_cover(self, before: u16) -> Bool {
 
 pub fn can_link_to(nodes: Forest) -> Bool { nodes.piece.link_depth < max_link_depth }
 
-// This does nothing as it runs, since the thread's end is kept in the builder's mark.
+// This does nothing as it runs, since the thread's end is kept in the builder's checkpoint.
 pub inline fn Draft.go_back(edit self, earlier: ProofOnly<Trail>) {
   proved require earlier.leads_to(@trail)
   claim @trail == earlier and @sheet == old @sheet and identical(@sources, old @sources)

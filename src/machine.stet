@@ -4,7 +4,7 @@ part proofs/machine, proofs/course
 
 import ./automaton { Action, Automaton, State, action_of, body_plan, has_body }
 import ./block { short_is_in }
-import ./builder { Builder, Mark, mark_is_current }
+import ./builder { Builder, Checkpoint, checkpoint_is_current }
 import ./draft { can_link_to }
 import ./entries { Entry }
 import ./forest { Forest, Piece, nodes_in }
@@ -65,7 +65,7 @@ pub spec fn Machine.is_sound(self, input: Input) -> Bool {
 data Cursor { at: Int, reach: Int }
 
 // How things stood when a state began its body.
-data Frame { state: u32, cursor: Cursor, mark: Mark }
+data Frame { state: u32, cursor: Cursor, checkpoint: Checkpoint }
 
 // A repetition is remembered in stretches, each of which ends with the first item that runs past
 // the end of a memo block, or reaches a landmark. So a reparse doesn't take a step for each item of
@@ -77,7 +77,7 @@ data Repetition {
   limit: Int,
   reach: Int,  // How far the stretch's items have examined.
   streak: Streak,
-  mark: Mark,
+  checkpoint: Checkpoint,
   items: ProofOnly<Meaning>,
 }
 
@@ -109,7 +109,7 @@ pub fn Machine.run(
   glances = automaton.glances
   moves = glances.moves[..]
   state_count = u32(states.size)
-  empty = @builder.mark
+  empty = @builder.checkpoint
   var frames = List<Frame>(), repetitions = List<Repetition>()
   frames.reserve(usual_depth)
   repetitions.reserve(usual_depth / 2)
@@ -191,7 +191,7 @@ pub fn Machine.run(
       :commit => {
         proof frame_ends(input, course)
         frame = last_of(edit frames)
-        @join(frame.mark, input)
+        @join(frame.checkpoint, input)
         proof op_keeps_course(
           input,
           course.before_frame(),
@@ -202,18 +202,18 @@ pub fn Machine.run(
       :backtrack | :forbid | :allow => {
         proof frame_ends(input, course)
         frame = last_of(edit frames)
-        if state.action is :forbid { @join(frame.mark, input) }
-        @rewind(frame.mark, input)
+        if state.action is :forbid { @join(frame.checkpoint, input) }
+        @rewind(frame.checkpoint, input)
         cursor.at = frame.cursor.at
         next = states[frame.state].next(state.action is :allow)
         proof op_keeps_course(input, course.before_frame(), @frame(next, cursor))
         next
       }
       :repeat => {
-        (start, mark) = (cursor.at, @builder.mark)
+        (start, checkpoint) = (cursor.at, @builder.checkpoint)
         retraced_end = @passes.end_after(state.key, @memo.block_start(start), start)
         if @memo.marks_at(cursor.at) & shared_mark != 0 {
-          cursor = @skip_stretches(state, mark, cursor, input)
+          cursor = @skip_stretches(state, checkpoint, cursor, input)
         }
 
         stretch = @frame(current, cursor)
@@ -242,7 +242,7 @@ pub fn Machine.run(
             limit,
             reach: cursor.at,
             streak: @new_streak(),
-            mark,
+            checkpoint,
             items: proof_only(items),
           }
 
@@ -282,7 +282,7 @@ pub fn Machine.run(
           @note_pass(states[repetition.stretch.state].key, repetition.stretch.cursor.at, cursor.at)
         }
 
-        @join(repetition.mark, input)
+        @join(repetition.checkpoint, input)
         cursor.reach = max(cursor.reach, repetition.stretch.cursor.reach)
         next = states[repetition.stretch.state].on_match
         proof op_keeps_course(input, course.before_repetition(), @frame(next, cursor))
@@ -305,7 +305,7 @@ pub fn Machine.run(
 }
 
 inline fn Machine.frame(self, state: u32, cursor: Cursor) -> Frame {
-  Frame { state, cursor, mark: @builder.mark }
+  Frame { state, cursor, checkpoint: @builder.checkpoint }
 }
 
 fn last_of<T>(edit stack: List<T>) -> T {
@@ -361,7 +361,7 @@ inline fn Machine.add_item(
   claim repetition.is_at(@frame(0, cursor), repeat.op, input)
 
   stretch = repetition.stretch
-  @join(stretch.mark, input)
+  @join(stretch.checkpoint, input)
   spec var items = longer
   if cursor.at > repetition.limit {
     if not @is_slight(repetition, cursor.at) {
@@ -371,12 +371,12 @@ inline fn Machine.add_item(
     cursor.reach = max(cursor.reach, stretch.cursor.reach)
     spec remembered = @frame(stretch.state, cursor)
     proof stretch_is_skipped(input, repeat.op, stretch, remembered, longer)
-    cursor = @skip_stretches(repeat, repetition.mark, cursor, input)
+    cursor = @skip_stretches(repeat, repetition.checkpoint, cursor, input)
     repetition.stretch = @frame(stretch.state, cursor)
     repetition.limit = @stretch_limit(repeat.key, cursor.at, repetition.retraced_end)
     cursor.reach = cursor.at
     spec items = matched(0, 0)
-    proof mark_is_current(@builder)
+    proof checkpoint_is_current(@builder)
     repetition.streak = @new_streak()
   } else if @memo.revision > 0 {
     repetition.streak = @extended(repetition.streak)
@@ -424,7 +424,10 @@ fn Machine.note_pass(edit self, key: u32, start: Int, end: Int) {
 }
 
 inline fn Machine.new_streak(self) -> Streak {
-  Streak { node_count: @builder.mark.node_count, evaluated: @memo.result_count - @new_stretches }
+  Streak {
+    node_count: @builder.checkpoint.node_count,
+    evaluated: @memo.result_count - @new_stretches,
+  }
 }
 
 // Adds the item that has just matched.
@@ -475,17 +478,17 @@ fn Machine.remember_stretch(
 // a stretch too, and these have little to share.
 fn Machine.is_slight(self, repetition: Repetition, end: Int) -> Bool {
   if repetition.stretch.cursor.at > repetition.start { return false }
-  if repetition.retraced_end is not none { return @builder.has_nodes_since(repetition.mark) }
+  if repetition.retraced_end is not none { return @builder.has_nodes_since(repetition.checkpoint) }
   @memo.revision > 0
     and end - repetition.start < @memo.block_size / slight_stretches_per_block
-    and @builder.mark.node_count - repetition.mark.node_count < few_nodes
+    and @builder.checkpoint.node_count - repetition.checkpoint.node_count < few_nodes
 }
 
 // Returns the cursor after the remembered stretches that follow it.
 fn Machine.skip_stretches(
   edit self,
   repeat: State,
-  mark: Mark,
+  checkpoint: Checkpoint,
   take cursor: Cursor,
   input: ProofOnly<Input>,
 ) -> Cursor {
@@ -510,7 +513,7 @@ fn Machine.skip_stretches(
     proof stretch_is_skipped(input, repeat.op, start, @frame(0, cursor), items)
   }
 
-  @join(mark, input)
+  @join(checkpoint, input)
   cursor
 }
 
@@ -597,7 +600,7 @@ inline fn Machine.reuse_short(
   proved require @memo.block.can_hold(short, cursor.at - @memo.scope().start, @memo.scope())
   claim @continues(old self, input) and @has_reused(fact, old self, old cursor, cursor, input)
 
-  proof mark_is_current(@builder)
+  proof checkpoint_is_current(@builder)
   if short.page != no_page { @reuse_packed(short, cursor.at, input) }
   proof spans_split(input.names, (old self).builder.nodes(), shifted(short.nodes, cursor.at))
   cursor.reach = max(cursor.reach, cursor.at + short.examined)
@@ -609,7 +612,7 @@ fn Machine.reuse_packed(edit self, short: Short, start: Int, input: ProofOnly<In
   proved require end_by(@builder.nodes(), start)
   proved require short.page != no_page and @memo.block.pages.have_nodes_of(short, @memo.ledger)
   claim @continues(old self, input)
-    and @builder.extends(old @builder.mark, shifted(short.nodes, start))
+    and @builder.extends(old @builder.checkpoint, shifted(short.nodes, start))
 
   if @memo.block.pages.get(short.page) is some(page) {
     @add_packed(Forest.at_cell(page, short.cell(), start), input)
@@ -625,7 +628,7 @@ inline fn Machine.add_packed(edit self, nodes: Forest, input: ProofOnly<Input>) 
   proved require @is_sound(input) and has_all(@known, nodes.nodes())
   proved require end_by(@builder.nodes(), nodes.start)
   proved require nodes.piece.is_among(@builder.pages) and nodes.packed_count > 0
-  claim @continues(old self, input) and @builder.extends(old @builder.mark, nodes.nodes())
+  claim @continues(old self, input) and @builder.extends(old @builder.checkpoint, nodes.nodes())
 
   if @builder.is_draft_full() { _ = @seal(input) }
   if can_link_to(nodes) { @builder.add_link(nodes) } else { @add_part(nodes, 1, input) }
@@ -641,7 +644,7 @@ inline fn Machine.reuse(edit self, entry: Entry, edit cursor: Cursor, input: Pro
 
   tally = entry.tally(@memo.revision)
   if @counts_use(entry.key, tally.forests > 0) { @reused += tally.kept }
-  proof mark_is_current(@builder)
+  proof checkpoint_is_current(@builder)
   if entry.outcome.nodes is some(nodes) { @add_part(nodes.moved(cursor.at), tally.forests, input) }
   proof spans_split(input.names, (old self).builder.nodes(), shifted(fact.nodes, cursor.at))
   cursor.reach = max(cursor.reach, cursor.at + entry.outcome.examined)
@@ -665,7 +668,7 @@ inline fn Machine.accept(
     and @has_found(input.meaning(rule.op, frame.cursor.at), frame, end, input)
 
   proof fixed_holds(input.program, rule.op, none, trial_at(input.text, frame.cursor.at))
-  @join(frame.mark, input)
+  @join(frame.checkpoint, input)
   makes_node = rule.makes_node and end.at > frame.cursor.at
   if not @remember_short(rule, makes_node, frame, end, input, proof_only(inner)) {
     @remember_long(rule, makes_node, frame, end, input, proof_only(inner))
@@ -682,13 +685,13 @@ inline fn Machine.reject(
   spec found = input.meaning(rule.op, frame.cursor.at)
 
   proved require @is_sound(input) and is_state(input, rule, :call) and frame.is_in(input)
-  proved require frame.mark.leads_to(@builder.mark)
+  proved require frame.checkpoint.leads_to(@builder.checkpoint)
     and not found.is_match
     and reach == frame.cursor.at + found.examined
-  claim @continues(old self, input) and @builder.extends(frame.mark, [])
+  claim @continues(old self, input) and @builder.extends(frame.checkpoint, [])
 
   proof fixed_holds(input.program, rule.op, none, trial_at(input.text, frame.cursor.at))
-  @rewind(frame.mark, input)
+  @rewind(frame.checkpoint, input)
   examined = reach - frame.cursor.at
   offset = @memo.seek(frame.cursor.at)
   if examined <= max_examined and @is_crowded(rule, offset) {
@@ -742,12 +745,12 @@ inline fn Machine.remember_short(
   if not @is_short(state.key, end.reach - start) { return false }
 
   var short = Short.new(state.key, u8(end.at - start), u8(end.reach - start))
-  if makes_node or @builder.has_nodes_since(frame.mark) {
-    if not @builder.can_pack(frame.mark) { return false }
+  if makes_node or @builder.has_nodes_since(frame.checkpoint) {
+    if not @builder.can_pack(frame.checkpoint) { return false }
     short.page = @memo.draft_number() else return false
     if makes_node {
       spec before = self
-      short.set_cell(@builder.pack_node(frame.mark, u16(state.key), start, short.size))
+      short.set_cell(@builder.pack_node(frame.checkpoint, u16(state.key), start, short.size))
       @note_node(
         proof_only(before),
         proof_only(state),
@@ -757,11 +760,11 @@ inline fn Machine.remember_short(
         inner,
       )
     } else {
-      short.set_cell(@builder.pack_group(frame.mark, start))
+      short.set_cell(@builder.pack_group(frame.checkpoint, start))
     }
   }
 
-  short.nodes = proof_only(shifted(@builder.nodes_since(frame.mark), -start))
+  short.nodes = proof_only(shifted(@builder.nodes_since(frame.checkpoint), -start))
   proof found_is_true(self, input, state, frame, end, found, short.fact(start))
   proof fact_is_added(input, @memo.ledger.facts, @known, short.fact(start))
   @memo.put_short(offset, short, proof_only(@builder.draft.sheet.contents))
@@ -789,7 +792,7 @@ fn Machine.remember_long(
   if makes_node {
     _ = @seal(input)
     spec before = self
-    nodes = @builder.close(frame.mark, state.key, start, size)
+    nodes = @builder.close(frame.checkpoint, state.key, start, size)
     @note_node(
       proof_only(before),
       proof_only(state),
@@ -799,11 +802,11 @@ fn Machine.remember_long(
       inner,
     )
   } else {
-    nodes = @group(frame.mark, start, size, input)
+    nodes = @group(frame.checkpoint, start, size, input)
   }
 
   outcome = Outcome { is_match: true, size, examined: end.reach - start, nodes }
-  prove shifted(nodes_in(outcome.nodes), start) == @builder.nodes_since(frame.mark)
+  prove shifted(nodes_in(outcome.nodes), start) == @builder.nodes_since(frame.checkpoint)
   proof found_is_true(self, input, state, frame, end, found, outcome.fact(state.key, start))
   @remember(state.key, start, outcome, input)
 }
@@ -817,21 +820,29 @@ fn Machine.remember(edit self, key: u32, at: Int, take outcome: Outcome, input: 
   @memo.put(at, Entry { key, outcome, revision: @memo.revision })
 }
 
-// Returns the nodes since the mark, counted from `start`.
-fn Machine.group(edit self, mark: Mark, start: Int, size: Int, input: ProofOnly<Input>) -> Forest? {
-  proved require @is_sound(input) and mark.leads_to(@builder.mark) and end_by(mark.nodes(), start)
+// Returns the nodes since the checkpoint, counted from `start`.
+fn Machine.group(
+  edit self,
+  checkpoint: Checkpoint,
+  start: Int,
+  size: Int,
+  input: ProofOnly<Input>,
+) -> Forest? {
+  proved require @is_sound(input)
+    and checkpoint.leads_to(@builder.checkpoint)
+    and end_by(checkpoint.nodes(), start)
   claim @continues(old self, input) and @builder.nodes() == old @builder.nodes()
-  claim @builder.extends(mark, shifted(nodes_in(result), start))
+  claim @builder.extends(checkpoint, shifted(nodes_in(result), start))
 
-  if not @builder.has_nodes_since(mark) { return none }
+  if not @builder.has_nodes_since(checkpoint) { return none }
   _ = @seal(input)
-  @builder.close(mark, none, start, size)
+  @builder.close(checkpoint, none, start, size)
 }
 
 fn Machine.add_part(edit self, take nodes: Forest, forest_count: Int, input: ProofOnly<Input>) {
   proved require @is_sound(input) and has_all(@known, nodes.nodes())
   proved require end_by(@builder.nodes(), nodes.start)
-  claim @continues(old self, input) and @builder.extends(old @builder.mark, nodes.nodes())
+  claim @continues(old self, input) and @builder.extends(old @builder.checkpoint, nodes.nodes())
 
   _ = @seal(input)
   @builder.add_part(nodes, forest_count)
@@ -841,7 +852,7 @@ fn Machine.add_part(edit self, take nodes: Forest, forest_count: Int, input: Pro
 fn Machine.seal(edit self, input: ProofOnly<Input>) -> Frozen<Piece>? {
   proved require @is_sound(input)
   claim @continues(old self, input)
-    and @builder.extends(old @builder.mark, [])
+    and @builder.extends(old @builder.checkpoint, [])
     and @known == old @known
   claim (old @builder.pages).is_prefix_of(@builder.pages)
   claim if result is some(page) {
@@ -853,16 +864,16 @@ fn Machine.seal(edit self, input: ProofOnly<Input>) -> Frozen<Piece>? {
   page
 }
 
-inline fn Machine.join(edit self, mark: Mark, input: ProofOnly<Input>) {
+inline fn Machine.join(edit self, checkpoint: Checkpoint, input: ProofOnly<Input>) {
   proved require @is_sound(input)
-  claim @continues(old self, input) and @builder.extends(old @builder.mark, [])
+  claim @continues(old self, input) and @builder.extends(old @builder.checkpoint, [])
 
-  @builder.join(mark)
+  @builder.join(checkpoint)
 }
 
-inline fn Machine.rewind(edit self, mark: Mark, input: ProofOnly<Input>) {
-  proved require @is_sound(input) and mark.leads_to(@builder.mark)
-  claim @continues(old self, input) and @builder.extends(mark, [])
+inline fn Machine.rewind(edit self, checkpoint: Checkpoint, input: ProofOnly<Input>) {
+  proved require @is_sound(input) and checkpoint.leads_to(@builder.checkpoint)
+  claim @continues(old self, input) and @builder.extends(checkpoint, [])
 
-  @builder.rewind(mark)
+  @builder.rewind(checkpoint)
 }

@@ -1,7 +1,12 @@
 part of machine
 
-// Where a run has got to. `empty` is the builder's mark from before it began.
-spec data Course { empty: Mark, frames: List<Frame>, repetitions: List<Repetition>, now: Frame }
+// Where a run has got to. `empty` is the builder's checkpoint from before it began.
+spec data Course {
+  empty: Checkpoint,
+  frames: List<Frame>,
+  repetitions: List<Repetition>,
+  now: Frame,
+}
 
 spec fn state_at(input: Input, index: Int) -> State {
   input.automaton.states.get(index) else State { action: :advance }
@@ -47,7 +52,7 @@ spec fn Repetition.has_items(self, op: Int, input: Input) -> Bool {
 // Whether its next item begins at `now`.
 spec fn Repetition.is_at(self, now: Frame, op: Int, input: Input) -> Bool {
   @has_items(op, input)
-    and @stretch.mark.leads_to(now.mark)
+    and @stretch.checkpoint.leads_to(now.checkpoint)
     and now.point(input) == @stretch.entry(input).after(@items)
 }
 
@@ -74,7 +79,7 @@ spec fn Course.is_right(self, input: Input) -> Bool {
   match goal.action {
     :succeed | :give_up => {
       start = Point { at: 0, reach: 0, spans: [] }
-      @empty.leads_to(@now.mark)
+      @empty.leads_to(@now.checkpoint)
         and goal == finish_of(input, :step(0, :end(:succeed), :end(:give_up)), start)
     }
     :next_item | :end_repeat => {
@@ -82,7 +87,7 @@ spec fn Course.is_right(self, input: Input) -> Bool {
       stretch = repetition.stretch
       is_state(input, state_at(input, stretch.state), :repeat)
         and stretch.is_in(input)
-        and stretch.mark.leads_to(@now.mark)
+        and stretch.checkpoint.leads_to(@now.checkpoint)
         and repetition.has_items(state_at(input, stretch.state).op, input)
         and goal == stretch.body_goal(stretch.entry(input).after(repetition.items), input)
         and @before_repetition().is_right(input)
@@ -92,7 +97,7 @@ spec fn Course.is_right(self, input: Input) -> Bool {
       state = state_at(input, frame.state)
       (is_state(input, state, :call) or is_state(input, state, :attempt))
         and frame.is_in(input)
-        and frame.mark.leads_to(@now.mark)
+        and frame.checkpoint.leads_to(@now.checkpoint)
         and goal == frame.body_goal(frame.body_start(input), input)
         and @before_frame().is_right(input)
     }
@@ -127,7 +132,9 @@ proof fn state_is_wired(input: Input, course: Course) {
 }
 
 proof fn course_begins(input: Input, course: Course) {
-  require is_valid(input), course.empty.leads_to(course.now.mark), course.now.mark.nodes() == []
+  require is_valid(input),
+    course.empty.leads_to(course.now.checkpoint),
+    course.now.checkpoint.nodes() == []
   require course.now.state == input.automaton.start, course.now.cursor == Cursor { at: 0, reach: 0 }
   claim course.is_right(input)
 }
@@ -135,7 +142,8 @@ proof fn course_begins(input: Input, course: Course) {
 proof fn same_goal_keeps_course(input: Input, course: Course, now: Frame) {
   require course.is_right(input), now.goal(input) == course.now.goal(input)
   require now.is_past_its_nodes()
-  require course.now.mark.leads_to(now.mark) or identical(course.now.mark, now.mark)
+  require course.now.checkpoint.leads_to(now.checkpoint)
+    or identical(course.now.checkpoint, now.checkpoint)
   require now.state < input.automaton.states.size, 0 <= now.cursor.at <= input.text.size
   claim Course { ..course, now }.is_right(input)
 
@@ -150,7 +158,7 @@ proof fn move_keeps_course(input: Input, course: Course, move: Move, now: Frame)
   require is_valid(input),
     course.is_right(input),
     now.state == move.state,
-    identical(now.mark, start.mark)
+    identical(now.checkpoint, start.checkpoint)
   require automaton.glances.moves.get(class * automaton.states.size + start.state) == move
     or move == Move { action: state_at(input, start.state).action, state: start.state }
   require now.cursor.at == start.cursor.at + if move.action is :advance { 1 } else { 0 }
@@ -237,7 +245,7 @@ proof fn frame_begins(input: Input, course: Course, now: Frame) {
     state.action is :call | :attempt,
     course.now.is_in(input)
   require now.state == state.body,
-    course.now.mark.leads_to(now.mark),
+    course.now.checkpoint.leads_to(now.checkpoint),
     now.point(input) == course.now.body_start(input)
 
   require now.is_past_its_nodes()
@@ -260,7 +268,7 @@ proof fn frame_ends(input: Input, course: Course) {
     action is :accept | :reject | :commit | :backtrack | :forbid | :allow
 
   claim course.frames.size > 0 and course.before_frame().is_right(input)
-  claim frame.is_in(input) and frame.mark.leads_to(course.now.mark)
+  claim frame.is_in(input) and frame.checkpoint.leads_to(course.now.checkpoint)
   claim is_state(input, state, if action is :accept | :reject { Action.call } else { :attempt })
   claim found.is_match == (action is :accept | :commit | :allow)
   claim match action {
@@ -306,7 +314,7 @@ proof fn item_ends(input: Input, course: Course) {
   require is_valid(input), course.is_right(input), action is :next_item | :end_repeat
 
   claim course.before_repetition().is_right(input) and is_state(input, state, :repeat)
-  claim stretch.is_in(input) and stretch.mark.leads_to(course.now.mark)
+  claim stretch.is_in(input) and stretch.checkpoint.leads_to(course.now.checkpoint)
   claim course.repetitions.last() is some(repetition)
     and if action is :next_item {
       longer = repetition.with_item(input, state.op)
@@ -347,7 +355,7 @@ proof fn course_ends(input: Input, course: Course) {
 
   require is_valid(input), course.is_right(input), action is :succeed | :give_up
 
-  claim course.empty.leads_to(course.now.mark) and whole.is_match == (action is :succeed)
+  claim course.empty.leads_to(course.now.checkpoint) and whole.is_match == (action is :succeed)
   claim course.now.point(input)
     == Point { at: whole.size, reach: whole.examined, spans: whole.spans }
 

@@ -43,7 +43,7 @@ spec fn Frame.point(self, input: Input) -> Point {
   Point {
     at: @cursor.at,
     reach: max(@cursor.reach, @cursor.at),
-    spans: spans_of(input.names, @mark.nodes()),
+    spans: spans_of(input.names, @checkpoint.nodes()),
   }
 }
 
@@ -54,7 +54,7 @@ spec fn Frame.is_in(self, input: Input) -> Bool {
   0 <= @cursor.at <= input.text.size and @cursor.at <= @cursor.reach and @is_past_its_nodes()
 }
 
-spec fn Frame.is_past_its_nodes(self) -> Bool { end_by(@mark.nodes(), @cursor.at) }
+spec fn Frame.is_past_its_nodes(self) -> Bool { end_by(@checkpoint.nodes(), @cursor.at) }
 
 proof fn result_is_passed(input: Input, start: Frame, end: Frame, found: Meaning) {
   require start.is_past_its_nodes(), definition.holds_its_spans(found), found.size >= 0
@@ -64,7 +64,7 @@ proof fn result_is_passed(input: Input, start: Frame, end: Frame, found: Meaning
 }
 
 spec fn Frame.is_after(self, start: Frame, found: Meaning, input: Input) -> Bool {
-  start.mark.leads_to(@mark)
+  start.checkpoint.leads_to(@checkpoint)
     and @cursor.at <= @cursor.reach
     and @point(input) == start.point(input).after(found)
 }
@@ -73,18 +73,18 @@ spec fn Frame.is_after(self, start: Frame, found: Meaning, input: Input) -> Bool
 spec fn Frame.skips_from(self, start: Frame, op: Int, input: Input) -> Bool {
   @state == start.state
     and @is_in(input)
-    and (start.mark.leads_to(@mark) or identical(start.mark, @mark))
+    and (start.checkpoint.leads_to(@checkpoint) or identical(start.checkpoint, @checkpoint))
     and @point(input).after(input.meaning(op, @cursor.at))
       == start.point(input).after(input.meaning(op, start.cursor.at))
 }
 
 // Whether `found` is all that has been consumed, examined and built since a frame.
 spec fn Machine.has_found(self, found: Meaning, frame: Frame, end: Cursor, input: Input) -> Bool {
-  frame.mark.leads_to(@builder.mark)
+  frame.checkpoint.leads_to(@builder.checkpoint)
     and end.at == frame.cursor.at + found.size
     and end.reach == frame.cursor.at + found.examined
     and spans_of(input.names, @builder.nodes())
-      == spans_of(input.names, frame.mark.nodes()) + moved(found.spans, frame.cursor.at)
+      == spans_of(input.names, frame.checkpoint.nodes()) + moved(found.spans, frame.cursor.at)
 }
 
 // A reused result's nodes are the very ones that it had, with their ids, at its position.
@@ -96,7 +96,7 @@ spec fn Machine.has_reused(
   end: Cursor,
   input: Input,
 ) -> Bool {
-  @builder.extends(earlier.builder.mark, shifted(fact.nodes, start.at))
+  @builder.extends(earlier.builder.checkpoint, shifted(fact.nodes, start.at))
     and @frame(0, end).is_after(earlier.frame(0, start), input.meaning_of(fact), input)
 }
 
@@ -129,7 +129,7 @@ inline fn Machine.note_node(
   input: ProofOnly<Input>,
   inner: ProofOnly<Meaning>,
 ) {
-  spec inside = earlier.builder.nodes_since(frame.mark)
+  spec inside = earlier.builder.nodes_since(frame.checkpoint)
   spec node = (old @builder).newest(state.key, frame.cursor.at, inner.size, inside)
 
   proved require earlier.is_sound(input) and earlier.has_found(inner, frame, end, input)
@@ -139,15 +139,15 @@ inline fn Machine.note_node(
     and @builder.has_cells_of(earlier.builder)
   proved require identical(@builder.names, earlier.builder.names)
     and @builder.last_id == earlier.builder.last_id + 1
-  proved require @builder.extends(frame.mark, [node] + inside)
+  proved require @builder.extends(frame.checkpoint, [node] + inside)
   claim @continues(earlier, input) and @has_found(inner.in_node(state.op), frame, end, input)
   claim identical(@memo, old @memo) and identical(@builder, old @builder)
 
   proof {
     state_has_op(input, state, :call)
     node_is_added(input, @memo.ledger.facts, @known, node)
-    prove earlier.builder.nodes() == frame.mark.nodes() + inside
-    node_is_wrapped(input.names, frame.mark.nodes(), node, inside, inner, state.op)
+    prove earlier.builder.nodes() == frame.checkpoint.nodes() + inside
+    node_is_wrapped(input.names, frame.checkpoint.nodes(), node, inside, inner, state.op)
   }
 
   @known = proof_only(@known + [node])
@@ -185,7 +185,7 @@ proof fn found_is_true(
   found: Meaning,
   fact: Fact,
 ) {
-  spec inside = machine.builder.nodes_since(frame.mark)
+  spec inside = machine.builder.nodes_since(frame.checkpoint)
 
   require has_all(machine.known, machine.builder.nodes()),
     machine.has_found(found, frame, end, input)
@@ -202,7 +202,7 @@ proof fn found_is_true(
 
   claim input.bears_out(fact, machine.known)
 
-  spans_since(input.names, frame.mark.nodes(), inside, found.spans, frame.cursor.at)
+  spans_since(input.names, frame.checkpoint.nodes(), inside, found.spans, frame.cursor.at)
 }
 
 proof fn stretch_is_skipped(input: Input, op: Int, start: Frame, end: Frame, items: Meaning) {
