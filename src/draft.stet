@@ -111,8 +111,8 @@ pub inline fn Draft.add_node(
   claim @trail.adds_outer(earlier, start)
   claim @has_grown_from(old self) and @sheet.has_contents(result, start, nodes)
 
-  @settle(earlier)
-  spec settled = self
+  @pin_thread(earlier)
+  spec pinned = self
   proof if cell.rule == own_page {
     thread_stays(old @sheet.steps, @sheet.steps, cell.id, cell.node_count)
   }
@@ -134,11 +134,11 @@ pub inline fn Draft.add_node(
   proof {
     outers_end_by(earlier.outers, start)
     if tail != slot {
-      thread_stays(settled.sheet.steps, @sheet.steps, next, nodes.size - own.size)
+      thread_stays(pinned.sheet.steps, @sheet.steps, next, nodes.size - own.size)
     }
 
-    new_cell_is_right(settled.sheet, step, nodes)
-    trail_stays(settled.slots, settled.sheet.steps, settled.trail, earlier, @slots, @sheet.steps)
+    new_cell_is_right(pinned.sheet, step, nodes)
+    trail_stays(pinned.slots, pinned.sheet.steps, pinned.trail, earlier, @slots, @sheet.steps)
   }
 
   slot
@@ -160,8 +160,8 @@ pub inline fn Draft.add_group(
   claim earlier.leads_to(@trail) and @trail.outers == old @trail.outers
   claim @has_grown_from(old self) and @sheet.has_contents(result, start, nodes)
 
-  @settle(earlier)
-  spec settled = self
+  @pin_thread(earlier)
+  spec pinned = self
   first = @slots[before].next
   if @slots[first].cell.node_count == node_count and @slots[first].start == start { return first }
 
@@ -170,8 +170,8 @@ pub inline fn Draft.add_group(
 
   spec step = Step { cell, start, own: nodes, next: 0 }
   @sheet = proof_only(@sheet.with_cell(step, nodes))
-  proof new_cell_is_right(settled.sheet, step, nodes)
-  proof trail_stays(settled.slots, settled.sheet.steps, @trail, @trail, @slots, @sheet.steps)
+  proof new_cell_is_right(pinned.sheet, step, nodes)
+  proof trail_stays(pinned.slots, pinned.sheet.steps, @trail, @trail, @slots, @sheet.steps)
   u16(@slots.size - 1)
 }
 

@@ -34,7 +34,7 @@ pub type Memo {
   // The block that `seek` went to is moved out of the list, so that it's quicker to reach.
   pub readonly block: Block = Block.new(),
   blocks: Blocks,
-  extents: Layout,
+  layout: Layout,
   pub readonly block_size: BlockSize,
   pub readonly levels: LevelKeys,
   key_sets: KeySets = KeySets.new(),
@@ -45,7 +45,7 @@ pub type Memo {
   draft_users: List<Int> = [],  // The blocks with results whose nodes are in the builder's draft.
   pub readonly ledger: ProofOnly<Ledger> = proof_only(Ledger { facts: [], pages: [], draft: [] }),
 }
-  claim @current.index < @blocks.count() == @extents.count
+  claim @current.index < @blocks.count() == @layout.count
 
 // Whether every result that it has is in its ledger, at the right position. So none has outlived an
 // edit to what it examined.
@@ -70,7 +70,7 @@ pub fn Memo.new(text_size: Int, block_size: BlockSize, levels: LevelKeys) -> Mem
   prove start_of(extents, extents.size) == text_size + 1
   Memo {
     blocks: Blocks.new(extents.map(_ => Block.new())),
-    extents: Layout.new(extents),
+    layout: Layout.new(extents),
     block_size,
     levels,
     text_size,
@@ -101,7 +101,7 @@ pub inline fn Memo.seek(edit self, at: Int) -> Int {
   claim @is_like(old self)
   claim result == at - @scope().start and @text_size == old @text_size and @has_drafts_of(old self)
   claim if at <= @text_size { 0 <= result < @size_at(@current.index) }
-  claim identical(@extents, old @extents)
+  claim identical(@layout, old @layout)
 
   offset = at - @current.start
   if 0 <= offset < @block.marks.size { offset } else { @enter_block_at(at) }
@@ -116,9 +116,9 @@ fn Memo.enter_block_at(edit self, at: Int) -> Int {
   claim @is_like(old self)
   claim result == at - @scope().start and @text_size == old @text_size and @has_drafts_of(old self)
   claim if at <= @text_size { 0 <= result < @size_at(@current.index) }
-  claim identical(@extents, old @extents)
+  claim identical(@layout, old @layout)
 
-  @enter(@extents.block_at(at))
+  @enter(@layout.block_at(at))
   at - @current.start
 }
 
@@ -126,7 +126,7 @@ fn Memo.enter(edit self, target: BlockStart) {
   proved require @has_sound_blocks()
   proved require if target.index < @blocks.count() { target.start == @start_at(target.index) }
   claim @is_like(old self) and @current == target and @has_drafts_of(old self)
-  claim @text_size == old @text_size and identical(@extents, old @extents)
+  claim @text_size == old @text_size and identical(@layout, old @layout)
 
   index = target.index
   size = @size_of(index)
@@ -153,13 +153,13 @@ fn Memo.seek_block(edit self, at: Int) -> BlockStart {
   claim @is_like(old self)
   claim result == @current and result.start == @start_at(result.index) and @has_drafts_of(old self)
   claim if at <= @text_size { result.start <= at < result.start + @size_at(result.index) }
-  claim @text_size == old @text_size and identical(@extents, old @extents)
+  claim @text_size == old @text_size and identical(@layout, old @layout)
 
   _ = @seek(at)
   @current
 }
 
-fn Memo.size_of(self, index: Int) -> Int { @extents.get(index).size }
+fn Memo.size_of(self, index: Int) -> Int { @layout.get(index).size }
 
 pub inline fn Memo.marks_at(edit self, at: Int) -> u32 {
   proved require @is_sound()
@@ -232,12 +232,12 @@ fn Memo.store(edit self, at: Int, take entry: Entry) {
 
   entry.offset = @seek(at)
   spec before = self
-  extent = @extents.get(@current.index)
+  extent = @layout.get(@current.index)
   reach = entry.offset + entry.outcome.examined
   if reach > extent.reach {
     longer = Extent { ..extent, reach }
-    proof starts_after_set(@extents.blocks(), @current.index, longer)
-    @extents.set(@current.index, longer)
+    proof starts_after_set(@layout.blocks(), @current.index, longer)
+    @layout.set(@current.index, longer)
   }
 
   @block.add_entry(entry, proof_only(before.scope()))
@@ -403,9 +403,9 @@ fn Memo.apply(edit self, splice: Splice, barrier: Size = 0) {
   last = @seek_block(max(splice.end, min(enough, @text_size)))
   end = last.start + @size_of(last.index) + splice.shift()
   proof {
-    next_start(@extents.blocks(), last.index)
-    starts_rise(@extents.blocks(), last.index + 1, @blocks.count())
-    if last.index < first.index { starts_rise(@extents.blocks(), last.index + 1, first.index) }
+    next_start(@layout.blocks(), last.index)
+    starts_rise(@layout.blocks(), last.index + 1, @blocks.count())
+    if last.index < first.index { starts_rise(@layout.blocks(), last.index + 1, first.index) }
   }
 
   if not splice.is_idle() {
@@ -431,13 +431,13 @@ fn Memo.discard_entries_reaching(edit self, splice: Splice, edited: BlockStart) 
   loop {
     invariant @is_like(old self) and @has_layout_of(old self)
 
-    BlockStart { index, start } = @extents.first_reaching(splice.start)
+    BlockStart { index, start } = @layout.first_reaching(splice.start)
     if index == edited.index { break }
 
     spec before = self
     proof {
       block_is_sound(self, index)
-      starts_rise(@extents.blocks(), index + 1, edited.index)
+      starts_rise(@layout.blocks(), index + 1, edited.index)
     }
 
     scope: ProofOnly<Scope> = proof_only(@scope_at(index))
@@ -462,7 +462,7 @@ fn Memo.discard_shorts_reaching(edit self, at: Size, edited: BlockStart, barrier
 
   earliest = max(at - max_examined + 1, if barrier <= at { barrier } else { 0 })
   var index = edited.index + 1, end = edited.start + @size_of(edited.index)
-  proof next_start(@extents.blocks(), edited.index)
+  proof next_start(@layout.blocks(), edited.index)
   while end > earliest {
     invariant @is_like(old self) and @has_layout_of(old self) and @entries_end_by(at, edited.index)
     invariant 0 <= index <= edited.index + 1
@@ -473,7 +473,7 @@ fn Memo.discard_shorts_reaching(edit self, at: Size, edited: BlockStart, barrier
     end -= @size_of(index)
     spec before = self
     proof block_is_sound(self, index)
-    proof next_start(@extents.blocks(), index)
+    proof next_start(@layout.blocks(), index)
     scope: ProofOnly<Scope> = proof_only(@scope_at(index))
     @result_count -= @nth(index).discard_shorts_reaching(earliest - end, at - end, @levels, scope)
     proof early_shorts_end(@block_at(index), scope, barrier, earliest - end, at - end)
@@ -484,7 +484,7 @@ fn Memo.discard_shorts_reaching(edit self, at: Size, edited: BlockStart, barrier
     @block_at(earlier).shorts_end_by(0, at - @start_at(earlier))
   } by {
     block_is_sound(self, earlier)
-    starts_rise(@extents.blocks(), earlier + 1, index)
+    starts_rise(@layout.blocks(), earlier + 1, index)
     early_shorts_end(
       @block_at(earlier),
       @scope_at(earlier),
@@ -523,9 +523,9 @@ fn Memo.edit_blocks(edit self, splice: Splice, first: BlockStart, last_index: Si
     own = Splice { ..rest, end: min(rest.end, @size_of(index)) }
     proof {
       block_is_sound(old self, index)
-      next_start((old self).extents.blocks(), first.index)
+      next_start((old self).layout.blocks(), first.index)
 
-      next_start((old self).extents.blocks(), index)
+      next_start((old self).layout.blocks(), index)
       edit_reaches(self, old self, splice, index)
     }
 
@@ -557,8 +557,7 @@ fn Memo.edit_block(
     .is_in(Scope { ledger: scope.ledger.after(whole), start: start_after(whole, scope.start) })
   claim @block_at(index).pages.draft_number == (old self).block_at(index).pages.draft_number
   claim @size_at(index) == (old self).size_at(index) + own.shift()
-  claim @extents.blocks()
-    == (old self).extents.blocks().with_item_at(index, @extents.blocks()[index])
+  claim @layout.blocks() == (old self).layout.blocks().with_item_at(index, @layout.blocks()[index])
 
   size = @size_of(index)
   @nth(index).enter(@revision, size, 0)
@@ -567,14 +566,13 @@ fn Memo.edit_block(
 }
 
 fn Memo.measure(edit self, index: Size, size: Size) {
-  claim identical(self, Memo { ..old self, extents: @extents }) and index < @blocks.count()
-  claim @extents.blocks()
-    == (old self).extents.blocks().with_item_at(index, @extents.blocks()[index])
-  claim @size_at(index) == size and @block_at(index).entries_end_by(@extents.blocks()[index].reach)
+  claim identical(self, Memo { ..old self, layout: @layout }) and index < @blocks.count()
+  claim @layout.blocks() == (old self).layout.blocks().with_item_at(index, @layout.blocks()[index])
+  claim @size_at(index) == size and @block_at(index).entries_end_by(@layout.blocks()[index].reach)
   claim if size == (old self).size_at(index) { @has_layout_of(old self) }
 
   extent = Extent { size, reach: @nth(index).entries.reach() }
-  @extents.set(index, extent)
+  @layout.set(index, extent)
 }
 
 // Moves the results of the blocks from `first` up to `end_index` into new ones.
@@ -594,7 +592,7 @@ fn Memo.redivide(edit self, first: BlockStart, end_index: Size, new_extents: [Ex
       and start == (old self).start_at(first.index + index)
 
     proof block_is_sound(old self, first.index + index)
-    proof next_start((old self).extents.blocks(), first.index + index)
+    proof next_start((old self).layout.blocks(), first.index + index)
     @adopt_results(block, start)
     @adopt_misses(block, start)
     if not block.settled.is_unused() { @adopt_sets(block, start) }
@@ -615,7 +613,7 @@ fn Memo.replace_blocks(edit self, end_index: Size, new_extents: [Extent]) -> Lis
   index = @current.index
   @blocks.nth(index) = replace(edit @block, Block.new())
   old_blocks = @blocks.replace(index, end_index, new_extents.map(_ => Block.new()))
-  @extents.replace(index, end_index, new_extents)
+  @layout.replace(index, end_index, new_extents)
   proof division_is_sound(old self, self, end_index, new_extents)
   old_blocks
 }

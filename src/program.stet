@@ -74,7 +74,7 @@ fn rank_ops(ops: [Op]) -> List<Progress> fails Endless {
   var is_entered = List.filled(ops.size, false), rank: Size = 0
   while pending.pop() is some(op) {
     invariant every index in 0..ops.size {
-      if found[index] is some(own) { own.rank < rank and is_settled(ops[index], own, found) }
+      if found[index] is some(own) { own.rank < rank and is_finished(ops[index], own, found) }
     }
 
     if found[op] is not none { continue }

@@ -110,7 +110,7 @@ pub proof fn cell_is_right(sheet: Sheet, index: Int) {
   claim sheet.is_right_at(index)
 }
 
-// Whether `later` only adds cells, and settles what comes after some.
+// Whether `later` only adds cells, and pins down what comes after some.
 pub spec fn grows_into(steps: [Step], later: [Step]) -> Bool {
   steps.size <= later.size and every index in 0..steps.size {
     later[index] == Step { ..steps[index], next: later[index].next }

@@ -96,7 +96,7 @@ proof fn trail_stays(
 }
 
 // Notes that the thread since `earlier` is in a result now, so it can't be cut any more.
-inline fn Draft.settle(edit self, earlier: ProofOnly<Trail>) {
+inline fn Draft.pin_thread(edit self, earlier: ProofOnly<Trail>) {
   spec nodes = (old @trail).nodes_since(earlier)
 
   proved require earlier.leads_to(@trail)
@@ -110,7 +110,7 @@ inline fn Draft.settle(edit self, earlier: ProofOnly<Trail>) {
   }
 
   spec trail = @trail
-  spec steps = settled_steps(@slots, @sheet.steps, earlier.tail(), trail.tail())
+  spec steps = pinned_steps(@slots, @sheet.steps, earlier.tail(), trail.tail())
   spec open = if earlier.tail() == trail.tail() {
     earlier.open
   } else {
@@ -137,7 +137,7 @@ inline fn Draft.settle(edit self, earlier: ProofOnly<Trail>) {
   @trail = proof_only(Trail { ..trail, open })
 }
 
-spec fn settled_steps(slots: [Slot], steps: [Step], before: Int, tail: Int) -> [Step] {
+spec fn pinned_steps(slots: [Slot], steps: [Step], before: Int, tail: Int) -> [Step] {
   range_list(0, steps.size).map(index => {
     if before < index < min(tail, slots.size) {
       Step { ..steps[index], next: slots[index].next }

@@ -4,9 +4,9 @@ spec fn Memo.block_at(self, index: Int) -> Block {
   if index != @current.index and 0 <= index < @blocks.count() { @blocks.nth(index) } else { @block }
 }
 
-spec fn Memo.start_at(self, index: Int) -> Int { start_of(@extents.blocks(), index) }
+spec fn Memo.start_at(self, index: Int) -> Int { start_of(@layout.blocks(), index) }
 
-spec fn Memo.size_at(self, index: Int) -> Int { @extents.blocks().get(index)?.size else 0 }
+spec fn Memo.size_at(self, index: Int) -> Int { @layout.blocks().get(index)?.size else 0 }
 
 spec fn Memo.scope_at(self, index: Int) -> Scope {
   Scope { ledger: @ledger, start: @start_at(index) }
@@ -14,7 +14,7 @@ spec fn Memo.scope_at(self, index: Int) -> Scope {
 
 // Whether a block has its extent's size, unless it has yet to be entered, and is within its reach.
 spec fn Memo.fits_at(self, index: Int) -> Bool {
-  extent = @extents.blocks().get(index) else return false
+  extent = @layout.blocks().get(index) else return false
   block = @block_at(index)
   block.marks.size <= extent.size and block.entries_end_by(extent.reach)
 }
@@ -67,7 +67,7 @@ spec fn Memo.differs_at_most_at(self, changed: Int, earlier: Memo) -> Bool {
     and every index in 0..@blocks.count() {
       if index != changed {
         identical(@block_at(index), earlier.block_at(index))
-          and @extents.blocks()[index] == earlier.extents.blocks()[index]
+          and @layout.blocks()[index] == earlier.layout.blocks()[index]
       }
     }
 }
@@ -121,7 +121,7 @@ spec fn Memo.is_edited_up_to(self, end: Int, earlier: Memo, splice: Splice) -> B
     })
     and every index in end..@blocks.count() {
       identical(@block_at(index), earlier.block_at(index))
-        and @extents.blocks()[index] == earlier.extents.blocks()[index]
+        and @layout.blocks()[index] == earlier.layout.blocks()[index]
     }
 }
 
@@ -164,12 +164,12 @@ proof fn edit_goes_on(
 
   require later.block_at(index).pages.draft_number == memo.block_at(index).pages.draft_number
   require later.size_at(index) == memo.size_at(index) + own.new_end - own.end
-  require later.extents.blocks()
-    == memo.extents.blocks().with_item_at(index, later.extents.blocks()[index])
+  require later.layout.blocks()
+    == memo.layout.blocks().with_item_at(index, later.layout.blocks()[index])
   claim later.is_edited_up_to(index + 1, original, splice)
 
-  starts_after_set(memo.extents.blocks(), index, later.extents.blocks()[index])
-  next_start(original.extents.blocks(), index)
+  starts_after_set(memo.layout.blocks(), index, later.layout.blocks()[index])
+  next_start(original.layout.blocks(), index)
 }
 
 proof fn edit_ends(
@@ -199,7 +199,7 @@ proof fn edit_ends(
   claim later.has_sound_blocks() and later.start_at(first.index) == first.start
   claim later.start_at(end) == original.start_at(end) + shift
 
-  blocks = original.extents.blocks()
+  blocks = original.layout.blocks()
   next_start(blocks, first.index)
   starts_rise(blocks, first.index + 1, end)
   prove every index in 0..later.blocks.count() { later.is_sound_at(index) } by {
@@ -213,11 +213,11 @@ proof fn edit_ends(
 
 proof fn division_is_sound(memo: Memo, later: Memo, end: Int, middle: [Extent]) {
   spec first = memo.current.index
-  spec blocks = memo.extents.blocks()
+  spec blocks = memo.layout.blocks()
 
   require memo.is_sound(), memo.draft_users.size == 0, first < end <= blocks.size
   require middle.sum(block => block.size) == memo.start_at(end) - memo.current.start
-  require later.extents.blocks() == blocks[..first] + middle + blocks[end..]
+  require later.layout.blocks() == blocks[..first] + middle + blocks[end..]
   require later.current == memo.current
     and later.text_size == memo.text_size
     and later.ledger == memo.ledger

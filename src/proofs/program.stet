@@ -1,7 +1,7 @@
 part of program
 
 // What the search knows of an operation that it has finished.
-spec fn is_settled(op: Op, own: Progress, found: [Progress?]) -> Bool {
+spec fn is_finished(op: Op, own: Progress, found: [Progress?]) -> Bool {
   match op {
     :literal(text) => own.can_be_empty or text.size > 0
     :char_in(_) => true
