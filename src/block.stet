@@ -13,7 +13,7 @@ import ./misses { Miss, Misses }
 import ./outcome { Outcome }
 import ./pages { Pages, no_page }
 import ./settled { KeySets, Settled, empty_set }
-import ./shorts { Short, Shorts, max_examined, mismatch }
+import ./shorts { Short, Shorts, max_examined }
 import ./splice { Splice }
 
 // A parse only indexes a block's entries once it has searched them this often. Most blocks are just
@@ -259,8 +259,7 @@ pub fn Block.outcome_of(self, short: Short, ledger: ProofOnly<Ledger>) -> Outcom
     )
   }
 
-  is_match = short.size != mismatch
-  Outcome { is_match, size: if is_match { short.size } else { 0 }, examined: short.examined, nodes }
+  Outcome { is_match: short.is_match(), size: short.consumed(), examined: short.examined, nodes }
 }
 
 pub fn Block.entry(edit self, key: u32, offset: Int) -> Entry? {

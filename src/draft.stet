@@ -10,6 +10,7 @@ import ./name { Name }
 import ./sheet as sheets {
   Sheet, Step, Thread, cell_is_right, follow, sheet_stays_right, thread_stays, threads_join,
 }
+import ./shorts { max_cells }
 import ./stored { Stored, end_by, shifted }
 
 // A forest is only packed if it lies within this many cells, so that its steps fit their field.
@@ -18,9 +19,6 @@ const max_span = 127
 // A page keeps alive all that it links to, even from cells that nothing uses any more. Without this
 // limit, one could hold on to a page from every keystroke that was ever made.
 const max_link_depth = 8
-
-// A short result has 13 bits for a cell's number.
-const max_cells = 8192
 
 // A cell, its position in the text, the one after it, and the last of those inside it.
 data Slot { cell: Cell, start: Int = 0, next: u16 = 0, last: u16 = 0 }

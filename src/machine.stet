@@ -22,7 +22,7 @@ import ./pages { no_page }
 import ./passes { Passes }
 import ./plan { Finish, Plan, Point, Trial, acts_alike, finish, point_moves_twice }
 import ./program { Op, Program }
-import ./shorts { Short, key_count, max_examined, mismatch }
+import ./shorts { Short, key_count, max_examined }
 import ./stored { Stored, end_by, shifted }
 import ./stretches
 import ./terminals
@@ -549,7 +549,7 @@ inline fn Machine.recall(
     proof short_is_in(block, slot, offset, short, @memo.scope())
     @reused += Int(block.is_kept(slot) and @counts_use(state.key, short.page != no_page))
     @reuse_short(short, edit cursor, input)
-    return short.size != mismatch
+    return short.is_match()
   }
 
   if block.misses.find(state.key, offset) is some(miss) {
@@ -604,7 +604,7 @@ inline fn Machine.reuse_short(
   if short.page != no_page { @reuse_packed(short, cursor.at, input) }
   proof spans_split(input.names, (old self).builder.nodes(), shifted(short.nodes, cursor.at))
   cursor.reach = max(cursor.reach, cursor.at + short.examined)
-  if short.size != mismatch { cursor.at += short.size }
+  cursor.at += short.consumed()
 }
 
 fn Machine.reuse_packed(edit self, short: Short, start: Int, input: ProofOnly<Input>) {
@@ -703,7 +703,7 @@ inline fn Machine.reject(
     )
     @memo.put_miss(offset, rule.key, u8(examined))
   } else if @is_short(rule.key, examined) {
-    short = Short.new(rule.key, mismatch, u8(examined))
+    short = Short.mismatched(rule.key, u8(examined))
     proof fact_is_added(input, @memo.ledger.facts, @known, short.fact(frame.cursor.at))
     @memo.put_short(offset, short, proof_only(@builder.draft.sheet.contents))
   } else {

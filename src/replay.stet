@@ -12,7 +12,6 @@ import ./memo { Memo }
 import ./misses { mismatch_fact }
 import ./notes { Goal, Notes }
 import ./program { Program }
-import ./shorts { mismatch }
 import ./stored { Stored }
 import ./terminals
 import ./traits { fixed_holds }
@@ -287,8 +286,7 @@ fn Replay.recall(self, op: Size, at: Size, edit memo: Memo) -> Gist {
   if memo.block.shorts.find(key, offset) is some(slot) {
     short = memo.block.shorts.slots[slot]
     proof fact_is_true(@input, memo.ledger, @known, short.fact(at))
-    is_match = short.size != mismatch
-    return Gist { is_match, size: if is_match { short.size } else { 0 }, examined: short.examined }
+    return Gist { is_match: short.is_match(), size: short.consumed(), examined: short.examined }
   }
 
   if memo.block.misses.find(key, offset) is some(miss) {

@@ -10,11 +10,13 @@ import ./splice { Splice }
 import ./stored { Stored }
 
 pub const max_examined = 254
-pub const mismatch = 255  // This stands in for a size.
-pub const key_count = 256 * key_bands
+const mismatch = 255  // This stands in for a size.
 
-// A cell's number leaves three of its 16 bits to spare, which say which 256 keys a key is among.
+// A short result has 16 bits for both its cell's number and its band, which says which 256 keys its
+// key is among. So more keys would mean fewer cells in a page.
 const key_bands = 8
+pub const key_count = 256 * key_bands
+pub const max_cells = (1 << 16) / key_bands
 
 // A result's nodes are at a cell of a page. The results at one offset are in a chain, and those
 // that examined the most come first.
@@ -37,6 +39,19 @@ pub inline fn Short.new(key: u32, size: u8, examined: u8) -> Short {
   Short { low_key: u8(key % 256), size, examined, cell_and_band: u16(key / 256) }
 }
 
+pub inline fn Short.mismatched(key: u32, examined: u8) -> Short {
+  claim result.key() == key and not result.is_match() and result.examined == examined
+  claim result.page == no_page and result.nodes == []
+
+  Short.new(key, mismatch, examined)
+}
+
+pub inline fn Short.is_match(self) -> Bool { @size != mismatch }
+
+pub inline fn Short.consumed(self) -> u8 {
+  if @is_match() { @size } else { 0 }
+}
+
 pub inline fn Short.key(self) -> u16 { @cell_and_band % key_bands * 256 + @low_key }
 
 pub inline fn Short.cell(self) -> u16 { @cell_and_band / key_bands }
@@ -49,12 +64,11 @@ pub inline fn Short.set_cell(edit self, cell: u16) {
 }
 
 pub spec fn Short.fact(self, at: Int) -> Fact {
-  is_match = @size != mismatch
   Fact {
     key: @key(),
     at,
-    is_match,
-    size: if is_match { @size } else { 0 },
+    is_match: @is_match(),
+    size: @consumed(),
     examined: @examined,
     nodes: @nodes,
   }
