@@ -5,7 +5,7 @@ part proofs/automaton
 
 import ./forest { Names }
 import ./glance { Glances }
-import ./marks { LevelKeys, mark_of, shared_mark }
+import ./marks { LevelKeys, mark_of, max_narrow_keys }
 import ./name { Name }
 import ./plan { Plan, Trial, acts_alike, acts_as, goes_back, point_moves_twice }
 import ./program { Op, Program }
@@ -52,6 +52,7 @@ pub data Automaton {
   start: u32,
   names: Names,
   levels: LevelKeys,
+  is_wide: Bool,
   glances: Glances,
   op_keys: List<u32>,
   fixed_results: List<Bool?>,
@@ -101,28 +102,23 @@ pub fn Automaton.new(program: Program, names: [Name]) -> Automaton {
   start = compiler.add_op(0, compiler.ending(:succeed, :give_up))
   compiler.add_bodies()
 
+  is_wide = names.size + ranked_levels.size > max_narrow_keys
+
   // A rule that examines nothing isn't remembered.
-  levels = LevelKeys.new(names.size, ranked_levels.size)
   own_marks = List.filled_by(keys.size, op => {
-    if compiler.traits[op].fixed_result is not none { return 0 }
-    if levels.is_wide() { shared_mark } else { mark_of(keys[op]) }
+    if compiler.traits[op].fixed_result is none { mark_of(keys[op]) } else { 0 }
   })
 
   Automaton {
     glances: Glances.new(
-      program,
-      ranked,
-      own_marks,
-      levels.is_wide(),
-      names.size,
-      compiler.states,
-      compiler.plans,
+      program, ranked, own_marks, is_wide, names.size, compiler.states, compiler.plans,
       compiler.ops,
     ),
     states: compiler.states,
     start,
     names: Frozen.of(ranked_rules.map(op => names[op])),
-    levels,
+    levels: LevelKeys.new(names.size, ranked_levels.size),
+    is_wide,
     op_keys: compiler.keys,
     fixed_results: compiler.traits.map(own => own.fixed_result),
     plans: compiler.plans,

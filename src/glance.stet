@@ -14,8 +14,8 @@ import ./traits { fixed_holds, is_fixed }
 // How an operation ends, if it examines at most one character and makes no node.
 pub type Verdict = unknown | mismatch | empty | one_byte
 
-// `marks` has every rule that it runs, and `uses` counts its own calls of them. In a wide grammar,
-// the shared mark just shows that it runs some.
+// `marks` has the mark of every rule that it runs. `uses` counts its own calls of them, unless the
+// grammar is wide.
 data Glance { verdict: Verdict = :unknown, marks: u32 = 0, uses: Size = 0 }
 
 // What to do instead of a state's own action. An `advance` has the state that comes after it.

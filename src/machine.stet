@@ -126,7 +126,7 @@ pub fn Machine.run(
     class = glances.class_at(text, cursor.at)
     var move = moves[Int(class) * state_count + current]
     if move.marks != 0 {
-      if move.marks == shared_mark {
+      if @memo.is_wide {
         @reused += @memo.settle(cursor.at, current, class, program, automaton)
       } else if not @memo.put_marks(cursor.at, move.marks, move.uses, edit @reused) {
         move = Move { action: states[current].action, state: current }
@@ -713,7 +713,7 @@ inline fn Machine.reject(
 
 // Whether a rule's mismatch joins those of others, in the block that the memo is at.
 inline fn Machine.is_crowded(self, rule: State, offset: Int) -> Bool {
-  if not @memo.levels.is_wide() or @memo.levels.has(rule.key) { return false }
+  if not @memo.is_wide or @memo.levels.has(rule.key) { return false }
   known = @memo.block.marks[offset]
   known & rule.mark != 0 or known.count_ones() >= few_results
 }

@@ -9,7 +9,7 @@ pub const shared_mark: u32 = 1 << own_mark_count
 
 // A grammar with more keys than this is wide. Its settled results are kept as settled.stet says,
 // and a mark never stands alone. With only a few keys that share a mark, that wouldn't pay.
-const max_narrow_keys = 40
+pub const max_narrow_keys = 40
 
 pub fn mark_of(key: u32) -> u32 { 1 << min(key, own_mark_count) }
 
@@ -25,8 +25,6 @@ pub fn LevelKeys.new(rule_count: Size, level_count: Size) -> LevelKeys {
   first = u32(rule_count)
   LevelKeys { first, end: u32(rule_count + level_count), rule_marks: mark_of(first) - 1 }
 }
-
-pub fn LevelKeys.is_wide(self) -> Bool { @end > max_narrow_keys }
 
 pub inline fn LevelKeys.has(self, key: u32) -> Bool { @first <= key < @end }
 

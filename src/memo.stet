@@ -37,6 +37,7 @@ pub type Memo {
   layout: Layout,
   pub readonly block_size: BlockSize,
   pub readonly levels: LevelKeys,
+  pub readonly is_wide: Bool,
   key_sets: KeySets = KeySets.new(),
   pub readonly text_size: Int,
   pub readonly result_count: Int = 0,  // This leaves out shortcuts, and the results of levels.
@@ -63,7 +64,12 @@ pub spec fn Memo.scope(self) -> Scope { Scope { ledger: @ledger, start: @current
 // Whether it's sound, and has only changed in ways that its ledger doesn't show.
 pub spec fn Memo.is_like(self, earlier: Memo) -> Bool { @is_sound() and @ledger == earlier.ledger }
 
-pub fn Memo.new(text_size: Int, block_size: BlockSize, levels: LevelKeys) -> Memo {
+pub fn Memo.new(
+  text_size: Int,
+  block_size: BlockSize,
+  levels: LevelKeys,
+  is_wide: Bool = false,
+) -> Memo {
   claim result.is_sound() and result.ledger == Ledger { facts: [], pages: [], draft: [] }
 
   extents = divide(text_size, true, block_size)
@@ -73,6 +79,7 @@ pub fn Memo.new(text_size: Int, block_size: BlockSize, levels: LevelKeys) -> Mem
     layout: Layout.new(extents),
     block_size,
     levels,
+    is_wide,
     text_size,
   }
 }

@@ -74,7 +74,7 @@ pub fn parse_in_blocks(grammar: Grammar, take text: Text, block_size: BlockSize)
   claim result.text == text and identical(result.grammar, grammar)
 
   var machine = Machine {
-    memo: Memo.new(text.size, block_size, grammar.automaton.levels),
+    memo: Memo.new(text.size, block_size, grammar.automaton.levels, grammar.automaton.is_wide),
     builder: Builder.new(grammar.automaton.names),
   }
 
