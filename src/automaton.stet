@@ -5,7 +5,8 @@ part proofs/automaton
 
 import ./forest { Names }
 import ./glance { Glances }
-import ./marks { LevelKeys, mark_of, max_narrow_keys }
+import ./marks { LevelKeys, mark_of }
+import ./memo { max_narrow_keys }
 import ./name { Name }
 import ./plan { Plan, Trial, acts_alike, acts_as, goes_back, point_moves_twice }
 import ./program { Op, Program }

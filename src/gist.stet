@@ -1,5 +1,6 @@
 // A result without its nodes.
 
+import ./glance { Verdict }
 import ./meaning { Meaning }
 import ./outcome { Outcome }
 import ./terminals { Reading }
@@ -27,6 +28,11 @@ pub fn Gist.of_outcome(outcome: Outcome) -> Gist {
 pub fn Gist.of_reading(reading: Reading) -> Gist {
   Reading { is_match, examined } = reading
   Gist { is_match, size: if is_match { examined } else { 0 }, examined }
+}
+
+// For a verdict that's known.
+pub inline fn Gist.of_verdict(verdict: Verdict) -> Gist {
+  Gist { is_match: verdict is not :mismatch, size: Int(verdict is :one_byte), examined: 1 }
 }
 
 pub fn Gist.then(self, next: Gist) -> Gist {

@@ -3,11 +3,11 @@
 part proofs/machine, proofs/course
 
 import ./automaton { Action, Automaton, State, action_of, body_plan, has_body }
-import ./block { short_is_in }
 import ./builder { Builder, Checkpoint, checkpoint_is_current }
 import ./draft { can_link_to }
 import ./entries { Entry }
 import ./forest { Forest, Piece, nodes_in }
+import ./gist { Gist }
 import ./glance as glancing { Glances, Move, item_of, move_is_right, trial_at, verdict_is_right }
 import ./grammar { are_distinct }
 import ./ledger { Fact }
@@ -22,7 +22,7 @@ import ./pages { no_page }
 import ./passes { Passes }
 import ./plan { Finish, Plan, Point, Trial, acts_alike, finish, point_moves_twice }
 import ./program { Op, Program }
-import ./shorts { Short, key_count, max_examined }
+import ./shorts { Short }
 import ./stored { Stored, end_by, shifted }
 import ./stretches
 import ./terminals
@@ -30,7 +30,6 @@ import ./traits { fixed_holds, is_fixed, repeat_matches }
 import ./truth { Input, fact_is_added, fact_is_true, node_is_added, span_of, spans_of, spans_split }
 
 const usual_depth = 32
-const few_results = 3  // See `is_crowded`.
 
 // These decide which stretches are remembered, so changing one would change the counts of work.
 const slight_stretches_per_block = 16
@@ -63,6 +62,12 @@ pub spec fn Machine.is_sound(self, input: Input) -> Bool {
 
 // A position, and how far the innermost rule or stretch has examined.
 data Cursor { at: Int, reach: Int }
+
+// Goes past a result that starts here.
+inline fn Cursor.pass(edit self, size: Int, examined: Int) {
+  @reach = max(@reach, @at + examined)
+  @at += size
+}
 
 // How things stood when a state began its body.
 data Frame { state: u32, cursor: Cursor, checkpoint: Checkpoint }
@@ -125,12 +130,17 @@ pub fn Machine.run(
     spec arrived = Course { empty, frames, repetitions, now: @frame(current, cursor) }
     class = glances.class_at(text, cursor.at)
     var move = moves[Int(class) * state_count + current]
-    if move.marks != 0 {
-      if @memo.is_wide {
-        @reused += @memo.settle(cursor.at, current, class, program, automaton)
-      } else if not @memo.put_marks(cursor.at, move.marks, move.uses, edit @reused) {
-        move = Move { action: states[current].action, state: current }
-      }
+    if move.marks != 0
+        and not @memo.put_settled(
+          cursor.at,
+          current,
+          class,
+          move,
+          program,
+          automaton,
+          edit @reused,
+        ) {
+      move = Move { action: states[current].action, state: current }
     }
 
     cursor.reach = max(cursor.reach, cursor.at + move.examined)
@@ -541,44 +551,38 @@ inline fn Machine.recall(
     cursor == old cursor and identical(@builder, old @builder)
   }
 
-  offset = @memo.seek(cursor.at)
-  block = @memo.block
-  if block.marks[offset] & state.mark == 0 { return none }
-  if block.shorts.find(state.key, offset) is some(slot) {
-    short = block.shorts.slots[slot]
-    proof short_is_in(block, slot, offset, short, @memo.scope())
-    @reused += Int(block.is_kept(slot) and @counts_use(state.key, short.page != no_page))
-    @reuse_short(short, edit cursor, input)
-    return short.is_match()
+  remembered = try @memo.find(state.key, state.mark, cursor.at)
+  proof if remembered.fact(state.key, cursor.at) is some(fact) {
+    fact_is_true(input, @memo.ledger, @known, fact)
   }
 
-  if block.misses.find(state.key, offset) is some(miss) {
-    spec fact = mismatch_fact(state.key, cursor.at, miss.examined)
-    proof fact_is_true(input, @memo.ledger, @known, fact)
+  match remembered {
+    :mark(is_kept) => {
+      // A mark holds no result of its own, so this is always read from the current text.
+      verdict = glances.verdicts_of(state.op)[class]
+      if verdict is :unknown { panic("a mark is only alone if its byte settles the result") }
+      proof verdict_is_right(glances, input.program, state.op, trial_at(input.text, cursor.at))
 
-    @reused += Int(@memo.revision > 0 and not miss.is_new)
-    cursor.reach = max(cursor.reach, cursor.at + miss.examined)
-    return false
+      gist = Gist.of_verdict(verdict)
+      @reused += Int(is_kept and @counts_use(state.key, false))
+      cursor.pass(gist.size, gist.examined)
+      gist.is_match
+    }
+    :miss(examined, is_kept) => {
+      @reused += Int(is_kept)
+      cursor.pass(0, examined)
+      false
+    }
+    :short(short, is_kept) => {
+      @reused += Int(is_kept and @counts_use(state.key, short.page != no_page))
+      @reuse_short(short, edit cursor, input)
+      short.is_match()
+    }
+    :entry(entry) => {
+      @reuse(entry, edit cursor, input)
+      entry.outcome.is_match
+    }
   }
-
-  if block.marks[offset] & shared_mark != 0 and @memo.get(state.key, cursor.at) is some(entry) {
-    @reuse(entry, edit cursor, input)
-    return entry.outcome.is_match
-  }
-
-  if state.mark == shared_mark { return none }
-
-  // A mark holds no result of its own, so this is always read from the current text.
-  verdict = glances.verdicts_of(state.op)[class]
-  if verdict is :unknown { panic("a mark is only alone if its byte settles the result") }
-  proof {
-    verdict_is_right(glances, input.program, state.op, trial_at(input.text, cursor.at))
-  }
-
-  @reused += Int(not @memo.block.is_all_new(offset) and @counts_use(state.key, false))
-  cursor.reach = max(cursor.reach, cursor.at + 1)
-  cursor.at += Int(verdict is :one_byte)
-  verdict is not :mismatch
 }
 
 // A level isn't the caller's, so using its result only counts if that brings nodes with it.
@@ -603,8 +607,7 @@ inline fn Machine.reuse_short(
   proof checkpoint_is_current(@builder)
   if short.page != no_page { @reuse_packed(short, cursor.at, input) }
   proof spans_split(input.names, (old self).builder.nodes(), shifted(short.nodes, cursor.at))
-  cursor.reach = max(cursor.reach, cursor.at + short.examined)
-  cursor.at += short.consumed()
+  cursor.pass(short.consumed(), short.examined)
 }
 
 fn Machine.reuse_packed(edit self, short: Short, start: Int, input: ProofOnly<Input>) {
@@ -647,8 +650,7 @@ inline fn Machine.reuse(edit self, entry: Entry, edit cursor: Cursor, input: Pro
   proof checkpoint_is_current(@builder)
   if entry.outcome.nodes is some(nodes) { @add_part(nodes.moved(cursor.at), tally.forests, input) }
   proof spans_split(input.names, (old self).builder.nodes(), shifted(fact.nodes, cursor.at))
-  cursor.reach = max(cursor.reach, cursor.at + entry.outcome.examined)
-  cursor.at += entry.outcome.size
+  cursor.pass(entry.outcome.size, entry.outcome.examined)
 }
 
 // An empty match makes no node, since it could be used twice at the same place, and two nodes of
@@ -693,34 +695,9 @@ inline fn Machine.reject(
   proof fixed_holds(input.program, rule.op, none, trial_at(input.text, frame.cursor.at))
   @rewind(frame.checkpoint, input)
   examined = reach - frame.cursor.at
-  offset = @memo.seek(frame.cursor.at)
-  if examined <= max_examined and @is_crowded(rule, offset) {
-    proof fact_is_added(
-      input,
-      @memo.ledger.facts,
-      @known,
-      mismatch_fact(rule.key, frame.cursor.at, examined),
-    )
-    @memo.put_miss(offset, rule.key, u8(examined))
-  } else if @is_short(rule.key, examined) {
-    short = Short.mismatched(rule.key, u8(examined))
-    proof fact_is_added(input, @memo.ledger.facts, @known, short.fact(frame.cursor.at))
-    @memo.put_short(offset, short, proof_only(@builder.draft.sheet.contents))
-  } else {
-    @remember(rule.key, frame.cursor.at, Outcome.mismatched(examined), input)
-  }
-}
-
-// Whether a rule's mismatch joins those of others, in the block that the memo is at.
-inline fn Machine.is_crowded(self, rule: State, offset: Int) -> Bool {
-  if not @memo.is_wide or @memo.levels.has(rule.key) { return false }
-  known = @memo.block.marks[offset]
-  known & rule.mark != 0 or known.count_ones() >= few_results
-}
-
-// Whether a result can be a short one, in the block that the memo is at.
-inline fn Machine.is_short(self, key: u32, examined: Int) -> Bool {
-  examined <= max_examined and key < key_count and @memo.block.shorts.has_room()
+  spec fact = mismatch_fact(rule.key, frame.cursor.at, examined)
+  proof fact_is_added(input, @memo.ledger.facts, @known, fact)
+  @memo.put_mismatch(rule.key, frame.cursor.at, examined)
 }
 
 // Returns false, and does nothing, if the match can't be a short result.
@@ -742,7 +719,7 @@ inline fn Machine.remember_short(
 
   start = frame.cursor.at
   offset = @memo.seek(start)
-  if not @is_short(state.key, end.reach - start) { return false }
+  if not @memo.fits_short(state.key, end.reach - start) { return false }
 
   var short = Short.new(state.key, u8(end.at - start), u8(end.reach - start))
   if makes_node or @builder.has_nodes_since(frame.checkpoint) {
@@ -808,16 +785,8 @@ fn Machine.remember_long(
   outcome = Outcome { is_match: true, size, examined: end.reach - start, nodes }
   prove shifted(nodes_in(outcome.nodes), start) == @builder.nodes_since(frame.checkpoint)
   proof found_is_true(self, input, state, frame, end, found, outcome.fact(state.key, start))
-  @remember(state.key, start, outcome, input)
-}
-
-fn Machine.remember(edit self, key: u32, at: Int, take outcome: Outcome, input: ProofOnly<Input>) {
-  proved require @is_sound(input)
-    and outcome.examined > 0
-    and input.bears_out(outcome.fact(key, at), @known)
-  claim @continues(old self, input) and identical(@builder, old @builder)
-
-  @memo.put(at, Entry { key, outcome, revision: @memo.revision })
+  proof fact_is_added(input, @memo.ledger.facts, @known, outcome.fact(state.key, start))
+  @memo.put(start, Entry { key: state.key, outcome, revision: @memo.revision })
 }
 
 // Returns the nodes since the checkpoint, counted from `start`.

@@ -1,15 +1,11 @@
 // Each position in the text has a set of marks, which tells a parse at once that a rule has no
-// result there. The first few keys have a mark each, which is set just while there's a result. If
-// the byte there settles that result, its mark is all that's kept of it.
+// result there. The first few keys have a mark each, which is set just while there's a result. A
+// mark can also be all that's kept of a result, as forms.stet says.
 
 pub const own_mark_count = 31
 
-// This is set by the other keys and by any long result, and stays until its position is deleted.
+// This is set by the other keys and by any entry, and stays until its position is deleted.
 pub const shared_mark: u32 = 1 << own_mark_count
-
-// A grammar with more keys than this is wide. Its settled results are kept as settled.stet says,
-// and a mark never stands alone. With only a few keys that share a mark, that wouldn't pay.
-pub const max_narrow_keys = 40
 
 pub fn mark_of(key: u32) -> u32 { 1 << min(key, own_mark_count) }
 

@@ -1,10 +1,10 @@
-// The remembered results, by key and position.
+// The remembered results, by key and position. forms.stet says how each is kept and found.
 //
 // The text is divided into blocks, and each result is kept in the block where it starts, by its
 // offset there. So an edit only changes the blocks that it falls in, and any earlier one in which
 // something examined that far. The end of the text is one more position in the last block.
 
-part proofs/memo
+part forms, proofs/memo
 
 import ./automaton { Automaton }
 import ./block {
@@ -17,14 +17,17 @@ import ./extents {
   BlockStart, Extent, next_start, start_of, starts_after_division, starts_after_set, starts_rise,
 }
 import ./forest { Piece }
+import ./gist { Gist }
+import ./glance { Move }
 import ./layout { Layout }
-import ./ledger { Ledger, Scope }
-import ./marks { LevelKeys, mark_of }
+import ./ledger { Fact, Ledger, Scope }
+import ./marks { LevelKeys, mark_of, shared_mark }
 import ./misses { Miss, mismatch_fact }
+import ./outcome { Outcome }
 import ./pages { no_page }
 import ./program { Program }
 import ./settled { KeySets, Visit, empty_set }
-import ./shorts { Short, max_examined }
+import ./shorts { Short, key_count, max_examined }
 import ./splice { Splice }
 import ./stored { Stored }
 
@@ -37,7 +40,7 @@ pub type Memo {
   layout: Layout,
   pub readonly block_size: BlockSize,
   pub readonly levels: LevelKeys,
-  pub readonly is_wide: Bool,
+  is_wide: Bool,
   key_sets: KeySets = KeySets.new(),
   pub readonly text_size: Int,
   pub readonly result_count: Int = 0,  // This leaves out shortcuts, and the results of levels.
@@ -199,7 +202,7 @@ pub inline fn Memo.stretch_limit(edit self, key: u32, at: Int) -> Int {
   min(@current.start + @block.marks.size, @text_size)
 }
 
-// This doesn't look among the short results.
+// This only looks among the entries.
 pub fn Memo.get(edit self, key: u32, at: Int) -> Entry? {
   proved require @is_sound()
   claim @is_like(old self)
@@ -249,92 +252,6 @@ fn Memo.store(edit self, at: Int, take entry: Entry) {
 
   @block.add_entry(entry, proof_only(before.scope()))
   proof one_block_changes(before, self, @current.index)
-}
-
-// The offset is from `seek`, and the block has to have room. The result's nodes, if it has any, are
-// in the draft.
-pub inline fn Memo.put_short(
-  edit self,
-  offset: Int,
-  short: Short,
-  draft: ProofOnly<List<List<Stored>>>,
-) {
-  spec ledger = Ledger {
-    ..(old @ledger).with_fact(short.fact((old self).scope().start + offset)),
-    draft,
-  }
-
-  proved require @is_sound()
-    and 0 < short.examined <= max_examined
-    and @ledger.draft.is_prefix_of(draft)
-  proved require if short.page == no_page {
-    short.nodes.size == 0
-  } else {
-    short.page == @block.pages.draft_number
-      and short.cell() > 0
-      and draft.get(short.cell()) == short.nodes
-  }
-
-  claim @is_sound() and @ledger == ledger
-
-  @result_count += Int(not @levels.has(short.key()))
-  @record(proof_only(ledger))
-  @block.add_short(offset, short, proof_only(@scope()))
-}
-
-// The offset is from `seek`, and the key isn't a level's.
-pub inline fn Memo.put_miss(edit self, offset: Int, key: u32, examined: u8) {
-  spec ledger =
-    (old @ledger).with_fact(mismatch_fact(key, (old self).scope().start + offset, examined))
-
-  proved require @is_sound() and 0 < examined <= max_examined
-  claim @is_sound() and @ledger == ledger
-
-  @result_count += 1
-  @record(proof_only(ledger))
-  miss = Miss.of_key(key, offset, examined, @revision > 0)
-  @block.add_miss(miss, mark_of(key), proof_only(@scope()))
-}
-
-// Adds results that are only marks, or else counts `uses` of them as reused. Returns false, and
-// does nothing, if they have to be worked out one at a time.
-pub inline fn Memo.put_marks(edit self, at: Int, marks: u32, uses: u16, edit reused: Int) -> Bool {
-  proved require @is_sound()
-  claim @is_like(old self)
-
-  offset = @seek(at)
-  spec before = self
-  if @block.has_kept_all(offset, marks) {
-    reused += uses
-  } else {
-    added = @block.add_marks(offset, marks, @levels)
-    proof one_block_changes(before, self, @current.index)
-    @result_count += added else return false
-  }
-
-  true
-}
-
-// In a wide grammar, adds the results that a move settles. Returns how many it reused instead.
-pub fn Memo.settle(
-  edit self,
-  at: Int,
-  state: u32,
-  class: u16,
-  program: Program,
-  automaton: Automaton,
-) -> Int {
-  proved require @is_sound()
-  claim @is_like(old self)
-
-  offset = @seek(at)
-  spec before = self
-  visit = Visit { state, class, kept: @block.kept_set(offset), now: @block.settled.set_at(offset) }
-  effect = @key_sets.effect_of(visit, program, automaton)
-  if effect.set != visit.now { @block.add_set(offset, effect.set) }
-  proof one_block_changes(before, self, @current.index)
-  @result_count += effect.added
-  effect.reused
 }
 
 // Returns what the current block calls the builder's draft, or none if it has too many pages.

@@ -7,9 +7,9 @@ import ./expected { Expectations, Expected, Role, distinct }
 import ./failures { Scene, has_reached, stretch_expects_nothing }
 import ./gist { Gist, are_alike }
 import ./glance { trial_at, verdict_is_right }
+import ./marks { mark_of }
 import ./meaning as definition
 import ./memo { Memo }
-import ./misses { mismatch_fact }
 import ./notes { Goal, Notes }
 import ./program { Program }
 import ./stored { Stored }
@@ -278,23 +278,11 @@ fn Replay.recall(self, op: Size, at: Size, edit memo: Memo) -> Gist {
   verdict = glances.verdicts_of(u32(op))[glances.class_at(@text, at)]
   if verdict is not :unknown {
     proof verdict_is_right(glances, @input.program, op, trial_at(@input.text, at))
-    return Gist { is_match: verdict is not :mismatch, size: Int(verdict is :one_byte), examined: 1 }
+    return Gist.of_verdict(verdict)
   }
 
   key = @automaton.op_keys[op]
-  offset = memo.seek(at)
-  if memo.block.shorts.find(key, offset) is some(slot) {
-    short = memo.block.shorts.slots[slot]
-    proof fact_is_true(@input, memo.ledger, @known, short.fact(at))
-    return Gist { is_match: short.is_match(), size: short.consumed(), examined: short.examined }
-  }
-
-  if memo.block.misses.find(key, offset) is some(miss) {
-    proof fact_is_true(@input, memo.ledger, @known, mismatch_fact(key, at, miss.examined))
-    return Gist { is_match: false, size: 0, examined: miss.examined }
-  }
-
-  entry = memo.get(key, at) else panic("a result is kept for as long as any that used it")
-  proof fact_is_true(@input, memo.ledger, @known, entry.fact(at))
-  Gist.of_outcome(entry.outcome)
+  found = memo.find(key, mark_of(key), at)
+  proof if found?.fact(key, at) is some(fact) { fact_is_true(@input, memo.ledger, @known, fact) }
+  found?.gist() else panic("a result is kept for as long as any that used it")
 }
