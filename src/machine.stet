@@ -22,9 +22,9 @@ import ./pages { no_page }
 import ./passes { Passes }
 import ./plan { Finish, Plan, Point, Trial, acts_alike, finish, point_moves_twice }
 import ./program { Op, Program }
+import ./shortcuts
 import ./shorts { Short }
 import ./stored { Stored, end_by, shifted }
-import ./stretches
 import ./terminals
 import ./traits { fixed_holds, is_fixed, repeat_matches }
 import ./truth { Input, fact_is_added, fact_is_true, node_is_added, span_of, spans_of, spans_split }
@@ -509,7 +509,7 @@ fn Machine.skip_stretches(
     and @frame(0, result).skips_from((old self).frame(0, cursor), repeat.op, input)
 
   spec start = @frame(0, cursor)
-  if stretches.recall(
+  if shortcuts.recall(
     repeat.key,
     cursor.at,
     @memo.revision,
