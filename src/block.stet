@@ -6,7 +6,6 @@ import bitset { BitSet }
 import ./entries { Entries, Entry }
 import ./forest { Forest, Piece }
 import ./growth
-import ./landmarks { Landmarks }
 import ./ledger { Ledger, Scope }
 import ./marks { LevelKeys, mark_of, shared_mark }
 import ./misses { Miss, Misses }
@@ -15,6 +14,7 @@ import ./pages { Pages, no_page }
 import ./settled { KeySets, Settled, empty_set }
 import ./shorts { Short, Shorts, max_examined }
 import ./splice { Splice }
+import ./stretches { Landmarks }
 
 // A parse only indexes a block's entries once it has searched them this often. Most blocks are just
 // passed over, and an index takes about as much memory as the entries do.

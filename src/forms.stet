@@ -76,7 +76,7 @@ pub inline fn Memo.find(edit self, key: u32, mark: u32, at: Int) -> Remembered? 
   }
 
   if @block.misses.find(key, offset) is some(miss) {
-    return :miss(miss.examined, @revision > 0 and not miss.is_new)
+    return :miss(miss.examined, @is_reparse() and not miss.is_new)
   }
 
   if present & shared_mark != 0 and @get(key, at) is some(entry) { return :entry(entry) }
@@ -172,7 +172,7 @@ inline fn Memo.put_miss(edit self, offset: Int, key: u32, examined: u8) {
 
   @result_count += 1
   @record(proof_only(ledger))
-  miss = Miss.of_key(key, offset, examined, @revision > 0)
+  miss = Miss.of_key(key, offset, examined, @is_reparse())
   @block.add_miss(miss, mark_of(key), proof_only(@scope()))
 }
 

@@ -19,24 +19,17 @@ import ./name { Name }
 import ./numbering { are_numbered, has_all, only_gains }
 import ./outcome { Outcome }
 import ./pages { no_page }
-import ./passes { Passes }
 import ./plan { Finish, Plan, Point, Trial, acts_alike, finish, point_moves_twice }
 import ./program { Op, Program }
 import ./shortcuts
 import ./shorts { Short }
 import ./stored { Stored, end_by, shifted }
+import ./stretches { Divider, Passes, Totals }
 import ./terminals
 import ./traits { fixed_holds, is_fixed, repeat_matches }
 import ./truth { Input, fact_is_added, fact_is_true, node_is_added, span_of, spans_of, spans_split }
 
 const usual_depth = 32
-
-// These decide which stretches are remembered, so changing one would change the counts of work.
-const slight_stretches_per_block = 16
-const few_nodes = 8
-const long_streak = 12
-const long_endings_per_block = 8
-const steps_per_block = 64
 
 // What lasts from one parse to the next. The counts are for the latest parse.
 pub data Machine {
@@ -72,23 +65,14 @@ inline fn Cursor.pass(edit self, size: Int, examined: Int) {
 // How things stood when a state began its body.
 data Frame { state: u32, cursor: Cursor, checkpoint: Checkpoint }
 
-// A repetition is remembered in stretches, each of which ends with the first item that runs past
-// the end of a memo block, or reaches a landmark. So a reparse doesn't take a step for each item of
-// a long list. Blocks move with the text, so new stretches soon line up with the old ones.
+// One that's under way. `stretch` is how things stood when its current stretch began.
 data Repetition {
-  start: Int,
-  retraced_end: Int?,  // See passes.stet.
+  divider: Divider,
   stretch: Frame,
-  limit: Int,
   reach: Int,  // How far the stretch's items have examined.
-  streak: Streak,
   checkpoint: Checkpoint,
   items: ProofOnly<Meaning>,
 }
-
-// How many items with nodes a stretch has had since a rule last ran, and whether that was before it
-// began. The other two are the totals from after its latest item. A fresh parse doesn't extend it.
-data Streak { size: Int = 0, is_whole: Bool = true, node_count: Int, evaluated: Int }
 
 // Tries the start rule at the start of the text.
 pub fn Machine.run(
@@ -220,8 +204,8 @@ pub fn Machine.run(
         next
       }
       :repeat => {
-        (start, checkpoint) = (cursor.at, @builder.checkpoint)
-        retraced_end = @passes.end_after(state.key, @memo.block_start(start), start)
+        checkpoint = @builder.checkpoint
+        var divider = Divider.new(state.key, cursor.at, @passes, edit @memo)
         if @memo.marks_at(cursor.at) & shared_mark != 0 {
           cursor = @skip_stretches(state, checkpoint, cursor, input)
         }
@@ -229,10 +213,11 @@ pub fn Machine.run(
         stretch = @frame(current, cursor)
         spec skipped = Course { ..course, now: stretch }
         proof skip_keeps_course(input, course, stretch)
-        limit = @stretch_limit(state.key, cursor.at, retraced_end)
-        is_over = glances.skip_items(state.op, text, edit cursor.at, limit, proof_only(program))
+        divider.begin_stretch(state.key, cursor.at, @totals(), edit @memo)
+        is_over =
+          glances.skip_items(state.op, text, edit cursor.at, divider.limit, proof_only(program))
         spec items = matched(cursor.at - stretch.cursor.at, cursor.at - stretch.cursor.at)
-        if is_over and not @is_long(cursor.at - stretch.cursor.at, retraced_end) {
+        if is_over and not divider.is_long_ending(cursor.at, @memo.block_size) {
           cursor.reach = max(cursor.reach, cursor.at + 1)
           proof definition.repeat_splits(
             program,
@@ -246,12 +231,9 @@ pub fn Machine.run(
           state.on_match
         } else {
           repetition = Repetition {
-            start,
-            retraced_end,
+            divider,
             stretch,
-            limit,
             reach: cursor.at,
-            streak: @new_streak(),
             checkpoint,
             items: proof_only(items),
           }
@@ -279,7 +261,8 @@ pub fn Machine.run(
       :end_repeat => {
         proof item_ends(input, course)
         repetition = last_of(edit repetitions)
-        if @is_settled(repetition, cursor.at) {
+        key = states[repetition.stretch.state].key
+        if repetition.divider.end_repetition(key, cursor.at, @totals(), edit @passes, edit @memo) {
           end = Cursor { at: cursor.at, reach: repetition.reach }
           @remember_stretch(
             states[repetition.stretch.state],
@@ -288,8 +271,6 @@ pub fn Machine.run(
             input,
             repetition.items,
           )
-        } else if @is_long(cursor.at - repetition.stretch.cursor.at, none) {
-          @note_pass(states[repetition.stretch.state].key, repetition.stretch.cursor.at, cursor.at)
         }
 
         @join(repetition.checkpoint, input)
@@ -373,8 +354,9 @@ inline fn Machine.add_item(
   stretch = repetition.stretch
   @join(stretch.checkpoint, input)
   spec var items = longer
-  if cursor.at > repetition.limit {
-    if not @is_slight(repetition, cursor.at) {
+  if cursor.at > repetition.divider.limit {
+    node_count = @builder.checkpoint.node_count - stretch.checkpoint.node_count
+    if repetition.divider.end_stretch(repeat.key, cursor.at, node_count, edit @passes, edit @memo) {
       @remember_stretch(repeat, stretch, cursor, input, proof_only(longer))
     }
 
@@ -383,13 +365,12 @@ inline fn Machine.add_item(
     proof stretch_is_skipped(input, repeat.op, stretch, remembered, longer)
     cursor = @skip_stretches(repeat, repetition.checkpoint, cursor, input)
     repetition.stretch = @frame(stretch.state, cursor)
-    repetition.limit = @stretch_limit(repeat.key, cursor.at, repetition.retraced_end)
+    repetition.divider.begin_stretch(repeat.key, cursor.at, @totals(), edit @memo)
     cursor.reach = cursor.at
     spec items = matched(0, 0)
     proof checkpoint_is_current(@builder)
-    repetition.streak = @new_streak()
-  } else if @memo.revision > 0 {
-    repetition.streak = @extended(repetition.streak)
+  } else if @memo.is_reparse() {
+    repetition.divider.add_item(@totals())
   }
 
   spec at = cursor.at
@@ -397,7 +378,7 @@ inline fn Machine.add_item(
     repeat.op,
     text,
     edit cursor.at,
-    repetition.limit,
+    repetition.divider.limit,
     proof_only(input.program),
   )
   spec bytes = matched(cursor.at - at, cursor.at - at)
@@ -413,55 +394,11 @@ inline fn Machine.add_item(
   repetition.items = proof_only(items.then(bytes))
 }
 
-// A stretch that starts at `at` ends with the first item that runs past the position this returns.
-inline fn Machine.stretch_limit(edit self, key: u32, at: Int, retraced_end: Int?) -> Int {
-  proved require @memo.is_sound()
-  claim identical(self, Machine { ..old self, memo: @memo }) and @memo.is_like(old @memo)
-
-  limit = @memo.stretch_limit(key, at)
-  if at >= (retraced_end else return limit) { return limit }
-
-  step = max(1, @memo.block_size / steps_per_block)
-  min(limit, at + step - @memo.seek(at) % step)
-}
-
-fn Machine.note_pass(edit self, key: u32, start: Int, end: Int) {
-  proved require @memo.is_sound()
-  claim identical(self, Machine { ..old self, memo: @memo, passes: @passes })
-    and @memo.is_like(old @memo)
-
-  @passes.add(key, @memo.block_start(start), end)
-}
-
-inline fn Machine.new_streak(self) -> Streak {
-  Streak {
+inline fn Machine.totals(self) -> Totals {
+  Totals {
     node_count: @builder.checkpoint.node_count,
     evaluated: @memo.result_count - @new_stretches,
   }
-}
-
-// Adds the item that has just matched.
-inline fn Machine.extended(self, streak: Streak) -> Streak {
-  now = @new_streak()
-  if now.evaluated != streak.evaluated { return Streak { ..now, is_whole: false } }
-  size = streak.size + Int(now.node_count > streak.node_count)
-  Streak { ..streak, size, node_count: now.node_count }
-}
-
-// Whether to remember the stretch that a list ends with. Otherwise each result around the list
-// would have its own copy of those nodes, and each attempt that leads there would go over them all.
-// A list that's growing at its end isn't settled.
-inline fn Machine.is_settled(self, repetition: Repetition, end: Int) -> Bool {
-  Repetition { start, retraced_end, stretch, streak, .. } = repetition
-  is_long_ending = stretch.cursor.at > start and @is_long(end - stretch.cursor.at, retraced_end)
-  is_long = streak.size >= long_streak or streak.is_whole and is_long_ending
-  is_long and @new_streak().evaluated == streak.evaluated
-}
-
-// For the items that are left at a repetition's end.
-inline fn Machine.is_long(self, size: Int, retraced_end: Int?) -> Bool {
-  parts = if retraced_end is none { long_endings_per_block } else { steps_per_block }
-  size > @memo.block_size / parts
 }
 
 fn Machine.remember_stretch(
@@ -479,19 +416,7 @@ fn Machine.remember_stretch(
   claim @continues(old self, input) and @has_found(items, stretch, end, input)
 
   @new_stretches += 1
-  @note_pass(repeat.key, stretch.cursor.at, end.at)
   @remember_long(repeat, false, stretch, end, input, items)
-}
-
-// Whether a parse is better off forgetting a stretch that ends here. Each try that retraces a list
-// would leave behind a copy of its nodes. Each item that's added at the front of a list would leave
-// a stretch too, and these have little to share.
-fn Machine.is_slight(self, repetition: Repetition, end: Int) -> Bool {
-  if repetition.stretch.cursor.at > repetition.start { return false }
-  if repetition.retraced_end is not none { return @builder.has_nodes_since(repetition.checkpoint) }
-  @memo.revision > 0
-    and end - repetition.start < @memo.block_size / slight_stretches_per_block
-    and @builder.checkpoint.node_count - repetition.checkpoint.node_count < few_nodes
 }
 
 // Returns the cursor after the remembered stretches that follow it.

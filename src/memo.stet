@@ -105,6 +105,8 @@ pub fn Memo.begin_revision(edit self) {
   @enter(@current)
 }
 
+pub inline fn Memo.is_reparse(self) -> Bool { @revision > 0 }
+
 // Goes to the block that a position is in, and returns its offset there.
 pub inline fn Memo.seek(edit self, at: Int) -> Int {
   proved require @is_sound()
@@ -186,20 +188,20 @@ pub inline fn Memo.block_start(edit self, at: Int) -> Int {
   at - @seek(at)
 }
 
-// A stretch that starts at `at` ends with the first item that runs past the position this returns.
-pub inline fn Memo.stretch_limit(edit self, key: u32, at: Int) -> Int {
+// This and the next are for the block that `seek` went to.
+pub inline fn Memo.block_end(self) -> Int { min(@current.start + @block.marks.size, @text_size) }
+
+// Returns the position of the kept stretch that a new one should end at, if it starts at `offset`.
+pub inline fn Memo.next_landmark(edit self, key: u32, offset: Int) -> Int? {
   proved require @is_sound()
   claim @is_like(old self)
 
-  offset = @seek(at)
-  if @revision > 0 {
-    spec before = self
-    landmark = @block.next_landmark(key, offset)
-    proof one_block_changes(before, self, @current.index)
-    if landmark is some(start) { return @current.start + start - 1 }
-  }
+  if not @is_reparse() { return none }
 
-  min(@current.start + @block.marks.size, @text_size)
+  spec before = self
+  landmark = @block.next_landmark(key, offset)
+  proof one_block_changes(before, self, @current.index)
+  @current.start + try landmark
 }
 
 // This only looks among the entries.

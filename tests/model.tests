@@ -247,7 +247,7 @@ fn Attempt.add(edit self, next: Attempt) {
 }
 
 // Remembers each stretch of items that ends by running past the end of the block where it began, or
-// by reaching a longer one that was kept. It remembers the last too, if that has settled. Where
+// by reaching a longer one that was kept. It remembers the last too, if that is stable. Where
 // it's retracing, the block is divided into steps, which end its stretches in the same way.
 fn Model.repeat(edit self, rules: [Rule], expr: Expr, path: Path, at: Int) -> Attempt {
   retraced_end = @passed_end(path, at)
@@ -260,21 +260,17 @@ fn Model.repeat(edit self, rules: [Rule], expr: Expr, path: Path, at: Int) -> At
     }
 
     rules_run_at_start = @rules_run
-    var stretch = nothing_at(start), has_arrived = false, settled_count = 0
+    var stretch = nothing_at(start), has_arrived = false, streak = 0
     limit = if start < retraced_end { @step_end(start) } else { @block_end(start) }
     while stretch.end is some(end) and end <= limit and not has_arrived {
       rules_run = @rules_run
       next = @next_item(rules, expr, path, end)
-      settled_count = if @rules_run > rules_run {
-        0
-      } else {
-        settled_count + Int(next.rows.size > 0)
-      }
+      streak = if @rules_run > rules_run { 0 } else { streak + Int(next.rows.size > 0) }
 
       if next.end is none {
         is_long = end - start > @blocks.size / if is_retracing { 64 } else { 8 }
-        is_settled = start > at and is_long and @rules_run == rules_run_at_start
-        if is_settled or settled_count >= 12 and @parse_count > 1 {
+        is_stable = start > at and is_long and @rules_run == rules_run_at_start
+        if is_stable or streak >= 12 and @parse_count > 1 {
           @remember_stretch(path, start, stretch)
         } else if end - start > @blocks.size / 8 {
           @add_pass(path, start, end)
