@@ -105,16 +105,9 @@ pub fn Machine.run(
     spec arrived = Course { empty, frames, repetitions, now: @frame(current, cursor) }
     class = glances.class_at(text, cursor.at)
     var move = moves[Int(class) * state_count + current]
-    if move.marks != 0
-        and not @memo.put_settled(
-          cursor.at,
-          current,
-          class,
-          move,
-          program,
-          automaton,
-          edit @reused,
-        ) {
+    is_usable = move.marks == 0
+      or @memo.put_settled(cursor.at, current, class, move, program, automaton, edit @reused)
+    if not is_usable {
       move = Move { action: states[current].action, state: current }
     }
 
@@ -127,12 +120,13 @@ pub fn Machine.run(
     }
 
     proof move_keeps_course(input, arrived, move, @frame(current, cursor))
-    spec course = Course { empty, frames, repetitions, now: @frame(current, cursor) }
+    course: ProofOnly<Course> =
+      proof_only(Course { empty, frames, repetitions, now: @frame(current, cursor) })
     proof state_is_wired(input, course)
-    state = states[current]
     current = match move.action {
       :advance => panic("an advance goes straight to the next move")
       :literal | :char_in => {
+        state = states[current]
         next = state.next(
           read_terminal(program.ops[state.op], text, edit cursor, input, proof_only(state.op))
         )
@@ -140,6 +134,7 @@ pub fn Machine.run(
         next
       }
       :call => {
+        state = states[current]
         if @recall(state, glances, class, edit cursor, input) is some(is_match) {
           proof op_keeps_course(input, course, @frame(state.next(is_match), cursor))
           state.next(is_match)
@@ -150,140 +145,89 @@ pub fn Machine.run(
           state.body
         }
       }
-      :accept => {
-        proof frame_ends(input, course)
-        frame = last_of(edit frames)
-        caller = states[frame.state]
-        @accept(caller, frame, cursor, input)
-        cursor.reach = max(cursor.reach, frame.cursor.reach)
-        proof op_keeps_course(input, course.before_frame(), @frame(caller.on_match, cursor))
-        caller.on_match
-      }
-      :reject => {
-        proof frame_ends(input, course)
-        frame = last_of(edit frames)
-        caller = states[frame.state]
-        @reject(caller, frame, cursor.reach, input)
-        cursor = Cursor { at: frame.cursor.at, reach: max(cursor.reach, frame.cursor.reach) }
-        proof op_keeps_course(input, course.before_frame(), @frame(caller.on_mismatch, cursor))
-        caller.on_mismatch
-      }
+      :accept => @end_rule(:accept, states, edit frames, edit cursor, input, course)
+      :reject => @end_rule(:reject, states, edit frames, edit cursor, input, course)
       :attempt => {
         frames.push(@frame(current, cursor))
-        proof frame_begins(input, course, @frame(state.body, cursor))
-        state.body
+        proof frame_begins(input, course, @frame(states[current].body, cursor))
+        states[current].body
       }
-      :commit => {
-        proof frame_ends(input, course)
-        frame = last_of(edit frames)
-        @join(frame.checkpoint, input)
-        proof op_keeps_course(
-          input,
-          course.before_frame(),
-          @frame(states[frame.state].on_match, cursor),
-        )
-        states[frame.state].on_match
-      }
-      :backtrack | :forbid | :allow => {
-        proof frame_ends(input, course)
-        frame = last_of(edit frames)
-        if state.action is :forbid { @join(frame.checkpoint, input) }
-        @rewind(frame.checkpoint, input)
-        cursor.at = frame.cursor.at
-        next = states[frame.state].next(state.action is :allow)
-        proof op_keeps_course(input, course.before_frame(), @frame(next, cursor))
-        next
-      }
-      :repeat => {
-        checkpoint = @builder.checkpoint
-        var divider = Divider.new(state.key, cursor.at, @passes, edit @memo)
-        if @memo.marks_at(cursor.at) & shared_mark != 0 {
-          cursor = @skip_stretches(state, checkpoint, cursor, input)
-        }
-
-        stretch = @frame(current, cursor)
-        spec skipped = Course { ..course, now: stretch }
-        proof skip_keeps_course(input, course, stretch)
-        divider.begin_stretch(state.key, cursor.at, @totals(), edit @memo)
-        is_over =
-          glances.skip_items(state.op, text, edit cursor.at, divider.limit, proof_only(program))
-        spec items = matched(cursor.at - stretch.cursor.at, cursor.at - stretch.cursor.at)
-        if is_over and not divider.is_long_ending(cursor.at, @memo.block_size) {
-          cursor.reach = max(cursor.reach, cursor.at + 1)
-          proof definition.repeat_splits(
-            program,
-            state.op,
-            item_of(program, state.op),
-            text,
-            stretch.cursor.at,
-            items,
-          )
-          proof op_keeps_course(input, skipped, @frame(state.on_match, cursor))
-          state.on_match
-        } else {
-          repetition = Repetition {
-            divider,
-            stretch,
-            reach: cursor.at,
-            checkpoint,
-            items: proof_only(items),
-          }
-
-          repetitions.push(repetition)
-          cursor.reach = cursor.at
-          proof item_begins(input, skipped, repetition, @frame(state.body, cursor))
-          state.body
-        }
-      }
-      :next_item => {
-        proof item_ends(input, course)
-        spec outer = course.before_repetition()
-        last = repetitions.size - 1
-        repeat = states[repetitions[last].stretch.state]
-        @add_item(repeat, edit repetitions[last], glances, text, edit cursor, input)
-        proof item_begins(
-          input,
-          Course { ..outer, now: repetitions[last].stretch },
-          repetitions[last],
-          @frame(repeat.body, cursor),
-        )
-        repeat.body
-      }
-      :end_repeat => {
-        proof item_ends(input, course)
-        repetition = last_of(edit repetitions)
-        key = states[repetition.stretch.state].key
-        if repetition.divider.end_repetition(key, cursor.at, @totals(), edit @passes, edit @memo) {
-          end = Cursor { at: cursor.at, reach: repetition.reach }
-          @remember_stretch(
-            states[repetition.stretch.state],
-            repetition.stretch,
-            end,
-            input,
-            repetition.items,
-          )
-        }
-
-        @join(repetition.checkpoint, input)
-        cursor.reach = max(cursor.reach, repetition.stretch.cursor.reach)
-        next = states[repetition.stretch.state].on_match
-        proof op_keeps_course(input, course.before_repetition(), @frame(next, cursor))
-        next
-      }
+      :commit => @end_attempt(:commit, states, edit frames, edit cursor, input, course)
+      :backtrack | :forbid | :allow =>
+        @end_attempt(move.action, states, edit frames, edit cursor, input, course)
+      :repeat =>
+        @begin_repetition(current, automaton, text, edit repetitions, edit cursor, input, course)
+      :next_item => @next_item(states, glances, text, edit repetitions, edit cursor, input, course)
+      :end_repeat => @end_repetition(states, edit repetitions, edit cursor, input, course)
       :succeed | :give_up => {
         proof course_ends(input, course)
         nodes = @group(empty, 0, cursor.at, input)
         _ = @seal(input)
         @rewind(empty, input)
-        return Outcome {
-          is_match: state.action is :succeed,
-          size: cursor.at,
-          examined: cursor.reach,
-          nodes,
-        }
+        is_match = move.action is :succeed
+        return Outcome { is_match, size: cursor.at, examined: cursor.reach, nodes }
       }
     }
   }
+}
+
+// Each step like this one takes an action, keeps the run on course, and returns the next state.
+inline fn Machine.end_rule(
+  edit self,
+  action: Action,
+  states: [State],
+  edit frames: List<Frame>,
+  edit cursor: Cursor,
+  input: ProofOnly<Input>,
+  course: ProofOnly<Course>,
+) -> u32 {
+  proved require @is_on(course, cursor, action, input) and action is :accept | :reject
+  proved require identical(frames, course.frames) and states == input.automaton.states
+  claim @continues(old self, input)
+  claim Course { ..course, frames, now: @frame(result, cursor) }.is_right(input)
+
+  proof frame_ends(input, course)
+  frame = last_of(edit frames)
+  rule = states[frame.state]
+  if action is :accept {
+    @accept(rule, frame, cursor, input)
+  } else {
+    @reject(rule, frame, cursor.reach, input)
+    cursor.at = frame.cursor.at
+  }
+
+  cursor.reach = max(cursor.reach, frame.cursor.reach)
+  next = rule.next(action is :accept)
+  proof op_keeps_course(input, course.before_frame(), @frame(next, cursor))
+  next
+}
+
+inline fn Machine.end_attempt(
+  edit self,
+  action: Action,
+  states: [State],
+  edit frames: List<Frame>,
+  edit cursor: Cursor,
+  input: ProofOnly<Input>,
+  course: ProofOnly<Course>,
+) -> u32 {
+  proved require @is_on(course, cursor, action, input)
+    and action is :commit | :backtrack | :forbid | :allow
+  proved require identical(frames, course.frames) and states == input.automaton.states
+  claim @continues(old self, input)
+  claim Course { ..course, frames, now: @frame(result, cursor) }.is_right(input)
+
+  proof frame_ends(input, course)
+  frame = last_of(edit frames)
+  if action is :commit | :forbid { @join(frame.checkpoint, input) }
+  if action is not :commit {
+    @rewind(frame.checkpoint, input)
+    cursor.at = frame.cursor.at
+  }
+
+  next = states[frame.state].next(action is :commit | :allow)
+  proof op_keeps_course(input, course.before_frame(), @frame(next, cursor))
+  next
 }
 
 inline fn Machine.frame(self, state: u32, cursor: Cursor) -> Frame {

@@ -11,6 +11,113 @@ data Repetition {
   items: ProofOnly<Meaning>,
 }
 
+// `index` is its state's. A short run of one-byte items is over without being pushed.
+inline fn Machine.begin_repetition(
+  edit self,
+  index: u32,
+  automaton: Automaton,
+  text: [u8],
+  edit repetitions: List<Repetition>,
+  edit cursor: Cursor,
+  input: ProofOnly<Input>,
+  course: ProofOnly<Course>,
+) -> u32 {
+  proved require @is_on(course, cursor, :repeat, input) and index == course.now.state
+  proved require identical(repetitions, course.repetitions)
+  proved require identical(automaton, input.automaton) and input.text == text
+  claim @continues(old self, input)
+  claim Course { ..course, repetitions, now: @frame(result, cursor) }.is_right(input)
+
+  proof state_is_wired(input, course)
+  repeat = automaton.states[index]
+  glances = automaton.glances
+  checkpoint = @builder.checkpoint
+  var divider = Divider.new(repeat.key, cursor.at, @passes, edit @memo)
+  if @memo.marks_at(cursor.at) & shared_mark != 0 {
+    cursor = @skip_stretches(repeat, checkpoint, cursor, input)
+  }
+
+  stretch = @frame(index, cursor)
+  spec skipped = Course { ..course, now: stretch }
+  proof skip_keeps_course(input, course, stretch)
+  divider.begin_stretch(repeat.key, cursor.at, @totals(), edit @memo)
+  is_over =
+    glances.skip_items(repeat.op, text, edit cursor.at, divider.limit, proof_only(input.program))
+  spec items = matched(cursor.at - stretch.cursor.at, cursor.at - stretch.cursor.at)
+  if is_over and not divider.is_long_ending(cursor.at, @memo.block_size) {
+    cursor.reach = max(cursor.reach, cursor.at + 1)
+    spec item = item_of(input.program, repeat.op)
+    proof definition.repeat_splits(input.program, repeat.op, item, text, stretch.cursor.at, items)
+    proof op_keeps_course(input, skipped, @frame(repeat.on_match, cursor))
+    return repeat.on_match
+  }
+
+  repetition = Repetition {
+    divider,
+    stretch,
+    reach: cursor.at,
+    checkpoint,
+    items: proof_only(items),
+  }
+
+  repetitions.push(repetition)
+  cursor.reach = cursor.at
+  proof item_begins(input, skipped, repetition, @frame(repeat.body, cursor))
+  repeat.body
+}
+
+inline fn Machine.next_item(
+  edit self,
+  states: [State],
+  glances: Glances,
+  text: [u8],
+  edit repetitions: List<Repetition>,
+  edit cursor: Cursor,
+  input: ProofOnly<Input>,
+  course: ProofOnly<Course>,
+) -> u32 {
+  proved require @is_on(course, cursor, :next_item, input)
+  proved require identical(repetitions, course.repetitions) and states == input.automaton.states
+  proved require identical(glances, input.automaton.glances) and input.text == text
+  claim @continues(old self, input)
+  claim Course { ..course, repetitions, now: @frame(result, cursor) }.is_right(input)
+
+  proof item_ends(input, course)
+  last = repetitions.size - 1
+  repeat = states[repetitions[last].stretch.state]
+  @add_item(repeat, edit repetitions[last], glances, text, edit cursor, input)
+  proof skip_keeps_course(input, course.before_repetition(), repetitions[last].stretch)
+  spec outer = Course { ..course.before_repetition(), now: repetitions[last].stretch }
+  proof item_begins(input, outer, repetitions[last], @frame(repeat.body, cursor))
+  repeat.body
+}
+
+inline fn Machine.end_repetition(
+  edit self,
+  states: [State],
+  edit repetitions: List<Repetition>,
+  edit cursor: Cursor,
+  input: ProofOnly<Input>,
+  course: ProofOnly<Course>,
+) -> u32 {
+  proved require @is_on(course, cursor, :end_repeat, input)
+  proved require identical(repetitions, course.repetitions) and states == input.automaton.states
+  claim @continues(old self, input)
+  claim Course { ..course, repetitions, now: @frame(result, cursor) }.is_right(input)
+
+  proof item_ends(input, course)
+  Repetition { divider, stretch, reach, checkpoint, items } = last_of(edit repetitions)
+  repeat = states[stretch.state]
+  if divider.end_repetition(repeat.key, cursor.at, @totals(), edit @passes, edit @memo) {
+    @remember_stretch(repeat, stretch, Cursor { at: cursor.at, reach }, input, items)
+  }
+
+  @join(checkpoint, input)
+  cursor.reach = max(cursor.reach, stretch.cursor.reach)
+  proof op_keeps_course(input, course.before_repetition(), @frame(repeat.on_match, cursor))
+  repeat.on_match
+}
+
 // Adds the item that has just matched to its stretch, and passes over any that are known.
 inline fn Machine.add_item(
   edit self,

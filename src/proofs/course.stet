@@ -105,6 +105,15 @@ spec fn Course.is_right(self, input: Input) -> Bool {
   }
 }
 
+// Whether a sound machine has got to where a right course has, and this is its next action.
+spec fn Machine.is_on(self, course: Course, cursor: Cursor, action: Action, input: Input) -> Bool {
+  @is_sound(input)
+    and course.is_right(input)
+    and cursor.at <= cursor.reach
+    and identical(course.now, @frame(course.now.state, cursor))
+    and state_at(input, course.now.state).action == action
+}
+
 spec fn is_ending(action: Action) -> Bool {
   action is not :literal | :char_in | :call | :repeat | :attempt
 }
