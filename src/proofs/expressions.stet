@@ -327,9 +327,3 @@ pub proof fn error_body_is_right(
     built_op_is_right(program, names, :sequence(parts), step)
   }
 }
-
-pub proof fn chain_ends(program: Program, names: [Text], chain: Chain, op: Int) {
-  require 0 <= chain.first == chain.exprs.size - 1,
-    means(program, names, chain.exprs[chain.first], op)
-  claim means_chain(program, names, chain, op)
-}

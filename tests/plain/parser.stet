@@ -13,9 +13,6 @@ import ./tree { SyntaxError, Top, Tree }
 import ./unedited { Unedited }
 import ./update { Update, Work }
 
-// An edit rebuilds one block and steps over the others, and this balances those two costs.
-const usual_block_size = 2048
-
 pub type Parser { grammar: Grammar, pub readonly text: Text, machine: Machine, outcome: Outcome }
   // Whatever edits led to this text, the outcome is that of a fresh parse, and nothing is stale.
   claim @outcome.meaning() == fresh_parse(@grammar, @text)
@@ -25,12 +22,7 @@ spec fn fresh_parse(grammar: Grammar, text: Str) -> Meaning {
   meaning.meaning(program_of(grammar), 0, text.bytes, 0)
 }
 
-// Parses a text from scratch. If it doesn't match the grammar, the tree says where.
-pub fn Parser.new(grammar: Grammar, take text: Text) -> Parser {
-  parse_in_blocks(grammar, text, usual_block_size)
-}
-
-// Tests pass a small block size, so that a short text has many blocks.
+// Parses a text from scratch. Tests pass a small block size, so that a short text has many blocks.
 pub fn parse_in_blocks(grammar: Grammar, take text: Text, block_size: BlockSize) -> Parser {
   var machine = Machine {
     memo: Memo.new(text.size, block_size),
