@@ -217,10 +217,10 @@ fn Machine.after_item(
 
   if not outcome.is_match {
     is_long = stretch.size > @memo.block_size / if is_retracing { 64 } else { 8 }
-    is_settled =
+    is_stable =
       streak.is_whole and earlier.size > 0 and is_long or streak.size >= 12 and @revision > 1
-    if is_settled { @remember(start, stretch) }
-    if is_settled or stretch.size > @memo.block_size / 8 { @add_pass(start, stretch.size) }
+    if is_stable { @remember(start, stretch) }
+    if is_stable or stretch.size > @memo.block_size / 8 { @add_pass(start, stretch.size) }
     proof repeat_splits(input, goal, earlier)
     proof repeat_splits(input, start, stretch)
     examined = stretch.size + outcome.examined
