@@ -16,7 +16,7 @@ fn Memo.label_at(edit self, at: Size) -> Int? {
   @get(0, at).map(entry => entry.revision % 256)
 }
 
-test "it behaves like a list with a result for each position" (steps: List<Step>) {
+test "a memo behaves like a list with a result for each position" (steps: List<Step>) {
   var memo = Memo.new(20, each(1, 3, 8, 100), one_rule)
   var plain: List<Entry?> = List.filled_by(21, _ => none)
   for revision, step in steps {

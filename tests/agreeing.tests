@@ -95,13 +95,15 @@ fn compare_random_case(seed: u64) {
   pair.expect_same_trees()
 }
 
-test "they agree on random grammars, texts and edits" (seed: u64) { compare_random_case(seed) }
+test "the parsers agree on random grammars, texts and edits" (seed: u64) {
+  compare_random_case(seed)
+}
 
-test "they agree on a random case where a short node once overflowed its count" {
+test "the parsers agree on a random case where a short node once overflowed its count" {
   compare_random_case(8_589_934_846)
 }
 
-test "they agree on repetitions that are nested in one rule" (seed: u64) {
+test "the parsers agree on repetitions that are nested in one rule" (seed: u64) {
   set_time_limit(120s)
 
   var rng = random.new(seed)
@@ -112,7 +114,7 @@ test "they agree on repetitions that are nested in one rule" (seed: u64) {
   pair.expect_same_trees()
 }
 
-test "they agree on recovering lists" (seed: u64) {
+test "the parsers agree on recovering lists" (seed: u64) {
   set_time_limit(120s)
 
   var rng = random.new(seed)
@@ -123,7 +125,7 @@ test "they agree on recovering lists" (seed: u64) {
   pair.expect_same_trees()
 }
 
-test "they agree on half-typed statements and blocks" (seed: u64) {
+test "the parsers agree on half-typed statements and blocks" (seed: u64) {
   set_time_limit(120s)
 
   var rng = random.new(seed)
@@ -136,7 +138,7 @@ test "they agree on half-typed statements and blocks" (seed: u64) {
   pair.expect_same_trees()
 }
 
-test "they agree on items that are only just levels, or only just not" {
+test "the parsers agree on items that are only just levels, or only just not" {
   misses = List.filled(each(1, 2, 9, 10), Expr.rule("miss"))
   item = Expr.choice([Expr.literal("z".repeat(each(15, 16)))] + misses + [Expr.rule("a")])
   items = Expr.zero_or_more(item)
@@ -146,7 +148,9 @@ test "they agree on items that are only just levels, or only just not" {
   pair.apply([Edit.insert(2, "a")])
 }
 
-test "they agree when items are added at the front of a list, among other edits" (seed: u64) {
+test "the parsers agree when items are added at the front of a list, among other edits" (
+  seed: u64,
+) {
   set_time_limit(120s)
 
   var rng = random.new(seed)
@@ -167,7 +171,7 @@ test "they agree when items are added at the front of a list, among other edits"
   pair.expect_same_trees()
 }
 
-test "they agree when a list is tried from each of its items" (seed: u64) {
+test "the parsers agree when a list is tried from each of its items" (seed: u64) {
   set_time_limit(120s)
 
   var rng = random.new(seed)
@@ -191,7 +195,7 @@ test "they agree when a list is tried from each of its items" (seed: u64) {
   pair.expect_same_trees()
 }
 
-test "they agree on grammars with a rule for each keyword" (seed: u64) {
+test "the parsers agree on grammars with a rule for each keyword" (seed: u64) {
   set_time_limit(120s)
 
   var rng = random.new(seed)
@@ -201,7 +205,7 @@ test "they agree on grammars with a rule for each keyword" (seed: u64) {
   pair.expect_same_trees()
 }
 
-test "they agree on many edits at once, some of which are refused" (seed: u64) {
+test "the parsers agree on many edits at once, some of which are refused" (seed: u64) {
   var rng = random.new(seed)
   var pair = Pair.new(list_rules(), "(if a (b c)) ;é\n".repeat(4), 8)
   for _ in 0..10 {
@@ -215,7 +219,7 @@ test "they agree on many edits at once, some of which are refused" (seed: u64) {
   }
 }
 
-test "they agree on an editor's work" {
+test "the parsers agree on an editor's work" {
   set_time_limit(120s)
 
   language = each(Language.all)
@@ -246,7 +250,7 @@ fn crowded(miss_count: Size, depth: Size) -> List<Rule> {
   [Rule { name: "top", body: :zero_or_more(item) }] + misses + levels
 }
 
-test "they agree when a block has too many results, or a page too many cells" {
+test "the parsers agree when a block has too many results, or a page too many cells" {
   set_time_limit(120s)
 
   var pair = Pair.new(each(crowded(30, 1), crowded(30, 6), crowded(40, 6)), "a".repeat(4100), 2048)
@@ -256,7 +260,7 @@ test "they agree when a block has too many results, or a page too many cells" {
   pair.expect_same_trees()
 }
 
-test "they agree on rules whose keys only just fit a short result, or only just don't" {
+test "the parsers agree on rules whose keys only just fit a short result, or only just don't" {
   set_time_limit(120s)
 
   var rng = random.new(u64(each(0..2)))
@@ -266,7 +270,7 @@ test "they agree on rules whose keys only just fit a short result, or only just 
   pair.expect_same_trees()
 }
 
-test "they agree when each word is in a page of its own" {
+test "the parsers agree when each word is in a page of its own" {
   set_time_limit(120s)
 
   var pair = Pair.new(list_rules(), "", 600)
@@ -275,7 +279,7 @@ test "they agree when each word is in a page of its own" {
   pair.expect_same_trees()
 }
 
-test "they agree when each page links to the one before it" {
+test "the parsers agree when each page links to the one before it" {
   var pair = Pair.new(list_rules(), "(((a) (b)) c)", 2048)
   for turn in 0..40 {
     start = if turn % 2 == 0 { 3 } else { 7 }
@@ -283,7 +287,7 @@ test "they agree when each page links to the one before it" {
   }
 }
 
-test "they agree when the ids in one page would be far apart" {
+test "the parsers agree when the ids in one page would be far apart" {
   set_time_limit(120s)
 
   var pair = Pair.new(crowded(0, 1), "a".repeat(132_001), 1)
@@ -291,7 +295,7 @@ test "they agree when the ids in one page would be far apart" {
   pair.apply([Edit { start: 132_002, end: 132_003, text: "d" }])
 }
 
-test "they agree on results that are only just short, or only just long" {
+test "the parsers agree on results that are only just short, or only just long" {
   size = each(250..258)
   var pair = Pair.new(list_rules(), "({"a".repeat(size)}) b", each(100, 2048))
   for at in reverse size - 1..size + 4 {
@@ -299,12 +303,12 @@ test "they agree on results that are only just short, or only just long" {
   }
 }
 
-test "they agree when a short result reuses hundreds of nodes" {
+test "the parsers agree when a short result reuses hundreds of nodes" {
   var pair = Pair.new(crowded(0, 5), "a".repeat(48), 2048)
   for _ in 0..6 { pair.apply([Edit.insert(0, "a")]) }
 }
 
-test "they agree when a page fills up with nodes that are used again" {
+test "the parsers agree when a page fills up with nodes that are used again" {
   retries = List.filled(6, Expr.sequence([:rule("a"), :literal("!")]))
   top = Expr.zero_or_more(:choice(retries + [Expr.rule("a")]))
   var pair = Pair.new(rules_of([("top", top), ("a", :any_char)]), "a".repeat(3000), 2048)
@@ -312,7 +316,7 @@ test "they agree when a page fills up with nodes that are used again" {
   pair.expect_same_trees()
 }
 
-test "they agree when a page would link to hundreds of others" {
+test "the parsers agree when a page would link to hundreds of others" {
   // Each lookahead makes a long node, which ends a page.
   apart = Expr.zero_or_more(:sequence([:rule("a"), :followed_by(:rule("rest"))]))
   top = Expr.choice([:sequence([:literal("!"), apart]), :zero_or_more(:rule("a"))])
@@ -322,7 +326,7 @@ test "they agree when a page would link to hundreds of others" {
   pair.expect_same_trees()
 }
 
-test "they agree when one byte settles more calls than a move can count" {
+test "the parsers agree when one byte settles more calls than a move can count" {
   set_time_limit(120s)
 
   top = Expr.choice(List.filled(66_000, Expr.rule("a")) + [Expr.zero_or_more(:any_char)])

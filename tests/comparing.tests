@@ -141,7 +141,7 @@ test "a series of edits has the same effects as in the model" (seed: u64) {
   }
 }
 
-test "so it has if the errors are only asked for now and then" (seed: u64) {
+test "edits have the model's effects if the errors are only asked for now and then" (seed: u64) {
   var rng = random.new(seed)
   rules = random_recovering_rules(edit rng)
   var watched = Watched.new(rules, random_text(edit rng, 24), each(1, 4, 1000))
@@ -152,7 +152,7 @@ test "so it has if the errors are only asked for now and then" (seed: u64) {
   }
 }
 
-test "so it has in a text of many lines" (seed: u64) {
+test "edits have the model's effects in a text of many lines" (seed: u64) {
   var rng = random.new(seed)
   rules = if rng.below(2) == 0 { set_rules() } else { random_recovering_rules(edit rng) }
   var watched = Watched.new(rules, random_lines(edit rng, 20), each(1, 4, 1000))
@@ -169,7 +169,7 @@ fn large_case(edit rng: random.Rng) -> Watched {
   Watched.new(rules, random_long_text(edit rng), [1, 4, 30, 300, 2048][rng.below(5)])
 }
 
-test "so it has with long texts and hundreds of rules" (seed: u64) {
+test "edits have the model's effects with long texts and many rules" (seed: u64) {
   set_time_limit(120s)
 
   var rng = random.new(seed)
@@ -240,7 +240,7 @@ test "the changed ranges are the model's, and leave nothing stale on an editor's
   }
 }
 
-test "so they are with recovering lists" (seed: u64) {
+test "the changed ranges are the model's with recovering lists" (seed: u64) {
   var rng = random.new(seed)
   grammar = Grammar.new(random_recovering_rules(edit rng))
   var parser = parse_in_blocks(grammar, random_text(edit rng, 24), 4)
@@ -249,7 +249,7 @@ test "so they are with recovering lists" (seed: u64) {
   }
 }
 
-test "so they are in a long text" (seed: u64) {
+test "the changed ranges are the model's in a long text" (seed: u64) {
   set_time_limit(120s)
 
   var rng = random.new(seed)

@@ -161,12 +161,12 @@ test "an error prints as a sentence" {
     == `expected [0-9], one of "+-", any character or end of text at line 1, column 5`
 }
 
-test "what it expects is escaped" {
+test "what an error expects is escaped when it's printed" {
   expect "{error(0, 0, 0, [:literal("é\"\\\n"), :range('\u{0}', ']'), :token("a\u{2028}b")])}"
     == `expected "é\"\\\n", [\u{0}-\]] or a\u{2028}b at line 1, column 1`
 }
 
-test "so any error prints as one line" (any_error: ParseError) {
+test "any error prints as one line" (any_error: ParseError) {
   expect not "{any_error}".char_list().any(char => char.is_unsafe_to_print())
 }
 

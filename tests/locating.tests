@@ -66,7 +66,9 @@ test "every place is where the plain count says" (seed: u64) {
   }
 }
 
-test "so it is after edits, in whatever order it's asked for" (seed: u64) {
+test "places are where the plain count says after edits, in whatever order they're asked for" (
+  seed: u64,
+) {
   var rng = random.new(seed)
   var text = random_lines(edit rng, 30), lines = Lines.new(each(1, 2, 7, 1000))
   for _ in 0..12 {

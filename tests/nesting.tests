@@ -23,7 +23,7 @@ fn repeated(item: Expr, needs_one: Bool) -> Expr {
   if needs_one { :one_or_more(item) } else { :zero_or_more(item) }
 }
 
-test "nor do eight levels that each fail late" {
+test "eight levels that each fail late don't hang a parse" {
   needs_one = each(false, true)
   var level = Expr.literal("a")
   for _ in 0..8 {
@@ -34,7 +34,7 @@ test "nor do eight levels that each fail late" {
   expect shown(Parser.new(grammar, "a".repeat(50)).tree()) == "(file 0..50)"
 }
 
-test "a node inside them comes back with its id, and only the caller's rules count as run" {
+test "a node inside levels comes back with its id, and only the caller's rules count as run" {
   spans = span("[", span("\{", :rule("word"), "}"), "]")
   grammar = grammar_of([("file", :zero_or_more(spans)), ("word", :one_or_more(:range('a', 'z')))])
   var parser = Parser.new(grammar, "[\{ab}]")

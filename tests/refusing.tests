@@ -100,7 +100,7 @@ test "a grammar is refused just if it has a fault, and the error names one" (see
   }
 }
 
-test "so it is with recovering lists" (seed: u64) {
+test "a grammar with recovering lists is refused just if it has a fault" (seed: u64) {
   var rng = random.new(seed)
   for _ in 0..30 {
     var rules = with_lists(edit rng, random_rules(edit rng))
@@ -110,6 +110,6 @@ test "so it is with recovering lists" (seed: u64) {
   }
 }
 
-test "so it is for rules of any shape" (rules: List<Rule>, text: Text) {
+test "rules of any shape are refused just if they have a fault" (rules: List<Rule>, text: Text) {
   expect_a_fair_verdict(rules, text)
 }
