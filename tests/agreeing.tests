@@ -7,11 +7,11 @@ import ../bench/editor/typist { Language }
 import ./comparing { Watched }
 import ./generate {
   random_edit, random_edits, random_long_text, random_nested_rules, random_recovering_rules,
-  random_rules, random_sets, random_text, with_keywords, with_spare_rules,
+  random_rules, random_statements, random_text, with_keywords, with_spare_rules,
 }
 import ./plain/parser as plain_parser
 import ./plain/tree as plain_tree
-import ./samples { list_rules, nothing, rules_of, set_rules }
+import ./samples { list_rules, nothing, rules_of, statement_rules }
 
 data Facts { id: Int, rule: Str, start: Int, end: Int, node_count: Int }
 
@@ -129,10 +129,11 @@ test "the parsers agree on half-typed statements and blocks" (seed: u64) {
   set_time_limit(120s)
 
   var rng = random.new(seed)
-  var pair = Pair.new(set_rules(), random_sets(edit rng, 100), [4, 30, 300, 2048][rng.below(4)])
+  var pair =
+    Pair.new(statement_rules(), random_statements(edit rng, 100), [4, 30, 300, 2048][rng.below(4)])
   for _ in 0..12 {
     change = random_edit(edit rng, pair.fast.parser.text)
-    pair.apply([Edit { ..change, text: random_sets(edit rng, 2) }])
+    pair.apply([Edit { ..change, text: random_statements(edit rng, 2) }])
   }
 
   pair.expect_same_trees()

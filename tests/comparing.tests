@@ -10,7 +10,7 @@ import ./generate {
 }
 import ./locating { random_line_edits, random_lines }
 import ./model { Model, Origins, Row }
-import ./samples { set_rules, shown }
+import ./samples { shown, statement_rules }
 
 fn rows_of(tree: Tree) -> List<Row> {
   var rows = List<Row>()
@@ -154,7 +154,7 @@ test "edits have the model's effects if the errors are only asked for now and th
 
 test "edits have the model's effects in a text of many lines" (seed: u64) {
   var rng = random.new(seed)
-  rules = if rng.below(2) == 0 { set_rules() } else { random_recovering_rules(edit rng) }
+  rules = if rng.below(2) == 0 { statement_rules() } else { random_recovering_rules(edit rng) }
   var watched = Watched.new(rules, random_lines(edit rng, 20), each(1, 4, 1000))
   for _ in 0..8 {
     watched.asks_for_errors = rng.below(3) > 0

@@ -1,12 +1,12 @@
 // The lines and columns of errors, which were worked out by hand.
 
 import reparser { Edit, Expr, Grammar, Location, ParseError, Parser, Rule }
-import ./samples { grammar_of, nothing, sets }
+import ./samples { grammar_of, nothing, statements }
 
-fn spaced_sets() -> Grammar {
+fn spaced_statements() -> Grammar {
   space = Expr.rule("_")
-  list = Expr.recovering_list(:sequence([:rule("set"), space]), nothing(), nothing())
-  set = Expr.sequence([
+  list = Expr.recovering_list(:sequence([:rule("statement"), space]), nothing(), nothing())
+  statement = Expr.sequence([
     :rule("name"),
     space,
     :literal("="),
@@ -17,7 +17,7 @@ fn spaced_sets() -> Grammar {
   ])
   Grammar.new([
     Rule { name: "file", body: :sequence([space, list]) },
-    Rule { name: "set", body: set },
+    Rule { name: "statement", body: statement },
     Rule { name: "name", body: :one_or_more(:range('a', 'z')), is_token: true },
     Rule { name: "number", body: :one_or_more(:range('0', '9')), is_token: true },
     Rule { name: "_", body: :zero_or_more(:one_of(" \t\r\n")), is_token: true, is_hidden: true },
@@ -33,13 +33,13 @@ fn places(errors: [ParseError]) -> List<Text> {
   })
 }
 
-fn errors_in(text: Str, grammar: Grammar = spaced_sets()) -> List<ParseError> {
+fn errors_in(text: Str, grammar: Grammar = spaced_statements()) -> List<ParseError> {
   var parser = Parser.new(grammar, text)
   parser.errors()
 }
 
 test "an error has the lines and columns of the text that it was listed for" {
-  var parser = Parser.new(spaced_sets(), "a=1;\nb=;\nc=3;\n")
+  var parser = Parser.new(spaced_statements(), "a=1;\nb=;\nc=3;\n")
   first = parser.errors()
   expect places(first) == ["5..9 at 7 is 2:1..3:1 at 2:3"]
   expect "{first[0]}" == "expected number at line 2, column 3"
@@ -90,6 +90,6 @@ test "an error can be between a carriage return and its line feed" {
 }
 
 test "an error can end before the one that's listed ahead of it" {
-  expect places(errors_in("?\{a=\n;}\nb=1;", sets()))
+  expect places(errors_in("?\{a=\n;}\nb=1;", statements()))
     == ["0..8 at 0 is 1:1..3:1 at 1:1", "2..6 at 4 is 1:3..2:2 at 1:5"]
 }

@@ -1,7 +1,7 @@
 // Lists of errors, which were worked out by hand.
 
 import reparser { Edit, Expected, Expr, Grammar, Location, ParseError, Parser, Range, Rule }
-import ./samples { grammar_of, nothing, rules_of, set_rules, sets }
+import ./samples { grammar_of, nothing, rules_of, statement_rules, statements }
 
 const a_name: List<Expected> = [:token("name")]
 const a_value: List<Expected> = [:token("number"), :literal("\{")]
@@ -19,13 +19,13 @@ fn error(start: Int, end: Int, position: Size, expected: [Expected]) -> ParseErr
   }
 }
 
-fn errors_in(text: Str, grammar: Grammar = sets()) -> List<ParseError> {
+fn errors_in(text: Str, grammar: Grammar = statements()) -> List<ParseError> {
   var parser = Parser.new(grammar, text)
   parser.errors()
 }
 
 test "an error comes and goes with its node" {
-  var parser = Parser.new(sets(), "a=1;b=\{c=2;d=3;}e=4;")
+  var parser = Parser.new(statements(), "a=1;b=\{c=2;d=3;}e=4;")
   expect parser.errors() == []
   _ = parser.apply([Edit.delete(9, 10)])
   expect parser.errors() == [error(7, 10, 9, a_value)]
@@ -34,7 +34,7 @@ test "an error comes and goes with its node" {
 }
 
 test "an error moves with its text" {
-  var parser = Parser.new(sets(), "a=;b=1;c=2;")
+  var parser = Parser.new(statements(), "a=;b=1;c=2;")
   expect parser.errors() == [error(0, 3, 2, a_value)]
   _ = parser.apply([Edit { start: 9, end: 10, text: "7" }])
   _ = parser.apply([Edit.insert(0, "z=0;")])
@@ -42,7 +42,7 @@ test "an error moves with its text" {
 }
 
 test "an error's position can be far past its range" {
-  var parser = Parser.new(sets(), "a=\{b=1;")
+  var parser = Parser.new(statements(), "a=\{b=1;")
   expect parser.errors() == [error(0, 3, 7, a_name_or_closer)]
   _ = parser.apply([Edit.insert(7, "c=2;")])
   expect parser.errors() == [error(0, 3, 11, a_name_or_closer)]
@@ -80,7 +80,7 @@ test "a text with no tree has one error" {
 test "nothing inside a token is expected" {
   expect errors_in("a=12") == [error(0, 4, 4, [:literal(";")])]
 
-  plain = Grammar.new(set_rules().map(rule => Rule { ..rule, is_token: false }))
+  plain = Grammar.new(statement_rules().map(rule => Rule { ..rule, is_token: false }))
   expect errors_in("a=12", plain) == [error(0, 4, 4, [:range('0', '9'), :literal(";")])]
 }
 

@@ -11,8 +11,8 @@ pub fn random_text(edit rng: Rng, max_chars: Int) -> Text {
   Text.from_chars(List.filled_by(rng.below(max_chars + 1), _ => alphabet[rng.below(alphabet.size)]))
 }
 
-// Statements for `set_rules`, many of which are half typed.
-pub fn random_sets(edit rng: Rng, max_pieces: Int) -> Text {
+// Statements for `statement_rules`, many of which are half typed.
+pub fn random_statements(edit rng: Rng, max_pieces: Int) -> Text {
   pieces = ["a=1;", "bc=23;", "a=1;", "d=\{", "}", "}", "e=\{f=4;}", "a", "=", ";", "5", "\{", "é"]
   List.filled_by(rng.below(max_pieces + 1), _ => pieces[rng.below(pieces.size)]).join("")
 }

@@ -1,7 +1,7 @@
 // The trees that recovering lists give, which were worked out by hand.
 
 import reparser { Edit, Expr, Grammar, Node, Parser, Range, Rule, Work }
-import ./samples { grammar_of, nothing, sets, shown }
+import ./samples { grammar_of, nothing, shown, statements }
 
 // Leaves out names and numbers.
 fn outline(node: Node) -> Text {
@@ -18,26 +18,27 @@ fn id_at(parser: Parser, rule: Str, at: Int) -> Int? {
   nodes.last_where(node => node.rule() == rule)?.id()
 }
 
-fn set_ids(parser: Parser, starts: [Int]) -> List<Int> {
-  starts.map(at => id_at(parser, "set", at) else panic("there's a set there"))
+fn statement_ids(parser: Parser, starts: [Int]) -> List<Int> {
+  starts.map(at => id_at(parser, "statement", at) else panic("there's a statement there"))
 }
 
 test "an error that comes and goes only changes its own statement" {
-  var parser = Parser.new(sets(), "a=1;b=\{c=2;d=3;}e=4;")
-  (whole, ids) = (outline_of(parser), set_ids(parser, [0, 11, 16]))
+  var parser = Parser.new(statements(), "a=1;b=\{c=2;d=3;}e=4;")
+  (whole, ids) = (outline_of(parser), statement_ids(parser, [0, 11, 16]))
 
   expect parser.apply([Edit.delete(9, 10)]).changed_ranges == [Range { start: 7, end: 10 }]
   expect outline_of(parser)
-    == "(file 0..19 (set 0..4) (set 4..15 (block 6..15 (error 7..10) (set 10..14))) (set 15..19))"
-  expect set_ids(parser, [0, 10, 15]) == ids
+    == "(file 0..19 (statement 0..4) "
+      + "(statement 4..15 (block 6..15 (error 7..10) (statement 10..14))) (statement 15..19))"
+  expect statement_ids(parser, [0, 10, 15]) == ids
 
   expect parser.apply([Edit.insert(9, "2")]).changed_ranges == [Range { start: 7, end: 11 }]
-  expect outline_of(parser) == whole and set_ids(parser, [0, 11, 16]) == ids
+  expect outline_of(parser) == whole and statement_ids(parser, [0, 11, 16]) == ids
 }
 
 test "an error node keeps its id through edits elsewhere" {
-  var parser = Parser.new(sets(), "a=;b=1;c=2;")
-  expect outline_of(parser) == "(file 0..11 (error 0..3) (set 3..7) (set 7..11))"
+  var parser = Parser.new(statements(), "a=;b=1;c=2;")
+  expect outline_of(parser) == "(file 0..11 (error 0..3) (statement 3..7) (statement 7..11))"
   id = id_at(parser, "error", 0) else panic("there's an error")
 
   _ = parser.apply([Edit { start: 9, end: 10, text: "7" }])
@@ -47,23 +48,25 @@ test "an error node keeps its id through edits elsewhere" {
 }
 
 test "a statement keeps its id when the block around it is closed" {
-  var parser = Parser.new(sets(), "a=\{b=1;")
-  expect outline_of(parser) == "(file 0..7 (error 0..3) (set 3..7))"
-  ids = set_ids(parser, [3])
+  var parser = Parser.new(statements(), "a=\{b=1;")
+  expect outline_of(parser) == "(file 0..7 (error 0..3) (statement 3..7))"
+  ids = statement_ids(parser, [3])
 
   _ = parser.apply([Edit.insert(7, "c=2;")])
-  expect set_ids(parser, [3]) == ids
+  expect statement_ids(parser, [3]) == ids
   _ = parser.apply([Edit.insert(11, "}")])
-  expect outline_of(parser) == "(file 0..12 (set 0..12 (block 2..12 (set 3..7) (set 7..11))))"
-  expect set_ids(parser, [3]) == ids
+  expect outline_of(parser)
+    == "(file 0..12 (statement 0..12 (block 2..12 (statement 3..7) (statement 7..11))))"
+  expect statement_ids(parser, [3]) == ids
 }
 
 test "an error's children are what the skip made, and it passes over whole characters" {
-  expect outline_of(Parser.new(sets(), "?\{a=;}b=1;"))
-    == "(file 0..10 (error 0..6 (block 1..6 (error 2..5))) (set 6..10))"
-  expect outline_of(Parser.new(sets(), "a=1;}é")) == "(file 0..7 (set 0..4) (error 4..7))"
-  expect outline_of(Parser.new(sets(), "a=12")) == "(file 0..4 (error 0..4))"
-  expect outline_of(Parser.new(sets(), "")) == "(file 0..0)"
+  expect outline_of(Parser.new(statements(), "?\{a=;}b=1;"))
+    == "(file 0..10 (error 0..6 (block 1..6 (error 2..5))) (statement 6..10))"
+  expect outline_of(Parser.new(statements(), "a=1;}é"))
+    == "(file 0..7 (statement 0..4) (error 4..7))"
+  expect outline_of(Parser.new(statements(), "a=12")) == "(file 0..4 (error 0..4))"
+  expect outline_of(Parser.new(statements(), "")) == "(file 0..0)"
 }
 
 fn bracketed() -> Expr {
@@ -133,8 +136,9 @@ test "lists that are nested in one rule don't make a grammar or a parse grow exp
 }
 
 test "an unclosed bracket takes a later one's closer" {
-  expect outline_of(Parser.new(sets(), "a=\{b=\{c=1;d=2;}"))
-    == "(file 0..15 (error 0..3) (set 3..15 (block 5..15 (set 6..10) (set 10..14))))"
+  expect outline_of(Parser.new(statements(), "a=\{b=\{c=1;d=2;}"))
+    == "(file 0..15 (error 0..3) "
+      + "(statement 3..15 (block 5..15 (statement 6..10) (statement 10..14))))"
 }
 
 test "the README's comma-separated list recovers at the next item" {

@@ -37,19 +37,19 @@ pub fn lists() -> Grammar { Grammar.new(list_rules()) }
 pub fn nothing() -> Expr { :choice([]) }
 
 // Statements and blocks of them, which recover from errors, as in "a=1;b={c=2;}".
-pub fn set_rules() -> List<Rule> {
+pub fn statement_rules() -> List<Rule> {
   value = Expr.choice([:sequence([:rule("number"), :literal(";")]), :rule("block")])
-  inside = Expr.recovering_list(:rule("set"), :literal("}"), :rule("block"))
+  inside = Expr.recovering_list(:rule("statement"), :literal("}"), :rule("block"))
   rules_of([
-    ("file", :recovering_list(:rule("set"), nothing(), :rule("block"))),
-    ("set", :sequence([:rule("name"), :literal("="), value])),
+    ("file", :recovering_list(:rule("statement"), nothing(), :rule("block"))),
+    ("statement", :sequence([:rule("name"), :literal("="), value])),
     ("block", :sequence([:literal("\{"), inside, :literal("}")])),
     ("name", :one_or_more(:range('a', 'z'))),
     ("number", :one_or_more(:range('0', '9'))),
   ]).map(rule => Rule { ..rule, is_token: rule.name == "name" or rule.name == "number" })
 }
 
-pub fn sets() -> Grammar { Grammar.new(set_rules()) }
+pub fn statements() -> Grammar { Grammar.new(statement_rules()) }
 
 pub fn shown(tree: Tree) -> Text { "{tree.root() catch error { return "{error}" }}" }
 
