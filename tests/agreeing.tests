@@ -4,14 +4,14 @@
 import random { Rng }
 import reparser { Edit, Expr, Grammar, Node, Range, Rule, Tree }
 import ../bench/editor/typist { Language }
-import ./comparing { Watched }
-import ./generate {
+import ./plain/parser as plain_parser
+import ./plain/tree as plain_tree
+import ./support/generate {
   random_edit, random_edits, random_long_text, random_nested_rules, random_recovering_rules,
   random_rules, random_statements, random_text, with_keywords, with_spare_rules,
 }
-import ./plain/parser as plain_parser
-import ./plain/tree as plain_tree
-import ./samples { list_rules, nothing, rules_of, statement_rules }
+import ./support/samples { list_rules, nothing, rules_of, statement_rules }
+import ./support/watched { Watched }
 
 data Facts { id: Int, rule: Str, start: Int, end: Int, node_count: Int }
 

@@ -1,7 +1,7 @@
 // The lines and columns of errors, which were worked out by hand.
 
 import reparser { Edit, Expr, Grammar, Location, ParseError, Parser, Rule }
-import ./samples { grammar_of, nothing, statements }
+import ./support/samples { errors_in, grammar_of, nothing, statements }
 
 fn spaced_statements() -> Grammar {
   space = Expr.rule("_")
@@ -33,11 +33,6 @@ fn places(errors: [ParseError]) -> List<Text> {
   })
 }
 
-fn errors_in(text: Str, grammar: Grammar = spaced_statements()) -> List<ParseError> {
-  var parser = Parser.new(grammar, text)
-  parser.errors()
-}
-
 test "an error has the lines and columns of the text that it was listed for" {
   var parser = Parser.new(spaced_statements(), "a=1;\nb=;\nc=3;\n")
   first = parser.errors()
@@ -56,18 +51,20 @@ test "an error has the lines and columns of the text that it was listed for" {
 }
 
 test "a carriage return ends one line, with or without a line feed" {
-  expect places(errors_in("a=1;\r\n\r\nb=;\r\nc=3;")) == ["8..13 at 10 is 3:1..4:1 at 3:3"]
-  expect places(errors_in("a=1;\r\rb=;\rc=3;")) == ["6..10 at 8 is 3:1..4:1 at 3:3"]
+  expect places(errors_in("a=1;\r\n\r\nb=;\r\nc=3;", spaced_statements()))
+    == ["8..13 at 10 is 3:1..4:1 at 3:3"]
+  expect places(errors_in("a=1;\r\rb=;\rc=3;", spaced_statements()))
+    == ["6..10 at 8 is 3:1..4:1 at 3:3"]
 }
 
 test "a column counts characters" {
-  errors = errors_in("\t\u{e9}\u{1f600}e\u{301}\u{2028}a=1;b=?")
+  errors = errors_in("\t\u{e9}\u{1f600}e\u{301}\u{2028}a=1;b=?", spaced_statements())
   expect places(errors) == ["1..13 at 1 is 1:2..1:7 at 1:2", "17..20 at 19 is 1:11..1:14 at 1:13"]
   expect "{errors[0]}" == "expected name at line 1, column 2"
 }
 
 test "the end of the text is on a new line after a final line ending" {
-  errors = errors_in("a=1;\nb=\n")
+  errors = errors_in("a=1;\nb=\n", spaced_statements())
   expect places(errors) == ["5..8 at 8 is 2:1..3:1 at 3:1"]
   expect "{errors[0]}" == "expected number at line 3, column 1"
 }

@@ -1,7 +1,7 @@
 // Lists of errors, which were worked out by hand.
 
 import reparser { Edit, Expected, Expr, Grammar, Location, ParseError, Parser, Range, Rule }
-import ./samples { grammar_of, nothing, rules_of, statement_rules, statements }
+import ./support/samples { errors_in, grammar_of, nothing, rules_of, statement_rules, statements }
 
 const a_name: List<Expected> = [:token("name")]
 const a_value: List<Expected> = [:token("number"), :literal("\{")]
@@ -17,11 +17,6 @@ fn error(start: Int, end: Int, position: Size, expected: [Expected]) -> ParseErr
     start_location: Location { line: 1, column: start + 1 },
     end_location: Location { line: 1, column: end + 1 },
   }
-}
-
-fn errors_in(text: Str, grammar: Grammar = statements()) -> List<ParseError> {
-  var parser = Parser.new(grammar, text)
-  parser.errors()
 }
 
 test "an error comes and goes with its node" {

@@ -1,44 +1,12 @@
-// Lines and columns, compared with a slow, plain count that calls none of the package's code.
+// Lines and columns, compared with a slow, plain count.
 
-import random { Rng }
+import random
 import reparser { Edit, Location }
 import ../src/edits as text_edits
 import ../src/lines as text_lines { Lines }
 import ../src/location { measure }
-import ./generate { random_edit }
-
-pub fn location_of(text: Str, at: Int) -> Location {
-  // A carriage return that a line feed follows is like any other character.
-  lines =
-    text.replace("\r\n", "?\n").replace("\r", "\n")[..at].split('\n').map(line => line.char_count())
-  Location { line: lines.size, column: lines[lines.size - 1] + 1 }
-}
-
-pub fn random_lines(edit rng: Rng, max_pieces: Int) -> Text {
-  pieces = [
-    "\r",
-    "\n",
-    "\r\n",
-    "a=1;",
-    "b=",
-    "\{",
-    "}",
-    "\t",
-    "é",
-    "\u{301}",
-    "\u{2028}",
-    "\u{1f600}",
-  ]
-  List.filled_by(rng.below(max_pieces + 1), _ => pieces[rng.below(pieces.size)]).join("")
-}
-
-pub fn random_line_edits(edit rng: Rng, take text: Text) -> List<Edit> {
-  List.filled_by(rng.below(4), _ => {
-    change = Edit { ..random_edit(edit rng, text), text: random_lines(edit rng, 2) }
-    text.replace_range(change.start, change.end, change.text)
-    change
-  })
-}
+import ./models/counting { location_of }
+import ./support/generate { random_line_edits, random_lines }
 
 fn shown_at(text: Str, at: Size) -> Text { "{measure(text, 0, at)}" }
 

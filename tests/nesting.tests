@@ -1,7 +1,7 @@
 // Repetitions that are nested in one rule. test/nested_repetitions.stet times them.
 
 import reparser { Edit, Expr, Parser }
-import ./samples { grammar_of, shown }
+import ./support/samples { grammar_of, shown }
 
 // Anything between two brackets, or else one character.
 fn span(open: Str, inner: Expr, close: Str) -> Expr {

@@ -1,7 +1,7 @@
 // The trees that recovering lists give, which were worked out by hand.
 
 import reparser { Edit, Expr, Grammar, Node, Parser, Range, Rule, Work }
-import ./samples { grammar_of, nothing, shown, statements }
+import ./support/samples { grammar_of, nothing, shown, statements }
 
 // Leaves out names and numbers.
 fn outline(node: Node) -> Text {

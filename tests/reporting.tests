@@ -1,7 +1,7 @@
 // What an update reports, in cases that were worked out by hand.
 
 import reparser { Edit, Node, Parser, Range }
-import ./samples { lists, shown }
+import ./support/samples { lists, shown }
 
 fn labels(nodes: [Node]) -> List<Text> {
   nodes.map(node => "{node.rule()} {node.range().start}..{node.range().end}")

@@ -3,7 +3,7 @@
 // package's code.
 
 import reparser { Expected, Expr, ParseError, Range, Rule }
-import ./locating { location_of }
+import ./counting { location_of }
 
 // `end` is none for a mismatch. `furthest` is where the last character that was examined starts,
 // and `expected` is what failed on that one.

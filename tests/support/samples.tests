@@ -1,6 +1,6 @@
 // Grammars and helpers that the tests share.
 
-import reparser { Expr, Grammar, Rule, Tree }
+import reparser { Expr, Grammar, ParseError, Parser, Rule, Tree }
 
 // A rule whose name begins with an underscore is hidden.
 pub fn rules_of(bodies: [(Str, Expr)]) -> List<Rule> {
@@ -52,6 +52,11 @@ pub fn statement_rules() -> List<Rule> {
 pub fn statements() -> Grammar { Grammar.new(statement_rules()) }
 
 pub fn shown(tree: Tree) -> Text { "{tree.root() catch error { return "{error}" }}" }
+
+pub fn errors_in(text: Str, grammar: Grammar = statements()) -> List<ParseError> {
+  var parser = Parser.new(grammar, text)
+  parser.errors()
+}
 
 // The id of every node, with parents first.
 pub fn ids_of(tree: Tree) -> List<Int> {

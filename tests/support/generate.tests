@@ -179,3 +179,30 @@ pub fn with_keywords(edit rng: Rng, rules: [Rule], count: Size) -> List<Rule> {
   top = Rule { name: "top", body: :sequence([list, rules[0].body]) }
   [top] + rules[1..] + [Rule { name: "keyword", body: :choice(all) }] + keywords
 }
+
+// Pieces of statements, among line endings and characters of every width.
+pub fn random_lines(edit rng: Rng, max_pieces: Int) -> Text {
+  pieces = [
+    "\r",
+    "\n",
+    "\r\n",
+    "a=1;",
+    "b=",
+    "\{",
+    "}",
+    "\t",
+    "é",
+    "\u{301}",
+    "\u{2028}",
+    "\u{1f600}",
+  ]
+  List.filled_by(rng.below(max_pieces + 1), _ => pieces[rng.below(pieces.size)]).join("")
+}
+
+pub fn random_line_edits(edit rng: Rng, take text: Text) -> List<Edit> {
+  List.filled_by(rng.below(4), _ => {
+    change = Edit { ..random_edit(edit rng, text), text: random_lines(edit rng, 2) }
+    text.replace_range(change.start, change.end, change.text)
+    change
+  })
+}
