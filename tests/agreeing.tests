@@ -85,14 +85,29 @@ fn Pair.apply(edit self, edits: [Edit]) {
   expect_same_part(fast.tree, plain.tree, at - 10, at + 20)
 }
 
+// Makes so many calls with random edits, and then compares the whole trees.
+fn Pair.edit_at_random(edit self, edit rng: Rng, call_count: Int) {
+  for _ in 0..call_count { @apply(random_edits(edit rng, @fast.parser.text)) }
+  @expect_same_trees()
+}
+
+fn compare_session(
+  edit rng: Rng,
+  rules: [Rule],
+  text: Str,
+  call_count: Int,
+  block_sizes: [Int] = [1, 4, 30, 2048],
+) {
+  var pair = Pair.new(rules, text, block_sizes[rng.below(block_sizes.size)])
+  pair.edit_at_random(edit rng, call_count)
+}
+
 fn compare_random_case(seed: u64) {
   var rng = random.new(seed)
   spares = [0, 0, 0, 28, 40, 254][rng.below(6)]
   rules = with_spare_rules(random_rules(edit rng), spares)
   text = if rng.below(2) == 0 { random_text(edit rng, 24) } else { random_long_text(edit rng) }
-  var pair = Pair.new(rules, text, [1, 4, 30, 2048][rng.below(4)])
-  for _ in 0..15 { pair.apply(random_edits(edit rng, pair.fast.parser.text)) }
-  pair.expect_same_trees()
+  compare_session(edit rng, rules, text, call_count: 15)
 }
 
 test "the parsers agree on random grammars, texts and edits" (seed: u64) {
@@ -109,9 +124,7 @@ test "the parsers agree on repetitions that are nested in one rule" (seed: u64) 
   var rng = random.new(seed)
   rules = with_spare_rules(random_nested_rules(edit rng), [0, 0, 24, 40, 249][rng.below(5)])
   text = random_text(edit rng, 24) + random_text(edit rng, 3).repeat(rng.below(2) * rng.below(70))
-  var pair = Pair.new(rules, text, [1, 4, 30, 2048][rng.below(4)])
-  for _ in 0..8 { pair.apply(random_edits(edit rng, pair.fast.parser.text)) }
-  pair.expect_same_trees()
+  compare_session(edit rng, rules, text, call_count: 8)
 }
 
 test "the parsers agree on recovering lists" (seed: u64) {
@@ -120,9 +133,7 @@ test "the parsers agree on recovering lists" (seed: u64) {
   var rng = random.new(seed)
   rules = with_spare_rules(random_recovering_rules(edit rng), [0, 0, 24, 40, 249][rng.below(5)])
   text = if rng.below(3) == 0 { random_long_text(edit rng) } else { random_text(edit rng, 24) }
-  var pair = Pair.new(rules, text, [1, 4, 30, 2048][rng.below(4)])
-  for _ in 0..8 { pair.apply(random_edits(edit rng, pair.fast.parser.text)) }
-  pair.expect_same_trees()
+  compare_session(edit rng, rules, text, call_count: 8)
 }
 
 test "the parsers agree on half-typed statements and blocks" (seed: u64) {
@@ -191,9 +202,8 @@ test "the parsers agree when a list is tried from each of its items" (seed: u64)
   ])
 
   cells = List.filled_by(rng.below(70), _ => ["ab", "ab", "aab", "éb"][rng.below(4)])
-  var pair = Pair.new(rules, cells.join("") + "èaè", [16, 64, 128, 300][rng.below(4)])
-  for _ in 0..4 { pair.apply(random_edits(edit rng, pair.fast.parser.text)) }
-  pair.expect_same_trees()
+  text = cells.join("") + "èaè"
+  compare_session(edit rng, rules, text, call_count: 4, block_sizes: [16, 64, 128, 300])
 }
 
 test "the parsers agree on grammars with a rule for each keyword" (seed: u64) {
@@ -201,9 +211,8 @@ test "the parsers agree on grammars with a rule for each keyword" (seed: u64) {
 
   var rng = random.new(seed)
   rules = with_keywords(edit rng, random_rules(edit rng), [30, 36, 70, 140][rng.below(4)])
-  var pair = Pair.new(rules, random_text(edit rng, 16), [1, 4, 30, 2048][rng.below(4)])
-  for _ in 0..6 { pair.apply(random_edits(edit rng, pair.fast.parser.text)) }
-  pair.expect_same_trees()
+  text = random_text(edit rng, 16)
+  compare_session(edit rng, rules, text, call_count: 6)
 }
 
 test "the parsers agree on many edits at once, some of which are refused" (seed: u64) {
@@ -267,8 +276,7 @@ test "the parsers agree on rules whose keys only just fit a short result, or onl
   var rng = random.new(u64(each(0..2)))
   rules = with_spare_rules(list_rules(), each(252, 2042, 2044, 2046))
   var pair = Pair.new(rules, "(if a (b c)) ;é\n".repeat(3), 30)
-  for _ in 0..3 { pair.apply(random_edits(edit rng, pair.fast.parser.text)) }
-  pair.expect_same_trees()
+  pair.edit_at_random(edit rng, call_count: 3)
 }
 
 test "the parsers agree when each word is in a page of its own" {
