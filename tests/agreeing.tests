@@ -4,11 +4,14 @@
 import random { Rng }
 import reparser { Edit, Expr, Grammar, Node, Range, Rule, Tree }
 import ../bench/editor/typist { Language }
+import ../src/automaton { Automaton }
+import ../src/grammar { names_of, program_of }
+import ../src/shorts { key_count }
 import ./plain/parser as plain_parser
 import ./plain/tree as plain_tree
 import ./support/generate {
   random_edit, random_edits, random_long_text, random_nested_rules, random_recovering_rules,
-  random_rules, random_statements, random_text, with_keywords, with_spare_rules,
+  random_rules, random_statements, random_text, with_high_keys, with_keywords, with_spare_rules,
 }
 import ./support/samples { list_rules, nothing, rules_of, statement_rules }
 import ./support/watched { Watched }
@@ -277,6 +280,26 @@ test "the parsers agree on rules whose keys only just fit a short result, or onl
   rules = with_spare_rules(list_rules(), each(252, 2042, 2044, 2046))
   var pair = Pair.new(rules, "(if a (b c)) ;é\n".repeat(3), 30)
   pair.edit_at_random(edit rng, call_count: 3)
+}
+
+test "the parsers agree on random grammars whose keys are too high for a short result" (seed: u64) {
+  set_time_limit(120s)
+
+  var rng = random.new(seed)
+  own_rules = match rng.below(3) {
+    0 => random_rules(edit rng)
+    1 => random_nested_rules(edit rng)
+    else => random_recovering_rules(edit rng)
+  }
+
+  // The names are in order of key, so this fails if the spare rules stop doing their job.
+  rules = with_high_keys(edit rng, own_rules)
+  grammar = Grammar.new(rules)
+  low_names = Automaton.new(program_of(grammar), names_of(grammar).value).names.value[..key_count]
+  expect low_names.count(name => not name.text.starts_with("spare")) <= 3
+
+  text = if rng.below(3) == 0 { random_long_text(edit rng) } else { random_text(edit rng, 24) }
+  compare_session(edit rng, rules, text, call_count: 6)
 }
 
 test "the parsers agree when each word is in a page of its own" {

@@ -6,7 +6,7 @@ import ../src/parser { parse_in_blocks }
 import ./models/model { Model, Origins, Row }
 import ./support/generate {
   random_edits, random_line_edits, random_lines, random_long_text, random_recovering_rules,
-  random_rules, random_text, so_many_edits, with_spare_rules,
+  random_rules, random_text, so_many_edits, with_high_keys, with_spare_rules,
 }
 import ./support/samples { statement_rules }
 import ./support/watched { Watched, add_rows, are_only_in, rows_of, without_ids }
@@ -52,10 +52,16 @@ test "edits have the model's effects in a text of many lines" (seed: u64) {
   }
 }
 
-// Has texts that are too long for short results, and rules that are too many for marks or for
-// one byte of a key.
+// Has texts that are too long for short results, and rules that may be too many for marks, for one
+// band of keys or for short results.
 fn large_case(edit rng: random.Rng) -> Watched {
-  rules = with_spare_rules(random_rules(edit rng), [0, 0, 28, 40, 254][rng.below(5)])
+  own_rules = random_rules(edit rng)
+  rules = if rng.below(8) == 0 {
+    with_high_keys(edit rng, own_rules)
+  } else {
+    with_spare_rules(own_rules, [0, 0, 28, 40, 254][rng.below(5)])
+  }
+
   Watched.new(rules, random_long_text(edit rng), [1, 4, 30, 300, 2048][rng.below(5)])
 }
 

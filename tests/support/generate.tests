@@ -2,6 +2,7 @@
 
 import random { Rng }
 import reparser { Edit, Expr, Grammar, Rule }
+import ../../src/shorts { key_count }
 import ./samples { rules_of }
 
 const alphabet = "aabbéè".char_list()  // The last two begin with the same byte.
@@ -148,11 +149,19 @@ pub fn random_long_text(edit rng: Rng) -> Text {
   List.filled_by(1 + rng.below(4), _ => random_text(edit rng, 3).repeat(rng.below(90))).join("")
 }
 
-// Adds rules that the start rule tries once and that never match, so the others get high numbers.
+// Adds rules that the start rule tries once and that never match, so the others get higher keys.
+// With about 28, some of those share a mark. With 40 the grammar is wide, and with about 250 they
+// cross into a short result's second band of keys.
 pub fn with_spare_rules(rules: [Rule], count: Size) -> List<Rule> {
   spares = List.filled_by(count, index => Rule { name: "spare{index}", body: :literal("z") })
   body = Expr.choice(spares.map(spare => Expr.rule(spare.name)) + [rules[0].body])
   [Rule { name: rules[0].name, body }] + spares + rules[1..]
+}
+
+// Adds so many spare rules that all but up to three of the others have keys that are too high for
+// a short result.
+pub fn with_high_keys(edit rng: Rng, rules: [Rule]) -> List<Rule> {
+  with_spare_rules(rules, key_count - rng.below(4))
 }
 
 // Adds rules like keywords, which two choices try in different orders wherever the start rule has
