@@ -13,7 +13,8 @@ import ./support/generate {
   random_edit, random_edits, random_long_text, random_nested_rules, random_recovering_rules,
   random_rules, random_statements, random_text, with_high_keys, with_keywords, with_spare_rules,
 }
-import ./support/samples { list_rules, nothing, rules_of, statement_rules }
+import ./support/grammars { list_rules, nothing, rules_of, statement_rules }
+import ./support/inspecting { shown }
 import ./support/watched { Watched }
 
 data Facts { id: Int, rule: Str, start: Int, end: Int, node_count: Int }
@@ -34,7 +35,7 @@ fn plain_facts(nodes: [plain_tree.Node]) -> List<Facts> {
 
 fn expect_same_part(tree: Tree, plain: plain_tree.Tree, start: Int, end: Int) {
   plain_root = plain.root() catch error {
-    expect samples.shown(tree) == "{error}"
+    expect shown(tree) == "{error}"
     return
   }
 

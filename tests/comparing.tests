@@ -8,7 +8,7 @@ import ./support/generate {
   random_edits, random_line_edits, random_lines, random_long_text, random_recovering_rules,
   random_rules, random_text, so_many_edits, with_high_keys, with_spare_rules,
 }
-import ./support/samples { statement_rules }
+import ./support/grammars { statement_rules }
 import ./support/watched { Watched, add_rows, are_only_in, rows_of, without_ids }
 
 test "a fresh parse gives the model's tree" (seed: u64) {

@@ -2,7 +2,8 @@
 
 import reparser { Edit, Expr, Grammar, Parser, Range, Rule, Work }
 import ../src/parser { parse_in_blocks }
-import ./support/samples { grammar_of, ids_of, lists, shown, words }
+import ./support/grammars { grammar_of, lists, words }
+import ./support/inspecting { ids_of, shown }
 
 test "a match isn't reused if its lookahead saw the edited character" {
   var parser = Parser.new(lists(), "if x")

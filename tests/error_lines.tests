@@ -1,7 +1,8 @@
 // The lines and columns of errors, which were worked out by hand.
 
 import reparser { Edit, Expr, Grammar, Location, ParseError, Parser, Rule }
-import ./support/samples { errors_in, grammar_of, nothing, statements }
+import ./support/grammars { grammar_of, nothing, statements }
+import ./support/inspecting { errors_in }
 
 fn spaced_statements() -> Grammar {
   space = Expr.rule("_")

@@ -1,7 +1,8 @@
 // Lists of errors, which were worked out by hand.
 
 import reparser { Edit, Expected, Expr, Grammar, Location, ParseError, Parser, Range, Rule }
-import ./support/samples { errors_in, grammar_of, nothing, rules_of, statement_rules, statements }
+import ./support/grammars { grammar_of, nothing, rules_of, statement_rules, statements }
+import ./support/inspecting { errors_in }
 
 const a_name: List<Expected> = [:token("name")]
 const a_value: List<Expected> = [:token("number"), :literal("\{")]

@@ -1,7 +1,8 @@
 // Grammars with a rule for each of many keywords. test/many_keywords.stet times them.
 
 import reparser { Edit, Expected, Expr, Grammar, Parser, Range, Rule }
-import ./support/samples { ids_of, rules_of, shown }
+import ./support/grammars { rules_of }
+import ./support/inspecting { ids_of, shown }
 
 // For names and keywords, each of which has a space after it.
 fn grammar_with(keywords: [Rule]) -> Grammar {

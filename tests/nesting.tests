@@ -1,7 +1,8 @@
 // Repetitions that are nested in one rule. test/nested_repetitions.stet times them.
 
 import reparser { Edit, Expr, Parser }
-import ./support/samples { grammar_of, shown }
+import ./support/grammars { grammar_of, repeated }
+import ./support/inspecting { shown }
 
 // Anything between two brackets, or else one character.
 fn span(open: Str, inner: Expr, close: Str) -> Expr {
@@ -17,10 +18,6 @@ test "three kinds of unclosed bracket don't hang a parse or an edit" {
 
   update = parser.apply([Edit.insert(14_000, "x")])
   expect shown(update.tree) == "(file 0..28001)" and update.work.evaluated == 1
-}
-
-fn repeated(item: Expr, needs_one: Bool) -> Expr {
-  if needs_one { :one_or_more(item) } else { :zero_or_more(item) }
 }
 
 test "eight levels that each fail late don't hang a parse" {

@@ -1,7 +1,8 @@
 // Fresh parses, with trees that were worked out by hand.
 
 import reparser { Expr, Parser }
-import ./support/samples { grammar_of, lists, shown }
+import ./support/grammars { grammar_of, lists }
+import ./support/inspecting { shown }
 
 fn parsed(body: Expr, text: Str) -> Text {
   grammar = grammar_of([("top", body), ("x", :literal("x")), ("xs", :zero_or_more(:rule("x")))])

@@ -1,7 +1,8 @@
 // The trees that recovering lists give, which were worked out by hand.
 
 import reparser { Edit, Expr, Grammar, Node, Parser, Range, Rule, Work }
-import ./support/samples { grammar_of, nothing, shown, statements }
+import ./support/grammars { grammar_of, nothing, statements }
+import ./support/inspecting { shown }
 
 // Leaves out names and numbers.
 fn outline(node: Node) -> Text {

@@ -4,7 +4,7 @@
 import random
 import reparser { Expr, Grammar, GrammarError, Parser, Rule }
 import ./support/generate { random_rules, random_text, unchecked_rules, with_lists }
-import ./support/samples { all_within, parts_of }
+import ./support/inspecting { all_within, parts_of }
 
 fn can_be_empty(expr: Expr, empty_rules: [Text]) -> Bool {
   match expr {

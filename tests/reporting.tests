@@ -1,7 +1,8 @@
 // What an update reports, in cases that were worked out by hand.
 
 import reparser { Edit, Node, Parser, Range }
-import ./support/samples { lists, shown }
+import ./support/grammars { lists }
+import ./support/inspecting { shown }
 
 fn labels(nodes: [Node]) -> List<Text> {
   nodes.map(node => "{node.rule()} {node.range().start}..{node.range().end}")

@@ -2,7 +2,7 @@
 // keeps absolute positions, and calls none of the package's code.
 
 import reparser { Edit, Expr, Rule }
-import ../support/samples { all_within, parts_of }
+import ../support/inspecting { all_within, parts_of }
 
 // One node of a tree, which is a list of these with each parent before its children.
 pub data Row { id: Int, depth: Int, rule: Text, start: Int, end: Int }

@@ -3,7 +3,7 @@
 import random { Rng }
 import reparser { Edit, Expr, Grammar, Rule }
 import ../../src/shorts { key_count }
-import ./samples { rules_of }
+import ./grammars { rules_of }
 
 const alphabet = "aabbéè".char_list()  // The last two begin with the same byte.
 const names: List<Text> = ["p", "q", "r", "_s"]

@@ -4,7 +4,7 @@ import reparser { Edit, Grammar, Node, Parser, Rule, Tree, Update, Work }
 import ../../src/parser { parse_in_blocks }
 import ../models/explaining
 import ../models/model { Model, Row }
-import ./samples { shown }
+import ./inspecting { shown }
 
 // A parser that's compared with the model after each call.
 pub type Watched {

@@ -1,6 +1,6 @@
-// Grammars and helpers that the tests share.
+// Grammars that the tests share with each other, and with the scripts in test/.
 
-import reparser { Expr, Grammar, ParseError, Parser, Rule, Tree }
+import reparser { Expr, Grammar, Rule }
 
 // A rule whose name begins with an underscore is hidden.
 pub fn rules_of(bodies: [(Str, Expr)]) -> List<Rule> {
@@ -9,12 +9,24 @@ pub fn rules_of(bodies: [(Str, Expr)]) -> List<Rule> {
 
 pub fn grammar_of(bodies: [(Str, Expr)]) -> Grammar { Grammar.new(rules_of(bodies)) }
 
+pub fn nothing() -> Expr { :choice([]) }
+
+pub fn repeated(item: Expr, needs_one: Bool) -> Expr {
+  if needs_one { :one_or_more(item) } else { :zero_or_more(item) }
+}
+
 // Words and spaces, as in "one two".
 pub fn words() -> Grammar {
   grammar_of([
     ("file", :zero_or_more(:choice([:rule("word"), :literal(" ")]))),
     ("word", :one_or_more(:range('a', 'z'))),
   ])
+}
+
+// Lines of any characters, each of which ends with a line feed.
+pub fn log_rules() -> List<Rule> {
+  text = Expr.zero_or_more(:sequence([:not_followed_by(:literal("\n")), :any_char]))
+  rules_of([("file", :zero_or_more(:rule("line"))), ("line", :sequence([text, :literal("\n")]))])
 }
 
 // Nested lists of words, with comments, as in "(if a (b c)) ; note".
@@ -34,8 +46,6 @@ pub fn list_rules() -> List<Rule> {
 
 pub fn lists() -> Grammar { Grammar.new(list_rules()) }
 
-pub fn nothing() -> Expr { :choice([]) }
-
 // Statements and blocks of them, which recover from errors, as in "a=1;b={c=2;}".
 pub fn statement_rules() -> List<Rule> {
   value = Expr.choice([:sequence([:rule("number"), :literal(";")]), :rule("block")])
@@ -50,28 +60,3 @@ pub fn statement_rules() -> List<Rule> {
 }
 
 pub fn statements() -> Grammar { Grammar.new(statement_rules()) }
-
-pub fn shown(tree: Tree) -> Text { "{tree.root() catch error { return "{error}" }}" }
-
-pub fn errors_in(text: Str, grammar: Grammar = statements()) -> List<ParseError> {
-  var parser = Parser.new(grammar, text)
-  parser.errors()
-}
-
-// The id of every node, with parents first.
-pub fn ids_of(tree: Tree) -> List<Int> {
-  root = tree.root()
-  root.nodes_in(root.range()).map(node => node.id())
-}
-
-pub fn parts_of(expr: Expr) -> List<Expr> {
-  match expr {
-    :literal(_) | :range(_, _) | :one_of(_) | :any_char | :rule(_) => []
-    :sequence(parts) | :choice(parts) => parts
-    :optional(inner) | :zero_or_more(inner) | :one_or_more(inner) => [inner]
-    :followed_by(inner) | :not_followed_by(inner) => [inner]
-    :recovering_list(item, end, skip) => [item, end, skip]
-  }
-}
-
-pub fn all_within(expr: Expr) -> List<Expr> { [expr] + parts_of(expr).flat_map(all_within) }
