@@ -2,10 +2,9 @@
 
 import random { Rng }
 import reparser { Edit, Expr, Grammar, Parser, Rule }
-import ./support/measure { check }
+import ./support/measure { check, check_in_some_try }
 
 const max_parses = 5
-const max_tries = 3  // A busy machine can spoil one.
 const drawn_size = 20_000_000
 
 // What's done to some lines of each group.
@@ -81,17 +80,15 @@ fn expect_every_fourth_id(log: Str, edits: [Edit]) {
 
 // `line_count` is for the text that the edits leave.
 fn expect_quick(title: Str, log: Str, edits: [Edit], line_count: Int) {
-  for _ in 0..max_tries {
+  check_in_some_try("the call takes a few fresh parses", () => {
     (call, edited) = time_call(log, edits, line_count)
     fresh = measure.time(() => {
       _ = parse(if edited.size > log.size { edited } else { log })
     })
 
     Console.print("{title}: {call.ms()} ms for the call, and {fresh.ms()} ms for a fresh parse")
-    if call <= fresh * max_parses { return }
-  }
-
-  check(false, "the call takes a few fresh parses")
+    call <= fresh * max_parses
+  })
 }
 
 // Returns the edited text too.

@@ -1,7 +1,8 @@
 // Checks that asking for the errors after each call is about as quick when lines are added at the
 // front of a text as when they're added at its end.
 
-import reparser { Edit, Expr, Grammar, Parser, Rule }
+import reparser { Edit, Grammar, Parser }
+import ../tests/support/grammars { log_rules }
 import ./support/measure { check }
 
 const line = "hello world\n"
@@ -17,13 +18,7 @@ fn main() {
 }
 
 fn add_lines(side: Side) {
-  text = Expr.zero_or_more(:sequence([:not_followed_by(:literal("\n")), :any_char]))
-  grammar = Grammar.new([
-    Rule { name: "file", body: :zero_or_more(:rule("line")) },
-    Rule { name: "line", body: :sequence([text, :literal("\n")]) },
-  ])
-
-  var parser = Parser.new(grammar, "x")
+  var parser = Parser.new(Grammar.new(log_rules()), "x")
   for _ in 0..line_count {
     at = if side is :front { 0 } else { parser.text.size - 1 }
     check(parser.apply([Edit.insert(at, line)]).work.evaluated == 2, "only two rules run")

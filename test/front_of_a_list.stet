@@ -1,11 +1,11 @@
 // Checks that adding items at the front of a list takes little more memory than adding them at its
 // end. Each run is in a process of its own, which is told the case and the side.
 
-import exec
 import random { Rng }
 import reparser { Edit, Expr, Grammar, Parser, Rule }
-import unix
 import ../bench/editor/records
+import ../tests/support/grammars { log_rules }
+import ./support/measure { check }
 
 const max_ratio = 3
 const cases_per_shape = 3
@@ -26,45 +26,29 @@ data Case {
 
 type Side = front | end
 
-fn main() -> u8 {
+fn main() {
   var rng = random.new(1)
   all = Shape.all.flat_map(
     shape => List.filled_by(cases_per_shape, _ => random_case(shape, edit rng))
   ) + large_cases()
   if Env.args() is [index, side] {
     case = all[index.to_int() else panic("the first argument is a case's index")]
-    at_first = peak_memory()
+    at_first = measure.peak_memory()
     case.grow(if side == "front" { :front } else { :end })
-    Console.print("{peak_memory() - at_first}")
-    return 0
+    Console.print("{measure.peak_memory() - at_first}")
+    return
   }
 
-  var is_all_well = true
   for index, case in all {
     (front, end) = (memory_for(index, :front), memory_for(index, :end))
     Console.print("{case.title}: {front >> 10} KB at the front, and {end >> 10} KB at the end")
-    if front > end * max_ratio { is_all_well = false }
+    check(front <= end * max_ratio, "the front takes little more memory than the end")
   }
-
-  if is_all_well { 0 } else { 1 }
 }
 
 fn large_cases() -> List<Case> {
-  line = Expr.sequence([
-    :zero_or_more(:sequence([:not_followed_by(:literal("\n")), :any_char])),
-    :literal("\n"),
-  ])
-
   [
-    Case {
-      title: "a log",
-      rules: [
-        Rule { name: "file", body: :zero_or_more(:rule("line")) },
-        Rule { name: "line", body: line },
-      ],
-      keys: ["hello world\n"],
-      item_count: 100_000,
-    },
+    Case { title: "a log", rules: log_rules(), keys: ["hello world\n"], item_count: 100_000 },
     Case {
       title: "a JSON array",
       rules: records.rules(),
@@ -139,16 +123,11 @@ fn Case.grow(self, side: Side) {
   }
 
   size = @before.size + @loaded.size + @item_count * @keys.sum(key => key.size) + @after.size
-  if parser.tree().root().range().end != @list_count * size { panic("the tree has all the text") }
+  check(parser.tree().root().range().end == @list_count * size, "the tree has all the text")
 }
 
 fn memory_for(index: Int, side: Side) -> Int {
-  :ok(program) = Process.program_path() else panic("this program has a file")
-  output = exec.output(exec.any_program(program, ["{index}", side.name]), timeout: 5m)
-  output.trim().to_int() else panic("a run prints its peak memory")
-}
-
-fn peak_memory() -> Int {
-  :ok(_, _, bytes) = Process.resource_usage() else panic("a process can be measured")
+  costs = measure.in_own_process(measure.this_program(), ["{index}", side.name])
+  [bytes] = costs else panic("a run has one cost")
   bytes
 }

@@ -1,7 +1,9 @@
 // Checks that one call with many edits, in any order, isn't much slower than many small calls.
 
 import random
-import reparser { Edit, Grammar, Parser, Rule }
+import reparser { Edit, Parser }
+import ../tests/support/grammars
+import ./support/measure { check }
 
 const edit_count = 100_000
 const small_call_size = 100
@@ -11,18 +13,16 @@ const max_ratio = 8
 
 type Order = forward | backward | shuffled | inward | outward | strided
 
-fn main() -> u8 {
+fn main() {
   keys = keystrokes_in_turns()
-  var verdicts: List<Bool> = [is_quick("two people's keystrokes", " ", keys, keys)]
+  expect_quick("two people's keystrokes", " ", keys, keys)
 
   var rng = random.new(1)
   text = "a ".repeat(edit_count)
   forward = edits_in(:forward, edit rng)
   for order in Order.all {
-    verdicts.push(is_quick(order.name, text, edits_in(order, edit rng), forward))
+    expect_quick(order.name, text, edits_in(order, edit rng), forward)
   }
-
-  if verdicts.has(false) { 1 } else { 0 }
 }
 
 fn keystrokes_in_turns() -> List<Edit> {
@@ -51,22 +51,19 @@ fn edits_in(order: Order, edit rng: random.Rng) -> List<Edit> {
 }
 
 // `yardstick` has the same edits, in an order that suits small calls.
-fn is_quick(title: Str, text: Str, edits: [Edit], yardstick: [Edit]) -> Bool {
+fn expect_quick(title: Str, text: Str, edits: [Edit], yardstick: [Edit]) {
   (together, together_text) = time_calls(text, edits, edits.size)
   (apart, apart_text) = time_calls(text, yardstick, small_call_size)
   Console.print("{title}: {together.ms()} ms in one call, and {apart.ms()} ms in small ones")
-  if together_text != apart_text { panic("the edits should leave the same text") }
-  together <= apart * max_ratio
+  check(together_text == apart_text, "the edits leave the same text")
+  check(together <= apart * max_ratio, "one call isn't much slower than the small ones")
 }
 
 fn time_calls(text: Str, edits: [Edit], call_size: Size) -> (Duration, Text) {
-  grammar = Grammar.new([
-    Rule { name: "file", body: :zero_or_more(:choice([:rule("word"), :literal(" ")])) },
-    Rule { name: "word", body: :one_or_more(:range('a', 'z')) },
-  ])
+  var parser = Parser.new(grammars.words(), text)
+  taken = measure.time(() => {
+    for call in edits.chunks(call_size) { _ = parser.apply(call) }
+  })
 
-  var parser = Parser.new(grammar, text)
-  started = Clock.monotonic()
-  for call in edits.chunks(call_size) { _ = parser.apply(call) }
-  (Clock.monotonic() - started, parser.text)
+  (taken, parser.text)
 }

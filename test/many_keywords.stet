@@ -3,10 +3,9 @@
 
 import random { Rng }
 import reparser { Edit, Expr, Grammar, Parser, Rule }
-import ./support/measure { check }
+import ./support/measure { check, check_in_some_try }
 
 const max_ratio = 10
-const max_tries = 3  // A busy machine can spoil one.
 const key_count = 200
 const drawn_size = 500_000
 
@@ -44,14 +43,12 @@ fn case_at(index: Int) -> Case {
 }
 
 fn expect_quick(program: Str, index: Int, title: Str) {
-  for _ in 0..max_tries {
+  check_in_some_try("many rules cost about what one does", () => {
     many = measure.in_own_process(program, ["{index}", Version.many_rules.name])
     one = measure.in_own_process(program, ["{index}", Version.one_rule.name])
     Console.print("{title}: {shown(many)} in many rules, and {shown(one)} in one")
-    if every cost in 0..many.size { many[cost] <= one[cost] * max_ratio } { return }
-  }
-
-  check(false, "many rules cost about what one does")
+    every cost in 0..many.size { many[cost] <= one[cost] * max_ratio }
+  })
 }
 
 fn shown(costs: [Int]) -> Text {

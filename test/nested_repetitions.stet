@@ -2,9 +2,10 @@
 
 import random { Rng }
 import reparser { Edit, Expr, Grammar, Parser, Rule }
+import ../tests/support/grammars { repeated }
+import ./support/measure { check, check_in_some_try }
 
 const max_ratio = 3
-const max_tries = 3  // A busy machine can spoil one.
 const noise = 2ms
 const long_enough = 20ms
 const max_text_size = 30_000
@@ -12,26 +13,25 @@ const max_text_size = 30_000
 // Each level is an expression that may use the one before it, by the name "inner".
 data Nest { levels: List<Expr>, text: Text, change: Edit }
 
-fn main() -> u8 {
+fn main() {
   // The shallow ones come first, so that a fault is found before it takes forever.
   var rng = random.new(1)
   for depth in [2, 2, 3, 3, 5, 8, 20, 150, 300] {
-    verdicts = List.filled_by(8, _ => is_quick_at_any_size(depth, edit rng))
-    if verdicts.has(false) { return 1 }
+    for _ in 0..8 { expect_a_random_nest_quick(depth, edit rng) }
   }
 
   for depth in [2, 3, 5, 20] {
-    verdicts = List.filled_by(6, _ => is_quick_at_any_size(depth, edit rng, has_lists: true))
-    if verdicts.has(false) { return 1 }
+    for _ in 0..6 { expect_a_random_nest_quick(depth, edit rng, has_lists: true) }
   }
 
-  if is_quick("three kinds of unclosed bracket", markup()) and are_links_quick() { 0 } else { 1 }
+  expect_quick("three kinds of unclosed bracket", markup())
+  expect_links_quick()
 }
 
 // A link is tried at each letter of a word, and all those tries lead to the same bracket.
-fn are_links_quick() -> Bool {
+fn expect_links_quick() {
   text = "if abcdefghijkl[i < n \{ more text\n".repeat(6000)
-  is_near_in_some_try("links", text, Edit.insert(14_000, "x"), links(false), links(true))
+  expect_near("links", text, Edit.insert(14_000, "x"), links(false), links(true))
 }
 
 fn links(has_span_rule: Bool) -> Grammar {
@@ -62,12 +62,8 @@ fn span(open: Str, close: Str, needs_one: Bool) -> Expr {
   :sequence([:literal(open), repeated(item, needs_one), :literal(close)])
 }
 
-fn repeated(item: Expr, needs_one: Bool) -> Expr {
-  if needs_one { :one_or_more(item) } else { :zero_or_more(item) }
-}
-
 // Draws a nest, and lengthens its text until a parse is long enough to time.
-fn is_quick_at_any_size(depth: Size, edit rng: Rng, has_lists: Bool = false) -> Bool {
+fn expect_a_random_nest_quick(depth: Size, edit rng: Rng, has_lists: Bool = false) {
   levels = [random_innermost(edit rng)] + List.filled_by(depth, _ => if has_lists {
     random_list_level(edit rng)
   } else {
@@ -85,7 +81,7 @@ fn is_quick_at_any_size(depth: Size, edit rng: Rng, has_lists: Bool = false) -> 
       is_divided => run(nest.grammar(is_divided), nest.text, change).fresh > long_enough
     )
     if is_long or nest.text.size > max_text_size {
-      return is_quick("{depth} levels on \"{phrase}\"", nest)
+      return expect_quick("{depth} levels on \"{phrase}\"", nest)
     }
 
     count += count / 2
@@ -174,33 +170,29 @@ Run is Shown {
 }
 
 fn run(grammar: Grammar, text: Str, change: Edit) -> Run {
-  started = Clock.monotonic()
+  started = measure.time_so_far()
   var parser = Parser.new(grammar, text)
-  parsed = Clock.monotonic()
+  parsed = measure.time_so_far()
   update = parser.apply([change])
-  Run { fresh: parsed - started, edited: Clock.monotonic() - parsed, tree: "{update.tree.root()}" }
+  Run {
+    fresh: parsed - started,
+    edited: measure.time_so_far() - parsed,
+    tree: "{update.tree.root()}",
+  }
 }
 
-fn is_quick(title: Str, nest: Nest) -> Bool {
-  is_near_in_some_try(title, nest.text, nest.change, nest.grammar(false), nest.grammar(true))
+fn expect_quick(title: Str, nest: Nest) {
+  expect_near(title, nest.text, nest.change, nest.grammar(false), nest.grammar(true))
 }
 
-fn is_near_in_some_try(
-  title: Str,
-  text: Str,
-  change: Edit,
-  whole: Grammar,
-  divided: Grammar,
-) -> Bool {
-  for _ in 0..max_tries {
+fn expect_near(title: Str, text: Str, change: Edit, whole: Grammar, divided: Grammar) {
+  check_in_some_try("one rule is about as quick as many", () => {
     (one, many) = (run(whole, text, change), run(divided, text, change))
-    if one.tree != many.tree { panic("hidden rules shouldn't change the tree") }
+    check(one.tree == many.tree, "hidden rules don't change the tree")
 
     Console.print("{title}, {text.size} bytes: {one} in one rule, and {many} in many")
-    if is_near(one.fresh, many.fresh) and is_near(one.edited, many.edited) { return true }
-  }
-
-  false
+    is_near(one.fresh, many.fresh) and is_near(one.edited, many.edited)
+  })
 }
 
 fn is_near(time: Duration, yardstick: Duration) -> Bool { time <= yardstick * max_ratio + noise }

@@ -1,19 +1,16 @@
 // Checks that a long log with its newest line first keeps every result and every id.
 
-import reparser { Edit, Expr, Grammar, Parser, Rule, Tree }
+import reparser { Edit, Grammar, Parser, Tree }
+import ../tests/support/grammars { log_rules }
+import ./support/measure { check }
 
 const line = "hello world\n"
 const line_count = 100_000
 const undone_count = 20_000
 
 fn main() {
-  text = Expr.zero_or_more(:sequence([:not_followed_by(:literal("\n")), :any_char]))
-  grammar = Grammar.new([
-    Rule { name: "file", body: :zero_or_more(:rule("line")) },
-    Rule { name: "line", body: :sequence([text, :literal("\n")]) },
-  ])
-
-  var parser = Parser.new(grammar, ""), root_ids = List<Int>(), line_ids = List<Int>()
+  var parser = Parser.new(Grammar.new(log_rules()), "")
+  var root_ids = List<Int>(), line_ids = List<Int>()
   for count in 1..=line_count {
     update = parser.apply([Edit.insert(0, line)])
     check(update.work.evaluated == 2, "only the file and the new line are evaluated")
@@ -50,8 +47,4 @@ fn check_lines(tree: Tree, ids: [Int]) {
     check(node.id() == ids[ids.size - 1 - index], "a line has the id that it was first given")
     check(node.range().start == index * line.size, "a line is at its position in this tree")
   }
-}
-
-fn check(holds: Bool, expected: Str) {
-  if not holds { panic("expected that {expected}") }
 }

@@ -3,6 +3,7 @@
 
 import random { Rng }
 import reparser { Edit, Expr, Grammar, Parser, Rule }
+import ../tests/support/grammars { nothing }
 import ./support/measure { check }
 
 // The aim is about a second. The rest of this allows for a slower machine.
@@ -54,8 +55,6 @@ fn main() {
 
   check_the_answers(all[0])
 }
-
-fn nothing() -> Expr { :choice([]) }
 
 fn digits() -> Expr { :one_or_more(:range('0', '9')) }
 

@@ -1,11 +1,12 @@
 // Checks that listing the errors after each keystroke is quick, even if a failed attempt is long.
 
 import reparser { Edit, Expected, Expr, Grammar, Location, ParseError, Parser, Range, Rule }
+import ../tests/support/grammars { nothing, statement_rules }
+import ./support/measure { check, check_in_some_try }
 
 const key_count = 100
 const max_parses = 5  // The keystrokes and lists together take less than this many fresh parses.
-const max_tries = 3   // A busy machine can spoil one.
-const set_count = 1_250_000
+const statement_count = 1_250_000
 
 // The keys are typed at `first_key`, and then each `step` bytes further on.
 data Case {
@@ -18,29 +19,13 @@ data Case {
   is_listed_first: Bool = false,
 }
 
-fn main() -> u8 {
+fn main() {
   check_unclosed_block()
-  verdicts = cases().map(case => is_quick(case)) + [
-    is_deep_nest_quick(),
-    is_deep_nest_quick_to_extend(),
-    are_many_errors_quick(),
-    is_crowded_line_quick(),
-  ]
-  if verdicts.has(false) { 1 } else { 0 }
-}
-
-fn nothing() -> Expr { :choice([]) }
-
-fn set_rules(file: Expr = :recovering_list(:rule("set"), nothing(), :rule("block"))) -> List<Rule> {
-  value = Expr.choice([:sequence([:rule("number"), :literal(";")]), :rule("block")])
-  inside = Expr.recovering_list(:rule("set"), :literal("}"), :rule("block"))
-  [
-    Rule { name: "file", body: file },
-    Rule { name: "set", body: :sequence([:rule("name"), :literal("="), value]) },
-    Rule { name: "block", body: :sequence([:literal("\{"), inside, :literal("}")]) },
-    Rule { name: "name", body: :one_or_more(:range('a', 'z')), is_token: true },
-    Rule { name: "number", body: :one_or_more(:range('0', '9')), is_token: true },
-  ]
+  for case in cases() { expect_quick(case) }
+  expect_a_deep_nest_quick()
+  expect_a_deep_nest_quick_to_extend()
+  expect_many_errors_quick()
+  expect_a_crowded_line_quick()
 }
 
 fn nest_rules() -> List<Rule> {
@@ -48,8 +33,8 @@ fn nest_rules() -> List<Rule> {
 }
 
 fn check_unclosed_block() {
-  var parser = Parser.new(Grammar.new(set_rules()), "a=\{" + "b=1;".repeat(set_count))
-  if parser.tree().root().node_count() != 3_750_002 { panic("the tree should have every set") }
+  var parser = Parser.new(Grammar.new(statement_rules()), "a=\{" + "b=1;".repeat(statement_count))
+  check(parser.tree().root().node_count() == 3_750_002, "the tree has every statement")
 
   expected: List<Expected> = [:token("name"), :literal("}")]
   for typed in 0..=key_count {
@@ -63,31 +48,32 @@ fn check_unclosed_block() {
       end_location: Location { line: 1, column: 4 },
     }
 
-    if parser.errors() != [only] { panic("only the error's position should change") }
+    check(parser.errors() == [only], "only the error's position changes")
   }
 }
 
 fn cases() -> List<Case> {
-  sets = "b=1;".repeat(set_count)
-  part = "b=1;".repeat(set_count / 5)
+  statements = "b=1;".repeat(statement_count)
+  part = "b=1;".repeat(statement_count / 5)
   letters = "word ".repeat(1_000_000)
   word = Rule { name: "word", body: :one_or_more(:range('a', 'z')) }
   words = Expr.zero_or_more(:sequence([:rule("word"), :zero_or_more(:literal(" "))]))
   quoted = Expr.sequence([:literal("'"), words, :literal("'")])
-  bad_set =
+  bad_statement =
     Expr.sequence([:literal("b"), :recovering_list(:literal("="), :literal(";"), nothing())])
-  after_a_false_start = Expr.choice([:sequence([bad_set, :literal("!")]), :rule("set")])
+  after_a_false_start = Expr.choice([:sequence([bad_statement, :literal("!")]), :rule("statement")])
+  false_starts = Expr.recovering_list(after_a_false_start, nothing(), nothing())
   [
     Case {
       title: "an unclosed block",
-      rules: set_rules(),
-      text: "a=\{" + sets,
+      rules: statement_rules(),
+      text: "a=\{" + statements,
       key: "b",
       first_key: 2_500_003,
     },
     Case {
       title: "five unclosed blocks, typed in from the end",
-      rules: set_rules(),
+      rules: statement_rules(),
       text: ("a=\{" + part).repeat(5),
       key: "b",
       first_key: 4_999_999,
@@ -95,7 +81,7 @@ fn cases() -> List<Case> {
     },
     Case {
       title: "five short errors",
-      rules: set_rules(),
+      rules: statement_rules(),
       text: (part + "c=;").repeat(5),
       key: "b",
       first_key: 0,
@@ -103,8 +89,8 @@ fn cases() -> List<Case> {
     },
     Case {
       title: "error nodes that were all given up",
-      rules: set_rules(:recovering_list(after_a_false_start, nothing(), nothing())),
-      text: sets + "?",
+      rules: [Rule { name: "file", body: false_starts }] + statement_rules()[1..],
+      text: statements + "?",
       key: "b=1;",
       first_key: 400,
       step: 40_000,
@@ -133,7 +119,7 @@ fn cases() -> List<Case> {
     Case {
       title: "millions of lines, with new ones typed before the error",
       rules: [Rule { name: "file", body: :zero_or_more(:one_of("\r\n")) }],
-      text: "\r\n\n\r".repeat(set_count) + "?",
+      text: "\r\n\n\r".repeat(statement_count) + "?",
       key: "\n",
       first_key: 1,
       step: 40_000,
@@ -149,56 +135,52 @@ fn cases() -> List<Case> {
   ]
 }
 
-fn is_quick(case: Case) -> Bool {
+fn expect_quick(case: Case) {
   grammar = Grammar.new(case.rules)
-  for _ in 0..max_tries {
-    started = Clock.monotonic()
+  check_in_some_try("the keys and their lists take a few fresh parses", () => {
+    started = measure.time_so_far()
     var parser = Parser.new(grammar, case.text)
-    fresh = Clock.monotonic() - started
+    fresh = measure.time_so_far() - started
 
     var errors = if case.is_listed_first { parser.errors() } else { List<ParseError>() }
-    opened = Clock.monotonic()
+    opened = measure.time_so_far()
     for typed in 0..key_count {
       _ = parser.apply([Edit.insert(case.first_key + typed * case.step, case.key)])
       errors = parser.errors()
     }
 
-    typing = Clock.monotonic() - opened
+    typing = measure.time_so_far() - opened
     Console.print("{case.title}: {fresh.ms()} ms to parse, and {typing.ms()} ms to type and list")
     var anew = Parser.new(grammar, parser.text)
-    if errors.is_empty() or errors != anew.errors() {
-      panic("the errors should be a fresh parse's")
-    }
-
-    if typing < fresh * max_parses { return true }
-  }
-
-  false
+    check(not errors.is_empty() and errors == anew.errors(), "the errors are a fresh parse's")
+    typing < fresh * max_parses
+  })
 }
 
 // Returns the quickest times for a fresh parse and its first list.
 fn first_times(title: Str, rules: [Rule], text: Str, error_count: Int) -> (Duration, Duration) {
-  var parse = 1h, list = 1h
-  for _ in 0..max_tries {
-    started = Clock.monotonic()
+  all = measure.tries(() => {
+    started = measure.time_so_far()
     var parser = Parser.new(Grammar.new(rules), text)
-    parsed = Clock.monotonic()
-    if parser.errors().size != error_count { panic("there should be {error_count} errors") }
-    (parse, list) = (min(parse, parsed - started), min(list, Clock.monotonic() - parsed))
-  }
+    parsed = measure.time_so_far()
+    check(parser.errors().size == error_count, "there are {error_count} errors")
+    (parsed - started, measure.time_so_far() - parsed)
+  })
 
+  parse = measure.least(all.map(times => times.0))
+  list = measure.least(all.map(times => times.1))
   Console.print("{title}: {parse.ms()} ms to parse, and {list.ms()} ms to list")
   (parse, list)
 }
 
-fn is_deep_nest_quick() -> Bool {
+fn expect_a_deep_nest_quick() {
   (parse, list) = first_times("100,000 open brackets", nest_rules(), "(".repeat(100_000), 1)
-  parse + list < 500ms
+  check(parse + list < 500ms, "a deep nest is parsed and listed quickly")
 }
 
 // Every bracket's attempt examined the end, but a key at the front only discards the newest.
-fn is_deep_nest_quick_to_extend() -> Bool {
-  is_quick(Case {
+fn expect_a_deep_nest_quick_to_extend() {
+  expect_quick(Case {
     title: "a million open brackets, once they've been listed",
     rules: nest_rules(),
     text: "(".repeat(1_000_000),
@@ -209,15 +191,15 @@ fn is_deep_nest_quick_to_extend() -> Bool {
 }
 
 // Each of these errors' attempts holds all the later ones.
-fn are_many_errors_quick() -> Bool {
+fn expect_many_errors_quick() {
   (parse, list) =
-    first_times("20,000 unclosed blocks", set_rules(), "a=\{b=1;".repeat(20_000), 20_000)
-  list < parse * max_parses
+    first_times("20,000 unclosed blocks", statement_rules(), "a=\{b=1;".repeat(20_000), 20_000)
+  check(list < parse * max_parses, "the first list takes a few fresh parses")
 }
 
 // Counting each column from the start of the line would take hundreds of parses.
-fn is_crowded_line_quick() -> Bool {
+fn expect_a_crowded_line_quick() {
   line = ("é" + "a=1;".repeat(5)).repeat(100_000)
-  (parse, list) = first_times("100,000 errors on one line", set_rules(), line, 100_000)
-  list < parse * max_parses
+  (parse, list) = first_times("100,000 errors on one line", statement_rules(), line, 100_000)
+  check(list < parse * max_parses, "the first list takes a few fresh parses")
 }

@@ -1,7 +1,10 @@
-// What the timed scripts share. They run side by side, so they go by processor time.
+// What the scripts share. They run side by side, so they go by processor time and not by the clock.
+// Each fails through `check`.
 
 import exec
 import unix
+
+const max_tries = 3  // A busy machine can spoil one.
 
 pub fn time<E>(work: fn() fails E) -> Duration fails E {
   started = time_so_far()
@@ -9,12 +12,16 @@ pub fn time<E>(work: fn() fails E) -> Duration fails E {
   time_so_far() - started
 }
 
-// A busy machine can spoil one try.
-pub fn quickest<E>(work: fn() fails E) -> Duration fails E {
-  min(time(work), min(time(work), time(work)))
+// Returns what each try gave.
+pub fn tries<T: Owned, E>(work: fn() -> T fails E) -> List<T> fails E {
+  List.filled_by(max_tries, _ => work())
 }
 
-fn time_so_far() -> Duration {
+pub fn quickest<E>(work: fn() fails E) -> Duration fails E { least(tries(() => time(work))) }
+
+pub fn least(times: [Duration]) -> Duration { times.min() else panic("there's always a try") }
+
+pub fn time_so_far() -> Duration {
   :ok(user, system, _) = Process.resource_usage() else panic("a process can be measured")
   1us * (user + system)
 }
@@ -33,6 +40,12 @@ pub fn optimized(script: Str) -> Text {
   program
 }
 
+// The path of this script, as `stet test` built it.
+pub fn this_program() -> Text {
+  :ok(program) = Process.program_path() else panic("this program has a file")
+  "{program}"
+}
+
 // Runs a program, so that its peak memory is for one case. Returns the numbers that it prints.
 pub fn in_own_process(program: Str, args: [Text]) -> List<Int> {
   output = exec.output(exec.any_program(program, args), timeout: 5m)
@@ -43,4 +56,12 @@ pub fn check(holds: Bool, expected: Str) {
   if holds { return }
   Console.print("expected that {expected}")
   panic("a check failed")
+}
+
+pub fn check_in_some_try<E>(expected: Str, holds: fn() -> Bool fails E) fails E {
+  for _ in 0..max_tries {
+    if holds() { return }
+  }
+
+  check(false, expected)
 }
