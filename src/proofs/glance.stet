@@ -121,18 +121,6 @@ spec fn follows_from(verdict: Verdict, op: Op, next: u8?, glances: [Glance]) -> 
   }
 }
 
-proof fn terminal_verdict_holds(
-  program: Program,
-  op: Int,
-  sample: u8?,
-  verdict: Verdict,
-  trial: Trial,
-) {
-  require 0 <= op < program.ops.size, program.ops[op] is :literal(_) | :char_in(_)
-  require is_terminal_verdict(verdict, program.ops[op], sample), is_before(trial, program, sample)
-  claim verdict.describes(trial.of(program, op))
-}
-
 proof fn verdict_follows(
   program: Program,
   op: Int,
@@ -146,10 +134,6 @@ proof fn verdict_follows(
 
   prove every trial: Trial {
     if is_before(trial, program, sample) { verdict.describes(trial.of(program, op)) }
-  } by {
-    if is_before(trial, program, sample) and program.ops[op] is :literal(_) | :char_in(_) {
-      terminal_verdict_holds(program, op, sample, verdict, trial)
-    }
   }
 }
 
