@@ -1,10 +1,11 @@
 // The five forms in which the memo keeps a result, when each is used, and how one is found. The
-// form only saves time and memory, and never changes an answer or a count.
+// form only saves time and memory, and never changes an answer or a count. A rule's results are
+// kept by its key, and a grammar is narrow or wide by how many keys it has.
 //
 // If the byte where a rule starts settles its result, as glance.stet says, then all that's kept is
 // that it's there. `put_settled` keeps it as one of these:
-// 1. A mark (marks.stet), which is a bit at its position. That's for a narrow grammar, and only for
-//    a key that has a mark of its own. Its other rules are run, and take one of the last three.
+// 1. A mark (marks.stet), which is a bit at its position. That's for a narrow grammar. A rule with
+//    no mark of its own is run instead, and so is one whose mark a reparse couldn't tell was new.
 // 2. A member of a set (settled.stet), whose number is at its position. That's for a wide grammar.
 //
 // Any other result takes the first of these that suits it. `put_mismatch` chooses for a mismatch.
@@ -32,7 +33,7 @@ const crowd_size = 3
 // the result out, which an entry has a tally for.
 pub type Remembered = mark(Bool) | miss(u8, Bool) | short(Short, Bool) | entry(Entry)
 
-// A mark has none, since the ledger doesn't have the results that a byte settles.
+// This is none for a mark, since the ledger doesn't have the results that a byte settles.
 pub spec fn Remembered.fact(self, key: Int, at: Int) -> Fact? {
   match self {
     :mark(_) => none
@@ -42,7 +43,7 @@ pub spec fn Remembered.fact(self, key: Int, at: Int) -> Fact? {
   }
 }
 
-// A mark has none, since that's read from the verdict on the current text.
+// This is none for a mark, whose result is read from the verdict on the current text.
 pub inline fn Remembered.gist(self) -> Gist? {
   match self {
     :mark(_) => none

@@ -7,7 +7,8 @@
 //
 //                              | Going onward                   | Retracing
 //   A stretch's limit is       | its block's end, or a landmark | those, or a step of 32 bytes
-//   A full first one is lost   | in a reparse, if it's slight   | if it has nodes
+//   A full first one is lost   | in a reparse, if it has under  | if it has nodes
+//                              | 128 bytes and under 8 nodes    |
 //   An ending is long          | over 256 bytes                 | over 32 bytes
 //
 // Every other full stretch is remembered. An ending is only remembered once it's stable.
